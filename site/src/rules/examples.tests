@@ -1,6 +1,7 @@
 // Small records for the tests to share. They're all in January 2027.
 import time { Date }
 import ./minutes { Minute }
+import ./records { Detail, Item, Look, Loss }
 import ./runs { Call, Journey, Run }
 
 pub fn january(day: Int) -> Date { Date.of(2027, 1, day) else panic("that isn't in January") }
@@ -29,4 +30,26 @@ pub fn morning_journey() -> Journey {
 
 pub fn inbound(vehicle: Str, starts: Minute) -> Run {
   run(vehicle, "4", starts, ["Töölön tulli", "Ooppera", "Lasipalatsi", "Katajanokka"])
+}
+
+pub fn black_gloves(description: Str = "") -> Look {
+  Look { kind: :gloves, color: :black, description }
+}
+
+pub fn lost_gloves(id: Str) -> Loss {
+  Loss { id, name: "Aino", contact: "", look: black_gloves(), journey: morning_journey() }
+}
+
+pub fn found_gloves(id: Str, vehicle: Str, found: Minute) -> Item {
+  details = [Detail { topic: :marking, text: "A red reindeer stitched on the cuff" }]
+  Item { id, look: black_gloves(), details, vehicle, found }
+}
+
+// Tram 401 is at Ooppera at 08:10 and then changes to line 10. Tram 402 comes by too late.
+pub fn morning_runs() -> List<Run> {
+  [
+    inbound("401", on(4, "08:00")),
+    run("401", "10", on(4, "09:00"), ["Kirurgi", "Lasipalatsi", "Ruskeasuo"]),
+    inbound("402", on(4, "09:00")),
+  ]
 }

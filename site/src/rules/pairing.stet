@@ -1,0 +1,112 @@
+// Decides whether a found item could be the one that a passenger lost.
+import text_search
+import ./minutes { Minute }
+import ./records { Item, Look, Loss }
+import ./runs { Journey, Ride, Run, is_same_name }
+import ./words
+
+// Vehicles are cleaned every night, but a phone can lie behind a seat for days.
+pub const longest_unnoticed = 7 * minutes.day
+
+// The first test that rules an item out, or else how well the runs support it.
+pub table Finding  | is_possible: Bool {
+  other_kind       | false
+  other_color      | false
+  found_before     | false
+  found_long_after | false
+  other_vehicle    | false
+  untraced         | true
+  carried          | true
+}
+
+// Where a journey leads. `rides` are all those that agree with it, and `vehicles_known` are the
+// vehicles whose runs that day have been loaded.
+pub type Trail { pub readonly rides: List<Ride>, vehicles_known: Set<Text> }
+
+pub fn follow(journey: Journey, runs: [Run]) -> Trail {
+  Trail {
+    rides: runs.filter_map(run => journey.ride_on(run)),
+    vehicles_known: vehicles_known(journey, runs),
+  }
+}
+
+// A journey's window can reach into a second service day, and then both have to be loaded.
+fn vehicles_known(journey: Journey, runs: [Run]) -> Set<Text> {
+  at_end = vehicles_out(journey.latest, runs)
+  Set.of(vehicles_out(journey.earliest, runs).filter(vehicle => at_end.has(vehicle)))
+}
+
+fn vehicles_out(minute: Minute, runs: [Run]) -> List<Text> {
+  day = minutes.service_day(minute)
+  runs
+    .filter(run => minutes.service_day(run.starts()) == day)
+    .map(run => text_search.fold(run.vehicle))
+}
+
+fn is_on_vehicle(ride: Ride, item: Item) -> Bool { is_same_name(ride.run.vehicle, item.vehicle) }
+
+// Returns a ride on which the passenger could have left the item.
+pub fn Trail.ride_to(self, item: Item) -> Ride? {
+  claim if result is some(ride) {
+    is_same_name(ride.run.vehicle, item.vehicle) and ride.boarding().at <= item.found
+  }
+
+  @rides.first_where(ride => is_on_vehicle(ride, item) and ride.boarding().at <= item.found)
+}
+
+// A gap in the records is no evidence. If no run at all agrees with the journey, then a stop may be
+// misspelled or a file missing, so that rules no vehicle out.
+fn Trail.rules_out(self, vehicle: Str) -> Bool {
+  not @rides.is_empty() and @vehicles_known.has(text_search.fold(vehicle))
+}
+
+// Returns the words that two descriptions share, beyond their kind and their colors.
+pub fn shared_words(a: Look, b: Look) -> List<Text> {
+  words.found_in(words.telling(a.description, known: "{a.title()} {b.title()}"), b.description)
+}
+
+// A clerk may file as "other" what a passenger calls a toy, so there the words decide.
+fn is_same_kind(lost: Look, found: Look) -> Bool {
+  lost.kind == found.kind
+    or ((lost.kind == :other or found.kind == :other) and not shared_words(lost, found).is_empty())
+}
+
+// `trail` is where the loss's journey leads.
+pub fn judge(loss: Loss, trail: Trail, item: Item) -> Finding {
+  claim if result.is_possible { item.found >= loss.journey.earliest }
+  claim if result == :carried { trail.ride_to(item) is not none }
+
+  if not is_same_kind(loss.look, item.look) { return :other_kind }
+  if not loss.look.color.could_be(item.look.color) { return :other_color }
+  if item.found < loss.journey.earliest { return :found_before }
+  if item.found > loss.journey.latest + longest_unnoticed { return :found_long_after }
+  if trail.ride_to(item) is not none { return :carried }
+
+  // Its vehicle did come by in time, but the item had been handed in by then.
+  if trail.rides.any(ride => is_on_vehicle(ride, item)) { return :found_before }
+  if trail.rules_out(item.vehicle) { :other_vehicle } else { :untraced }
+}
+
+// The harm on one side is to miss the owner. If the passenger really rode the item's vehicle, as
+// they said, and it was found there within the week, then the pair is possible.
+pub proof fn owner_is_never_missed(
+  loss: Loss,
+  item: Item,
+  runs: [Run],
+  run: Run,
+  boards: Size,
+  leaves: Size,
+) {
+  require runs.has(run) and run.vehicle == item.vehicle
+  require loss.journey.agrees(run, boards, leaves)
+  require run.calls[boards].at <= item.found <= run.calls[boards].at + 7 * 24 * 60
+  require loss.look.kind == item.look.kind and loss.look.color == item.look.color
+  claim judge(loss, follow(loss.journey, runs), item) == :carried
+}
+
+// The harm on the other side is to vouch for a vehicle that the passenger can't have been on.
+pub proof fn carried_means_a_real_run(loss: Loss, item: Item, runs: [Run]) {
+  claim if follow(loss.journey, runs).ride_to(item) is some(ride) {
+    runs.has(ride.run) and loss.journey.agrees(ride.run, ride.boards, ride.leaves)
+  }
+}

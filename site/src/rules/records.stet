@@ -1,0 +1,88 @@
+// What the desk is told: who has lost something, and what has been found.
+import json { Json }
+import ./minutes { Minute }
+import ./runs { Journey }
+
+pub table Kind | label: Str   | noun: Str {
+  gloves       | "Gloves"     | "gloves"
+  phone        | "Phone"      | "phone"
+  keys         | "Keys"       | "keys"
+  wallet       | "Wallet"     | "wallet"
+  bag          | "Bag"        | "bag"
+  umbrella     | "Umbrella"   | "umbrella"
+  hat          | "Hat"        | "hat"
+  scarf        | "Scarf"      | "scarf"
+  glasses      | "Glasses"    | "glasses"
+  headphones   | "Headphones" | "headphones"
+  book         | "Book"       | "book"
+  toy          | "Toy"        | "toy"
+  other        | "Other"      | "object"
+}
+
+pub Kind is Json
+
+pub table Color | label: Str {
+  black         | "Black"
+  grey          | "Grey"
+  white         | "White"
+  brown         | "Brown"
+  blue          | "Blue"
+  green         | "Green"
+  yellow        | "Yellow"
+  orange        | "Orange"
+  red           | "Red"
+  pink          | "Pink"
+  purple        | "Purple"
+  mixed         | "Multicolored"
+}
+
+pub Color is Json
+
+// What one person calls the first color, another may call the second.
+table shades_into(a: Color, b: Color) -> Bool {
+  :black  | :grey or :blue or :brown  => true
+  :grey   | :white                    => true
+  :blue   | :green or :purple         => true
+  :orange | :yellow or :red or :brown => true
+  :pink   | :red or :purple           => true
+  :mixed  | _                         => true
+  _       | _                         => false
+}
+
+pub fn Color.could_be(self, other: Color) -> Bool {
+  self == other or shades_into(self, other) or shades_into(other, self)
+}
+
+// What anyone could see at a glance.
+pub data Look { kind: Kind, color: Color, description: Text }
+pub Look is Json
+
+// Such as "Black gloves".
+pub fn Look.title(self) -> Text { "{@color.label} {@kind.noun}" }
+
+// What a detail is about. A question may give this much away, and no more.
+pub table Topic | label: Str {
+  screen        | "Screen"
+  marking       | "Marking"
+  damage        | "Wear or repair"
+  inside        | "Inside"
+  extras        | "Attached"
+  other         | "Other detail"
+}
+
+pub Topic is Json
+
+// Something about an item that only its owner would know.
+pub data Detail { topic: Topic, text: Text }
+pub Detail is Json
+
+pub type ItemId = Text
+pub type LossId = Text
+
+// `vehicle` is empty if nobody knows where the item was found.
+pub data Item { key id: ItemId, look: Look, details: List<Detail>, vehicle: Text, found: Minute }
+pub Item is Json
+
+// A passenger's claim. The code calls it a loss, since `claim` is how Stet states a rule.
+pub data Loss { key id: LossId, name: Text, contact: Text, look: Look, journey: Journey }
+pub Loss is Json

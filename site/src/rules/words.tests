@@ -1,0 +1,18 @@
+expect split("“Äiti’s” size-8 mitten, 2019 🧤")
+  == ["aiti", "s", "size", "8", "mitten", "2019", "🧤"]
+
+expect split(each("", " … ")).is_empty()
+
+expect telling("A red reindeer on the left glove, in red", known: "gloves")
+  == ["red", "reindeer", "left"]
+
+test "endings don't hide a word, and a short word isn't found inside a longer one" {
+  expect are_alike("stitched", "stitching") and are_alike("poron", "poro")
+  expect are_alike("key", "keys") and are_alike("k", "k")
+  expect not are_alike("red", "reduce") and not are_alike("k", "keys")
+  expect not are_alike("strap", "stripe")
+}
+
+expect found_in(["red", "reindeer", "cuff"], "REINDEERS, in red!") == ["red", "reindeer"]
+
+test "being alike goes both ways" (a: Text, b: Text) { expect are_alike(a, b) == are_alike(b, a) }
