@@ -39,12 +39,14 @@ pub fn split(text: Str) -> List<Text> {
   words
 }
 
+pub fn is_filler(word: Str) -> Bool { filler_words.has(word) }
+
 // Returns the words that say something, each once, apart from those that are `known` already.
 pub fn telling(text: Str, known: Str = "") -> List<Text> {
   known_words = split(known)
   var found = List<Text>()
   for word in split(text) {
-    if filler_words.has(word) or has_like(known_words, word) or has_like(found, word) { continue }
+    if is_filler(word) or has_like(known_words, word) or has_like(found, word) { continue }
     found.push(word)
   }
 

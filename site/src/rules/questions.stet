@@ -1,0 +1,106 @@
+// Questions that only an owner could answer, and the check that keeps them from giving it away.
+import text_search
+import ./records { Detail, Item, Loss, Topic }
+import ./words
+
+// No wording has a hole for a detail to go in. Each topic has a second in other words, in case a
+// detail happens to use one of the first's. None says that there's anything to find.
+table wordings(topic: Topic) -> [Str; 2] {
+  :screen  => ["What would we see if we woke its screen?", "What appears when it is switched on?"]
+  :marking => [
+    "Is there any lettering, picture or pattern on it? If so, what and where?",
+    "Does anything decorate or personalize it?",
+  ]
+  :damage  => [
+    "What condition is it in? Please mention any flaws, and where they are.",
+    "Has anything happened to it since you got it?",
+  ]
+  :inside  => ["What would we find if we looked inside?", "Can you describe its interior?"]
+  :extras  => ["Is anything attached to it? If so, what?", "Have you added anything to it?"]
+  :other   => ["What sets it apart from others like it?", "How would you recognize it?"]
+}
+
+const last_resort = "Could you tell us more?"
+
+// The claimant knows what kind of thing they lost, so "glove" is no secret.
+fn is_secret_word(word: Str, item: Item) -> Bool {
+  noun = item.look.kind.noun
+  not words.is_filler(word) and word != noun and noun.strip_suffix("s") != word
+}
+
+// Returns the words of a detail that a question mustn't use.
+fn secret_words(detail: Detail, item: Item) -> List<Text> {
+  words.split(detail.text).filter(word => is_secret_word(word, item))
+}
+
+// A detail such as "To my A" has no secret word, so its whole text is looked for too.
+fn quotes(question: Str, detail: Detail) -> Bool { text_search.contains(question, detail.text) }
+
+// Returns something that the question would give away about one of the items.
+pub fn giveaway(question: Str, items: [Item]) -> Text? {
+  claim if result is none { keeps_secrets(question, items) }
+
+  asked = words.split(question)
+  for item in items {
+    for detail in item.details {
+      if secret_words(detail, item).first_where(word => words.has_like(asked, word)) is some(word) {
+        return word
+      }
+
+      if quotes(question, detail) { return detail.text }
+    }
+  }
+
+  none
+}
+
+// The question has neither the text of any detail, nor any word of one that says something.
+pub spec fn keeps_secrets(question: Str, items: [Item]) -> Bool {
+  every item in items {
+    every detail in item.details {
+      not text_search.contains(question, detail.text) and every word in words.split(detail.text) {
+        not is_secret_word(word, item) or not words.split(question).has(word)
+      }
+    }
+  }
+}
+
+// Drafts a question on a topic. It's checked against all the items that could be the claimant's,
+// since a hint about one lookalike would help them to claim that one instead.
+pub fn draft(topic: Topic, items: [Item]) -> Text? {
+  claim if result is some(question) { keeps_secrets(question, items) }
+
+  [first, second] = wordings(topic)
+  for wording in [first, second, last_resort] {
+    if giveaway(wording, items) is none { return wording }
+  }
+
+  none
+}
+
+// How much of a detail someone's words cover.
+pub data Echo { matched: List<Text>, total: Size }
+
+pub fn echo(detail: Detail, item: Item, said: Str) -> Echo {
+  telling = words.telling(detail.text, known: item.look.kind.noun)
+  Echo { matched: words.found_in(telling, said), total: telling.size }
+}
+
+// People rarely use the clerk's words, so half of them is a lot.
+pub fn Echo.is_strong(self) -> Bool { not @matched.is_empty() and 2 * @matched.size >= @total }
+
+// Asking proves nothing if the claim, or the item's public description, already has the answer.
+pub fn is_disclosed(detail: Detail, item: Item, loss: Loss) -> Bool {
+  echo(detail, item, "{loss.look.description} {item.look.description}").is_strong()
+}
+
+// Returns the first undisclosed detail whose topic the claimant hasn't been asked about.
+pub fn detail_to_ask(item: Item, loss: Loss, asked: [Topic]) -> Detail? {
+  claim if result is some(detail) {
+    item.details.has(detail) and not is_disclosed(detail, item, loss)
+  }
+
+  item.details.first_where(
+    detail => not asked.has(detail.topic) and not is_disclosed(detail, item, loss)
+  )
+}
