@@ -1,5 +1,6 @@
 // Small records for the tests to share. They're all in January 2027.
 import time { Date }
+import ./desk { Desk }
 import ./minutes { Minute }
 import ./records { Detail, Item, Look, Loss }
 import ./runs { Call, Journey, Run }
@@ -52,4 +53,15 @@ pub fn morning_runs() -> List<Run> {
     run("401", "10", on(4, "09:00"), ["Kirurgi", "Lasipalatsi", "Ruskeasuo"]),
     inbound("402", on(4, "09:00")),
   ]
+}
+
+// Two claims for the same journey. F-1 and F-2 were on their tram, and F-3 was on another.
+pub fn busy_desk() -> Desk {
+  var desk = Desk()
+  desk.put_runs(morning_runs())
+  for id in ["C-1", "C-2"] { desk.put_loss(lost_gloves(id)) }
+  desk.put_item(found_gloves("F-1", "401", on(4, "09:15")))
+  desk.put_item(found_gloves("F-2", "401", on(5, "12:00")))
+  desk.put_item(found_gloves("F-3", "402", on(4, "12:00")))
+  desk
 }

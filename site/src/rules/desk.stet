@@ -1,0 +1,184 @@
+// All that the desk knows and has decided. Only the methods here can change it.
+import json { Json }
+import text_search
+import time { Date }
+import ./pairing
+import ./questions
+import ./records { Item, ItemId, Loss, LossId, Topic }
+import ./runs { Run }
+
+pub type HoldingDays = Int where 1 <= it <= 3650, "Give from 1 to 3650 days."
+
+// An item that has been promised to a claimant.
+pub data Pickup { key item: ItemId, loss: LossId, issued: Date, collected: Date? = none }
+pub Pickup is Json
+
+// A question belongs to a claim and not to a pair, since one reply tells all its lookalikes apart.
+pub data Question { loss: LossId, topic: Topic, text: Text, reply: Text? = none }
+pub Question is Json
+
+// The reason that a change is refused. The desk is then left as it was.
+pub type Refusal = not_possible | settled | gives_away(Text) | already_asked | unknown
+
+pub type Desk {
+  pub readonly losses: Map<LossId, Loss> = Map(),
+  pub readonly items: Map<ItemId, Item> = Map(),
+  pub readonly runs: List<Run> = [],
+  pub readonly questions: List<Question> = [],
+  pub readonly rejected: Set<(LossId, ItemId)> = Set(),
+  pub readonly pickups: Map<LossId, Pickup> = Map(),
+  owners: Map<ItemId, LossId> = Map(),
+  pub readonly withdrawn: Set<LossId> = Set(),
+  pub holding_days: HoldingDays = 90,
+}
+  claim every id, loss in @losses { loss.id == id }
+  claim every id, item in @items { item.id == id }
+  // An item has room for just one owner, and every pickup is for that owner.
+  claim every id, pickup in @pickups { pickup.loss == id and @owners.get(pickup.item) == id }
+  claim every item, owner in @owners { @pickups.get(owner)?.item == item }
+  // Nobody is promised an item that was found before their journey, even by a later correction.
+  claim every _, pickup in @pickups {
+    @items.get(pickup.item) is some(item)
+      and @losses.get(pickup.loss) is some(loss)
+      and item.found >= loss.journey.earliest
+  }
+
+pub Desk is Json
+
+pub fn Desk.new() -> Desk { Desk {} }
+
+// Each item goes to at most one claimant.
+pub proof fn no_item_goes_to_two(desk: Desk) {
+  claim every first, a in desk.pickups {
+    every second, b in desk.pickups { first == second or a.item != b.item }
+  }
+}
+
+// Whether an item is still there to be claimed.
+pub fn Desk.is_on_shelf(self, id: Str) -> Bool { not @owners.has(id) }
+
+// Whether a claim is still in need of an item.
+pub fn Desk.is_searching(self, id: Str) -> Bool { not @pickups.has(id) and not @withdrawn.has(id) }
+
+pub fn Desk.is_rejected(self, loss: LossId, item: ItemId) -> Bool { @rejected.has((loss, item)) }
+
+pub fn Desk.questions_to(self, id: Str) -> List<Question> { @questions.filter(it => it.loss == id) }
+
+// Nothing has ruled out that the item is this claimant's.
+pub spec fn Desk.could_own(self, loss: Loss, item: Item) -> Bool {
+  pairing.judge(loss, pairing.follow(loss.journey, @runs), item).is_possible
+    and not @is_rejected(loss.id, item.id)
+}
+
+// Returns the items on the shelf that could be a claimant's.
+pub fn Desk.candidates(self, loss: Loss) -> List<Item> {
+  claim every item in result {
+    @items.get(item.id) == item and @is_on_shelf(item.id) and @could_own(loss, item)
+  }
+
+  claim every id, item in @items {
+    if @is_on_shelf(id) and @could_own(loss, item) { result.has(item) }
+  }
+
+  trail = pairing.follow(loss.journey, @runs)
+  @items.values().filter(item => {
+    pairing.judge(loss, trail, item).is_possible
+      and not @is_rejected(loss.id, item.id)
+      and @is_on_shelf(item.id)
+  })
+}
+
+// Adds a claim, or corrects the one that has its id.
+pub fn Desk.put_loss(edit self, loss: Loss) {
+  if @pickups.has(loss.id) { fail Refusal.settled }
+  @losses[loss.id] = loss
+}
+
+// Adds an item, or corrects the one that has its id.
+pub fn Desk.put_item(edit self, item: Item) {
+  if not @is_on_shelf(item.id) { fail Refusal.settled }
+  @items[item.id] = item
+}
+
+// A run replaces any that the same vehicle began at the same time, so a file can be loaded twice.
+pub fn Desk.put_runs(edit self, runs: [Run]) {
+  replaced = Set.of(runs.map(identity))
+  @runs.retain(run => not replaced.has(identity(run)))
+  @runs.extend(runs)
+}
+
+fn identity(run: Run) -> (Text, Int) { (text_search.fold(run.vehicle), run.starts()) }
+
+// Promises an item to a claimant.
+pub fn Desk.confirm(edit self, loss_id: LossId, item_id: ItemId, today: Date) {
+  spec was = old self
+  claim succeeds
+    == (was.losses.get(loss_id) is some(loss)
+      and was.items.get(item_id) is some(item)
+      and was.is_searching(loss_id)
+      and was.is_on_shelf(item_id)
+      and was.could_own(loss, item))
+  claim if fails { identical(self, was) }
+  claim if succeeds { @pickups.get(loss_id)?.item == item_id }
+  claim every id, pickup in was.pickups { @pickups.get(id) == pickup }
+
+  loss = @losses.get(loss_id) else fail Refusal.unknown
+  if not @is_searching(loss_id) or not @is_on_shelf(item_id) { fail Refusal.settled }
+  if not @candidates(loss).any(item => item.id == item_id) { fail Refusal.not_possible }
+  @pickups[loss_id] = Pickup { item: item_id, loss: loss_id, issued: today }
+  @owners[item_id] = loss_id
+}
+
+pub fn Desk.reject(edit self, loss: LossId, item: ItemId) {
+  if not @is_searching(loss) { fail Refusal.settled }
+  @rejected.add((loss, item))
+}
+
+pub fn Desk.reconsider(edit self, loss: LossId, item: ItemId) {
+  _ = @rejected.swap_remove((loss, item))
+}
+
+// Records a question to a claimant, which the clerk may have reworded.
+pub fn Desk.ask(edit self, loss_id: LossId, topic: Topic, text: Text) {
+  spec was = old self
+  claim if succeeds {
+    was.losses.get(loss_id) is some(loss)
+      and questions.keeps_secrets(text, was.candidates(loss))
+      and @questions == was.questions + [Question { loss: loss_id, topic, text }]
+  }
+
+  claim if fails { identical(self, was) }
+
+  loss = @losses.get(loss_id) else fail Refusal.unknown
+  if not @is_searching(loss_id) { fail Refusal.settled }
+  if @questions_to(loss_id).any(it => it.topic == topic) { fail Refusal.already_asked }
+  if questions.giveaway(text, @candidates(loss)) is some(secret) { fail Refusal.gives_away(secret) }
+  @questions.push(Question { loss: loss_id, topic, text })
+}
+
+pub fn Desk.record_reply(edit self, loss: LossId, topic: Topic, reply: Text) {
+  at = @questions.find_where(it => it.loss == loss and it.topic == topic) else fail Refusal.unknown
+  @questions[at].reply = reply
+}
+
+pub fn Desk.hand_over(edit self, loss: LossId, today: Date) {
+  edit pickup = @pickups.get(loss) else fail Refusal.unknown
+  if pickup.collected is not none { fail Refusal.settled }
+  pickup.collected = today
+}
+
+// The item turned out not to be theirs. It goes back on the shelf, and the claim back in the queue.
+pub fn Desk.cancel_pickup(edit self, loss: LossId) {
+  pickup = @pickups.get(loss) else fail Refusal.unknown
+  if pickup.collected is not none { fail Refusal.settled }
+  @rejected.add((loss, pickup.item))
+  _ = @owners.swap_remove(pickup.item)
+  _ = @pickups.swap_remove(loss)
+}
+
+pub fn Desk.withdraw(edit self, loss: LossId) {
+  if not @is_searching(loss) { fail Refusal.settled }
+  @withdrawn.add(loss)
+}
+
+pub fn Desk.reopen(edit self, loss: LossId) { _ = @withdrawn.swap_remove(loss) }

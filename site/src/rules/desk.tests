@@ -1,0 +1,66 @@
+import ./examples { busy_desk, found_gloves, january, lost_gloves, morning_runs, on }
+
+fn candidate_ids(desk: Desk, loss: Str) -> List<Text> {
+  desk.candidates(lost_gloves(loss)).map(item => item.id)
+}
+
+test "a promised item is nobody else's, and its claimant gets no second one" {
+  var desk = busy_desk()
+  expect candidate_ids(desk, "C-2") == ["F-1", "F-2"]
+  desk.confirm("C-1", "F-1", january(8))
+  expect candidate_ids(desk, "C-2") == ["F-2"]
+  expect desk.confirm("C-2", "F-1", january(8)) fails Refusal.settled
+  expect desk.confirm("C-1", "F-2", january(8)) fails Refusal.settled
+  expect desk.confirm("C-2", "F-3", january(8)) fails Refusal.not_possible
+}
+
+test "a rejection is for one claim, and can be taken back" {
+  var desk = busy_desk()
+  desk.reject("C-1", "F-1")
+  expect candidate_ids(desk, "C-1") == ["F-2"] and candidate_ids(desk, "C-2") == ["F-1", "F-2"]
+  desk.reconsider("C-1", "F-1")
+  expect candidate_ids(desk, "C-1") == ["F-1", "F-2"]
+}
+
+test "a canceled pickup frees the item for others, unless it has been handed over" {
+  var desk = busy_desk()
+  desk.confirm("C-1", "F-1", january(8))
+  desk.cancel_pickup("C-1")
+  expect desk.is_searching("C-1") and candidate_ids(desk, "C-1") == ["F-2"]
+  desk.confirm("C-2", "F-1", january(8))
+  desk.hand_over("C-2", january(9))
+  expect desk.cancel_pickup("C-2") fails Refusal.settled
+}
+
+test "the records behind a promise can't be changed" {
+  var desk = busy_desk()
+  desk.confirm("C-1", "F-1", january(8))
+  expect desk.put_item(found_gloves("F-1", "401", on(1, "12:00"))) fails Refusal.settled
+  expect desk.put_loss(lost_gloves("C-1")) fails Refusal.settled
+  expect desk.withdraw("C-1") fails Refusal.settled
+}
+
+test "a question is asked once, and never with a giveaway" {
+  var desk = busy_desk()
+  expect desk.ask("C-1", :marking, "Has it a reindeer?") fails Refusal.gives_away("reindeer")
+  desk.ask("C-1", :marking, "Any pattern?")
+  expect desk.ask("C-1", :marking, "Any pattern?") fails Refusal.already_asked
+  desk.record_reply("C-1", :marking, "A moose")
+  expect desk.questions_to("C-1").map(it => it.reply) == [some("A moose")]
+  expect desk.questions_to("C-2").is_empty()
+}
+
+test "runs that are loaded again aren't doubled, and the others stay" {
+  var desk = busy_desk()
+  desk.put_runs(morning_runs()[1..])
+  expect desk.runs == morning_runs()
+}
+
+test "saved text that promises one item twice isn't read" {
+  var desk = busy_desk()
+  desk.confirm("C-1", "F-1", january(8))
+  desk.confirm("C-2", "F-2", january(8))
+  saved = json.encode(desk)
+  expect json.try_decode<Desk>(saved) == desk
+  expect json.try_decode<Desk>(saved.replace(`"item":"F-2"`, `"item":"F-1"`)) is none
+}
