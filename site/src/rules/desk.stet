@@ -2,6 +2,7 @@
 import json { Json }
 import text_search
 import time { Date }
+import ./disposal
 import ./pairing
 import ./questions
 import ./records { Item, ItemId, Loss, LossId, Topic }
@@ -18,7 +19,7 @@ pub data Question { loss: LossId, topic: Topic, text: Text, reply: Text? = none 
 pub Question is Json
 
 // The reason that a change is refused. The desk is then left as it was.
-pub type Refusal = not_possible | settled | gives_away(Text) | already_asked | unknown
+pub type Refusal = not_possible | settled | gives_away(Text) | already_asked | not_due | unknown
 
 pub type Desk {
   pub readonly losses: Map<LossId, Loss> = Map(),
@@ -29,6 +30,7 @@ pub type Desk {
   pub readonly pickups: Map<LossId, Pickup> = Map(),
   owners: Map<ItemId, LossId> = Map(),
   pub readonly withdrawn: Set<LossId> = Set(),
+  pub readonly disposed: Map<ItemId, Date> = Map(),
   pub holding_days: HoldingDays = 90,
 }
   claim every id, loss in @losses { loss.id == id }
@@ -36,6 +38,7 @@ pub type Desk {
   // An item has room for just one owner, and every pickup is for that owner.
   claim every id, pickup in @pickups { pickup.loss == id and @owners.get(pickup.item) == id }
   claim every item, owner in @owners { @pickups.get(owner)?.item == item }
+  claim every item, _ in @disposed { not @owners.has(item) }
   // Nobody is promised an item that was found before their journey, even by a later correction.
   claim every _, pickup in @pickups {
     @items.get(pickup.item) is some(item)
@@ -55,10 +58,15 @@ pub proof fn no_item_goes_to_two(desk: Desk) {
 }
 
 // Whether an item is still there to be claimed.
-pub fn Desk.is_on_shelf(self, id: Str) -> Bool { not @owners.has(id) }
+pub fn Desk.is_on_shelf(self, id: Str) -> Bool { not @owners.has(id) and not @disposed.has(id) }
 
 // Whether a claim is still in need of an item.
 pub fn Desk.is_searching(self, id: Str) -> Bool { not @pickups.has(id) and not @withdrawn.has(id) }
+
+// A claim stays open until its item is collected, since that may yet turn out to be the wrong one.
+pub fn Desk.is_open(self, id: Str) -> Bool {
+  @pickups.get(id)?.collected is none and not @withdrawn.has(id)
+}
 
 pub fn Desk.is_rejected(self, loss: LossId, item: ItemId) -> Bool { @rejected.has((loss, item)) }
 
@@ -182,3 +190,16 @@ pub fn Desk.withdraw(edit self, loss: LossId) {
 }
 
 pub fn Desk.reopen(edit self, loss: LossId) { _ = @withdrawn.swap_remove(loss) }
+
+// Records that items have been disposed of. If any isn't on today's list, none of them is.
+pub fn Desk.dispose(edit self, ids: [ItemId], today: Date) {
+  spec was = old self
+  claim if fails { identical(self, was) }
+  claim every id, _ in @disposed {
+    was.disposed.has(id) or disposal.list(was, today).any(item => item.id == id)
+  }
+
+  listed = disposal.list(self, today)
+  if not ids.all(id => listed.any(item => item.id == id)) { fail Refusal.not_due }
+  for id in ids { @disposed[id] = today }
+}

@@ -1,0 +1,95 @@
+// Which items have been held long enough, and which of those have to stay all the same.
+import time { Date }
+import ./desk { Desk }
+import ./minutes
+import ./records { Item, ItemId, Loss }
+
+// The day on which an item was found counts as day 0.
+pub fn days_held(item: Item, today: Date) -> Int { today.day_number() - item.found / minutes.day }
+
+// Returns the items on the shelf that are past their holding period, whether or not they're wanted.
+fn overdue(desk: Desk, today: Date) -> List<Item> {
+  desk.items.values()
+    .filter(item => {
+      desk.is_on_shelf(item.id) and days_held(item, today) > desk.holding_days
+    })
+    .sorted_by(item => item.found)
+}
+
+spec fn is_wanted(desk: Desk, item: Item) -> Bool {
+  any id, loss in desk.losses { desk.is_open(id) and desk.could_own(loss, item) }
+}
+
+fn wanted_ids(desk: Desk) -> Set<ItemId> {
+  claim every id, item in desk.items {
+    if desk.is_on_shelf(id) { result.has(id) == is_wanted(desk, item) }
+  }
+
+  var wanted = Set<ItemId>()
+  for loss_id, loss in desk.losses {
+    invariant every id, item in desk.items {
+      if desk.is_on_shelf(id) {
+        wanted.has(id) == (any done, other in desk.losses {
+          not _rest.has(done) and desk.is_open(done) and desk.could_own(other, item)
+        })
+      }
+    }
+
+    if desk.is_open(loss_id) { add_candidates(edit wanted, desk, loss) }
+  }
+
+  wanted
+}
+
+fn add_candidates(edit ids: Set<ItemId>, desk: Desk, loss: Loss) {
+  claim every id, item in desk.items {
+    if desk.is_on_shelf(id) {
+      ids.has(id) == ((old ids).has(id) or desk.could_own(loss, item))
+    }
+  }
+
+  candidates = desk.candidates(loss)
+  for at, item in candidates {
+    invariant every id: ItemId {
+      ids.has(id) == ((old ids).has(id) or candidates[..at].any(done => done.id == id))
+    }
+
+    ids.add(item.id)
+  }
+}
+
+// Returns the items that may be disposed of today, oldest first.
+pub fn list(desk: Desk, today: Date) -> List<Item> {
+  // An item with an open possible claim is never listed, and nor is one that someone was promised.
+  claim every item in result { not is_wanted(desk, item) }
+  claim every item in result {
+    every _, pickup in desk.pickups { pickup.item != item.id }
+  }
+
+  claim every item in result {
+    desk.is_on_shelf(item.id) and days_held(item, today) > desk.holding_days
+  }
+
+  // Everything else that's overdue is listed.
+  claim every id, item in desk.items {
+    if desk.is_on_shelf(id) and days_held(item, today) > desk.holding_days {
+      is_wanted(desk, item) or result.has(item)
+    }
+  }
+
+  wanted = wanted_ids(desk)
+  overdue(desk, today).filter(item => not wanted.has(item.id))
+}
+
+// An overdue item, and the open claims that keep it off the list.
+pub data Hold { item: Item, losses: List<Loss> }
+
+pub fn holds(desk: Desk, today: Date) -> List<Hold> {
+  var claimants = Map<ItemId, List<Loss>>()
+  for id, loss in desk.losses {
+    if not desk.is_open(id) { continue }
+    for item in desk.candidates(loss) { claimants.get_or_insert(item.id, []).push(loss) }
+  }
+
+  overdue(desk, today).filter_map(item => Hold { item, losses: try claimants.get(item.id) })
+}

@@ -1,0 +1,50 @@
+import ./desk { Refusal }
+import ./examples { busy_desk, found_gloves, january, on }
+
+fn short_hold() -> Desk {
+  var desk = busy_desk()
+  desk.holding_days = 10
+  desk
+}
+
+fn listed(desk: Desk, day: Int = 31) -> List<Text> { list(desk, january(day)).map(item => item.id) }
+
+test "an item is listed on the day after its holding period ends" {
+  expect listed(short_hold(), day: 14).is_empty()
+  expect listed(short_hold(), day: 15) == ["F-3"]
+}
+
+test "an item stays until every claim that it could answer is settled" {
+  var desk = short_hold()
+  held = holds(desk, january(31)).map(hold => (hold.item.id, hold.losses.size))
+  expect held == [("F-1", 2), ("F-2", 2)]
+  desk.reject("C-1", "F-1")
+  expect listed(desk) == ["F-3"]
+  desk.withdraw("C-2")
+  expect listed(desk) == ["F-1", "F-3"]
+  desk.reopen("C-2")
+  expect listed(desk) == ["F-3"]
+}
+
+test "a runner-up stays until the promised item has been collected" {
+  var desk = short_hold()
+  desk.withdraw("C-2")
+  desk.confirm("C-1", "F-1", january(8))
+  expect listed(desk) == ["F-3"]
+  desk.hand_over("C-1", january(9))
+  expect listed(desk) == ["F-3", "F-2"]
+}
+
+test "an item stays if its vehicle's runs were never loaded" {
+  var desk = short_hold()
+  desk.put_item(found_gloves("F-4", "999", on(4, "12:00")))
+  expect listed(desk) == ["F-3"]
+}
+
+test "only what's on the list can be disposed of, and only once" {
+  var desk = short_hold()
+  expect desk.dispose(["F-3", "F-1"], january(31)) fails Refusal.not_due
+  desk.dispose(["F-3"], january(31))
+  expect listed(desk).is_empty() and not desk.is_on_shelf("F-3")
+  expect desk.dispose(["F-3"], january(31)) fails Refusal.not_due
+}
