@@ -1,0 +1,99 @@
+// The pairs that the clerk is shown, in the order in which she should look at them.
+import ./desk { Desk, Question }
+import ./minutes
+import ./pairing { Finding }
+import ./questions
+import ./records { Detail, Item, Loss }
+import ./runs { Ride }
+
+// An item that could be a claimant's. `ride` is none if its vehicle couldn't be followed.
+pub data Pair { item: Item, ride: Ride?, shared_words: List<Text>, score: Int }
+
+// The stages are in the queue's order.
+pub table Stage | label: Str {
+  replied       | "Replied"
+  to_review     | "To review"
+  waiting       | "Waiting for a reply"
+  no_match      | "Nothing found yet"
+}
+
+// A claim that still needs an item, with its pairs, the likeliest first.
+pub data Case { loss: Loss, pairs: List<Pair>, questions: List<Question> }
+
+pub fn Case.stage(self) -> Stage {
+  if @pairs.is_empty() { return :no_match }
+  if @questions.any(question => question.reply is none) { return :waiting }
+  if @questions.is_empty() { :to_review } else { :replied }
+}
+
+pub fn cases(desk: Desk) -> List<Case> {
+  // An item that was found before the claimed journey is never proposed.
+  claim every case in result {
+    every pair in case.pairs { pair.item.found >= case.loss.journey.earliest }
+  }
+
+  // Nor is one that has been promised to anyone, or disposed of.
+  claim every case in result {
+    every pair in case.pairs { desk.is_on_shelf(pair.item.id) }
+  }
+
+  desk.losses.values()
+    .filter(loss => desk.is_searching(loss.id))
+    .map(loss => case_for(desk, loss))
+    .sorted_by(case => (Int(case.stage()), -(case.pairs.first()?.score else 0)))
+}
+
+fn case_for(desk: Desk, loss: Loss) -> Case {
+  claim result.loss == loss
+  claim every pair in result.pairs { desk.candidates(loss).has(pair.item) }
+
+  trail = pairing.follow(loss.journey, desk.runs)
+  questions = desk.questions_to(loss.id)
+  pairs = desk.candidates(loss).map(item => pair_up(loss, item, trail.ride_to(item), questions))
+  Case { loss, pairs: pairs.sorted_by(pair => -pair.score), questions }
+}
+
+// The score only orders the pairs. No pair is dropped for a low one.
+fn pair_up(loss: Loss, item: Item, ride: Ride?, asked: [Question]) -> Pair {
+  claim result.item == item
+
+  shared_words = pairing.shared_words(loss.look, item.look)
+  looks = 8 * min(shared_words.size, 4) + (if loss.look.color == item.look.color { 15 } else { 0 })
+  secrets = item.details.sum(detail => detail_points(detail, item, loss, asked))
+  Pair { item, ride, shared_words, score: looks + ride_points(ride, item) + secrets }
+}
+
+// The sooner an item turned up after the ride, the likelier it was left on it.
+fn ride_points(ride: Ride?, item: Item) -> Int {
+  ridden = ride else return 0
+  hours = (item.found - ridden.boarding().at) / minutes.hour
+  60 - min(hours, 24)
+}
+
+fn detail_points(detail: Detail, item: Item, loss: Loss, asked: [Question]) -> Int {
+  if reply_about(detail, asked) is some(reply) {
+    return if questions.echo(detail, item, reply).is_strong() { 150 } else { -20 }
+  }
+
+  if questions.echo(detail, item, loss.look.description).is_strong() { 40 } else { 0 }
+}
+
+pub fn reply_about(detail: Detail, asked: [Question]) -> Text? {
+  asked.first_where(question => question.topic == detail.topic)?.reply
+}
+
+// An item on the shelf, and what the desk makes of it for one claim.
+pub data Sifted { item: Item, finding: Finding, is_rejected: Bool }
+
+// Returns all the items on the shelf that are of the kind that was lost, to show how few are left.
+pub fn sift(desk: Desk, loss: Loss) -> List<Sifted> {
+  trail = pairing.follow(loss.journey, desk.runs)
+  var sifted = List<Sifted>()
+  for id, item in desk.items {
+    finding = pairing.judge(loss, trail, item)
+    if finding == :other_kind or not desk.is_on_shelf(id) { continue }
+    sifted.push(Sifted { item, finding, is_rejected: desk.is_rejected(loss.id, id) })
+  }
+
+  sifted
+}

@@ -1,0 +1,43 @@
+import ./examples { busy_desk, found_gloves, january, lost_gloves, on }
+
+fn proposed(desk: Desk) -> List<Text> {
+  cases(desk).map(case => "{case.loss.id}: {case.pairs.map(pair => pair.item.id).join(" ")}")
+}
+
+test "an item that turned up sooner comes first, and one that can't be traced comes last" {
+  var desk = busy_desk()
+  desk.withdraw("C-2")
+  desk.put_item(found_gloves("F-4", "", on(4, "08:20")))
+  desk.put_item(found_gloves("F-5", "401", on(4, "08:40")))
+  expect proposed(desk) == ["C-1: F-5 F-1 F-2 F-4"]
+}
+
+test "words in common count for more than a few hours" {
+  var desk = busy_desk()
+  var loss = lost_gloves("C-1")
+  var item = found_gloves("F-4", "401", on(4, "13:00"))
+  (loss.look.description, item.look.description) = ("Leather ones", "Soft leather")
+  desk.put_loss(loss)
+  desk.put_item(item)
+  expect proposed(desk) == ["C-1: F-4 F-1 F-2", "C-2: F-1 F-4 F-2"]
+}
+
+test "a question sends its claim to the back, and the reply brings the right item to the front" {
+  var desk = busy_desk(), item = found_gloves("F-2", "401", on(5, "12:00"))
+  item.details = [Detail { topic: :marking, text: "A white snowflake" }]
+  desk.put_item(item)
+  desk.ask("C-1", :marking, "Any pattern?")
+  expect proposed(desk) == ["C-2: F-1 F-2", "C-1: F-1 F-2"]
+  desk.record_reply("C-1", :marking, "Snowflakes!")
+  expect proposed(desk) == ["C-1: F-2 F-1", "C-2: F-1 F-2"]
+  expect cases(desk).map(case => case.stage()) == [Stage.replied, :to_review]
+}
+
+test "a claim leaves the queue when it's confirmed, but stays when nothing is left for it" {
+  var desk = busy_desk()
+  desk.confirm("C-1", "F-1", january(8))
+  desk.reject("C-2", "F-2")
+  expect cases(desk).map(case => (case.loss.id, case.stage())) == [("C-2", Stage.no_match)]
+  sifted = sift(desk, lost_gloves("C-2")).map(it => (it.item.id, it.finding, it.is_rejected))
+  expect sifted == [("F-2", Finding.carried, true), ("F-3", :other_vehicle, false)]
+}
