@@ -1,0 +1,50 @@
+// Small pieces of text that several screens share.
+import locale
+import ../rules/minutes { Minute }
+import ../rules/records { Item }
+import ../rules/runs { Journey }
+import ../rules/words
+
+// Such as "Thu Jan 7".
+pub fn day(minute: Minute) -> Text {
+  date = minutes.date_of(minute)
+  "{locale.date(date, :short_weekday)} {locale.date(date, :month_and_day)}"
+}
+
+pub fn moment(minute: Minute) -> Text { "{day(minute)}, {minutes.clock(minute)}" }
+
+pub fn window(journey: Journey) -> Text {
+  "{moment(journey.earliest)}–{minutes.clock(journey.latest)}"
+}
+
+pub fn route(journey: Journey) -> Text {
+  match (journey.from, journey.to) {
+    ("", "") => "Stops not remembered"
+    (from, "") => "From {from}"
+    ("", to) => "To {to}"
+    (from, to) => "{from} → {to}"
+  }
+}
+
+pub fn place(item: Item) -> Text {
+  if item.vehicle.is_empty() { "Tram not known" } else { "Tram {item.vehicle}" }
+}
+
+// A line has the same one of seven colors wherever it's drawn.
+pub fn line_color(line: Str) -> Int { line.bytes.sum(byte => Int(byte)) % 7 }
+
+pub view LineBadge(line: Str) {
+  if not line.is_empty() {
+    <span class="line-badge line-{line_color(line)}">
+      <span class="sr-only">"Line "</span>{line}
+    </span>
+  }
+}
+
+// Draws a text with some of its words marked.
+pub view Marked(text: Str, marked: [Text]) {
+  for i, piece in text.split(' ').list() key i {
+    if i > 0 { " " }
+    if words.found_in(marked, piece).is_empty() { {piece} } else { <mark>{piece}</mark> }
+  }
+}

@@ -1,0 +1,101 @@
+// The queue: the open claims down one side, and one pair at a time beside them.
+import icons { Icon }
+import ../app { Layout }
+import ../parts/thing { Thing }
+import ../rules/queue { Case, Pair, Stage }
+import ../state
+import ./cards { ItemTag, LossCard }
+import ./place
+
+view Queue() at "/" in Layout {
+  <title>"Lost on the Tram"</title>
+  if place.case is some(case) {
+    <main class="queue">
+      <CaseList current={case.loss.id}/>
+      <div class="case">
+        <Heading case={case}/>
+        if place.pair is some(pair) {
+          <PairSheet case={case} pair={pair} key="{case.loss.id} {pair.item.id}"/>
+        } else {
+          <NothingFound case={case}/>
+        }
+      </div>
+    </main>
+  } else {
+    <main class="flow narrow">
+      <div class="empty">
+        <Icon name={icons.party_popper}/>
+        <h1>"Nobody is waiting"</h1>
+        <p>"There are no claims in the queue."</p>
+      </div>
+    </main>
+  }
+}
+
+view CaseList(current: Str) {
+  <aside aria-label="Open claims">
+    for stage in Stage.all if state.cases.any(case => case.stage() == stage) {
+      <h2 class="eyebrow">{stage.label}</h2>
+      for case in state.cases if case.stage() == stage key case.loss.id {
+        <button
+          class="plain claimant"
+          aria-label="Open {case.loss.name}’s claim"
+          aria-current={if case.loss.id == current { "true" }}
+          on.click={place.go_to(case.loss.id)}
+        >
+          <Thing look={case.loss.look}/>
+          <span>
+            <strong>{case.loss.name}</strong>
+            <small>"{case.loss.look.title()} · {case.pairs.size.with_noun("pair", "pairs")}"</small>
+          </span>
+        </button>
+      }
+    }
+  </aside>
+}
+
+view Heading(case: Case) {
+  <header>
+    <h1>
+      if case.pairs.is_empty() {
+        "Nothing yet for {case.loss.name}"
+      } else {
+        "Is this {case.loss.name}’s?"
+      }
+    </h1>
+    if case.pairs.size > 1 {
+      <div class="pager">
+        <button class="icon" aria-label="Previous pair" on.click={place.step_pair(-1)}>
+          <Icon name={icons.chevron_left}/>
+        </button>
+        <span role="status">"Pair {place.pair_index + 1} of {case.pairs.size}"</span>
+        <button class="icon" aria-label="Next pair" on.click={place.step_pair(1)}>
+          <Icon name={icons.chevron_right}/>
+        </button>
+      </div>
+    }
+  </header>
+}
+
+view PairSheet(case: Case, pair: Pair) {
+  <div class="sheet">
+    <div class="cards">
+      <LossCard loss={case.loss} marked={pair.shared_words}/>
+      <ItemTag item={pair.item} marked={pair.shared_words}/>
+    </div>
+  </div>
+}
+
+view NothingFound(case: Case) {
+  <div class="sheet alone">
+    <div class="cards">
+      <LossCard loss={case.loss}/>
+      <div class="empty">
+        <Icon name={icons.search_x}/>
+        <p>
+          "Nothing on the shelf fits. The claim stays open, and each new item is tried against it."
+        </p>
+      </div>
+    </div>
+  </div>
+}
