@@ -6,6 +6,7 @@ import ../rules/queue { Case, Pair, Stage }
 import ../state
 import ./cards { ItemTag, LossCard }
 import ./place
+import ./vehicle_day { Untraced, VehicleDay }
 
 view Queue() at "/" in Layout {
   <title>"Lost on the Tram"</title>
@@ -83,6 +84,11 @@ view PairSheet(case: Case, pair: Pair) {
       <LossCard loss={case.loss} marked={pair.shared_words}/>
       <ItemTag item={pair.item} marked={pair.shared_words}/>
     </div>
+    if pair.ride is some(ride) {
+      <VehicleDay ride={ride} item={pair.item}/>
+    } else {
+      <Untraced loss={case.loss} item={pair.item}/>
+    }
   </div>
 }
 
