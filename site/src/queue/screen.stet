@@ -6,6 +6,7 @@ import ../rules/queue { Case, Pair, Stage }
 import ../state
 import ./cards { ItemTag, LossCard }
 import ./place
+import ./shelf { Shelf }
 import ./vehicle_day { Untraced, VehicleDay }
 
 view Queue() at "/" in Layout {
@@ -89,6 +90,7 @@ view PairSheet(case: Case, pair: Pair) {
     } else {
       <Untraced loss={case.loss} item={pair.item}/>
     }
+    <Shelf case={case}/>
   </div>
 }
 
@@ -103,5 +105,6 @@ view NothingFound(case: Case) {
         </p>
       </div>
     </div>
+    <Shelf case={case}/>
   </div>
 }

@@ -1,0 +1,66 @@
+// All the lookalikes on the shelf, in heaps by what rules them out.
+import ../parts/labels
+import ../parts/thing { Thing }
+import ../rules/pairing { Finding }
+import ../rules/queue { Case, Sifted }
+import ../state
+import ./place
+
+// A larger heap is still counted in full.
+const most_drawn = 400
+
+table Heap      | label: Str                               | finding: Finding {
+  other_vehicle | "On a tram that can’t have carried them" | :other_vehicle
+  found_before  | "Found before the journey"               | :found_before
+  long_after    | "Found over a week later"                | :found_long_after
+  other_color   | "Another color"                          | :other_color
+}
+
+pub view Shelf(case: Case) {
+  live sifted = queue.sift(state.desk, case.loss)
+
+  <section class="panel shelf">
+    <h2>
+      "{@sifted.size.with_commas()} like it on the shelf, and {case.pairs.size} could be theirs"
+    </h2>
+    if not case.pairs.is_empty() {
+      <Row label="Could be theirs" count={case.pairs.size}>
+        for i, pair in case.pairs key pair.item.id {
+          <button
+            class="small"
+            aria-label="Show {pair.item.id}"
+            aria-pressed={i == place.pair_index}
+            on.click={place.go_to(case.loss.id, item: pair.item.id)}
+          >
+            <Thing look={pair.item.look} size={20}/>
+            <span class="code">{pair.item.id}</span>
+          </button>
+        }
+      </Row>
+    }
+    for heap in Heap.all {
+      <RuledOut label={heap.label} heap={@sifted.filter(it => it.finding == heap.finding)}/>
+    }
+  </section>
+}
+
+view RuledOut(label: Str, heap: List<Sifted>) {
+  if heap.is_empty() { return }
+  <Row label={label} count={heap.size}>
+    for it in heap[..min(heap.size, most_drawn)] key it.item.id {
+      <span
+        class="ruled-out"
+        title="{it.item.id} · {labels.place(it.item)} · {labels.moment(it.item.found)}"
+      >
+        <Thing look={it.item.look} size={17}/>
+      </span>
+    }
+  </Row>
+}
+
+view Row(label: Str, count: Int, children: view()) {
+  <div class="heap">
+    <p><b>{count.with_commas()}</b> " " <span>{label}</span></p>
+    <div class="things">children()</div>
+  </div>
+}

@@ -1,0 +1,33 @@
+import test_tabs { css }
+import ../helpers { open_desk, small_desk }
+import ../rules/examples { found_gloves, on }
+
+with test_tabs
+
+test "each lookalike is counted once, under what rules it out" {
+  var desk = small_desk()
+  var red = found_gloves("F-4", "401", on(4, "12:00"))
+  var hat = found_gloves("F-5", "401", on(4, "12:00"))
+  (red.look.color, hat.look.kind) = (:red, :hat)
+  for item in [red, hat] { desk.put_item(item) }
+  for day in 1..=3 {
+    desk.put_item(found_gloves("E-{day}", "401", on(day, "12:00")))
+  }
+
+  for day in 20..=23 {
+    desk.put_item(found_gloves("L-{day}", "401", on(day, "12:00")))
+  }
+
+  tab = open_desk(desk)
+  expect tab.texts(css(".shelf h2")) == ["11 like it on the shelf, and 2 could be theirs"]
+  expect tab.texts(css(".heap p")) == [
+    "2 Could be theirs",
+    "1 On a tram that can’t have carried them",
+    "3 Found before the journey",
+    "4 Found over a week later",
+    "1 Another color",
+  ]
+  expect tab.count(css(".ruled-out")) == 9
+  tab.click("Show F-2")
+  expect tab.is_visible("Found · F-2")
+}
