@@ -2,6 +2,7 @@
 import calls { CallError }
 import icons { Icon }
 import router
+import widgets/toasts
 import ./queue/screen
 import ./state
 
@@ -14,8 +15,13 @@ pub view Layout(children: view()) {
       <nav>
         <NavLink to="/" icon={icons.inbox} label="Queue" count={@to_review}/>
       </nav>
+      <button class="ghost" aria-label="Undo" disabled={not state.can_undo} on.click={state.undo()}>
+        <Icon name={icons.undo_2}/>
+        <span class="wide-only">"Undo"</span>
+      </button>
     </header>
     children()
+    <toasts.ToastList/>
   </div>
 }
 

@@ -2,18 +2,59 @@
 import locale
 import storage
 import time { Date }
+import extra/undo
+import widgets/toasts
+import ./rules/desk { Desk, Refusal }
 import ./rules/queue
 import ./sample/sample
 
 const check_date_every = 1m
+const undo_steps = 30
 
 pub var today = local_date()
 var first_desk = sample.desk(local_date())
 
-live store = storage.slot("desk", @first_desk)
+var history = undo.History<Desk>.new(max_steps: undo_steps)
+
+// An undo after another tab's change would erase that tab's work.
+live store = storage.slot("desk", @first_desk, on.outside_change: @history.clear())
 
 pub live desk = @store.value
 pub live cases = queue.cases(@desk)
+pub live can_undo = @history.can_undo()
+
+// Makes a change that can be undone. If the desk refuses it, this says why and returns false.
+pub fn change(make_change: pure fn(edit Desk) fails Refusal) -> ignorable Bool {
+  before = @store.change(desk => {
+    before = copy desk
+    make_change(edit desk)
+    before
+  }) catch refusal {
+    toasts.show(explain(refusal), kind: :error)
+    return false
+  }
+
+  @history.record(before)
+  true
+}
+
+pub fn undo() {
+  var earlier = copy @store.value
+  if not @history.undo(edit earlier) { return }
+  @store.set(earlier)
+  toasts.show("The last change was undone.")
+}
+
+fn explain(refusal: Refusal) -> Text {
+  match refusal {
+    :not_possible => "That item can no longer be theirs."
+    :settled => "That has been settled already."
+    :gives_away(secret) => "“{secret}” would give a detail away."
+    :already_asked => "They have been asked about that already."
+    :not_due => "The disposal list has changed, so nothing was disposed of."
+    :unknown => "That is no longer on the desk."
+  }
+}
 
 fn local_date() -> Date { locale.local_date(Clock.now()) else time.date(Clock.now()) }
 

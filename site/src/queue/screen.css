@@ -45,6 +45,25 @@ h1 { margin: 0; font-size: 1.75rem; overflow-wrap: anywhere; }
 
 .sheet { display: grid; grid-template-columns: minmax(0, 1fr); gap: 0.85rem; }
 
+.sheet:not(.alone) {
+  grid-template: auto 1fr / minmax(0, 1fr) 21rem;
+  align-items: start;
+  animation: arrive 0.35s ease-out;
+}
+
+.evidence, .verdict { display: grid; grid-template-columns: minmax(0, 1fr); gap: 0.85rem; }
+
+.verdict { grid-area: 1 / 2 / span 2; }
+
+@keyframes arrive { from { opacity: 0; translate: 0 0.6rem; } }
+
+@media (prefers-reduced-motion) { .sheet:not(.alone) { animation: none; } }
+
+@media (width < 58rem) {
+  .sheet:not(.alone) { grid-template: none / minmax(0, 1fr); }
+  .verdict { grid-area: auto; }
+}
+
 .cards { display: grid; grid-template-columns: repeat(auto-fit, minmax(16rem, 1fr)); gap: 0.85rem; }
 
 /* In a narrow window, the claims are one row that scrolls sideways. */

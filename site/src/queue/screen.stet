@@ -5,6 +5,7 @@ import ../parts/thing { Thing }
 import ../rules/queue { Case, Pair, Stage }
 import ../state
 import ./cards { ItemTag, LossCard }
+import ./decision { Decision }
 import ./place
 import ./shelf { Shelf }
 import ./vehicle_day { Untraced, VehicleDay }
@@ -81,15 +82,20 @@ view Heading(case: Case) {
 
 view PairSheet(case: Case, pair: Pair) {
   <div class="sheet">
-    <div class="cards">
-      <LossCard loss={case.loss} marked={pair.shared_words}/>
-      <ItemTag item={pair.item} marked={pair.shared_words}/>
+    <div class="evidence">
+      <div class="cards">
+        <LossCard loss={case.loss} marked={pair.shared_words}/>
+        <ItemTag item={pair.item} marked={pair.shared_words}/>
+      </div>
+      if pair.ride is some(ride) {
+        <VehicleDay ride={ride} item={pair.item}/>
+      } else {
+        <Untraced loss={case.loss} item={pair.item}/>
+      }
     </div>
-    if pair.ride is some(ride) {
-      <VehicleDay ride={ride} item={pair.item}/>
-    } else {
-      <Untraced loss={case.loss} item={pair.item}/>
-    }
+    <div class="verdict">
+      <Decision loss={case.loss} item={pair.item}/>
+    </div>
     <Shelf case={case}/>
   </div>
 }

@@ -4,6 +4,7 @@ import ../parts/thing { Thing }
 import ../rules/pairing { Finding }
 import ../rules/queue { Case, Sifted }
 import ../state
+import ./decision
 import ./place
 
 // A larger heap is still counted in full.
@@ -34,6 +35,16 @@ pub view Shelf(case: Case) {
           >
             <Thing look={pair.item.look} size={20}/>
             <span class="code">{pair.item.id}</span>
+          </button>
+        }
+      </Row>
+    }
+    rejected = @sifted.filter(it => it.is_rejected and it.finding.is_possible)
+    if not rejected.is_empty() {
+      <Row label="Rejected by you" count={rejected.size}>
+        for it in rejected key it.item.id {
+          <button class="small ghost" on.click={decision.reconsider(case.loss.id, it.item.id)}>
+            "Reconsider {it.item.id}"
           </button>
         }
       </Row>

@@ -1,0 +1,66 @@
+// Confirming or rejecting the pair that's shown.
+import icons { Icon }
+import widgets/toasts
+import ../rules/records { Item, ItemId, Loss, LossId }
+import ../state
+import ./place
+
+// The next pair's buttons appear under the pointer, where a double click would decide it unseen.
+action pause() {
+  restart if running
+
+  await sleep(600ms)
+}
+
+pub fn confirm(loss: Loss, item: Item) {
+  if pause.running { return }
+  today = state.today
+  if not state.change(desk => desk.confirm(loss.id, item.id, today)) { return }
+  toasts.show("{item.id} is promised to {loss.name}. The notice is under Pickups.", kind: :success)
+
+  // The claim has left the queue, but an undo comes back to it.
+  place.go_to(loss.id, item: item.id)
+  pause()
+}
+
+pub fn reject(loss: Loss, item: Item) {
+  if pause.running { return }
+  if not state.change(desk => desk.reject(loss.id, item.id)) { return }
+  toasts.show("{item.id} won’t be proposed to {loss.name} again.")
+  place.go_to(loss.id, item: item.id)
+  pause()
+}
+
+pub fn reconsider(loss: LossId, item: ItemId) {
+  if state.change(desk => desk.reconsider(loss, item)) { place.go_to(loss, item: item) }
+}
+
+pub view Decision(loss: Loss, item: Item) {
+  live rivals = state.cases.filter(case => {
+    case.loss.id != loss.id and case.pairs.any(pair => pair.item.id == item.id)
+  })
+
+  <section class="panel" aria-label="Your decision">
+    if not @rivals.is_empty() {
+      <p class="rivals">
+        <Icon name={icons.users}/>
+        <span>
+          "This item could also belong to "
+          for i, rival in @rivals key rival.loss.id {
+            if i > 0 { " or " }
+            <button class="link" on.click={place.go_to(rival.loss.id, item: item.id)}>
+              {rival.loss.name}
+            </button>
+          }
+          "."
+        </span>
+      </p>
+    }
+    <div class="buttons">
+      <button on.click={reject(loss, item)}><Icon name={icons.x}/>"Reject"</button>
+      <button class="primary" on.click={confirm(loss, item)}>
+        <Icon name={icons.check}/>"Confirm"
+      </button>
+    </div>
+  </section>
+}
