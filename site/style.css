@@ -72,3 +72,6 @@ mark {
   line-height: 1.35rem;
   text-align: center;
 }
+
+/* The usual corner would cover Confirm. */
+@media (width >= 58rem) { .toasts { --toasts-inset: auto auto 1rem 1rem; } }

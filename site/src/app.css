@@ -18,3 +18,5 @@
 }
 
 .brand { color: var(--tram-cream); font: 700 1.25rem var(--font-heading); }
+
+nav a:is([aria-current], :hover) { background: #ffffff22; }

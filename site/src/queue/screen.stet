@@ -4,6 +4,7 @@ import ../app { Layout }
 import ../parts/thing { Thing }
 import ../rules/queue { Case, Pair, Stage }
 import ../state
+import ./asking { Asking }
 import ./cards { ItemTag, LossCard }
 import ./decision { Decision }
 import ./place
@@ -94,6 +95,7 @@ view PairSheet(case: Case, pair: Pair) {
       }
     </div>
     <div class="verdict">
+      <Asking case={case} item={pair.item}/>
       <Decision loss={case.loss} item={pair.item}/>
     </div>
     <Shelf case={case}/>

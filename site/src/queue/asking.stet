@@ -1,0 +1,142 @@
+// The item's undisclosed details, the question that's drafted from one, and the claimant's replies.
+import browser
+import icons { Icon }
+import widgets/toasts
+import ../parts/labels { Marked }
+import ../rules/desk { Question }
+import ../rules/questions
+import ../rules/queue { Case }
+import ../rules/records { Detail, Item, Loss, LossId, Topic }
+import ../sample/sample
+import ../state
+import ./place
+
+// A half-typed reply is kept here, so that it outlasts a look at another pair.
+var typed_replies = Map<(LossId, Topic), Text>()
+
+pub view Asking(case: Case, item: Item) {
+  live next = questions.detail_to_ask(item, case.loss, case.questions.map(it => it.topic))
+
+  <section class="panel">
+    <h2>"Only the owner would know"</h2>
+    for i, detail in item.details key i { <Secret detail={detail} item={item} case={case}/> }
+    for question in case.questions key question.topic {
+      <Exchange question={question} item={item} loss={case.loss}/>
+    }
+    if case.stage() == :waiting { return }
+    if @next is some(detail) {
+      <Draft case={case} item={item} topic={detail.topic} key={detail.topic}/>
+    } else if item.details.is_empty() {
+      <p class="muted">"No identifying detail was recorded for this item."</p>
+    } else {
+      <p class="muted">"There’s nothing more to ask about this item."</p>
+    }
+  </section>
+}
+
+view Secret(detail: Detail, item: Item, case: Case) {
+  reply = queue.reply_about(detail, case.questions)
+  echo = questions.echo(detail, item, reply else "")
+
+  <div class="secret">
+    <p class="eyebrow"><Icon name={icons.eye_off}/>"{detail.topic.label} · staff only"</p>
+    <p class="detail"><Marked text={detail.text} marked={echo.matched}/></p>
+    if reply is not none {
+      <small class={if echo.is_strong() { "success" } else { "warning" }}>
+        "The reply has {echo.matched.size} of its {echo.total.with_noun("key word", "key words")}."
+      </small>
+    } else if questions.is_disclosed(detail, item, case.loss) {
+      <small>"Already in a description, so it won’t be asked."</small>
+    }
+  </div>
+}
+
+view Exchange(question: Question, item: Item, loss: Loss) {
+  <div class="exchange">
+    <p class="bubble asked">{question.text}</p>
+    if question.reply is some(reply) {
+      details = item.details.filter(detail => detail.topic == question.topic)
+      matched = details.flat_map(detail => questions.echo(detail, item, reply).matched)
+      <p class="bubble replied"><Marked text={reply} marked={matched}/></p>
+    } else {
+      <ReplyForm loss={loss} topic={question.topic}/>
+    }
+  </div>
+}
+
+view ReplyForm(loss: Loss, topic: Topic) {
+  live typed = @typed_replies.get((loss.id, topic)) else ""
+
+  <form on.submit={record_reply(loss.id, topic, @typed.trim())}>
+    <label>
+      "Their reply"
+      <textarea
+        rows="2"
+        value={@typed}
+        on.input={@typed_replies[(loss.id, topic)] = value}
+      ></textarea>
+    </label>
+    <div class="row">
+      <button class="small" disabled={@typed.is_blank()}>"Save reply"</button>
+      if sample.reply(loss, topic) is some(reply) {
+        <button type="button" class="small primary" on.click={record_reply(loss.id, topic, reply)}>
+          "Get a made-up reply"
+        </button>
+      }
+    </div>
+  </form>
+}
+
+// The reply may put another item first, so that one is shown.
+fn record_reply(loss: LossId, topic: Topic, reply: Text) {
+  if not state.change(desk => desk.record_reply(loss, topic, reply)) { return }
+  _ = @typed_replies.swap_remove((loss, topic))
+  shown = place.pair?.item.id
+  place.go_to(loss)
+  if place.pair?.item.id is some(best) and shown != best {
+    toasts.show("After that reply, {best} is the likeliest.")
+  }
+}
+
+view Draft(case: Case, item: Item, topic: Topic) {
+  live candidates = case.pairs.map(pair => pair.item)
+  var text = questions.draft(topic, case.pairs.map(pair => pair.item)) else ""
+  live giveaway = questions.giveaway(@text, @candidates)
+
+  <form on.submit={ask(case.loss, item, topic, @text)}>
+    <label>
+      "Question to ask"
+      <textarea
+        rows="2"
+        placeholder="Every drafted wording touches a detail, so write your own."
+        aria-invalid={@giveaway is not none}
+        value={edit @text}
+      ></textarea>
+    </label>
+    if @giveaway is some(secret) {
+      <p class="check danger" role="alert">
+        <Icon name={icons.shield_alert}/>"“{secret}” would give a detail away."
+      </p>
+    } else if not @text.is_blank() {
+      <p class="check success">
+        <Icon name={icons.shield_check}/>"Uses no key word of any pair’s details."
+      </p>
+    }
+    <button class="ask" disabled={@text.is_blank() or @giveaway is not none}>
+      <Icon name={icons.message_circle_question_mark}/>"Ask"
+    </button>
+  </form>
+}
+
+// The page can't send anything, so the question goes to the clipboard.
+action ask(loss: Loss, item: Item, topic: Topic, text: Text) {
+  overlap if running
+
+  if not state.change(desk => desk.ask(loss.id, topic, text)) { return }
+  place.go_to(loss.id, item: item.id)
+  recipient = if loss.contact.is_empty() { loss.name } else { loss.contact }
+  is_copied = await Clipboard.write(text)
+  toasts.show(
+    "{if is_copied { "Question copied" } else { "Question noted" }}. Send it to {recipient}."
+  )
+}

@@ -1,0 +1,71 @@
+import test_tabs { css, open_tab, role }
+import ../helpers { open_desk, small_desk }
+import ../rules/examples { found_gloves, lost_gloves, on }
+
+with test_tabs
+
+const usual = "Is there any lettering, picture or pattern on it? If so, what and where?"
+
+test "asking copies the draft, and the reply brings up the item that it describes" {
+  tab = open_desk(small_desk())
+  expect tab.texts(css(".detail")) == ["A red reindeer stitched on the cuff"]
+  expect tab.value("Question to ask") == usual
+  tab.click("Ask")
+  expect tab.copied() == usual
+  expect tab.texts(css("aside h2")) == ["To review", "Waiting for a reply"]
+  expect tab.is_disabled("Save reply") and not tab.is_visible("Get a made-up reply")
+  tab.type("Their reply", "Snowflakes, I think")
+  tab.click("Save reply")
+  expect tab.is_visible("Found · F-2") and tab.is_visible("After that reply, F-2 is the likeliest.")
+  expect tab.is_visible("The reply has 1 of its 2 key words.")
+  expect tab.texts(css(".verdict mark")) == ["snowflake", "Snowflakes,"]
+  tab.click("Next pair")
+  expect tab.is_visible("The reply has 0 of its 4 key words.")
+  expect tab.is_visible("There’s nothing more to ask about this item.")
+}
+
+test "a reworded question can't hint at this item, or at its lookalike" {
+  (question, word) = each(("Any REINDEERS?", "reindeer"), ("Is it snowflakes?", "snowflake"))
+  tab = open_desk(small_desk())
+  tab.type("Question to ask", question)
+  expect tab.texts(role(:alert)).has("“{word}” would give a detail away.")
+  expect tab.is_disabled("Ask")
+  tab.type("Question to ask", " ")
+  expect tab.is_disabled("Ask")
+  tab.type("Question to ask", "Any animals?")
+  tab.click("Ask")
+  expect tab.texts(css(".asked")) == ["Any animals?"]
+}
+
+test "a half-typed reply outlasts a look at another pair" {
+  tab = open_desk(small_desk())
+  tab.click("Ask")
+  tab.type("Their reply", "There's a little")
+  tab.click("Next pair")
+  expect tab.value("Their reply") == "There's a little"
+}
+
+test "a detail that the claim already gives isn't asked about" {
+  var desk = small_desk(), loss = lost_gloves("C-1")
+  loss.look.description = "With a red reindeer"
+  desk.put_loss(loss)
+  tab = open_desk(desk)
+  expect tab.is_visible("Already in a description, so it won’t be asked.")
+  expect not tab.is_visible("Ask")
+}
+
+test "an item with no detail says so" {
+  var desk = small_desk(), item = found_gloves("F-1", "401", on(4, "09:15"))
+  item.details.clear()
+  desk.put_item(item)
+  expect open_desk(desk).is_visible("No identifying detail was recorded for this item.")
+}
+
+test "a made-up claimant can answer for herself" {
+  tab = open_tab("/")
+  tab.click("Ask")
+  tab.click("Get a made-up reply")
+  expect tab.texts(css(".replied"))
+    == ["My grandmother stitched a little red reindeer under one cuff."]
+  expect tab.is_visible("The reply has 4 of its 5 key words.")
+}
