@@ -4,6 +4,7 @@ import icons { Icon }
 import router
 import widgets/toasts
 import ./queue/screen
+import ./screens/pickups
 import ./state
 
 pub view Layout(children: view()) {
@@ -14,6 +15,12 @@ pub view Layout(children: view()) {
       <a class="brand" href="/"><Icon name={icons.tram_front}/>"Lost on the Tram"</a>
       <nav>
         <NavLink to="/" icon={icons.inbox} label="Queue" count={@to_review}/>
+        <NavLink
+          to="/pickups"
+          icon={icons.ticket}
+          label="Pickups"
+          count={state.waiting_notices.size}
+        />
       </nav>
       <button class="ghost" aria-label="Undo" disabled={not state.can_undo} on.click={state.undo()}>
         <Icon name={icons.undo_2}/>

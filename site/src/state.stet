@@ -5,6 +5,7 @@ import time { Date }
 import extra/undo
 import widgets/toasts
 import ./rules/desk { Desk, Refusal }
+import ./rules/notices
 import ./rules/queue
 import ./sample/sample
 
@@ -21,6 +22,7 @@ live store = storage.slot("desk", @first_desk, on.outside_change: @history.clear
 
 pub live desk = @store.value
 pub live cases = queue.cases(@desk)
+pub live waiting_notices = notices.waiting(@desk)
 pub live can_undo = @history.can_undo()
 
 // Makes a change that can be undone. If the desk refuses it, this says why and returns false.
@@ -36,6 +38,20 @@ pub fn change(make_change: pure fn(edit Desk) fails Refusal) -> ignorable Bool {
 
   @history.record(before)
   true
+}
+
+// Makes a change that takes something off a list. The next one's buttons then appear under the
+// pointer, where a double click would decide it unseen, so for a moment nothing more is decided.
+pub fn decide(make_change: pure fn(edit Desk) fails Refusal) -> Bool {
+  if pause.running or not change(make_change) { return false }
+  pause()
+  true
+}
+
+action pause() {
+  restart if running
+
+  await sleep(500ms)
 }
 
 pub fn undo() {

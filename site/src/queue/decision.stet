@@ -5,30 +5,19 @@ import ../rules/records { Item, ItemId, Loss, LossId }
 import ../state
 import ./place
 
-// The next pair's buttons appear under the pointer, where a double click would decide it unseen.
-action pause() {
-  restart if running
-
-  await sleep(600ms)
-}
-
 pub fn confirm(loss: Loss, item: Item) {
-  if pause.running { return }
   today = state.today
-  if not state.change(desk => desk.confirm(loss.id, item.id, today)) { return }
+  if not state.decide(desk => desk.confirm(loss.id, item.id, today)) { return }
   toasts.show("{item.id} is promised to {loss.name}. The notice is under Pickups.", kind: :success)
 
   // The claim has left the queue, but an undo comes back to it.
   place.go_to(loss.id, item: item.id)
-  pause()
 }
 
 pub fn reject(loss: Loss, item: Item) {
-  if pause.running { return }
-  if not state.change(desk => desk.reject(loss.id, item.id)) { return }
+  if not state.decide(desk => desk.reject(loss.id, item.id)) { return }
   toasts.show("{item.id} won’t be proposed to {loss.name} again.")
   place.go_to(loss.id, item: item.id)
-  pause()
 }
 
 pub fn reconsider(loss: LossId, item: ItemId) {

@@ -1,0 +1,52 @@
+import test_tabs { BrowserTab, css, wait }
+import ../helpers { open_desk, small_desk }
+
+with test_tabs
+
+// The tests' clock says that it's March 1.
+const letter: List<Text> = [
+  "Dear Aino,",
+  "We believe that we have the gloves that you lost on 4.1.2027.",
+  "Please bring this notice and proof of identity to the lost property desk, and ask for item F-1.",
+  "Claim C-1, notice issued 1.3.2027.",
+]
+
+fn confirm_both() -> BrowserTab {
+  tab = open_desk(small_desk())
+  for _ in 0..2 {
+    tab.click("Confirm")
+    wait(1s)
+  }
+
+  tab.click("Pickups")
+  tab
+}
+
+test "a confirmation makes a notice to copy or print, which has no detail in it" {
+  tab = confirm_both()
+  expect tab.texts(css(".letter h2")) == ["F-1", "F-2"]
+  expect tab.texts(css("[aria-label=Pickups] .count")) == ["2"]
+  tab.click("Copy Aino’s notice")
+  expect tab.copied() == letter.join("\n\n")
+  tab.click("Print Aino’s notice")
+  expect tab.texts(css("dialog .letter > p")) == letter
+}
+
+test "a handover moves one notice to the list of returns, even with a hasty second click" {
+  tab = confirm_both()
+  tab.click("Hand over to Aino")
+  tab.click("Hand over to Bo")
+  expect tab.texts(css(".letter h2")) == ["F-2"]
+  expect tab.texts(css(".list small, .list .muted")) == ["Black gloves, F-1", "Mar 1, 2027"]
+}
+
+test "an item that isn't theirs goes to the next claimant" {
+  tab = confirm_both()
+  tab.click("Not Aino’s after all")
+  wait(1s)
+  tab.click("Not Bo’s after all")
+  expect tab.has_text(css(".empty"), "Nothing is waiting to be collected")
+  tab.click("Queue")
+  tab.click("Open Bo’s claim")
+  expect tab.is_visible("Found · F-1") and tab.count(css(".pager")) == 0
+}
