@@ -2,8 +2,10 @@
 import calls { CallError }
 import icons { Icon }
 import router
+import widgets/dialog
 import widgets/toasts
 import ./queue/screen
+import ./screens/overdue
 import ./screens/pickups
 import ./state
 
@@ -21,6 +23,12 @@ pub view Layout(children: view()) {
           label="Pickups"
           count={state.waiting_notices.size}
         />
+        <NavLink
+          to="/disposal"
+          icon={icons.archive_x}
+          label="Disposal"
+          count={state.disposal_list.size}
+        />
       </nav>
       <button class="ghost" aria-label="Undo" disabled={not state.can_undo} on.click={state.undo()}>
         <Icon name={icons.undo_2}/>
@@ -28,6 +36,7 @@ pub view Layout(children: view()) {
       </button>
     </header>
     children()
+    <dialog.ConfirmDialog/>
     <toasts.ToastList/>
   </div>
 }

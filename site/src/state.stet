@@ -5,6 +5,7 @@ import time { Date }
 import extra/undo
 import widgets/toasts
 import ./rules/desk { Desk, Refusal }
+import ./rules/disposal
 import ./rules/notices
 import ./rules/queue
 import ./sample/sample
@@ -23,6 +24,7 @@ live store = storage.slot("desk", @first_desk, on.outside_change: @history.clear
 pub live desk = @store.value
 pub live cases = queue.cases(@desk)
 pub live waiting_notices = notices.waiting(@desk)
+pub live disposal_list = disposal.list(@desk, @today)
 pub live can_undo = @history.can_undo()
 
 // Makes a change that can be undone. If the desk refuses it, this says why and returns false.
