@@ -1,0 +1,59 @@
+import ./examples { found_gloves, inbound, lost_gloves, on }
+
+fn changed(take row: Row, column: Str, text: Str) -> Row {
+  row[column] = text
+  row
+}
+
+fn loss_with(column: Str, text: Str) -> Loss {
+  read_loss(changed(write_loss(lost_gloves("C-1")), column, text))
+}
+
+fn run_with(stops: Str) -> Run {
+  read_run(changed(write_run(inbound("401", on(4, "08:00"))), "stops", stops))
+}
+
+test "each record reads back from its row, even across midnight" {
+  var loss = lost_gloves("C-1")
+  loss.journey = Journey { ..loss.journey, earliest: on(4, "23:40"), latest: on(5, "00:20") }
+  (item, run) = (found_gloves("F-1", "", on(4, "00:00")), inbound("401", on(4, "23:45")))
+  expect read_loss(write_loss(loss)) == loss
+  expect read_item(write_item(item)) == item
+  expect read_run(write_run(run)) == run
+}
+
+test "cells are read as people write them" {
+  expect loss_with("kind", " Glove ").look.kind == :gloves
+  expect loss_with("color", "Gray").look.color == :grey
+  expect loss_with("earliest", "").journey.earliest == on(4, "00:00")
+  expect loss_with("latest", "").journey.latest == on(4, "23:59")
+}
+
+test "a claim's bad cell is named" {
+  (column, text) = each(
+    ("name", " "),
+    ("kind", "sock"),
+    ("color", "teal"),
+    ("date", "1969-12-31"),
+    ("earliest", "8"),
+    ("latest", "07:59"),
+  )
+  _ = loss_with(column, text) catch bad {
+    expect bad.column == column
+    return
+  }
+
+  panic("the row was read")
+}
+
+test "a run needs two stops, with their times in order" {
+  stops =
+    each("08:00 A", "08:00 A > B", "08:00 A >", "08:10 A > 08:00 B", "23:50 A > 00:10 B > 00:05 C")
+  expect run_with(stops) fails BadCell { column: "stops", .. }
+}
+
+test "no times make a run panic" (clocks: List<(u8, u8)>) {
+  stops = clocks.map(((hours, mins)) => "{hours % 24}:{(mins % 60).zero_pad(2)} Stop").join(" > ")
+  run = run_with(stops) catch _ { return }
+  expect run.calls.size == clocks.size
+}
