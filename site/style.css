@@ -75,6 +75,3 @@ mark {
 
 /* The usual corner would cover Confirm. */
 @media (width >= 58rem) { .toasts { --toasts-inset: auto auto 1rem 1rem; } }
-
-/* A thing's picture and its name, in a table's cell. */
-.what { display: inline-flex; gap: 0.5rem; align-items: center; vertical-align: middle; }

@@ -4,6 +4,7 @@ import icons { Icon }
 import router
 import widgets/dialog
 import widgets/toasts
+import ./ledger/ledger
 import ./queue/screen
 import ./screens/overdue
 import ./screens/pickups
@@ -29,6 +30,7 @@ pub view Layout(children: view()) {
           label="Disposal"
           count={state.disposal_list.size}
         />
+        <NavLink to="/records" icon={icons.notebook_tabs} label="Records"/>
       </nav>
       <button class="ghost" aria-label="Undo" disabled={not state.can_undo} on.click={state.undo()}>
         <Icon name={icons.undo_2}/>

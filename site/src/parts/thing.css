@@ -21,3 +21,5 @@
 .pink { --fill: #ee8db5; }
 .purple { --fill: #7d4bb0; }
 .mixed { --fill: #25a3a3; --seam: #ffd84d; }
+
+.what { display: inline-flex; gap: 0.5rem; align-items: center; vertical-align: middle; }

@@ -48,3 +48,8 @@ pub view Thing(look: Look, size: Int = 32) {
     <path class="seams" d={seams}/>
   </svg>
 }
+
+// A thing's picture and its name, for a table's cell.
+pub view What(look: Look) {
+  <span class="what"><Thing look={look} size={22}/>{look.title()}</span>
+}

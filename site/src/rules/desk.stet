@@ -57,6 +57,8 @@ pub proof fn no_item_goes_to_two(desk: Desk) {
   }
 }
 
+pub fn Desk.owner_of(self, item: Str) -> read LossId? { @owners.get(item) }
+
 // Whether an item is still there to be claimed.
 pub fn Desk.is_on_shelf(self, id: Str) -> Bool { not @owners.has(id) and not @disposed.has(id) }
 

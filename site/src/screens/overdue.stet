@@ -7,7 +7,7 @@ import widgets/dialog
 import widgets/toasts
 import ../app { Layout }
 import ../parts/download
-import ../parts/thing { Thing }
+import ../parts/thing { Thing, What }
 import ../queue/place
 import ../rules/desk { HoldingDays }
 import ../rules/disposal { Hold }
@@ -107,7 +107,7 @@ view Listed() {
   <DataTable table={@table} label="Disposal list" empty="Nothing is due for disposal.">
     view cell(it, field) {
       if field == "title" {
-        <span class="what"><Thing look={it.look} size={22}/>{it.title}</span>
+        <What look={it.look}/>
       } else {
         {@table.cell_text(it, field)}
       }
