@@ -1,8 +1,12 @@
 // Everything that the desk has on file.
+import widgets/dialog
 import widgets/tabs
 import ../app { Layout }
+import ../rules/desk { Desk }
 import ../rules/sheets { Sheet }
+import ../sample/sample
 import ../state
+import ./loading { Loader }
 import ./tables { ItemTable, LossTable, RunTable }
 
 view Ledger(edit show: Sheet = :claims) at "/records" in Layout {
@@ -13,7 +17,14 @@ view Ledger(edit show: Sheet = :claims) at "/records" in Layout {
         <h1>"Records"</h1>
         <p>"They’re kept in this browser, and sent nowhere."</p>
       </hgroup>
+      <div class="row">
+        <button class="ghost" on.click={await start_over(is_empty: false)}>
+          "Restore the sample"
+        </button>
+        <button class="ghost" on.click={await start_over(is_empty: true)}>"Empty the desk"</button>
+      </div>
     </header>
+    <Loader/>
     <tabs.Tabs
       id="records"
       aria-label="Records"
@@ -31,4 +42,16 @@ view Ledger(edit show: Sheet = :claims) at "/records" in Layout {
       }
     </tabs.Panel>
   </main>
+}
+
+fn start_over(is_empty: Bool) {
+  is_sure = await dialog.confirm(
+    if is_empty { "Empty the desk?" } else { "Restore the made-up sample?" },
+    detail: "All the claims, items, runs and decisions that are here now will go.",
+    accept: "Start over",
+    is_destructive: true,
+  )
+  if not is_sure { return }
+  fresh = if is_empty { Desk() } else { sample.desk(state.today) }
+  state.change(desk => desk = copy fresh)
 }

@@ -1,6 +1,5 @@
 // All that the desk knows and has decided. Only the methods here can change it.
 import json { Json }
-import text_search
 import time { Date }
 import ./disposal
 import ./pairing
@@ -112,12 +111,10 @@ pub fn Desk.put_item(edit self, item: Item) {
 
 // A run replaces any that the same vehicle began at the same time, so a file can be loaded twice.
 pub fn Desk.put_runs(edit self, runs: [Run]) {
-  replaced = Set.of(runs.map(identity))
-  @runs.retain(run => not replaced.has(identity(run)))
+  replaced = Set.of(runs.map(run => run.name()))
+  @runs.retain(run => not replaced.has(run.name()))
   @runs.extend(runs)
 }
-
-fn identity(run: Run) -> (Text, Int) { (text_search.fold(run.vehicle), run.starts()) }
 
 // Promises an item to a claimant.
 pub fn Desk.confirm(edit self, loss_id: LossId, item_id: ItemId, today: Date) {

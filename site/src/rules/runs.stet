@@ -15,6 +15,11 @@ pub Run is Json
 pub fn Run.starts(self) -> Minute { @calls[0].at }
 pub fn Run.ends(self) -> Minute { @calls[@calls.size - 1].at }
 
+// A vehicle can't begin two runs at once, so this tells a run from all others.
+pub fn Run.name(self) -> Text {
+  "tram {text_search.fold(@vehicle)} at {minutes.clock(@starts())} on {minutes.date_of(@starts())}"
+}
+
 // A journey as the passenger remembers it. They boarded some time from `earliest` to `latest`, and
 // whatever they've forgotten is left empty.
 pub data Journey { line: Text, from: Text, to: Text, earliest: Minute, latest: Minute }

@@ -1,0 +1,73 @@
+import test_tabs { BrowserTab, css, open_tab }
+import ../helpers { open_desk, small_desk }
+import ../rules/desk { Desk }
+
+with test_tabs
+
+fn drop(tab: BrowserTab, name: Str, bytes: [u8]) {
+  tab.add_file(name, "text/csv", bytes)
+  tab.drop_files(css(".drop"), [name])
+}
+
+test "the sample can be downloaded, and loaded onto an empty desk" {
+  tab = open_tab("/records")
+  (counts, queue_size) = (tab.texts(css("[role=tab]")), tab.texts(css("[aria-label=Queue] .count")))
+  tab.click("What goes in the files")
+  for sheet in Sheet.all { tab.click("Download {sheet.name}.csv") }
+  tab.click("Empty the desk")
+  tab.click("Start over")
+  expect tab.texts(css("[role=tab]")) == ["Claims (0)", "Found items (0)", "Runs (0)"]
+  for file in tab.downloads() { drop(tab, file.name, file.body) }
+  expect tab.texts(css("[role=tab]")) == counts and counts[2] == "Runs (600)"
+  expect tab.texts(css("[aria-label=Queue] .count")) == queue_size
+}
+
+test "a Finnish spreadsheet is read, with its semicolons, dates and Latin-1" {
+  tab = open_desk(Desk(), address: "/records")
+  head = "ID;Name;Kind;Colour;Date;Earliest;Shelf\r\nC-7;M"
+  drop(tab, "a.csv", concat([head, [0xe4], "ki;glove;Black;4.1.2027;8.05;\r\n;;;;;;\r\n"]))
+  expect tab.texts(css(".alert")) == ["a.csv: Loaded 1 row. Ignored “shelf”."]
+  expect tab.has_text(css("tbody"), "Mäki") and tab.has_text(css("tbody"), "2027-01-04 08:05")
+}
+
+test "a file never overwrites a record" {
+  tab = open_desk(small_desk(), address: "/records")
+  drop(
+    tab,
+    "a.csv",
+    "id,name,kind,color,date\nC-1,Eve,hat,red,2027-01-04\nC-3,Cy,hat,red,2027-01-04",
+  )
+  expect tab.texts(css(".alert"))
+    == ["a.csv: Loaded 1 row. Skipped 1 whose id is on the desk already."]
+  expect tab.is_visible("Aino") and tab.is_visible("Cy")
+}
+
+test "a file with a mistake loads nothing, and says where the mistake is" {
+  good = "vehicle,line,date,stops\n7,4,2027-01-04,08:00 A > 08:10 B\n"
+  (text, problem) = each(
+    ("{good}7,4,soon,09:00 A > 09:10 B", "Row 3: “date” has to be like 2027-01-08 or 8.1.2027."),
+    (
+      "{good}7,9,4.1.2027,8:00 C > 8:10 D",
+      "Row 3: tram 7 at 08:00 on 2027-01-04 is in the file twice.",
+    ),
+    ("{good}\"7", "Line 3: a quote isn't closed."),
+    ("a,b\n1,2", "Its first line doesn’t name the columns of claims, found items or runs."),
+    ("", "Its first line doesn’t name the columns of claims, found items or runs."),
+  )
+  tab = open_desk(Desk(), address: "/records")
+  drop(tab, "a.csv", text)
+  expect tab.texts(css(".problem")) == [problem]
+  expect tab.is_visible("Runs (0)")
+}
+
+test "starting over asks first, and can be undone" {
+  tab = open_desk(small_desk(), address: "/records")
+  tab.click("Restore the sample")
+  tab.click("Cancel")
+  expect tab.is_visible("Claims (2)")
+  tab.click("Restore the sample")
+  tab.click("Start over")
+  expect tab.is_visible("Claims (10)")
+  tab.click("Undo")
+  expect tab.is_visible("Claims (2)")
+}
