@@ -4,6 +4,7 @@ import icons { Icon }
 import router
 import widgets/dialog
 import widgets/toasts
+import ./ledger/editor { Editor }
 import ./ledger/ledger
 import ./queue/screen
 import ./screens/overdue
@@ -38,6 +39,7 @@ pub view Layout(children: view()) {
       </button>
     </header>
     children()
+    <Editor/>
     <dialog.ConfirmDialog/>
     <toasts.ToastList/>
   </div>

@@ -1,4 +1,5 @@
 // Everything that the desk has on file.
+import icons { Icon }
 import widgets/dialog
 import widgets/tabs
 import ../app { Layout }
@@ -6,6 +7,7 @@ import ../rules/desk { Desk }
 import ../rules/sheets { Sheet }
 import ../sample/sample
 import ../state
+import ./editor
 import ./loading { Loader }
 import ./tables { ItemTable, LossTable, RunTable }
 
@@ -22,6 +24,8 @@ view Ledger(edit show: Sheet = :claims) at "/records" in Layout {
           "Restore the sample"
         </button>
         <button class="ghost" on.click={await start_over(is_empty: true)}>"Empty the desk"</button>
+        <button on.click={editor.add(:loss)}><Icon name={icons.plus}/>"New claim"</button>
+        <button on.click={editor.add(:item)}><Icon name={icons.plus}/>"New item"</button>
       </div>
     </header>
     <Loader/>

@@ -9,6 +9,7 @@ import ../rules/minutes { Minute }
 import ../rules/records { Item, Look, Loss }
 import ../rules/runs { Run }
 import ../state
+import ./editor { CorrectButton }
 
 pub data LossRow {
   id: Text,
@@ -94,7 +95,8 @@ pub view LossTable() {
 }
 
 view LossActions(id: Str) {
-  if state.desk.is_searching(id) {
+  if state.desk.is_searching(id) and state.desk.losses.get(id) is some(loss) {
+    <CorrectButton id={id} on.press={editor.correct_loss(loss)}/>
     <button class="small ghost" aria-label="Withdraw {id}" on.click={withdraw(id)}>
       "Withdraw"
     </button>
@@ -124,6 +126,7 @@ pub view ItemTable() {
     column("vehicle", "Tram", filter: true),
     column("found", "Found"),
     column("status", "Status", filter: true),
+    data_table.actions_column("Actions"),
   ]
   live table = data_table.table(@rows, row => row.id, @columns, default_sort: "-found")
 
@@ -131,10 +134,17 @@ pub view ItemTable() {
     view cell(row, field) {
       match field {
         "what" => <What look={row.look}/>
+        "actions" => <ItemActions id={row.id}/>
         else => "{@table.cell_text(row, field)}"
       }
     }
   </DataTable>
+}
+
+view ItemActions(id: Str) {
+  if state.desk.is_on_shelf(id) and state.desk.items.get(id) is some(item) {
+    <CorrectButton id={id} on.press={editor.correct_item(item)}/>
+  }
 }
 
 pub view RunTable() {

@@ -25,7 +25,15 @@ pub view Asking(case: Case, item: Item) {
     }
     if case.stage() == :waiting { return }
     if @next is some(detail) {
-      <Draft case={case} item={item} topic={detail.topic} key={detail.topic}/>
+      // The draft starts over if a new or corrected item makes its wording unsafe.
+      drafted = questions.draft(detail.topic, case.pairs.map(pair => pair.item)) else ""
+      <Draft
+        case={case}
+        item={item}
+        topic={detail.topic}
+        drafted={drafted}
+        key="{detail.topic.name} {drafted}"
+      />
     } else if item.details.is_empty() {
       <p class="muted">"No identifying detail was recorded for this item."</p>
     } else {
@@ -98,9 +106,9 @@ fn record_reply(loss: LossId, topic: Topic, reply: Text) {
   }
 }
 
-view Draft(case: Case, item: Item, topic: Topic) {
+view Draft(case: Case, item: Item, topic: Topic, drafted: Text) {
   live candidates = case.pairs.map(pair => pair.item)
-  var text = questions.draft(topic, case.pairs.map(pair => pair.item)) else ""
+  var text = drafted
   live giveaway = questions.giveaway(@text, @candidates)
 
   <form on.submit={ask(case.loss, item, topic, @text)}>

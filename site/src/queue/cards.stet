@@ -1,4 +1,5 @@
 // The two halves of a pair: what the passenger said, and the tag on the item.
+import ../ledger/editor { CorrectButton }
 import ../parts/labels { LineBadge, Marked }
 import ../parts/thing { Thing }
 import ../rules/records { Item, Loss }
@@ -10,6 +11,7 @@ pub view LossCard(loss: Loss, marked: [Text] = []) {
         <p class="eyebrow">"Lost · {loss.id}"</p>
         <h2>{loss.look.title()}</h2>
       </hgroup>
+      <CorrectButton id={loss.id} on.press={editor.correct_loss(loss)}/>
     </header>
     if not loss.look.description.is_empty() {
       <p class="description">"“" <Marked text={loss.look.description} marked={marked}/> "”"</p>
@@ -28,6 +30,7 @@ pub view ItemTag(item: Item, marked: [Text]) {
         <p class="eyebrow">"Found · {item.id}"</p>
         <h2>{item.look.title()}</h2>
       </hgroup>
+      <CorrectButton id={item.id} on.press={editor.correct_item(item)}/>
     </header>
     <p class="description"><Marked text={item.look.description} marked={marked}/></p>
     <footer>

@@ -30,7 +30,9 @@ view Queue() at "/" in Layout {
       <div class="empty">
         <Icon name={icons.party_popper}/>
         <h1>"Nobody is waiting"</h1>
-        <p>"There are no claims in the queue."</p>
+        <p>
+          "There are no claims in the queue. Add some under " <a href="/records">"Records"</a> "."
+        </p>
       </div>
     </main>
   }

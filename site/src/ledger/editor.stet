@@ -1,0 +1,178 @@
+// The forms that add or correct a claim or an item. They fill in the same cells that a file has.
+import icons { Icon }
+import text_search
+import widgets/combobox { Combobox }
+import widgets/dialog
+import widgets/toasts
+import ../rules/records { Color, Item, Kind, Loss, Topic }
+import ../rules/rows { BadCell, Row }
+import ../state
+
+const most_suggestions = 8
+
+pub type Subject = loss | item
+
+var subject: Subject? = none
+var cells: Row = Map()
+var problem: BadCell? = none
+
+// A new record gets its id when it's saved, since another tab may take one meanwhile.
+pub fn add(new_subject: Subject) {
+  blank: List<(Text, Text)> = [("kind", "gloves"), ("color", "black"), ("date", "{state.today}")]
+  (@subject, @cells, @problem) = (new_subject, Map.of(blank, it => it), none)
+}
+
+pub fn correct_loss(loss: Loss) {
+  (@subject, @cells, @problem) = (:loss, rows.write_loss(loss), none)
+}
+
+pub fn correct_item(item: Item) {
+  (@subject, @cells, @problem) = (:item, rows.write_item(item), none)
+}
+
+fn cell(column: Str) -> Text { @cells.get(column) else "" }
+
+fn next_id(prefix: Str, taken: [Text]) -> Text {
+  numbers = taken.filter_map(id => u32.of(try (try id.strip_prefix(prefix)).to_int()))
+  var number = Int(numbers.max() else 0) + 1
+  while taken.has("{prefix}{number}") { number += 1 }
+  "{prefix}{number}"
+}
+
+fn save(saved: Subject) {
+  var row = copy @cells
+  id = row.get_or_insert("id", match saved {
+    :loss => next_id("C-", state.desk.losses.keys())
+    :item => next_id("F-", state.desk.items.keys())
+  })
+
+  is_saved = put(saved, row) catch bad {
+    @problem = bad
+    return
+  }
+
+  if not is_saved { return }
+  toasts.show("{id} is saved.", kind: :success)
+  @subject = none
+}
+
+fn put(saved: Subject, row: Row) -> Bool {
+  if saved == :loss {
+    loss = rows.read_loss(row)
+    return state.change(desk => desk.put_loss(loss))
+  }
+
+  item = rows.read_item(row)
+  state.change(desk => desk.put_item(item))
+}
+
+// A stray click outside doesn't close this dialog, since that would lose what's been typed.
+pub view Editor() {
+  shown = @subject else return
+  noun = if shown == :loss { "claim" } else { "found item" }
+  title = if @cells.get("id") is some(id) { "Correct {noun} {id}" } else { "New {noun}" }
+
+  <dialog.AlertDialog class="editor" aria-label={title} on.close={@subject = none}>
+    <form on.submit={save(shown)}>
+      <h2>{title}</h2>
+      if shown == :loss { <LossFields/> } else { <ItemFields/> }
+      if @problem is some(bad) {
+        <p class="danger" role="alert">"“{bad.column}” {bad.problem}."</p>
+      }
+      <footer>
+        <button type="button" on.click={@subject = none}>"Cancel"</button>
+        <button class="primary">"Save"</button>
+      </footer>
+    </form>
+  </dialog.AlertDialog>
+}
+
+view LossFields() {
+  live stops =
+    Set.of(state.desk.runs.flat_map(run => run.calls.map(call => call.stop))).keys().sorted()
+
+  <div class="fields">
+    <Field column="name" label="Name"/><Field column="contact" label="Email or phone"/>
+  </div>
+  <LookFields/>
+  <h3 class="eyebrow">"The journey. Leave blank what they’ve forgotten."</h3>
+  <div class="fields">
+    <Field column="line" label="Line"/>
+    <StopField column="from" label="From" stops={@stops}/>
+    <StopField column="to" label="To" stops={@stops}/>
+  </div>
+  <div class="fields">
+    <DateField/>
+    <Field column="earliest" label="Earliest boarding" placeholder="08:00"/>
+    <Field column="latest" label="Latest boarding" placeholder="08:30"/>
+  </div>
+}
+
+view ItemFields() {
+  <LookFields/>
+  <div class="fields">
+    <Field column="vehicle" label="Tram number"/>
+    <DateField/>
+    <Field column="time" label="Time found" placeholder="14:05"/>
+  </div>
+  <h3 class="eyebrow">"What only the owner would know. Fill in any."</h3>
+  <div class="fields">
+    for topic in Topic.all { <Field column={topic.name} label={topic.label}/> }
+  </div>
+}
+
+view LookFields() {
+  <div class="fields">
+    <label>
+      "Kind"
+      <select value={cell("kind")} on.change={@cells["kind"] = value}>
+        for kind in Kind.all { <option value={kind.name}>{kind.label}</option> }
+      </select>
+    </label>
+    <label>
+      "Color"
+      <select value={cell("color")} on.change={@cells["color"] = value}>
+        for color in Color.all { <option value={color.name}>{color.label}</option> }
+      </select>
+    </label>
+  </div>
+  <Field column="description" label="Description"/>
+}
+
+view Field(column: Str, label: Str, placeholder: Str = "") {
+  <label>
+    {label}
+    <input
+      placeholder={placeholder}
+      aria-invalid={@problem?.column == column}
+      value={cell(column)}
+      on.input={@cells[column] = value}
+    />
+  </label>
+}
+
+view DateField() {
+  <label>"Date" <input type="date" value={cell("date")} on.input={@cells["date"] = value}/></label>
+}
+
+view StopField(column: Str, label: Str, stops: List<Text>) {
+  live matches = stops.filter(stop => text_search.contains(stop, cell(column)))
+
+  <label>
+    {label}
+    <Combobox
+      text={cell(column)}
+      options={@matches[..min(@matches.size, most_suggestions)]}
+      on.input={@cells[column] = value}
+      on.pick={@cells[column] = value}
+    >
+      view row(stop) { {stop} }
+    </Combobox>
+  </label>
+}
+
+pub view CorrectButton(id: Str, on.press) {
+  <button class="small ghost icon" aria-label="Correct {id}" title="Correct" on.click={on.press()}>
+    <Icon name={icons.pencil}/>
+  </button>
+}
