@@ -9,6 +9,7 @@ import ./ledger/ledger
 import ./queue/screen
 import ./screens/overdue
 import ./screens/pickups
+import ./screens/trams
 import ./state
 
 pub view Layout(children: view()) {
@@ -19,6 +20,7 @@ pub view Layout(children: view()) {
       <a class="brand" href="/"><Icon name={icons.tram_front}/>"Lost on the Tram"</a>
       <nav>
         <NavLink to="/" icon={icons.inbox} label="Queue" count={@to_review}/>
+        <NavLink to="/trams" icon={icons.route} label="Trams"/>
         <NavLink
           to="/pickups"
           icon={icons.ticket}
