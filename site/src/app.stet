@@ -4,6 +4,7 @@ import icons { Icon }
 import router
 import widgets/dialog
 import widgets/toasts
+import ./help { Help }
 import ./ledger/editor { Editor }
 import ./ledger/ledger
 import ./queue/screen
@@ -15,7 +16,7 @@ import ./state
 pub view Layout(children: view()) {
   live to_review = state.cases.count(case => case.stage() is :replied | :to_review)
 
-  <div class="shell">
+  <div class="shell" on.keydown={help.press(event)}>
     <header class="dark">
       <a class="brand" href="/"><Icon name={icons.tram_front}/>"Lost on the Tram"</a>
       <nav>
@@ -35,13 +36,25 @@ pub view Layout(children: view()) {
         />
         <NavLink to="/records" icon={icons.notebook_tabs} label="Records"/>
       </nav>
-      <button class="ghost" aria-label="Undo" disabled={not state.can_undo} on.click={state.undo()}>
-        <Icon name={icons.undo_2}/>
-        <span class="wide-only">"Undo"</span>
-      </button>
+      <div class="row tools">
+        <button
+          class="ghost"
+          aria-label="Undo"
+          disabled={not state.can_undo}
+          on.click={state.undo()}
+        >
+          <Icon name={icons.undo_2}/>
+          <span class="wide-only">"Undo"</span>
+        </button>
+        <button class="ghost" aria-label="How it works" on.click={help.open()}>
+          <Icon name={icons.circle_question_mark}/>
+          <span class="wide-only">"How it works"</span>
+        </button>
+      </div>
     </header>
     children()
     <Editor/>
+    <Help/>
     <dialog.ConfirmDialog/>
     <toasts.ToastList/>
   </div>

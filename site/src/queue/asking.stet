@@ -79,6 +79,7 @@ view ReplyForm(loss: Loss, topic: Topic) {
     <label>
       "Their reply"
       <textarea
+        id="message"
         rows="2"
         value={@typed}
         on.input={@typed_replies[(loss.id, topic)] = value}
@@ -115,6 +116,7 @@ view Draft(case: Case, item: Item, topic: Topic, drafted: Text) {
     <label>
       "Question to ask"
       <textarea
+        id="message"
         rows="2"
         placeholder="Every drafted wording touches a detail, so write your own."
         aria-invalid={@giveaway is not none}

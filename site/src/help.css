@@ -1,0 +1,1 @@
+.help { width: 38rem; max-width: calc(100vw - 1.5rem); }
