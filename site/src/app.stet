@@ -52,6 +52,11 @@ pub view Layout(children: view()) {
         </button>
       </div>
     </header>
+    if state.is_unreadable {
+      <p class="alert danger" role="alert">
+        "What this browser had saved couldn’t be read, so this is the made-up sample."
+      </p>
+    }
     children()
     <Editor/>
     <Help/>

@@ -32,6 +32,8 @@ const everywhere: List<Command<Order>> = [
   Command { id: :help, label: "How it works", keys: "?" },
 ]
 
+const all_commands = in_queue + everywhere
+
 var listener = shortcuts.Listener()
 var is_open = false
 
@@ -40,7 +42,7 @@ pub fn open() { @is_open = true }
 // A key that's held down mustn't confirm one pair after another.
 pub fn press(event: KeyEvent) {
   if event.repeat { return }
-  commands = if router.segments().is_empty() { in_queue + everywhere } else { everywhere }
+  commands = if router.segments().is_empty() { all_commands } else { everywhere }
   order = @listener.press(event, commands) else return
   match order {
     :confirm => if place.case is some(case) and place.pair is some(pair) {
@@ -79,7 +81,7 @@ pub view Help() {
     <p>
       "The people, items and timetable that you start with are made up. Load others under Records."
     </p>
-    <shortcuts.Sheet commands={in_queue + everywhere}/>
+    <shortcuts.Sheet commands={all_commands}/>
     <footer><button class="primary" on.click={@is_open = false}>"Close"</button></footer>
   </dialog.Dialog>
 }

@@ -25,6 +25,7 @@ pub live desk = @store.value
 pub live cases = queue.cases(@desk)
 pub live waiting_notices = notices.waiting(@desk)
 pub live disposal_list = disposal.list(@desk, @today)
+pub live is_unreadable = @store.is_unreadable
 pub live can_undo = @history.can_undo()
 
 // Makes a change that can be undone. If the desk refuses it, this says why and returns false.
