@@ -9,13 +9,11 @@
   --font-tag: ui-monospace, "SF Mono", Menlo, Consolas, "Liberation Mono", monospace;
   --tram-green: #0b4a34;
   --tram-cream: #f6d365;
-  --counter: light-dark(#f5f2e9, #161814);
+  --background: light-dark(#f7f5ee, #161814);
   --manila: light-dark(#f7e7bd, #3d3420);
   --manila-edge: light-dark(#d9bf7c, #6b5a30);
   --found: light-dark(#a8480b, #f7a75c);
 }
-
-body { background: var(--counter); }
 
 h1, h2 { font-family: var(--font-heading); }
 

@@ -17,6 +17,18 @@
   color: white;
 }
 
-.brand { color: var(--tram-cream); font: 700 1.25rem var(--font-heading); }
+.brand { color: var(--tram-cream); font: 700 1.25rem var(--font-heading); white-space: nowrap; }
 
-nav a:is([aria-current], :hover) { background: #ffffff22; }
+nav { background: var(--tram-green); }
+nav a { position: relative; color: #ffffffd9; }
+nav a:is([aria-current], :hover) { background: #ffffff22; color: white; }
+nav a[aria-current] :global(svg) { color: var(--tram-cream); }
+
+.tools { --gap: 0; flex-wrap: nowrap; }
+
+@media (width < 72rem) { .tool-name { display: none; } }
+
+/* A count moves to the corner of its icon when there's no room for it beside the label. */
+@media (width < 60rem) {
+  .count { position: absolute; top: 1px; right: 1px; min-width: 1.1rem; padding: 0 0.25rem; font-size: 0.65rem; line-height: 1.1rem; }
+}

@@ -44,11 +44,11 @@ pub view Layout(children: view()) {
           on.click={state.undo()}
         >
           <Icon name={icons.undo_2}/>
-          <span class="wide-only">"Undo"</span>
+          <span class="tool-name">"Undo"</span>
         </button>
         <button class="ghost" aria-label="How it works" on.click={help.open()}>
           <Icon name={icons.circle_question_mark}/>
-          <span class="wide-only">"How it works"</span>
+          <span class="tool-name">"How it works"</span>
         </button>
       </div>
     </header>

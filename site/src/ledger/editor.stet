@@ -103,8 +103,8 @@ view LossFields() {
   </div>
   <div class="fields">
     <DateField/>
-    <Field column="earliest" label="Earliest boarding" placeholder="08:00"/>
-    <Field column="latest" label="Latest boarding" placeholder="08:30"/>
+    <Field column="earliest" label="Earliest boarding" placeholder="hh:mm"/>
+    <Field column="latest" label="Latest boarding" placeholder="hh:mm"/>
   </div>
 }
 
@@ -113,7 +113,7 @@ view ItemFields() {
   <div class="fields">
     <Field column="vehicle" label="Tram number"/>
     <DateField/>
-    <Field column="time" label="Time found" placeholder="14:05"/>
+    <Field column="time" label="Time found" placeholder="hh:mm"/>
   </div>
   <h3 class="eyebrow">"What only the owner would know. Fill in any."</h3>
   <div class="fields">

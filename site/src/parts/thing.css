@@ -3,7 +3,7 @@
 .outline {
   fill: var(--fill);
   fill-rule: evenodd;
-  stroke: light-dark(#00000070, #ffffff90);
+  stroke: light-dark(#00000070, #ffffffc0);
   stroke-linejoin: round;
 }
 

@@ -12,7 +12,7 @@ footer { display: grid; grid-row: 3; gap: 0.15rem; font-size: 0.9rem; }
   border: 0;
   border-radius: 0 var(--radius) var(--radius) 0;
   background:
-    radial-gradient(circle at 1.25rem 50%, var(--counter) 5px, var(--manila-edge) 6px 10px, transparent 11px),
+    radial-gradient(circle at 1.25rem 50%, var(--background) 5px, var(--manila-edge) 6px 10px, transparent 11px),
     var(--manila);
   clip-path: polygon(1.6rem 0, 100% 0, 100% 100%, 1.6rem 100%, 0 calc(100% - 2rem), 0 2rem);
 }

@@ -37,6 +37,6 @@ pub view ItemTag(item: Item, marked: [Text]) {
       <p>{labels.place(item)}</p>
       <p class="muted">"Found {labels.moment(item.found)}"</p>
     </footer>
-    <div class="picture"><Thing look={item.look} size={76}/></div>
+    <div class="picture"><Thing look={item.look} size={62}/></div>
   </article>
 }

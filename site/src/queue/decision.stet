@@ -9,15 +9,20 @@ pub fn confirm(loss: Loss, item: Item) {
   today = state.today
   if not state.decide(desk => desk.confirm(loss.id, item.id, today)) { return }
   toasts.show("{item.id} is promised to {loss.name}. The notice is under Pickups.", kind: :success)
-
-  // The claim has left the queue, but an undo comes back to it.
-  place.go_to(loss.id, item: item.id)
+  move_on(loss, item)
 }
 
 pub fn reject(loss: Loss, item: Item) {
   if not state.decide(desk => desk.reject(loss.id, item.id)) { return }
   toasts.show("{item.id} won’t be proposed to {loss.name} again.")
+  move_on(loss, item)
+}
+
+// The decided pair has left the queue, so the next is shown, but an undo comes back to this one.
+// On a phone the buttons are far below the top of a pair.
+fn move_on(loss: Loss, item: Item) {
   place.go_to(loss.id, item: item.id)
+  Window.scroll_into_view("heading")
 }
 
 pub fn reconsider(loss: LossId, item: ItemId) {

@@ -9,7 +9,7 @@
   padding: 1rem 1.25rem 2rem 0.75rem;
 }
 
-aside { display: grid; gap: 2px; }
+aside { display: grid; gap: 2px; max-height: calc(100dvh - 5.5rem); overflow-y: auto; }
 
 aside h2 { margin: 0; padding: 0.7rem 0.6rem 0.3rem; }
 
@@ -37,6 +37,7 @@ aside h2 { margin: 0; padding: 0.7rem 0.6rem 0.3rem; }
   justify-content: space-between;
   align-items: center;
   min-height: 2.5rem;
+  scroll-margin-top: 5rem;
 }
 
 h1 { margin: 0; font-size: 1.75rem; overflow-wrap: anywhere; }

@@ -61,7 +61,7 @@ view CaseList(current: Str) {
 }
 
 view Heading(case: Case) {
-  <header>
+  <header id="heading">
     <h1>
       if case.pairs.is_empty() {
         "Nothing yet for {case.loss.name}"

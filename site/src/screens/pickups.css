@@ -28,7 +28,10 @@
   background: color-mix(in srgb, var(--manila) 45%, transparent);
 }
 
+.stub button { flex: 1 0 auto; }
 .stub p { margin: 0 0 0.5rem; font-size: 0.85rem; overflow-wrap: anywhere; }
+
+@media (width < 30rem) { .stub button { flex-basis: 40%; } }
 
 .print-buttons { justify-content: end; }
 

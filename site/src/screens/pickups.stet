@@ -80,7 +80,7 @@ view Counter(notice: Notice, on.print) {
       <button class="small" aria-label="Print {name}’s notice" on.click={on.print()}>
         <Icon name={icons.printer}/>"Print"
       </button>
-      <button class="small ghost end" aria-label="Not {name}’s after all" on.click={cancel(notice)}>
+      <button class="small" aria-label="Not {name}’s after all" on.click={cancel(notice)}>
         "Not theirs"
       </button>
       <button class="small primary" aria-label="Hand over to {name}" on.click={hand_over(notice)}>

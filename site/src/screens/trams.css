@@ -1,5 +1,7 @@
 header select { width: auto; max-width: 100%; }
 
+.following { max-width: none; }
+
 .scroller { overflow-x: auto; }
 
 .chart {
