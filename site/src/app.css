@@ -28,7 +28,9 @@ nav a[aria-current] :global(svg) { color: var(--tram-cream); }
 
 @media (width < 72rem) { .tool-name { display: none; } }
 
-/* A count moves to the corner of its icon when there's no room for it beside the label. */
-@media (width < 60rem) {
+@media (48rem <= width < 60rem) { nav :global(svg) { display: none; } }
+
+/* In a phone's bar, a count sits at the corner of its icon. */
+@media (width < 48rem) {
   .count { position: absolute; top: 1px; right: 1px; min-width: 1.1rem; padding: 0 0.25rem; font-size: 0.65rem; line-height: 1.1rem; }
 }

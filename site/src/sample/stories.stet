@@ -100,7 +100,7 @@ pub const all: List<Story> = [
     kind: :keys,
     color: :grey,
     description: "Three keys on a ring, with a wooden cloudberry charm.",
-    trip: Trip { days_ago: 1, tram: 8, run: 5, from: 2, to: 5 },
+    trip: Trip { days_ago: 2, tram: 8, run: 5, from: 2, to: 5 },
     finds: [
       find(1310, "Keys", [
         about(:extras, "A wooden cloudberry charm"),
