@@ -1,9 +1,8 @@
 // The whole fleet's day, with what was found on each vehicle.
-import text_search
 import ./desk { Desk }
 import ./minutes { service_day }
 import ./records { Item }
-import ./runs { Run, is_same_name }
+import ./runs { Run }
 
 pub data Shift { key vehicle: Text, runs: List<Run>, finds: List<Item> }
 
@@ -15,12 +14,12 @@ pub fn days(desk: Desk) -> List<Int> {
 pub fn shifts(desk: Desk, day: Int) -> List<Shift> {
   that_day = desk.runs.filter(run => service_day(run.starts()) == day)
   found = desk.items.values().filter(item => service_day(item.found) == day)
-  vehicles = Map.of(that_day, run => (text_search.fold(run.vehicle), run.vehicle)).values()
+  vehicles = Set.of(that_day.map(run => run.vehicle)).keys()
 
   // Going by length first puts 99 before 100.
   vehicles.sorted_by(vehicle => (vehicle.size, vehicle)).map(vehicle => Shift {
     vehicle,
     runs: runs.day_of(that_day, vehicle, day),
-    finds: found.filter(item => is_same_name(item.vehicle, vehicle)),
+    finds: found.filter(item => item.vehicle == vehicle),
   })
 }

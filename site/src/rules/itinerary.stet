@@ -1,7 +1,7 @@
 // Follows a vehicle from a passenger's ride to the moment that something was found on it.
 import ./minutes { Minute }
 import ./records { Item }
-import ./runs { Ride, Run, is_same_name }
+import ./runs { Ride, Run }
 
 pub type Whereabouts = running(line: Text, last_stop: Text) | standing(stop: Text) | not_loaded
 
@@ -11,7 +11,7 @@ pub data Itinerary { day: List<Run>, since: List<Run>, found: Whereabouts }
 
 pub fn trace(all: [Run], ride: Ride, item: Item) -> Itinerary {
   since = all.filter(run => {
-    ride.run.starts() < run.starts() <= item.found and is_same_name(run.vehicle, item.vehicle)
+    ride.run.starts() < run.starts() <= item.found and run.vehicle == item.vehicle
   })
 
   Itinerary {

@@ -1,8 +1,7 @@
 // Decides whether a found item could be the one that a passenger lost.
-import text_search
 import ./minutes { Minute }
 import ./records { Item, Look, Loss }
-import ./runs { Journey, Ride, Run, is_same_name }
+import ./runs { Journey, Ride, Run }
 import ./words
 
 // Vehicles are cleaned every night, but a phone can lie behind a seat for days.
@@ -33,22 +32,25 @@ pub fn follow(journey: Journey, runs: [Run]) -> Trail {
 // A journey's window can reach into a second service day, and then both have to be loaded.
 fn vehicles_known(journey: Journey, runs: [Run]) -> Set<Text> {
   at_end = vehicles_out(journey.latest, runs)
-  Set.of(vehicles_out(journey.earliest, runs).filter(vehicle => at_end.has(vehicle)))
+  vehicles_out(journey.earliest, runs).filter(vehicle => at_end.has(vehicle))
 }
 
-fn vehicles_out(minute: Minute, runs: [Run]) -> List<Text> {
+fn vehicles_out(minute: Minute, runs: [Run]) -> Set<Text> {
   day = minutes.service_day(minute)
-  runs
-    .filter(run => minutes.service_day(run.starts()) == day)
-    .map(run => text_search.fold(run.vehicle))
+  var vehicles = Set<Text>()
+  for run in runs {
+    if minutes.service_day(run.starts()) == day { vehicles.add(run.vehicle) }
+  }
+
+  vehicles
 }
 
-fn is_on_vehicle(ride: Ride, item: Item) -> Bool { is_same_name(ride.run.vehicle, item.vehicle) }
+fn is_on_vehicle(ride: Ride, item: Item) -> Bool { ride.run.vehicle == item.vehicle }
 
 // Returns a ride on which the passenger could have left the item.
 pub fn Trail.ride_to(self, item: Item) -> Ride? {
   claim if result is some(ride) {
-    is_same_name(ride.run.vehicle, item.vehicle) and ride.boarding().at <= item.found
+    ride.run.vehicle == item.vehicle and ride.boarding().at <= item.found
   }
 
   @rides.first_where(ride => is_on_vehicle(ride, item) and ride.boarding().at <= item.found)
@@ -57,7 +59,7 @@ pub fn Trail.ride_to(self, item: Item) -> Ride? {
 // A gap in the records is no evidence. If no run at all agrees with the journey, then a stop may be
 // misspelled or a file missing, so that rules no vehicle out.
 fn Trail.rules_out(self, vehicle: Str) -> Bool {
-  not @rides.is_empty() and @vehicles_known.has(text_search.fold(vehicle))
+  not @rides.is_empty() and @vehicles_known.has(vehicle)
 }
 
 // Returns the words that two descriptions share, beyond their kind and their colors.
@@ -65,18 +67,22 @@ pub fn shared_words(a: Look, b: Look) -> List<Text> {
   words.found_in(words.telling(a.description, known: "{a.title()} {b.title()}"), b.description)
 }
 
-// A clerk may file as "other" what a passenger calls a toy, so there the words decide.
-fn is_same_kind(lost: Look, found: Look) -> Bool {
-  lost.kind == found.kind
-    or ((lost.kind == :other or found.kind == :other) and not shared_words(lost, found).is_empty())
-}
-
 // `trail` is where the loss's journey leads.
 pub fn judge(loss: Loss, trail: Trail, item: Item) -> Finding {
   claim if result.is_possible { item.found >= loss.journey.earliest }
   claim if result == :carried { trail.ride_to(item) is not none }
 
-  if not is_same_kind(loss.look, item.look) { return :other_kind }
+  if loss.look.kind == item.look.kind { return judge_lookalike(loss, trail, item) }
+  if loss.look.kind != :other and item.look.kind != :other { return :other_kind }
+
+  // A clerk may file as "other" what a passenger calls a toy, so there the words decide. Comparing
+  // them is slow, and comes last.
+  finding = judge_lookalike(loss, trail, item)
+  is_alike = finding.is_possible and not shared_words(loss.look, item.look).is_empty()
+  if is_alike { finding } else { :other_kind }
+}
+
+fn judge_lookalike(loss: Loss, trail: Trail, item: Item) -> Finding {
   if not loss.look.color.could_be(item.look.color) { return :other_color }
   if item.found < loss.journey.earliest { return :found_before }
   if item.found > loss.journey.latest + longest_unnoticed { return :found_long_after }

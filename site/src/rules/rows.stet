@@ -28,6 +28,9 @@ fn read_look(row: Row) -> Look {
   Look { kind, color, description: cell(row, "description") }
 }
 
+// A vehicle's name has one spelling from here on, since it's compared for every pair.
+fn vehicle_name(typed: Str) -> Text { typed.upper_ascii() }
+
 fn one_of(names: [Str]) -> Text { "has to be one of {names.join(", ")}" }
 
 // Reads a time of day on the row's date.
@@ -79,7 +82,7 @@ pub fn read_item(row: Row) -> Item {
     id: required(row, "id"),
     look: read_look(row),
     details: details.filter(detail => not detail.text.is_empty()),
-    vehicle: cell(row, "vehicle"),
+    vehicle: vehicle_name(cell(row, "vehicle")),
     found: read_minute(row, "time", required(row, "time")),
   }
 }
@@ -99,7 +102,7 @@ pub fn read_run(row: Row) -> Run {
     fail BadCell { column: "stops", problem: "needs at least two stops" }
   }
 
-  Run { vehicle: required(row, "vehicle"), line: required(row, "line"), calls }
+  Run { vehicle: vehicle_name(required(row, "vehicle")), line: required(row, "line"), calls }
 }
 
 fn write_look(look: Look, edit row: Row) {

@@ -25,6 +25,7 @@ test "each record reads back from its row, even across midnight" {
 test "cells are read as people write them" {
   expect loss_with("kind", " Glove ").look.kind == :gloves
   expect loss_with("color", "Gray").look.color == :grey
+  expect read_item(write_item(found_gloves("F-1", " x54", on(4, "08:00")))).vehicle == "X54"
   expect loss_with("earliest", "").journey.earliest == on(4, "00:00")
   expect loss_with("latest", "").journey.latest == on(4, "23:59")
 }

@@ -17,7 +17,7 @@ pub fn Run.ends(self) -> Minute { @calls[@calls.size - 1].at }
 
 // A vehicle can't begin two runs at once, so this tells a run from all others.
 pub fn Run.name(self) -> Text {
-  "tram {text_search.fold(@vehicle)} at {minutes.clock(@starts())} on {minutes.date_of(@starts())}"
+  "tram {@vehicle} at {minutes.clock(@starts())} on {minutes.date_of(@starts())}"
 }
 
 // A journey as the passenger remembers it. They boarded some time from `earliest` to `latest`, and
@@ -33,8 +33,8 @@ pub data Ride { run: Run, boards: Size, leaves: Size } where boards < leaves < r
 pub fn Ride.boarding(self) -> Call { @run.calls[@boards] }
 pub fn Ride.leaving(self) -> Call { @run.calls[@leaves] }
 
-// Names of stops, lines and vehicles are typed by hand, so "toolon tori" is Töölön tori.
-pub fn is_same_name(a: Str, b: Str) -> Bool { a == b or text_search.fold(a) == text_search.fold(b) }
+// Names of stops and lines are typed by hand, so "toolon tori" is Töölön tori.
+fn is_same_name(a: Str, b: Str) -> Bool { a == b or text_search.fold(a) == text_search.fold(b) }
 
 fn allows(remembered: Str, actual: Str) -> Bool {
   remembered.is_empty() or is_same_name(remembered, actual)
@@ -58,17 +58,21 @@ pub fn Journey.ride_on(self, run: Run) -> Ride? {
     }
   }
 
+  // Comparing names is slow, so the runs at other times are dropped first.
+  if not run.calls.any(call => @earliest <= call.at <= @latest) { return none }
+  if not allows(@line, run.line) { return none }
+
   boards = try run.calls.find_where(call => {
     @earliest <= call.at <= @latest and allows(@from, call.stop)
   })
 
   leaves = try run.calls.find_last_where(call => allows(@to, call.stop))
-  if boards < leaves and allows(@line, run.line) { Ride { run, boards, leaves } } else { none }
+  if boards < leaves { Ride { run, boards, leaves } } else { none }
 }
 
 // Returns one vehicle's runs on one service day, in order.
 pub fn day_of(runs: [Run], vehicle: Str, day: Int) -> List<Run> {
   runs
-    .filter(run => minutes.service_day(run.starts()) == day and is_same_name(run.vehicle, vehicle))
+    .filter(run => minutes.service_day(run.starts()) == day and run.vehicle == vehicle)
     .sorted_by(run => run.starts())
 }
