@@ -51,6 +51,7 @@ test "a file with a mistake loads nothing, and says where the mistake is" {
       "Row 3: tram 7 at 08:00 on 2027-01-04 is in the file twice.",
     ),
     ("{good}\"7", "Line 3: a quote isn't closed."),
+    ("id,name,time", "Claims need “earliest” and “latest” in place of “time”."),
     ("a,b\n1,2", "Its first line doesn’t name the columns of claims, found items or runs."),
     ("", "Its first line doesn’t name the columns of claims, found items or runs."),
   )

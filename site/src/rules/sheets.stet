@@ -61,6 +61,11 @@ fn read_rows(text: Str) -> Batch {
     problems: ["Its first line doesn’t name the columns of claims, found items or runs."],
   }
 
+  // To ignore a journey's time would let in items that were found before it.
+  if sheet == :claims and reader.names.has("time") {
+    fail BadFile { problems: ["Claims need “earliest” and “latest” in place of “time”."] }
+  }
+
   ignored_columns =
     reader.names.filter(name => not name.is_empty() and not sheet.columns().has(name))
   var batch = Batch { ignored_columns }, problems = List<Text>(), seen = Set<Text>()
