@@ -2,7 +2,9 @@
 import time { Date }
 import ./desk { Desk }
 import ./minutes
+import ./pairing
 import ./records { Item, ItemId, Loss }
+import ./runs { Run }
 
 // The day on which an item was found counts as day 0.
 pub fn days_held(item: Item, today: Date) -> Int { today.day_number() - item.found / minutes.day }
@@ -79,6 +81,31 @@ pub fn list(desk: Desk, today: Date) -> List<Item> {
 
   wanted = wanted_ids(desk)
   overdue(desk, today).filter(item => not wanted.has(item.id))
+}
+
+// The harm is to throw away something that its owner is asking for. This states that from the raw
+// records, so that it doesn't rest on what the code means by "open" or "possible".
+pub proof fn owner_never_loses_item(
+  desk: Desk,
+  today: Date,
+  loss: Loss,
+  item: Item,
+  run: Run,
+  boards: Size,
+  leaves: Size,
+) {
+  require desk.losses.get(loss.id) == loss and not desk.withdrawn.has(loss.id)
+  require not desk.pickups.has(loss.id) and not desk.rejected.has((loss.id, item.id))
+  require desk.runs.has(run) and run.vehicle == item.vehicle
+  require loss.journey.agrees(run, boards, leaves)
+  require run.calls[boards].at <= item.found <= run.calls[boards].at + 7 * 24 * 60
+  require loss.look.kind == item.look.kind and loss.look.color == item.look.color
+  require pairing.follow(loss.journey, desk.runs) returns _  // Memory doesn't run out.
+  claim not list(desk, today).has(item)
+
+  pairing.owner_is_never_missed(loss, item, desk.runs, run, boards, leaves)
+  prove desk.is_open(loss.id) and desk.could_own(loss, item)
+  prove is_wanted(desk, item)
 }
 
 // An overdue item, and the open claims that keep it off the list.

@@ -37,6 +37,15 @@ pub fn cases(desk: Desk) -> List<Case> {
     every pair in case.pairs { desk.is_on_shelf(pair.item.id) }
   }
 
+  // Every other item that could be theirs is proposed, to every claimant who's still searching.
+  claim every case in result {
+    every item in desk.candidates(case.loss) { case.pairs.any(pair => pair.item == item) }
+  }
+
+  claim every id, loss in desk.losses {
+    if desk.is_searching(id) { result.any(case => case.loss == loss) }
+  }
+
   desk.losses.values()
     .filter(loss => desk.is_searching(loss.id))
     .map(loss => case_for(desk, loss))
@@ -46,6 +55,7 @@ pub fn cases(desk: Desk) -> List<Case> {
 fn case_for(desk: Desk, loss: Loss) -> Case {
   claim result.loss == loss
   claim every pair in result.pairs { desk.candidates(loss).has(pair.item) }
+  claim every item in desk.candidates(loss) { result.pairs.any(pair => pair.item == item) }
 
   trail = pairing.follow(loss.journey, desk.runs)
   questions = desk.questions_to(loss.id)
