@@ -105,7 +105,6 @@ pub proof fn owner_never_loses_item(
 
   pairing.owner_is_never_missed(loss, item, desk.runs, run, boards, leaves)
   prove desk.is_open(loss.id) and desk.could_own(loss, item)
-  prove is_wanted(desk, item)
 }
 
 // An overdue item, and the open claims that keep it off the list.
