@@ -13,6 +13,7 @@ test "asking copies the draft, and the reply brings up the item that it describe
   tab.click("Ask")
   expect tab.copied() == usual
   expect tab.texts(css("aside h2")) == ["To review", "Waiting for a reply"]
+  expect tab.texts(css("[aria-label=Queue] .count")) == ["1"]
   expect tab.is_disabled("Save reply") and not tab.is_visible("Get a made-up reply")
   tab.type("Their reply", "Snowflakes, I think")
   tab.click("Save reply")

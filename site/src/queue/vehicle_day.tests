@@ -1,6 +1,6 @@
 import test_tabs { BrowserTab, css }
 import ../helpers { open_desk, small_desk }
-import ../rules/examples { found_gloves, lost_gloves, on }
+import ../rules/examples { found_gloves, inbound, lost_gloves, on }
 
 with test_tabs
 
@@ -20,6 +20,14 @@ test "the tram is followed from the ride, onto another line, to the find" {
   expect style_of(tab, ".rider").starts_with("left: 8.33")
   expect style_of(tab, ".find").starts_with("left: 62.5%")
   expect style_of(tab, ".ridden").starts_with("left: 0%; width: 25%")
+  expect style_of(tab, ".aboard").contains("width: 54.16")
+}
+
+test "only the runs between the ride and the find are drawn as carrying the item" {
+  var desk = small_desk()
+  desk.put_runs([inbound("401", on(4, "06:00")), inbound("401", on(4, "11:00"))])
+  tab = open_desk(desk)
+  expect tab.texts(css(".run")) == ["4", "4", "10", "4"]
   expect tab.texts(css(".with-item")) == ["4", "10"]
 }
 

@@ -22,6 +22,7 @@ test "an item stays until every claim that it could answer is settled" {
   expect listed(desk) == ["F-3"]
   desk.withdraw("C-2")
   expect listed(desk) == ["F-1", "F-3"]
+  expect holds(desk, january(31)).map(hold => (hold.item.id, hold.losses.size)) == [("F-2", 1)]
   desk.reopen("C-2")
   expect listed(desk) == ["F-3"]
 }
