@@ -87,10 +87,10 @@ fn judge_lookalike(loss: Loss, trail: Trail, item: Item) -> Finding {
   if item.found < loss.journey.earliest { return :found_before }
   if item.found > loss.journey.latest + longest_unnoticed { return :found_long_after }
   if trail.ride_to(item) is not none { return :carried }
+  if not trail.rules_out(item.vehicle) { return :untraced }
 
-  // Its vehicle did come by in time, but the item had been handed in by then.
-  if trail.rides.any(ride => is_on_vehicle(ride, item)) { return :found_before }
-  if trail.rules_out(item.vehicle) { :other_vehicle } else { :untraced }
+  // Its vehicle may have come by in time, but only after the item had been handed in.
+  if trail.rides.any(ride => is_on_vehicle(ride, item)) { :found_before } else { :other_vehicle }
 }
 
 // The harm on one side is to miss the owner. If the passenger really rode the item's vehicle, as

@@ -44,6 +44,15 @@ test "a window that reaches into a day that isn't loaded rules no vehicle out" {
   expect finding(found_gloves("F-1", "402", on(5, "12:00")), loss: loss, runs: runs) == :untraced
 }
 
+test "a later ride on the item's tram doesn't rule out a night whose runs aren't loaded" {
+  var loss = lost_gloves("C-1")
+  loss.journey = Journey { ..loss.journey, earliest: on(4, "00:00"), latest: on(4, "23:59") }
+  item = found_gloves("F-1", "401", on(4, "02:00"))
+  expect finding(item, loss: loss) == :untraced
+  with_night = morning_runs() + [inbound("401", on(3, "22:00"))]
+  expect finding(item, loss: loss, runs: with_night) == :found_before
+}
+
 test "black may be remembered for grey, but not for red" {
   expect finding(looking(Look { kind: :gloves, color: :grey, description: "" })) == :carried
   expect finding(looking(Look { kind: :gloves, color: :red, description: "" })) == :other_color
