@@ -57,12 +57,28 @@ also compared with a plain model, on generated sequences of the clerk's steps.
 ## What the brief left open
 
 - A journey has a window for boarding, and the line, the stops and the times may be left blank.
-- A pair is *possible* if the kinds agree, the colors could be mistaken for each other, and the item
-  was found from the boarding until a week after the window. An item of the kind "other" needs a
-  word in common instead.
-- Missing records rule nothing out. A pair is still proposed, marked "Not ruled out", if the item's
-  tram is unknown, its runs that day aren't loaded, or no run at all fits the journey. But a tram
-  that has any runs on a day is taken to have all of them, so a file loads whole or not at all.
+- A pair is *possible* if the kinds agree, the colors could be mistaken for each other, the item was
+  found from the start of the window until a week after its end, and its tram isn't ruled out.
+- The kinds agree if they're the same, even if both are "other": a claim for a "Steel thermos" is
+  paired with a "Skateboard", which errs toward the owner. If just one is "other", the descriptions
+  need a word in common. Filler doesn't count, and nor do the names of the pair's kinds and colors.
+- A color may be mistaken for itself, for multicolored, and for these:
+
+  | Color | Also | Color | Also |
+  |-|-|-|-|
+  | black | grey, brown, blue | yellow | orange |
+  | grey | black, white | orange | brown, yellow, red |
+  | white | grey | red | orange, pink |
+  | brown | black, orange | pink | red, purple |
+  | blue | black, green, purple | purple | blue, pink |
+  | green | blue | multicolored | every color |
+
+- A tram is ruled out if none of its runs that fit the journey had picked the claimant up by the
+  time of the find. But missing records rule nothing out. A pair is still proposed, marked "Not
+  ruled out", if the item's tram is unknown, if its runs aren't loaded for each day that the window
+  touches, or if no run at all fits the journey.
+- A tram's day is from 04:00 to 04:00, and a run belongs to the day on which it starts. A tram that
+  has any runs on a day is taken to have all of them, so a file loads whole or not at all.
 - A claim is *open* until it's withdrawn or its item is collected, so the runners-up are kept too.
 - The holding period is 90 days, and can be changed. An item is listed from the day after.
 - A file never overwrites a claim or an item. A run replaces one with the same tram and start.

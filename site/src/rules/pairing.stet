@@ -1,5 +1,6 @@
 // Decides whether a found item could be the one that a passenger lost.
 import ./minutes { Minute }
+import ./possible
 import ./records { Item, Look, Loss }
 import ./runs { Journey, Ride, Run }
 import ./words
@@ -31,11 +32,21 @@ pub fn follow(journey: Journey, runs: [Run]) -> Trail {
 
 // A journey's window can reach into a second service day, and then both have to be loaded.
 fn vehicles_known(journey: Journey, runs: [Run]) -> Set<Text> {
+  claim every vehicle: Text {
+    result.has(vehicle)
+      == (possible.has_day(runs, vehicle, journey.earliest)
+        and possible.has_day(runs, vehicle, journey.latest))
+  }
+
   at_end = vehicles_out(journey.latest, runs)
   vehicles_out(journey.earliest, runs).filter(vehicle => at_end.has(vehicle))
 }
 
 fn vehicles_out(minute: Minute, runs: [Run]) -> Set<Text> {
+  claim every vehicle: Text {
+    result.has(vehicle) == possible.has_day(runs, vehicle, minute)
+  }
+
   day = minutes.service_day(minute)
   var vehicles = Set<Text>()
   for run in runs {
@@ -59,7 +70,7 @@ pub fn Trail.ride_to(self, item: Item) -> Ride? {
 // A gap in the records is no evidence. If no run at all agrees with the journey, then a stop may be
 // misspelled or a file missing, so that rules no vehicle out.
 fn Trail.rules_out(self, vehicle: Str) -> Bool {
-  not @rides.is_empty() and @vehicles_known.has(vehicle)
+  not vehicle.is_empty() and not @rides.is_empty() and @vehicles_known.has(vehicle)
 }
 
 // Returns the words that two descriptions share, beyond their kind and their colors.
@@ -91,6 +102,44 @@ fn judge_lookalike(loss: Loss, trail: Trail, item: Item) -> Finding {
 
   // Its vehicle may have come by in time, but only after the item had been handed in.
   if trail.rides.any(ride => is_on_vehicle(ride, item)) { :found_before } else { :other_vehicle }
+}
+
+// A pair is judged possible exactly when README.md says that it is.
+pub proof fn judges_as_promised(loss: Loss, item: Item, runs: [Run]) {
+  claim judge(loss, follow(loss.journey, runs), item).is_possible
+    == possible.is_possible(loss, item, runs)
+
+  finds_a_ride_if_any_fits(loss.journey, runs)
+  finds_a_ride_to(item, loss.journey, runs)
+}
+
+proof fn finds_a_ride_if_any_fits(journey: Journey, runs: [Run]) {
+  claim follow(journey, runs).rides.is_empty()
+    == not any run in runs { possible.fits(journey, run) }
+
+  if follow(journey, runs).rides.first() is some(ride) {
+    prove any run in runs { journey.ride_on(run) == ride }
+    if runs.first_where(run => journey.ride_on(run) is not none) is some(run)
+        and journey.ride_on(run) is some(first) {
+      prove journey.agrees(run, first.boards, first.leaves)
+      prove possible.fits(journey, run)
+    }
+  }
+}
+
+proof fn finds_a_ride_to(item: Item, journey: Journey, runs: [Run]) {
+  claim (follow(journey, runs).ride_to(item) is not none)
+    == possible.could_have_carried(journey, item, runs)
+
+  prove every run in runs {
+    every boards in 0..run.calls.size {
+      every leaves in 0..run.calls.size {
+        if journey.agrees(run, boards, leaves) {
+          journey.ride_on(run) is some(ride) and ride.boarding().at <= run.calls[boards].at
+        }
+      }
+    }
+  }
 }
 
 // The harm on one side is to miss the owner. If the passenger really rode the item's vehicle, as

@@ -1,4 +1,5 @@
 import ./examples { found_gloves, inbound, lost_gloves, morning_runs, on }
+import ./records { Color, Kind }
 
 fn finding(
   item: Item,
@@ -59,10 +60,55 @@ test "black may be remembered for grey, but not for red" {
   expect finding(looking(Look { kind: :hat, color: :black, description: "" })) == :other_kind
 }
 
+test "each color is paired with those in README.md's table, and no others" {
+  (color, names) = each(
+    (Color.black, "black grey brown blue mixed"),
+    (:grey, "black grey white mixed"),
+    (:white, "grey white mixed"),
+    (:brown, "black brown orange mixed"),
+    (:blue, "black blue green purple mixed"),
+    (:green, "blue green mixed"),
+    (:yellow, "yellow orange mixed"),
+    (:orange, "brown yellow orange red mixed"),
+    (:red, "orange red pink mixed"),
+    (:pink, "red pink purple mixed"),
+    (:purple, "blue pink purple mixed"),
+    (:mixed, "black grey white brown blue green yellow orange red pink purple mixed"),
+  )
+  var loss = lost_gloves("C-1")
+  loss.look.color = color
+  paired = Color.all.filter(
+    it => finding(looking(Look { ..loss.look, color: it }), loss: loss).is_possible
+  )
+  expect paired.map(it => it.name).join(" ") == names
+}
+
 test "something filed as other is paired by its words" {
   var loss = lost_gloves("C-1")
   loss.look.description = "Black ski mittens"
   other = Look { kind: :other, color: :black, description: "A mitten" }
   expect finding(looking(other), loss: loss) == :carried
   expect finding(looking(Look { ..other, description: "Black thermos" }), loss: loss) == :other_kind
+}
+
+fn look_finding(lost: (Kind, Str), found: (Kind, Str)) -> Finding {
+  look = Look { kind: lost.0, color: :grey, description: lost.1 }
+  item = looking(Look { kind: found.0, color: :black, description: found.1 })
+  finding(item, loss: Loss { ..lost_gloves("C-1"), look })
+}
+
+test "two things that are both other need no word in common" {
+  expect look_finding((:other, "Steel thermos"), (:other, "Skateboard")) == :carried
+}
+
+test "a word in common pairs other with any kind, either way round, but not two named kinds" {
+  expect look_finding((:other, "Plush rabbit"), (:toy, "Rabbits")) == :carried
+  expect look_finding((:toy, "Plush rabbit"), (:other, "Rabbits")) == :carried
+  expect look_finding((:other, "Plush rabbit"), (:toy, "Lorry")) == :other_kind
+  expect look_finding((:hat, "Plush rabbit"), (:toy, "Plush rabbit")) == :other_kind
+}
+
+test "filler, and the pair's own kinds and colors, don't count as words in common" {
+  word = each("with", "toy", "grey", "black")
+  expect look_finding((:toy, "Rabbit {word}"), (:other, "Thermos {word}")) == :other_kind
 }

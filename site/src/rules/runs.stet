@@ -37,6 +37,8 @@ pub fn Ride.leaving(self) -> Call { @run.calls[@leaves] }
 fn is_same_name(a: Str, b: Str) -> Bool { a == b or text_search.fold(a) == text_search.fold(b) }
 
 fn allows(remembered: Str, actual: Str) -> Bool {
+  claim result == (remembered == "" or text_search.fold(remembered) == text_search.fold(actual))
+
   remembered.is_empty() or is_same_name(remembered, actual)
 }
 

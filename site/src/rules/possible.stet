@@ -1,0 +1,73 @@
+// What README.md means by a possible pair, said of the raw records. Only proofs read this.
+//
+// pairing.stet is proved to agree with it. The two share no helper but the search for words in
+// common, so that one slip can't change both. Don't merge them.
+import ./pairing
+import ./records { Color, Item, Look, Loss }
+import ./runs { Journey, Run }
+
+pub spec fn is_possible(loss: Loss, item: Item, runs: [Run]) -> Bool {
+  is_same_sort(loss.look, item.look)
+    and may_be_called(item.look.color, loss.look.color)
+    and loss.journey.earliest <= item.found <= loss.journey.latest + 7 * 24 * 60
+    and (could_have_carried(loss.journey, item, runs) or has_gap(loss.journey, item.vehicle, runs))
+}
+
+// Two things that are both "other" are of one kind, and need no word in common.
+spec fn is_same_sort(lost: Look, found: Look) -> Bool {
+  lost.kind == found.kind
+    or ((lost.kind == :other or found.kind == :other)
+      and pairing.shared_words(lost, found).size > 0)
+}
+
+// The table in README.md, with each pair written both ways round.
+spec fn may_be_called(color: Color, name: Color) -> Bool {
+  name == color or name == :mixed or match color {
+    :black => name is :grey | :blue | :brown
+    :grey => name is :black | :white
+    :white => name is :grey
+    :brown => name is :black | :orange
+    :blue => name is :black | :green | :purple
+    :green => name is :blue
+    :yellow => name is :orange
+    :orange => name is :brown | :yellow | :red
+    :red => name is :orange | :pink
+    :pink => name is :red | :purple
+    :purple => name is :blue | :pink
+    :mixed => true
+  }
+}
+
+// The passenger could have boarded the item's vehicle by the time that it was found.
+pub spec fn could_have_carried(journey: Journey, item: Item, runs: [Run]) -> Bool {
+  any run in runs {
+    run.vehicle == item.vehicle and any boards in 0..run.calls.size {
+      run.calls[boards].at <= item.found
+        and any leaves in 0..run.calls.size { journey.agrees(run, boards, leaves) }
+    }
+  }
+}
+
+// Too much is missing to say that this vehicle didn't carry the passenger.
+spec fn has_gap(journey: Journey, vehicle: Str, runs: [Run]) -> Bool {
+  vehicle == ""
+    or not has_day(runs, vehicle, journey.earliest)
+    or not has_day(runs, vehicle, journey.latest)
+    or not any run in runs { fits(journey, run) }
+}
+
+pub spec fn fits(journey: Journey, run: Run) -> Bool {
+  any boards in 0..run.calls.size {
+    any leaves in 0..run.calls.size { journey.agrees(run, boards, leaves) }
+  }
+}
+
+// Some run of the vehicle starts on the same working day as this minute.
+pub spec fn has_day(runs: [Run], vehicle: Str, minute: Int) -> Bool {
+  any run in runs {
+    run.vehicle == vehicle and working_day(run.calls[0].at) == working_day(minute)
+  }
+}
+
+// A working day begins at 04:00.
+spec fn working_day(minute: Int) -> Int { (minute + 20 * 60) / (24 * 60) }
