@@ -3,6 +3,7 @@ import json { Json }
 import time { Date }
 import ./disposal
 import ./pairing
+import ./possible
 import ./questions
 import ./records { Item, ItemId, Loss, LossId, Topic }
 import ./runs { Run }
@@ -59,7 +60,11 @@ pub proof fn no_item_goes_to_two(desk: Desk) {
 pub fn Desk.owner_of(self, item: Str) -> read LossId? { @owners.get(item) }
 
 // Whether an item is still there to be claimed.
-pub fn Desk.is_on_shelf(self, id: Str) -> Bool { not @owners.has(id) and not @disposed.has(id) }
+pub fn Desk.is_on_shelf(self, id: Str) -> Bool {
+  claim result == (not @disposed.has(id) and every _, pickup in @pickups { pickup.item != id })
+
+  not @owners.has(id) and not @disposed.has(id)
+}
 
 // Whether a claim is still in need of an item.
 pub fn Desk.is_searching(self, id: Str) -> Bool { not @pickups.has(id) and not @withdrawn.has(id) }
@@ -75,8 +80,7 @@ pub fn Desk.questions_to(self, id: Str) -> List<Question> { @questions.filter(it
 
 // Nothing has ruled out that the item is this claimant's.
 pub spec fn Desk.could_own(self, loss: Loss, item: Item) -> Bool {
-  pairing.judge(loss, pairing.follow(loss.journey, @runs), item).is_possible
-    and not @is_rejected(loss.id, item.id)
+  possible.is_possible(loss, item, @runs) and not @rejected.has((loss.id, item.id))
 }
 
 // Returns the items on the shelf that could be a claimant's.
@@ -90,6 +94,12 @@ pub fn Desk.candidates(self, loss: Loss) -> List<Item> {
   }
 
   trail = pairing.follow(loss.journey, @runs)
+  prove every _, item in @items {
+    pairing.judge(loss, trail, item).is_possible == possible.is_possible(loss, item, @runs)
+  } by {
+    pairing.judges_as_promised(loss, item, @runs)
+  }
+
   @items.values().filter(item => {
     pairing.judge(loss, trail, item).is_possible
       and not @is_rejected(loss.id, item.id)

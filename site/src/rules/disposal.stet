@@ -2,7 +2,7 @@
 import time { Date }
 import ./desk { Desk }
 import ./minutes
-import ./pairing
+import ./possible
 import ./records { Item, ItemId, Loss }
 import ./runs { Run }
 
@@ -18,8 +18,19 @@ fn overdue(desk: Desk, today: Date) -> List<Item> {
     .sorted_by(item => item.found)
 }
 
+// The holding period's days have all gone by, between the day of the find and today.
+spec fn is_past_holding(desk: Desk, item: Item, today: Date) -> Bool {
+  item.found < (today.day_number() - desk.holding_days) * 24 * 60
+}
+
+// A claim has been neither withdrawn nor ended by a handover.
+spec fn still_asks(desk: Desk, id: Str) -> Bool {
+  not desk.withdrawn.has(id)
+    and if desk.pickups.get(id) is some(pickup) { pickup.collected is none }
+}
+
 spec fn is_wanted(desk: Desk, item: Item) -> Bool {
-  any id, loss in desk.losses { desk.is_open(id) and desk.could_own(loss, item) }
+  any id, loss in desk.losses { still_asks(desk, id) and desk.could_own(loss, item) }
 }
 
 fn wanted_ids(desk: Desk) -> Set<ItemId> {
@@ -32,7 +43,7 @@ fn wanted_ids(desk: Desk) -> Set<ItemId> {
     invariant every id, item in desk.items {
       if desk.is_on_shelf(id) {
         wanted.has(id) == (any done, other in desk.losses {
-          not _rest.has(done) and desk.is_open(done) and desk.could_own(other, item)
+          not _rest.has(done) and still_asks(desk, done) and desk.could_own(other, item)
         })
       }
     }
@@ -69,12 +80,14 @@ pub fn list(desk: Desk, today: Date) -> List<Item> {
   }
 
   claim every item in result {
-    desk.is_on_shelf(item.id) and days_held(item, today) > desk.holding_days
+    desk.items.get(item.id) == item
+      and desk.is_on_shelf(item.id)
+      and is_past_holding(desk, item, today)
   }
 
   // Everything else that's overdue is listed.
   claim every id, item in desk.items {
-    if desk.is_on_shelf(id) and days_held(item, today) > desk.holding_days {
+    if desk.is_on_shelf(id) and is_past_holding(desk, item, today) {
       is_wanted(desk, item) or result.has(item)
     }
   }
@@ -83,8 +96,9 @@ pub fn list(desk: Desk, today: Date) -> List<Item> {
   overdue(desk, today).filter(item => not wanted.has(item.id))
 }
 
-// The harm is to throw away something that its owner is asking for. This states that from the raw
-// records, so that it doesn't rest on what the code means by "open" or "possible".
+// The harm is to throw away something that its owner is asking for. This starts from what really
+// happened: they rode `run`, and left the item on it. It holds whether or not the desk has that
+// day's runs for the vehicle, or knows which vehicle the item came from.
 pub proof fn owner_never_loses_item(
   desk: Desk,
   today: Date,
@@ -94,17 +108,18 @@ pub proof fn owner_never_loses_item(
   boards: Size,
   leaves: Size,
 ) {
-  require desk.losses.get(loss.id) == loss and not desk.withdrawn.has(loss.id)
-  require not desk.pickups.has(loss.id) and not desk.rejected.has((loss.id, item.id))
-  require desk.runs.has(run) and run.vehicle == item.vehicle
+  require desk.losses.get(loss.id) == loss and still_asks(desk, loss.id)
+  require not desk.rejected.has((loss.id, item.id))
   require loss.journey.agrees(run, boards, leaves)
+  require loss.journey.latest - loss.journey.earliest <= 24 * 60
+  require desk.runs.has(run) or not possible.has_day(desk.runs, run.vehicle, run.calls[boards].at)
+  require item.vehicle == run.vehicle or item.vehicle == ""
   require run.calls[boards].at <= item.found <= run.calls[boards].at + 7 * 24 * 60
-  require loss.look.kind == item.look.kind and loss.look.color == item.look.color
-  require pairing.follow(loss.journey, desk.runs) returns _  // Memory doesn't run out.
+  require loss.look.kind == item.look.kind
+    and possible.may_be_called(item.look.color, loss.look.color)
   claim not list(desk, today).has(item)
 
-  pairing.owner_is_never_missed(loss, item, desk.runs, run, boards, leaves)
-  prove desk.is_open(loss.id) and desk.could_own(loss, item)
+  prove desk.could_own(loss, item)
 }
 
 // An overdue item, and the open claims that keep it off the list.

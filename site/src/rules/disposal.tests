@@ -1,5 +1,6 @@
 import ./desk { Refusal }
 import ./examples { busy_desk, found_gloves, january, on }
+import ./records { Color }
 
 fn short_hold() -> Desk {
   var desk = busy_desk()
@@ -40,6 +41,17 @@ test "an item stays if its vehicle's runs were never loaded" {
   var desk = short_hold()
   desk.put_item(found_gloves("F-4", "999", on(4, "12:00")))
   expect listed(desk) == ["F-3"]
+}
+
+test "a claim for black gloves keeps blue ones, and not red ones" {
+  var desk = short_hold()
+  for color in [Color.blue, :red] {
+    var item = found_gloves(color.name, "401", on(4, "13:00"))
+    item.look.color = color
+    desk.put_item(item)
+  }
+
+  expect listed(desk) == ["F-3", "red"]
 }
 
 test "only what's on the list can be disposed of, and only once" {

@@ -21,7 +21,7 @@ spec fn is_same_sort(lost: Look, found: Look) -> Bool {
 }
 
 // The table in README.md, with each pair written both ways round.
-spec fn may_be_called(color: Color, name: Color) -> Bool {
+pub spec fn may_be_called(color: Color, name: Color) -> Bool {
   name == color or name == :mixed or match color {
     :black => name is :grey | :blue | :brown
     :grey => name is :black | :white

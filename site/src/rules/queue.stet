@@ -37,13 +37,25 @@ pub fn cases(desk: Desk) -> List<Case> {
     every pair in case.pairs { desk.is_on_shelf(pair.item.id) }
   }
 
+  // Only what could be theirs is proposed, and only to a claimant who's still searching.
+  claim every case in result {
+    desk.losses.get(case.loss.id) == case.loss
+      and not desk.pickups.has(case.loss.id)
+      and not desk.withdrawn.has(case.loss.id)
+      and every pair in case.pairs {
+        desk.items.get(pair.item.id) == pair.item and desk.could_own(case.loss, pair.item)
+      }
+  }
+
   // Every other item that could be theirs is proposed, to every claimant who's still searching.
   claim every case in result {
     every item in desk.candidates(case.loss) { case.pairs.any(pair => pair.item == item) }
   }
 
   claim every id, loss in desk.losses {
-    if desk.is_searching(id) { result.any(case => case.loss == loss) }
+    if not desk.pickups.has(id) and not desk.withdrawn.has(id) {
+      result.any(case => case.loss == loss)
+    }
   }
 
   desk.losses.values()

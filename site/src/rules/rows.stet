@@ -66,6 +66,9 @@ fn read_journey(row: Row) -> Journey {
 }
 
 pub fn read_loss(row: Row) -> Loss {
+  // Pairing looks for missing runs at the two ends of a window, so no whole day may lie between.
+  claim if succeeds { result.journey.latest - result.journey.earliest <= 24 * 60 }
+
   Loss {
     id: required(row, "id"),
     name: required(row, "name"),
