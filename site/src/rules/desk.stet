@@ -45,6 +45,29 @@ pub type Desk {
       and @losses.get(pickup.loss) is some(loss)
       and item.found >= loss.journey.earliest
   }
+  // The rest are about changes, and cover any method that's added later.
+  // An item that has been handed over stays with that claimant.
+  claim every method {
+    every id, pickup in old @pickups {
+      if pickup.collected is not none { @pickups.get(id) == pickup }
+    }
+  }
+  // A promise can't be moved to another person or thing by rewriting the records behind it.
+  claim every method {
+    every id, pickup in old @pickups {
+      @losses.get(id) == (old @losses).get(id)
+        and @items.get(pickup.item) == (old @items).get(pickup.item)
+    }
+  }
+  // Each of these decisions is made only by the method that claims when it may be.
+  claim every method except [confirm, hand_over, cancel_pickup] { @pickups == old @pickups }
+  claim every method except [reject, reconsider, cancel_pickup] { @rejected == old @rejected }
+  claim every method except [withdraw, reopen] { @withdrawn == old @withdrawn }
+  claim every method except [dispose] { @disposed == old @disposed }
+  // Records change only when they're added or corrected, so a claim or a run can't just vanish.
+  claim every method except [put_loss] { identical(@losses, old @losses) }
+  claim every method except [put_item] { identical(@items, old @items) }
+  claim every method except [put_runs] { identical(@runs, old @runs) }
 
 pub Desk is Json
 
@@ -109,20 +132,38 @@ pub fn Desk.candidates(self, loss: Loss) -> List<Item> {
 
 // Adds a claim, or corrects the one that has its id.
 pub fn Desk.put_loss(edit self, loss: Loss) {
+  claim fails == (old @pickups).has(loss.id)
+  claim every id: LossId {
+    @losses.get(id) == if succeeds and id == loss.id { some(loss) } else { (old @losses).get(id) }
+  }
+
   if @pickups.has(loss.id) { fail Refusal.settled }
   @losses[loss.id] = loss
 }
 
 // Adds an item, or corrects the one that has its id.
 pub fn Desk.put_item(edit self, item: Item) {
+  claim succeeds == (old self).is_on_shelf(item.id)
+  claim every id: ItemId {
+    @items.get(id) == if succeeds and id == item.id { some(item) } else { (old @items).get(id) }
+  }
+
   if not @is_on_shelf(item.id) { fail Refusal.settled }
   @items[item.id] = item
 }
 
 // A run replaces any that the same vehicle began at the same time, so a file can be loaded twice.
 pub fn Desk.put_runs(edit self, runs: [Run]) {
-  replaced = Set.of(runs.map(run => run.name()))
-  @runs.retain(run => not replaced.has(run.name()))
+  // A run that went missing from a loaded day would rule out its passengers.
+  claim every run in runs { @runs.has(run) }
+  claim every run in old @runs {
+    @runs.has(run) or any other in runs {
+      other.vehicle == run.vehicle and other.calls[0].at == run.calls[0].at
+    }
+  }
+
+  replaced = Set.of(runs.map(run => (run.vehicle, run.starts())))
+  @runs.retain(run => not replaced.has((run.vehicle, run.starts())))
   @runs.extend(runs)
 }
 
@@ -136,8 +177,12 @@ pub fn Desk.confirm(edit self, loss_id: LossId, item_id: ItemId, today: Date) {
       and was.is_on_shelf(item_id)
       and was.could_own(loss, item))
   claim if fails { identical(self, was) }
-  claim if succeeds { @pickups.get(loss_id)?.item == item_id }
+  claim if succeeds {
+    @pickups.get(loss_id) == Pickup { item: item_id, loss: loss_id, issued: today }
+  }
+
   claim every id, pickup in was.pickups { @pickups.get(id) == pickup }
+  claim every id, _ in @pickups { id == loss_id or was.pickups.has(id) }
 
   loss = @losses.get(loss_id) else fail Refusal.unknown
   if not @is_searching(loss_id) or not @is_on_shelf(item_id) { fail Refusal.settled }
@@ -147,11 +192,19 @@ pub fn Desk.confirm(edit self, loss_id: LossId, item_id: ItemId, today: Date) {
 }
 
 pub fn Desk.reject(edit self, loss: LossId, item: ItemId) {
+  claim every pair: (LossId, ItemId) {
+    @rejected.has(pair) == ((old @rejected).has(pair) or (succeeds and pair == (loss, item)))
+  }
+
   if not @is_searching(loss) { fail Refusal.settled }
   @rejected.add((loss, item))
 }
 
 pub fn Desk.reconsider(edit self, loss: LossId, item: ItemId) {
+  claim every pair: (LossId, ItemId) {
+    @rejected.has(pair) == ((old @rejected).has(pair) and pair != (loss, item))
+  }
+
   _ = @rejected.swap_remove((loss, item))
 }
 
@@ -179,6 +232,18 @@ pub fn Desk.record_reply(edit self, loss: LossId, topic: Topic, reply: Text) {
 }
 
 pub fn Desk.hand_over(edit self, loss: LossId, today: Date) {
+  claim succeeds == ((old @pickups).get(loss) is some(pickup) and pickup.collected is none)
+  claim if fails { identical(self, old self) }
+  claim every id: LossId {
+    was = (old @pickups).get(id)
+    @pickups.get(id)
+      == if succeeds and id == loss and was is some(pickup) {
+        some(Pickup { ..pickup, collected: today })
+      } else {
+        was
+      }
+  }
+
   edit pickup = @pickups.get(loss) else fail Refusal.unknown
   if pickup.collected is not none { fail Refusal.settled }
   pickup.collected = today
@@ -186,6 +251,13 @@ pub fn Desk.hand_over(edit self, loss: LossId, today: Date) {
 
 // The item turned out not to be theirs. It goes back on the shelf, and the claim back in the queue.
 pub fn Desk.cancel_pickup(edit self, loss: LossId) {
+  claim succeeds == ((old @pickups).get(loss) is some(pickup) and pickup.collected is none)
+  claim if fails { identical(self, old self) } else { not @pickups.has(loss) }
+  claim every id: LossId { id == loss or @pickups.get(id) == (old @pickups).get(id) }
+  claim every pair in @rejected {
+    (old @rejected).has(pair) or (pair.0 == loss and (old @pickups).get(loss)?.item == pair.1)
+  }
+
   pickup = @pickups.get(loss) else fail Refusal.unknown
   if pickup.collected is not none { fail Refusal.settled }
   @rejected.add((loss, pickup.item))
@@ -194,16 +266,31 @@ pub fn Desk.cancel_pickup(edit self, loss: LossId) {
 }
 
 pub fn Desk.withdraw(edit self, loss: LossId) {
+  claim every id: LossId {
+    @withdrawn.has(id) == ((old @withdrawn).has(id) or (succeeds and id == loss))
+  }
+
   if not @is_searching(loss) { fail Refusal.settled }
   @withdrawn.add(loss)
 }
 
-pub fn Desk.reopen(edit self, loss: LossId) { _ = @withdrawn.swap_remove(loss) }
+pub fn Desk.reopen(edit self, loss: LossId) {
+  claim every id: LossId {
+    @withdrawn.has(id) == ((old @withdrawn).has(id) and id != loss)
+  }
+
+  _ = @withdrawn.swap_remove(loss)
+}
 
 // Records that items have been disposed of. If any isn't on today's list, none of them is.
 pub fn Desk.dispose(edit self, ids: [ItemId], today: Date) {
   spec was = old self
+  claim succeeds == every id in ids { disposal.list(was, today).any(item => item.id == id) }
   claim if fails { identical(self, was) }
+  claim every id: ItemId {
+    @disposed.has(id) == (was.disposed.has(id) or (succeeds and ids.has(id)))
+  }
+
   claim every id, _ in @disposed {
     was.disposed.has(id) or disposal.list(was, today).any(item => item.id == id)
   }

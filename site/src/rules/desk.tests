@@ -32,6 +32,17 @@ test "a canceled pickup frees the item for others, unless it has been handed ove
   expect desk.cancel_pickup("C-2") fails Refusal.settled
 }
 
+test "a handover can't be repeated, rejected or reopened" {
+  var desk = busy_desk()
+  desk.confirm("C-1", "F-1", january(8))
+  desk.hand_over("C-1", january(9))
+  expect desk.hand_over("C-1", january(10)) fails Refusal.settled
+  expect desk.reject("C-1", "F-1") fails Refusal.settled
+  desk.reopen("C-1")
+  expect not desk.is_open("C-1") and desk.pickups.get("C-1")?.collected == january(9)
+  expect desk.confirm("C-2", "F-1", january(10)) fails Refusal.settled
+}
+
 test "the records behind a promise can't be changed" {
   var desk = busy_desk()
   desk.confirm("C-1", "F-1", january(8))

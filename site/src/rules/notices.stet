@@ -8,6 +8,13 @@ pub data Notice { pickup: Pickup, loss: Loss }
 
 // Returns a notice for each item that's waiting to be collected, the oldest first.
 pub fn waiting(desk: Desk) -> List<Notice> {
+  // A notice is addressed to the one claimant who was promised its item.
+  claim every notice in result {
+    desk.pickups.get(notice.loss.id) == notice.pickup
+      and desk.losses.get(notice.loss.id) == notice.loss
+      and notice.pickup.collected is none
+  }
+
   all(desk).filter(notice => notice.pickup.collected is none).sorted_by(it => it.pickup.issued)
 }
 

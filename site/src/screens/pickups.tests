@@ -40,6 +40,14 @@ test "a handover moves one notice to the list of returns, even with a hasty seco
   expect tab.texts(css(".list small, .list .muted")) == ["Black gloves, F-1", "Mar 1, 2027"]
 }
 
+test "undoing a handover leaves the item promised to the same claimant" {
+  tab = confirm_both()
+  tab.click("Hand over to Aino")
+  tab.click("Undo")
+  expect tab.texts(css(".letter > p"))[..4] == letter
+  expect not tab.is_visible("Back with their owners")
+}
+
 test "an item that isn't theirs goes to the next claimant" {
   tab = confirm_both()
   tab.click("Not Aino’s after all")
