@@ -16,6 +16,7 @@ var typed_replies = Map<(LossId, Topic), Text>()
 
 pub view Asking(case: Case, item: Item) {
   live next = questions.detail_to_ask(item, case.loss, case.questions.map(it => it.topic))
+  live guarded = state.desk.possible_items(case.loss)
 
   <section class="panel">
     <h2>"Only the owner would know"</h2>
@@ -26,10 +27,11 @@ pub view Asking(case: Case, item: Item) {
     if case.stage() == :waiting { return }
     if @next is some(detail) {
       // The draft starts over if a new or corrected item makes its wording unsafe.
-      drafted = questions.draft(detail.topic, case.pairs.map(pair => pair.item)) else ""
+      drafted = questions.draft(detail.topic, @guarded) else ""
       <Draft
-        case={case}
+        loss={case.loss}
         item={item}
+        guarded={@guarded}
         topic={detail.topic}
         drafted={drafted}
         key="{detail.topic.name} {drafted}"
@@ -107,12 +109,11 @@ fn record_reply(loss: LossId, topic: Topic, reply: Text) {
   }
 }
 
-view Draft(case: Case, item: Item, topic: Topic, drafted: Text) {
-  live candidates = case.pairs.map(pair => pair.item)
+view Draft(loss: Loss, item: Item, guarded: [Item], topic: Topic, drafted: Text) {
   var text = drafted
-  live giveaway = questions.giveaway(@text, @candidates)
+  live giveaway = questions.giveaway(@text, guarded)
 
-  <form on.submit={ask(case.loss, item, topic, @text)}>
+  <form on.submit={ask(loss, item, topic, @text)}>
     <label>
       "Question to ask"
       <textarea

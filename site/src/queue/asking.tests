@@ -1,6 +1,6 @@
 import test_tabs { css, open_tab, role }
 import ../helpers { open_desk, small_desk }
-import ../rules/examples { found_gloves, lost_gloves, on }
+import ../rules/examples { found_gloves, january, lost_gloves, on }
 
 with test_tabs
 
@@ -36,6 +36,23 @@ test "a reworded question can't hint at this item, or at its lookalike" {
   tab.type("Question to ask", "Any animals?")
   tab.click("Ask")
   expect tab.texts(css(".asked")) == ["Any animals?"]
+}
+
+test "a question can't hint at a rejected item, which may be reconsidered" {
+  tab = open_desk(small_desk())
+  tab.click("Reject")
+  expect tab.is_visible("Found · F-2")
+  tab.type("Question to ask", "Is there a red reindeer on it?")
+  expect tab.texts(role(:alert)).has("“red” would give a detail away.")
+  expect tab.is_disabled("Ask")
+}
+
+test "a draft keeps clear of an item that's promised to someone else" {
+  var desk = small_desk(), item = found_gloves("F-1", "401", on(4, "09:15"))
+  item.details[0].text = "A zigzag pattern"
+  desk.put_item(item)
+  desk.confirm("C-2", "F-1", january(8))
+  expect open_desk(desk).value("Question to ask") == "Does anything decorate or personalize it?"
 }
 
 test "a half-typed reply outlasts a look at another pair" {

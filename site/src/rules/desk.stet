@@ -68,6 +68,19 @@ pub type Desk {
   claim every method except [put_loss] { identical(@losses, old @losses) }
   claim every method except [put_item] { identical(@items, old @items) }
   claim every method except [put_runs] { identical(@runs, old @runs) }
+  // A question that has gone out stays on record, as it was worded.
+  claim every method {
+    every i, was in old @questions {
+      @questions.get(i) is some(now) and now.loss == was.loss and now.text == was.text
+    }
+  }
+  // No question or decision, in any order, leaves a pair with a detail given away. A new or
+  // corrected record can, and is taken all the same, since its owner may be waiting for it.
+  claim every method except [put_loss, put_item, put_runs] {
+    if has_kept_secrets(old @questions, old @losses, old @items, old @runs) {
+      has_kept_secrets(@questions, @losses, @items, @runs)
+    }
+  }
 
 pub Desk is Json
 
@@ -106,6 +119,27 @@ pub spec fn Desk.could_own(self, loss: Loss, item: Item) -> Bool {
   possible.is_possible(loss, item, @runs) and not @rejected.has((loss.id, item.id))
 }
 
+// Returns all the items that the records pair with a claim, whatever the clerk has decided. A
+// question is checked against these, since a rejection or a promise can be taken back.
+pub fn Desk.possible_items(self, loss: Loss) -> List<Item> {
+  claim every item in result {
+    @items.get(item.id) == item and possible.is_possible(loss, item, @runs)
+  }
+
+  claim every _, item in @items {
+    if possible.is_possible(loss, item, @runs) { result.has(item) }
+  }
+
+  trail = pairing.follow(loss.journey, @runs)
+  prove every _, item in @items {
+    pairing.judge(loss, trail, item).is_possible == possible.is_possible(loss, item, @runs)
+  } by {
+    pairing.judges_as_promised(loss, item, @runs)
+  }
+
+  @items.values().filter(item => pairing.judge(loss, trail, item).is_possible)
+}
+
 // Returns the items on the shelf that could be a claimant's.
 pub fn Desk.candidates(self, loss: Loss) -> List<Item> {
   claim every item in result {
@@ -116,18 +150,23 @@ pub fn Desk.candidates(self, loss: Loss) -> List<Item> {
     if @is_on_shelf(id) and @could_own(loss, item) { result.has(item) }
   }
 
-  trail = pairing.follow(loss.journey, @runs)
-  prove every _, item in @items {
-    pairing.judge(loss, trail, item).is_possible == possible.is_possible(loss, item, @runs)
-  } by {
-    pairing.judges_as_promised(loss, item, @runs)
-  }
+  @possible_items(loss).filter(item => not @is_rejected(loss.id, item.id) and @is_on_shelf(item.id))
+}
 
-  @items.values().filter(item => {
-    pairing.judge(loss, trail, item).is_possible
-      and not @is_rejected(loss.id, item.id)
-      and @is_on_shelf(item.id)
-  })
+// No question to a claimant has a detail of any item that the records pair with their claim.
+spec fn has_kept_secrets(
+  asked: [Question],
+  losses: Map<LossId, Loss>,
+  items: Map<ItemId, Item>,
+  runs: [Run],
+) -> Bool {
+  every question in asked {
+    every _, item in items {
+      if losses.get(question.loss) is some(loss) and possible.is_possible(loss, item, runs) {
+        questions.keeps_secrets(question.text, item)
+      }
+    }
+  }
 }
 
 // Adds a claim, or corrects the one that has its id.
@@ -213,7 +252,7 @@ pub fn Desk.ask(edit self, loss_id: LossId, topic: Topic, text: Text) {
   spec was = old self
   claim if succeeds {
     was.losses.get(loss_id) is some(loss)
-      and questions.keeps_secrets(text, was.candidates(loss))
+      and (every item in was.possible_items(loss) { questions.keeps_secrets(text, item) })
       and @questions == was.questions + [Question { loss: loss_id, topic, text }]
   }
 
@@ -222,7 +261,10 @@ pub fn Desk.ask(edit self, loss_id: LossId, topic: Topic, text: Text) {
   loss = @losses.get(loss_id) else fail Refusal.unknown
   if not @is_searching(loss_id) { fail Refusal.settled }
   if @questions_to(loss_id).any(it => it.topic == topic) { fail Refusal.already_asked }
-  if questions.giveaway(text, @candidates(loss)) is some(secret) { fail Refusal.gives_away(secret) }
+  if questions.giveaway(text, @possible_items(loss)) is some(secret) {
+    fail Refusal.gives_away(secret)
+  }
+
   @questions.push(Question { loss: loss_id, topic, text })
 }
 

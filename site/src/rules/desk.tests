@@ -61,6 +61,22 @@ test "a question is asked once, and never with a giveaway" {
   expect desk.questions_to("C-2").is_empty()
 }
 
+test "a question can't give away an item that's rejected or promised, since it may come back" {
+  var desk = busy_desk(), plain = found_gloves("F-2", "401", on(5, "12:00"))
+  plain.details.clear()
+  desk.put_item(plain)
+  if each(true, false) { desk.reject("C-1", "F-1") } else { desk.confirm("C-2", "F-1", january(8)) }
+  expect candidate_ids(desk, "C-1") == ["F-2"]
+  expect desk.ask("C-1", :marking, "Is there a red reindeer on it?") fails Refusal.gives_away("red")
+}
+
+test "the detail of an item that the records rule out doesn't stop a question" {
+  var desk = busy_desk(), elsewhere = found_gloves("F-3", "402", on(4, "12:00"))
+  elsewhere.details[0].text = "A zigzag pattern"
+  desk.put_item(elsewhere)
+  expect desk.ask("C-1", :marking, "Any pattern?") succeeds
+}
+
 test "runs that are loaded again aren't doubled, and the others stay" {
   var desk = busy_desk()
   desk.put_runs(morning_runs()[1..])

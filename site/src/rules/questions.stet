@@ -38,7 +38,9 @@ fn quotes(question: Str, detail: Detail) -> Bool { text_search.contains(question
 
 // Returns something that the question would give away about one of the items.
 pub fn giveaway(question: Str, items: [Item]) -> Text? {
-  claim if result is none { keeps_secrets(question, items) }
+  claim if result is none {
+    every item in items { keeps_secrets(question, item) }
+  }
 
   asked = words.split(question)
   for item in items {
@@ -54,13 +56,16 @@ pub fn giveaway(question: Str, items: [Item]) -> Text? {
   none
 }
 
-// The question has neither the text of any detail, nor any word of one that says something.
-pub spec fn keeps_secrets(question: Str, items: [Item]) -> Bool {
-  every item in items {
-    every detail in item.details {
-      not text_search.contains(question, detail.text) and every word in words.split(detail.text) {
-        not is_secret_word(word, item) or not words.split(question).has(word)
-      }
+// The question has neither the text of any of the item's details, nor any word of one but filler
+// and the item's own kind.
+pub spec fn keeps_secrets(question: Str, item: Item) -> Bool {
+  noun = item.look.kind.noun
+  every detail in item.details {
+    not text_search.contains(question, detail.text) and every word in words.split(detail.text) {
+      not words.split(question).has(word)
+        or words.is_filler(word)
+        or noun == word
+        or noun == word + "s"
     }
   }
 }
@@ -68,7 +73,9 @@ pub spec fn keeps_secrets(question: Str, items: [Item]) -> Bool {
 // Drafts a question on a topic. It's checked against all the items that could be the claimant's,
 // since a hint about one lookalike would help them to claim that one instead.
 pub fn draft(topic: Topic, items: [Item]) -> Text? {
-  claim if result is some(question) { keeps_secrets(question, items) }
+  claim if result is some(question) {
+    every item in items { keeps_secrets(question, item) }
+  }
 
   [first, second] = wordings(topic)
   for wording in [first, second, last_resort] {
