@@ -15,14 +15,14 @@ import ./place
 var typed_replies = Map<(LossId, Topic), Text>()
 
 pub view Asking(case: Case, item: Item) {
-  live next = questions.detail_to_ask(item, case.loss, case.questions.map(it => it.topic))
+  live next = questions.detail_to_ask(item, case.loss, case.questions)
   live guarded = state.desk.possible_items(case.loss)
 
   <section class="panel">
     <h2>"Only the owner would know"</h2>
     for i, detail in item.details key i { <Secret detail={detail} item={item} case={case}/> }
     for question in case.questions key question.topic {
-      <Exchange question={question} item={item} loss={case.loss}/>
+      <Exchange question={question} item={item} case={case}/>
     }
     if case.stage() == :waiting { return }
     if @next is some(detail) {
@@ -46,30 +46,39 @@ pub view Asking(case: Case, item: Item) {
 
 view Secret(detail: Detail, item: Item, case: Case) {
   reply = queue.reply_about(detail, case.questions)
-  echo = questions.echo(detail, item, reply else "")
+  echo = questions.echo(detail, item, reply else "", asked: case.questions)
+  given_away = questions.given_away(detail, item, case.questions)
 
   <div class="secret">
     <p class="eyebrow"><Icon name={icons.eye_off}/>"{detail.topic.label} · staff only"</p>
     <p class="detail"><Marked text={detail.text} marked={echo.matched}/></p>
+    if given_away is some(secret) {
+      <small class="danger">
+        "An earlier question gave away “{secret}”. Its words don’t count in a reply."
+      </small>
+    }
     if reply is not none {
       <small class={if echo.is_strong() { "success" } else { "warning" }}>
         "The reply has {echo.matched.size} of its {echo.total.with_noun("key word", "key words")}."
       </small>
-    } else if questions.is_disclosed(detail, item, case.loss) {
+    } else if given_away is none
+        and questions.is_disclosed(detail, item, case.loss, case.questions) {
       <small>"Already in a description, so it won’t be asked."</small>
     }
   </div>
 }
 
-view Exchange(question: Question, item: Item, loss: Loss) {
+view Exchange(question: Question, item: Item, case: Case) {
   <div class="exchange">
     <p class="bubble asked">{question.text}</p>
     if question.reply is some(reply) {
       details = item.details.filter(detail => detail.topic == question.topic)
-      matched = details.flat_map(detail => questions.echo(detail, item, reply).matched)
+      matched = details.flat_map(
+        detail => questions.echo(detail, item, reply, asked: case.questions).matched
+      )
       <p class="bubble replied"><Marked text={reply} marked={matched}/></p>
     } else {
-      <ReplyForm loss={loss} topic={question.topic}/>
+      <ReplyForm loss={case.loss} topic={question.topic}/>
     }
   </div>
 }

@@ -55,6 +55,22 @@ test "a draft keeps clear of an item that's promised to someone else" {
   expect open_desk(desk).value("Question to ask") == "Does anything decorate or personalize it?"
 }
 
+test "a correction that an earlier question gives away is flagged, and its words don't count" {
+  tab = open_desk(small_desk())
+  tab.type("Question to ask", "Is there a blue moose on it?")
+  tab.click("Ask")
+  expect tab.count(css(".secret .danger")) == 0
+  tab.click("Correct F-1")
+  tab.type("Marking", "A blue moose in sequins")
+  tab.click("Save")
+  expect tab.texts(css(".secret small"))
+    == ["An earlier question gave away “blue”. Its words don’t count in a reply."]
+  tab.type("Their reply", "Yes, a blue moose")
+  tab.click("Save reply")
+  expect tab.is_visible("Found · F-1") and tab.is_visible("The reply has 0 of its 1 key word.")
+  expect tab.count(css(".verdict mark")) == 0
+}
+
 test "a half-typed reply outlasts a look at another pair" {
   tab = open_desk(small_desk())
   tab.click("Ask")

@@ -1,5 +1,6 @@
 // Questions that only an owner could answer, and the check that keeps them from giving it away.
 import text_search
+import ./desk { Question }
 import ./records { Detail, Item, Loss, Topic }
 import ./words
 
@@ -70,9 +71,31 @@ pub spec fn keeps_secrets(question: Str, item: Item) -> Bool {
   }
 }
 
+// Returns something of a detail that a question has given away. That happens if its item came in,
+// or a record was corrected, after the question went out.
+pub fn given_away(detail: Detail, item: Item, asked: [Question]) -> Text? {
+  claim if result is none {
+    every question in asked {
+      keeps_secrets(question.text, Item { ..item, details: [detail] })
+    }
+  }
+
+  alone = [Item { ..item, details: [detail] }]
+  for question in asked {
+    if giveaway(question.text, alone) is some(secret) { return secret }
+  }
+
+  none
+}
+
 // Drafts a question on a topic. It's checked against all the items that could be the claimant's,
 // since a hint about one lookalike would help them to claim that one instead.
 pub fn draft(topic: Topic, items: [Item]) -> Text? {
+  // Whatever the details are, a draft is one of the topic's fixed wordings.
+  claim if result is some(question) {
+    question == wordings(topic)[0] or question == wordings(topic)[1] or question == last_resort
+  }
+
   claim if result is some(question) {
     every item in items { keeps_secrets(question, item) }
   }
@@ -88,26 +111,34 @@ pub fn draft(topic: Topic, items: [Item]) -> Text? {
 // How much of a detail someone's words cover.
 pub data Echo { matched: List<Text>, total: Size }
 
-pub fn echo(detail: Detail, item: Item, said: Str) -> Echo {
+// Anyone can repeat what they were asked, so the words of those questions are left out.
+pub fn echo(detail: Detail, item: Item, said: Str, asked: [Question] = []) -> Echo {
+  claim every word in result.matched {
+    every question in asked { not words.split(question.text).has(word) }
+  }
+
   telling = words.telling(detail.text, known: item.look.kind.noun)
+    .filter(word => not asked.any(question => words.has_like(words.split(question.text), word)))
   Echo { matched: words.found_in(telling, said), total: telling.size }
 }
 
 // People rarely use the clerk's words, so half of them is a lot.
 pub fn Echo.is_strong(self) -> Bool { not @matched.is_empty() and 2 * @matched.size >= @total }
 
-// Asking proves nothing if the claim, or the item's public description, already has the answer.
-pub fn is_disclosed(detail: Detail, item: Item, loss: Loss) -> Bool {
-  echo(detail, item, "{loss.look.description} {item.look.description}").is_strong()
+// Asking proves nothing if the claim, the item's public description or an earlier question already
+// has the answer.
+pub fn is_disclosed(detail: Detail, item: Item, loss: Loss, asked: [Question]) -> Bool {
+  told = asked.map(question => question.text).join(" ")
+  echo(detail, item, "{loss.look.description} {item.look.description} {told}").is_strong()
 }
 
 // Returns the first undisclosed detail whose topic the claimant hasn't been asked about.
-pub fn detail_to_ask(item: Item, loss: Loss, asked: [Topic]) -> Detail? {
+pub fn detail_to_ask(item: Item, loss: Loss, asked: [Question]) -> Detail? {
   claim if result is some(detail) {
-    item.details.has(detail) and not is_disclosed(detail, item, loss)
+    item.details.has(detail) and not is_disclosed(detail, item, loss, asked)
   }
 
-  item.details.first_where(
-    detail => not asked.has(detail.topic) and not is_disclosed(detail, item, loss)
-  )
+  item.details.first_where(detail => {
+    not asked.any(it => it.topic == detail.topic) and not is_disclosed(detail, item, loss, asked)
+  })
 }

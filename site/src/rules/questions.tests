@@ -5,6 +5,8 @@ fn gloves_with(texts: [Str]) -> Item {
   Item { ..found_gloves("F-1", "401", on(4, "12:00")), details }
 }
 
+fn asked(topic: Topic, text: Text) -> Question { Question { loss: "C-1", topic, text } }
+
 test "a question may not use a detail's words, however they're spelled" {
   items = [gloves_with(["A red reindeer stitched on the left glove", "Label says Äiti, size 8"])]
   expect giveaway("Are there REINDEERS on it?", items) == "reindeer"
@@ -42,9 +44,28 @@ test "a detail that the claimant gave, or was asked about, is passed over" {
   var item = found_gloves("F-1", "401", on(4, "12:00")), loss = lost_gloves("C-1")
   item.details.push(Detail { topic: :damage, text: "Darned thumb" })
   expect detail_to_ask(item, loss, [])?.topic == :marking
-  expect detail_to_ask(item, loss, [:marking])?.topic == :damage
+  expect detail_to_ask(item, loss, [asked(:marking, "Any pattern?")])?.topic == :damage
   loss.look.description = "They have a red reindeer"
   expect detail_to_ask(item, loss, [])?.topic == :damage
   item.look.description = "Wool, with a darned thumb"
   expect detail_to_ask(item, loss, []) is none
+}
+
+test "a detail that an earlier question gave away is passed over, if it gave half" {
+  (item, loss) = (found_gloves("F-1", "401", on(4, "12:00")), lost_gloves("C-1"))
+  expect detail_to_ask(item, loss, [asked(:extras, "A red one?")])?.topic == :marking
+  expect detail_to_ask(item, loss, [asked(:extras, "A red reindeer?")]) is none
+}
+
+test "only the detail that a question touched counts as given away" {
+  item = gloves_with(["Rabbit fur", "A coin inside"])
+  earlier = [asked(:damage, "Any flaws?"), asked(:extras, "Any coins?")]
+  expect item.details.map(detail => given_away(detail, item, earlier)) == [none, some("coin")]
+}
+
+test "a reply gets credit for its own words, and none for a question's" {
+  item = found_gloves("F-1", "401", on(4, "12:00"))
+  earlier = [asked(:extras, "Any REINDEERS?"), asked(:marking, "Is it red?")]
+  expect echo(item.details[0], item, "A red reindeer, on the cuff", asked: earlier)
+    == Echo { matched: ["cuff"], total: 2 }
 }

@@ -94,7 +94,7 @@ fn ride_points(ride: Ride?, item: Item) -> Int {
 
 fn detail_points(detail: Detail, item: Item, loss: Loss, asked: [Question]) -> Int {
   if reply_about(detail, asked) is some(reply) {
-    return if questions.echo(detail, item, reply).is_strong() { 150 } else { -20 }
+    return if questions.echo(detail, item, reply, asked: asked).is_strong() { 150 } else { -20 }
   }
 
   if questions.echo(detail, item, loss.look.description).is_strong() { 40 } else { 0 }

@@ -33,6 +33,17 @@ test "a question sends its claim to the back, and the reply brings the right ite
   expect cases(desk).map(case => case.stage()) == [Stage.replied, :to_review]
 }
 
+test "a reply that only repeats the question doesn't bring a later item to the front" {
+  (reply, order) = each(("Yes, a blue moose", "F-1 F-2 F-4"), ("Yes, in sequins", "F-4 F-1 F-2"))
+  var desk = busy_desk(), late = found_gloves("F-4", "401", on(6, "12:00"))
+  desk.withdraw("C-2")
+  desk.ask("C-1", :marking, "Is there a blue moose on it?")
+  desk.record_reply("C-1", :marking, reply)
+  late.details[0].text = "A blue moose in sequins"
+  desk.put_item(late)
+  expect proposed(desk) == ["C-1: {order}"]
+}
+
 test "a claim leaves the queue when it's confirmed, but stays when nothing is left for it" {
   var desk = busy_desk()
   desk.confirm("C-1", "F-1", january(8))
