@@ -1,4 +1,5 @@
 // A lost property desk for a tram network. This is the frame around its screens.
+import browser
 import calls { CallError }
 import icons { Icon }
 import router
@@ -8,10 +9,17 @@ import ./help { Help }
 import ./ledger/editor { Editor }
 import ./ledger/ledger
 import ./queue/screen
+import ./rules/desk { Desk }
+import ./rules/notices { Notice }
 import ./screens/overdue
 import ./screens/pickups
 import ./screens/trams
 import ./state
+
+// The page copies nothing for a claimant but a question that the desk has accepted, or a notice.
+claim before Clipboard.write(copied) {
+  Desk.ask(text: copied) returned _ or Notice.letter returned copied
+}
 
 pub view Layout(children: view()) {
   live to_review = state.cases.count(case => case.stage() is :replied | :to_review)

@@ -250,6 +250,11 @@ pub fn Desk.reconsider(edit self, loss: LossId, item: ItemId) {
 // Records a question to a claimant, which the clerk may have reworded.
 pub fn Desk.ask(edit self, loss_id: LossId, topic: Topic, text: Text) {
   spec was = old self
+  claim succeeds
+    == (was.losses.get(loss_id) is some(loss)
+      and was.is_searching(loss_id)
+      and not was.questions.any(it => it.loss == loss_id and it.topic == topic)
+      and questions.giveaway(text, was.possible_items(loss)) is none)
   claim if succeeds {
     was.losses.get(loss_id) is some(loss)
       and (every item in was.possible_items(loss) { questions.keeps_secrets(text, item) })

@@ -43,6 +43,17 @@ pub fn giveaway(question: Str, items: [Item]) -> Text? {
     every item in items { keeps_secrets(question, item) }
   }
 
+  // A question is refused only for something that it really shares with a detail.
+  claim if result is some(secret) {
+    any item in items {
+      any detail in item.details {
+        (secret == detail.text and text_search.contains(question, secret))
+          or (words.split(detail.text).has(secret)
+            and words.has_like(words.split(question), secret))
+      }
+    }
+  }
+
   asked = words.split(question)
   for item in items {
     for detail in item.details {

@@ -16,6 +16,42 @@ test "a question may not use a detail's words, however they're spelled" {
   expect giveaway("What is on the glove?", items) is none
 }
 
+// Each of these is a key word, and none is like another.
+table Key  | in_detail: Str | in_question: Str {
+  capitals | "Moose"        | "mOOSE"
+  accents  | "Äiti"         | "aiti"
+  combined | "tyttö"        | "tytto\u{308}"
+  cyrillic | "Маша"         | "МАША"
+  number   | "14"           | "14"
+  initial  | "Z"            | "z"
+  plural   | "dog"          | "dogs"
+  singular | "cats"         | "cat"
+  ending   | "stitched"     | "stitching"
+  finnish  | "poro"         | "poron"
+}
+
+table Gap  | text: Str {
+  space    | " "
+  comma    | ", "
+  hyphen   | "-"
+  slash    | "/"
+  quote    | "”"
+  dash     | "—"
+  hard     | "\u{a0}"
+  new_line | "\n"
+}
+
+test "a question is refused just when it has a key word, however the two are punctuated" (
+  written: List<(Key, Gap)>,
+  typed: List<(Key, Gap)>,
+) {
+  detail = written.map(((key, gap)) => "{key.in_detail}{gap.text}").join("")
+  question = typed.map(((key, gap)) => "{gap.text}{key.in_question}").join("")
+  is_shared = written.any(((key, _)) => typed.any(((other, _)) => other == key))
+  items = [gloves_with(["Fur"]), gloves_with(["Velvet", "With the {detail}"])]
+  expect (giveaway("Has it{question}?", items) is not none) == is_shared
+}
+
 test "a detail made only of small words can't be quoted either" {
   expect giveaway("Does it say to my A?", [gloves_with(["To my A"])]) == "To my A"
 }

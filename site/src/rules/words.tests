@@ -1,3 +1,5 @@
+import ./records { Color }
+
 expect split("“Äiti’s” size-8 mitten, 2019 🧤")
   == ["aiti", "s", "size", "8", "mitten", "2019", "🧤"]
 
@@ -16,3 +18,8 @@ test "endings don't hide a word, and a short word isn't found inside a longer on
 expect found_in(["red", "reindeer", "cuff"], "REINDEERS, in red!") == ["red", "reindeer"]
 
 test "being alike goes both ways" (a: Text, b: Text) { expect are_alike(a, b) == are_alike(b, a) }
+
+test "no color, side or number is filler" {
+  telling_words = Color.all.map(it => it.name).join(" ") + " left right front back one two 0 7 14"
+  expect split(telling_words).filter(word => is_filler(word)).is_empty()
+}
