@@ -25,6 +25,9 @@ table Key  | in_detail: Str | in_question: Str {
   number   | "14"           | "14"
   initial  | "Z"            | "z"
   plural   | "dog"          | "dogs"
+  es       | "fox"          | "foxes"
+  ies      | "puppies"      | "puppy"
+  pictured | "owl🦉"        | "owl"
   singular | "cats"         | "cat"
   ending   | "stitched"     | "stitching"
   finnish  | "poro"         | "poron"

@@ -19,20 +19,25 @@ const stem_size = 5
 fn is_in_word(char: Char) -> Bool {
   match char {
     'a'..='z' | '0'..='9' => true
-    '\u{0}'..='\u{bf}' | '\u{2000}'..='\u{206f}' => false
+    '\u{0}'..='\u{bf}' | '\u{2000}'..='\u{206f}' | '\u{fe00}'..='\u{fe0f}' => false
     else => true
   }
 }
+
+// A heart or an emoji is a word by itself, so that it doesn't hide the word that it's next to.
+fn is_picture(char: Char) -> Bool { char is '\u{2190}'..='\u{2bff}' | '\u{1f000}'..='\u{1faff}' }
 
 // Returns a text's words, in lower case and without accents.
 pub fn split(text: Str) -> List<Text> {
   var words = List<Text>(), word = ""
   for char in text_search.fold(text).chars {
-    if is_in_word(char) {
+    if is_in_word(char) and not is_picture(char) {
       word.push_char(char)
-    } else if not word.is_empty() {
-      words.push(replace(edit word, ""))
+      continue
     }
+
+    if not word.is_empty() { words.push(replace(edit word, "")) }
+    if is_picture(char) { words.push("{char}") }
   }
 
   if not word.is_empty() { words.push(word) }
@@ -57,9 +62,10 @@ pub fn are_alike(a: Str, b: Str) -> Bool {
   claim if a == b { result }
 
   (short, long) = if a.size <= b.size { (a, b) } else { (b, a) }
+  if short.strip_suffix("y") is some(root) and long.strip_suffix("ies") == root { return true }
   if short.size >= stem_size { return long.bytes.starts_with(short.bytes[..stem_size]) }
   if short.size == stem_size - 1 { return long.starts_with(short) }
-  short == long or (short.size == 3 and long == "{short}s")
+  short == long or (short.size == 3 and (long == "{short}s" or long == "{short}es"))
 }
 
 pub fn has_like(words: [Text], word: Str) -> Bool { words.any(other => are_alike(other, word)) }

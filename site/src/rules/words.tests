@@ -15,6 +15,13 @@ test "endings don't hide a word, and a short word isn't found inside a longer on
   expect not are_alike("strap", "stripe")
 }
 
+test "a plural doesn't hide a word" {
+  (one, many) = each(("fox", "foxes"), ("fly", "flies"), ("baby", "babies"), ("puppy", "puppies"))
+  expect are_alike(one, many) and are_alike(many, one)
+}
+
+expect split("Mom♥ I❤️NY dog🐕🐕") == ["mom", "♥", "i", "❤", "ny", "dog", "🐕", "🐕"]
+
 expect found_in(["red", "reindeer", "cuff"], "REINDEERS, in red!") == ["red", "reindeer"]
 
 test "being alike goes both ways" (a: Text, b: Text) { expect are_alike(a, b) == are_alike(b, a) }
