@@ -1,8 +1,10 @@
 // Compares the desk with a slow, plain model of the brief, in a world small enough to collide.
+import json
 import ./desk { Desk }
 import ./disposal
 import ./examples { found_gloves, inbound, january, lost_gloves, on }
 import ./queue
+import ./records { Topic }
 import ./runs { Journey }
 
 type Few = Int where 0 <= it <= 2
@@ -13,21 +15,30 @@ type Tick = Int where 0 <= it <= 6
 type Step =
   | load_run(vehicle: Few, starts: Tick)
   | lose(loss: Few, earliest: Tick)
-  | find(item: Few, vehicle: Few, found: Tick)
+  | find(item: Few, vehicle: Few, found: Tick, mark: Few)
   | confirm(loss: Few, item: Few)
   | reject(loss: Few, item: Few)
+  | reconsider(loss: Few, item: Few)
+  | ask(loss: Few, topic: Few, mark: Few)
   | withdraw(loss: Few)
+  | reopen(loss: Few)
   | hand_over(loss: Few)
   | cancel(loss: Few)
   | dispose(item: Few)
+  | reload
+
+const marks: List<Text> = ["moose", "lynx", "swan"]
 
 type Model {
   runs: List<(Int, Int)> = [],
   earliest: Map<Int, Int> = Map(),
   items: Map<Int, (Int, Int)> = Map(),
+  marked: Map<Int, Int> = Map(),
+  asked: List<(Int, Int)> = [],
   promised: Map<Int, Int> = Map(),
   rejected: List<(Int, Int)> = [],
-  closed: List<Int> = [],
+  withdrawn: List<Int> = [],
+  collected: List<Int> = [],
   gone: List<Int> = [],
 }
 
@@ -35,39 +46,66 @@ fn Model.is_free(self, item: Int) -> Bool {
   not @promised.values().has(item) and not @gone.has(item)
 }
 
-fn Model.is_searching(self, loss: Int) -> Bool { not @promised.has(loss) and not @closed.has(loss) }
+fn Model.is_searching(self, loss: Int) -> Bool {
+  not @promised.has(loss) and not @withdrawn.has(loss)
+}
 
 // A run is at the passenger's stop one tick after it starts, and their window is two ticks long.
-fn Model.is_possible(self, loss: Int, item: Int) -> Bool {
+fn Model.fits(self, loss: Int, item: Int) -> Bool {
   earliest = @earliest.get(loss) else return false
   (vehicle, found) = @items.get(item) else return false
-  if found < earliest or @rejected.has((loss, item)) or not @is_free(item) { return false }
+  if found < earliest { return false }
   fitting = @runs.filter(run => earliest <= run.1 + 1 <= earliest + 2)
   if fitting.is_empty() or not @runs.any(run => run.0 == vehicle) { return true }
   fitting.any(run => run.0 == vehicle and run.1 + 1 <= found)
 }
 
+fn Model.is_possible(self, loss: Int, item: Int) -> Bool {
+  @fits(loss, item) and not @rejected.has((loss, item)) and @is_free(item)
+}
+
+fn Model.keeps(self, loss: Int, item: Int) -> Bool {
+  not @withdrawn.has(loss) and not @collected.has(loss) and @is_possible(loss, item)
+}
+
 fn Model.is_listed(self, item: Int) -> Bool {
-  @items.has(item)
-    and @is_free(item)
-    and not [0, 1, 2].any(loss => not @closed.has(loss) and @is_possible(loss, item))
+  @items.has(item) and @is_free(item) and not [0, 1, 2].any(loss => @keeps(loss, item))
+}
+
+fn Model.allows(self, step: Step) -> Bool {
+  match step {
+    :load_run(_, _) | :reconsider(_, _) | :reopen(_) | :reload => true
+    :lose(loss, _) => not @promised.has(loss)
+    :find(item, _, _, _) => @is_free(item)
+    :confirm(loss, item) => @is_searching(loss) and @is_possible(loss, item)
+    :reject(loss, _) | :withdraw(loss) => @is_searching(loss)
+    :ask(loss, topic, mark) => @earliest.has(loss)
+      and @is_searching(loss)
+      and not @asked.has((loss, topic))
+      and not [0, 1, 2].any(item => @fits(loss, item) and @marked.get(item) == mark)
+    :hand_over(loss) | :cancel(loss) => @promised.has(loss) and not @collected.has(loss)
+    :dispose(item) => @is_listed(item)
+  }
 }
 
 fn Model.apply(edit self, step: Step) {
   match step {
     :load_run(vehicle, starts) => @runs.push((vehicle, starts))
-    :lose(loss, earliest) => if not @promised.has(loss) { @earliest[loss] = earliest }
-    :find(item, vehicle, found) => if @is_free(item) { @items[item] = (vehicle, found) }
-    :confirm(loss, item) => if @is_searching(loss) and @is_possible(loss, item) {
-      @promised[loss] = item
+    :lose(loss, earliest) => @earliest[loss] = earliest
+    :find(item, vehicle, found, mark) => {
+      @items[item] = (vehicle, found)
+      @marked[item] = mark
     }
-    :reject(loss, item) => if @is_searching(loss) { @rejected.push((loss, item)) }
-    :withdraw(loss) => if @is_searching(loss) { @closed.push(loss) }
-    :hand_over(loss) => if @promised.has(loss) { @closed.push(loss) }
-    :cancel(loss) => if not @closed.has(loss) and @promised.swap_remove(loss) is some(item) {
-      @rejected.push((loss, item))
-    }
-    :dispose(item) => if @is_listed(item) { @gone.push(item) }
+    :confirm(loss, item) => @promised[loss] = item
+    :reject(loss, item) => @rejected.push((loss, item))
+    :reconsider(loss, item) => @rejected.retain(it => it != (loss, item))
+    :ask(loss, topic, _) => @asked.push((loss, topic))
+    :withdraw(loss) => @withdrawn.push(loss)
+    :reopen(loss) => @withdrawn.retain(it => it != loss)
+    :hand_over(loss) => @collected.push(loss)
+    :cancel(loss) => if @promised.swap_remove(loss) is some(item) { @rejected.push((loss, item)) }
+    :dispose(item) => @gone.push(item)
+    :reload => {}
   }
 }
 
@@ -86,26 +124,38 @@ fn apply(edit desk: Desk, step: Step) {
 
       desk.put_loss(loss)
     }
-    :find(item, vehicle, found) =>
-      desk.put_item(found_gloves("{item}", "{vehicle}", time_at(found)))
+    :find(id, vehicle, found, mark) => {
+      var item = found_gloves("{id}", "{vehicle}", time_at(found))
+      item.details[0].text = "A {marks[mark]}"
+      desk.put_item(item)
+    }
     :confirm(loss, item) => desk.confirm("{loss}", "{item}", january(31))
     :reject(loss, item) => desk.reject("{loss}", "{item}")
+    :reconsider(loss, item) => desk.reconsider("{loss}", "{item}")
+    :ask(loss, topic, mark) => desk.ask("{loss}", Topic.all[topic], "Any {marks[mark]}?")
     :withdraw(loss) => desk.withdraw("{loss}")
+    :reopen(loss) => desk.reopen("{loss}")
     :hand_over(loss) => desk.hand_over("{loss}", january(31))
     :cancel(loss) => desk.cancel_pickup("{loss}")
     :dispose(item) => desk.dispose(["{item}"], january(31))
+    :reload => desk = json.try_decode<Desk>(json.encode(desk)) else panic("a saved desk reads back")
   }
 }
 
-test "the queue, the pickups and the disposal list agree with the model" (steps: List<Step>) {
+test "the refusals, the queue, the pickups and the disposal list agree with the model" (
+  steps: List<Step>,
+) {
   var desk = Desk(), model = Model {}
   desk.holding_days = 10
-  start = [Step.lose(0, 0), :lose(1, 2), :find(0, 0, 3), :find(1, 1, 6), :load_run(0, 1)]
+  start = [Step.lose(0, 0), :lose(1, 2), :find(0, 0, 3, 0), :find(1, 1, 6, 1), :load_run(0, 1)]
   for step in start + steps {
-    model.apply(step)
-    apply(edit desk, step) catch _ {}
+    var is_taken = true
+    apply(edit desk, step) catch _ { is_taken = false }
+    expect is_taken == model.allows(step)
+    if is_taken { model.apply(step) }
     cases = queue.cases(desk)
     listed = disposal.list(desk, january(31))
+    holds = disposal.holds(desk, january(31))
     for item in 0..=2 {
       expect listed.any(it => it.id == "{item}") == model.is_listed(item)
       for loss in 0..=2 {
@@ -113,6 +163,9 @@ test "the queue, the pickups and the disposal list agree with the model" (steps:
           case.loss.id == "{loss}" and case.pairs.any(pair => pair.item.id == "{item}")
         })
 
+        is_held =
+          holds.any(hold => hold.item.id == "{item}" and hold.losses.any(it => it.id == "{loss}"))
+        expect is_held == model.keeps(loss, item)
         expect is_proposed == (model.is_searching(loss) and model.is_possible(loss, item))
         expect (desk.pickups.get("{loss}")?.item == "{item}") == (model.promised.get(loss) == item)
       }
