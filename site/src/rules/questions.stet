@@ -57,28 +57,39 @@ pub fn giveaway(question: Str, items: [Item]) -> Text? {
   asked = words.split(question)
   for item in items {
     for detail in item.details {
-      if secret_words(detail, item).first_where(word => words.has_like(asked, word)) is some(word) {
-        return word
-      }
-
-      if quotes(question, detail) { return detail.text }
+      if hint(question, asked, detail, item) is some(secret) { return secret }
     }
   }
 
   none
 }
 
-// The question has neither the text of any of the item's details, nor any word of one but filler
-// and the item's own kind.
+// `asked` is the question's words.
+fn hint(question: Str, asked: [Text], detail: Detail, item: Item) -> Text? {
+  claim if result is none and asked == words.split(question) {
+    keeps_secret(question, detail, item)
+  }
+
+  if secret_words(detail, item).first_where(word => words.has_like(asked, word)) is some(word) {
+    return word
+  }
+
+  if quotes(question, detail) { detail.text } else { none }
+}
+
 pub spec fn keeps_secrets(question: Str, item: Item) -> Bool {
+  every detail in item.details { keeps_secret(question, detail, item) }
+}
+
+// The question has neither the detail's text, nor any word of it but filler and the item's own
+// kind.
+spec fn keeps_secret(question: Str, detail: Detail, item: Item) -> Bool {
   noun = item.look.kind.noun
-  every detail in item.details {
-    not text_search.contains(question, detail.text) and every word in words.split(detail.text) {
-      not words.split(question).has(word)
-        or words.is_filler(word)
-        or noun == word
-        or noun == word + "s"
-    }
+  not text_search.contains(question, detail.text) and every word in words.split(detail.text) {
+    not words.split(question).has(word)
+      or words.is_filler(word)
+      or noun == word
+      or noun == word + "s"
   }
 }
 
@@ -86,14 +97,13 @@ pub spec fn keeps_secrets(question: Str, item: Item) -> Bool {
 // or a record was corrected, after the question went out.
 pub fn given_away(detail: Detail, item: Item, asked: [Question]) -> Text? {
   claim if result is none {
-    every question in asked {
-      keeps_secrets(question.text, Item { ..item, details: [detail] })
-    }
+    every question in asked { keeps_secret(question.text, detail, item) }
   }
 
-  alone = [Item { ..item, details: [detail] }]
   for question in asked {
-    if giveaway(question.text, alone) is some(secret) { return secret }
+    if hint(question.text, words.split(question.text), detail, item) is some(secret) {
+      return secret
+    }
   }
 
   none
