@@ -27,36 +27,61 @@ The last 30 changes can be undone, until a reload or a change in another tab. `?
 
 ## The rules, and what's proved
 
-The rules are in site/src/rules/, which has no vars or views.
+The rules are in site/src/rules/, which has no vars or views. possible.stet there says which pairs
+are *possible* (see below) apart from the code, and it's proved that the code agrees with it both
+ways: the kinds, the colors, the week, the runs and the gaps in them. Finding a word in common, for
+the kind "other", is only tested, and so is ignoring capitals and accents.
 
 1. **An item found before the claimed journey is never proposed.** It's proved that no pair in the
    queue, and no pickup, has an item found before the earliest time that the claimant could have
-   boarded. It's also proved that the queue has every item that's judged possible, and that an item
-   of the right kind and color, found within a week on the tram that the claimant says they rode, is
-   judged so. Ruling out the other trams and colors, and the order of the pairs, are only tested.
+   boarded. It's also proved that a claimant who's still searching is shown exactly the possible
+   items that are on the shelf and haven't been rejected. Their order is only tested.
 2. **Each item goes to at most one claimant.** That's proved of every state that the desk can be in,
-   and saved data that breaks it isn't read. It's also proved that a promised item isn't proposed
-   again, and is never disposed of.
-3. **Drafted questions never reveal the identifying detail.** A draft is one of a few fixed wordings
-   for the detail's topic, so it gives away that topic at most. The rule is also checked on every
-   call, for a draft and for the clerk's rewording. It's proved that a question which passes has
-   neither the text nor any key word of a detail, of any item that could be that claimant's.
-   Key words are all but filler, such as "the", and the item's own kind, such as "glove". Splitting
-   text into words, the list of filler, and catching other endings of a word are only tested.
-   Nothing catches a synonym or a translation that the clerk types herself.
-4. **An item with an open possible claim is never listed for disposal.** That's proved, as is that
-   every other overdue item on the shelf is listed, and that only listed items can be disposed of.
-   A second proof, from the raw records, says that an owner who described their ride and their item
-   rightly never finds it listed while their claim is in the queue, unless the clerk rejected that
-   pair. Counting the days held is only tested.
+   and saved data that breaks it isn't read. It's proved of every change to the desk that an item
+   which has been handed over stays with that claimant, and that the records behind a promise stay
+   as they were. A promised item isn't proposed again or disposed of, and its notice is for that
+   claimant. The proofs don't cover putting another desk in its place: Undo can take back a
+   handover, and "Empty the desk" and "Restore the sample" erase everything.
+3. **Drafted questions never reveal the identifying detail.** It's proved that a draft is one of a
+   few fixed wordings for the detail's topic, so it gives away that topic at most. The rule is also
+   checked on every call, for a draft and for the clerk's rewording. These are proved of that check:
+   - A question that passes has neither the text nor any key word of a detail, of any item that's
+     possible for the claim, even one that's rejected or promised to someone else. So no later
+     decision, such as Reconsider, brings back a pair with its detail given away.
+   - It refuses a wording only for a detail's text, or for a word that's like one of a detail's.
+   - The page copies no question that the desk hasn't accepted. This proof rests on Stet's
+     experimental model of a page.
 
-Everything else is only tested: reading files and forms, the notices, the drawings, saving, undo,
-and that the screens show what the rules return. The queue, the pickups and the disposal list are
-also compared with a plain model, on generated sequences of the clerk's steps.
+   An item that comes in later, or a later change to the records, can still make a pair whose detail
+   a question has used. That pair is proposed, with a warning. It's proved that the search for such
+   a detail misses none, and that comparing a reply skips the questions' words. That the screen and
+   the order of the pairs make use of those is only tested.
+
+   Key words are all but filler, such as "the", and the item's own kind, such as "glove". Splitting
+   text into words, the list of filler in words.stet, and catching other endings of a word are only
+   tested. In the clerk's own wording, nothing catches a synonym, a translation, "YW" for "Y.W.", or
+   a name that's also filler, such as Will. Undo forgets a question, even one that has been sent.
+4. **An item with an open possible claim is never listed for disposal.** That's proved, as is that
+   nothing is listed before its holding period is over, that every other overdue item on the shelf
+   is listed, and that only listed items can be disposed of. A second proof starts from what really
+   happened. If an owner gave their ride and the item's kind rightly, and a color that it could be
+   mistaken for, and it was found within a week, then it's never listed while their claim is open,
+   unless the clerk rejected that pair. That holds if their run is loaded, and also if their tram's
+   runs for that day are all missing, or nobody noted the tram. It doesn't cover an item that's put
+   down to the wrong tram, or a run that's missing from a day that has others.
+
+It's also proved that the desk changes a claim, an item or a run only when one is added or
+corrected, and that adding runs loses none but those that they replace.
+
+Everything else is only tested: reading files and forms, today's date, the wording of the notices,
+the list of what open claims keep from disposal, the drawings, saving, undo, and that the screens
+show what the rules return. The refusals, the queue, the pickups and both lists on the disposal
+screen are also compared with a plain model, on generated sequences of the clerk's steps.
 
 ## What the brief left open
 
-- A journey has a window for boarding, and the line, the stops and the times may be left blank.
+- A journey has a window for boarding, of a day at most. The line, the stops and the times may be
+  left blank.
 - A pair is *possible* if the kinds agree, the colors could be mistaken for each other, the item was
   found from the start of the window until a week after its end, and its tram isn't ruled out.
 - The kinds agree if they're the same, even if both are "other": a claim for a "Steel thermos" is

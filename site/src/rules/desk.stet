@@ -59,7 +59,7 @@ pub type Desk {
         and @items.get(pickup.item) == (old @items).get(pickup.item)
     }
   }
-  // Each of these decisions is made only by the method that claims when it may be.
+  // Each of these decisions is changed only by the methods named, whose own claims say how.
   claim every method except [confirm, hand_over, cancel_pickup] { @pickups == old @pickups }
   claim every method except [reject, reconsider, cancel_pickup] { @rejected == old @rejected }
   claim every method except [withdraw, reopen] { @withdrawn == old @withdrawn }

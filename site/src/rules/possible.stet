@@ -1,7 +1,7 @@
 // What README.md means by a possible pair, said of the raw records. Only proofs read this.
 //
-// pairing.stet is proved to agree with it. The two share no helper but the search for words in
-// common, so that one slip can't change both. Don't merge them.
+// pairing.stet is proved to agree with it. Don't merge them, or one slip would change both. They
+// share only the search for words in common, and the comparison of names, which has its own claim.
 import ./pairing
 import ./records { Color, Item, Look, Loss }
 import ./runs { Journey, Run }
