@@ -1,6 +1,7 @@
 import ./desk { Refusal }
-import ./examples { busy_desk, found_gloves, january, on }
+import ./examples { busy_desk, found_gloves, inbound, january, lost_gloves, on }
 import ./records { Color }
+import ./runs { Journey }
 
 fn short_hold() -> Desk {
   var desk = busy_desk()
@@ -41,6 +42,23 @@ test "an item stays if its vehicle's runs were never loaded" {
   var desk = short_hold()
   desk.put_item(found_gloves("F-4", "999", on(4, "12:00")))
   expect listed(desk) == ["F-3"]
+}
+
+test "an item stays if its owner's run is in the file for the day before, or the day after" {
+  // Tram 401's run fits the journey. Tram 402's doesn't, and the one that did hasn't been loaded.
+  (earliest, other_run) = each(
+    (on(4, "23:30"), on(4, "22:00")),  // The file ends at midnight.
+    (on(4, "23:30"), on(5, "01:30")),  // The file begins at midnight.
+    (on(5, "04:00"), on(5, "09:00")),  // The file begins at 04:00, with their run under way.
+  )
+  var desk = Desk(), loss = lost_gloves("C-1")
+  desk.holding_days = 10
+  loss.journey = Journey { ..loss.journey, earliest, latest: earliest + 60 }
+  desk.put_loss(loss)
+  fitting = if other_run < earliest { earliest } else { earliest + 40 }
+  desk.put_runs([inbound("401", fitting), inbound("402", other_run)])
+  desk.put_item(found_gloves("F-1", "402", on(5, "12:00")))
+  expect listed(desk).is_empty()
 }
 
 test "a claim for black gloves keeps blue ones, and not red ones" {
