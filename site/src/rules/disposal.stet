@@ -112,7 +112,7 @@ pub proof fn owner_never_loses_item(
   require not desk.rejected.has((loss.id, item.id))
   require loss.journey.agrees(run, boards, leaves)
   require loss.journey.latest - loss.journey.earliest <= 24 * 60
-  require desk.runs.has(run) or not possible.has_day(desk.runs, run.vehicle, run.calls[boards].at)
+  require desk.runs.has(run) or is_day_missing(desk.runs, run, boards)
   require item.vehicle == run.vehicle or item.vehicle == ""
   require run.calls[boards].at <= item.found <= run.calls[boards].at + 7 * 24 * 60
   require loss.look.kind == item.look.kind
@@ -120,6 +120,17 @@ pub proof fn owner_never_loses_item(
   claim not list(desk, today).has(item)
 
   prove desk.could_own(loss, item)
+}
+
+// The vehicle has nothing loaded for the day of a ride. A file has the runs that start on its day,
+// which may be before the passenger boards, and its day may begin at midnight or at 04:00.
+spec fn is_day_missing(loaded: [Run], run: Run, boards: Size) -> Bool {
+  (starts, boarded) = (run.calls[0].at, run.calls[boards].at)
+  not possible.has_day(loaded, run.vehicle, boarded)
+    or (boarded - starts <= 2 * 60
+      and (not possible.has_day(loaded, run.vehicle, starts) or not any other in loaded {
+        other.vehicle == run.vehicle and other.calls[0].at / (24 * 60) == starts / (24 * 60)
+      }))
 }
 
 // An overdue item, and the open claims that keep it off the list.
