@@ -68,7 +68,8 @@ the kind "other", is only tested, and so is ignoring capitals and accents.
    mistaken for, and it was found within a week, then it's never listed while their claim is open,
    unless the clerk rejected that pair. That holds if their run is loaded, and also if their tram's
    runs for that day are all missing, or nobody noted the tram. It doesn't cover an item that's put
-   down to the wrong tram, or a run that's missing from a day that has others.
+   down to the wrong tram, a run that's missing from a day that has others, or a run that began on a
+   missing day over two hours before they boarded.
 
 It's also proved that the desk changes a claim, an item or a run only when one is added or
 corrected, and that adding runs loses none but those that they replace.
@@ -100,10 +101,11 @@ screen are also compared with a plain model, on generated sequences of the clerk
 
 - A tram is ruled out if none of its runs that fit the journey had picked the claimant up by the
   time of the find. But missing records rule nothing out. A pair is still proposed, marked "Not
-  ruled out", if the item's tram is unknown, if its runs aren't loaded for each day that the window
-  touches, or if no run at all fits the journey.
-- A tram's day is from 04:00 to 04:00, and a run belongs to the day on which it starts. A tram that
-  has any runs on a day is taken to have all of them, so a file loads whole or not at all.
+  ruled out", if the item's tram is unknown, if its runs aren't loaded for each day from two hours
+  before the window until its end, or if no run at all fits the journey.
+- A run belongs to the day on which it starts. A file's day may begin at midnight or at 04:00, so a
+  tram needs a run on the day by both counts. It's then taken to have all of them, so a file loads
+  whole or not at all.
 - A claim is *open* until it's withdrawn or its item is collected, so the runners-up are kept too.
 - The holding period is 90 days, and can be changed. An item is listed from the day after.
 - A file never overwrites a claim or an item. A run replaces one with the same tram and start.

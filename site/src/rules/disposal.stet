@@ -122,15 +122,21 @@ pub proof fn owner_never_loses_item(
   prove desk.could_own(loss, item)
 }
 
-// The vehicle has nothing loaded for the day of a ride. A file has the runs that start on its day,
-// which may be before the passenger boards, and its day may begin at midnight or at 04:00.
+// A file has the runs that start on its day, which may be before the passenger boards.
 spec fn is_day_missing(loaded: [Run], run: Run, boards: Size) -> Bool {
   (starts, boarded) = (run.calls[0].at, run.calls[boards].at)
-  not possible.has_day(loaded, run.vehicle, boarded)
-    or (boarded - starts <= 2 * 60
-      and (not possible.has_day(loaded, run.vehicle, starts) or not any other in loaded {
-        other.vehicle == run.vehicle and other.calls[0].at / (24 * 60) == starts / (24 * 60)
-      }))
+  has_no_file(loaded, run.vehicle, boarded)
+    or (boarded - starts <= 2 * 60 and has_no_file(loaded, run.vehicle, starts))
+}
+
+// A file's day may begin at midnight or at 04:00.
+spec fn has_no_file(loaded: [Run], vehicle: Str, minute: Int) -> Bool {
+  any begins in [0, 4 * 60] {
+    every run in loaded {
+      run.vehicle != vehicle
+        or (run.calls[0].at - begins).floor_div(24 * 60) != (minute - begins).floor_div(24 * 60)
+    }
+  }
 }
 
 // An overdue item, and the open claims that keep it off the list.

@@ -8,7 +8,7 @@ pub const day = 24 * hour
 const end_of_time = 2_932_897 * day
 
 // Night trams belong to the day on which their shift began.
-const service_starts = 4 * hour
+pub const service_starts = 4 * hour
 
 // A count of minutes from the start of 1970.
 pub type Minute = Int where 0 <= it < end_of_time

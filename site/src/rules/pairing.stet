@@ -1,5 +1,5 @@
 // Decides whether a found item could be the one that a passenger lost.
-import ./minutes { Minute }
+import ./minutes
 import ./possible
 import ./records { Item, Look, Loss }
 import ./runs { Journey, Ride, Run }
@@ -7,6 +7,9 @@ import ./words
 
 // Vehicles are cleaned every night, but a phone can lie behind a seat for days.
 pub const longest_unnoticed = 7 * minutes.day
+
+// No tram takes longer than this from one end of its line to the other.
+const longest_run = 2 * minutes.hour
 
 // The first test that rules an item out, or else how well the runs support it.
 pub table Finding  | is_possible: Bool {
@@ -30,27 +33,39 @@ pub fn follow(journey: Journey, runs: [Run]) -> Trail {
   }
 }
 
-// A journey's window can reach into a second service day, and then both have to be loaded.
+// A window can reach into a second day, and a run can have begun on the day before it. Then those
+// have to be loaded too.
 fn vehicles_known(journey: Journey, runs: [Run]) -> Set<Text> {
   claim every vehicle: Text {
-    result.has(vehicle)
-      == (possible.has_day(runs, vehicle, journey.earliest)
-        and possible.has_day(runs, vehicle, journey.latest))
+    result.has(vehicle) == possible.has_days(runs, vehicle, journey)
   }
 
+  before = vehicles_out(journey.earliest - longest_run, runs)
   at_end = vehicles_out(journey.latest, runs)
-  vehicles_out(journey.earliest, runs).filter(vehicle => at_end.has(vehicle))
+  vehicles_out(journey.earliest, runs).filter(it => before.has(it) and at_end.has(it))
 }
 
-fn vehicles_out(minute: Minute, runs: [Run]) -> Set<Text> {
+// A file's day may begin at midnight or at 04:00. A run on just one of those two days could have
+// come from the file for the day before or after.
+fn vehicles_out(minute: Int, runs: [Run]) -> Set<Text> {
   claim every vehicle: Text {
     result.has(vehicle) == possible.has_day(runs, vehicle, minute)
   }
 
-  day = minutes.service_day(minute)
+  that_date = vehicles_on_day(minute, 0, runs)
+  vehicles_on_day(minute, minutes.service_starts, runs).filter(vehicle => that_date.has(vehicle))
+}
+
+// Returns the vehicles that start a run on a minute's day, which `begins` so long after midnight.
+fn vehicles_on_day(minute: Int, begins: Int, runs: [Run]) -> Set<Text> {
+  claim every vehicle: Text {
+    result.has(vehicle) == possible.starts_that_day(runs, vehicle, minute, begins)
+  }
+
+  day = (minute - begins).floor_div(minutes.day)
   var vehicles = Set<Text>()
   for run in runs {
-    if minutes.service_day(run.starts()) == day { vehicles.add(run.vehicle) }
+    if (run.starts() - begins).floor_div(minutes.day) == day { vehicles.add(run.vehicle) }
   }
 
   vehicles

@@ -51,9 +51,15 @@ pub spec fn could_have_carried(journey: Journey, item: Item, runs: [Run]) -> Boo
 // Too much is missing to say that this vehicle didn't carry the passenger.
 spec fn has_gap(journey: Journey, vehicle: Str, runs: [Run]) -> Bool {
   vehicle == ""
-    or not has_day(runs, vehicle, journey.earliest)
-    or not has_day(runs, vehicle, journey.latest)
+    or not has_days(runs, vehicle, journey)
     or not any run in runs { fits(journey, run) }
+}
+
+// The vehicle's runs are loaded from two hours before the window until its end.
+pub spec fn has_days(runs: [Run], vehicle: Str, journey: Journey) -> Bool {
+  has_day(runs, vehicle, journey.earliest - 2 * 60)
+    and has_day(runs, vehicle, journey.earliest)
+    and has_day(runs, vehicle, journey.latest)
 }
 
 pub spec fn fits(journey: Journey, run: Run) -> Bool {
@@ -62,12 +68,14 @@ pub spec fn fits(journey: Journey, run: Run) -> Bool {
   }
 }
 
-// Some run of the vehicle starts on the same working day as this minute.
+// Some run of the vehicle starts on this minute's date, and some on its working day.
 pub spec fn has_day(runs: [Run], vehicle: Str, minute: Int) -> Bool {
-  any run in runs {
-    run.vehicle == vehicle and working_day(run.calls[0].at) == working_day(minute)
-  }
+  starts_that_day(runs, vehicle, minute, 0) and starts_that_day(runs, vehicle, minute, 4 * 60)
 }
 
-// A working day begins at 04:00.
-spec fn working_day(minute: Int) -> Int { (minute + 20 * 60) / (24 * 60) }
+pub spec fn starts_that_day(runs: [Run], vehicle: Str, minute: Int, begins: Int) -> Bool {
+  any run in runs {
+    run.vehicle == vehicle
+      and (run.calls[0].at - begins).floor_div(24 * 60) == (minute - begins).floor_div(24 * 60)
+  }
+}
