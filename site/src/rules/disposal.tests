@@ -1,6 +1,6 @@
 import ./desk { Refusal }
 import ./examples { busy_desk, found_gloves, inbound, january, lost_gloves, on }
-import ./records { Color }
+import ./records { Color, Look }
 import ./runs { Journey }
 
 fn short_hold() -> Desk {
@@ -70,6 +70,13 @@ test "a claim for black gloves keeps blue ones, and not red ones" {
   }
 
   expect listed(desk) == ["F-3", "red"]
+}
+
+test "a claim for gloves keeps gloves that were filed as other" {
+  var desk = short_hold(), item = found_gloves("F-4", "401", on(4, "13:00"))
+  item.look = Look { kind: :other, color: :black, description: "Gloves" }
+  desk.put_item(item)
+  expect listed(desk) == ["F-3"]
 }
 
 test "only what's on the list can be disposed of, and only once" {
