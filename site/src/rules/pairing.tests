@@ -112,3 +112,29 @@ test "filler, and the pair's own kinds and colors, don't count as words in commo
   word = each("with", "toy", "grey", "black")
   expect look_finding((:toy, "Rabbit {word}"), (:other, "Thermos {word}")) == :other_kind
 }
+
+// What a description may call a thing. Several of the names begin like a color.
+type Name = of_kind(Kind) | rabbit | blackberry | greyhound | bluetooth
+
+fn Name.word(self) -> Str {
+  match self {
+    :of_kind(kind) => if kind == :other { "Thermos" } else { kind.label }
+    :rabbit => "rabbit"
+    :blackberry => "BlackBerry"
+    :greyhound => "greyhound"
+    :bluetooth => "Bluetooth"
+  }
+}
+
+test "other is paired with a named kind just when both name the same thing, by kind or in words" (
+  kind: Kind,
+  in_named: List<Name>,
+  in_other: List<Name>,
+) {
+  if kind == :other { return }
+  named = "A black or grey {in_named.map(it => it.word()).join(" with ")}"
+  other = "A grey or black {in_other.map(it => it.word()).join(" with ")}"
+  is_same_thing = in_other.any(name => name == :of_kind(kind) or in_named.has(name))
+  expect look_finding((kind, named), (:other, other)).is_possible == is_same_thing
+  expect look_finding((:other, other), (kind, named)).is_possible == is_same_thing
+}
