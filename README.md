@@ -86,8 +86,9 @@ screen are also compared with a plain model, on generated sequences of the clerk
 - A pair is *possible* if the kinds agree, the colors could be mistaken for each other, the item was
   found from the start of the window until a week after its end, and its tram isn't ruled out.
 - The kinds agree if they're the same, even if both are "other": a claim for a "Steel thermos" is
-  paired with a "Skateboard", which errs toward the owner. If just one is "other", the descriptions
-  need a word in common. Filler doesn't count, and nor do the names of the pair's kinds and colors.
+  paired with a "Skateboard", which errs toward the owner. If just one is "other", its description
+  needs the other's kind, such as "gloves", or a word of the other's description. Filler doesn't
+  count, and nor do the names of the pair's colors.
 - A color may be mistaken for itself, for multicolored, and for these:
 
   | Color | Also | Color | Also |

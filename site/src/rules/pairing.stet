@@ -88,9 +88,21 @@ fn Trail.rules_out(self, vehicle: Str) -> Bool {
   not vehicle.is_empty() and not @rides.is_empty() and @vehicles_known.has(vehicle)
 }
 
-// Returns the words that two descriptions share, beyond their kind and their colors.
+// Returns the words that two looks share, beyond their colors and a kind that both are filed under.
 pub fn shared_words(a: Look, b: Look) -> List<Text> {
+  if a.kind != b.kind {
+    return words.found_in(words.telling(names(a, b)), names(b, a))
+  }
+
   words.found_in(words.telling(a.description, known: "{a.title()} {b.title()}"), b.description)
+}
+
+// All that a thing is called, in a pair of two kinds. A word that only begins like one of their
+// colors stays, as "BlackBerry" does, since it may be all that pairs them.
+fn names(look: Look, other: Look) -> Text {
+  colors = words.split("{look.color.label} {other.color.label}")
+  noun = if look.kind == :other { "" } else { look.kind.noun }
+  words.split("{noun} {look.description}").filter(word => not colors.has(word)).join(" ")
 }
 
 // `trail` is where the loss's journey leads.

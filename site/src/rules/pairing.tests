@@ -108,8 +108,8 @@ test "a word in common pairs other with any kind, either way round, but not two 
   expect look_finding((:hat, "Plush rabbit"), (:toy, "Plush rabbit")) == :other_kind
 }
 
-test "filler, and the pair's own kinds and colors, don't count as words in common" {
-  word = each("with", "toy", "grey", "black")
+test "filler, and the pair's own colors, don't count as words in common" {
+  word = each("with", "grey", "black")
   expect look_finding((:toy, "Rabbit {word}"), (:other, "Thermos {word}")) == :other_kind
 }
 
