@@ -1,4 +1,4 @@
-import ./examples { busy_desk, january }
+import ./examples { busy_desk, january, lost_gloves }
 
 test "a sheet's lines are in the order of its header, and leave out what's settled" {
   var desk = busy_desk()
@@ -11,6 +11,13 @@ test "a sheet's lines are in the order of its header, and leave out what's settl
   expect copied.losses.values() == desk.losses.values()[1..]
   expect copied.items.values() == desk.items.values()[1..]
   expect copied.runs == desk.runs
+}
+
+test "a stray space in a stop's name doesn't rule out that run's passengers" {
+  var desk = busy_desk()
+  stops = "08:20 Ooppera\u{a0} > 08:30 Lasipalatsi"
+  read("vehicle,line,date,stops\n402,4,2027-01-04,{stops}").add_to(edit desk)
+  expect desk.candidates(lost_gloves("C-1")).map(item => item.id) == ["F-1", "F-2", "F-3"]
 }
 
 test "any text under a header is either read or refused" (text: Text) {
