@@ -30,6 +30,36 @@ test "cells are read as people write them" {
   expect loss_with("latest", "").journey.latest == on(4, "23:59")
 }
 
+table Space | text: Str {
+  plain     | " "
+  double    | "  "
+  tab       | "\t"
+  new_line  | "\r\n"
+  hard      | "\u{a0}"
+  narrow    | "\u{202f}"
+}
+
+// Pads each cell, and gives the names that pairing compares other spaces between their words.
+fn respaced(take row: Row, around: Space, between: Space) -> Row {
+  for column in row.keys() {
+    is_name = column is "vehicle" | "line" | "from" | "to" | "stops"
+    text = (row.get(column) else "").replace(" ", if is_name { between.text } else { " " })
+    row[column] = "{around.text}{text}{around.text}"
+  }
+
+  row
+}
+
+test "a tram, a line or a stop is the same however it's spaced" (around: Space, between: Space) {
+  var loss = lost_gloves("C-1")
+  (loss.journey.line, loss.journey.from, loss.journey.to) = ("4 T", "Töölön tulli", "Iso Roba")
+  item = found_gloves("F-1", "X 54", on(4, "12:00"))
+  run = Run { ..inbound("X 54", on(4, "08:00")), line: "4 T" }
+  expect read_loss(respaced(write_loss(loss), around, between)) == loss
+  expect read_item(respaced(write_item(item), around, between)) == item
+  expect read_run(respaced(write_run(run), around, between)) == run
+}
+
 test "a claim's bad cell is named" {
   (column, text) = each(
     ("name", " "),
