@@ -28,8 +28,11 @@ fn read_look(row: Row) -> Look {
   Look { kind, color, description: cell(row, "description") }
 }
 
+// Names are compared, so a space that nobody can see mustn't tell two of them apart.
+fn spaced(typed: Str) -> Text { unicode.words(typed).join(" ") }
+
 // A vehicle's name has one spelling from here on, since it's compared for every pair.
-fn vehicle_name(typed: Str) -> Text { typed.upper_ascii() }
+fn vehicle_name(typed: Str) -> Text { spaced(typed).upper_ascii() }
 
 fn one_of(names: [Str]) -> Text { "has to be one of {names.join(", ")}" }
 
@@ -57,9 +60,9 @@ fn read_journey(row: Row) -> Journey {
   earliest = read_minute(row, "earliest", if from_time.is_empty() { "00:00" } else { from_time })
   latest = read_minute(row, "latest", if to_time.is_empty() { "23:59" } else { to_time })
   Journey {
-    line: cell(row, "line"),
-    from: cell(row, "from"),
-    to: cell(row, "to"),
+    line: spaced(cell(row, "line")),
+    from: spaced(cell(row, "from")),
+    to: spaced(cell(row, "to")),
     earliest,
     latest: following(earliest, latest, "latest"),
   }
@@ -94,18 +97,23 @@ pub fn read_item(row: Row) -> Item {
 pub fn read_run(row: Row) -> Run {
   var calls = List<Call>()
   for written in required(row, "stops").split('>') {
-    (clock, some(stop)) = written.trim().cut(' ')
+    call = spaced(written)
+    (clock, some(stop)) = call.cut(' ')
       else fail BadCell { column: "stops", problem: "needs a time and a name for each stop" }
     minute = read_minute(row, "stops", clock)
     at = following(calls.last()?.at else minute, minute, "stops")
-    calls.push(Call { stop: stop.trim(), at })
+    calls.push(Call { stop, at })
   }
 
   if calls.size < 2 {
     fail BadCell { column: "stops", problem: "needs at least two stops" }
   }
 
-  Run { vehicle: vehicle_name(required(row, "vehicle")), line: required(row, "line"), calls }
+  Run {
+    vehicle: vehicle_name(required(row, "vehicle")),
+    line: spaced(required(row, "line")),
+    calls,
+  }
 }
 
 fn write_look(look: Look, edit row: Row) {
