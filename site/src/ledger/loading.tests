@@ -42,6 +42,16 @@ test "a file never overwrites a record" {
   expect tab.is_visible("Aino") and tab.is_visible("Cy")
 }
 
+test "a claim that's left out, since one added by hand has taken its id, is named" {
+  tab = open_desk(small_desk(), address: "/records")
+  tab.click("New claim")
+  tab.type("Name", "Cy")
+  tab.click("Save")
+  drop(tab, "a.csv", "id,name,kind,color,date\nC-3,Dana,hat,red,2027-01-04")
+  expect tab.texts(css(".alert.danger .problem"))
+    == ["C-3 was left out, since the desk has a different record with that id."]
+}
+
 test "a file with a mistake loads nothing, and says where the mistake is" {
   good = "vehicle,line,date,stops\n7,4,2027-01-04,08:00 A > 08:10 B\n"
   (text, problem) = each(
