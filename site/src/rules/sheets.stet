@@ -34,12 +34,13 @@ pub fn Sheet.lines(self, desk: Desk) -> List<List<Text>> {
   [@columns()] + written.map(row => row.values())
 }
 
-// What one file holds.
+// What one file holds. `clashes` are the ids of rows that the clerk has to be told were left out.
 pub data Batch {
   losses: List<Loss> = [],
   items: List<Item> = [],
   runs: List<Run> = [],
   ignored_columns: List<Text> = [],
+  clashes: List<Text> = [],
 }
 
 pub data BadFile { problems: List<Text> }
@@ -112,6 +113,19 @@ fn Batch.add(edit self, sheet: Sheet, row: Row) -> Text fails BadCell {
 
 // A record whose id is on the desk already is left out, so that a file never overwrites one.
 pub fn Batch.new_to(self, desk: Desk) -> Batch {
+  // No row goes missing. It's loaded, or it's on the desk just as written, or it's reported.
+  claim every loss in @losses {
+    result.losses.has(loss) or desk.losses.get(loss.id) == loss or result.clashes.has(loss.id)
+  }
+
+  claim every item in @items {
+    result.items.has(item) or desk.items.get(item.id) == item or result.clashes.has(item.id)
+  }
+
+  claim every loss in result.losses { @losses.has(loss) and not desk.losses.has(loss.id) }
+  claim every item in result.items { @items.has(item) and not desk.items.has(item.id) }
+  claim result.runs == @runs
+
   Batch {
     ..self,
     losses: @losses.filter(loss => not desk.losses.has(loss.id)),
