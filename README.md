@@ -72,7 +72,8 @@ the kind "other", is only tested, and so is ignoring capitals and accents.
    missing day over two hours before they boarded.
 
 It's also proved that the desk changes a claim, an item or a run only when one is added or
-corrected, and that adding runs loses none but those that they replace.
+corrected, and that adding runs loses none but those that they replace. Each claim or item that's
+read from a file is proved to be picked for loading, on the desk already, or listed for a warning.
 
 Everything else is only tested: reading files and forms, today's date, the wording of the notices,
 the list of what open claims keep from disposal, the drawings, saving, undo, and that the screens
@@ -109,7 +110,8 @@ screen are also compared with a plain model, on generated sequences of the clerk
   whole or not at all.
 - A claim is *open* until it's withdrawn or its item is collected, so the runners-up are kept too.
 - The holding period is 90 days, and can be changed. An item is listed from the day after.
-- A file never overwrites a claim or an item. A run replaces one with the same tram and start.
+- A file never overwrites a claim or an item. A row that differs from the record with its id is left
+  out with a warning, since it may be someone else's. A run replaces one with the same tram and start.
 - Times are as the clock showed them, so the hour that repeats in October counts as one.
 
 ## Limits

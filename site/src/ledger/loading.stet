@@ -48,12 +48,15 @@ fn load(file: File) -> Outcome {
   // Excel in Finland saves Latin-1 unless it's asked for UTF-8.
   text: Text = bytes.utf8() else Text.from_latin1(bytes)
   batch = sheets.read(text) catch bad { return refused(name, bad.problems) }
-  summary = summarize(batch, batch.new_to(state.desk))
+  fresh = batch.new_to(state.desk)
   if not state.change(desk => batch.add_to(edit desk)) {
     return refused(name, ["The desk refused it."])
   }
 
-  Outcome { file: name, summary }
+  problems = fresh.clashes.map(
+    id => "{id} was left out, since the desk has a different record with that id."
+  )
+  Outcome { file: name, summary: summarize(batch, fresh), problems }
 }
 
 fn refused(file: Str, problems: List<Text>) -> Outcome {

@@ -37,8 +37,10 @@ test "a file never overwrites a record" {
     "a.csv",
     "id,name,kind,color,date\nC-1,Eve,hat,red,2027-01-04\nC-3,Cy,hat,red,2027-01-04",
   )
-  expect tab.texts(css(".alert"))
-    == ["a.csv: Loaded 1 row. Skipped 1 whose id is on the desk already."]
+  expect tab.texts(css(".alert p")) == [
+    "a.csv: Loaded 1 row. Skipped 1 whose id is on the desk already.",
+    "C-1 was left out, since the desk has a different record with that id.",
+  ]
   expect tab.is_visible("Aino") and tab.is_visible("Cy")
 }
 

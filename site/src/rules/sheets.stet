@@ -126,10 +126,14 @@ pub fn Batch.new_to(self, desk: Desk) -> Batch {
   claim every item in result.items { @items.has(item) and not desk.items.has(item.id) }
   claim result.runs == @runs
 
+  losses = @losses.filter(loss => desk.losses.get(loss.id) != loss)
+  items = @items.filter(item => desk.items.get(item.id) != item)
   Batch {
     ..self,
-    losses: @losses.filter(loss => not desk.losses.has(loss.id)),
-    items: @items.filter(item => not desk.items.has(item.id)),
+    losses: losses.filter(loss => not desk.losses.has(loss.id)),
+    items: items.filter(item => not desk.items.has(item.id)),
+    clashes: losses.filter(loss => desk.losses.has(loss.id)).map(loss => loss.id)
+      + items.filter(item => desk.items.has(item.id)).map(item => item.id),
   }
 }
 

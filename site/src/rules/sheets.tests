@@ -1,4 +1,4 @@
-import ./examples { busy_desk, january, lost_gloves }
+import ./examples { busy_desk, found_gloves, january, lost_gloves, on }
 
 test "a sheet's lines are in the order of its header, and leave out what's settled" {
   var desk = busy_desk()
@@ -11,6 +11,13 @@ test "a sheet's lines are in the order of its header, and leave out what's settl
   expect copied.losses.values() == desk.losses.values()[1..]
   expect copied.items.values() == desk.items.values()[1..]
   expect copied.runs == desk.runs
+}
+
+test "a row clashes only if it differs from the desk's record with its id" {
+  desk = busy_desk()
+  items = [found_gloves("F-2", "402", on(5, "12:00")), found_gloves("F-4", "", on(5, "12:00"))]
+  batch = Batch { losses: desk.losses.values(), items: desk.items.values()[..1] + items }
+  expect batch.new_to(desk) == Batch { items: [items[1]], clashes: ["F-2"] }
 }
 
 test "a stray space in a stop's name doesn't rule out that run's passengers" {
