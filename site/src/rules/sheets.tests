@@ -20,6 +20,13 @@ test "a row clashes only if it differs from the desk's record with its id" {
   expect batch.new_to(desk) == Batch { items: [items[1]], clashes: ["F-2"] }
 }
 
+test "claims whose time is headed as it is in the form aren't loaded without it" {
+  text = "id,name,kind,color,date,Earliest boarding\nC-1,Aino,gloves,black,2027-01-04,18:00"
+  expect read(text) fails BadFile {
+    problems: ["Claims need an “earliest” column, even if it’s blank, or a time could be missed."],
+  }
+}
+
 test "a stray space in a stop's name doesn't rule out that run's passengers" {
   var desk = busy_desk()
   stops = "08:20 Ooppera\u{a0} > 08:30 Lasipalatsi"
