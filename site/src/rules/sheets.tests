@@ -27,6 +27,22 @@ test "claims whose time is headed as it is in the form aren't loaded without it"
   }
 }
 
+test "whatever its time's column is called, a claim never starts before that time" (drawn: Text) {
+  heading = each(drawn, "Earliest", "start", "klo", "time", "")
+  name = heading.replace(`"`, `""`)
+  if Sheet.claims.columns().any(it => it != "earliest" and it == name.trim().lower_ascii()) {
+    return
+  }
+
+  text = "id,name,kind,color,date,\"{name}\"\nC-1,Aino,gloves,black,2027-01-04,18:00"
+  batch = read(text) catch _ {
+    expect name.trim().lower_ascii() != "earliest"
+    return
+  }
+
+  expect batch.losses.map(loss => loss.journey.earliest) == [on(4, "18:00")]
+}
+
 test "a stray space in a stop's name doesn't rule out that run's passengers" {
   var desk = busy_desk()
   stops = "08:20 Ooppera\u{a0} > 08:30 Lasipalatsi"
