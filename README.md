@@ -110,6 +110,8 @@ screen are also compared with a plain model, on generated sequences of the clerk
   whole or not at all.
 - A claim is *open* until it's withdrawn or its item is collected, so the runners-up are kept too.
 - The holding period is 90 days, and can be changed. An item is listed from the day after.
+- A file of claims that has a column which the page doesn't know needs an "earliest" column too, so
+  that a journey's time isn't ignored.
 - A file never overwrites a claim or an item. A row that differs from the record with its id is left
   out with a warning, since it may be someone else's. A run replaces one with the same tram and start.
 - Times are as the clock showed them, so the hour that repeats in October counts as one.

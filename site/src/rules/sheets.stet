@@ -67,8 +67,13 @@ fn read_rows(text: Str) -> Batch {
     fail BadFile { problems: ["Claims need “earliest” and “latest” in place of “time”."] }
   }
 
-  ignored_columns =
-    reader.names.filter(name => not name.is_empty() and not sheet.columns().has(name))
+  unknown_columns = reader.names.filter(name => not sheet.columns().has(name))
+  if sheet == :claims and not reader.names.has("earliest") and not unknown_columns.is_empty() {
+    problem = "Claims need an “earliest” column, even if it’s blank, or a time could be missed."
+    fail BadFile { problems: [problem] }
+  }
+
+  ignored_columns = unknown_columns.filter(name => not name.is_empty())
   var batch = Batch { ignored_columns }, problems = List<Text>(), seen = Set<Text>()
   while reader.next() {
     if reader.row.all(cell => cell.is_blank()) { continue }
