@@ -30,6 +30,13 @@ test "a Finnish spreadsheet is read, with its semicolons, dates and Latin-1" {
   expect tab.has_text(css("tbody"), "Mäki") and tab.has_text(css("tbody"), "2027-01-04 08:05")
 }
 
+test "Excel's own letters and signs, which Latin-1 lacks, are read too" {
+  tab = open_desk(Desk(), address: "/records")
+  name = concat([[0x8a], "imon O", [0x92], "Neill ", [0x80, 0x96, 0x9f]])
+  drop(tab, "a.csv", concat(["id;kind;color;date;name\r\nC-7;hat;red;4.1.2027;", name]))
+  expect tab.texts(css("tbody td:nth-child(2)")) == ["Šimon O’Neill €–Ÿ"]
+}
+
 test "a file never overwrites a record" {
   tab = open_desk(small_desk(), address: "/records")
   drop(
