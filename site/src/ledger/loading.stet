@@ -1,5 +1,6 @@
 // Loading spreadsheets of claims, found items and runs.
 import browser
+import charset
 import icons { Icon }
 import locale
 import uploads { DropZone, FileButton }
@@ -45,8 +46,8 @@ fn load(file: File) -> Outcome {
   if Files.size(file) > largest_file { return refused(name, ["It’s larger than 2 MB."]) }
   bytes = await Files.read_bytes(file) else return refused(name, ["The browser couldn’t read it."])
 
-  // Excel in Finland saves Latin-1 unless it's asked for UTF-8.
-  text: Text = bytes.utf8() else Text.from_latin1(bytes)
+  // Excel in Finland saves Windows-1252 unless it's asked for UTF-8.
+  text: Text = bytes.utf8() else charset.table_for(:windows_1252).decode_lossy(bytes)
   batch = sheets.read(text) catch bad { return refused(name, bad.problems) }
   fresh = batch.new_to(state.desk)
   if not state.change(desk => batch.add_to(edit desk)) {
