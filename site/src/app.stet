@@ -9,6 +9,7 @@ import ./help { Help }
 import ./ledger/editor { Editor }
 import ./ledger/ledger
 import ./queue/screen
+import ./rules/deeds
 import ./rules/desk { Desk }
 import ./rules/notices { Notice }
 import ./screens/overdue
@@ -19,6 +20,11 @@ import ./state
 // The page copies nothing for a claimant but a question that the desk has accepted, or a notice.
 claim before Clipboard.write(copied) {
   Desk.ask(text: copied) returned _ or Notice.letter returned copied
+}
+
+// An earlier desk is put back only if it forgets nothing that was done, or the clerk has said yes.
+claim before state.put_back(restored) {
+  deeds.forgotten(earlier: restored) returned none or dialog.confirm returned true
 }
 
 pub view Layout(children: view()) {

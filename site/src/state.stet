@@ -60,9 +60,12 @@ action pause() {
 pub fn undo() {
   var earlier = copy @store.value
   if not @history.undo(edit earlier) { return }
-  @store.set(earlier)
+  put_back(earlier)
   toasts.show("The last change was undone.")
 }
+
+// This goes round the desk's own rules, so app.stet has a claim about when it's called.
+pub fn put_back(earlier: Desk) { @store.set(earlier) }
 
 fn explain(refusal: Refusal) -> Text {
   match refusal {
