@@ -23,7 +23,8 @@ It opens on a made-up desk with 10 claims, 336 items and 600 runs.
 - **Disposal** lists what's past its holding period, and what an open claim keeps off that list.
 - **Records** loads CSV files, has examples of them to download, and adds or corrects by hand.
 
-The last 30 changes can be undone, until a reload or a change in another tab. `?` lists the keys.
+The last 30 changes can be undone, until a reload or a change in another tab. Undo asks first if it
+would take back a handover, a disposal or a question. `?` lists the keys.
 
 ## The rules, and what's proved
 
@@ -40,8 +41,9 @@ the kind "other", is only tested, and so is ignoring capitals and accents.
    and saved data that breaks it isn't read. It's proved of every change to the desk that an item
    which has been handed over stays with that claimant, and that the records behind a promise stay
    as they were. A promised item isn't proposed again or disposed of, and its notice is for that
-   claimant. The proofs don't cover putting another desk in its place: Undo can take back a
-   handover, and "Empty the desk" and "Restore the sample" erase everything.
+   claimant. It's proved that Undo takes back no handover, disposal or question unless the clerk says
+   yes, which rests on Stet's experimental model of a page. That it compares the right two desks is
+   only tested. "Empty the desk" and "Restore the sample" ask too, and then erase everything.
 3. **Drafted questions never reveal the identifying detail.** It's proved that a draft is one of a
    few fixed wordings for the detail's topic, so it gives away that topic at most. The rule is also
    checked on every call, for a draft and for the clerk's rewording. These are proved of that check:
@@ -60,7 +62,7 @@ the kind "other", is only tested, and so is ignoring capitals and accents.
    Key words are all but filler, such as "the", and the item's own kind, such as "glove". Splitting
    text into words, the list of filler in words.stet, and catching other endings of a word are only
    tested. In the clerk's own wording, nothing catches a synonym, a translation, "YW" for "Y.W.", or
-   a name that's also filler, such as Will. Undo forgets a question, even one that has been sent.
+   a name that's also filler, such as Will.
 4. **An item with an open possible claim is never listed for disposal.** That's proved, as is that
    nothing is listed before its holding period is over, that every other overdue item on the shelf
    is listed, and that only listed items can be disposed of. A second proof starts from what really

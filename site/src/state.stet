@@ -3,7 +3,9 @@ import locale
 import storage
 import time { Date }
 import extra/undo
+import widgets/dialog
 import widgets/toasts
+import ./rules/deeds { Deed }
 import ./rules/desk { Desk, Refusal }
 import ./rules/disposal
 import ./rules/notices
@@ -57,15 +59,40 @@ action pause() {
   await sleep(500ms)
 }
 
-pub fn undo() {
+pub action undo() {
+  skip if running
+
   var earlier = copy @store.value
   if not @history.undo(edit earlier) { return }
+  if deeds.forgotten(@desk, earlier) is some(deed) {
+    (title, detail) = warning(deed)
+    is_sure = await dialog.confirm(title, detail: detail, accept: "Undo it", is_destructive: true)
+    if not is_sure {
+      @history.redo(edit earlier)
+      return
+    }
+
+    // Any change meanwhile, here or in another tab, has left nothing to redo.
+    if not @history.can_redo() {
+      toasts.show("The desk has changed, so nothing was undone.", kind: :error)
+      return
+    }
+  }
+
   put_back(earlier)
   toasts.show("The last change was undone.")
 }
 
 // This goes round the desk's own rules, so app.stet has a claim about when it's called.
 pub fn put_back(earlier: Desk) { @store.set(earlier) }
+
+fn warning(deed: Deed) -> (Text, Text) {
+  match deed {
+    :handover(item) => ("Undo the handover of {item}?", "Do so only if the item is still here.")
+    :disposal => ("Undo the disposal?", "Do so only if the items are still here.")
+    :question => ("Undo the question?", "Do so only if it hasn’t been sent.")
+  }
+}
 
 fn explain(refusal: Refusal) -> Text {
   match refusal {

@@ -44,6 +44,7 @@ test "undoing a handover leaves the item promised to the same claimant" {
   tab = confirm_both()
   tab.click("Hand over to Aino")
   tab.click("Undo")
+  tab.click("Undo it")
   expect tab.texts(css(".letter > p"))[..4] == letter
   expect not tab.is_visible("Back with their owners")
 }
