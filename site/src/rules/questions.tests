@@ -16,6 +16,12 @@ test "a question may not use a detail's words, however they're spelled" {
   expect giveaway("What is on the glove?", items) is none
 }
 
+test "a question may not name a sum that's written with its sign, or initials without their dots" {
+  items = [gloves_with(["A 50€ note", "Marked Y.W."])]
+  expect giveaway("Is there 50 euros in it?", items) == "50"
+  expect giveaway("Does it say YW?", items) == "yw"
+}
+
 // Each of these is a key word, and none is like another.
 table Key  | in_detail: Str | in_question: Str {
   capitals | "Moose"        | "mOOSE"
