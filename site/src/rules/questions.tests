@@ -37,6 +37,16 @@ table Key  | in_detail: Str | in_question: Str {
   singular | "cats"         | "cat"
   ending   | "stitched"     | "stitching"
   finnish  | "poro"         | "poron"
+  money    | "50€"          | "50"
+  unit     | "32GB"         | "32"
+  code     | "6"            | "x6"
+  brand    | "LV™"          | "lv"
+  dotted   | "Y.W."         | "YW"
+  undotted | "KJ"           | "K. J."
+  ed       | "dye"          | "dyed"
+  doubled  | "ripped"       | "rip"
+  ing      | "sew"          | "sewing"
+  ves      | "knife"        | "knives"
 }
 
 table Gap  | text: Str {
@@ -48,6 +58,7 @@ table Gap  | text: Str {
   dash     | "—"
   hard     | "\u{a0}"
   new_line | "\n"
+  wide     | "、"
 }
 
 test "a question is refused just when it has a key word, however the two are punctuated" (
@@ -59,6 +70,12 @@ test "a question is refused just when it has a key word, however the two are pun
   is_shared = written.any(((key, _)) => typed.any(((other, _)) => other == key))
   items = [gloves_with(["Fur"]), gloves_with(["Velvet", "With the {detail}"])]
   expect (giveaway("Has it{question}?", items) is not none) == is_shared
+}
+
+test "each spelling of a key word is caught by itself, either way round" {
+  key = each(Key.all)
+  expect giveaway("Has it {key.in_question}?", [gloves_with(["With {key.in_detail}"])]) is not none
+  expect giveaway("Has it {key.in_detail}?", [gloves_with(["With {key.in_question}"])]) is not none
 }
 
 test "a detail made only of small words can't be quoted either" {
