@@ -61,8 +61,8 @@ the kind "other", is only tested, and so is ignoring capitals and accents.
 
    Key words are all but filler, such as "the", and the item's own kind, such as "glove". Splitting
    text into words, the list of filler in words.stet, and catching other endings of a word are only
-   tested. In the clerk's own wording, nothing catches a synonym, a translation, "YW" for "Y.W.", or
-   a name that's also filler, such as Will.
+   tested. In the clerk's own wording, nothing catches a synonym, a translation, an irregular form
+   such as "torn" for "tear", or a name that's also filler, such as Will.
 4. **An item with an open possible claim is never listed for disposal.** That's proved, as is that
    nothing is listed before its holding period is over, that every other overdue item on the shelf
    is listed, and that only listed items can be disposed of. A second proof starts from what really

@@ -1,5 +1,6 @@
 // The words of a description, and whether two descriptions have any in common.
 import text_search
+import unicode
 
 // These say nothing about an object.
 const filler = """
@@ -15,29 +16,51 @@ const filler_words: Set<Text> = Set.of(split(filler))
 // do. That suits Finnish endings too.
 const stem_size = 5
 
-// Letters outside ASCII are kept, but quotes, dashes and unbreakable spaces part words.
-fn is_in_word(char: Char) -> Bool {
+// A word is all letters or all digits, so "32GB" doesn't hide its 32. A sign, such as a heart or a
+// €, is a word by itself.
+type Sort = letter | digit | sign | gap
+
+fn sort_of(char: Char) -> Sort {
   match char {
-    'a'..='z' | '0'..='9' => true
-    '\u{0}'..='\u{bf}' | '\u{2000}'..='\u{206f}' | '\u{fe00}'..='\u{fe0f}' => false
-    else => true
+    'a'..='z' => :letter
+    '0'..='9' => :digit
+    '\u{0}'..='\u{bf}' | '\u{2000}'..='\u{206f}' | '\u{fe00}'..='\u{fe0f}' => :gap
+    else => if unicode.is_word_char(char) {
+      :letter
+    } else if unicode.category(char).label.starts_with("P") or char.is_space() {
+      :gap
+    } else {
+      :sign
+    }
   }
 }
 
-// A heart or an emoji is a word by itself, so that it doesn't hide the word that it's next to.
-fn is_picture(char: Char) -> Bool { char is '\u{2190}'..='\u{2bff}' | '\u{1f000}'..='\u{1faff}' }
-
-// Returns a text's words, in lower case and without accents.
+// Returns a text's words, in lower case and without accents. "Y.W." gives "yw" as well as its two.
 pub fn split(text: Str) -> List<Text> {
-  var words = List<Text>(), word = ""
-  for char in text_search.fold(text).chars {
-    if is_in_word(char) and not is_picture(char) {
-      word.push_char(char)
-      continue
+  var words = List<Text>(), initials = ""
+  for piece in text_search.fold(text).split('.') {
+    for i, word in plain_words(piece) {
+      words.push(word)
+      is_initial = word.char_count() == 1 and word.chars.all(char => sort_of(char) == :letter)
+      if i > 0 or not is_initial { initials.clear() }
+      if is_initial { initials.add(word) }
+      if initials.char_count() > 1 { words.push(initials) }
+    }
+  }
+
+  words
+}
+
+fn plain_words(folded: Str) -> List<Text> {
+  var words = List<Text>(), word = "", previous = Sort.gap
+  for char in folded.chars {
+    sort = sort_of(char)
+    if (sort != previous or sort == :sign) and not word.is_empty() {
+      words.push(replace(edit word, ""))
     }
 
-    if not word.is_empty() { words.push(replace(edit word, "")) }
-    if is_picture(char) { words.push("{char}") }
+    if sort != :gap { word.push_char(char) }
+    previous = sort
   }
 
   if not word.is_empty() { words.push(word) }
@@ -63,9 +86,23 @@ pub fn are_alike(a: Str, b: Str) -> Bool {
 
   (short, long) = if a.size <= b.size { (a, b) } else { (b, a) }
   if short.strip_suffix("y") is some(root) and long.strip_suffix("ies") == root { return true }
+  if long.strip_suffix("ves") is some(root) and (short == "{root}f" or short == "{root}fe") {
+    return true
+  }
+
   if short.size >= stem_size { return long.bytes.starts_with(short.bytes[..stem_size]) }
   if short.size == stem_size - 1 { return long.starts_with(short) }
-  short == long or (short.size == 3 and (long == "{short}s" or long == "{short}es"))
+  short == long
+    or (short.size == 3 and long.strip_prefix(short) is some(ending) and suits(short, ending))
+}
+
+// A word of three letters begins too many others, so it's known only by its usual endings.
+fn suits(word: Str, ending: Str) -> Bool {
+  last = word.bytes[word.size - 1..]
+  ending is "s" | "es" | "ed" | "ing"
+    or (ending == "d" and last == "e".bytes)
+    or (ending.bytes.strip_prefix(last) is some(rest)
+      and (rest == "ed".bytes or rest == "ing".bytes))
 }
 
 pub fn has_like(words: [Text], word: Str) -> Bool { words.any(other => are_alike(other, word)) }
