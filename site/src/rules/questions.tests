@@ -96,6 +96,12 @@ test "a draft changes its wording to keep clear of any candidate's detail" {
   expect draft(:inside, [gloves_with(["Inside", "Interior", "Tell"])]) is none
 }
 
+test "a lookalike that's marked with an initial doesn't stop every draft" {
+  items = [gloves_with(["Rabbit fur"]), gloves_with(["R"])]
+  expect draft(:marking, items) == wordings(:marking)[0]
+  expect giveaway("Is there an R on it?", items) == "r"
+}
+
 test "a detail that's the usual question itself is never drafted" {
   topic = each(Topic.all)
   usual = wordings(topic)[0]
