@@ -121,6 +121,13 @@ pub fn draft(topic: Topic, items: [Item]) -> Text? {
     every item in items { keeps_secrets(question, item) }
   }
 
+  // There's a draft unless every wording would be refused.
+  claim if result is none {
+    giveaway(wordings(topic)[0], items) is not none
+      and giveaway(wordings(topic)[1], items) is not none
+      and giveaway(last_resort, items) is not none
+  }
+
   [first, second] = wordings(topic)
   for wording in [first, second, last_resort] {
     if giveaway(wording, items) is none { return wording }

@@ -102,6 +102,23 @@ test "a lookalike that's marked with an initial doesn't stop every draft" {
   expect giveaway("Is there an R on it?", items) == "r"
 }
 
+type Letter = Int where 0 <= it < 26
+
+test "initials stop a wording only if they're one of its words" (
+  topic: Topic,
+  first: Letter,
+  second: Letter?,
+) {
+  letters = "abcdefghijklmnopqrstuvwxyz"
+  initials = "{Char(letters[first])}{second.map(it => "{Char(letters[it])}") else ""}"
+  for wording in wordings(topic) {
+    is_word =
+      wording.lower_ascii().replace("?", "").replace(",", "").split(' ').list().has(initials)
+    items = [gloves_with([initials.upper_ascii(), "?"])]
+    expect (giveaway(wording, items) is not none) == is_word
+  }
+}
+
 test "a detail that's the usual question itself is never drafted" {
   topic = each(Topic.all)
   usual = wordings(topic)[0]
