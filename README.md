@@ -49,8 +49,10 @@ the kind "other", is only tested, and so is ignoring capitals and accents.
    checked on every call, for a draft and for the clerk's rewording. These are proved of that check:
    - A question that passes has neither the text nor any key word of a detail, of any item that's
      possible for the claim, even one that's rejected or promised to someone else. So no later
-     decision, such as Reconsider, brings back a pair with its detail given away.
+     decision, such as Reconsider, brings back a pair with its detail given away. A detail of one or
+     two letters, such as an initial, counts only as a whole word.
    - It refuses a wording only for a detail's text, or for a word that's like one of a detail's.
+     There's a draft unless it refuses all the fixed wordings.
    - The page copies no question that the desk hasn't accepted. This proof rests on Stet's
      experimental model of a page.
 

@@ -35,7 +35,18 @@ fn secret_words(detail: Detail, item: Item) -> List<Text> {
 }
 
 // A detail such as "To my A" has no secret word, so its whole text is looked for too.
-fn quotes(question: Str, detail: Detail) -> Bool { text_search.contains(question, detail.text) }
+fn quotes(question: Str, asked: [Text], detail: Detail) -> Bool {
+  text_search.contains(question, detail.text)
+    and (not is_slight(detail) or words.split(detail.text).any(word => asked.has(word)))
+}
+
+// An initial or two, or a "?", is inside almost any question, so it counts only as a whole word.
+fn is_slight(detail: Detail) -> Bool {
+  claim if result { text_search.fold(detail.text).size <= 2 }
+
+  folded = text_search.fold(detail.text)
+  folded.size <= 2 and folded.bytes.all(byte => byte is 'a'..='z' | '?' | '.' | ',')
+}
 
 // Returns something that the question would give away about one of the items.
 pub fn giveaway(question: Str, items: [Item]) -> Text? {
@@ -74,7 +85,7 @@ fn hint(question: Str, asked: [Text], detail: Detail, item: Item) -> Text? {
     return word
   }
 
-  if quotes(question, detail) { detail.text } else { none }
+  if quotes(question, asked, detail) { detail.text } else { none }
 }
 
 pub spec fn keeps_secrets(question: Str, item: Item) -> Bool {
@@ -82,15 +93,18 @@ pub spec fn keeps_secrets(question: Str, item: Item) -> Bool {
 }
 
 // The question has neither the detail's text, nor any word of it but filler and the item's own
-// kind.
+// kind. A text of one or two letters may be inside a longer word.
 spec fn keeps_secret(question: Str, detail: Detail, item: Item) -> Bool {
   noun = item.look.kind.noun
-  not text_search.contains(question, detail.text) and every word in words.split(detail.text) {
-    not words.split(question).has(word)
-      or words.is_filler(word)
-      or noun == word
-      or noun == word + "s"
-  }
+  is_inside_a_word = text_search.fold(detail.text).size <= 2
+    and every word in words.split(detail.text) { not words.split(question).has(word) }
+  (is_inside_a_word or not text_search.contains(question, detail.text))
+    and every word in words.split(detail.text) {
+      not words.split(question).has(word)
+        or words.is_filler(word)
+        or noun == word
+        or noun == word + "s"
+    }
 }
 
 // Returns something of a detail that a question has given away. That happens if its item came in,
