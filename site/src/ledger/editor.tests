@@ -59,3 +59,16 @@ test "an item that another tab has promised meanwhile can't be corrected" {
   tab.click("Save")
   expect tab.is_visible("That has been settled already.")
 }
+
+test "a form that's left open doesn't erase another tab's correction" {
+  tab = open_desk(small_desk())
+  tab.click("Correct F-1")
+  other = open_tab("/")
+  other.click("Correct F-1")
+  other.type("Inside", "A key")
+  other.click("Save")
+  tab.type("Description", "Wool")
+  tab.click("Save")
+  expect tab.texts(css(".tag .description")) == ["Wool"]
+  expect tab.texts(css(".detail")) == ["A red reindeer stitched on the cuff", "A key"]
+}
