@@ -72,3 +72,27 @@ test "a form that's left open doesn't erase another tab's correction" {
   expect tab.texts(css(".tag .description")) == ["Wool"]
   expect tab.texts(css(".detail")) == ["A red reindeer stitched on the cuff", "A key"]
 }
+
+table Change | id: Str | label: Str        | typed: Str {
+  name       | "C-1"   | "Name"            | "Aino V"
+  line       | "C-1"   | "Line"            | ""
+  latest     | "C-1"   | "Latest boarding" | "08:45"
+  found      | "F-1"   | "Time found"      | "09:20"
+  marking    | "F-1"   | "Marking"         | ""
+  inside     | "F-1"   | "Inside"          | "A key"
+}
+
+test "of two corrections that overlap, each keeps the field that it changed" {
+  (first, second) = (each(Change.all), each(Change.all))
+  if first.id != second.id { return }
+  address = if first.id == "C-1" { "/records" } else { "/records?show=items" }
+  tabs = [open_desk(small_desk(), address: address), open_tab(address)]
+  for tab in tabs { tab.click("Correct {first.id}") }
+  for i, change in [first, second] {
+    tabs[i].type(change.label, change.typed)
+    tabs[i].click("Save")
+  }
+
+  tabs[0].click("Correct {first.id}")
+  for change in [first, second] { expect tabs[0].value(change.label) == change.typed }
+}
