@@ -14,20 +14,20 @@ pub type Subject = loss | item
 
 var subject: Subject? = none
 var cells: Row = Map()
+var cells_as_opened: Row = Map()
 var problem: BadCell? = none
 
 // A new record gets its id when it's saved, since another tab may take one meanwhile.
 pub fn add(new_subject: Subject) {
   blank: List<(Text, Text)> = [("kind", "gloves"), ("color", "black"), ("date", "{state.today}")]
-  (@subject, @cells, @problem) = (new_subject, Map.of(blank, it => it), none)
+  open(new_subject, Map.of(blank, it => it))
 }
 
-pub fn correct_loss(loss: Loss) {
-  (@subject, @cells, @problem) = (:loss, rows.write_loss(loss), none)
-}
+pub fn correct_loss(loss: Loss) { open(:loss, rows.write_loss(loss)) }
+pub fn correct_item(item: Item) { open(:item, rows.write_item(item)) }
 
-pub fn correct_item(item: Item) {
-  (@subject, @cells, @problem) = (:item, rows.write_item(item), none)
+fn open(opened: Subject, row: Row) {
+  (@subject, @cells, @cells_as_opened, @problem) = (opened, row, row, none)
 }
 
 fn cell(column: Str) -> Text { @cells.get(column) else "" }
@@ -39,8 +39,24 @@ fn next_id(prefix: Str, taken: [Text]) -> Text {
   "{prefix}{number}"
 }
 
+// Another tab may have corrected the record meanwhile, so only what was changed here is put over
+// it.
+fn row_to_save(saved: Subject) -> Row {
+  on_desk = match saved {
+    :loss => state.desk.losses.get(cell("id")).map(rows.write_loss)
+    :item => state.desk.items.get(cell("id")).map(rows.write_item)
+  }
+
+  var row = on_desk else return @cells
+  for column, text in @cells {
+    if @cells_as_opened.get(column) != text { row[column] = text }
+  }
+
+  row
+}
+
 fn save(saved: Subject) {
-  var row = copy @cells
+  var row = row_to_save(saved)
   id = row.get_or_insert("id", match saved {
     :loss => next_id("C-", state.desk.losses.keys())
     :item => next_id("F-", state.desk.items.keys())
