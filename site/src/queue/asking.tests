@@ -79,6 +79,14 @@ test "a half-typed reply outlasts a look at another pair" {
   expect tab.value("Their reply") == "There's a little"
 }
 
+test "a reworded question outlasts a look at another pair" {
+  tab = open_desk(small_desk())
+  tab.type("Question to ask", "Onko niissä kuviota?")
+  tab.click("Next pair")
+  tab.click("Previous pair")
+  expect tab.value("Question to ask") == "Onko niissä kuviota?"
+}
+
 test "a detail that the claim already gives isn't asked about" {
   var desk = small_desk(), loss = lost_gloves("C-1")
   loss.look.description = "With a red reindeer"
