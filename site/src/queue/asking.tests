@@ -87,6 +87,31 @@ test "a reworded question outlasts a look at another pair" {
   expect tab.value("Question to ask") == "Onko niissä kuviota?"
 }
 
+type Detour = other_pair | other_claim | other_screen | correction
+
+test "what's typed to or from a claimant outlasts any detour, and isn't shown for another" {
+  field = each("Question to ask", "Their reply")
+  tab = open_desk(small_desk())
+  if field == "Their reply" { tab.click("Ask") }
+  tab.type(field, "Hyvää päivää")
+  match each(Detour.all) {
+    :other_pair => tab.click("Next pair")
+    :other_claim => {
+      tab.click("Open Bo’s claim")
+      expect tab.value("Question to ask") == usual
+      tab.click("Open Aino’s claim")
+    }
+    :other_screen => for screen in ["Trams", "Queue"] { tab.click(screen) }
+    :correction => {
+      tab.click("Correct F-1")
+      tab.type("Marking", "A zigzag pattern")
+      tab.click("Save")
+    }
+  }
+
+  expect tab.value(field) == "Hyvää päivää"
+}
+
 test "a detail that the claim already gives isn't asked about" {
   var desk = small_desk(), loss = lost_gloves("C-1")
   loss.look.description = "With a red reindeer"
