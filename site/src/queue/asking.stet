@@ -11,7 +11,8 @@ import ../sample/sample
 import ../state
 import ./place
 
-// A half-typed reply is kept here, so that it outlasts a look at another pair.
+// What's half typed is kept here, so that it outlasts a look at another pair.
+var typed_questions = Map<(LossId, Topic), Text>()
 var typed_replies = Map<(LossId, Topic), Text>()
 
 pub view Asking(case: Case, item: Item) {
@@ -26,7 +27,7 @@ pub view Asking(case: Case, item: Item) {
     }
     if case.stage() == :waiting { return }
     if @next is some(detail) {
-      // The draft starts over if a new or corrected item makes its wording unsafe.
+      // An untouched draft starts over if a new or corrected item makes its wording unsafe.
       drafted = questions.draft(detail.topic, @guarded) else ""
       <Draft
         loss={case.loss}
@@ -119,8 +120,18 @@ fn record_reply(loss: LossId, topic: Topic, reply: Text) {
 }
 
 view Draft(loss: Loss, item: Item, guarded: [Item], topic: Topic, drafted: Text) {
-  var text = drafted
+  var text = @typed_questions.get((loss.id, topic)) else drafted
   live giveaway = questions.giveaway(@text, guarded)
+
+  // A field that's left empty gets its draft back next time.
+  fn reword(typed: Text) {
+    @text = typed
+    if typed.is_blank() {
+      _ = @typed_questions.swap_remove((loss.id, topic))
+    } else {
+      @typed_questions[(loss.id, topic)] = typed
+    }
+  }
 
   <form on.submit={ask(loss, item, topic, @text)}>
     <label>
@@ -130,7 +141,8 @@ view Draft(loss: Loss, item: Item, guarded: [Item], topic: Topic, drafted: Text)
         rows="2"
         placeholder="Every drafted wording touches a detail, so write your own."
         aria-invalid={@giveaway is not none}
-        value={edit @text}
+        value={@text}
+        on.input={reword(value)}
       ></textarea>
     </label>
     if @giveaway is some(secret) {
@@ -153,6 +165,7 @@ action ask(loss: Loss, item: Item, topic: Topic, text: Text) {
   overlap if running
 
   if not state.change(desk => desk.ask(loss.id, topic, text)) { return }
+  _ = @typed_questions.swap_remove((loss.id, topic))
   place.go_to(loss.id, item: item.id)
   recipient = if loss.contact.is_empty() { loss.name } else { loss.contact }
   is_copied = await Clipboard.write(text)
