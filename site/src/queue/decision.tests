@@ -57,3 +57,12 @@ test "two tabs can't promise one item twice, or undo each other's work" {
   second.click("Confirm")
   expect first.is_visible("Nobody is waiting") and first.is_disabled("Undo")
 }
+
+test "after correcting Aino's claim, Confirm still promises the item to Aino" {
+  tab = open_desk(small_desk())
+  tab.click("Correct C-1")
+  tab.type("Color", "Grey")
+  tab.click("Save")
+  tab.click("Confirm")
+  expect tab.is_visible("F-1 is promised to Aino. The notice is under Pickups.")
+}
