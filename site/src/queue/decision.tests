@@ -1,5 +1,8 @@
+import json
 import test_tabs { css, open_tab, wait }
 import ../helpers { open_desk, small_desk }
+import ../rules/desk { Desk }
+import ../rules/examples { found_gloves, lost_gloves, on }
 
 with test_tabs
 
@@ -65,4 +68,31 @@ test "after correcting Aino's claim, Confirm still promises the item to Aino" {
   tab.click("Save")
   tab.click("Confirm")
   expect tab.is_visible("F-1 is promised to Aino. The notice is under Pickups.")
+}
+
+type Arrival = first_visit | by_claim | by_claim_twice | after_rejecting | after_a_reply
+
+test "however she came to a pair, it stays while the queue is reordered round it" {
+  tab = open_desk(small_desk())
+  match each(Arrival.all) {
+    :first_visit => {}
+    :by_claim => tab.click("Open Bo’s claim")
+    :by_claim_twice => for _ in 0..2 { tab.click("Open Aino’s claim") }
+    :after_rejecting => tab.click("Reject")
+    :after_a_reply => {
+      tab.click("Ask")
+      tab.type("Their reply", "No idea")
+      tab.click("Save reply")
+    }
+  }
+
+  pair = css(".cards .eyebrow")
+  shown = tab.texts(pair)
+  var desk = json.try_decode<Desk>(tab.stored(:local, "desk") else "") else panic("it's saved")
+  var likelier = found_gloves("F-4", "401", on(4, "08:15")), loss = lost_gloves("C-3")
+  (likelier.look.description, loss.look.description) = ("Wool", "Wool")
+  desk.put_item(likelier)
+  desk.put_loss(loss)
+  tab.store(:local, "desk", json.encode(desk))
+  expect tab.count(css(".claimant")) == 3 and tab.texts(pair) == shown and shown.size == 2
 }
