@@ -6,13 +6,27 @@ import ../state
 var chosen_loss = ""
 var chosen_item = ""
 
-pub live case: Case? =
-  state.cases.first_where(it => it.loss.id == @chosen_loss) else state.cases.first()
+// That one is then held, so that a change in the queue's order can't swap it under her hand.
+var held_loss = ""
+var held_item = ""
 
-pub live pair_index = @case?.pairs.find_where(it => it.item.id == @chosen_item) else 0
+pub live case: Case? = state.cases.first_where(it => it.loss.id == @chosen_loss)
+  else state.cases.first_where(it => it.loss.id == @held_loss)
+  else state.cases.first()
+
+pub live pair_index = @case?.pairs.find_where(it => it.item.id == @chosen_item)
+  else @case?.pairs.find_where(it => it.item.id == @held_item)
+  else 0
+
 pub live pair: Pair? = @case?.pairs.get(@pair_index)
+live shown_ids: (Text, Text) = (@case?.loss.id else "", @pair?.item.id else "")
+pub live is_held = @shown_ids == (@held_loss, @held_item)
 
-pub fn go_to(loss: Str, item: Str = "") { (@chosen_loss, @chosen_item) = (loss, item) }
+pub fn hold() { (@held_loss, @held_item) = @shown_ids }
+
+pub fn go_to(loss: Str, item: Str = "") {
+  (@chosen_loss, @chosen_item, @held_loss, @held_item) = (loss, item, "", "")
+}
 
 // Moves among the claim's pairs, and wraps around at the ends.
 pub fn step_pair(step: Int) {

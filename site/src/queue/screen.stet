@@ -12,6 +12,12 @@ import ./shelf { Shelf }
 import ./vehicle_day { Untraced, VehicleDay }
 
 view Queue() at "/" in Layout {
+  task hold_the_pair {
+    run while not place.is_held
+
+    place.hold()
+  }
+
   <title>"Lost on the Tram"</title>
   if place.case is some(case) {
     <main class="queue">
