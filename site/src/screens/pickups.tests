@@ -1,4 +1,4 @@
-import test_tabs { BrowserTab, css, wait }
+import test_tabs { BrowserTab, css, open_tab, wait }
 import ../helpers { open_desk, small_desk }
 
 with test_tabs
@@ -58,4 +58,11 @@ test "an item that isn't theirs goes to the next claimant" {
   tab.click("Queue")
   tab.click("Open Bo’s claim")
   expect tab.is_visible("Found · F-1") and tab.count(css(".pager")) == 0
+}
+
+test "a notice can't be printed once another tab has taken the promise back" {
+  tab = confirm_both()
+  tab.click("Print Aino’s notice")
+  open_tab("/pickups").click("Not Aino’s after all")
+  expect not tab.is_visible("Send to the printer")
 }
