@@ -66,3 +66,16 @@ test "a notice can't be printed once another tab has taken the promise back" {
   open_tab("/pickups").click("Not Aino’s after all")
   expect not tab.is_visible("Send to the printer")
 }
+
+test "the print dialog stays open for as long as its own notice is waiting, and no longer" {
+  (button, open_dialogs) = each(
+    ("Hand over to Aino", 0),
+    ("Not Aino’s after all", 0),
+    ("Hand over to Bo", 1),
+    ("Not Bo’s after all", 1),
+  )
+  tab = confirm_both()
+  tab.click("Print Aino’s notice")
+  open_tab("/pickups").click(button)
+  expect tab.count(css("dialog .letter")) == open_dialogs
+}
