@@ -11,7 +11,10 @@ import ../state
 
 view Pickups() at "/pickups" in Layout {
   live collected = notices.collected(state.desk)
-  var printing: Notice? = none
+  var to_print: Notice? = none
+
+  // Another tab may end the pickup while its dialog is open.
+  live printing = state.waiting_notices.first_where(notice => notice == @to_print)
 
   <title>"Pickups · Lost on the Tram"</title>
   <main class="flow">
@@ -35,16 +38,16 @@ view Pickups() at "/pickups" in Layout {
       for notice in state.waiting_notices key notice.loss.id {
         <div class="notice">
           <Letter notice={notice}/>
-          <Counter notice={notice} on.print={@printing = notice}/>
+          <Counter notice={notice} on.print={@to_print = notice}/>
         </div>
       }
     </div>
     if not @collected.is_empty() { <Collected all={@collected}/> }
     if @printing is some(notice) {
-      <dialog.Dialog aria-label="Print the notice" on.close={@printing = none}>
+      <dialog.Dialog aria-label="Print the notice" on.close={@to_print = none}>
         <Letter notice={notice}/>
         <div class="row print-buttons">
-          <button on.click={@printing = none}>"Close"</button>
+          <button on.click={@to_print = none}>"Close"</button>
           <button class="primary" on.click={Window.print()}>"Send to the printer"</button>
         </div>
       </dialog.Dialog>
