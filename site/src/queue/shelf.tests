@@ -31,3 +31,9 @@ test "each lookalike is counted once, under what rules it out" {
   tab.click("Show F-2")
   expect tab.is_visible("Found · F-2")
 }
+
+test "which item was ruled out, and why, can be found out by the keyboard" {
+  tab = open_desk(small_desk())
+  tab.press_in("List the ruled-out items", "enter")
+  expect tab.texts(css(".heap li")) == ["F-3 · Tram 402 · Mon Jan 4, 12:00"]
+}
