@@ -37,3 +37,14 @@ test "which item was ruled out, and why, can be found out by the keyboard" {
   tab.press_in("List the ruled-out items", "enter")
   expect tab.texts(css(".heap li")) == ["F-3 · Tram 402 · Mon Jan 4, 12:00"]
 }
+
+test "every item that a heap counts is listed under it, even if it's too many to draw" {
+  size = each(2, most_drawn + 1)
+  var desk = small_desk()
+  for i in 0..size { desk.put_item(found_gloves("E-{i}", "", on(1, "12:00"))) }
+  tab = open_desk(desk)
+  tab.press_in("List the ruled-out items", "enter")
+  expect tab.texts(css(".heap p"))[2] == "{size} Found before the journey"
+  expect tab.texts(css(".heap:nth-of-type(3) li"))
+    == List.filled_by(size, i => "E-{i} · Tram not known · Fri Jan 1, 12:00")
+}
