@@ -133,4 +133,4 @@ It uses the look, data tables, dialogs, toasts, tabs, the combobox, shortcuts, u
 icons. The lost things are drawn by hand, since the icons are outlines with no glove, hat or scarf,
 and these have to be filled with an item's color. It leaves extra/panes and extra/zoomable, since
 the columns need no resizing and a whole day fits the chart, and the tooltips, since the hundreds of
-small pictures only need the browser's own `title`.
+small pictures only need the browser's own `title`, and the keyboard has lists that say the same.

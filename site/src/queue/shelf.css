@@ -17,6 +17,11 @@ b { flex: none; min-width: 2.2rem; font: 700 1.2rem var(--font-heading); text-al
 .things button { margin: 2px 0.4rem 2px 0; }
 .things button[aria-pressed="true"] { background: var(--manila); box-shadow: inset 0 0 0 1.5px var(--found); }
 
+.heap:has(ul) { align-items: start; }
+.things ul { margin: 0; padding: 0; list-style: none; font-size: 0.85rem; }
+
+.lister[aria-pressed="true"] { background: var(--manila); }
+
 .ruled-out { display: flex; opacity: 0.6; }
 .ruled-out:hover { opacity: 1; scale: 1.6; }
 

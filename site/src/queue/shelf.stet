@@ -3,6 +3,7 @@ import ../parts/labels
 import ../parts/thing { Thing }
 import ../rules/pairing { Finding }
 import ../rules/queue { Case, Sifted }
+import ../rules/records { Item }
 import ../state
 import ./decision
 import ./place
@@ -19,11 +20,23 @@ table Heap      | label: Str                               | finding: Finding {
 
 pub view Shelf(case: Case) {
   live sifted = queue.sift(state.desk, case.loss)
+  var is_listed = false
 
   <section class="panel shelf">
-    <h2>
-      "{@sifted.size.with_commas()} like it on the shelf, and {case.pairs.size} could be theirs"
-    </h2>
+    <header>
+      <h2>
+        "{@sifted.size.with_commas()} like it on the shelf, and {case.pairs.size} could be theirs"
+      </h2>
+      if @sifted.any(it => not it.finding.is_possible) {
+        <button
+          class="small ghost lister"
+          aria-pressed={@is_listed}
+          on.click={@is_listed = not @is_listed}
+        >
+          "List the ruled-out items"
+        </button>
+      }
+    </header>
     if not case.pairs.is_empty() {
       <Row label="Could be theirs" count={case.pairs.size}>
         for i, pair in case.pairs key pair.item.id {
@@ -50,23 +63,34 @@ pub view Shelf(case: Case) {
       </Row>
     }
     for heap in Heap.all {
-      <RuledOut label={heap.label} heap={@sifted.filter(it => it.finding == heap.finding)}/>
+      <RuledOut
+        label={heap.label}
+        heap={@sifted.filter(it => it.finding == heap.finding)}
+        is_listed={@is_listed}
+      />
     }
   </section>
 }
 
-view RuledOut(label: Str, heap: List<Sifted>) {
+view RuledOut(label: Str, heap: List<Sifted>, is_listed: Bool) {
   if heap.is_empty() { return }
   <Row label={label} count={heap.size}>
-    for it in heap[..min(heap.size, most_drawn)] key it.item.id {
-      <span
-        class="ruled-out"
-        title="{it.item.id} · {labels.place(it.item)} · {labels.moment(it.item.found)}"
-      >
-        <Thing look={it.item.look} size={17}/>
-      </span>
+    if is_listed {
+      <ul>
+        for it in heap key it.item.id { <li>{caption(it.item)}</li> }
+      </ul>
+    } else {
+      for it in heap[..min(heap.size, most_drawn)] key it.item.id {
+        <span class="ruled-out" title={caption(it.item)}>
+          <Thing look={it.item.look} size={17}/>
+        </span>
+      }
     }
   </Row>
+}
+
+fn caption(item: Item) -> Text {
+  "{item.id} · {labels.place(item)} · {labels.moment(item.found)}"
 }
 
 view Row(label: Str, count: Int, children: view()) {
