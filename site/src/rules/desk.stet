@@ -201,6 +201,9 @@ pub fn Desk.put_runs(edit self, runs: [Run]) {
     }
   }
 
+  // And one that nobody loaded would make a missing day look complete.
+  claim every run in @runs { runs.has(run) or (old @runs).has(run) }
+
   replaced = Set.of(runs.map(run => (run.vehicle, run.starts())))
   @runs.retain(run => not replaced.has((run.vehicle, run.starts())))
   @runs.extend(runs)
@@ -231,6 +234,7 @@ pub fn Desk.confirm(edit self, loss_id: LossId, item_id: ItemId, today: Date) {
 }
 
 pub fn Desk.reject(edit self, loss: LossId, item: ItemId) {
+  claim fails == ((old @pickups).has(loss) or (old @withdrawn).has(loss))
   claim every pair: (LossId, ItemId) {
     @rejected.has(pair) == ((old @rejected).has(pair) or (succeeds and pair == (loss, item)))
   }
@@ -274,6 +278,17 @@ pub fn Desk.ask(edit self, loss_id: LossId, topic: Topic, text: Text) {
 }
 
 pub fn Desk.record_reply(edit self, loss: LossId, topic: Topic, reply: Text) {
+  // A reply goes to no one else's question, where it would vouch for the wrong claimant.
+  claim succeeds == (old @questions).any(it => it.loss == loss and it.topic == topic)
+  claim every i, was in old @questions {
+    @questions.get(i) == was
+      or (was.loss == loss
+        and was.topic == topic
+        and @questions.get(i) == Question { ..was, reply })
+  }
+
+  claim if succeeds { @questions.any(it => it.loss == loss and it.reply == reply) }
+
   at = @questions.find_where(it => it.loss == loss and it.topic == topic) else fail Refusal.unknown
   @questions[at].reply = reply
 }
@@ -313,6 +328,7 @@ pub fn Desk.cancel_pickup(edit self, loss: LossId) {
 }
 
 pub fn Desk.withdraw(edit self, loss: LossId) {
+  claim fails == ((old @pickups).has(loss) or (old @withdrawn).has(loss))
   claim every id: LossId {
     @withdrawn.has(id) == ((old @withdrawn).has(id) or (succeeds and id == loss))
   }

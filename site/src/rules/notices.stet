@@ -15,6 +15,11 @@ pub fn waiting(desk: Desk) -> List<Notice> {
       and notice.pickup.collected is none
   }
 
+  // Nobody who was promised an item goes without a notice.
+  claim every _, pickup in desk.pickups {
+    pickup.collected is not none or result.any(notice => notice.pickup == pickup)
+  }
+
   all(desk).filter(notice => notice.pickup.collected is none).sorted_by(it => it.pickup.issued)
 }
 
