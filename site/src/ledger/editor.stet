@@ -39,8 +39,7 @@ fn next_id(prefix: Str, taken: [Text]) -> Text {
   "{prefix}{number}"
 }
 
-// Another tab may have corrected the record meanwhile, so only what was changed here is put over
-// it.
+// Another tab may have corrected the record meanwhile, so only this form's changes go over it.
 fn row_to_save(saved: Subject) -> Row {
   on_desk = match saved {
     :loss => state.desk.losses.get(cell("id")).map(rows.write_loss)

@@ -16,6 +16,9 @@ const filler_words: Set<Text> = Set.of(split(filler))
 // do. That suits Finnish endings too.
 const stem_size = 5
 
+// Each initial adds a word that has all those before it, which mustn't go on for a whole text.
+const most_initials = 5
+
 // A word is all letters or all digits, so "32GB" doesn't hide its 32. A sign, such as a heart or a
 // €, is a word by itself.
 type Sort = letter | digit | sign | gap
@@ -44,7 +47,7 @@ pub fn split(text: Str) -> List<Text> {
       is_initial = word.char_count() == 1 and word.chars.all(char => sort_of(char) == :letter)
       if i > 0 or not is_initial { initials.clear() }
       if is_initial { initials.add(word) }
-      if initials.char_count() > 1 { words.push(initials) }
+      if 1 < initials.char_count() <= most_initials { words.push(initials) }
     }
   }
 

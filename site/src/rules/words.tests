@@ -22,6 +22,11 @@ test "a plural doesn't hide a word" {
 
 expect split("Mom♥ I❤️NY dog🐕🐕") == ["mom", "♥", "i", "❤", "ny", "dog", "🐕", "🐕"]
 
+expect split("By J.R.R. on a B. 32GB")
+  == ["by", "j", "r", "jr", "r", "jrr", "on", "a", "b", "32", "gb"]
+
+expect split("x.".repeat(1000)).sum(word => word.size) == 1000 + 2 + 3 + 4 + 5
+
 expect found_in(["red", "reindeer", "cuff"], "REINDEERS, in red!") == ["red", "reindeer"]
 
 test "being alike goes both ways" (a: Text, b: Text) { expect are_alike(a, b) == are_alike(b, a) }
