@@ -12,6 +12,31 @@ It's written in Stet, whose pages are experimental. It has been tried only in Ch
     stet prove          # proves the claims
     stet release        # writes the site to site/dist
 
+## Questions for the owner
+
+Please settle the first three before anything is really disposed of. Each can list an owner's item
+while their claim is open.
+
+1. **May a tram be ruled out when only part of its day is loaded?** The page can't tell a missing or
+   misspelled run from a break, so it takes a loaded day to be whole. It could instead keep every
+   lookalike from that week off the disposal list, whatever its tram, and so keep many more.
+2. **Is a week long enough to find something?** An item that's found later isn't paired. The limit
+   could be longer or go, for more pairs.
+3. **Should "other" need a word in common?** A claim for gloves isn't paired with an "other" that's
+   described as "Mittens" or "Hanskat". It could be paired with every kind, for more pairs.
+4. **How long must the desk last?** Nothing is ever deleted, and at the sample's 200 runs a day the
+   browser's 5 MB fill in under three months. The page then warns, and a reload loses what came
+   after. A browser that's killed can also lose a minute of saves. The alternative is a move to the
+   browser's larger store, or a rule for deleting old records.
+5. **Should a handover be final?** Undo can take one back after asking, to mend a wrong click. And
+   an item that's promised but never collected is never listed for disposal.
+6. **May the clerk reword a question?** The check on her wording can't be complete (see rule 3), and
+   an item that comes in later may have a detail that she has used. The fixed wordings alone would
+   be safer.
+7. **Do trams run in the hour that repeats in October?** A file with a run across the change is
+   refused, and something that's found in the second 03:00 hour can seem to be from before a ride in
+   the first. The alternative is a time zone in every record.
+
 ## Using it
 
 It opens on a made-up desk with 10 claims, 336 items and 600 runs.
@@ -40,10 +65,11 @@ the kind "other", is only tested, and so is ignoring capitals and accents.
 2. **Each item goes to at most one claimant.** That's proved of every state that the desk can be in,
    and saved data that breaks it isn't read. It's proved of every change to the desk that an item
    which has been handed over stays with that claimant, and that the records behind a promise stay
-   as they were. A promised item isn't proposed again or disposed of, and its notice is for that
-   claimant. It's proved that Undo takes back no handover, disposal or question unless the clerk says
-   yes, which rests on Stet's experimental model of a page. That it compares the right two desks is
-   only tested. "Empty the desk" and "Restore the sample" ask too, and then erase everything.
+   as they were. A promised item isn't proposed again or disposed of, and it has a notice for that
+   claimant. It's proved that Undo takes back no handover, disposal or question unless the clerk
+   says yes, which rests on Stet's experimental model of a page. That it compares the right two
+   desks, and has no other way to put one back, is only tested. "Empty the desk" and "Restore the
+   sample" ask too, and then erase everything.
 3. **Drafted questions never reveal the identifying detail.** It's proved that a draft is one of a
    few fixed wordings for the detail's topic, so it gives away that topic at most. The rule is also
    checked on every call, for a draft and for the clerk's rewording. These are proved of that check:
@@ -76,13 +102,14 @@ the kind "other", is only tested, and so is ignoring capitals and accents.
    missing day over two hours before they boarded.
 
 It's also proved that the desk changes a claim, an item or a run only when one is added or
-corrected, and that adding runs loses none but those that they replace. Each claim or item that's
-read from a file is proved to be picked for loading, on the desk already, or listed for a warning.
+corrected, and that adding runs invents none, and loses none but those that they replace. Each claim
+or item that's read from a file is proved to be picked for loading, on the desk already, or listed
+for a warning.
 
 Everything else is only tested: reading files and forms, today's date, the wording of the notices,
-the list of what open claims keep from disposal, the drawings, saving, undo, and that the screens
-show what the rules return. The refusals, the queue, the pickups and both lists on the disposal
-screen are also compared with a plain model, on generated sequences of the clerk's steps.
+the list of what open claims keep from disposal, the drawings, saving, the rest of undo, and that
+the screens show what the rules return. The refusals, the queue, the pickups and both lists on the
+disposal screen are also compared with a plain model, on generated sequences of the clerk's steps.
 
 ## What the brief left open
 
@@ -117,14 +144,16 @@ screen are also compared with a plain model, on generated sequences of the clerk
 - A file of claims that has a column which the page doesn't know needs an "earliest" column too, so
   that a journey's time isn't ignored.
 - A file never overwrites a claim or an item. A row that differs from the record with its id is left
-  out with a warning, since it may be someone else's. A run replaces one with the same tram and start.
+  out with a warning, since it may be someone else's. A run replaces one with the same tram and
+  start.
 - Times are as the clock showed them, so the hour that repeats in October counts as one.
 
 ## Limits
 
 A browser keeps about 5 MB, and the page says so when a save fails. With 2,300 items, 110 claims
 and 3,800 runs, the desk took 2 MB, and a decision took about 0.6 s. Two tabs stay in step, but if
-both save within a few milliseconds, one change may be lost. A host has to serve index.html for each
+both save within a few milliseconds, one change may be lost. What's typed and not yet saved or
+asked is lost on a reload. A host has to serve index.html for each
 of the page's addresses.
 
 ## Stet's parts
