@@ -1,6 +1,5 @@
 // Loading spreadsheets of claims, found items and runs.
 import browser
-import charset
 import icons { Icon }
 import locale
 import uploads { DropZone, FileButton }
@@ -47,7 +46,7 @@ fn load(file: File) -> Outcome {
   bytes = await Files.read_bytes(file) else return refused(name, ["The browser couldn’t read it."])
 
   // Excel in Finland saves Windows-1252 unless it's asked for UTF-8.
-  text: Text = bytes.utf8() else charset.table_for(:windows_1252).decode_lossy(bytes)
+  text: Text = bytes.utf8() else from_windows_1252(bytes)
   batch = sheets.read(text) catch bad { return refused(name, bad.problems) }
   fresh = batch.new_to(state.desk)
   if not state.change(desk => batch.add_to(edit desk)) {
@@ -58,6 +57,19 @@ fn load(file: File) -> Outcome {
     id => "{id} was left out, since the desk has a different record with that id."
   )
   Outcome { file: name, summary: summarize(batch, fresh), problems }
+}
+
+// Windows-1252 is Latin-1 but for these, which are its bytes from 0x80. A ? is one that's unused.
+const windows_signs = "€?‚ƒ„…†‡ˆ‰Š‹Œ?Ž??‘’“”•–—˜™š›œ?žŸ"
+
+fn from_windows_1252(bytes: [u8]) -> Text {
+  var text = Text.from_latin1(bytes), byte: u8 = 0x80
+  for sign in windows_signs.chars {
+    text = text.replace(Text.from_latin1([byte]), "{sign}")
+    byte += 1
+  }
+
+  text
 }
 
 fn refused(file: Str, problems: List<Text>) -> Outcome {
