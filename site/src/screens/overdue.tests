@@ -3,6 +3,7 @@ import test_tabs { BrowserTab, css, wait }
 import ../helpers { open_desk, small_desk }
 import ../rules/desk { Desk }
 import ../rules/examples { lost_gloves }
+import ../rules/november { ainos_desk }
 
 with test_tabs
 
@@ -73,4 +74,11 @@ test "a claim that comes in while the question is open saves the item" {
   tab.click("Dispose")
   expect tab.is_visible("The disposal list has changed, so nothing was disposed of.")
   expect tab.has_text(css(".holds"), "F-3")
+}
+
+test "gloves on another tram, found late or filed as mittens are neither proposed nor listed" {
+  tab = open_desk(ainos_desk())
+  expect tab.is_visible("Nothing yet for Aino")
+  tab.click("Disposal")
+  expect listed(tab) == []
 }
