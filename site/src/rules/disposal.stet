@@ -33,6 +33,16 @@ spec fn is_wanted(desk: Desk, item: Item) -> Bool {
   any id, loss in desk.losses { still_asks(desk, id) and desk.could_own(loss, item) }
 }
 
+spec fn is_held_as_near_miss(desk: Desk, loss: Loss, item: Item) -> Bool {
+  possible.is_near_miss(loss, item, desk.runs) and not desk.rejected.has((loss.id, item.id))
+}
+
+spec fn is_nearly_wanted(desk: Desk, item: Item) -> Bool {
+  any id, loss in desk.losses {
+    still_asks(desk, id) and is_held_as_near_miss(desk, loss, item)
+  }
+}
+
 fn wanted_ids(desk: Desk) -> Set<ItemId> {
   claim every id, item in desk.items {
     if desk.is_on_shelf(id) { result.has(id) == is_wanted(desk, item) }
@@ -78,6 +88,9 @@ pub fn list(desk: Desk, today: Date) -> List<Item> {
   claim every item in result {
     every _, pickup in desk.pickups { pickup.item != item.id }
   }
+
+  // Nor is a near miss for an open claim, unless the clerk has let that pair go.
+  claim every item in result { not is_nearly_wanted(desk, item) }
 
   claim every item in result {
     desk.items.get(item.id) == item

@@ -1,4 +1,4 @@
-// What README.md means by a possible pair, said of the raw records. Only proofs read this.
+// What README.md means by a possible pair and a near miss, said of the raw records, for proofs.
 //
 // pairing.stet is proved to agree with it. Don't merge them, or one slip would change both. They
 // share only the search for words in common, and the comparison of names, which has its own claim.
@@ -11,6 +11,18 @@ pub spec fn is_possible(loss: Loss, item: Item, runs: [Run]) -> Bool {
     and may_be_called(item.look.color, loss.look.color)
     and loss.journey.earliest <= item.found <= loss.journey.latest + 7 * 24 * 60
     and (could_have_carried(loss.journey, item, runs) or has_gap(loss.journey, item.vehicle, runs))
+}
+
+pub spec fn is_near_miss(loss: Loss, item: Item, runs: [Run]) -> Bool {
+  journey = loss.journey
+  tram = could_have_carried(journey, item, runs) or has_gap(journey, item.vehicle, runs)
+  week = item.found <= journey.latest + 7 * 24 * 60
+  words = is_same_sort(loss.look, item.look)
+
+  (loss.look.kind == item.look.kind or loss.look.kind == :other or item.look.kind == :other)
+    and may_be_called(item.look.color, loss.look.color)
+    and journey.earliest <= item.found <= journey.latest + 30 * 24 * 60
+    and [tram, week, words].count(passes => not passes) == 1
 }
 
 // Two things that are both "other" are of one kind, and need no word in common.
