@@ -139,6 +139,12 @@ disposal screen are also compared with a plain model, on generated sequences of 
 - A run belongs to the day on which it starts. A file's day may begin at midnight or at 04:00, so a
   tram needs a run on the day by both counts. It's then taken to have all of them, so a file loads
   whole or not at all.
+- A *near miss* for an open claim is an item on the shelf that fails exactly one of three tests, and
+  passes the others of a possible pair. The three are the tram, the week, and the word in common
+  where just one is "other". It was found from the window's start until 30 days after its end, both
+  included. It isn't proposed, and isn't listed unless it's released or rejected for that claim.
+- A release is for one claim and one item, and lasts through a correction or a reopening. It isn't a
+  rejection: if the pair becomes possible, it's proposed and kept like any other.
 - A claim is *open* until it's withdrawn or its item is collected, so the runners-up are kept too.
 - The holding period is 90 days, and can be changed. An item is listed from the day after.
 - A file of claims that has a column which the page doesn't know needs an "earliest" column too, so

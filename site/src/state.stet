@@ -101,6 +101,7 @@ fn explain(refusal: Refusal) -> Text {
     :gives_away(secret) => "“{secret}” would give a detail away."
     :already_asked => "They have been asked about that already."
     :not_due => "The disposal list has changed, so nothing was disposed of."
+    :not_near_miss => "The near misses have changed, so nothing was released."
     :unknown => "That is no longer on the desk."
   }
 }

@@ -19,7 +19,14 @@ pub data Question { loss: LossId, topic: Topic, text: Text, reply: Text? = none 
 pub Question is Json
 
 // The reason that a change is refused. The desk is then left as it was.
-pub type Refusal = not_possible | settled | gives_away(Text) | already_asked | not_due | unknown
+pub type Refusal =
+  | not_possible
+  | settled
+  | gives_away(Text)
+  | already_asked
+  | not_due
+  | not_near_miss
+  | unknown
 
 pub type Desk {
   pub readonly losses: Map<LossId, Loss> = Map(),
@@ -27,6 +34,8 @@ pub type Desk {
   pub readonly runs: List<Run> = [],
   pub readonly questions: List<Question> = [],
   pub readonly rejected: Set<(LossId, ItemId)> = Set(),
+  // The near misses that the clerk has let go. This has no bearing on a pair that's possible.
+  pub readonly released: Set<(LossId, ItemId)> = Set(),
   pub readonly pickups: Map<LossId, Pickup> = Map(),
   owners: Map<ItemId, LossId> = Map(),
   pub readonly withdrawn: Set<LossId> = Set(),
@@ -62,6 +71,7 @@ pub type Desk {
   // Each of these decisions is changed only by the methods named, whose own claims say how.
   claim every method except [confirm, hand_over, cancel_pickup] { @pickups == old @pickups }
   claim every method except [reject, reconsider, cancel_pickup] { @rejected == old @rejected }
+  claim every method except [release] { @released == old @released }
   claim every method except [withdraw, reopen] { @withdrawn == old @withdrawn }
   claim every method except [dispose] { @disposed == old @disposed }
   // Records change only when they're added or corrected, so a claim or a run can't just vanish.
@@ -343,6 +353,35 @@ pub fn Desk.reopen(edit self, loss: LossId) {
   }
 
   _ = @withdrawn.swap_remove(loss)
+}
+
+// Stops one claim from keeping these items as near misses. If any isn't one, none is released.
+pub fn Desk.release(edit self, loss_id: LossId, ids: [ItemId]) {
+  spec was = old self
+  claim succeeds
+    == (was.losses.get(loss_id) is some(loss) and was.is_open(loss_id) and every id in ids {
+      was.items.get(id) is some(item)
+        and was.is_on_shelf(id)
+        and possible.is_near_miss(loss, item, was.runs)
+    })
+
+  claim every pair: (LossId, ItemId) {
+    @released.has(pair)
+      == (was.released.has(pair) or (succeeds and pair.0 == loss_id and ids.has(pair.1)))
+  }
+
+  loss = @losses.get(loss_id) else fail Refusal.unknown
+  if not @is_open(loss_id) { fail Refusal.settled }
+  trail = pairing.follow(loss.journey, @runs)
+  for id in ids {
+    item = @items.get(id) else fail Refusal.unknown
+    proof pairing.finds_near_misses(loss, item, @runs)
+    if not @is_on_shelf(id) or pairing.near_miss(loss, trail, item) is none {
+      fail Refusal.not_near_miss
+    }
+  }
+
+  for id in ids { @released.add((loss_id, id)) }
 }
 
 // Records that items have been disposed of. If any isn't on today's list, none of them is.

@@ -91,3 +91,9 @@ test "saved text that promises one item twice isn't read" {
   expect json.try_decode<Desk>(saved) == desk
   expect json.try_decode<Desk>(saved.replace(`"item":"F-2"`, `"item":"F-1"`)) is none
 }
+
+test "a desk that was saved before there were releases still opens" {
+  saved = json.encode(busy_desk()).replace(`"released":[["C-1","F-3"],["C-2","F-3"]],`, "")
+  expect not saved.contains("released")
+  expect json.try_decode<Desk>(saved) == Desk { ..busy_desk(), released: Set() }
+}

@@ -2,6 +2,7 @@
 import time { Date }
 import ./desk { Desk }
 import ./minutes
+import ./pairing { Miss, Trail }
 import ./possible
 import ./records { Item, ItemId, Loss }
 import ./runs { Run }
@@ -34,7 +35,9 @@ spec fn is_wanted(desk: Desk, item: Item) -> Bool {
 }
 
 spec fn is_held_as_near_miss(desk: Desk, loss: Loss, item: Item) -> Bool {
-  possible.is_near_miss(loss, item, desk.runs) and not desk.rejected.has((loss.id, item.id))
+  possible.is_near_miss(loss, item, desk.runs)
+    and not desk.rejected.has((loss.id, item.id))
+    and not desk.released.has((loss.id, item.id))
 }
 
 spec fn is_nearly_wanted(desk: Desk, item: Item) -> Bool {
@@ -43,42 +46,56 @@ spec fn is_nearly_wanted(desk: Desk, item: Item) -> Bool {
   }
 }
 
-fn wanted_ids(desk: Desk) -> Set<ItemId> {
-  claim every id, item in desk.items {
-    if desk.is_on_shelf(id) { result.has(id) == is_wanted(desk, item) }
-  }
-
-  var wanted = Set<ItemId>()
-  for loss_id, loss in desk.losses {
-    invariant every id, item in desk.items {
-      if desk.is_on_shelf(id) {
-        wanted.has(id) == (any done, other in desk.losses {
-          not _rest.has(done) and still_asks(desk, done) and desk.could_own(other, item)
-        })
-      }
-    }
-
-    if desk.is_open(loss_id) { add_candidates(edit wanted, desk, loss) }
-  }
-
-  wanted
+spec fn keeps(desk: Desk, loss: Loss, item: Item) -> Bool {
+  desk.could_own(loss, item) or is_held_as_near_miss(desk, loss, item)
 }
 
-fn add_candidates(edit ids: Set<ItemId>, desk: Desk, loss: Loss) {
+// Returns the test that an item failed, if it's a near miss that the clerk hasn't let go.
+fn held_miss(desk: Desk, loss: Loss, trail: Trail, item: Item) -> Miss? {
+  miss = try pairing.near_miss(loss, trail, item)
+  is_let_go = desk.is_rejected(loss.id, item.id) or desk.released.has((loss.id, item.id))
+  if is_let_go { none } else { miss }
+}
+
+// Adds the ids of the items that a claim keeps for as long as it's open.
+fn add_kept(edit ids: Set<ItemId>, desk: Desk, loss: Loss) {
   claim every id, item in desk.items {
-    if desk.is_on_shelf(id) {
-      ids.has(id) == ((old ids).has(id) or desk.could_own(loss, item))
-    }
+    ids.has(id) == ((old ids).has(id) or keeps(desk, loss, item))
   }
 
-  candidates = desk.candidates(loss)
-  for at, item in candidates {
-    invariant every id: ItemId {
-      ids.has(id) == ((old ids).has(id) or candidates[..at].any(done => done.id == id))
+  trail = pairing.follow(loss.journey, desk.runs)
+  for id, item in desk.items {
+    invariant every done, other in desk.items {
+      ids.has(done) == ((old ids).has(done) or (not _rest.has(done) and keeps(desk, loss, other)))
     }
 
-    ids.add(item.id)
+    proof pairing.judges_as_promised(loss, item, desk.runs)
+    proof pairing.finds_near_misses(loss, item, desk.runs)
+    is_paired = pairing.judge(loss, trail, item).is_possible and not desk.is_rejected(loss.id, id)
+    is_held = held_miss(desk, loss, trail, item) is not none
+    prove is_paired == desk.could_own(loss, item)
+    prove is_held == is_held_as_near_miss(desk, loss, item)
+    if is_paired or is_held { ids.add(id) }
   }
+}
+
+fn kept_ids(desk: Desk) -> Set<ItemId> {
+  claim every id, item in desk.items {
+    result.has(id) == (is_wanted(desk, item) or is_nearly_wanted(desk, item))
+  }
+
+  var kept = Set<ItemId>()
+  for loss_id, loss in desk.losses {
+    invariant every id, item in desk.items {
+      kept.has(id) == (any done, other in desk.losses {
+        not _rest.has(done) and still_asks(desk, done) and keeps(desk, other, item)
+      })
+    }
+
+    if desk.is_open(loss_id) { add_kept(edit kept, desk, loss) }
+  }
+
+  kept
 }
 
 // Returns the items that may be disposed of today, oldest first.
@@ -101,12 +118,12 @@ pub fn list(desk: Desk, today: Date) -> List<Item> {
   // Everything else that's overdue is listed.
   claim every id, item in desk.items {
     if desk.is_on_shelf(id) and is_past_holding(desk, item, today) {
-      is_wanted(desk, item) or result.has(item)
+      is_wanted(desk, item) or is_nearly_wanted(desk, item) or result.has(item)
     }
   }
 
-  wanted = wanted_ids(desk)
-  overdue(desk, today).filter(item => not wanted.has(item.id))
+  kept = kept_ids(desk)
+  overdue(desk, today).filter(item => not kept.has(item.id))
 }
 
 // The harm is to throw away something that its owner is asking for. This starts from what really
@@ -133,6 +150,25 @@ pub proof fn owner_never_loses_item(
   claim not list(desk, today).has(item)
 
   prove desk.could_own(loss, item)
+}
+
+// Nor does one thing going wrong cost them the item. If it turned up within the week, it doesn't
+// matter which runs are loaded or which tram it was put down to. And if their tram is traced, it
+// can either turn up late or be filed as "other" under any name.
+pub proof fn one_slip_never_loses_item(desk: Desk, today: Date, loss: Loss, item: Item) {
+  require desk.losses.get(loss.id) == loss and still_asks(desk, loss.id)
+  require not desk.rejected.has((loss.id, item.id)) and not desk.released.has((loss.id, item.id))
+  require item.found >= loss.journey.earliest
+  require possible.may_be_called(item.look.color, loss.look.color)
+
+  spec is_traced = possible.could_have_carried(loss.journey, item, desk.runs)
+  spec is_same_kind = loss.look.kind == item.look.kind
+  spec is_filed_as_other = loss.look.kind == :other or item.look.kind == :other
+  spec unnoticed = item.found - loss.journey.latest
+  spec is_kept = not list(desk, today).has(item)
+  claim if is_same_kind and unnoticed <= 7 * 24 * 60 { is_kept }
+  claim if is_traced and is_same_kind and unnoticed <= 30 * 24 * 60 { is_kept }
+  claim if is_traced and is_filed_as_other and unnoticed <= 7 * 24 * 60 { is_kept }
 }
 
 // A file has the runs that start on its day, which may be before the passenger boards.

@@ -1,5 +1,6 @@
 import ./desk { Refusal }
-import ./examples { busy_desk, found_gloves, inbound, january, lost_gloves, on }
+import ./examples { busy_desk, found_gloves, inbound, january, lost_gloves, march_1, on }
+import ./november { ainos_desk, line_4, nov, wool_gloves }
 import ./records { Color, Look }
 import ./runs { Journey }
 
@@ -10,6 +11,9 @@ fn short_hold() -> Desk {
 }
 
 fn listed(desk: Desk, day: Int = 31) -> List<Text> { list(desk, january(day)).map(item => item.id) }
+
+// What's kept as a possible pair, and not just as a near miss.
+fn paired(desk: Desk) -> List<Text> { holds(desk, january(31)).map(hold => hold.item.id) }
 
 test "an item is listed on the day after its holding period ends" {
   expect listed(short_hold(), day: 14).is_empty()
@@ -41,7 +45,7 @@ test "a runner-up stays until the promised item has been collected" {
 test "an item stays if its vehicle's runs were never loaded" {
   var desk = short_hold()
   desk.put_item(found_gloves("F-4", "999", on(4, "12:00")))
-  expect listed(desk) == ["F-3"]
+  expect listed(desk) == ["F-3"] and paired(desk).has("F-4")
 }
 
 test "an item stays if its owner's run is in the file for the day before, or the day after" {
@@ -58,7 +62,7 @@ test "an item stays if its owner's run is in the file for the day before, or the
   fitting = if other_run < earliest { earliest } else { earliest + 40 }
   desk.put_runs([inbound("401", fitting), inbound("402", other_run)])
   desk.put_item(found_gloves("F-1", "402", on(5, "12:00")))
-  expect listed(desk).is_empty()
+  expect listed(desk).is_empty() and paired(desk) == ["F-1"]
 }
 
 test "a claim for black gloves keeps blue ones, and not red ones" {
@@ -76,7 +80,7 @@ test "a claim for gloves keeps gloves that were filed as other" {
   var desk = short_hold(), item = found_gloves("F-4", "401", on(4, "13:00"))
   item.look = Look { kind: :other, color: :black, description: "Gloves" }
   desk.put_item(item)
-  expect listed(desk) == ["F-3"]
+  expect listed(desk) == ["F-3"] and paired(desk).has("F-4")
 }
 
 test "only what's on the list can be disposed of, and only once" {
@@ -85,4 +89,48 @@ test "only what's on the list can be disposed of, and only once" {
   desk.dispose(["F-3"], january(31))
   expect listed(desk).is_empty() and not desk.is_on_shelf("F-3")
   expect desk.dispose(["F-3"], january(31)) fails Refusal.not_due
+}
+
+test "a near miss fails just one test, and is found from the window's start until 30 days after" {
+  var desk = ainos_desk(), red = found_gloves("F-8", "401", nov(10, "09:00"))
+  var hat = found_gloves("F-9", "401", nov(10, "09:00"))
+  red.look.color = :red
+  hat.look.kind = :hat
+  for item in [
+    found_gloves("F-4", "401", nov(10, "08:15") + 30 * minutes.day),
+    found_gloves("F-5", "401", nov(10, "08:16") + 30 * minutes.day),
+    found_gloves("F-6", "402", nov(10, "08:04")),
+    found_gloves("F-7", "402", nov(18, "09:00")),
+    red,
+    hat,
+    found_gloves("at the start", "402", nov(10, "08:05")),
+    found_gloves("before her tram came", "401", nov(10, "08:09")),
+  ] {
+    desk.put_item(item)
+  }
+
+  expect list(desk, march_1()).map(item => item.id).sorted() == ["F-5", "F-6", "F-7", "F-8", "F-9"]
+  expect holds(desk, march_1()).is_empty()
+}
+
+test "a near miss can't be disposed of until it's released or rejected, or its claim has ended" {
+  var desk = ainos_desk()
+  expect desk.dispose(["F-1"], january(31)) fails Refusal.not_due
+  match each("release", "reject", "withdraw") {
+    "release" => desk.release("C-1", ["F-1"])
+    "reject" => desk.reject("C-1", "F-1")
+    else => desk.withdraw("C-1")
+  }
+
+  expect desk.dispose(["F-1"], january(31)) succeeds
+}
+
+test "a released item is proposed and kept once a file makes it possible" {
+  var desk = ainos_desk()
+  desk.release("C-1", ["F-1"])
+  expect listed(desk) == ["F-1"]
+  desk.put_runs([line_4("402", nov(10, "08:12"))])
+  expect desk.candidates(wool_gloves("C-1", "Aino")).map(item => item.id) == ["F-1"]
+  expect desk.release("C-1", ["F-2", "F-1"]) fails Refusal.not_near_miss
+  expect listed(desk).is_empty()
 }

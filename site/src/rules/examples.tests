@@ -7,6 +7,8 @@ import ./runs { Call, Journey, Run }
 
 pub fn january(day: Int) -> Date { Date.of(2027, 1, day) else panic("that isn't in January") }
 
+pub fn march_1() -> Date { Date.of(2027, 3, 1) else panic("that is a date") }
+
 pub fn on(day: Int, clock: Str) -> Minute {
   time = minutes.read_clock(clock) else panic("that isn't a time")
   minutes.at(january(day), time) else panic("2027 is in range")
@@ -55,7 +57,8 @@ pub fn morning_runs() -> List<Run> {
   ]
 }
 
-// Two claims for the same journey. F-1 and F-2 were on their tram, and F-3 was on another.
+// Two claims for the same journey. F-1 and F-2 were on their tram. F-3 was on another, and has been
+// released for both.
 pub fn busy_desk() -> Desk {
   var desk = Desk()
   desk.put_runs(morning_runs())
@@ -63,5 +66,6 @@ pub fn busy_desk() -> Desk {
   desk.put_item(found_gloves("F-1", "401", on(4, "09:15")))
   desk.put_item(found_gloves("F-2", "401", on(5, "12:00")))
   desk.put_item(found_gloves("F-3", "402", on(4, "12:00")))
+  for id in ["C-1", "C-2"] { desk.release(id, ["F-3"]) }
   desk
 }

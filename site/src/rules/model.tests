@@ -2,7 +2,7 @@
 import json
 import ./desk { Desk }
 import ./disposal
-import ./examples { found_gloves, inbound, january, lost_gloves, on }
+import ./examples { found_gloves, inbound, lost_gloves, march_1, on }
 import ./queue
 import ./records { Topic }
 import ./runs { Journey }
@@ -12,13 +12,24 @@ type Few = Int where 0 <= it <= 2
 // Times are counted in tens of minutes from 08:00.
 type Tick = Int where 0 <= it <= 6
 
+// A find may be so many days late, or be filed as an "other" called "Mittens".
+table Slip     | days: Int | is_mittens: Bool {
+  week         | 7         | false
+  month        | 30        | false
+  mittens      | 0         | true
+  late_mittens | 7         | true
+}
+
+const ticks_a_day = 144
+
 type Step =
   | load_run(vehicle: Few, starts: Tick)
   | lose(loss: Few, earliest: Tick)
-  | find(item: Few, vehicle: Few, found: Tick, mark: Few)
+  | find(item: Few, vehicle: Few, found: Tick, mark: Few, slip: Slip?)
   | confirm(loss: Few, item: Few)
   | reject(loss: Few, item: Few)
   | reconsider(loss: Few, item: Few)
+  | release(loss: Few, item: Few)
   | ask(loss: Few, topic: Few, mark: Few)
   | withdraw(loss: Few)
   | reopen(loss: Few)
@@ -34,9 +45,11 @@ type Model {
   earliest: Map<Int, Int> = Map(),
   items: Map<Int, (Int, Int)> = Map(),
   marked: Map<Int, Int> = Map(),
+  mittens: Map<Int, Bool> = Map(),
   asked: List<(Int, Int)> = [],
   promised: Map<Int, Int> = Map(),
   rejected: List<(Int, Int)> = [],
+  released: List<(Int, Int)> = [],
   withdrawn: List<Int> = [],
   collected: List<Int> = [],
   gone: List<Int> = [],
@@ -51,32 +64,54 @@ fn Model.is_searching(self, loss: Int) -> Bool {
 }
 
 // A run is at the passenger's stop one tick after it starts, and their window is two ticks long.
-fn Model.fits(self, loss: Int, item: Int) -> Bool {
-  earliest = @earliest.get(loss) else return false
-  (vehicle, found) = @items.get(item) else return false
-  if found < earliest { return false }
+fn Model.could_carry(self, earliest: Int, vehicle: Int, found: Int) -> Bool {
   fitting = @runs.filter(run => earliest <= run.1 + 1 <= earliest + 2)
   if fitting.is_empty() or not @runs.any(run => run.0 == vehicle) { return true }
   fitting.any(run => run.0 == vehicle and run.1 + 1 <= found)
 }
 
+// Returns the tests that a pair fails, or none if it's out of the question.
+fn Model.failures(self, loss: Int, item: Int) -> List<Text>? {
+  earliest = try @earliest.get(loss)
+  (vehicle, found) = try @items.get(item)
+  if found < earliest or found > earliest + 2 + 30 * ticks_a_day { return none }
+  var failures = List<Text>()
+  if not @could_carry(earliest, vehicle, found) { failures.push("tram") }
+  if found > earliest + 2 + 7 * ticks_a_day { failures.push("week") }
+  if @mittens.get(item) == true { failures.push("words") }
+  failures
+}
+
+fn Model.fits(self, loss: Int, item: Int) -> Bool { @failures(loss, item)?.size == 0 }
+
 fn Model.is_possible(self, loss: Int, item: Int) -> Bool {
   @fits(loss, item) and not @rejected.has((loss, item)) and @is_free(item)
 }
 
-fn Model.keeps(self, loss: Int, item: Int) -> Bool {
-  not @withdrawn.has(loss) and not @collected.has(loss) and @is_possible(loss, item)
+fn Model.is_open(self, loss: Int) -> Bool { not @withdrawn.has(loss) and not @collected.has(loss) }
+
+fn Model.keeps(self, loss: Int, item: Int) -> Bool { @is_open(loss) and @is_possible(loss, item) }
+
+fn Model.is_near_miss(self, loss: Int, item: Int) -> Bool {
+  @is_open(loss) and @is_free(item) and @failures(loss, item)?.size == 1
+}
+
+fn Model.keeps_near_miss(self, loss: Int, item: Int) -> Bool {
+  @is_near_miss(loss, item) and not @rejected.has((loss, item)) and not @released.has((loss, item))
 }
 
 fn Model.is_listed(self, item: Int) -> Bool {
-  @items.has(item) and @is_free(item) and not [0, 1, 2].any(loss => @keeps(loss, item))
+  @items.has(item)
+    and @is_free(item)
+    and not [0, 1, 2].any(loss => @keeps(loss, item) or @keeps_near_miss(loss, item))
 }
 
 fn Model.allows(self, step: Step) -> Bool {
   match step {
     :load_run(_, _) | :reconsider(_, _) | :reopen(_) | :reload => true
     :lose(loss, _) => not @promised.has(loss)
-    :find(item, _, _, _) => @is_free(item)
+    :find(item, _, _, _, _) => @is_free(item)
+    :release(loss, item) => @is_near_miss(loss, item)
     :confirm(loss, item) => @is_searching(loss) and @is_possible(loss, item)
     :reject(loss, _) | :withdraw(loss) => @is_searching(loss)
     :ask(loss, topic, mark) => @earliest.has(loss)
@@ -92,13 +127,15 @@ fn Model.apply(edit self, step: Step) {
   match step {
     :load_run(vehicle, starts) => @runs.push((vehicle, starts))
     :lose(loss, earliest) => @earliest[loss] = earliest
-    :find(item, vehicle, found, mark) => {
-      @items[item] = (vehicle, found)
+    :find(item, vehicle, found, mark, slip) => {
+      @items[item] = (vehicle, found + (slip?.days else 0) * ticks_a_day)
+      @mittens[item] = slip?.is_mittens == true
       @marked[item] = mark
     }
     :confirm(loss, item) => @promised[loss] = item
     :reject(loss, item) => @rejected.push((loss, item))
     :reconsider(loss, item) => @rejected.retain(it => it != (loss, item))
+    :release(loss, item) => @released.push((loss, item))
     :ask(loss, topic, _) => @asked.push((loss, topic))
     :withdraw(loss) => @withdrawn.push(loss)
     :reopen(loss) => @withdrawn.retain(it => it != loss)
@@ -124,20 +161,26 @@ fn apply(edit desk: Desk, step: Step) {
 
       desk.put_loss(loss)
     }
-    :find(id, vehicle, found, mark) => {
+    :find(id, vehicle, found, mark, slip) => {
       var item = found_gloves("{id}", "{vehicle}", time_at(found))
+      item.found += (slip?.days else 0) * 24 * 60
+      if slip?.is_mittens == true {
+        (item.look.kind, item.look.description) = (:other, "Mittens")
+      }
+
       item.details[0].text = "A {marks[mark]}"
       desk.put_item(item)
     }
-    :confirm(loss, item) => desk.confirm("{loss}", "{item}", january(31))
+    :confirm(loss, item) => desk.confirm("{loss}", "{item}", march_1())
     :reject(loss, item) => desk.reject("{loss}", "{item}")
     :reconsider(loss, item) => desk.reconsider("{loss}", "{item}")
+    :release(loss, item) => desk.release("{loss}", ["{item}"])
     :ask(loss, topic, mark) => desk.ask("{loss}", Topic.all[topic], "Any {marks[mark]}?")
     :withdraw(loss) => desk.withdraw("{loss}")
     :reopen(loss) => desk.reopen("{loss}")
-    :hand_over(loss) => desk.hand_over("{loss}", january(31))
+    :hand_over(loss) => desk.hand_over("{loss}", march_1())
     :cancel(loss) => desk.cancel_pickup("{loss}")
-    :dispose(item) => desk.dispose(["{item}"], january(31))
+    :dispose(item) => desk.dispose(["{item}"], march_1())
     :reload => desk = json.try_decode<Desk>(json.encode(desk)) else panic("a saved desk reads back")
   }
 }
@@ -147,15 +190,17 @@ test "the refusals, the queue, the pickups and the disposal list agree with the 
 ) {
   var desk = Desk(), model = Model {}
   desk.holding_days = 10
-  start = [Step.lose(0, 0), :lose(1, 2), :find(0, 0, 3, 0), :find(1, 1, 6, 1), :load_run(0, 1)]
+  start = [
+    Step.lose(0, 0), :lose(1, 2), :find(0, 0, 3, 0, none), :find(1, 1, 6, 1, none), :load_run(0, 1),
+  ]
   for step in start + steps {
     var is_taken = true
     apply(edit desk, step) catch _ { is_taken = false }
     expect is_taken == model.allows(step)
     if is_taken { model.apply(step) }
     cases = queue.cases(desk)
-    listed = disposal.list(desk, january(31))
-    holds = disposal.holds(desk, january(31))
+    listed = disposal.list(desk, march_1())
+    holds = disposal.holds(desk, march_1())
     for item in 0..=2 {
       expect listed.any(it => it.id == "{item}") == model.is_listed(item)
       for loss in 0..=2 {

@@ -8,6 +8,9 @@ import ./words
 // Vehicles are cleaned every night, but a phone can lie behind a seat for days.
 pub const longest_unnoticed = 7 * minutes.day
 
+// Until this long after a journey, a find can still be a near miss.
+const longest_near_miss = 30 * minutes.day
+
 // No tram takes longer than this from one end of its line to the other.
 const longest_run = 2 * minutes.hour
 
@@ -129,6 +132,39 @@ fn judge_lookalike(loss: Loss, trail: Trail, item: Item) -> Finding {
 
   // Its vehicle may have come by in time, but only after the item had been handed in.
   if trail.rides.any(ride => is_on_vehicle(ride, item)) { :found_before } else { :other_vehicle }
+}
+
+// The one test that a near miss fails.
+pub type Miss = tram | week | words
+
+// Returns none if the pair is possible, or further from it than a near miss.
+pub fn near_miss(loss: Loss, trail: Trail, item: Item) -> Miss? {
+  (lost, found) = (loss.look.kind, item.look.kind)
+  if lost != found and lost != :other and found != :other { return none }
+  if not loss.look.color.could_be(item.look.color) { return none }
+  if item.found < loss.journey.earliest { return none }
+  if item.found > loss.journey.latest + longest_near_miss { return none }
+
+  is_ruled_out = trail.rules_out(item.vehicle) and trail.ride_to(item) is none
+  is_late = item.found > loss.journey.latest + longest_unnoticed
+  if is_ruled_out and is_late { return none }
+
+  lacks_word = lost != found and shared_words(loss.look, item.look).is_empty()
+  match (is_ruled_out, is_late, lacks_word) {
+    (true, false, false) => :tram
+    (false, true, false) => :week
+    (false, false, true) => :words
+    else => none
+  }
+}
+
+// A pair is taken for a near miss exactly when README.md says that it is one.
+pub proof fn finds_near_misses(loss: Loss, item: Item, runs: [Run]) {
+  claim (near_miss(loss, follow(loss.journey, runs), item) is not none)
+    == possible.is_near_miss(loss, item, runs)
+
+  finds_a_ride_if_any_fits(loss.journey, runs)
+  finds_a_ride_to(item, loss.journey, runs)
 }
 
 // A pair is judged possible exactly when README.md says that it is.
