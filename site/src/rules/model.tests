@@ -201,6 +201,7 @@ test "the refusals, the queue, the pickups and the disposal list agree with the 
     cases = queue.cases(desk)
     listed = disposal.list(desk, march_1())
     holds = disposal.holds(desk, march_1())
+    near_misses = disposal.near_misses(desk, march_1())
     for item in 0..=2 {
       expect listed.any(it => it.id == "{item}") == model.is_listed(item)
       for loss in 0..=2 {
@@ -211,6 +212,16 @@ test "the refusals, the queue, the pickups and the disposal list agree with the 
         is_held =
           holds.any(hold => hold.item.id == "{item}" and hold.losses.any(it => it.id == "{loss}"))
         expect is_held == model.keeps(loss, item)
+        failed = near_misses
+          .filter(it => it.loss.id == "{loss}")
+          .flat_map(it => it.held.filter(miss => miss.item.id == "{item}"))
+          .map(miss => Text(miss.failed.name))
+        if model.keeps_near_miss(loss, item) {
+          expect model.failures(loss, item) == failed
+        } else {
+          expect failed.is_empty()
+        }
+
         expect is_proposed == (model.is_searching(loss) and model.is_possible(loss, item))
         expect (desk.pickups.get("{loss}")?.item == "{item}") == (model.promised.get(loss) == item)
       }

@@ -14,6 +14,7 @@ import ../rules/disposal { Hold }
 import ../rules/minutes
 import ../rules/records { Item, ItemId, Look, Loss }
 import ../state
+import ./near_misses { NearMissList }
 
 pub data Row { id: ItemId, title: Text, look: Look, found: Date, days_held: Int }
 pub Row is fields.Fields
@@ -51,6 +52,7 @@ view Overdue() at "/disposal" in Layout {
       </div>
     }
     <Listed/>
+    <NearMissList/>
   </main>
 }
 
