@@ -1,8 +1,9 @@
 // What the page does when the browser has no room for a change.
 import test_tabs { BrowserTab, css, wait }
 import ./helpers { open_desk }
+import ./rules/desk { Desk }
 import ./rules/examples { found_gloves, march_1 }
-import ./rules/november { ainos_desk, nov }
+import ./rules/november { ainos_desk, nov, wool_gloves }
 
 with test_tabs
 
@@ -27,4 +28,93 @@ test "a handover that can't be saved isn't made, and works once there's room" {
   expect tab.is_visible("F-10 is back with Aino.") and not says_not_done(tab)
   tab.click("Disposal")
   expect tab.texts(css("tbody td:nth-child(2)")).sorted() == ["F-1", "F-2", "F-3"]
+}
+
+// Aino is searching, Bo has been asked, Cy has a notice and Di has withdrawn. F-0 is listed.
+fn desk_at_every_stage() -> Desk {
+  var desk = ainos_desk()
+  for i, name in ["Bo", "Cy", "Di"] { desk.put_loss(wool_gloves("C-{i + 2}", name)) }
+  for id in ["F-10", "F-11", "F-12"] { desk.put_item(found_gloves(id, "401", nov(10, "09:00"))) }
+  desk.put_item(found_gloves("F-0", "401", nov(1, "09:00")))
+  desk.ask("C-2", :marking, "Any pattern?")
+  desk.confirm("C-3", "F-11", march_1())
+  desk.reject("C-1", "F-12")
+  desk.withdraw("C-4")
+  desk
+}
+
+type Step = click(Text) | fill(Text, Text) | select_row | drop_file
+
+// Each way of changing the desk, which its last step does.
+const changes: List<List<Step>> = [
+  [:click("Confirm")],
+  [:click("Reject")],
+  [:click("Reconsider F-12")],
+  [:fill("Question to ask", "Any picture?"), :click("Ask")],
+  [:click("Open Bo’s claim"), :fill("Their reply", "A moose"), :click("Save reply")],
+  [:click("Correct F-10"), :fill("Description", "Velvet"), :click("Save")],
+  [:click("Pickups"), :click("Hand over to Cy")],
+  [:click("Pickups"), :click("Not Cy’s after all")],
+  [:click("Disposal"), :fill("Days to hold", "70"), :click("Change")],
+  [:click("Disposal"), :click("Release all for Aino")],
+  [:click("Disposal"), :select_row, :click("Dispose of selected"), :click("Dispose")],
+  [:click("Records"), :click("New claim"), :fill("Name", "Eve"), :click("Save")],
+  [:click("Records"), :click("Withdraw C-1")],
+  [:click("Records"), :click("Reopen C-4")],
+  [:click("Records"), :drop_file],
+  [:click("Records"), :click("Restore the sample"), :click("Start over")],
+  [:click("Confirm"), :click("Undo")],
+  [:click("Ask"), :click("Undo"), :click("Undo it")],
+]
+
+fn perform(tab: BrowserTab, step: Step) {
+  match step {
+    :click(label) => tab.click(label)
+    :fill(label, text) => tab.type(label, text)
+    :select_row => tab.click(css("tbody input"))
+    :drop_file => {
+      tab.add_file("a.csv", "text/csv", "id,name,kind,color,date\nC-9,Eve,hat,red,2027-01-04")
+      tab.drop_files(css(".drop > span"), ["a.csv"])
+    }
+  }
+}
+
+// Every screen that shows a record or a decision.
+fn shown_desk(tab: BrowserTab) -> List<Text> {
+  var shown = List<Text>()
+  for label in ["Pickups", "Disposal", "Records"] {
+    tab.click(label)
+    shown.append(tab.texts(css("main")))
+  }
+
+  tab.click("Queue")
+  for name in tab.texts(css(".claimant strong")) {
+    tab.click("Open {name}’s claim")
+    shown.append(tab.texts(css("main")))
+  }
+
+  shown
+}
+
+test "after any change to a full desk, the page shows just what a reload does" {
+  set_time_limit(120s)
+  steps = changes[each(0..changes.size)]
+  tab = open_desk(desk_at_every_stage())
+  for step in steps[..steps.size - 1] { perform(tab, step) }
+  wait(6s)
+  (saved, copied) = (tab.stored(:local, "desk"), tab.copied())
+  tab.set_storage_full(true)
+  perform(tab, steps[steps.size - 1])
+  expect tab.copied() == copied and tab.stored(:local, "desk") == saved
+  for step in steps {
+    if step is :fill(label, text) { expect tab.value(label) == text }
+  }
+
+  was_told = says_not_done(tab)
+  if tab.is_visible("Cancel") { tab.click("Cancel") }
+  can_undo = not tab.is_disabled("Undo")
+  shown = shown_desk(tab)
+  tab.reload()
+  expect shown_desk(tab) == shown
+  expect was_told and can_undo == steps.has(:click("Undo"))
 }
