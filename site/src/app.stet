@@ -17,9 +17,10 @@ import ./screens/pickups
 import ./screens/trams
 import ./state
 
-// The page copies nothing for a claimant but a question that the desk has accepted, or a notice.
+// The page copies nothing for a claimant but a question that's accepted and saved, or a notice.
 claim before Clipboard.write(copied) {
-  Desk.ask(text: copied) returned _ or Notice.letter returned copied
+  (Desk.ask(text: copied) returned _ and state.change returned true)
+    or Notice.letter returned copied
 }
 
 // An earlier desk is put back only if it forgets nothing that was done, or the clerk has said yes.

@@ -11,7 +11,7 @@ test "saved text that can't be read is reported" {
   expect tab.has_text(css(".alert"), "couldn’t be read")
 }
 
-test "with storage full, the clerk is told, and an item still isn't promised twice" {
+test "with storage full, the clerk is told, and nothing is promised" {
   tab = open_desk(small_desk())
   tab.set_storage_full(true)
   for _ in 0..2 {
@@ -19,9 +19,9 @@ test "with storage full, the clerk is told, and an item still isn't promised twi
     wait(1s)
   }
 
-  expect tab.is_visible("Your changes couldn't be saved on this device.")
+  expect tab.has_text(css(".toasts"), "To make room, remove old runs under Records.")
   tab.click("Pickups")
-  expect tab.texts(css(".letter h2")) == ["F-1", "F-2"]
+  expect tab.texts(css(".letter h2")) == []
 }
 
 test "an unknown address leads back to the queue" {

@@ -1,4 +1,5 @@
 // What the page does when the browser has no room for a change.
+import json
 import test_tabs { BrowserTab, css, wait }
 import ./helpers { open_desk }
 import ./rules/desk { Desk }
@@ -117,4 +118,41 @@ test "after any change to a full desk, the page shows just what a reload does" {
   tab.reload()
   expect shown_desk(tab) == shown
   expect was_told and can_undo == steps.has(:click("Undo"))
+}
+
+test "a change that wasn't saved doesn't slip in with the next, or erase another tab's" {
+  var desk = desk_at_every_stage()
+  tab = open_desk(desk)
+  tab.set_storage_full(true)
+  tab.click("Confirm")
+  tab.set_storage_full(false)
+  if each(false, true) {
+    desk.hand_over("C-3", march_1())
+    tab.store(:local, "desk", json.encode(desk), is_heard: each(true, false))
+  }
+
+  tab.click("Reject")
+  desk.reject("C-1", "F-10")
+  expect tab.stored(:local, "desk") == json.encode(desk)
+}
+
+test "an undo that couldn't be saved can be tried again" {
+  tab = open_desk(desk_at_every_stage())
+  tab.click("Confirm")
+  for is_full in [true, false] {
+    tab.set_storage_full(is_full)
+    tab.click("Undo")
+  }
+
+  expect tab.stored(:local, "desk") == json.encode(desk_at_every_stage())
+    and tab.is_disabled("Undo")
+}
+
+test "a failed save leaves an unreadable desk, and the warning about it" {
+  tab = open_desk(ainos_desk())
+  tab.store(:local, "desk", "junk")
+  tab.reload()
+  tab.set_storage_full(true)
+  tab.click("Confirm")
+  expect tab.stored(:local, "desk") == "junk" and tab.has_text(css(".alert"), "couldn’t be read")
 }

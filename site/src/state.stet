@@ -14,6 +14,7 @@ import ./sample/sample
 
 const check_date_every = 1m
 const undo_steps = 30
+const no_room = "That wasn’t done, since this browser has no room to save it. To make room, remove old runs under Records."
 
 pub var today = local_date()
 var first_desk = sample.desk(local_date())
@@ -21,7 +22,8 @@ var first_desk = sample.desk(local_date())
 var history = undo.History<Desk>.new(max_steps: undo_steps)
 
 // An undo after another tab's change would erase that tab's work.
-live store = storage.slot("desk", @first_desk, on.outside_change: @history.clear())
+live store =
+  storage.slot("desk", @first_desk, shows_notice: false, on.outside_change: @history.clear())
 
 pub live desk = @store.value
 pub live cases = queue.cases(@desk)
@@ -30,19 +32,31 @@ pub live disposal_list = disposal.list(@desk, @today)
 pub live is_unreadable = @store.is_unreadable
 pub live can_undo = @history.can_undo()
 
-// Makes a change that can be undone. If the desk refuses it, this says why and returns false.
+// Makes a change that can be undone. If it's refused or can't be saved, this says so and returns
+// false.
 pub fn change(make_change: pure fn(edit Desk) fails Refusal) -> ignorable Bool {
+  before = save(make_change) else return false
+  @history.record(before)
+  true
+}
+
+// Every write goes through here. Returns the desk as it was before, or none if nothing was done.
+fn save(make_change: pure fn(edit Desk) fails Refusal) -> Desk? {
   before = @store.change(desk => {
     before = copy desk
     make_change(edit desk)
     before
   }) catch refusal {
     toasts.show(explain(refusal), kind: :error)
-    return false
+    return none
   }
 
-  @history.record(before)
-  true
+  if not @store.has_failed { return before }
+
+  // The slot would go on showing what it couldn't save.
+  @store.set(before)
+  toasts.show(no_room, kind: :error, duration: 15s)
+  none
 }
 
 // Makes a change that takes something off a list. The next one's buttons then appear under the
@@ -79,12 +93,15 @@ pub action undo() {
     }
   }
 
-  put_back(earlier)
-  toasts.show("The last change was undone.")
+  if put_back(earlier) {
+    toasts.show("The last change was undone.")
+  } else {
+    @history.redo(edit earlier)
+  }
 }
 
 // This goes round the desk's own rules, so app.stet has a claim about when it's called.
-pub fn put_back(earlier: Desk) { @store.set(earlier) }
+pub fn put_back(earlier: Desk) -> Bool { save(desk => desk = copy earlier) is not none }
 
 fn warning(deed: Deed) -> (Text, Text) {
   match deed {

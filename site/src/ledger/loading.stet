@@ -50,7 +50,7 @@ fn load(file: File) -> Outcome {
   batch = sheets.read(text) catch bad { return refused(name, bad.problems) }
   fresh = batch.new_to(state.desk)
   if not state.change(desk => batch.add_to(edit desk)) {
-    return refused(name, ["The desk refused it."])
+    return refused(name, ["It couldn’t be saved."])
   }
 
   problems = fresh.clashes.map(
