@@ -154,7 +154,8 @@ disposal screen are also compared with a plain model, on generated sequences of 
   out with a warning, since it may be someone else's. A run replaces one with the same tram and
   start.
 - A change that can't be saved isn't made, and nor is such an undo. The page says so and how to make
-  room, copies no question, and keeps what was typed.
+  room, copies no question, and keeps what was typed. A form that's then closed comes back as it
+  was, the next time that it's opened.
 - Times are as the clock showed them, so the hour that repeats in October counts as one.
 
 ## Limits

@@ -156,3 +156,21 @@ test "a failed save leaves an unreadable desk, and the warning about it" {
   tab.click("Confirm")
   expect tab.stored(:local, "desk") == "junk" and tab.has_text(css(".alert"), "couldn’t be read")
 }
+
+test "a form that couldn't be saved comes back as typed, after it was closed to make room" {
+  forms = ["New claim", "Correct C-1"]
+  which = each(0, 1)
+  tab = open_desk(ainos_desk(), address: "/records")
+  tab.set_storage_full(true)
+  tab.click(forms[which])
+  tab.type("Name", "Eve")
+  tab.click("Save")
+  tab.click("Cancel")
+  tab.click(forms[1 - which])
+  expect tab.value("Name") == ["Aino", ""][which]
+  tab.click("Cancel")
+  tab.set_storage_full(false)
+  tab.click(forms[which])
+  tab.click("Save")
+  expect tab.texts(css("tbody td:nth-child(2)")).join(" ") == ["Eve Aino", "Eve"][which]
+}

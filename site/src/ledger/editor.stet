@@ -17,6 +17,11 @@ var cells: Row = Map()
 var cells_as_opened: Row = Map()
 var problem: BadCell? = none
 
+// A form has to be closed to make room on the desk. So one that couldn't be saved is set aside, by
+// its record's id, with its cells as typed and as opened.
+var has_save_failed = false
+var set_aside = Map<(Subject, Text), (Row, Row)>()
+
 // A new record gets its id when it's saved, since another tab may take one meanwhile.
 pub fn add(new_subject: Subject) {
   blank: List<(Text, Text)> = [("kind", "gloves"), ("color", "black"), ("date", "{state.today}")]
@@ -27,7 +32,14 @@ pub fn correct_loss(loss: Loss) { open(:loss, rows.write_loss(loss)) }
 pub fn correct_item(item: Item) { open(:item, rows.write_item(item)) }
 
 fn open(opened: Subject, row: Row) {
-  (@subject, @cells, @cells_as_opened, @problem) = (opened, row, row, none)
+  (@subject, @problem, @has_save_failed) = (opened, none, false)
+  id = row.get("id") else ""
+  (@cells, @cells_as_opened) = @set_aside.swap_remove((opened, id)) else (row, row)
+}
+
+fn close(closed: Subject) {
+  if @has_save_failed { @set_aside[(closed, cell("id"))] = (@cells, @cells_as_opened) }
+  @subject = none
 }
 
 fn cell(column: Str) -> Text { @cells.get(column) else "" }
@@ -66,6 +78,7 @@ fn save(saved: Subject) {
     return
   }
 
+  @has_save_failed = not is_saved
   if not is_saved { return }
   toasts.show("{id} is saved.", kind: :success)
   @subject = none
@@ -87,7 +100,7 @@ pub view Editor() {
   noun = if shown == :loss { "claim" } else { "found item" }
   title = if @cells.get("id") is some(id) { "Correct {noun} {id}" } else { "New {noun}" }
 
-  <dialog.AlertDialog class="editor" aria-label={title} on.close={@subject = none}>
+  <dialog.AlertDialog class="editor" aria-label={title} on.close={close(shown)}>
     <form on.submit={save(shown)}>
       <h2>{title}</h2>
       if shown == :loss { <LossFields/> } else { <ItemFields/> }
@@ -95,7 +108,7 @@ pub view Editor() {
         <p class="danger" role="alert">"“{bad.column}” {bad.problem}."</p>
       }
       <footer>
-        <button type="button" on.click={@subject = none}>"Cancel"</button>
+        <button type="button" on.click={close(shown)}>"Cancel"</button>
         <button class="primary">"Save"</button>
       </footer>
     </form>
