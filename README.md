@@ -156,6 +156,9 @@ disposal screen are also compared with a plain model, on generated sequences of 
 - A change that can't be saved isn't made, and nor is such an undo. The page says so and how to make
   room, copies no question, and keeps what was typed. A form that's then closed comes back as it
   was, the next time that it's opened.
+- Old runs are removed by the date on which they start. A date stays whole if an open claim needs one
+  of its runs: one that fits the journey, or that starts on a day, by either count, from two hours
+  before the window until its end. Claims, items and decisions are never removed.
 - Times are as the clock showed them, so the hour that repeats in October counts as one.
 
 ## Limits

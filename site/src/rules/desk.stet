@@ -2,6 +2,7 @@
 import json { Json }
 import time { Date }
 import ./disposal
+import ./old_runs
 import ./pairing
 import ./possible
 import ./questions
@@ -74,10 +75,10 @@ pub type Desk {
   claim every method except [release] { @released == old @released }
   claim every method except [withdraw, reopen] { @withdrawn == old @withdrawn }
   claim every method except [dispose] { @disposed == old @disposed }
-  // Records change only when they're added or corrected, so a claim or a run can't just vanish.
+  // Records change only when they're added or corrected, or old runs are removed.
   claim every method except [put_loss] { identical(@losses, old @losses) }
   claim every method except [put_item] { identical(@items, old @items) }
-  claim every method except [put_runs] { identical(@runs, old @runs) }
+  claim every method except [put_runs, remove_runs] { identical(@runs, old @runs) }
   // A question that has gone out stays on record, as it was worded.
   claim every method {
     every i, was in old @questions {
@@ -86,7 +87,8 @@ pub type Desk {
   }
   // No question or decision, in any order, leaves a pair with a detail given away. A new or
   // corrected record can, and is taken all the same, since its owner may be waiting for it.
-  claim every method except [put_loss, put_item, put_runs] {
+  // Removing runs can too, but only for a claim that isn't open.
+  claim every method except [put_loss, put_item, put_runs, remove_runs] {
     if has_kept_secrets(old @questions, old @losses, old @items, old @runs) {
       has_kept_secrets(@questions, @losses, @items, @runs)
     }
@@ -217,6 +219,13 @@ pub fn Desk.put_runs(edit self, runs: [Run]) {
   replaced = Set.of(runs.map(run => (run.vehicle, run.starts())))
   @runs.retain(run => not replaced.has((run.vehicle, run.starts())))
   @runs.extend(runs)
+}
+
+// Removes the runs that start before a date, apart from the dates that an open claim needs.
+pub fn Desk.remove_runs(edit self, before: Date) {
+  claim @runs == old_runs.remaining(old self, before)
+
+  @runs = old_runs.remaining(self, before)
 }
 
 // Promises an item to a claimant.

@@ -74,6 +74,20 @@ fn vehicles_on_day(minute: Int, begins: Int, runs: [Run]) -> Set<Text> {
   vehicles
 }
 
+// Whether `follow` makes any use of this run: as a ride, or as a sign that a day is loaded.
+pub fn bears_on(journey: Journey, run: Run) -> Bool {
+  shares_a_day(run, journey.earliest - longest_run)
+    or shares_a_day(run, journey.earliest)
+    or shares_a_day(run, journey.latest)
+    or journey.ride_on(run) is not none
+}
+
+fn shares_a_day(run: Run, minute: Int) -> Bool {
+  (starts, begins) = (Int(run.starts()), minutes.service_starts)
+  starts.floor_div(minutes.day) == minute.floor_div(minutes.day)
+    or (starts - begins).floor_div(minutes.day) == (minute - begins).floor_div(minutes.day)
+}
+
 fn is_on_vehicle(ride: Ride, item: Item) -> Bool { ride.run.vehicle == item.vehicle }
 
 // Returns a ride on which the passenger could have left the item.
