@@ -47,7 +47,8 @@ It opens on a made-up desk with 10 claims, 336 items and 600 runs.
 - **Pickups** has the notices to copy or print, until each item is handed over.
 - **Disposal** lists what's past its holding period, and what an open claim keeps off that list.
   Below it are each claim's near misses, which you can **Release** one by one or all at once.
-- **Records** loads CSV files, has examples of them to download, and adds or corrects by hand.
+- **Records** loads CSV files, has examples of them to download, and adds or corrects by hand. It
+  shows roughly how full the desk is, and removes old runs to make room.
 
 The last 30 changes can be undone, until a reload or a change in another tab. Undo asks first if it
 would take back a handover, a disposal or a question. `?` lists the keys.

@@ -4,7 +4,7 @@ import test_tabs { BrowserTab, css, wait }
 import ./helpers { open_desk }
 import ./rules/desk { Desk }
 import ./rules/examples { found_gloves, march_1 }
-import ./rules/november { ainos_desk, nov, wool_gloves }
+import ./rules/november { ainos_desk, line_4, nov, wool_gloves }
 
 with test_tabs
 
@@ -37,6 +37,7 @@ fn desk_at_every_stage() -> Desk {
   for i, name in ["Bo", "Cy", "Di"] { desk.put_loss(wool_gloves("C-{i + 2}", name)) }
   for id in ["F-10", "F-11", "F-12"] { desk.put_item(found_gloves(id, "401", nov(10, "09:00"))) }
   desk.put_item(found_gloves("F-0", "401", nov(1, "09:00")))
+  desk.put_runs([line_4("401", nov(1, "12:00"))])
   desk.ask("C-2", :marking, "Any pattern?")
   desk.confirm("C-3", "F-11", march_1())
   desk.reject("C-1", "F-12")
@@ -63,6 +64,12 @@ const changes: List<List<Step>> = [
   [:click("Records"), :click("Withdraw C-1")],
   [:click("Records"), :click("Reopen C-4")],
   [:click("Records"), :drop_file],
+  [
+    :click("Records"),
+    :fill("Remove runs before", "2026-11-15"),
+    :click("Remove runs"),
+    :click("Remove"),
+  ],
   [:click("Records"), :click("Restore the sample"), :click("Start over")],
   [:click("Confirm"), :click("Undo")],
   [:click("Ask"), :click("Undo"), :click("Undo it")],

@@ -1,4 +1,5 @@
 // The desk as this browser has saved it. Other files can read it, and change it only through here.
+import json
 import locale
 import storage
 import time { Date }
@@ -12,6 +13,11 @@ import ./rules/notices
 import ./rules/queue
 import ./sample/sample
 
+const desk_key = "desk"
+
+// Chromium keeps this many UTF-16 units for a site.
+const storage_size = 5 * 1024 * 1024
+
 const check_date_every = 1m
 const undo_steps = 30
 const no_room = "That wasn’t done, since this browser has no room to save it. To make room, remove old runs under Records."
@@ -23,7 +29,7 @@ var history = undo.History<Desk>.new(max_steps: undo_steps)
 
 // An undo after another tab's change would erase that tab's work.
 live store =
-  storage.slot("desk", @first_desk, shows_notice: false, on.outside_change: @history.clear())
+  storage.slot(desk_key, @first_desk, shows_notice: false, on.outside_change: @history.clear())
 
 pub live desk = @store.value
 pub live cases = queue.cases(@desk)
@@ -102,6 +108,16 @@ pub action undo() {
 
 // This goes round the desk's own rules, so app.stet has a claim about when it's called.
 pub fn put_back(earlier: Desk) -> Bool { save(desk => desk = copy earlier) is not none }
+
+// Whatever else the site has stored takes room too, such as a desk that couldn't be read.
+pub fn size_beside_desk() -> Int {
+  others = Storage.keys(:local).filter(name => name != desk_key)
+  others.filter_map(name => Storage.get(:local, name)).sum(text => Int(text.utf16_size()))
+}
+
+pub fn percent_full(saved: Desk, beside_desk: Int) -> Int {
+  (100 * (json.encode(saved).utf16_size() + beside_desk) + storage_size / 2) / storage_size
+}
 
 fn warning(deed: Deed) -> (Text, Text) {
   match deed {

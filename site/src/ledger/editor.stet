@@ -38,7 +38,10 @@ fn open(opened: Subject, row: Row) {
 }
 
 fn close(closed: Subject) {
-  if @has_save_failed { @set_aside[(closed, cell("id"))] = (@cells, @cells_as_opened) }
+  if @has_save_failed {
+    @set_aside[(closed, cell("id"))] = (@cells, @cells_as_opened)
+  }
+
   @subject = none
 }
 

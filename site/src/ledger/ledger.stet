@@ -9,6 +9,7 @@ import ../sample/sample
 import ../state
 import ./editor
 import ./loading { Loader }
+import ./room { Room }
 import ./tables { ItemTable, LossTable, RunTable }
 
 view Ledger(edit show: Sheet = :claims) at "/records" in Layout {
@@ -29,6 +30,7 @@ view Ledger(edit show: Sheet = :claims) at "/records" in Layout {
       </div>
     </header>
     <Loader/>
+    <Room/>
     <tabs.Tabs
       id="records"
       aria-label="Records"

@@ -1,0 +1,106 @@
+import test_tabs { BrowserTab, css, open_tab, wait }
+import ../helpers { open_desk }
+import ../rules/desk { Desk }
+import ../rules/november { ainos_desk, line_4, nov }
+
+with test_tabs
+
+fn with_runs_at(starts: [Int]) -> Desk {
+  var desk = ainos_desk()
+  desk.put_runs(starts.map(minute => line_4("401", minute)))
+  desk
+}
+
+fn ask_to_remove(tab: BrowserTab, before: Str) {
+  tab.type("Remove runs before", before)
+  tab.click("Remove runs")
+}
+
+test "an open claim keeps its runs, and one that's reopened without them loses no pair" {
+  tab = open_desk(with_runs_at([nov(1, "12:00"), nov(20, "12:00")]), address: "/disposal")
+  near_misses = tab.texts(css(".near-misses li"))
+  tab.click("Records")
+  ask_to_remove(tab, "2026-11-15")
+  expect tab.has_text(css("dialog"), "1 run will go. 2 runs are kept for open claims.")
+  tab.click("Remove")
+  ask_to_remove(tab, "2026-11-15")
+  expect tab.has_text(css(".toasts"), "There are no runs to remove") and tab.is_visible("Runs (3)")
+  tab.click("Disposal")
+  expect tab.texts(css(".near-misses li")) == near_misses and near_misses.size == 3
+  tab.click("Records")
+  tab.click("Withdraw C-1")
+  ask_to_remove(tab, "2026-11-15")
+  expect tab.has_text(css("dialog"), "2 runs will go. 0 runs are kept for open claims.")
+  tab.click("Remove")
+  wait(1s)
+  tab.click("Reopen C-1")
+  tab.click("Queue")
+  expect tab.is_visible("Found · F-1") and tab.is_visible("Not ruled out")
+}
+
+test "runs are removed only on a yes, and Undo brings them back" {
+  tab = open_desk(with_runs_at([nov(19, "23:50"), nov(20, "00:00")]), address: "/records")
+  tab.click("Runs (4)")
+  for answer in ["Cancel", "Remove"] {
+    expect tab.is_visible("2026-11-19 23:50")
+    ask_to_remove(tab, "2026-11-20")
+    tab.click(answer)
+  }
+
+  expect tab.is_visible("2026-11-20 00:00") and not tab.is_visible("2026-11-19 23:50")
+  tab.click("Undo")
+  expect tab.is_visible("2026-11-19 23:50")
+}
+
+test "no more runs go than she agreed to" {
+  tab = open_desk(with_runs_at([nov(1, "12:00")]), address: "/records")
+  ask_to_remove(tab, "2026-11-15")
+  open_tab("/records").click("Withdraw C-1")
+  tab.click("Remove")
+  expect tab.is_visible("The desk has changed, so no runs were removed.")
+  expect tab.is_visible("Runs (3)")
+}
+
+// set_storage_full refuses even a smaller desk, so this fills Chromium's real storage.
+fn fill_storage(tab: BrowserTab) {
+  stets_note = 102  // The length of its key and its value, which `stored` can't see.
+  taken = "desk{tab.stored(:local, "desk") else ""}filler".size + stets_note
+  tab.store(:local, "filler", "x".repeat(5 * 1024 * 1024 - taken))
+}
+
+test "removing runs makes room in a browser that's really full" {
+  set_time_limit(120s)
+  tab = open_desk(with_runs_at([nov(1, "12:00")]), address: "/records")
+  expect not tab.overflows_horizontally(css("html"))  // This moves the test to Chromium.
+  expect tab.texts(css(".fullness")) == ["The desk is about 0% full"]
+
+  // Stet stores a note of its own at a page's first save, which a real desk has made long ago.
+  tab.click("Withdraw C-1")
+  tab.click("Undo")
+  fill_storage(tab)
+  tab.reload()
+  expect tab.texts(css(".fullness")) == ["The desk is about 100% full"]
+  tab.click("Withdraw C-1")
+  expect tab.has_text(css(".toasts"), "That wasn’t done") and tab.is_visible("Withdraw C-1")
+  wait(20s)
+  for is_undone in [true, false] {
+    ask_to_remove(tab, "2026-11-15")
+    tab.click("Remove")
+    if is_undone { tab.click("Undo") }
+  }
+
+  tab.click("Withdraw C-1")
+  tab.reload()
+  expect tab.is_visible("Runs (2)") and tab.is_visible("Reopen C-1")
+}
+
+test "how full the desk is follows each change" {
+  var desk = ainos_desk(), run = line_4("401", nov(1, "12:00"))
+  run.line = "ä".repeat(160_000)
+  desk.put_runs([run])
+  tab = open_desk(desk, address: "/records")
+  expect tab.texts(css(".fullness")) == ["The desk is about 3% full"]
+  ask_to_remove(tab, "2026-11-15")
+  tab.click("Remove")
+  expect tab.texts(css(".fullness")) == ["The desk is about 0% full"]
+}
