@@ -76,6 +76,8 @@ fn vehicles_on_day(minute: Int, begins: Int, runs: [Run]) -> Set<Text> {
 
 // Whether `follow` makes any use of this run: as a ride, or as a sign that a day is loaded.
 pub fn bears_on(journey: Journey, run: Run) -> Bool {
+  claim result == possible.tells_of(journey, run)
+
   shares_a_day(run, journey.earliest - longest_run)
     or shares_a_day(run, journey.earliest)
     or shares_a_day(run, journey.latest)

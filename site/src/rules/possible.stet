@@ -91,3 +91,16 @@ pub spec fn starts_that_day(runs: [Run], vehicle: Str, minute: Int, begins: Int)
       and (run.calls[0].at - begins).floor_div(24 * 60) == (minute - begins).floor_div(24 * 60)
   }
 }
+
+// The tests above depend on no run but these.
+pub spec fn tells_of(journey: Journey, run: Run) -> Bool {
+  fits(journey, run)
+    or starts_either_day(run, journey.earliest - 2 * 60)
+    or starts_either_day(run, journey.earliest)
+    or starts_either_day(run, journey.latest)
+}
+
+spec fn starts_either_day(run: Run, minute: Int) -> Bool {
+  run.calls[0].at.floor_div(24 * 60) == minute.floor_div(24 * 60)
+    or (run.calls[0].at - 4 * 60).floor_div(24 * 60) == (minute - 4 * 60).floor_div(24 * 60)
+}
