@@ -12,30 +12,27 @@ It's written in Stet, whose pages are experimental. It has been tried only in Ch
     stet prove          # proves the claims
     stet release        # writes the site to site/dist
 
-## Questions for the owner
+## Limits
 
-Please settle the first three before anything is really disposed of. Each can list an owner's item
-while their claim is open.
-
-1. **May a tram be ruled out when only part of its day is loaded?** The page can't tell a missing or
-   misspelled run from a break, so it takes a loaded day to be whole. It could instead keep every
-   lookalike from that week off the disposal list, whatever its tram, and so keep many more.
-2. **Is a week long enough to find something?** An item that's found later isn't paired. The limit
-   could be longer or go, for more pairs.
-3. **Should "other" need a word in common?** A claim for gloves isn't paired with an "other" that's
-   described as "Mittens" or "Hanskat". It could be paired with every kind, for more pairs.
-4. **How long must the desk last?** Nothing is ever deleted, and at the sample's 200 runs a day the
-   browser's 5 MB fill in under three months. The page then warns, and a reload loses what came
-   after. A browser that's killed can also lose a minute of saves. The alternative is a move to the
-   browser's larger store, or a rule for deleting old records.
-5. **Should a handover be final?** Undo can take one back after asking, to mend a wrong click. And
-   an item that's promised but never collected is never listed for disposal.
-6. **May the clerk reword a question?** The check on her wording can't be complete (see rule 3), and
-   an item that comes in later may have a detail that she has used. The fixed wordings alone would
-   be safer.
-7. **Do trams run in the hour that repeats in October?** A file with a run across the change is
-   refused, and something that's found in the second 03:00 hour can seem to be from before a ride in
-   the first. The alternative is a time zone in every record.
+- **An owner's item can still be listed** if it fails two tests, as with late "Mittens", if it turns
+  up over 30 days later, or if its kind or color is wrong.
+- **A loaded day is taken to be whole,** since a missing or misspelled run looks like a break. An
+  item on such a tram is a near miss, so it's kept, but not proposed until the records are mended.
+- **A run is taken to last two hours at most.** If a longer one's date is missing or removed, its
+  pair can become a near miss.
+- **A browser keeps about 5 MB,** which the sample's 200 runs a day fill in under three months. Only
+  runs can be removed, so claims and items will fill it in the end. An undo needs room too.
+- **A save can still be lost** if the browser is killed within a minute, or if two tabs save within
+  a few milliseconds. What's typed and not yet saved or asked is lost on a reload.
+- **Undo can take back a handover** after asking, and an item that's promised but never collected is
+  never listed.
+- **The check on a reworded question can't be complete** (see rule 3), and an item that comes in
+  later may have a detail that a question has used.
+- **The hour that repeats in October counts as one.** A file with a run across the change is
+  refused, and a find in the second 03:00 hour can seem to be from before a ride in the first.
+- **A large desk is slow.** With 2,300 items, 110 claims and 10,000 runs, it took 3.4 MB, and a
+  decision took about a second.
+- A host has to serve index.html for each of the page's addresses.
 
 ## Using it
 
@@ -56,9 +53,10 @@ would take back a handover, a disposal or a question. `?` lists the keys.
 ## The rules, and what's proved
 
 The rules are in site/src/rules/, which has no vars or views. possible.stet there says which pairs
-are *possible* (see below) apart from the code, and it's proved that the code agrees with it both
-ways: the kinds, the colors, the week, the runs and the gaps in them. Finding a word in common, for
-the kind "other", is only tested, and so is ignoring capitals and accents.
+are *possible* and which are *near misses* (see below) apart from the code, and it's proved that the
+code agrees with it both ways: the kinds, the colors, the dates, the runs and the gaps in them.
+Finding a word in common, for the kind "other", is only tested, and so is ignoring capitals and
+accents.
 
 1. **An item found before the claimed journey is never proposed.** It's proved that no pair in the
    queue, and no pickup, has an item found before the earliest time that the claimant could have
@@ -95,22 +93,32 @@ the kind "other", is only tested, and so is ignoring capitals and accents.
    such as "torn" for "tear", or a name that's also filler, such as Will.
 4. **An item with an open possible claim is never listed for disposal.** That's proved, as is that
    nothing is listed before its holding period is over, that every other overdue item on the shelf
-   is listed, and that only listed items can be disposed of. A second proof starts from what really
-   happened. If an owner gave their ride and the item's kind rightly, and a color that it could be
-   mistaken for, and it was found within a week, then it's never listed while their claim is open,
-   unless the clerk rejected that pair. That holds if their run is loaded, and also if their tram's
-   runs for that day are all missing, or nobody noted the tram. It doesn't cover an item that's put
-   down to the wrong tram, a run that's missing from a day that has others, or a run that began on a
-   missing day over two hours before they boarded.
+   is listed unless rule 5 keeps it, and that only listed items can be disposed of. A second proof
+   starts from what really happened. If an owner gave their ride and the item's kind rightly, and a
+   color that it could be mistaken for, and it was found within a week, then it's never listed while
+   their claim is open, unless the clerk rejected that pair. That holds if their run is loaded, and
+   also if their tram's runs for that day are all missing, or nobody noted the tram.
+5. **An unreleased near miss for an open claim is never listed or disposed of,** unless the clerk
+   rejected that pair. That's proved. So is that one slip doesn't cost an owner their item: a wrong
+   tram or a missing run, a find up to 30 days late, or filing it as "other". It's proved that only
+   a near miss can be released, for just that claim, and that a release is no rejection. Which near
+   misses Disposal shows, and the reason that it gives, are only tested.
+6. **What the page shows as done is still done after a reload,** however full the desk is. This is
+   only tested: with each kind of change on a full desk, and with Chromium's real storage filled.
+7. **Removing runs never costs a claim a pair,** even a claim that's made or reopened later. That's
+   proved for runs of up to two hours. For longer ones, it's proved that a pair is left as a near
+   miss at worst. It's proved that no open claim's pairs or near misses change, that only whole
+   dates go, and none from the chosen date on. That all the others do go, and the counts that the
+   clerk is shown, are only tested.
 
 It's also proved that the desk changes a claim, an item or a run only when one is added or
-corrected, and that adding runs invents none, and loses none but those that they replace. Each claim
-or item that's read from a file is proved to be picked for loading, on the desk already, or listed
-for a warning.
+corrected, or old runs are removed, and that adding runs invents none, and loses none but those that
+they replace. Each claim or item that's read from a file is proved to be picked for loading, on the
+desk already, or listed for a warning.
 
 Everything else is only tested: reading files and forms, today's date, the wording of the notices,
 the list of what open claims keep from disposal, the drawings, saving, the rest of undo, and that
-the screens show what the rules return. The refusals, the queue, the pickups and both lists on the
+the screens show what the rules return. The refusals, the queue, the pickups and the lists on the
 disposal screen are also compared with a plain model, on generated sequences of the clerk's steps.
 
 ## What the brief left open
@@ -159,16 +167,9 @@ disposal screen are also compared with a plain model, on generated sequences of 
   was, the next time that it's opened.
 - Old runs are removed by the date on which they start. A date stays whole if an open claim needs one
   of its runs: one that fits the journey, or that starts on a day, by either count, from two hours
-  before the window until its end. Claims, items and decisions are never removed.
+  before the window until its end. Claims, items and decisions are never removed. The dates between
+  a ride and a later find may go, so a pair's story can then leave out those runs.
 - Times are as the clock showed them, so the hour that repeats in October counts as one.
-
-## Limits
-
-A browser keeps about 5 MB, and the page says so when a save fails. With 2,300 items, 110 claims
-and 3,800 runs, the desk took 2 MB, and a decision took about 0.6 s. Two tabs stay in step, but if
-both save within a few milliseconds, one change may be lost. What's typed and not yet saved or
-asked is lost on a reload. A host has to serve index.html for each
-of the page's addresses.
 
 ## Stet's parts
 
@@ -177,3 +178,5 @@ icons. The lost things are drawn by hand, since the icons are outlines with no g
 and these have to be filled with an item's color. It leaves extra/panes and extra/zoomable, since
 the columns need no resizing and a whole day fits the chart, and the tooltips, since the hundreds of
 small pictures only need the browser's own `title`, and the keyboard has lists that say the same.
+The near misses are plain lists and not data tables, so that "Release all" covers no row that a
+search or a page has hidden.
