@@ -122,10 +122,6 @@ proof fn a_removed_ride_leaves_a_gap(loss: Loss, item: Item, left: [Run], all: [
       left.has(run)
     }
   }
-
-  prove if possible.has_days(left, item.vehicle, loss.journey) {
-    possible.has_days(all, item.vehicle, loss.journey)
-  }
 }
 
 // Even a longer run can't cost an owner their item, since the pair is then left as a near miss.
