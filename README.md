@@ -171,6 +171,29 @@ disposal screen are also compared with a plain model, on generated sequences of 
   a ride and a later find may go, so a pair's story can then leave out those runs.
 - Times are as the clock showed them, so the hour that repeats in October counts as one.
 
+## Looking further, and pairing by hand
+
+- *Before the journey* means before the window's start. An item that was found after that, but
+  before its tram came by, has a ruled-out tram.
+- The queue shows a claim's unrejected near misses, even those that are released or not overdue.
+  Leads come first. Otherwise they go by the time found and then by id, compared as text.
+- A near miss is a *lead* if the claim's description, or any one reply on any topic, has at least
+  half the key words of one of its details. A word that a question has used is left out, even when
+  the description is compared. A claim with a lead and no pair is "Worth a look".
+- A search splits what's typed at its spaces. An item on the shelf matches if each word is within
+  its id, kind, color, description or a detail, ignoring capitals and accents. The kind "other" also
+  goes by "object". The first 50 are shown, in the same order but with no leads first. The rest are
+  counted, and so, separately, are those found before the journey.
+- A *hand pair* is an item on the shelf that the clerk has paired with a claim that's still
+  searching, for a reason that isn't blank. That takes back any rejection, and replaces any earlier
+  reason. It's then a pair like any other, and no longer a near miss, even if it's rejected.
+- A hand pair lasts through corrections, changes to the runs and reopening, and stays marked even if
+  the records come to agree. It can't be made for a find before the journey, and while a correction
+  leaves it so, it's neither proposed nor kept.
+- Pickups shows the clerk the reason, before and after the handover. It's never copied or printed.
+- A question is checked against the claim's possible items, near misses and hand pairs, whatever has
+  become of them. If she then pairs another item whose detail it used, that pair has a warning.
+
 ## Stet's parts
 
 It uses the look, data tables, dialogs, toasts, tabs, the combobox, shortcuts, uploads, undo and
