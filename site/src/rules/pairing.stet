@@ -90,15 +90,13 @@ fn shares_a_day(run: Run, minute: Int) -> Bool {
     or (starts - begins).floor_div(minutes.day) == (minute - begins).floor_div(minutes.day)
 }
 
-fn is_on_vehicle(ride: Ride, item: Item) -> Bool { ride.run.vehicle == item.vehicle }
-
 // Returns a ride on which the passenger could have left the item.
 pub fn Trail.ride_to(self, item: Item) -> Ride? {
   claim if result is some(ride) {
     ride.run.vehicle == item.vehicle and ride.boarding().at <= item.found
   }
 
-  @rides.first_where(ride => is_on_vehicle(ride, item) and ride.boarding().at <= item.found)
+  @rides.first_where(ride => ride.run.vehicle == item.vehicle and ride.boarding().at <= item.found)
 }
 
 // A gap in the records is no evidence. If no run at all agrees with the journey, then a stop may be
@@ -127,6 +125,7 @@ fn names(look: Look, other: Look) -> Text {
 // `trail` is where the loss's journey leads.
 pub fn judge(loss: Loss, trail: Trail, item: Item) -> Finding {
   claim if result.is_possible { item.found >= loss.journey.earliest }
+  claim if result == :found_before { item.found < loss.journey.earliest }
   claim if result == :carried { trail.ride_to(item) is not none }
 
   if loss.look.kind == item.look.kind { return judge_lookalike(loss, trail, item) }
@@ -144,10 +143,7 @@ fn judge_lookalike(loss: Loss, trail: Trail, item: Item) -> Finding {
   if item.found < loss.journey.earliest { return :found_before }
   if item.found > loss.journey.latest + longest_unnoticed { return :found_long_after }
   if trail.ride_to(item) is not none { return :carried }
-  if not trail.rules_out(item.vehicle) { return :untraced }
-
-  // Its vehicle may have come by in time, but only after the item had been handed in.
-  if trail.rides.any(ride => is_on_vehicle(ride, item)) { :found_before } else { :other_vehicle }
+  if trail.rules_out(item.vehicle) { :other_vehicle } else { :untraced }
 }
 
 // The one test that a near miss fails.

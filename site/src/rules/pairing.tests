@@ -18,7 +18,7 @@ test "an item is followed onto the line that its vehicle ran later" {
 
 test "an item found before the passenger could have boarded is ruled out, to the minute" {
   expect finding(found_gloves("F-1", each("401", "999", ""), on(4, "07:59"))) == :found_before
-  expect finding(found_gloves("F-1", "401", on(4, "08:09"))) == :found_before
+  expect finding(found_gloves("F-1", "401", on(4, each("08:00", "08:09")))) == :other_vehicle
   expect finding(found_gloves("F-1", "401", on(4, "08:10"))) == :carried
 }
 
@@ -51,7 +51,7 @@ test "a later ride on the item's tram doesn't rule out a night whose runs aren't
   item = found_gloves("F-1", "401", on(4, "02:00"))
   expect finding(item, loss: loss) == :untraced
   with_night = morning_runs() + [inbound("401", on(3, "22:00"))]
-  expect finding(item, loss: loss, runs: with_night) == :found_before
+  expect finding(item, loss: loss, runs: with_night) == :other_vehicle
 }
 
 test "black may be remembered for grey, but not for red" {
