@@ -17,7 +17,7 @@ var typed_replies = Map<(LossId, Topic), Text>()
 
 pub view Asking(case: Case, item: Item) {
   live next = questions.detail_to_ask(item, case.loss, case.questions)
-  live guarded = state.desk.possible_items(case.loss)
+  live guarded = state.desk.guarded_items(case.loss)
 
   <section class="panel">
     <h2>"Only the owner would know"</h2>
@@ -151,7 +151,7 @@ view Draft(loss: Loss, item: Item, guarded: [Item], topic: Topic, drafted: Text)
       </p>
     } else if not @text.is_blank() {
       <p class="check success">
-        <Icon name={icons.shield_check}/>"Uses no key word of any pair’s details."
+        <Icon name={icons.shield_check}/>"Uses no key word of any pair or near miss."
       </p>
     }
     <button class="ask" disabled={@text.is_blank() or @giveaway is not none}>

@@ -131,25 +131,34 @@ pub spec fn Desk.could_own(self, loss: Loss, item: Item) -> Bool {
   possible.is_possible(loss, item, @runs) and not @rejected.has((loss.id, item.id))
 }
 
-// Returns all the items that the records pair with a claim, whatever the clerk has decided. A
-// question is checked against these, since a rejection or a promise can be taken back.
-pub fn Desk.possible_items(self, loss: Loss) -> List<Item> {
+// Returns the items that a question to a claimant is checked against, whatever the clerk has
+// decided, since a rejection or a promise can be taken back.
+pub fn Desk.guarded_items(self, loss: Loss) -> List<Item> {
   claim every item in result {
-    @items.get(item.id) == item and possible.is_possible(loss, item, @runs)
+    @items.get(item.id) == item and is_guarded(loss, item, @runs)
   }
 
   claim every _, item in @items {
-    if possible.is_possible(loss, item, @runs) { result.has(item) }
+    if is_guarded(loss, item, @runs) { result.has(item) }
   }
 
   trail = pairing.follow(loss.journey, @runs)
   prove every _, item in @items {
     pairing.judge(loss, trail, item).is_possible == possible.is_possible(loss, item, @runs)
+      and (pairing.near_miss(loss, trail, item) is not none)
+        == possible.is_near_miss(loss, item, @runs)
   } by {
     pairing.judges_as_promised(loss, item, @runs)
+    pairing.finds_near_misses(loss, item, @runs)
   }
 
-  @items.values().filter(item => pairing.judge(loss, trail, item).is_possible)
+  @items.values().filter(item => {
+    pairing.judge(loss, trail, item).is_possible or pairing.near_miss(loss, trail, item) is not none
+  })
+}
+
+spec fn is_guarded(loss: Loss, item: Item, runs: [Run]) -> Bool {
+  possible.is_possible(loss, item, runs) or possible.is_near_miss(loss, item, runs)
 }
 
 // Returns the items on the shelf that could be a claimant's.
@@ -162,7 +171,18 @@ pub fn Desk.candidates(self, loss: Loss) -> List<Item> {
     if @is_on_shelf(id) and @could_own(loss, item) { result.has(item) }
   }
 
-  @possible_items(loss).filter(item => not @is_rejected(loss.id, item.id) and @is_on_shelf(item.id))
+  trail = pairing.follow(loss.journey, @runs)
+  prove every _, item in @items {
+    pairing.judge(loss, trail, item).is_possible == possible.is_possible(loss, item, @runs)
+  } by {
+    pairing.judges_as_promised(loss, item, @runs)
+  }
+
+  @items.values().filter(item => {
+    pairing.judge(loss, trail, item).is_possible
+      and not @is_rejected(loss.id, item.id)
+      and @is_on_shelf(item.id)
+  })
 }
 
 // No question to a claimant has a detail of any item that the records pair with their claim.
@@ -277,10 +297,10 @@ pub fn Desk.ask(edit self, loss_id: LossId, topic: Topic, text: Text) {
     == (was.losses.get(loss_id) is some(loss)
       and was.is_searching(loss_id)
       and not was.questions.any(it => it.loss == loss_id and it.topic == topic)
-      and questions.giveaway(text, was.possible_items(loss)) is none)
+      and questions.giveaway(text, was.guarded_items(loss)) is none)
   claim if succeeds {
     was.losses.get(loss_id) is some(loss)
-      and (every item in was.possible_items(loss) { questions.keeps_secrets(text, item) })
+      and (every item in was.guarded_items(loss) { questions.keeps_secrets(text, item) })
       and @questions == was.questions + [Question { loss: loss_id, topic, text }]
   }
 
@@ -289,7 +309,7 @@ pub fn Desk.ask(edit self, loss_id: LossId, topic: Topic, text: Text) {
   loss = @losses.get(loss_id) else fail Refusal.unknown
   if not @is_searching(loss_id) { fail Refusal.settled }
   if @questions_to(loss_id).any(it => it.topic == topic) { fail Refusal.already_asked }
-  if questions.giveaway(text, @possible_items(loss)) is some(secret) {
+  if questions.giveaway(text, @guarded_items(loss)) is some(secret) {
     fail Refusal.gives_away(secret)
   }
 

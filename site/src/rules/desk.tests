@@ -1,4 +1,5 @@
 import ./examples { busy_desk, found_gloves, january, lost_gloves, morning_runs, on }
+import ./november { bos_claim, reindeer_desk }
 
 fn candidate_ids(desk: Desk, loss: Str) -> List<Text> {
   desk.candidates(lost_gloves(loss)).map(item => item.id)
@@ -70,8 +71,23 @@ test "a question can't give away an item that's rejected or promised, since it m
   expect desk.ask("C-1", :marking, "Is there a red reindeer on it?") fails Refusal.gives_away("red")
 }
 
-test "the detail of an item that the records rule out doesn't stop a question" {
-  var desk = busy_desk(), elsewhere = found_gloves("F-3", "402", on(4, "12:00"))
+test "a question can't give away a near miss, even one that's rejected, released or promised" {
+  var desk = reindeer_desk()
+  desk.put_loss(bos_claim())
+  match each("held", "rejected", "released", "promised") {
+    "rejected" => desk.reject("C-1", "F-2")
+    "released" => desk.release("C-1", ["F-2"])
+    "promised" => desk.confirm("C-2", "F-2", january(8))
+    else => {}
+  }
+
+  expect desk.ask("C-1", :marking, "Is there a reindeer on it?") fails Refusal.gives_away(
+    "reindeer"
+  )
+}
+
+test "the detail of an item that's further off than a near miss doesn't stop a question" {
+  var desk = busy_desk(), elsewhere = found_gloves("F-3", "402", on(12, "12:00"))
   elsewhere.details[0].text = "A zigzag pattern"
   desk.put_item(elsewhere)
   expect desk.ask("C-1", :marking, "Any pattern?") succeeds

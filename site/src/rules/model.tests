@@ -84,6 +84,10 @@ fn Model.failures(self, loss: Int, item: Int) -> List<Text>? {
 
 fn Model.fits(self, loss: Int, item: Int) -> Bool { @failures(loss, item)?.size == 0 }
 
+fn Model.is_guarded(self, loss: Int, item: Int) -> Bool {
+  @failures(loss, item)?.size is some(0 | 1)
+}
+
 fn Model.is_possible(self, loss: Int, item: Int) -> Bool {
   @fits(loss, item) and not @rejected.has((loss, item)) and @is_free(item)
 }
@@ -117,7 +121,7 @@ fn Model.allows(self, step: Step) -> Bool {
     :ask(loss, topic, mark) => @earliest.has(loss)
       and @is_searching(loss)
       and not @asked.has((loss, topic))
-      and not [0, 1, 2].any(item => @fits(loss, item) and @marked.get(item) == mark)
+      and not [0, 1, 2].any(item => @is_guarded(loss, item) and @marked.get(item) == mark)
     :hand_over(loss) | :cancel(loss) => @promised.has(loss) and not @collected.has(loss)
     :dispose(item) => @is_listed(item)
   }

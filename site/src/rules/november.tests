@@ -3,7 +3,7 @@ import time { Date }
 import ./desk { Desk }
 import ./examples { black_gloves, found_gloves, run }
 import ./minutes { Minute }
-import ./records { Item, Look, Loss }
+import ./records { Detail, Item, Look, Loss }
 import ./runs { Journey, Run }
 
 pub fn november(day: Int) -> Date { Date.of(2026, 11, day) else panic("that isn't in November") }
@@ -34,4 +34,31 @@ pub fn ainos_desk() -> Desk {
   mittens = Look { kind: :other, color: :black, description: "Mittens" }
   desk.put_item(Item { ..found_gloves("F-3", "401", nov(10, "09:00")), look: mittens })
   desk
+}
+
+pub fn marked_gloves(id: Str, vehicle: Str, clock: Str, marking: Str) -> Item {
+  details = [Detail { topic: :marking, text: marking }]
+  Item { ..found_gloves(id, vehicle, nov(10, clock)), details }
+}
+
+// Aino's window fits tram 401, but her gloves, with the reindeer, came from the next one.
+pub fn reindeer_desk() -> Desk {
+  var desk = Desk(), hat = marked_gloves("F-4", "402", "09:00", "Reindeer badge")
+  (hat.look.kind, hat.look.color) = (:hat, :red)
+  desk.holding_days = 60
+  desk.put_runs([line_4("401", nov(10, "08:10")), line_4("402", nov(10, "08:20"))])
+  desk.put_loss(wool_gloves("C-1", "Aino"))
+  desk.put_item(marked_gloves("F-1", "401", "09:00", "White snowflake"))
+  desk.put_item(marked_gloves("F-2", "402", "09:00", "Red reindeer"))
+  desk.put_item(marked_gloves("F-3", "402", "08:50", "Blue anchor"))
+  desk.put_item(hat)
+  desk.put_item(marked_gloves("F-5", "402", "08:04", "Red reindeer"))
+  desk
+}
+
+// Bo's window fits tram 402, so his pairs are F-2 and F-3.
+pub fn bos_claim() -> Loss {
+  var loss = wool_gloves("C-2", "Bo")
+  loss.journey = Journey { ..loss.journey, earliest: nov(10, "08:15"), latest: nov(10, "08:25") }
+  loss
 }

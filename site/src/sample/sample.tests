@@ -8,7 +8,7 @@ test "every made-up claimant whose item was found can be led to it by one questi
   for case in queue.cases(made) {
     first = case.pairs.first() else continue
     topic = questions.detail_to_ask(first.item, case.loss, [])?.topic else panic("nothing to ask")
-    question = questions.draft(topic, made.possible_items(case.loss)) else panic("no safe wording")
+    question = questions.draft(topic, made.guarded_items(case.loss)) else panic("no safe wording")
     made.ask(case.loss.id, topic, question)
     made.record_reply(case.loss.id, topic, reply(case.loss, topic) else panic("no reply"))
   }
