@@ -135,6 +135,7 @@ fn explain(refusal: Refusal) -> Text {
     :already_asked => "They have been asked about that already."
     :not_due => "The disposal list has changed, so nothing was disposed of."
     :not_near_miss => "The near misses have changed, so nothing was released."
+    :no_reason => "Give a reason for pairing it by hand."
     :unknown => "That is no longer on the desk."
   }
 }

@@ -1,9 +1,10 @@
 // All that the desk knows and has decided. Only the methods here can change it.
 import json { Json }
 import time { Date }
+import unicode
 import ./disposal
 import ./old_runs
-import ./pairing
+import ./pairing { Miss, Trail }
 import ./possible
 import ./questions
 import ./records { Item, ItemId, Loss, LossId, Topic }
@@ -27,6 +28,7 @@ pub type Refusal =
   | already_asked
   | not_due
   | not_near_miss
+  | no_reason
   | unknown
 
 pub type Desk {
@@ -37,6 +39,8 @@ pub type Desk {
   pub readonly rejected: Set<(LossId, ItemId)> = Set(),
   // The near misses that the clerk has let go. This has no bearing on a pair that's possible.
   pub readonly released: Set<(LossId, ItemId)> = Set(),
+  // The pairs that the clerk has made by hand, each with her reason.
+  pub readonly hand_pairs: Map<(LossId, ItemId), Text> = Map(),
   pub readonly pickups: Map<LossId, Pickup> = Map(),
   owners: Map<ItemId, LossId> = Map(),
   pub readonly withdrawn: Set<LossId> = Set(),
@@ -55,6 +59,7 @@ pub type Desk {
       and @losses.get(pickup.loss) is some(loss)
       and item.found >= loss.journey.earliest
   }
+  claim every _, reason in @hand_pairs { not is_blank(reason) }
   // The rest are about changes, and cover any method that's added later.
   // An item that has been handed over stays with that claimant.
   claim every method {
@@ -69,9 +74,18 @@ pub type Desk {
         and @items.get(pickup.item) == (old @items).get(pickup.item)
     }
   }
+  // Nor can the clerk's reason for it be changed, before or after the handover.
+  claim every method {
+    every id, pickup in old @pickups {
+      @hand_pairs.get((id, pickup.item)) == (old @hand_pairs).get((id, pickup.item))
+    }
+  }
   // Each of these decisions is changed only by the methods named, whose own claims say how.
   claim every method except [confirm, hand_over, cancel_pickup] { @pickups == old @pickups }
-  claim every method except [reject, reconsider, cancel_pickup] { @rejected == old @rejected }
+  claim every method except [reject, reconsider, cancel_pickup, pair_by_hand] {
+    @rejected == old @rejected
+  }
+  claim every method except [pair_by_hand] { identical(@hand_pairs, old @hand_pairs) }
   claim every method except [release] { @released == old @released }
   claim every method except [withdraw, reopen] { @withdrawn == old @withdrawn }
   claim every method except [dispose] { @disposed == old @disposed }
@@ -126,20 +140,34 @@ pub fn Desk.is_rejected(self, loss: LossId, item: ItemId) -> Bool { @rejected.ha
 
 pub fn Desk.questions_to(self, id: Str) -> List<Question> { @questions.filter(it => it.loss == id) }
 
-// Nothing has ruled out that the item is this claimant's.
+// Returns the clerk's reason, if she has paired these two by hand.
+pub fn Desk.reason_for(self, loss: LossId, item: ItemId) -> Text? { @hand_pairs.get((loss, item)) }
+
+// The records or the clerk have paired the item with this claim, and she hasn't rejected that.
 pub spec fn Desk.could_own(self, loss: Loss, item: Item) -> Bool {
-  possible.is_possible(loss, item, @runs) and not @rejected.has((loss.id, item.id))
+  is_by_hand = @hand_pairs.has((loss.id, item.id)) and item.found >= loss.journey.earliest
+  (possible.is_possible(loss, item, @runs) or is_by_hand) and not @rejected.has((loss.id, item.id))
+}
+
+// Whether two make a pair, rejected or not. `trail` is where the loss's journey leads.
+pub fn Desk.is_pair(self, loss: Loss, trail: Trail, item: Item) -> Bool {
+  pairing.judge(loss, trail, item).is_possible
+    or (item.found >= loss.journey.earliest and @hand_pairs.has((loss.id, item.id)))
+}
+
+// Returns the test that a near miss fails. One that's paired by hand is a near miss no longer.
+pub fn Desk.near_miss(self, loss: Loss, trail: Trail, item: Item) -> Miss? {
+  miss = try pairing.near_miss(loss, trail, item)
+  if @hand_pairs.has((loss.id, item.id)) { none } else { miss }
 }
 
 // Returns the items that a question to a claimant is checked against, whatever the clerk has
-// decided, since a rejection or a promise can be taken back.
+// decided, since a rejection, a promise or a correction can be taken back.
 pub fn Desk.guarded_items(self, loss: Loss) -> List<Item> {
-  claim every item in result {
-    @items.get(item.id) == item and is_guarded(loss, item, @runs)
-  }
+  claim every item in result { @items.get(item.id) == item and @is_guarded(loss, item) }
 
   claim every _, item in @items {
-    if is_guarded(loss, item, @runs) { result.has(item) }
+    if @is_guarded(loss, item) { result.has(item) }
   }
 
   trail = pairing.follow(loss.journey, @runs)
@@ -153,12 +181,16 @@ pub fn Desk.guarded_items(self, loss: Loss) -> List<Item> {
   }
 
   @items.values().filter(item => {
-    pairing.judge(loss, trail, item).is_possible or pairing.near_miss(loss, trail, item) is not none
+    pairing.judge(loss, trail, item).is_possible
+      or pairing.near_miss(loss, trail, item) is not none
+      or @hand_pairs.has((loss.id, item.id))
   })
 }
 
-spec fn is_guarded(loss: Loss, item: Item, runs: [Run]) -> Bool {
-  possible.is_possible(loss, item, runs) or possible.is_near_miss(loss, item, runs)
+spec fn Desk.is_guarded(self, loss: Loss, item: Item) -> Bool {
+  possible.is_possible(loss, item, @runs)
+    or possible.is_near_miss(loss, item, @runs)
+    or @hand_pairs.has((loss.id, item.id))
 }
 
 // Returns the items on the shelf that could be a claimant's.
@@ -179,9 +211,7 @@ pub fn Desk.candidates(self, loss: Loss) -> List<Item> {
   }
 
   @items.values().filter(item => {
-    pairing.judge(loss, trail, item).is_possible
-      and not @is_rejected(loss.id, item.id)
-      and @is_on_shelf(item.id)
+    @is_pair(loss, trail, item) and not @is_rejected(loss.id, item.id) and @is_on_shelf(item.id)
   })
 }
 
@@ -290,6 +320,38 @@ pub fn Desk.reconsider(edit self, loss: LossId, item: ItemId) {
   _ = @rejected.swap_remove((loss, item))
 }
 
+fn is_blank(reason: Str) -> Bool { unicode.trim(reason).is_empty() }
+
+// Pairs an item with a claim whatever tests it fails, unless it was found before the journey.
+pub fn Desk.pair_by_hand(edit self, loss_id: LossId, item_id: ItemId, reason: Text) {
+  spec was = old self
+  spec paired = (loss_id, item_id)
+  claim succeeds
+    == (was.losses.get(loss_id) is some(loss)
+      and was.items.get(item_id) is some(item)
+      and was.is_searching(loss_id)
+      and was.is_on_shelf(item_id)
+      and item.found >= loss.journey.earliest
+      and not is_blank(reason))
+  claim if fails { identical(self, was) }
+  claim every pair: (LossId, ItemId) {
+    if succeeds and pair == paired {
+      @hand_pairs.get(pair) == reason and not @rejected.has(pair)
+    } else {
+      @hand_pairs.get(pair) == was.hand_pairs.get(pair)
+        and @rejected.has(pair) == was.rejected.has(pair)
+    }
+  }
+
+  loss = @losses.get(loss_id) else fail Refusal.unknown
+  item = @items.get(item_id) else fail Refusal.unknown
+  if not @is_searching(loss_id) or not @is_on_shelf(item_id) { fail Refusal.settled }
+  if item.found < loss.journey.earliest { fail Refusal.not_possible }
+  if is_blank(reason) { fail Refusal.no_reason }
+  @hand_pairs[(loss_id, item_id)] = reason
+  _ = @rejected.swap_remove((loss_id, item_id))
+}
+
 // Records a question to a claimant, which the clerk may have reworded.
 pub fn Desk.ask(edit self, loss_id: LossId, topic: Topic, text: Text) {
   spec was = old self
@@ -392,6 +454,7 @@ pub fn Desk.release(edit self, loss_id: LossId, ids: [ItemId]) {
       was.items.get(id) is some(item)
         and was.is_on_shelf(id)
         and possible.is_near_miss(loss, item, was.runs)
+        and not was.hand_pairs.has((loss_id, id))
     })
 
   claim every pair: (LossId, ItemId) {
@@ -405,9 +468,7 @@ pub fn Desk.release(edit self, loss_id: LossId, ids: [ItemId]) {
   for id in ids {
     item = @items.get(id) else fail Refusal.unknown
     proof pairing.finds_near_misses(loss, item, @runs)
-    if not @is_on_shelf(id) or pairing.near_miss(loss, trail, item) is none {
-      fail Refusal.not_near_miss
-    }
+    if not @is_on_shelf(id) or @near_miss(loss, trail, item) is none { fail Refusal.not_near_miss }
   }
 
   for id in ids { @released.add((loss_id, id)) }

@@ -1,5 +1,6 @@
 import ./examples { busy_desk, found_gloves, january, lost_gloves, morning_runs, on }
-import ./november { bos_claim, reindeer_desk }
+import ./november { bos_claim, line_4, nov, reindeer_desk, wool_gloves }
+import ./runs { Journey }
 
 fn candidate_ids(desk: Desk, loss: Str) -> List<Text> {
   desk.candidates(lost_gloves(loss)).map(item => item.id)
@@ -112,4 +113,46 @@ test "a desk that was saved before there were releases still opens" {
   saved = json.encode(busy_desk()).replace(`"released":[["C-1","F-3"],["C-2","F-3"]],`, "")
   expect not saved.contains("released")
   expect json.try_decode<Desk>(saved) == Desk { ..busy_desk(), released: Set() }
+}
+
+fn ainos_pairs(desk: Desk) -> List<Text> {
+  desk.candidates(desk.losses.get("C-1") else panic("she has a claim")).map(item => item.id)
+}
+
+test "pairing by hand needs a reason, a searching claim, and a find on the shelf that isn't early" {
+  var desk = reindeer_desk()
+  desk.put_loss(bos_claim())
+  desk.confirm("C-2", "F-3", january(8))
+  expect desk.pair_by_hand("C-1", "F-2", each("", "  ", "\u{a0}\n")) fails Refusal.no_reason
+  expect desk.pair_by_hand("C-1", "F-5", "Hers") fails Refusal.not_possible
+  expect desk.pair_by_hand("C-1", "F-3", "Hers") fails Refusal.settled
+  expect desk.pair_by_hand("C-2", "F-4", "His") fails Refusal.settled
+  expect desk.confirm("C-1", "F-2", january(8)) fails Refusal.not_possible
+}
+
+test "a hand pair takes back a rejection, and outlasts new runs, removed runs and a reopening" {
+  var desk = reindeer_desk()
+  desk.reject("C-1", "F-4")
+  desk.pair_by_hand("C-1", "F-4", "Hers")
+  desk.put_runs([line_4("402", nov(10, "12:00"))])
+  expect ainos_pairs(desk) == ["F-1", "F-4"]
+  desk.withdraw("C-1")
+  desk.remove_runs(january(1))
+  desk.reopen("C-1")
+  expect desk.runs.is_empty() and ainos_pairs(desk).has("F-4")
+  expect desk.reason_for("C-1", "F-4") == "Hers"
+}
+
+test "a hand pair that a correction puts before the journey can't be confirmed or given away" {
+  var desk = reindeer_desk(), loss = wool_gloves("C-1", "Aino")
+  desk.pair_by_hand("C-1", "F-4", "Hers")
+  loss.journey = Journey { ..loss.journey, earliest: nov(10, "09:01"), latest: nov(10, "09:15") }
+  desk.put_loss(loss)
+  expect desk.confirm("C-1", "F-4", january(8)) fails Refusal.not_possible
+  expect desk.ask("C-1", :marking, "Any badge?") fails Refusal.gives_away("badge")
+}
+
+test "a desk that was saved before there were hand pairs still opens" {
+  saved = json.encode(busy_desk()).replace(`"hand_pairs":[],`, "")
+  expect not saved.contains("hand_pairs") and json.try_decode<Desk>(saved) == busy_desk()
 }

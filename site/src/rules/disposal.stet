@@ -36,6 +36,7 @@ spec fn is_wanted(desk: Desk, item: Item) -> Bool {
 
 spec fn is_held_as_near_miss(desk: Desk, loss: Loss, item: Item) -> Bool {
   possible.is_near_miss(loss, item, desk.runs)
+    and not desk.hand_pairs.has((loss.id, item.id))
     and not desk.rejected.has((loss.id, item.id))
     and not desk.released.has((loss.id, item.id))
 }
@@ -52,7 +53,7 @@ spec fn keeps(desk: Desk, loss: Loss, item: Item) -> Bool {
 
 // Returns the test that an item failed, if it's a near miss that the clerk hasn't let go.
 fn held_miss(desk: Desk, loss: Loss, trail: Trail, item: Item) -> Miss? {
-  miss = try pairing.near_miss(loss, trail, item)
+  miss = try desk.near_miss(loss, trail, item)
   is_let_go = desk.is_rejected(loss.id, item.id) or desk.released.has((loss.id, item.id))
   if is_let_go { none } else { miss }
 }
@@ -71,7 +72,7 @@ fn add_kept(edit ids: Set<ItemId>, desk: Desk, loss: Loss) {
 
     proof pairing.judges_as_promised(loss, item, desk.runs)
     proof pairing.finds_near_misses(loss, item, desk.runs)
-    is_paired = pairing.judge(loss, trail, item).is_possible and not desk.is_rejected(loss.id, id)
+    is_paired = desk.is_pair(loss, trail, item) and not desk.is_rejected(loss.id, id)
     is_held = held_miss(desk, loss, trail, item) is not none
     prove is_paired == desk.could_own(loss, item)
     prove is_held == is_held_as_near_miss(desk, loss, item)
@@ -104,6 +105,15 @@ pub fn list(desk: Desk, today: Date) -> List<Item> {
   claim every item in result { not is_wanted(desk, item) }
   claim every item in result {
     every _, pickup in desk.pickups { pickup.item != item.id }
+  }
+
+  // Nor is an open claim's hand pair, unless it's rejected or was found before the journey.
+  claim every item in result {
+    every id, loss in desk.losses {
+      if still_asks(desk, id) and desk.hand_pairs.has((id, item.id)) {
+        desk.rejected.has((id, item.id)) or item.found < loss.journey.earliest
+      }
+    }
   }
 
   // Nor is a near miss for an open claim, unless the clerk has let that pair go.

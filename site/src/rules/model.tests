@@ -30,6 +30,7 @@ type Step =
   | reject(loss: Few, item: Few)
   | reconsider(loss: Few, item: Few)
   | release(loss: Few, item: Few)
+  | pair(loss: Few, item: Few, reason: Few)
   | ask(loss: Few, topic: Few, mark: Few)
   | withdraw(loss: Few)
   | reopen(loss: Few)
@@ -39,6 +40,7 @@ type Step =
   | reload
 
 const marks: List<Text> = ["moose", "lynx", "swan"]
+const reasons: List<Text> = ["Named it", "Had a photo", " \u{a0}"]
 
 type Model {
   runs: List<(Int, Int)> = [],
@@ -50,6 +52,7 @@ type Model {
   promised: Map<Int, Int> = Map(),
   rejected: List<(Int, Int)> = [],
   released: List<(Int, Int)> = [],
+  by_hand: Map<(Int, Int), Int> = Map(),
   withdrawn: List<Int> = [],
   collected: List<Int> = [],
   gone: List<Int> = [],
@@ -85,11 +88,16 @@ fn Model.failures(self, loss: Int, item: Int) -> List<Text>? {
 fn Model.fits(self, loss: Int, item: Int) -> Bool { @failures(loss, item)?.size == 0 }
 
 fn Model.is_guarded(self, loss: Int, item: Int) -> Bool {
-  @failures(loss, item)?.size is some(0 | 1)
+  @failures(loss, item)?.size is some(0 | 1) or @by_hand.has((loss, item))
+}
+
+fn Model.is_found_in_time(self, loss: Int, item: Int) -> Bool {
+  @earliest.get(loss) is some(earliest) and @items.get(item) is some(it) and it.1 >= earliest
 }
 
 fn Model.is_possible(self, loss: Int, item: Int) -> Bool {
-  @fits(loss, item) and not @rejected.has((loss, item)) and @is_free(item)
+  is_by_hand = @by_hand.has((loss, item)) and @is_found_in_time(loss, item)
+  (@fits(loss, item) or is_by_hand) and not @rejected.has((loss, item)) and @is_free(item)
 }
 
 fn Model.is_open(self, loss: Int) -> Bool { not @withdrawn.has(loss) and not @collected.has(loss) }
@@ -97,7 +105,10 @@ fn Model.is_open(self, loss: Int) -> Bool { not @withdrawn.has(loss) and not @co
 fn Model.keeps(self, loss: Int, item: Int) -> Bool { @is_open(loss) and @is_possible(loss, item) }
 
 fn Model.is_near_miss(self, loss: Int, item: Int) -> Bool {
-  @is_open(loss) and @is_free(item) and @failures(loss, item)?.size == 1
+  @is_open(loss)
+    and @is_free(item)
+    and @failures(loss, item)?.size == 1
+    and not @by_hand.has((loss, item))
 }
 
 fn Model.keeps_near_miss(self, loss: Int, item: Int) -> Bool {
@@ -116,6 +127,8 @@ fn Model.allows(self, step: Step) -> Bool {
     :lose(loss, _) => not @promised.has(loss)
     :find(item, _, _, _, _) => @is_free(item)
     :release(loss, item) => @is_near_miss(loss, item)
+    :pair(loss, item, reason) =>
+      reason != 2 and @is_searching(loss) and @is_free(item) and @is_found_in_time(loss, item)
     :confirm(loss, item) => @is_searching(loss) and @is_possible(loss, item)
     :reject(loss, _) | :withdraw(loss) => @is_searching(loss)
     :ask(loss, topic, mark) => @earliest.has(loss)
@@ -140,6 +153,10 @@ fn Model.apply(edit self, step: Step) {
     :reject(loss, item) => @rejected.push((loss, item))
     :reconsider(loss, item) => @rejected.retain(it => it != (loss, item))
     :release(loss, item) => @released.push((loss, item))
+    :pair(loss, item, reason) => {
+      @by_hand[(loss, item)] = reason
+      @rejected.retain(it => it != (loss, item))
+    }
     :ask(loss, topic, _) => @asked.push((loss, topic))
     :withdraw(loss) => @withdrawn.push(loss)
     :reopen(loss) => @withdrawn.retain(it => it != loss)
@@ -179,6 +196,7 @@ fn apply(edit desk: Desk, step: Step) {
     :reject(loss, item) => desk.reject("{loss}", "{item}")
     :reconsider(loss, item) => desk.reconsider("{loss}", "{item}")
     :release(loss, item) => desk.release("{loss}", ["{item}"])
+    :pair(loss, item, reason) => desk.pair_by_hand("{loss}", "{item}", reasons[reason])
     :ask(loss, topic, mark) => desk.ask("{loss}", Topic.all[topic], "Any {marks[mark]}?")
     :withdraw(loss) => desk.withdraw("{loss}")
     :reopen(loss) => desk.reopen("{loss}")
@@ -226,6 +244,8 @@ test "the refusals, the queue, the pickups and the disposal list agree with the 
           expect failed.is_empty()
         }
 
+        reason = model.by_hand.get((loss, item)).map(it => reasons[it])
+        expect desk.reason_for("{loss}", "{item}") == reason
         expect is_proposed == (model.is_searching(loss) and model.is_possible(loss, item))
         expect (desk.pickups.get("{loss}")?.item == "{item}") == (model.promised.get(loss) == item)
       }
