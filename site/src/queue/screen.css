@@ -25,6 +25,7 @@ aside h2 { margin: 0; padding: 0.7rem 0.6rem 0.3rem; }
 
 .claimant span { display: grid; min-width: 0; line-height: 1.3; overflow-wrap: anywhere; }
 .claimant small { color: var(--muted-foreground); }
+.claimant b { color: var(--found); white-space: nowrap; }
 .claimant:hover { background: var(--card); }
 .claimant[aria-current] { background: var(--card); box-shadow: inset 0 0 0 1.5px var(--primary); }
 

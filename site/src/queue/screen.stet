@@ -58,7 +58,10 @@ view CaseList(current: Str) {
           <Thing look={case.loss.look}/>
           <span>
             <strong>{case.loss.name}</strong>
-            <small>"{case.loss.look.title()} · {case.pairs.size.with_noun("pair", "pairs")}"</small>
+            <small>
+              "{case.loss.look.title()} · {case.pairs.size.with_noun("pair", "pairs")}"
+              if case.lead_count > 0 { " · " <b>{case.lead_count.with_noun("lead", "leads")}</b> }
+            </small>
           </span>
         </button>
       }

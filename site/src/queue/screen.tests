@@ -1,6 +1,7 @@
 import test_tabs { css, open_tab }
 import ../helpers { open_desk, small_desk }
 import ../rules/desk { Desk }
+import ../rules/november { bos_claim, reindeer_desk }
 
 with test_tabs
 
@@ -32,4 +33,15 @@ test "a claim with no pair, and a queue with no claim, each say so" {
   tab.click("Open Aino’s claim")
   expect tab.is_visible("Nothing yet for Aino")
   expect open_desk(Desk()).is_visible("Nobody is waiting")
+}
+
+test "leads are counted in the list of claims, and one with no pair is worth a look" {
+  var desk = reindeer_desk(), loss = bos_claim()
+  loss.look.description = "With a snowflake"
+  desk.put_loss(loss)
+  for item in ["F-2", "F-3"] { desk.reject("C-2", item) }
+  tab = open_desk(desk)
+  expect tab.texts(css("aside h2")) == ["To review", "Worth a look"]
+  expect tab.texts(css(".claimant small"))
+    == ["Black gloves · 1 pair", "Black gloves · 0 pairs · 1 lead"]
 }

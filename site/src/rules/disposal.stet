@@ -70,6 +70,7 @@ fn add_kept(edit ids: Set<ItemId>, desk: Desk, loss: Loss) {
       ids.has(done) == ((old ids).has(done) or (not _rest.has(done) and keeps(desk, loss, other)))
     }
 
+    if ids.has(id) { continue }
     proof pairing.judges_as_promised(loss, item, desk.runs)
     proof pairing.finds_near_misses(loss, item, desk.runs)
     is_paired = desk.is_pair(loss, trail, item) and not desk.is_rejected(loss.id, id)

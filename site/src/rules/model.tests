@@ -3,6 +3,7 @@ import json
 import ./desk { Desk }
 import ./disposal
 import ./examples { found_gloves, inbound, lost_gloves, march_1, on }
+import ./further
 import ./queue
 import ./records { Topic }
 import ./runs { Journey }
@@ -32,6 +33,7 @@ type Step =
   | release(loss: Few, item: Few)
   | pair(loss: Few, item: Few, reason: Few)
   | ask(loss: Few, topic: Few, mark: Few)
+  | reply(loss: Few, topic: Few, mark: Few)
   | withdraw(loss: Few)
   | reopen(loss: Few)
   | hand_over(loss: Few)
@@ -49,6 +51,8 @@ type Model {
   marked: Map<Int, Int> = Map(),
   mittens: Map<Int, Bool> = Map(),
   asked: List<(Int, Int)> = [],
+  hinted: List<(Int, Int)> = [],
+  replies: Map<(Int, Int), Int> = Map(),
   promised: Map<Int, Int> = Map(),
   rejected: List<(Int, Int)> = [],
   released: List<(Int, Int)> = [],
@@ -115,6 +119,18 @@ fn Model.keeps_near_miss(self, loss: Int, item: Int) -> Bool {
   @is_near_miss(loss, item) and not @rejected.has((loss, item)) and not @released.has((loss, item))
 }
 
+fn Model.shows_near_miss(self, loss: Int, item: Int) -> Bool {
+  @is_searching(loss) and @is_near_miss(loss, item) and not @rejected.has((loss, item))
+}
+
+// Each item's one detail has one key word.
+fn Model.is_lead(self, loss: Int, item: Int) -> Bool {
+  mark = @marked.get(item) else return false
+  @shows_near_miss(loss, item)
+    and not @hinted.has((loss, mark))
+    and [0, 1, 2].any(topic => @replies.get((loss, topic)) == mark)
+}
+
 fn Model.is_listed(self, item: Int) -> Bool {
   @items.has(item)
     and @is_free(item)
@@ -135,6 +151,7 @@ fn Model.allows(self, step: Step) -> Bool {
       and @is_searching(loss)
       and not @asked.has((loss, topic))
       and not [0, 1, 2].any(item => @is_guarded(loss, item) and @marked.get(item) == mark)
+    :reply(loss, topic, _) => @asked.has((loss, topic))
     :hand_over(loss) | :cancel(loss) => @promised.has(loss) and not @collected.has(loss)
     :dispose(item) => @is_listed(item)
   }
@@ -157,7 +174,11 @@ fn Model.apply(edit self, step: Step) {
       @by_hand[(loss, item)] = reason
       @rejected.retain(it => it != (loss, item))
     }
-    :ask(loss, topic, _) => @asked.push((loss, topic))
+    :ask(loss, topic, mark) => {
+      @asked.push((loss, topic))
+      @hinted.push((loss, mark))
+    }
+    :reply(loss, topic, mark) => @replies[(loss, topic)] = mark
     :withdraw(loss) => @withdrawn.push(loss)
     :reopen(loss) => @withdrawn.retain(it => it != loss)
     :hand_over(loss) => @collected.push(loss)
@@ -198,6 +219,7 @@ fn apply(edit desk: Desk, step: Step) {
     :release(loss, item) => desk.release("{loss}", ["{item}"])
     :pair(loss, item, reason) => desk.pair_by_hand("{loss}", "{item}", reasons[reason])
     :ask(loss, topic, mark) => desk.ask("{loss}", Topic.all[topic], "Any {marks[mark]}?")
+    :reply(loss, topic, mark) => desk.record_reply("{loss}", Topic.all[topic], "A {marks[mark]}")
     :withdraw(loss) => desk.withdraw("{loss}")
     :reopen(loss) => desk.reopen("{loss}")
     :hand_over(loss) => desk.hand_over("{loss}", march_1())
@@ -208,6 +230,7 @@ fn apply(edit desk: Desk, step: Step) {
 }
 
 test "the refusals, the queue, the pickups and the disposal list agree with the model" (
+  has_lead: Bool,
   steps: List<Step>,
 ) {
   var desk = Desk(), model = Model {}
@@ -215,7 +238,12 @@ test "the refusals, the queue, the pickups and the disposal list agree with the 
   start = [
     Step.lose(0, 0), :lose(1, 2), :find(0, 0, 3, 0, none), :find(1, 1, 6, 1, none), :load_run(0, 1),
   ]
-  for step in start + steps {
+
+  // Item 2 is a near miss for claim 0, and its claimant has described it.
+  lead: List<Step> = [
+    :find(1, 0, 3, 0, none), :find(2, 0, 3, 2, :mittens), :ask(0, 0, 1), :reply(0, 0, 2),
+  ]
+  for step in start + (if has_lead { lead } else { [] }) + steps {
     var is_taken = true
     apply(edit desk, step) catch _ { is_taken = false }
     expect is_taken == model.allows(step)
@@ -224,6 +252,16 @@ test "the refusals, the queue, the pickups and the disposal list agree with the 
     listed = disposal.list(desk, march_1())
     holds = disposal.holds(desk, march_1())
     near_misses = disposal.near_misses(desk, march_1())
+    for case in cases {
+      loss = case.loss.id.to_int() else panic("the ids are numbers")
+      shown = further.near_misses(desk, case.loss).map(it => (it.item.id, it.is_lead()))
+      expected = [0, 1, 2]
+        .filter(item => model.shows_near_miss(loss, item))
+        .sorted_by(item => (not model.is_lead(loss, item), model.items.get(item)?.1 else 0))
+      expect shown == expected.map(item => (Text("{item}"), model.is_lead(loss, item)))
+      expect case.lead_count == expected.count(item => model.is_lead(loss, item))
+    }
+
     for item in 0..=2 {
       expect listed.any(it => it.id == "{item}") == model.is_listed(item)
       for loss in 0..=2 {

@@ -43,9 +43,12 @@ fn vehicles_known(journey: Journey, runs: [Run]) -> Set<Text> {
     result.has(vehicle) == possible.has_days(runs, vehicle, journey)
   }
 
-  before = vehicles_out(journey.earliest - longest_run, runs)
-  at_end = vehicles_out(journey.latest, runs)
-  vehicles_out(journey.earliest, runs).filter(it => before.has(it) and at_end.has(it))
+  // A desk has months of runs, and each decision follows every journey again.
+  (from, until) = (journey.earliest - longest_run - minutes.day, journey.latest + minutes.day)
+  nearby = runs.filter(run => from < run.starts() < until)
+  before = vehicles_out(journey.earliest - longest_run, nearby)
+  at_end = vehicles_out(journey.latest, nearby)
+  vehicles_out(journey.earliest, nearby).filter(it => before.has(it) and at_end.has(it))
 }
 
 // A file's day may begin at midnight or at 04:00. A run on just one of those two days could have

@@ -159,9 +159,23 @@ pub fn echo(detail: Detail, item: Item, said: Str, asked: [Question] = []) -> Ec
     every question in asked { not words.split(question.text).has(word) }
   }
 
-  telling = words.telling(detail.text, known: item.look.kind.noun)
-    .filter(word => not asked.any(question => words.has_like(words.split(question.text), word)))
-  Echo { matched: words.found_in(telling, said), total: telling.size }
+  Saying(said, asked).echo(key_words(detail, item))
+}
+
+pub fn key_words(detail: Detail, item: Item) -> List<Text> {
+  words.telling(detail.text, known: item.look.kind.noun)
+}
+
+// Something that was said, and the questions before it, split once to compare with many details.
+pub type Saying { pub readonly text: Text, said: List<Text>, asked: List<Text> }
+
+pub fn Saying.new(text: Str, asked: [Question]) -> Saying {
+  Saying { text, said: words.split(text), asked: asked.flat_map(it => words.split(it.text)) }
+}
+
+pub fn Saying.echo(self, of_detail: [Text]) -> Echo {
+  telling = of_detail.filter(word => not words.has_like(@asked, word))
+  Echo { matched: telling.filter(word => words.has_like(@said, word)), total: telling.size }
 }
 
 // People rarely use the clerk's words, so half of them is a lot.

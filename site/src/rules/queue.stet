@@ -1,5 +1,6 @@
 // The pairs that the clerk is shown, in the order in which she should look at them.
 import ./desk { Desk, Question }
+import ./further { ShelfWords }
 import ./minutes
 import ./pairing { Finding }
 import ./questions
@@ -13,15 +14,19 @@ pub data Pair { item: Item, ride: Ride?, shared_words: List<Text>, score: Int }
 pub table Stage | label: Str {
   replied       | "Replied"
   to_review     | "To review"
+  worth_a_look  | "Worth a look"
   waiting       | "Waiting for a reply"
   no_match      | "Nothing found yet"
 }
 
 // A claim that still needs an item, with its pairs, the likeliest first.
-pub data Case { loss: Loss, pairs: List<Pair>, questions: List<Question> }
+pub data Case { loss: Loss, pairs: List<Pair>, questions: List<Question>, lead_count: Size }
 
 pub fn Case.stage(self) -> Stage {
-  if @pairs.is_empty() { return :no_match }
+  if @pairs.is_empty() {
+    return if @lead_count > 0 { :worth_a_look } else { :no_match }
+  }
+
   if @questions.any(question => question.reply is none) { return :waiting }
   if @questions.is_empty() { :to_review } else { :replied }
 }
@@ -58,13 +63,14 @@ pub fn cases(desk: Desk) -> List<Case> {
     }
   }
 
+  shelf = ShelfWords(desk)
   desk.losses.values()
     .filter(loss => desk.is_searching(loss.id))
-    .map(loss => case_for(desk, loss))
+    .map(loss => case_for(desk, loss, shelf))
     .sorted_by(case => (Int(case.stage()), -(case.pairs.first()?.score else 0)))
 }
 
-fn case_for(desk: Desk, loss: Loss) -> Case {
+fn case_for(desk: Desk, loss: Loss, shelf: ShelfWords) -> Case {
   claim result.loss == loss
   claim every pair in result.pairs { desk.candidates(loss).has(pair.item) }
   claim every item in desk.candidates(loss) { result.pairs.any(pair => pair.item == item) }
@@ -72,7 +78,8 @@ fn case_for(desk: Desk, loss: Loss) -> Case {
   trail = pairing.follow(loss.journey, desk.runs)
   questions = desk.questions_to(loss.id)
   pairs = desk.candidates(loss).map(item => pair_up(loss, item, trail.ride_to(item), questions))
-  Case { loss, pairs: pairs.sorted_by(pair => -pair.score), questions }
+  lead_count = further.count_leads(desk, loss, trail, shelf)
+  Case { loss, pairs: pairs.sorted_by(pair => -pair.score), questions, lead_count }
 }
 
 // The score only orders the pairs. No pair is dropped for a low one.

@@ -1,0 +1,66 @@
+// Looking further along the shelf than a claim's pairs.
+import ./desk { Desk }
+import ./pairing { Miss, Trail }
+import ./questions { Saying }
+import ./records { Item, ItemId, Loss }
+
+// Something that a claimant said, and the key words of an item's details that it has.
+pub data Lead { said: Text, words: List<Text> }
+
+pub data NearMiss { item: Item, failed: Miss, leads: List<Lead> }
+
+pub fn NearMiss.is_lead(self) -> Bool { not @leads.is_empty() }
+
+// Returns a claim's unrejected near misses, the leads first.
+pub fn near_misses(desk: Desk, loss: Loss) -> List<NearMiss> {
+  trail = pairing.follow(loss.journey, desk.runs)
+  said = all_said(desk, loss)
+  desk.items.values()
+    .filter_map(item => {
+      failed = try open_miss(desk, loss, trail, item)
+      NearMiss { item, failed, leads: leads(key_words_of(item), said) }
+    })
+    .sorted_by(it => (not it.is_lead(), it.item.found, it.item.id))
+}
+
+// The key words of each detail of each item on the shelf. Every decision counts every claim's leads
+// again, and splitting the details for each claim would take longer than all the rest.
+pub type ShelfWords { of_item: Map<ItemId, List<List<Text>>> }
+
+pub fn ShelfWords.new(desk: Desk) -> ShelfWords {
+  shelved = desk.items.values().filter(item => desk.is_on_shelf(item.id))
+  ShelfWords { of_item: Map.of(shelved, item => (item.id, key_words_of(item))) }
+}
+
+// `trail` is where the loss's journey leads.
+pub fn count_leads(desk: Desk, loss: Loss, trail: Trail, shelf: ShelfWords) -> Size {
+  said = all_said(desk, loss)
+  desk.items.count((id, item) => {
+    if open_miss(desk, loss, trail, item) is none { return false }
+    details = shelf.of_item.get(id) else panic("a near miss is on the shelf")
+    said.any(saying => details.any(key_words => saying.echo(key_words).is_strong()))
+  })
+}
+
+fn open_miss(desk: Desk, loss: Loss, trail: Trail, item: Item) -> Miss? {
+  miss = try desk.near_miss(loss, trail, item)
+  if desk.is_on_shelf(item.id) and not desk.is_rejected(loss.id, item.id) { miss } else { none }
+}
+
+fn key_words_of(item: Item) -> List<List<Text>> {
+  item.details.map(detail => questions.key_words(detail, item))
+}
+
+fn all_said(desk: Desk, loss: Loss) -> List<Saying> {
+  asked = desk.questions_to(loss.id)
+  replies = asked.filter_map(question => question.reply)
+  ([loss.look.description] + replies).map(text => Saying(text, asked))
+}
+
+fn leads(details: [List<Text>], said: [Saying]) -> List<Lead> {
+  said.filter_map(saying => {
+    echoes = details.map(key_words => saying.echo(key_words))
+    words = echoes.filter(echo => echo.is_strong()).flat_map(echo => echo.matched)
+    if words.is_empty() { none } else { Lead { said: saying.text, words } }
+  })
+}
