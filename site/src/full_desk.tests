@@ -52,6 +52,7 @@ const changes: List<List<Step>> = [
   [:click("Confirm")],
   [:click("Reject")],
   [:click("Reconsider F-12")],
+  [:click("Reject F-1")],
   [:fill("Question to ask", "Any picture?"), :click("Ask")],
   [:click("Open Bo’s claim"), :fill("Their reply", "A moose"), :click("Save reply")],
   [:click("Correct F-10"), :fill("Description", "Velvet"), :click("Save")],

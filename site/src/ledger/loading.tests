@@ -87,7 +87,7 @@ test "starting over asks first, and can be undone" {
   expect tab.is_visible("Claims (2)")
   tab.click("Restore the sample")
   tab.click("Start over")
-  expect tab.is_visible("Claims (10)")
+  expect tab.is_visible("Claims (11)")
   tab.click("Undo")
   expect tab.is_visible("Claims (2)")
 }

@@ -1,7 +1,8 @@
 // Small pieces of text that several screens share.
 import locale
 import ../rules/minutes { Minute }
-import ../rules/records { Item }
+import ../rules/pairing { Miss }
+import ../rules/records { Item, Look }
 import ../rules/runs { Journey }
 import ../rules/words
 
@@ -28,6 +29,16 @@ pub fn route(journey: Journey) -> Text {
 
 pub fn place(item: Item) -> Text {
   if item.vehicle.is_empty() { "Tram not known" } else { "Tram {item.vehicle}" }
+}
+
+pub table failure(failed: Miss) -> Str {
+  :tram  => "Its tram is ruled out"
+  :week  => "Found over a week later"
+  :words => "No word in common"
+}
+
+pub fn describe(look: Look) -> Text {
+  if look.description.is_empty() { look.title() } else { "{look.title()}, “{look.description}”" }
 }
 
 // A line has the same one of seven colors wherever it's drawn.

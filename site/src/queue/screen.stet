@@ -7,6 +7,7 @@ import ../state
 import ./asking { Asking }
 import ./cards { ItemTag, LossCard }
 import ./decision { Decision }
+import ./further { NearMisses }
 import ./place
 import ./shelf { Shelf }
 import ./vehicle_day { Untraced, VehicleDay }
@@ -29,6 +30,7 @@ view Queue() at "/" in Layout {
         } else {
           <NothingFound case={case}/>
         }
+        <NearMisses loss={case.loss}/>
       </div>
     </main>
   } else {
@@ -120,7 +122,11 @@ view NothingFound(case: Case) {
       <div class="empty">
         <Icon name={icons.search_x}/>
         <p>
-          "Nothing on the shelf fits. The claim stays open, and each new item is tried against it."
+          if case.lead_count > 0 {
+            "There’s no pair, but a near miss below has a detail like one that they described."
+          } else {
+            "Nothing on the shelf fits. The claim stays open, and each new item is tried against it."
+          }
         </p>
       </div>
     </div>

@@ -8,7 +8,7 @@ with test_tabs
 test "the first visit opens on a made-up claim" {
   tab = open_tab("/")
   expect tab.texts(css("h1")) == ["Is this Aino Virtanen’s?"]
-  expect tab.count(css(".claimant")) == 10
+  expect tab.count(css(".claimant")) == 11
   expect tab.texts(css(".tag mark")) == ["Small", "knitted", "wool", "ribbed", "wrist"]
 }
 

@@ -23,6 +23,16 @@ pub fn near_misses(desk: Desk, loss: Loss) -> List<NearMiss> {
     .sorted_by(it => (not it.is_lead(), it.item.found, it.item.id))
 }
 
+// Returns the near misses that the clerk has rejected for a claim, and could reconsider.
+pub fn rejected_misses(desk: Desk, loss: Loss) -> List<Item> {
+  trail = pairing.follow(loss.journey, desk.runs)
+  desk.items.values().filter(item => {
+    desk.is_rejected(loss.id, item.id)
+      and desk.is_on_shelf(item.id)
+      and desk.near_miss(loss, trail, item) is not none
+  })
+}
+
 // The key words of each detail of each item on the shelf. Every decision counts every claim's leads
 // again, and splitting the details for each claim would take longer than all the rest.
 pub type ShelfWords { of_item: Map<ItemId, List<List<Text>>> }

@@ -73,7 +73,7 @@ fn finds(story: Story, today: Date) -> List<Item> {
     id: "",
     look: Look { kind: story.kind, color: story.color, description: find.description },
     details: find.details,
-    vehicle: if find.has_vehicle { run.vehicle } else { "" },
+    vehicle: find.tagged_tram else run.vehicle,
     found: run.calls[story.trip.from].at + find.after,
   })
 }

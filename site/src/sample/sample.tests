@@ -22,7 +22,7 @@ test "every made-up claimant whose item was found can be led to it by one questi
     if is_recognized { solved.push(case.loss.id) }
   }
 
-  // C-103 is trying his luck, and C-109's scarf never turned up.
+  // C-103 is trying his luck, C-109's scarf never turned up, and C-111's cap is only a lead.
   expect solved.sorted() == ["C-101", "C-102", "C-104", "C-105", "C-106", "C-107", "C-108", "C-110"]
 }
 

@@ -4,8 +4,9 @@ import ../rules/records { Color, Detail, Kind, Topic }
 // Where a story happens, by positions in the timetable.
 pub data Trip { days_ago: Int, tram: Size, run: Size, from: Size, to: Size }
 
-// Something that was found on the same tram, so many minutes after the passenger boarded.
-pub data Find { after: Int, description: Text, details: List<Detail>, has_vehicle: Bool = true }
+// Something that was found on the same tram, so many minutes after the passenger boarded. Its tag
+// may name another tram, or none.
+pub data Find { after: Int, description: Text, details: List<Detail>, tagged_tram: Text? = none }
 
 pub data Story {
   name: Text,
@@ -121,7 +122,7 @@ pub const all: List<Story> = [
         after: 300,
         description: "Long umbrella, handed in at the counter",
         details: [about(:inside, "A star map printed on the underside")],
-        has_vehicle: false,
+        tagged_tram: "",
       },
     ],
     answers: [about(:inside, "Open it! There's a map of the stars underneath.")],
@@ -154,5 +155,24 @@ pub const all: List<Story> = [
     trip: Trip { days_ago: 96, tram: 6, run: 6, from: 1, to: 4 },
     finds: [find(505, "Canvas tote", [about(:inside, "A half-knitted sock and choir music")])],
     answers: [about(:inside, "My choir music, and a sock that I'd half knitted.")],
+  },
+  Story {
+    name: "Veikko Rantanen",
+    kind: :hat,
+    color: :blue,
+    description: "A fisherman's cap, with a puffin pin on the side.",
+    trip: Trip { days_ago: 2, tram: 1, run: 6, from: 1, to: 5 },
+    finds: [
+      Find {
+        after: 95,
+        description: "Peaked cap",
+        details: [
+          about(:extras, "An enamel puffin pin"),
+          about(:inside, "V.R. stitched on the sweatband"),
+        ],
+        tagged_tram: "401",
+      },
+    ],
+    answers: [about(:inside, "My wife stitched V.R. on the band.")],
   },
 ]

@@ -3,19 +3,8 @@ import widgets/toasts
 import ../parts/labels { LineBadge }
 import ../parts/thing { Thing }
 import ../rules/disposal { NearMiss }
-import ../rules/pairing { Miss }
-import ../rules/records { ItemId, Look, Loss }
+import ../rules/records { ItemId, Loss }
 import ../state
-
-table reason(failed: Miss) -> Str {
-  :tram  => "Its tram is ruled out"
-  :week  => "Found over a week later"
-  :words => "No word in common"
-}
-
-fn describe(look: Look) -> Text {
-  if look.description.is_empty() { look.title() } else { "{look.title()}, “{look.description}”" }
-}
 
 pub view NearMissList() {
   live claims = disposal.near_misses(state.desk, state.today)
@@ -36,7 +25,7 @@ view UnderClaim(loss: Loss, held: List<NearMiss>) {
   <article class="panel" aria-label="Near misses for {loss.name}">
     <header>
       <hgroup>
-        <h3>"{loss.name} · {loss.id} · {describe(loss.look)}"</h3>
+        <h3>"{loss.name} · {loss.id} · {labels.describe(loss.look)}"</h3>
         <p>
           <LineBadge line={loss.journey.line}/>
           "{labels.route(loss.journey)}, boarded {labels.window(loss.journey)}"
@@ -56,10 +45,10 @@ view UnderClaim(loss: Loss, held: List<NearMiss>) {
         <li>
           <Thing look={item.look}/>
           <div class="about">
-            "{item.id} · {describe(item.look)}"
+            "{item.id} · {labels.describe(item.look)}"
             <small>"{labels.place(item)} · {labels.moment(item.found)}"</small>
           </div>
-          <span class="badge warning">{reason(miss.failed)}</span>
+          <span class="badge warning">{labels.failure(miss.failed)}</span>
           <button
             class="small ghost"
             aria-label="Release {item.id} for {loss.name}"
