@@ -32,9 +32,15 @@ pub fn place(item: Item) -> Text {
 }
 
 pub table failure(failed: Miss) -> Str {
+  :kind  => "Another kind"
+  :color => "Another color"
   :tram  => "Its tram is ruled out"
   :week  => "Found over a week later"
   :words => "No word in common"
+}
+
+pub view Failures(failed: [Miss]) {
+  for miss in failed { <span class="badge warning">{failure(miss)}</span> }
 }
 
 pub fn describe(look: Look) -> Text {

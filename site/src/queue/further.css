@@ -1,3 +1,11 @@
+.further { display: grid; grid-template-columns: minmax(0, 1fr); gap: 0.85rem; align-items: start; }
+
+/* In one column the search comes first, since the near misses can run to hundreds. */
+@media (width >= 58rem) {
+  .further { grid-template-columns: repeat(2, minmax(0, 1fr)); }
+  .misses { order: -1; }
+}
+
 .panel { gap: 0.5rem; }
 
 hgroup { margin: 0; }

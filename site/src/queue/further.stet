@@ -1,12 +1,19 @@
-// What lies beyond a claim's pairs: its near misses.
+// What lies beyond a claim's pairs: its near misses, and a search of the whole shelf.
 import widgets/toasts
-import ../parts/labels { Marked }
+import ../parts/labels { Failures, Marked }
 import ../parts/thing { Thing }
-import ../rules/further { NearMiss }
+import ../rules/further { Match, Matches, NearMiss }
 import ../rules/records { Item, Loss }
 import ../state
 
-pub view NearMisses(loss: Loss) {
+pub view Further(loss: Loss) {
+  <div class="further">
+    <Search loss={loss}/>
+    <NearMisses loss={loss}/>
+  </div>
+}
+
+view NearMisses(loss: Loss) {
   live misses = further.near_misses(state.desk, loss)
   live rejected = further.rejected_misses(state.desk, loss)
 
@@ -46,14 +53,75 @@ view MissRow(loss: Loss, miss: NearMiss) {
       for i, lead in miss.leads key i {
         <p class="said">"They said “" <Marked text={lead.said} marked={lead.words}/> "”"</p>
       }
-      <p class="row badges">
+      <p class="row">
         if miss.is_lead() { <span class="badge success">"Lead"</span> }
-        <span class="badge warning">{labels.failure(miss.failed)}</span>
+        <Failures failed={[miss.failed]}/>
       </p>
     </div>
     <button class="small ghost" aria-label="Reject {item.id}" on.click={reject(loss, item)}>
       "Reject"
     </button>
+  </li>
+}
+
+view Search(loss: Loss) {
+  var typed = ""
+  live matches = further.search(state.desk, loss, @typed)
+
+  <section class="panel search">
+    <h2>"Look further"</h2>
+    <label>
+      "Search the whole shelf"
+      <input
+        type="search"
+        placeholder="Id, kind, color, description or detail"
+        value={edit @typed}
+      />
+    </label>
+    <p class="muted" role="status">
+      if @matches is some(matches) { {tally(matches)} }
+    </p>
+    if @matches is some(matches) and not matches.shown.is_empty() {
+      <ul class="list">
+        for it in matches.shown key it.item.id { <MatchRow found={it}/> }
+      </ul>
+    }
+  </section>
+}
+
+fn tally(matches: Matches) -> Text {
+  (shown, more, early) = (matches.shown.size, matches.more, matches.early)
+  if shown == 0 and early == 0 { return "Nothing on the shelf matches." }
+  was = if early == 1 { "was" } else { "were" }
+  if shown == 0 {
+    return "{early.with_noun("match", "matches")} {was} found before the journey."
+  }
+
+  var text = "{shown.with_noun("match", "matches")}"
+  text += if more > 0 { " shown, and {more.with_commas()} more." } else { "." }
+  if early > 0 {
+    text += " {early.with_commas()} more {was} found before the journey."
+  }
+
+  text
+}
+
+view MatchRow(found: Match) {
+  item = found.item
+
+  <li>
+    <Thing look={item.look}/>
+    <div class="about">
+      <About item={item}/>
+      <p class="row">
+        match found.standing {
+          :paired => <span class="badge success">"Already a pair"</span>
+          :rejected => <span class="badge danger">"Rejected by you"</span>
+          :unpaired => {}
+        }
+        <Failures failed={found.failed}/>
+      </p>
+    </div>
   </li>
 }
 

@@ -87,3 +87,38 @@ test "the last of hundreds of near misses can be scrolled to" {
   for _ in 0..3 { tab.scroll_by(css("html"), 0, 100_000) }
   expect misses(tab).last() == "F-399"
 }
+
+fn search(tab: BrowserTab, typed: Str) -> List<Text> {
+  tab.type("Search the whole shelf", typed)
+  tab.texts(css(".search .code"))
+}
+
+fn tally_of(tab: BrowserTab) -> Text { tab.texts(css(".search [role=status]")).join("") }
+
+test "a search shows what each match fails, and only counts those found before the journey" {
+  tab = open_desk(reindeer_desk())
+  expect search(tab, "REINDEER") == ["F-2", "F-4"]
+  expect tab.texts(css(".search li:first-child .badge")) == ["Its tram is ruled out"]
+  expect tab.texts(css(".search li:last-child .badge"))
+    == ["Another kind", "Another color", "Its tram is ruled out"]
+  expect tally_of(tab) == "2 matches. 1 more was found before the journey."
+  expect search(tab, "hat reind") == ["F-4"] and tally_of(tab) == "1 match."
+  expect tab.texts(css(".search :is(.what, .where, .secret-detail)"))
+    == ["F-4 · Red hat", "Tram 402 · Tue Nov 10, 09:00", "Marking: Reindeer badge"]
+  expect search(tab, "f-1") == ["F-1"] and tab.texts(css(".search .badge")) == ["Already a pair"]
+  tab.click("Reject")
+  expect tab.texts(css(".search .badge")) == ["Rejected by you"]
+  expect search(tab, "f-5") == [] and tally_of(tab) == "1 match was found before the journey."
+  expect search(tab, "moose") == [] and tally_of(tab) == "Nothing on the shelf matches."
+  expect search(tab, "  ") == [] and tally_of(tab) == ""
+}
+
+test "matches past the first 50 are counted" {
+  var desk = reindeer_desk()
+  for i in 100..153 {
+    desk.put_item(marked_gloves("F-{i}", "401", "10:00", "A moose"))
+  }
+
+  tab = open_desk(desk)
+  expect search(tab, "moose").size == 50 and tally_of(tab) == "50 matches shown, and 3 more."
+}

@@ -7,7 +7,7 @@ import ../state
 import ./asking { Asking }
 import ./cards { ItemTag, LossCard }
 import ./decision { Decision }
-import ./further { NearMisses }
+import ./further { Further }
 import ./place
 import ./shelf { Shelf }
 import ./vehicle_day { Untraced, VehicleDay }
@@ -30,7 +30,7 @@ view Queue() at "/" in Layout {
         } else {
           <NothingFound case={case}/>
         }
-        <NearMisses loss={case.loss}/>
+        <Further loss={case.loss} key={case.loss.id}/>
       </div>
     </main>
   } else {

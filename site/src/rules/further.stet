@@ -1,8 +1,12 @@
 // Looking further along the shelf than a claim's pairs.
+import text_search
+import unicode
 import ./desk { Desk }
 import ./pairing { Miss, Trail }
 import ./questions { Saying }
 import ./records { Item, ItemId, Loss }
+
+const most_shown = 50
 
 // Something that a claimant said, and the key words of an item's details that it has.
 pub data Lead { said: Text, words: List<Text> }
@@ -73,4 +77,44 @@ fn leads(details: [List<Text>], said: [Saying]) -> List<Lead> {
     words = echoes.filter(echo => echo.is_strong()).flat_map(echo => echo.matched)
     if words.is_empty() { none } else { Lead { said: saying.text, words } }
   })
+}
+
+// What a search result already is to the claim.
+pub type Standing = paired | rejected | unpaired
+
+pub data Match { item: Item, failed: List<Miss>, standing: Standing }
+
+// `more` counts the matches that didn't fit, and `early` those found before the journey.
+pub data Matches { shown: List<Match>, more: Size, early: Size }
+
+// Searches the whole shelf from a claim. Returns none if nothing was typed.
+pub fn search(desk: Desk, loss: Loss, typed: Str) -> Matches? {
+  folded = text_search.fold(typed)
+  wanted = unicode.words(folded)
+  if wanted.is_empty() { return none }
+
+  all = desk.items.values().filter(item => desk.is_on_shelf(item.id) and has_all(item, wanted))
+  in_time =
+    all.filter(item => item.found >= loss.journey.earliest).sorted_by(item => (item.found, item.id))
+  trail = pairing.follow(loss.journey, desk.runs)
+  shown = in_time[..min(in_time.size, most_shown)].map(item => Match {
+    item,
+    failed: pairing.failures(loss, trail, item),
+    standing: standing(desk, loss, trail, item),
+  })
+
+  Matches { shown, more: in_time.size - shown.size, early: all.size - in_time.size }
+}
+
+// No typed word has a space in it, so none can run from one field into the next.
+fn has_all(item: Item, wanted: [Str]) -> Bool {
+  look = item.look
+  details = item.details.map(detail => detail.text).join(" ")
+  text = text_search.fold("{item.id} {look.kind.label} {look.title()} {look.description} {details}")
+  wanted.all(word => text.contains(word))
+}
+
+fn standing(desk: Desk, loss: Loss, trail: Trail, item: Item) -> Standing {
+  if desk.is_rejected(loss.id, item.id) { return :rejected }
+  if desk.is_pair(loss, trail, item) { :paired } else { :unpaired }
 }

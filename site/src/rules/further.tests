@@ -1,7 +1,7 @@
 import ./examples { march_1 }
-import ./november { bos_claim, marked_gloves, reindeer_desk, wool_gloves }
+import ./november { bos_claim, marked_gloves, nov, reindeer_desk, wool_gloves }
 import ./queue { Stage }
-import ./records { Detail, Topic }
+import ./records { Detail, Look, Topic }
 
 // Aino's near misses, each with the words that make it a lead.
 fn ainos(desk: Desk) -> List<Text> {
@@ -70,4 +70,50 @@ test "a claim with a lead and no pair is worth a look, even while it waits for a
   desk.reject("C-1", "F-1")
   expect queue.cases(desk).map(it => (it.stage(), it.lead_count))
     == [(Stage.to_review, 0), (:worth_a_look, 1)]
+}
+
+fn found(desk: Desk, typed: Str) -> Matches {
+  search(desk, wool_gloves("C-1", "Aino"), typed) else panic("that isn't blank")
+}
+
+test "each typed word has to be within some field, whatever its capitals and accents" {
+  var desk = reindeer_desk(), item = marked_gloves("X-9", "401", "10:00", "Väinö engraved")
+  item.look = Look { kind: :other, color: :mixed, description: "Steel thermos" }
+  desk.put_item(item)
+  for typed in ["x-9", "OTHER", "object", "multi", "hermo", "vaino", " stéel\u{a0}GRAVED  x "] {
+    expect found(desk, typed).shown.map(it => it.item.id) == ["X-9"]
+  }
+
+  for typed in ["steel hat", "thermosvaino", "401", "marking", "x-1"] {
+    expect found(desk, typed) == Matches { shown: [], more: 0, early: 0 }
+  }
+
+  for typed in ["", " \u{a0}"] {
+    expect search(desk, wool_gloves("C-1", "Aino"), typed) is none
+  }
+}
+
+test "a result has every test that it fails" {
+  var desk = reindeer_desk(), item = marked_gloves("F-6", "402", "10:00", "A moose")
+  item.look = Look { kind: :other, color: :red, description: "Thermos" }
+  item.found = nov(30, "10:00") + 30 * 24 * 60
+  desk.put_item(item)
+  expect found(desk, "moose").shown.map(it => it.failed) == [[Miss.words, :color, :tram, :week]]
+}
+
+test "the first 50 are shown, and neither early finds nor promised items are among the rest" {
+  var desk = reindeer_desk()
+  for i in reverse 100..153 {
+    desk.put_item(marked_gloves("F-{i}", "401", "10:00", "A moose"))
+  }
+
+  for (id, clock) in [("F-200", "08:05"), ("F-201", "08:04")] {
+    desk.put_item(marked_gloves(id, "401", clock, "A moose"))
+  }
+
+  desk.put_loss(wool_gloves("C-2", "Bo"))
+  desk.confirm("C-2", "F-100", march_1())
+  matches = found(desk, "moose")
+  expect matches.shown.map(it => it.item.id) == ["F-200"] + List.filled_by(49, i => "F-{101 + i}")
+  expect (matches.more, matches.early) == (3, 1)
 }

@@ -149,8 +149,24 @@ fn judge_lookalike(loss: Loss, trail: Trail, item: Item) -> Finding {
   if trail.rules_out(item.vehicle) { :other_vehicle } else { :untraced }
 }
 
-// The one test that a near miss fails.
-pub type Miss = tram | week | words
+// A test that a pair can fail. A near miss fails just one, and never the kind or the color.
+pub type Miss = kind | words | color | tram | week
+
+// Returns every test that an item fails, leaving aside whether it was found before the journey.
+pub fn failures(loss: Loss, trail: Trail, item: Item) -> List<Miss> {
+  (lost, found) = (loss.look.kind, item.look.kind)
+  var failed = List<Miss>()
+  if lost != found and lost != :other and found != :other {
+    failed.push(:kind)
+  } else if lost != found and shared_words(loss.look, item.look).is_empty() {
+    failed.push(:words)
+  }
+
+  if not loss.look.color.could_be(item.look.color) { failed.push(:color) }
+  if trail.rules_out(item.vehicle) and trail.ride_to(item) is none { failed.push(:tram) }
+  if item.found > loss.journey.latest + longest_unnoticed { failed.push(:week) }
+  failed
+}
 
 // Returns none if the pair is possible, or further from it than a near miss.
 pub fn near_miss(loss: Loss, trail: Trail, item: Item) -> Miss? {
