@@ -8,6 +8,7 @@ import widgets/toasts
 import ./help { Help }
 import ./ledger/editor { Editor }
 import ./ledger/ledger
+import ./queue/by_hand { PairForm }
 import ./queue/screen
 import ./rules/deeds
 import ./rules/desk { Desk }
@@ -74,6 +75,7 @@ pub view Layout(children: view()) {
     }
     children()
     <Editor/>
+    <PairForm/>
     <Help/>
     <dialog.ConfirmDialog/>
     <toasts.ToastList/>

@@ -4,7 +4,7 @@ import test_tabs { BrowserTab, css, wait }
 import ./helpers { open_desk }
 import ./rules/desk { Desk }
 import ./rules/examples { found_gloves, march_1 }
-import ./rules/november { ainos_desk, line_4, nov, wool_gloves }
+import ./rules/november { ainos_desk, line_4, nov, reindeer_desk, wool_gloves }
 
 with test_tabs
 
@@ -53,6 +53,7 @@ const changes: List<List<Step>> = [
   [:click("Reject")],
   [:click("Reconsider F-12")],
   [:click("Reject F-1")],
+  [:click("Pair F-1 with Aino by hand"), :fill("Reason", "Hers"), :click("Pair them")],
   [:fill("Question to ask", "Any picture?"), :click("Ask")],
   [:click("Open Bo’s claim"), :fill("Their reply", "A moose"), :click("Save reply")],
   [:click("Correct F-10"), :fill("Description", "Velvet"), :click("Save")],
@@ -181,4 +182,20 @@ test "a form that couldn't be saved comes back as typed, after it was closed to 
   tab.click(forms[which])
   tab.click("Save")
   expect tab.texts(css("tbody td:nth-child(2)")).join(" ") == ["Eve Aino", "Eve"][which]
+}
+
+test "a hand pair that couldn't be saved keeps its reason, even if its form is closed for room" {
+  tab = open_desk(reindeer_desk())
+  tab.set_storage_full(true)
+  tab.click("Pair F-2 with Aino by hand")
+  tab.type("Reason", "Named the reindeer")
+  tab.click("Pair them")
+  expect says_not_done(tab) and tab.value("Reason") == "Named the reindeer"
+  expect tab.texts(css(".misses .code")) == ["F-3", "F-2"]
+  for label in ["Cancel", "Records", "Queue", "Pair F-2 with Aino by hand"] { tab.click(label) }
+  tab.set_storage_full(false)
+  tab.click("Pair them")
+  expect tab.is_visible("Reason: Named the reindeer") and tab.texts(css(".misses .code")) == ["F-3"]
+  tab.click("Undo")
+  expect tab.texts(css(".misses .code")) == ["F-3", "F-2"] and tab.is_disabled("Undo")
 }

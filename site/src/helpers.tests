@@ -1,6 +1,6 @@
 // A small desk for the page tests, whose answers can be worked out by hand.
 import json
-import test_tabs { BrowserTab, open_blank_tab }
+import test_tabs { BrowserTab, css, open_blank_tab }
 import ./rules/desk { Desk }
 import ./rules/examples { busy_desk, found_gloves, lost_gloves, on }
 import ./rules/records { Detail, Loss }
@@ -19,4 +19,12 @@ pub fn open_desk(desk: Desk, address: Str = "/") -> BrowserTab {
   tab.visit(address)
   tab.store(:local, "desk", json.encode(desk))
   tab
+}
+
+// Returns the disposal list, and goes back to the queue.
+pub fn listed_from_queue(tab: BrowserTab) -> List<Text> {
+  tab.click("Disposal")
+  ids = tab.texts(css("tbody td:nth-child(2)")).sorted()
+  tab.click("Queue")
+  ids
 }

@@ -5,6 +5,10 @@ import ../parts/thing { Thing }
 import ../rules/further { Match, Matches, NearMiss }
 import ../rules/records { Item, Loss }
 import ../state
+import ./by_hand { PairButton }
+
+// A longer list is drawn as it's scrolled to, so that it doesn't slow each decision.
+const most_drawn = 40
 
 pub view Further(loss: Loss) {
   <div class="further">
@@ -37,7 +41,11 @@ view NearMisses(loss: Loss) {
     }
     if not @misses.is_empty() {
       <ul class="list">
-        for miss in @misses key miss.item.id row_height 110 { <MissRow loss={loss} miss={miss}/> }
+        if @misses.size <= most_drawn {
+          for miss in @misses key miss.item.id { <MissRow loss={loss} miss={miss}/> }
+        } else {
+          for miss in @misses key miss.item.id row_height 110 { <MissRow loss={loss} miss={miss}/> }
+        }
       </ul>
     }
   </section>
@@ -58,9 +66,12 @@ view MissRow(loss: Loss, miss: NearMiss) {
         <Failures failed={[miss.failed]}/>
       </p>
     </div>
-    <button class="small ghost" aria-label="Reject {item.id}" on.click={reject(loss, item)}>
-      "Reject"
-    </button>
+    <div class="row">
+      <button class="small ghost" aria-label="Reject {item.id}" on.click={reject(loss, item)}>
+        "Reject"
+      </button>
+      <PairButton loss={loss} item={item}/>
+    </div>
   </li>
 }
 
@@ -83,7 +94,7 @@ view Search(loss: Loss) {
     </p>
     if @matches is some(matches) and not matches.shown.is_empty() {
       <ul class="list">
-        for it in matches.shown key it.item.id { <MatchRow found={it}/> }
+        for it in matches.shown key it.item.id { <MatchRow loss={loss} found={it}/> }
       </ul>
     }
   </section>
@@ -106,7 +117,7 @@ fn tally(matches: Matches) -> Text {
   text
 }
 
-view MatchRow(found: Match) {
+view MatchRow(loss: Loss, found: Match) {
   item = found.item
 
   <li>
@@ -122,6 +133,7 @@ view MatchRow(found: Match) {
         <Failures failed={found.failed}/>
       </p>
     </div>
+    if found.standing != :paired { <PairButton loss={loss} item={item}/> }
   </li>
 }
 

@@ -5,6 +5,7 @@ import ../parts/thing { Thing }
 import ../rules/queue { Case, Pair, Stage }
 import ../state
 import ./asking { Asking }
+import ./by_hand { HandMark }
 import ./cards { ItemTag, LossCard }
 import ./decision { Decision }
 import ./further { Further }
@@ -101,10 +102,11 @@ view PairSheet(case: Case, pair: Pair) {
         <LossCard loss={case.loss} marked={pair.shared_words}/>
         <ItemTag item={pair.item} marked={pair.shared_words}/>
       </div>
+      if pair.by_hand is some(it) { <HandMark reason={it.reason} failed={it.failed}/> }
       if pair.ride is some(ride) {
         <VehicleDay ride={ride} item={pair.item}/>
-      } else {
-        <Untraced loss={case.loss} item={pair.item}/>
+      } else if pair.by_hand?.failed.has(:tram) != true {
+        <Untraced loss={case.loss} item={pair.item} is_by_hand={pair.by_hand is not none}/>
       }
     </div>
     <div class="verdict">

@@ -27,7 +27,7 @@ pub view Shelf(case: Case) {
       <h2>
         "{@sifted.size.with_commas()} like it on the shelf, and {case.pairs.size} could be theirs"
       </h2>
-      if @sifted.any(it => not it.finding.is_possible) {
+      if @sifted.any(it => not it.is_pair) {
         <button
           class="small ghost lister"
           aria-pressed={@is_listed}
@@ -52,7 +52,7 @@ pub view Shelf(case: Case) {
         }
       </Row>
     }
-    rejected = @sifted.filter(it => it.is_rejected and it.finding.is_possible)
+    rejected = @sifted.filter(it => it.is_rejected and it.is_pair)
     if not rejected.is_empty() {
       <Row label="Rejected by you" count={rejected.size}>
         for it in rejected key it.item.id {
@@ -65,7 +65,7 @@ pub view Shelf(case: Case) {
     for heap in Heap.all {
       <RuledOut
         label={heap.label}
-        heap={@sifted.filter(it => it.finding == heap.finding)}
+        heap={@sifted.filter(it => not it.is_pair and it.finding == heap.finding)}
         is_listed={@is_listed}
       />
     }

@@ -102,7 +102,7 @@ fn found_where(found: Whereabouts) -> Text {
   }
 }
 
-pub view Untraced(loss: Loss, item: Item) {
+pub view Untraced(loss: Loss, item: Item, is_by_hand: Bool) {
   live has_rides = not pairing.follow(loss.journey, state.desk.runs).rides.is_empty()
 
   <section class="panel">
@@ -118,7 +118,7 @@ pub view Untraced(loss: Loss, item: Item) {
       } else {
         "No loaded run agrees with this journey. Check its line and stops, or load that day’s runs."
       }
-      " Only the description and the dates pair these two."
+      if not is_by_hand { " Only the description and the dates pair these two." }
     </p>
   </section>
 }

@@ -2,13 +2,16 @@
 import ./desk { Desk, Question }
 import ./further { ShelfWords }
 import ./minutes
-import ./pairing { Finding }
+import ./pairing { Finding, Miss, Trail }
 import ./questions
 import ./records { Detail, Item, Loss }
 import ./runs { Ride }
 
 // An item that could be a claimant's. `ride` is none if its vehicle couldn't be followed.
-pub data Pair { item: Item, ride: Ride?, shared_words: List<Text>, score: Int }
+pub data Pair { item: Item, ride: Ride?, shared_words: List<Text>, score: Int, by_hand: ByHand? }
+
+// Why the clerk made a pair, and the tests that it fails now.
+pub data ByHand { reason: Text, failed: List<Miss> }
 
 // The stages are in the queue's order.
 pub table Stage | label: Str {
@@ -77,19 +80,24 @@ fn case_for(desk: Desk, loss: Loss, shelf: ShelfWords) -> Case {
 
   trail = pairing.follow(loss.journey, desk.runs)
   questions = desk.questions_to(loss.id)
-  pairs = desk.candidates(loss).map(item => pair_up(loss, item, trail.ride_to(item), questions))
+  pairs = desk.candidates(loss).map(item => pair_up(desk, loss, item, trail, questions))
   lead_count = further.count_leads(desk, loss, trail, shelf)
   Case { loss, pairs: pairs.sorted_by(pair => -pair.score), questions, lead_count }
 }
 
 // The score only orders the pairs. No pair is dropped for a low one.
-fn pair_up(loss: Loss, item: Item, ride: Ride?, asked: [Question]) -> Pair {
+fn pair_up(desk: Desk, loss: Loss, item: Item, trail: Trail, asked: [Question]) -> Pair {
   claim result.item == item
+
+  ride = trail.ride_to(item)
+  by_hand = desk.reason_for(loss.id, item.id).map(reason => {
+    ByHand { reason, failed: pairing.failures(loss, trail, item) }
+  })
 
   shared_words = pairing.shared_words(loss.look, item.look)
   looks = 8 * min(shared_words.size, 4) + (if loss.look.color == item.look.color { 15 } else { 0 })
   secrets = item.details.sum(detail => detail_points(detail, item, loss, asked))
-  Pair { item, ride, shared_words, score: looks + ride_points(ride, item) + secrets }
+  Pair { item, ride, shared_words, score: looks + ride_points(ride, item) + secrets, by_hand }
 }
 
 // The sooner an item turned up after the ride, the likelier it was left on it.
@@ -112,16 +120,18 @@ pub fn reply_about(detail: Detail, asked: [Question]) -> Text? {
 }
 
 // An item on the shelf, and what the desk makes of it for one claim.
-pub data Sifted { item: Item, finding: Finding, is_rejected: Bool }
+pub data Sifted { item: Item, finding: Finding, is_pair: Bool, is_rejected: Bool }
 
-// Returns all the items on the shelf that are of the kind that was lost, to show how few are left.
+// Returns all the items on the shelf that are of the kind that was lost, or paired by hand, to show
+// how few are left.
 pub fn sift(desk: Desk, loss: Loss) -> List<Sifted> {
   trail = pairing.follow(loss.journey, desk.runs)
   var sifted = List<Sifted>()
   for id, item in desk.items {
     finding = pairing.judge(loss, trail, item)
-    if finding == :other_kind or not desk.is_on_shelf(id) { continue }
-    sifted.push(Sifted { item, finding, is_rejected: desk.is_rejected(loss.id, id) })
+    is_pair = desk.is_pair(loss, trail, item)
+    if (finding == :other_kind and not is_pair) or not desk.is_on_shelf(id) { continue }
+    sifted.push(Sifted { item, finding, is_pair, is_rejected: desk.is_rejected(loss.id, id) })
   }
 
   sifted

@@ -2,6 +2,7 @@
 import widgets/toasts
 import ../parts/labels { LineBadge }
 import ../parts/thing { Thing }
+import ../queue/by_hand { PairButton }
 import ../rules/disposal { NearMiss }
 import ../rules/records { ItemId, Loss }
 import ../state
@@ -56,6 +57,7 @@ view UnderClaim(loss: Loss, held: List<NearMiss>) {
           >
             "Release"
           </button>
+          if state.desk.is_searching(loss.id) { <PairButton loss={loss} item={item}/> }
         </li>
       }
     </ul>
