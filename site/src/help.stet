@@ -79,6 +79,10 @@ pub view Help() {
       </li>
     </ol>
     <p>
+      "People misremember, and tags can be wrong. Below the pair are the claim’s near misses and a search of the whole shelf, "
+      "where you can " <b>"pair by hand"</b> " if you give a reason."
+    </p>
+    <p>
       "The people, items and timetable that you start with are made up. Load others under Records."
     </p>
     <shortcuts.Sheet commands={all_commands}/>

@@ -31,8 +31,10 @@
 .stub button { flex: 1 0 auto; }
 .stub p { margin: 0 0 0.5rem; font-size: 0.85rem; overflow-wrap: anywhere; }
 
+.reason { margin: 0; font-size: 0.85rem; overflow-wrap: anywhere; }
+
 @media (width < 30rem) { .stub button { flex-basis: 40%; } }
 
 .print-buttons { justify-content: end; }
 
-@media print { .print-buttons, .stub { display: none; } }
+@media print { .print-buttons, .stub, .reason { display: none; } }

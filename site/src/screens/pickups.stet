@@ -76,6 +76,7 @@ view Counter(notice: Notice, on.print) {
     <p class="muted">
       "To {if notice.loss.contact.is_empty() { name } else { notice.loss.contact }}"
     </p>
+    <Reason notice={notice}/>
     <div class="row">
       <button class="small" aria-label="Copy {name}’s notice" on.click={copy_letter(notice)}>
         <Icon name={icons.copy_icon}/>"Copy"
@@ -93,6 +94,13 @@ view Counter(notice: Notice, on.print) {
   </div>
 }
 
+// A reason may quote a detail, so it's no part of a notice, and is left off any printout.
+view Reason(notice: Notice) {
+  if state.desk.reason_for(notice.loss.id, notice.pickup.item) is some(reason) {
+    <p class="reason"><b>"Paired by hand."</b> " Reason: {reason}"</p>
+  }
+}
+
 view Collected(all: [Notice]) {
   <section>
     <h2>"Back with their owners"</h2>
@@ -102,6 +110,7 @@ view Collected(all: [Notice]) {
           <Thing look={notice.loss.look}/>
           <div>
             {notice.loss.name} <small>"{notice.loss.look.title()}, {notice.pickup.item}"</small>
+            <Reason notice={notice}/>
           </div>
           if notice.pickup.collected is some(day) { <span class="muted">{locale.date(day)}</span> }
         </li>

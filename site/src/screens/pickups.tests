@@ -1,5 +1,7 @@
 import test_tabs { BrowserTab, css, open_tab, wait }
 import ../helpers { open_desk, small_desk }
+import ../rules/examples { march_1 }
+import ../rules/november { reindeer_desk }
 
 with test_tabs
 
@@ -78,4 +80,38 @@ test "the print dialog stays open for as long as its own notice is waiting, and 
   tab.click("Print Aino’s notice")
   open_tab("/pickups").click(button)
   expect tab.count(css("dialog .letter")) == open_dialogs
+}
+
+test "the clerk sees a hand pair's reason before and after the handover, and no notice has it" {
+  var desk = reindeer_desk()
+  desk.pair_by_hand("C-1", "F-2", "Named the reindeer")
+  tab = open_desk(desk)
+  for label in ["Show F-2", "Confirm", "Pickups", "Copy Aino’s notice"] { tab.click(label) }
+  expect tab.texts(css(".stub .reason")) == ["Paired by hand. Reason: Named the reindeer"]
+  expect tab.copied() is some(copied) and copied.contains("F-2") and not copied.contains("reindeer")
+  tab.click("Print Aino’s notice")
+  expect tab.has_text(css("dialog"), "F-2") and not tab.has_text(css("dialog"), "reindeer")
+  wait(1s)
+  for label in ["Close", "Hand over to Aino"] { tab.click(label) }
+  tab.reload()
+  expect tab.texts(css(".list .reason")) == ["Paired by hand. Reason: Named the reindeer"]
+}
+
+test "the reason is left off a printout of the whole screen too" {
+  var desk = reindeer_desk()
+  desk.pair_by_hand("C-1", "F-2", "Named the reindeer")
+  desk.confirm("C-1", "F-2", march_1())
+  if each(false, true) { desk.hand_over("C-1", march_1()) }
+  tab = open_desk(desk, address: "/pickups")
+  expect tab.screen().contains("reindeer")
+  tab.set_printing(true)
+  expect tab.screen().contains("F-2") and not tab.screen().contains("reindeer")
+}
+
+test "the reason for one pair isn't shown when another is promised" {
+  var desk = reindeer_desk()
+  desk.pair_by_hand("C-1", "F-2", "Named the reindeer")
+  tab = open_desk(desk)
+  for label in ["Show F-1", "Confirm", "Pickups"] { tab.click(label) }
+  expect tab.texts(css(".letter h2")) == ["F-1"] and tab.count(css(".reason")) == 0
 }
