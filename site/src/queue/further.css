@@ -23,3 +23,5 @@ li { flex-wrap: wrap; align-items: start; }
 .said { font-style: italic; }
 
 .row { --gap: 0.35rem; }
+
+.actions { flex: none; margin-inline-start: auto; }

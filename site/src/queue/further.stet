@@ -66,7 +66,7 @@ view MissRow(loss: Loss, miss: NearMiss) {
         <Failures failed={[miss.failed]}/>
       </p>
     </div>
-    <div class="row">
+    <div class="row actions">
       <button class="small ghost" aria-label="Reject {item.id}" on.click={reject(loss, item)}>
         "Reject"
       </button>
