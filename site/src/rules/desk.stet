@@ -107,6 +107,12 @@ pub type Desk {
       has_kept_secrets(@questions, @losses, @items, @runs)
     }
   }
+  // The same holds with near misses and hand pairs counted in, until she pairs another item.
+  claim every method except [put_loss, put_item, put_runs, remove_runs, pair_by_hand] {
+    if has_guarded_all(old @questions, old @losses, old @items, old @runs, old @hand_pairs) {
+      has_guarded_all(@questions, @losses, @items, @runs, @hand_pairs)
+    }
+  }
 
 pub Desk is Json
 
@@ -164,33 +170,44 @@ pub fn Desk.near_miss(self, loss: Loss, trail: Trail, item: Item) -> Miss? {
 // Returns the items that a question to a claimant is checked against, whatever the clerk has
 // decided, since a rejection, a promise or a correction can be taken back.
 pub fn Desk.guarded_items(self, loss: Loss) -> List<Item> {
-  claim every item in result { @items.get(item.id) == item and @is_guarded(loss, item) }
+  claim every item in result {
+    @items.get(item.id) == item and is_guarded(loss, item, @runs, @hand_pairs)
+  }
 
   claim every _, item in @items {
-    if @is_guarded(loss, item) { result.has(item) }
+    if is_guarded(loss, item, @runs, @hand_pairs) { result.has(item) }
   }
 
   trail = pairing.follow(loss.journey, @runs)
-  prove every _, item in @items {
-    pairing.judge(loss, trail, item).is_possible == possible.is_possible(loss, item, @runs)
-      and (pairing.near_miss(loss, trail, item) is not none)
-        == possible.is_near_miss(loss, item, @runs)
-  } by {
-    pairing.judges_as_promised(loss, item, @runs)
-    pairing.finds_near_misses(loss, item, @runs)
+  var guarded = List<Item>()
+  for id, item in @items {
+    invariant every it in guarded {
+      @items.get(it.id) == it and is_guarded(loss, it, @runs, @hand_pairs)
+    }
+
+    invariant every done, it in @items {
+      _rest.has(done) or not is_guarded(loss, it, @runs, @hand_pairs) or guarded.has(it)
+    }
+
+    proof pairing.judges_as_promised(loss, item, @runs)
+    proof pairing.finds_near_misses(loss, item, @runs)
+    is_possible = pairing.judge(loss, trail, item).is_possible
+    is_near_miss = pairing.near_miss(loss, trail, item) is not none
+    if is_possible or is_near_miss or @hand_pairs.has((loss.id, id)) { guarded.push(item) }
   }
 
-  @items.values().filter(item => {
-    pairing.judge(loss, trail, item).is_possible
-      or pairing.near_miss(loss, trail, item) is not none
-      or @hand_pairs.has((loss.id, item.id))
-  })
+  guarded
 }
 
-spec fn Desk.is_guarded(self, loss: Loss, item: Item) -> Bool {
-  possible.is_possible(loss, item, @runs)
-    or possible.is_near_miss(loss, item, @runs)
-    or @hand_pairs.has((loss.id, item.id))
+spec fn is_guarded(
+  loss: Loss,
+  item: Item,
+  runs: [Run],
+  hand_pairs: Map<(LossId, ItemId), Text>,
+) -> Bool {
+  possible.is_possible(loss, item, runs)
+    or possible.is_near_miss(loss, item, runs)
+    or hand_pairs.has((loss.id, item.id))
 }
 
 // Returns the items on the shelf that could be a claimant's.
@@ -225,6 +242,22 @@ spec fn has_kept_secrets(
   every question in asked {
     every _, item in items {
       if losses.get(question.loss) is some(loss) and possible.is_possible(loss, item, runs) {
+        questions.keeps_secrets(question.text, item)
+      }
+    }
+  }
+}
+
+spec fn has_guarded_all(
+  asked: [Question],
+  losses: Map<LossId, Loss>,
+  items: Map<ItemId, Item>,
+  runs: [Run],
+  hand_pairs: Map<(LossId, ItemId), Text>,
+) -> Bool {
+  every question in asked {
+    every _, item in items {
+      if losses.get(question.loss) is some(loss) and is_guarded(loss, item, runs, hand_pairs) {
         questions.keeps_secrets(question.text, item)
       }
     }
@@ -290,6 +323,11 @@ pub fn Desk.confirm(edit self, loss_id: LossId, item_id: ItemId, today: Date) {
   claim if fails { identical(self, was) }
   claim if succeeds {
     @pickups.get(loss_id) == Pickup { item: item_id, loss: loss_id, issued: today }
+  }
+
+  // Nothing is promised against the records without the clerk's reason.
+  claim if succeeds and @losses.get(loss_id) is some(loss) and @items.get(item_id) is some(item) {
+    possible.is_possible(loss, item, @runs) or @reason_for(loss_id, item_id) is not none
   }
 
   claim every id, pickup in was.pickups { @pickups.get(id) == pickup }

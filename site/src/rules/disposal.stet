@@ -180,6 +180,8 @@ pub proof fn one_slip_never_loses_item(desk: Desk, today: Date, loss: Loss, item
   claim if is_same_kind and unnoticed <= 7 * 24 * 60 { is_kept }
   claim if is_traced and is_same_kind and unnoticed <= 30 * 24 * 60 { is_kept }
   claim if is_traced and is_filed_as_other and unnoticed <= 7 * 24 * 60 { is_kept }
+
+  prove if is_same_kind and unnoticed <= 7 * 24 * 60 { keeps(desk, loss, item) }
 }
 
 // A file has the runs that start on its day, which may be before the passenger boards.

@@ -3,6 +3,7 @@ import text_search
 import unicode
 import ./desk { Desk }
 import ./pairing { Miss, Trail }
+import ./possible
 import ./questions { Saying }
 import ./records { Item, ItemId, Loss }
 
@@ -17,14 +18,39 @@ pub fn NearMiss.is_lead(self) -> Bool { not @leads.is_empty() }
 
 // Returns a claim's unrejected near misses, the leads first.
 pub fn near_misses(desk: Desk, loss: Loss) -> List<NearMiss> {
+  claim every miss in result {
+    desk.items.get(miss.item.id) == miss.item and is_open_miss(desk, loss, miss.item)
+  }
+
+  claim every _, item in desk.items {
+    if is_open_miss(desk, loss, item) { result.any(miss => miss.item == item) }
+  }
+
   trail = pairing.follow(loss.journey, desk.runs)
   said = all_said(desk, loss)
-  desk.items.values()
-    .filter_map(item => {
-      failed = try open_miss(desk, loss, trail, item)
-      NearMiss { item, failed, leads: leads(key_words_of(item), said) }
-    })
-    .sorted_by(it => (not it.is_lead(), it.item.found, it.item.id))
+  var found = List<NearMiss>()
+  for _, item in desk.items {
+    invariant every miss in found {
+      desk.items.get(miss.item.id) == miss.item and is_open_miss(desk, loss, miss.item)
+    }
+
+    invariant every done, it in desk.items {
+      _rest.has(done) or not is_open_miss(desk, loss, it) or found.any(miss => miss.item == it)
+    }
+
+    proof pairing.finds_near_misses(loss, item, desk.runs)
+    failed = open_miss(desk, loss, trail, item) else continue
+    found.push(NearMiss { item, failed, leads: leads(key_words_of(item), said) })
+  }
+
+  found.sorted_by(it => (not it.is_lead(), it.item.found, it.item.id))
+}
+
+spec fn is_open_miss(desk: Desk, loss: Loss, item: Item) -> Bool {
+  possible.is_near_miss(loss, item, desk.runs)
+    and desk.is_on_shelf(item.id)
+    and not desk.rejected.has((loss.id, item.id))
+    and not desk.hand_pairs.has((loss.id, item.id))
 }
 
 // Returns the near misses that the clerk has rejected for a claim, and could reconsider.
@@ -89,6 +115,12 @@ pub data Matches { shown: List<Match>, more: Size, early: Size }
 
 // Searches the whole shelf from a claim. Returns none if nothing was typed.
 pub fn search(desk: Desk, loss: Loss, typed: Str) -> Matches? {
+  claim if result is some(matches) {
+    every it in matches.shown {
+      desk.is_on_shelf(it.item.id) and it.item.found >= loss.journey.earliest
+    }
+  }
+
   folded = text_search.fold(typed)
   wanted = unicode.words(folded)
   if wanted.is_empty() { return none }

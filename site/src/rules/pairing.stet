@@ -198,6 +198,17 @@ pub proof fn finds_near_misses(loss: Loss, item: Item, runs: [Run]) {
   finds_a_ride_to(item, loss.journey, runs)
 }
 
+// The tests that an item is said to fail are those that keep it from being a pair.
+pub proof fn names_the_failures(loss: Loss, item: Item, runs: [Run]) {
+  require item.found >= loss.journey.earliest
+
+  spec trail = follow(loss.journey, runs)
+  claim failures(loss, trail, item).is_empty() == possible.is_possible(loss, item, runs)
+  claim if near_miss(loss, trail, item) is some(miss) { failures(loss, trail, item) == [miss] }
+
+  judges_as_promised(loss, item, runs)
+}
+
 // A pair is judged possible exactly when README.md says that it is.
 pub proof fn judges_as_promised(loss: Loss, item: Item, runs: [Run]) {
   claim judge(loss, follow(loss.journey, runs), item).is_possible

@@ -3,6 +3,7 @@ import ./desk { Desk, Question }
 import ./further { ShelfWords }
 import ./minutes
 import ./pairing { Finding, Miss, Trail }
+import ./possible
 import ./questions
 import ./records { Detail, Item, Loss }
 import ./runs { Ride }
@@ -55,6 +56,14 @@ pub fn cases(desk: Desk) -> List<Case> {
       }
   }
 
+  // Whatever is proposed against the records comes with the clerk's reason.
+  claim every case in result {
+    every pair in case.pairs {
+      pair.by_hand?.reason == desk.reason_for(case.loss.id, pair.item.id)
+        and (possible.is_possible(case.loss, pair.item, desk.runs) or pair.by_hand is not none)
+    }
+  }
+
   // Every other item that could be theirs is proposed, to every claimant who's still searching.
   claim every case in result {
     every item in desk.candidates(case.loss) { case.pairs.any(pair => pair.item == item) }
@@ -67,16 +76,25 @@ pub fn cases(desk: Desk) -> List<Case> {
   }
 
   shelf = ShelfWords(desk)
-  desk.losses.values()
+  all = desk.losses.values()
     .filter(loss => desk.is_searching(loss.id))
     .map(loss => case_for(desk, loss, shelf))
-    .sorted_by(case => (Int(case.stage()), -(case.pairs.first()?.score else 0)))
+  prove every case in all { is_sound(desk, case) }
+  all.sorted_by(case => (Int(case.stage()), -(case.pairs.first()?.score else 0)))
+}
+
+spec fn is_sound(desk: Desk, case: Case) -> Bool {
+  every pair in case.pairs {
+    desk.could_own(case.loss, pair.item)
+      and pair.by_hand?.reason == desk.reason_for(case.loss.id, pair.item.id)
+  }
 }
 
 fn case_for(desk: Desk, loss: Loss, shelf: ShelfWords) -> Case {
   claim result.loss == loss
   claim every pair in result.pairs { desk.candidates(loss).has(pair.item) }
   claim every item in desk.candidates(loss) { result.pairs.any(pair => pair.item == item) }
+  claim is_sound(desk, result)
 
   trail = pairing.follow(loss.journey, desk.runs)
   questions = desk.questions_to(loss.id)
@@ -87,7 +105,7 @@ fn case_for(desk: Desk, loss: Loss, shelf: ShelfWords) -> Case {
 
 // The score only orders the pairs. No pair is dropped for a low one.
 fn pair_up(desk: Desk, loss: Loss, item: Item, trail: Trail, asked: [Question]) -> Pair {
-  claim result.item == item
+  claim result.item == item and result.by_hand?.reason == desk.reason_for(loss.id, item.id)
 
   ride = trail.ride_to(item)
   by_hand = desk.reason_for(loss.id, item.id).map(reason => {
