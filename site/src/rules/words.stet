@@ -88,6 +88,9 @@ pub fn are_alike(a: Str, b: Str) -> Bool {
   claim if a == b { result }
 
   (short, long) = if a.size <= b.size { (a, b) } else { (b, a) }
+
+  // Most words part at their first letter, and counting the leads compares a great many.
+  if short.size > 2 and short[0] != long[0] { return false }
   if short.strip_suffix("y") is some(root) and long.strip_suffix("ies") == root { return true }
   if long.strip_suffix("ves") is some(root) and (short == "{root}f" or short == "{root}fe") {
     return true
