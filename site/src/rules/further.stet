@@ -63,22 +63,35 @@ pub fn rejected_misses(desk: Desk, loss: Loss) -> List<Item> {
   })
 }
 
-// The key words of each detail of each item on the shelf. Every decision counts every claim's leads
-// again, and splitting the details for each claim would take longer than all the rest.
-pub type ShelfWords { of_item: Map<ItemId, List<List<Text>>> }
+// The key words of each item on the shelf, by detail, and the items that have each. Every decision
+// counts every claim's leads again, which would be slow if each claim read each near miss.
+pub type ShelfWords { of_item: Map<ItemId, List<List<Text>>>, items_with: Map<Text, List<ItemId>> }
 
 pub fn ShelfWords.new(desk: Desk) -> ShelfWords {
-  shelved = desk.items.values().filter(item => desk.is_on_shelf(item.id))
-  ShelfWords { of_item: Map.of(shelved, item => (item.id, key_words_of(item))) }
+  var shelf = ShelfWords { of_item: Map(), items_with: Map() }
+  for id, item in desk.items {
+    if not desk.is_on_shelf(id) { continue }
+    details = key_words_of(item)
+    for word in details.flat_map(it => it) { shelf.items_with.get_or_insert(word, []).push(id) }
+    shelf.of_item[id] = details
+  }
+
+  shelf
 }
 
 // `trail` is where the loss's journey leads.
 pub fn count_leads(desk: Desk, loss: Loss, trail: Trail, shelf: ShelfWords) -> Size {
   said = all_said(desk, loss)
-  desk.items.count((id, item) => {
-    if open_miss(desk, loss, trail, item) is none { return false }
-    details = shelf.of_item.get(id) else panic("a near miss is on the shelf")
-    said.any(saying => details.any(key_words => saying.echo(key_words).is_strong()))
+  var mentioned = Set<ItemId>()
+  for word, ids in shelf.items_with {
+    if not said.any(saying => saying.has(word)) { continue }
+    for id in ids { mentioned.add(id) }
+  }
+
+  mentioned.count(id => {
+    item = desk.items.get(id) else panic("the words are this desk's")
+    details = shelf.of_item.get(id) else panic("each item's words are kept both ways")
+    open_miss(desk, loss, trail, item) is not none and not leads(details, said).is_empty()
   })
 }
 

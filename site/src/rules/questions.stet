@@ -173,9 +173,11 @@ pub fn Saying.new(text: Str, asked: [Question]) -> Saying {
   Saying { text, said: words.split(text), asked: asked.flat_map(it => words.split(it.text)) }
 }
 
+pub fn Saying.has(self, word: Str) -> Bool { words.has_like(@said, word) }
+
 pub fn Saying.echo(self, of_detail: [Text]) -> Echo {
   telling = of_detail.filter(word => not words.has_like(@asked, word))
-  Echo { matched: telling.filter(word => words.has_like(@said, word)), total: telling.size }
+  Echo { matched: telling.filter(word => @has(word)), total: telling.size }
 }
 
 // People rarely use the clerk's words, so half of them is a lot.
