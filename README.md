@@ -15,7 +15,8 @@ It's written in Stet, whose pages are experimental. It has been tried only in Ch
 ## Limits
 
 - **An owner's item can still be listed** if it fails two tests, as with late "Mittens", if it turns
-  up over 30 days later, or if its kind or color is wrong.
+  up over 30 days later, or if its kind or color is wrong. The clerk has to find it by a search, and
+  pair it by hand.
 - **A loaded day is taken to be whole,** since a missing or misspelled run looks like a break. An
   item on such a tram is a near miss, so it's kept, but not proposed until the records are mended.
 - **A run is taken to last two hours at most.** If a longer one's date is missing or removed, its
@@ -27,23 +28,28 @@ It's written in Stet, whose pages are experimental. It has been tried only in Ch
 - **Undo can take back a handover** after asking, and an item that's promised but never collected is
   never listed.
 - **The check on a reworded question can't be complete** (see rule 3), and an item that comes in
-  later may have a detail that a question has used.
+  later, or is paired by hand, may have a detail that a question has used.
+- **A question is asked, and its reply typed in, only beside a pair.** For a claim that has none,
+  pair a near miss by hand or reconsider a pair first.
 - **The hour that repeats in October counts as one.** A file with a run across the change is
   refused, and a find in the second 03:00 hour can seem to be from before a ride in the first.
-- **A large desk is slow.** With 2,300 items, 110 claims and 10,000 runs, it took 3.4 MB, and a
-  decision took about a second.
+- **A large desk is slow.** With 2,300 items, 110 claims and 10,000 runs, it took 3.5 MB, and a
+  decision took about half a second. With 9,000 items and 250 claims, it took three seconds.
 - A host has to serve index.html for each of the page's addresses.
 
 ## Using it
 
-It opens on a made-up desk with 10 claims, 336 items and 600 runs.
+It opens on a made-up desk with 11 claims, 337 items and 600 runs.
 
 - **Queue** shows one pair at a time. **Ask** copies the question for you to send. Type in the
-  reply, or have a made-up claimant give one, and then **Confirm** or **Reject**.
+  reply, or have a made-up claimant give one, and then **Confirm** or **Reject**. Below the pair are
+  the claim's near misses, leads first, and a search of the whole shelf. **Pair by hand** overrules
+  the records. Veikko Rantanen's claim has a lead to try it on.
 - **Trams** charts every tram's day, and can follow a claim across the fleet.
 - **Pickups** has the notices to copy or print, until each item is handed over.
 - **Disposal** lists what's past its holding period, and what an open claim keeps off that list.
-  Below it are each claim's near misses, which you can **Release** one by one or all at once.
+  Below it are each claim's near misses, which you can **Release** one by one or all at once, or pair by
+  hand.
 - **Records** loads CSV files, has examples of them to download, and adds or corrects by hand. It
   shows roughly how full the desk is, and removes old runs to make room.
 
@@ -59,9 +65,9 @@ Finding a word in common, for the kind "other", is only tested, and so is ignori
 accents.
 
 1. **An item found before the claimed journey is never proposed.** It's proved that no pair in the
-   queue, and no pickup, has an item found before the earliest time that the claimant could have
-   boarded. It's also proved that a claimant who's still searching is shown exactly the possible
-   items that are on the shelf and haven't been rejected. Their order is only tested.
+   queue, and no pickup, has an item found before the window's start, even by hand. It's also proved
+   that a claimant who's still searching is shown exactly the possible items and hand pairs that are
+   on the shelf and haven't been rejected. Their order is only tested.
 2. **Each item goes to at most one claimant.** That's proved of every state that the desk can be in,
    and saved data that breaks it isn't read. It's proved of every change to the desk that an item
    which has been handed over stays with that claimant, and that the records behind a promise stay
@@ -74,18 +80,19 @@ accents.
    few fixed wordings for the detail's topic, so it gives away that topic at most. The rule is also
    checked on every call, for a draft and for the clerk's rewording. These are proved of that check:
    - A question that passes has neither the text nor any key word of a detail, of any item that's
-     possible for the claim, even one that's rejected or promised to someone else. So no later
-     decision, such as Reconsider, brings back a pair with its detail given away. A detail of one or
-     two letters, such as an initial, counts only as a whole word.
+     possible, a near miss or a hand pair for the claim, even one that's rejected, released or
+     promised to someone else. So no later decision, such as Reconsider, brings back a pair with its
+     detail given away. A detail of one or two letters, such as an initial, counts only as a whole
+     word.
    - It refuses a wording only for a detail's text, or for a word that's like one of a detail's.
      There's a draft unless it refuses all the fixed wordings.
    - The page copies no question that the desk hasn't accepted. This proof rests on Stet's
      experimental model of a page.
 
-   An item that comes in later, or a later change to the records, can still make a pair whose detail
-   a question has used. That pair is proposed, with a warning. It's proved that the search for such
-   a detail misses none, and that comparing a reply skips the questions' words. That the screen and
-   the order of the pairs make use of those is only tested.
+   An item that comes in later, a later change to the records, or pairing another item by hand can
+   still make a pair whose detail a question has used. That pair is proposed, with a warning. It's
+   proved that the search for such a detail misses none, and that comparing a reply skips the
+   questions' words. That the screen and the order of the pairs make use of those is only tested.
 
    Key words are all but filler, such as "the", and the item's own kind, such as "glove". Splitting
    text into words, the list of filler in words.stet, and catching other endings of a word are only
@@ -93,11 +100,11 @@ accents.
    such as "torn" for "tear", or a name that's also filler, such as Will.
 4. **An item with an open possible claim is never listed for disposal.** That's proved, as is that
    nothing is listed before its holding period is over, that every other overdue item on the shelf
-   is listed unless rule 5 keeps it, and that only listed items can be disposed of. A second proof
-   starts from what really happened. If an owner gave their ride and the item's kind rightly, and a
-   color that it could be mistaken for, and it was found within a week, then it's never listed while
-   their claim is open, unless the clerk rejected that pair. That holds if their run is loaded, and
-   also if their tram's runs for that day are all missing, or nobody noted the tram.
+   is listed unless rule 5 or 9 keeps it, and that only listed items can be disposed of. A second
+   proof starts from what really happened. If an owner gave their ride and the item's kind rightly,
+   and a color that it could be mistaken for, and it was found within a week, then it's never listed
+   while their claim is open, unless the clerk rejected that pair. That holds if their run is
+   loaded, and also if their tram's runs for that day are all missing, or nobody noted the tram.
 5. **An unreleased near miss for an open claim is never listed or disposed of,** unless the clerk
    rejected that pair. That's proved. So is that one slip doesn't cost an owner their item: a wrong
    tram or a missing run, a find up to 30 days late, or filing it as "other". It's proved that only
@@ -110,6 +117,20 @@ accents.
    miss at worst. It's proved that no open claim's pairs or near misses change, that only whole
    dates go, and none from the chosen date on. That all the others do go, and the counts that the
    clerk is shown, are only tested.
+8. **Nothing is proposed or confirmed against the records unless the clerk paired it by hand, and
+   her reason stays with the promise.** It's proved that each such pair in the queue carries her
+   reason, that none is confirmed without one, that a reason is never blank, and that no change to
+   the desk alters a promised pair's reason. It's proved that only pairing by hand makes or changes
+   a hand pair, and just when that's allowed. That the screens show the reason, and that no notice
+   or printout has it, are only tested.
+9. **An open claim's hand pair is never listed for disposal,** unless it's rejected or its find is
+   now before the journey. That's proved.
+
+It's proved that the queue's list for a claim has exactly its near misses that aren't rejected or
+paired by hand, and that a search shows nothing that's off the shelf or from before the journey. A
+find that isn't early is proved to be shown as failing some test just when it isn't possible. Which
+tests are named, which near misses are leads, what a search matches, and the order and the counts of
+both lists are only tested.
 
 It's also proved that the desk changes a claim, an item or a run only when one is added or
 corrected, or old runs are removed, and that adding runs invents none, and loses none but those that
@@ -118,8 +139,9 @@ desk already, or listed for a warning.
 
 Everything else is only tested: reading files and forms, today's date, the wording of the notices,
 the list of what open claims keep from disposal, the drawings, saving, the rest of undo, and that
-the screens show what the rules return. The refusals, the queue, the pickups and the lists on the
-disposal screen are also compared with a plain model, on generated sequences of the clerk's steps.
+the screens show what the rules return. The refusals, the queue with its near misses and leads,
+the pickups and the lists on the disposal screen are also compared with a plain model, on generated
+sequences of the clerk's steps.
 
 ## What the brief left open
 
@@ -190,6 +212,7 @@ disposal screen are also compared with a plain model, on generated sequences of 
 - A hand pair lasts through corrections, changes to the runs and reopening, and stays marked even if
   the records come to agree. It can't be made for a find before the journey, and while a correction
   leaves it so, it's neither proposed nor kept.
+- A search result that's already a pair has no button to pair it. A rejected one has.
 - Pickups shows the clerk the reason, before and after the handover. It's never copied or printed.
 - A question is checked against the claim's possible items, near misses and hand pairs, whatever has
   become of them. If she then pairs another item whose detail it used, that pair has a warning.
@@ -202,4 +225,5 @@ and these have to be filled with an item's color. It leaves extra/panes and extr
 the columns need no resizing and a whole day fits the chart, and the tooltips, since the hundreds of
 small pictures only need the browser's own `title`, and the keyboard has lists that say the same.
 The near misses are plain lists and not data tables, so that "Release all" covers no row that a
-search or a page has hidden.
+search or a page has hidden. So are the queue's near misses and search results, whose order, matching
+and limit are fixed by the rules above, where a data table would bring its own.
