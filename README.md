@@ -127,10 +127,10 @@ accents.
    now before the journey. That's proved.
 
 It's proved that the queue's list for a claim has exactly its near misses that aren't rejected or
-paired by hand, and that a search shows nothing that's off the shelf or from before the journey. A
-find that isn't early is proved to be shown as failing some test just when it isn't possible. Which
-tests are named, which near misses are leads, what a search matches, and the order and the counts of
-both lists are only tested.
+paired by hand, and that a search shows nothing that's off the shelf or from before the journey. For
+any later find, it's proved that the check which names the failed tests names none just when the
+pair is possible. Which tests are shown, which near misses are leads, what a search matches, and the
+order and the counts of both lists are only tested.
 
 It's also proved that the desk changes a claim, an item or a run only when one is added or
 corrected, or old runs are removed, and that adding runs invents none, and loses none but those that
