@@ -21,8 +21,9 @@ It's written in Stet, whose pages are experimental. It has been tried only in Ch
   item on such a tram is a near miss, so it's kept, but not proposed until the records are mended.
 - **A run is taken to last two hours at most.** If a longer one's date is missing or removed, its
   pair can become a near miss.
-- **A browser keeps about 5 MB,** which the sample's 200 runs a day fill in under three months. Only
-  runs can be removed, so claims and items will fill it in the end. An undo needs room too.
+- **A browser keeps about 5 MB,** which the sample's 200 runs a day fill in under three months. Old
+  runs and finished records can be removed. An undo needs room too.
+- **A removed record isn't remembered,** so an old file that still has its row loads it as new.
 - **A save can still be lost** if the browser is killed within a minute, or if two tabs save within
   a few milliseconds. What's typed and not yet saved or asked is lost on a reload.
 - **Undo can take back a handover** after asking, and an item that's promised but never collected is
@@ -51,7 +52,7 @@ It opens on a made-up desk with 11 claims, 337 items and 600 runs.
   Below it are each claim's near misses, which you can **Release** one by one or all at once, or pair by
   hand.
 - **Records** loads CSV files, has examples of them to download, and adds or corrects by hand. It
-  shows roughly how full the desk is, and removes old runs to make room.
+  shows roughly how full the desk is, and removes old runs and finished records.
 
 The last 30 changes can be undone, until a reload or a change in another tab. Undo asks first if it
 would take back a handover, a disposal or a question. `?` lists the keys.
@@ -189,7 +190,7 @@ sequences of the clerk's steps.
   was, the next time that it's opened.
 - Old runs are removed by the date on which they start. A date stays whole if an open claim needs one
   of its runs: one that fits the journey, or that starts on a day, by either count, from two hours
-  before the window until its end. Claims, items and decisions are never removed. The dates between
+  before the window until its end. Claims, items and decisions stay. The dates between
   a ride and a later find may go, so a pair's story can then leave out those runs.
 - Times are as the clock showed them, so the hour that repeats in October counts as one.
 
@@ -216,6 +217,26 @@ sequences of the clerk's steps.
 - Pickups shows the clerk the reason, before and after the handover. It's never copied or printed.
 - A question is checked against the claim's possible items, near misses and hand pairs, whatever has
   become of them. If she then pairs another item whose detail it used, that pair has a warning.
+
+## Removing finished records
+
+- For a chosen date, these are *finished*: a claim whose item was handed over before it, and that
+  item; an item that was disposed of before it; and a withdrawn claim whose window ended before it.
+  The date itself isn't included, and may be in the future. Runs stay.
+- A removed claim's questions and replies go with it. A rejection, a release or a hand pair goes if
+  either its claim or its item does. Questions are no longer checked against a removed item.
+- No open claim, waiting pickup or item on the shelf is removed. The disposal list, and each open
+  claim's pairs and near misses, stay as they were.
+- The page says how many claims and items will go, and asks, unless none would. If by then other
+  records would go, even as many, or one has been corrected, nothing is removed. Any other change
+  in another tab is kept, and doesn't stop the removal. One Undo takes it back.
+- A new claim or item isn't given a removed one's number, which may be on a notice or a tag. So the
+  desk keeps the highest of each. A file can still use any id that isn't on the desk.
+- A record that's no longer on the desk can't be corrected, withdrawn or rejected, as from a form
+  that was left open in another tab.
+- The browser may also hold a copy of an earlier desk that the page couldn't read, or read only in
+  part. If that has a removed claim's name or contact, it's erased too, and Undo doesn't bring it
+  back. The page says so when it asks.
 
 ## Stet's parts
 
