@@ -136,6 +136,7 @@ fn explain(refusal: Refusal) -> Text {
     :not_due => "The disposal list has changed, so nothing was disposed of."
     :not_near_miss => "The near misses have changed, so nothing was released."
     :no_reason => "Give a reason for pairing it by hand."
+    :not_as_agreed => "The desk has changed, so nothing was removed."
     :unknown => "That is no longer on the desk."
   }
 }

@@ -3,6 +3,7 @@ import json { Json }
 import time { Date }
 import unicode
 import ./disposal
+import ./finished { Finished }
 import ./old_runs
 import ./pairing { Miss, Trail }
 import ./possible
@@ -29,6 +30,7 @@ pub type Refusal =
   | not_due
   | not_near_miss
   | no_reason
+  | not_as_agreed
   | unknown
 
 pub type Desk {
@@ -309,6 +311,25 @@ pub fn Desk.remove_runs(edit self, before: Date) {
   claim @runs == old_runs.remaining(old self, before)
 
   @runs = old_runs.remaining(self, before)
+}
+
+// Removes the records that were finished before a date, and all that was decided about them. If
+// they aren't the ones that the clerk has agreed to, none is removed.
+pub fn Desk.remove_finished(edit self, before: Date, agreed: Finished) {
+  going = finished.find(self, before)
+  if going != agreed { fail Refusal.not_as_agreed }
+
+  // Unlike swap_remove, retain keeps the order, which breaks ties in the lists.
+  @losses.retain((id, _) => not going.losses.has(id))
+  @pickups.retain((id, _) => not going.losses.has(id))
+  @withdrawn.retain(id => not going.losses.has(id))
+  @questions.retain(question => not going.losses.has(question.loss))
+  @items.retain((id, _) => not going.items.has(id))
+  @owners.retain((id, _) => not going.items.has(id))
+  @disposed.retain((id, _) => not going.items.has(id))
+  @rejected.retain(pair => not going.takes(pair))
+  @released.retain(pair => not going.takes(pair))
+  @hand_pairs.retain((pair, _) => not going.takes(pair))
 }
 
 // Promises an item to a claimant.

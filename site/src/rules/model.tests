@@ -1,8 +1,10 @@
 // Compares the desk with a slow, plain model of the brief, in a world small enough to collide.
 import json
+import time { Date }
 import ./desk { Desk }
 import ./disposal
-import ./examples { found_gloves, inbound, lost_gloves, march_1, on }
+import ./examples { found_gloves, inbound, january, lost_gloves, march_1, on }
+import ./finished
 import ./further
 import ./queue
 import ./records { Topic }
@@ -20,6 +22,9 @@ table Slip     | days: Int | is_mittens: Bool {
   mittens      | 0         | true
   late_mittens | 7         | true
 }
+
+// Every window is on January 4, and every handover and disposal is on March 1.
+type Cutoff = january_4 | january_5 | march_1 | march_2
 
 const ticks_a_day = 144
 
@@ -39,6 +44,7 @@ type Step =
   | hand_over(loss: Few)
   | cancel(loss: Few)
   | dispose(item: Few)
+  | remove(before: Cutoff)
   | reload
 
 const marks: List<Text> = ["moose", "lynx", "swan"]
@@ -139,7 +145,7 @@ fn Model.is_listed(self, item: Int) -> Bool {
 
 fn Model.allows(self, step: Step) -> Bool {
   match step {
-    :load_run(_, _) | :reconsider(_, _) | :reopen(_) | :reload => true
+    :load_run(_, _) | :reconsider(_, _) | :reopen(_) | :remove(_) | :reload => true
     :lose(loss, _) => not @promised.has(loss)
     :find(item, _, _, _, _) => @is_free(item)
     :release(loss, item) => @is_near_miss(loss, item)
@@ -184,7 +190,50 @@ fn Model.apply(edit self, step: Step) {
     :hand_over(loss) => @collected.push(loss)
     :cancel(loss) => if @promised.swap_remove(loss) is some(item) { @rejected.push((loss, item)) }
     :dispose(item) => @gone.push(item)
+    :remove(before) => @remove(before)
     :reload => {}
+  }
+}
+
+fn Model.remove(edit self, before: Cutoff) {
+  var losses = List<Int>(), items = List<Int>()
+  if before != :january_4 {
+    losses.append(@withdrawn.filter(loss => @earliest.has(loss)))
+  }
+
+  if before == :march_2 {
+    losses.extend(@collected)
+    items = @gone + @collected.map(loss => @promised[loss])
+  }
+
+  for loss in losses {
+    @earliest.swap_remove(loss)
+    @promised.swap_remove(loss)
+    @withdrawn.retain(it => it != loss)
+    @collected.retain(it => it != loss)
+    @asked.retain(it => it.0 != loss)
+    @hinted.retain(it => it.0 != loss)
+    @replies.retain((it, _) => it.0 != loss)
+  }
+
+  for item in items {
+    @items.swap_remove(item)
+    @marked.swap_remove(item)
+    @mittens.swap_remove(item)
+    @gone.retain(it => it != item)
+  }
+
+  @rejected.retain(it => not losses.has(it.0) and not items.has(it.1))
+  @released.retain(it => not losses.has(it.0) and not items.has(it.1))
+  @by_hand.retain((it, _) => not losses.has(it.0) and not items.has(it.1))
+}
+
+fn Cutoff.date(self) -> Date {
+  match self {
+    :january_4 => january(4)
+    :january_5 => january(5)
+    :march_1 => march_1()
+    :march_2 => Date.from_day_number(march_1().day_number() + 1)
   }
 }
 
@@ -225,12 +274,14 @@ fn apply(edit desk: Desk, step: Step) {
     :hand_over(loss) => desk.hand_over("{loss}", march_1())
     :cancel(loss) => desk.cancel_pickup("{loss}")
     :dispose(item) => desk.dispose(["{item}"], march_1())
+    :remove(before) => desk.remove_finished(before.date(), finished.find(desk, before.date()))
     :reload => desk = json.try_decode<Desk>(json.encode(desk)) else panic("a saved desk reads back")
   }
 }
 
 test "the refusals, the queue, the pickups and the disposal list agree with the model" (
   has_lead: Bool,
+  has_handover: Bool,
   steps: List<Step>,
 ) {
   var desk = Desk(), model = Model {}
@@ -243,7 +294,8 @@ test "the refusals, the queue, the pickups and the disposal list agree with the 
   lead: List<Step> = [
     :find(1, 0, 3, 0, none), :find(2, 0, 3, 2, :mittens), :ask(0, 0, 1), :reply(0, 0, 2),
   ]
-  for step in start + (if has_lead { lead } else { [] }) + steps {
+  handover: List<Step> = if has_handover { [:confirm(1, 1), :hand_over(1)] } else { [] }
+  for step in start + (if has_lead { lead } else { [] }) + handover + steps {
     var is_taken = true
     apply(edit desk, step) catch _ { is_taken = false }
     expect is_taken == model.allows(step)
@@ -260,6 +312,12 @@ test "the refusals, the queue, the pickups and the disposal list agree with the 
         .sorted_by(item => (not model.is_lead(loss, item), model.items.get(item)?.1 else 0))
       expect shown == expected.map(item => (Text("{item}"), model.is_lead(loss, item)))
       expect case.lead_count == expected.count(item => model.is_lead(loss, item))
+    }
+
+    for id in 0..=2 {
+      expect desk.losses.has("{id}") == model.earliest.has(id)
+      expect desk.items.has("{id}") == model.items.has(id)
+      expect desk.questions_to("{id}").size == model.asked.count(it => it.0 == id)
     }
 
     for item in 0..=2 {

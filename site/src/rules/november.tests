@@ -1,9 +1,9 @@
 // A desk from November 2026, for the tests to share. All its items are overdue on March 1.
 import time { Date }
 import ./desk { Desk }
-import ./examples { black_gloves, found_gloves, run }
+import ./examples { black_gloves, found_gloves, january, run }
 import ./minutes { Minute }
-import ./records { Detail, Item, Look, Loss }
+import ./records { Color, Detail, Item, Kind, Look, Loss }
 import ./runs { Journey, Run }
 
 pub fn november(day: Int) -> Date { Date.of(2026, 11, day) else panic("that isn't in November") }
@@ -61,4 +61,52 @@ pub fn bos_claim() -> Loss {
   var loss = wool_gloves("C-2", "Bo")
   loss.journey = Journey { ..loss.journey, earliest: nov(10, "08:15"), latest: nov(10, "08:25") }
   loss
+}
+
+pub fn date(text: Str) -> Date { Date.parse(text) else panic("that isn't a date") }
+
+// Aino and Cai have collected theirs, Bo is searching, Dina hasn't come and Eli has withdrawn. F-5
+// has been disposed of, and F-6 is listed.
+pub fn winter_desk() -> Desk {
+  claims: List<(Text, Color, Kind)> = [
+    ("Aino Virtanen", :black, :gloves),
+    ("Bo Lindholm", :black, :gloves),
+    ("Cai Nurmi", :red, :hat),
+    ("Dina Salo", :yellow, :umbrella),
+    ("Eli Koski", :green, :bag),
+  ]
+  finds: List<(Color, Kind, Text)> = [
+    (:black, :gloves, "Red reindeer"),
+    (:black, :gloves, "Blue anchor"),
+    (:white, :scarf, "Silk tassel"),
+    (:yellow, :umbrella, ""),
+    (:black, :phone, "Moomin sticker"),
+    (:green, :bag, ""),
+  ]
+
+  var desk = Desk()
+  desk.holding_days = 60
+  for i, (name, color, kind) in claims {
+    var loss = wool_gloves("C-{i + 1}", name)
+    loss.look = Look { kind, color, description: "" }
+    if i == 0 { (loss.contact, loss.look.description) = ("aino@example.com", "Hand-knitted") }
+    desk.put_loss(loss)
+  }
+
+  for i, (color, kind, marking) in finds {
+    var item = marked_gloves("F-{i + 1}", "401", "09:00", marking)
+    item.look = Look { kind, color, description: "" }
+    if marking.is_empty() { item.details.clear() }
+    desk.put_item(item)
+  }
+
+  desk.ask("C-1", :marking, "Any pattern on it?")
+  desk.record_reply("C-1", :marking, "A reindeer")
+  desk.pair_by_hand("C-3", "F-3", "Named the tassel")
+  for n in [1, 3, 4] { desk.confirm("C-{n}", "F-{n}", november(12)) }
+  desk.hand_over("C-1", november(20))
+  desk.hand_over("C-3", date("2027-02-01"))
+  desk.withdraw("C-5")
+  desk.dispose(["F-5"], january(15))
+  desk
 }
