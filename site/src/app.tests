@@ -19,7 +19,10 @@ test "with storage full, the clerk is told, and nothing is promised" {
     wait(1s)
   }
 
-  expect tab.has_text(css(".toasts"), "To make room, remove old runs under Records.")
+  expect tab.has_text(
+    css(".toasts"),
+    "To make room, remove old runs or finished records under Records.",
+  )
   tab.click("Pickups")
   expect tab.texts(css(".letter h2")) == []
 }

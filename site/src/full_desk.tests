@@ -72,6 +72,12 @@ const changes: List<List<Step>> = [
     :click("Remove runs"),
     :click("Remove"),
   ],
+  [
+    :click("Records"),
+    :fill("Remove records finished before", "2026-11-15"),
+    :click("Remove finished records"),
+    :click("Remove"),
+  ],
   [:click("Records"), :click("Restore the sample"), :click("Start over")],
   [:click("Confirm"), :click("Undo")],
   [:click("Ask"), :click("Undo"), :click("Undo it")],

@@ -20,7 +20,7 @@ const storage_size = 5 * 1024 * 1024
 
 const check_date_every = 1m
 const undo_steps = 30
-const no_room = "That wasn’t done, since this browser has no room to save it. To make room, remove old runs under Records."
+const no_room = "That wasn’t done, since this browser has no room to save it. To make room, remove old runs or finished records under Records."
 
 pub var today = local_date()
 var first_desk = sample.desk(local_date())

@@ -1,13 +1,15 @@
-// How full the desk is, and removing old runs to make room.
+// How full the desk is, and removing old runs and finished records to make room.
 import locale
 import time { Date }
 import widgets/dialog
 import widgets/toasts
 import ../rules/old_runs
 import ../state
+import ./removal
 
 pub view Room() {
-  var before: Date? = none
+  var runs_before: Date? = none
+  var records_before: Date? = none
   var beside_desk = state.size_beside_desk()
   live percent = state.percent_full(state.desk, @beside_desk)
 
@@ -16,9 +18,15 @@ pub view Room() {
       <span class="fullness">"The desk is about {@percent}% full"</span>
       <meter min="0" max="100" high="80" value="{@percent}"></meter>
     </label>
-    <form on.submit={if @before is some(date) { await remove_runs(date) }}>
-      <label>"Remove runs before" <input type="date" value={edit @before}/></label>
-      <button disabled={@before is none}>"Remove runs"</button>
+    <form on.submit={if @runs_before is some(date) { await remove_runs(date) }}>
+      <label>"Remove runs before" <input type="date" value={edit @runs_before}/></label>
+      <button disabled={@runs_before is none}>"Remove runs"</button>
+    </form>
+    <form on.submit={if @records_before is some(date) { await removal.remove_finished(date) }}>
+      <label>
+        "Remove records finished before" <input type="date" value={edit @records_before}/>
+      </label>
+      <button disabled={@records_before is none}>"Remove finished records"</button>
     </form>
   </div>
 }

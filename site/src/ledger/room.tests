@@ -1,7 +1,7 @@
 import test_tabs { BrowserTab, css, open_tab, wait }
 import ../helpers { open_desk }
 import ../rules/desk { Desk }
-import ../rules/november { ainos_desk, line_4, nov }
+import ../rules/november { ainos_desk, line_4, nov, winter_desk }
 
 with test_tabs
 
@@ -92,6 +92,25 @@ test "removing runs makes room in a browser that's really full" {
   tab.click("Withdraw C-1")
   tab.reload()
   expect tab.is_visible("Runs (2)") and tab.is_visible("Reopen C-1")
+}
+
+test "removing finished records makes room in a browser that's really full" {
+  set_time_limit(120s)
+  tab = open_desk(winter_desk(), address: "/records")
+  expect not tab.overflows_horizontally(css("html"))  // This moves the test to Chromium.
+  tab.click("Reopen C-5")                             // Stet stores its note now.
+  tab.click("Undo")
+  fill_storage(tab)
+  tab.reload()
+  tab.click("Withdraw C-2")
+  expect tab.has_text(css(".toasts"), "That wasn’t done")
+  wait(20s)
+  tab.type("Remove records finished before", "2026-11-11")
+  tab.click("Remove finished records")
+  tab.click("Remove")
+  tab.click("Withdraw C-2")
+  tab.reload()
+  expect tab.is_visible("Claims (4)") and tab.is_visible("Reopen C-2")
 }
 
 test "how full the desk is follows each change" {

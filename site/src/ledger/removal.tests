@@ -1,0 +1,136 @@
+import json
+import test_tabs { BrowserTab, TabStorageArea, css, open_tab }
+import ../helpers { listed_from_queue, open_desk }
+import ../rules/november { line_4, nov, winter_desk }
+
+with test_tabs
+
+fn open_records() -> BrowserTab { open_desk(winter_desk(), address: "/records") }
+
+fn ask_to_remove(tab: BrowserTab, before: Str) {
+  tab.type("Remove records finished before", before)
+  tab.click("Remove finished records")
+}
+
+fn remove(tab: BrowserTab, before: Str) {
+  ask_to_remove(tab, before)
+  tab.click("Remove")
+}
+
+fn will_go(tab: BrowserTab) -> Text { tab.texts(css("dialog p")).join("").cut_text(" will go").0 }
+
+fn has_records(tab: BrowserTab, claims: Int, items: Int) -> Bool {
+  tab.is_visible("Claims ({claims})") and tab.is_visible("Found items ({items})")
+}
+
+fn is_saved(tab: BrowserTab, text: Str) -> Bool {
+  TabStorageArea.all.any(area => {
+    tab.stored_keys(area).any(name => tab.stored(area, name)?.contains(text) == true)
+  })
+}
+
+test "she's asked only if something would go, and a withdrawn claim goes without its item" {
+  tab = open_records()
+  expect tab.is_disabled("Remove finished records")
+  ask_to_remove(tab, "2026-11-10")
+  expect tab.has_text(css(".toasts"), "There’s nothing to remove") and tab.count(css("dialog")) == 0
+  expect tab.is_disabled("Undo")
+  ask_to_remove(tab, "2026-11-11")
+  expect will_go(tab) == "1 claim and 0 items" and tab.is_visible("Eli Koski")
+  tab.click("Remove")
+  expect tab.is_visible("Removed 1 claim and 0 items.")
+  expect has_records(tab, 4, 6) and not tab.is_visible("Eli Koski")
+  expect listed_from_queue(tab) == ["F-6"]
+}
+
+test "the day of a handover isn't included, and a no removes nothing" {
+  tab = open_records()
+  ask_to_remove(tab, "2026-11-20")
+  expect will_go(tab) == "1 claim and 0 items"
+  tab.click("Cancel")
+  ask_to_remove(tab, "2026-11-21")
+  expect will_go(tab) == "2 claims and 1 item"
+  tab.click("Cancel")
+  expect has_records(tab, 5, 6) and tab.is_disabled("Undo")
+}
+
+test "what's removed leaves the screens and the browser's storage" {
+  private: List<Text> = [
+    "Virtanen", "aino@example.com", "Hand-knitted", "Any pattern", "reindeer", "Koski", "Moomin",
+  ]
+  tab = open_records()
+  expect private.all(text => is_saved(tab, text))
+  remove(tab, "2027-02-01")
+  expect has_records(tab, 3, 4) and not private.any(text => is_saved(tab, text))
+  tab.reload()
+  expect has_records(tab, 3, 4) and not private.any(text => is_saved(tab, text))
+  expect tab.texts(css("tbody td:first-child")).sorted() == ["C-2", "C-3", "C-4"]
+  tab.click("Found items (4)")
+  expect tab.texts(css("tbody td:first-child")).sorted() == ["F-2", "F-3", "F-4", "F-6"]
+  tab.click("Pickups")
+  expect tab.texts(css(".list li small")) == ["Red hat, F-3"]
+  expect tab.texts(css(".list .reason")) == ["Paired by hand. Reason: Named the tassel"]
+}
+
+test "a date in the future takes nothing that's open, and one Undo brings everything back" {
+  tab = open_records()
+  ask_to_remove(tab, "2030-01-01")
+  expect will_go(tab) == "3 claims and 3 items" and is_saved(tab, "tassel")
+  tab.click("Remove")
+  expect not is_saved(tab, "tassel")
+  expect listed_from_queue(tab) == ["F-6"]
+  expect tab.texts(css(".claimant small")) == ["Black gloves · 1 pair"]
+  expect tab.is_visible("Is this Bo Lindholm’s?") and tab.is_visible("Found · F-2")
+  tab.click("Pickups")
+  expect tab.texts(css(".letter h2")) == ["F-4"] and tab.count(css(".list li")) == 0
+  tab.click("Undo")
+  expect tab.texts(css(".list li small")) == ["Red hat, F-3", "Black gloves, F-1"]
+  expect tab.stored(:local, "desk") == json.encode(winter_desk()) and tab.is_disabled("Undo")
+}
+
+test "a question is no longer checked against a removed item" {
+  tab = open_desk(winter_desk())
+  tab.type("Question to ask", "Is there a reindeer on it?")
+  expect tab.is_disabled("Ask")
+  tab.click("Records")
+  remove(tab, "2026-11-21")
+  tab.click("Queue")
+  tab.type("Question to ask", "Is there an anchor on it?")
+  expect tab.is_disabled("Ask")
+  tab.type("Question to ask", "Is there a reindeer on it?")
+  tab.click("Ask")
+  expect tab.texts(css(".asked")) == ["Is there a reindeer on it?"]
+}
+
+test "nothing is removed if another tab reopens a claim that was to go" {
+  tab = open_records()
+  ask_to_remove(tab, "2026-11-11")
+  open_tab("/records").click("Reopen C-5")
+  tab.click("Remove")
+  expect tab.is_visible("The desk has changed, so nothing was removed.")
+  expect has_records(tab, 5, 6) and tab.is_visible("Withdraw C-5")
+}
+
+test "nor if as many others would go, even when this tab hasn't heard, and she can try again" {
+  var desk = winter_desk()
+  tab = open_records()
+  ask_to_remove(tab, "2026-11-11")
+  desk.reopen("C-5")
+  desk.withdraw("C-2")
+  tab.store(:local, "desk", json.encode(desk), is_heard: each(true, false))
+  tab.click("Remove")
+  expect tab.is_visible("The desk has changed, so nothing was removed.")
+  expect tab.stored(:local, "desk") == json.encode(desk)
+  remove(tab, "2026-11-11")
+  expect is_saved(tab, "Koski") and not is_saved(tab, "Lindholm")
+}
+
+test "another tab's other work neither stops a removal nor is lost, and runs stay" {
+  var desk = winter_desk()
+  tab = open_records()
+  ask_to_remove(tab, "2026-11-11")
+  desk.put_runs([line_4("401", nov(1, "12:00"))])
+  tab.store(:local, "desk", json.encode(desk), is_heard: each(true, false))
+  tab.click("Remove")
+  expect has_records(tab, 4, 6) and tab.is_visible("Runs (1)")
+}
