@@ -47,9 +47,8 @@ fn close(closed: Subject) {
 
 fn cell(column: Str) -> Text { @cells.get(column) else "" }
 
-fn next_id(prefix: Str, taken: [Text]) -> Text {
-  numbers = taken.filter_map(id => u32.of(try (try id.strip_prefix(prefix)).to_int()))
-  var number = Int(numbers.max() else 0) + 1
+fn next_id(prefix: Str, taken: [Text], highest_removed: u32) -> Text {
+  var number = Int(max(records.highest_number(prefix, taken), highest_removed)) + 1
   while taken.has("{prefix}{number}") { number += 1 }
   "{prefix}{number}"
 }
@@ -72,8 +71,8 @@ fn row_to_save(saved: Subject) -> Row {
 fn save(saved: Subject) {
   var row = row_to_save(saved)
   id = row.get_or_insert("id", match saved {
-    :loss => next_id("C-", state.desk.losses.keys())
-    :item => next_id("F-", state.desk.items.keys())
+    :loss => next_id(records.loss_prefix, state.desk.losses.keys(), state.desk.highest_removed_loss)
+    :item => next_id(records.item_prefix, state.desk.items.keys(), state.desk.highest_removed_item)
   })
 
   is_saved = put(saved, row) catch bad {

@@ -1,6 +1,7 @@
 import json
 import test_tabs { BrowserTab, TabStorageArea, css, open_tab }
 import ../helpers { listed_from_queue, open_desk }
+import ../rules/examples { march_1 }
 import ../rules/november { line_4, nov, winter_desk }
 
 with test_tabs
@@ -133,4 +134,20 @@ test "another tab's other work neither stops a removal nor is lost, and runs sta
   tab.store(:local, "desk", json.encode(desk), is_heard: each(true, false))
   tab.click("Remove")
   expect has_records(tab, 4, 6) and tab.is_visible("Runs (1)")
+}
+
+test "a new record isn't given a removed one's number" {
+  var desk = winter_desk()
+  desk.dispose(["F-6"], march_1())
+  tab = open_desk(desk, address: "/records")
+  remove(tab, "2026-11-11")
+  remove(tab, "2030-01-01")
+  tab.reload()
+  tab.click("New claim")
+  tab.type("Name", "Fia")
+  tab.click("Save")
+  tab.click("New item")
+  tab.type("Time found", "14:05")
+  tab.click("Save")
+  expect tab.is_visible("C-6 is saved.") and tab.is_visible("F-7 is saved.")
 }

@@ -48,6 +48,9 @@ pub type Desk {
   pub readonly withdrawn: Set<LossId> = Set(),
   pub readonly disposed: Map<ItemId, Date> = Map(),
   pub holding_days: HoldingDays = 90,
+  // A removed record's number may be on a notice or a tag, so new ones are numbered above these.
+  pub readonly highest_removed_loss: u32 = 0,
+  pub readonly highest_removed_item: u32 = 0,
 }
   claim every id, loss in @losses { loss.id == id }
   claim every id, item in @items { item.id == id }
@@ -330,6 +333,11 @@ pub fn Desk.remove_finished(edit self, before: Date, agreed: Finished) {
   @rejected.retain(pair => not going.takes(pair))
   @released.retain(pair => not going.takes(pair))
   @hand_pairs.retain((pair, _) => not going.takes(pair))
+
+  highest_loss = records.highest_number(records.loss_prefix, going.losses.keys())
+  highest_item = records.highest_number(records.item_prefix, going.items.keys())
+  @highest_removed_loss = max(@highest_removed_loss, highest_loss)
+  @highest_removed_item = max(@highest_removed_item, highest_item)
 }
 
 // Promises an item to a claimant.

@@ -156,3 +156,8 @@ test "a desk that was saved before there were hand pairs still opens" {
   saved = json.encode(busy_desk()).replace(`"hand_pairs":[],`, "")
   expect not saved.contains("hand_pairs") and json.try_decode<Desk>(saved) == busy_desk()
 }
+
+test "a desk that was saved before records could be removed still opens" {
+  saved = json.encode(busy_desk()).replace(`,"highest_removed_loss":0,"highest_removed_item":0`, "")
+  expect not saved.contains("removed") and json.try_decode<Desk>(saved) == busy_desk()
+}

@@ -79,6 +79,14 @@ pub Detail is Json
 pub type ItemId = Text
 pub type LossId = Text
 
+// The ids that the desk gives out are one of these and a number.
+pub const item_prefix = "F-"
+pub const loss_prefix = "C-"
+
+pub fn highest_number(prefix: Str, ids: [Text]) -> u32 {
+  ids.filter_map(id => u32.of(try (try id.strip_prefix(prefix)).to_int())).max() else 0
+}
+
 // `vehicle` is empty if nobody knows where the item was found.
 pub data Item { key id: ItemId, look: Look, details: List<Detail>, vehicle: Text, found: Minute }
 pub Item is Json
