@@ -233,7 +233,7 @@ sequences of the clerk's steps.
 - A new claim or item isn't given a removed one's number, which may be on a notice or a tag. So the
   desk keeps the highest of each. A file can still use any id that isn't on the desk.
 - A record that's no longer on the desk can't be corrected, withdrawn or rejected, as from a form
-  that was left open in another tab.
+  that was left open in another tab. Nor can that tab's Undo bring it back.
 - The browser may also hold a copy of an earlier desk that the page couldn't read, or read only in
   part. If that has a removed claim's name or contact, it's erased too, and Undo doesn't bring it
   back. The page says so when it asks.

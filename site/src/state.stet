@@ -82,6 +82,8 @@ action pause() {
 pub action undo() {
   skip if running
 
+  // A frozen tab may have missed a change, such as a removal, that this would erase.
+  @store.read_again()
   var earlier = copy @store.value
   if not @history.undo(edit earlier) { return }
   if deeds.forgotten(@desk, earlier) is some(deed) {
@@ -93,6 +95,7 @@ pub action undo() {
     }
 
     // Any change meanwhile, here or in another tab, has left nothing to redo.
+    @store.read_again()
     if not @history.can_redo() {
       toasts.show("The desk has changed, so nothing was undone.", kind: :error)
       return

@@ -4,6 +4,7 @@ import text_search
 import widgets/combobox { Combobox }
 import widgets/dialog
 import widgets/toasts
+import ../rules/desk { Refusal }
 import ../rules/records { Color, Item, Kind, Loss, Topic }
 import ../rules/rows { BadCell, Row }
 import ../state
@@ -86,14 +87,22 @@ fn save(saved: Subject) {
   @subject = none
 }
 
+// A correction mustn't bring back a record that another tab has removed meanwhile.
 fn put(saved: Subject, row: Row) -> Bool {
+  is_correction = @cells.has("id")
   if saved == :loss {
     loss = rows.read_loss(row)
-    return state.change(desk => desk.put_loss(loss))
+    return state.change(desk => {
+      if is_correction and not desk.losses.has(loss.id) { fail Refusal.unknown }
+      desk.put_loss(loss)
+    })
   }
 
   item = rows.read_item(row)
-  state.change(desk => desk.put_item(item))
+  state.change(desk => {
+    if is_correction and not desk.items.has(item.id) { fail Refusal.unknown }
+    desk.put_item(item)
+  })
 }
 
 // A stray click outside doesn't close this dialog, since that would lose what's been typed.

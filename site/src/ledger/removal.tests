@@ -1,8 +1,10 @@
 import json
 import test_tabs { BrowserTab, TabStorageArea, css, open_tab }
 import ../helpers { listed_from_queue, open_desk }
+import ../rules/desk { Desk }
 import ../rules/examples { march_1 }
-import ../rules/november { line_4, nov, winter_desk }
+import ../rules/finished
+import ../rules/november { date, line_4, nov, winter_desk }
 
 with test_tabs
 
@@ -16,6 +18,12 @@ fn ask_to_remove(tab: BrowserTab, before: Str) {
 fn remove(tab: BrowserTab, before: Str) {
   ask_to_remove(tab, before)
   tab.click("Remove")
+}
+
+// Does what another tab would, to remove all that's finished.
+fn store_removal(tab: BrowserTab, edit desk: Desk, is_heard: Bool) {
+  desk.remove_finished(date("2030-01-01"), finished.find(desk, date("2030-01-01")))
+  tab.store(:local, "desk", json.encode(desk), is_heard: is_heard)
 }
 
 fn will_go(tab: BrowserTab) -> Text { tab.texts(css("dialog p")).join("").cut_text(" will go").0 }
@@ -150,4 +158,34 @@ test "a new record isn't given a removed one's number" {
   tab.type("Time found", "14:05")
   tab.click("Save")
   expect tab.is_visible("C-6 is saved.") and tab.is_visible("F-7 is saved.")
+}
+
+test "a form that was left open doesn't bring back a record that another tab has removed" {
+  (id, address) = each(("C-2", "/records"), ("F-6", "/records?show=items"))
+  var desk = winter_desk()
+  tab = open_desk(desk, address: address)
+  tab.click("Correct {id}")
+  desk.withdraw("C-2")
+  desk.dispose(["F-6"], march_1())
+  store_removal(tab, edit desk, is_heard: each(true, false))
+  tab.click("Save")
+  expect tab.stored(:local, "desk") == json.encode(desk)
+  expect tab.is_visible("That is no longer on the desk.")
+}
+
+test "a tab that missed a removal saves nothing about what has gone" {
+  ways: List<(List<Text>, Text)> = [
+    ([], "Reject"),
+    (["Records"], "Withdraw C-2"),
+    (["Reject"], "Undo"),
+    (["Ask", "Undo"], "Undo it"),
+  ]
+  (earlier, button) = ways[each(0..ways.size)]
+  var desk = winter_desk()
+  tab = open_desk(desk)
+  for label in earlier { tab.click(label) }
+  desk.withdraw("C-2")
+  store_removal(tab, edit desk, is_heard: false)
+  tab.click(button)
+  expect tab.stored(:local, "desk") == json.encode(desk)
 }

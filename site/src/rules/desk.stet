@@ -370,11 +370,13 @@ pub fn Desk.confirm(edit self, loss_id: LossId, item_id: ItemId, today: Date) {
 }
 
 pub fn Desk.reject(edit self, loss: LossId, item: ItemId) {
-  claim fails == ((old @pickups).has(loss) or (old @withdrawn).has(loss))
+  spec is_known = (old @losses).has(loss) and (old @items).has(item)
+  claim fails == (not is_known or (old @pickups).has(loss) or (old @withdrawn).has(loss))
   claim every pair: (LossId, ItemId) {
     @rejected.has(pair) == ((old @rejected).has(pair) or (succeeds and pair == (loss, item)))
   }
 
+  if not @losses.has(loss) or not @items.has(item) { fail Refusal.unknown }
   if not @is_searching(loss) { fail Refusal.settled }
   @rejected.add((loss, item))
 }
@@ -496,11 +498,13 @@ pub fn Desk.cancel_pickup(edit self, loss: LossId) {
 }
 
 pub fn Desk.withdraw(edit self, loss: LossId) {
-  claim fails == ((old @pickups).has(loss) or (old @withdrawn).has(loss))
+  claim fails
+    == (not (old @losses).has(loss) or (old @pickups).has(loss) or (old @withdrawn).has(loss))
   claim every id: LossId {
     @withdrawn.has(id) == ((old @withdrawn).has(id) or (succeeds and id == loss))
   }
 
+  if not @losses.has(loss) { fail Refusal.unknown }
   if not @is_searching(loss) { fail Refusal.settled }
   @withdrawn.add(loss)
 }

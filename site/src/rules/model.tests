@@ -152,7 +152,8 @@ fn Model.allows(self, step: Step) -> Bool {
     :pair(loss, item, reason) =>
       reason != 2 and @is_searching(loss) and @is_free(item) and @is_found_in_time(loss, item)
     :confirm(loss, item) => @is_searching(loss) and @is_possible(loss, item)
-    :reject(loss, _) | :withdraw(loss) => @is_searching(loss)
+    :reject(loss, item) => @earliest.has(loss) and @items.has(item) and @is_searching(loss)
+    :withdraw(loss) => @earliest.has(loss) and @is_searching(loss)
     :ask(loss, topic, mark) => @earliest.has(loss)
       and @is_searching(loss)
       and not @asked.has((loss, topic))
@@ -197,9 +198,7 @@ fn Model.apply(edit self, step: Step) {
 
 fn Model.remove(edit self, before: Cutoff) {
   var losses = List<Int>(), items = List<Int>()
-  if before != :january_4 {
-    losses.append(@withdrawn.filter(loss => @earliest.has(loss)))
-  }
+  if before != :january_4 { losses.extend(@withdrawn) }
 
   if before == :march_2 {
     losses.extend(@collected)

@@ -89,7 +89,10 @@ pub fn winter_desk() -> Desk {
   for i, (name, color, kind) in claims {
     var loss = wool_gloves("C-{i + 1}", name)
     loss.look = Look { kind, color, description: "" }
-    if i == 0 { (loss.contact, loss.look.description) = ("aino@example.com", "Hand-knitted") }
+    if i == 0 {
+      (loss.contact, loss.look.description) = ("aino@example.com", "Hand-knitted")
+    }
+
     desk.put_loss(loss)
   }
 
