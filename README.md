@@ -236,7 +236,7 @@ sequences of the clerk's steps.
   that was left open in another tab. Nor can that tab's Undo bring it back.
 - The browser may also hold a copy of an earlier desk that the page couldn't read, or read only in
   part. If that has a removed claim's name or contact, it's erased too, and Undo doesn't bring it
-  back. The page says so when it asks.
+  back. The page says so when it asks, if the copy is there by then.
 
 ## Stet's parts
 

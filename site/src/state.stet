@@ -11,9 +11,13 @@ import ./rules/desk { Desk, Refusal }
 import ./rules/disposal
 import ./rules/notices
 import ./rules/queue
+import ./rules/records { Loss }
 import ./sample/sample
 
 const desk_key = "desk"
+
+// The slot keeps a saved desk here if it couldn't read it, or had to drop fields that it didn't know.
+const copy_keys: List<Text> = ["{desk_key}.unread", "{desk_key}.replaced"]
 
 // Chromium keeps this many UTF-16 units for a site.
 const storage_size = 5 * 1024 * 1024
@@ -116,6 +120,20 @@ pub fn put_back(earlier: Desk) -> Bool { save(desk => desk = copy earlier) is no
 pub fn size_beside_desk() -> Int {
   others = Storage.keys(:local).filter(name => name != desk_key)
   others.filter_map(name => Storage.get(:local, name)).sum(text => Int(text.utf16_size()))
+}
+
+// Returns the keys of the copies of earlier desks that have any of these claimants in them.
+pub fn copies_naming(losses: [Loss]) -> List<Text> {
+  copy_keys.filter(name => {
+    text = Storage.get(:local, name) else return false
+    losses.any(loss => {
+      [loss.name, loss.contact].any(it => not it.is_empty() and text.contains(json.encode(it)))
+    })
+  })
+}
+
+pub fn erase_copies_naming(losses: [Loss]) {
+  for name in copies_naming(losses) { _ = Storage.set(:local, name, none) }
 }
 
 pub fn percent_full(saved: Desk, beside_desk: Int) -> Int {

@@ -189,3 +189,28 @@ test "a tab that missed a removal saves nothing about what has gone" {
   tab.click(button)
   expect tab.stored(:local, "desk") == json.encode(desk)
 }
+
+test "a copy of an earlier desk is erased only if it names a removed claimant, and on a yes" {
+  (name, padding) = (each("desk.unread", "desk.replaced"), "x".repeat(160_000))
+  tab = open_records()
+  tab.store(:local, name, padding + each(`"Aino Virtanen"`, `"aino@example.com"`) + `""`)
+  tab.reload()
+  ask_to_remove(tab, "2026-11-11")
+  expect not tab.has_text(css("dialog"), "erased for good")
+  tab.click("Remove")
+  for answer in ["Cancel", "Remove"] {
+    expect tab.stored(:local, name) is not none and tab.is_visible("The desk is about 3% full")
+    ask_to_remove(tab, "2026-11-21")
+    expect tab.has_text(css("dialog"), "erased for good")
+    tab.click(answer)
+  }
+
+  expect tab.stored_keys(:local) == ["desk"] and tab.is_visible("The desk is about 0% full")
+}
+
+test "a removal leaves no copy behind of a desk that a later version saved" {
+  tab = open_records()
+  tab.store(:local, "desk", json.encode(winter_desk()).replace(`"runs"`, `"later":1,"runs"`))
+  remove(tab, "2026-11-11")
+  expect has_records(tab, 4, 6) and not is_saved(tab, "Koski")
+}

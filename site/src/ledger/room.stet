@@ -13,6 +13,11 @@ pub view Room() {
   var beside_desk = state.size_beside_desk()
   live percent = state.percent_full(state.desk, @beside_desk)
 
+  fn remove_records(before: Date) {
+    await removal.remove_finished(before)
+    @beside_desk = state.size_beside_desk()
+  }
+
   <div class="room">
     <label>
       <span class="fullness">"The desk is about {@percent}% full"</span>
@@ -22,7 +27,7 @@ pub view Room() {
       <label>"Remove runs before" <input type="date" value={edit @runs_before}/></label>
       <button disabled={@runs_before is none}>"Remove runs"</button>
     </form>
-    <form on.submit={if @records_before is some(date) { await removal.remove_finished(date) }}>
+    <form on.submit={if @records_before is some(date) { await remove_records(date) }}>
       <label>
         "Remove records finished before" <input type="date" value={edit @records_before}/>
       </label>
