@@ -29,6 +29,9 @@ claim before state.put_back(restored) {
   deeds.forgotten(earlier: restored) returned none or dialog.confirm returned true
 }
 
+// Finished records are removed only once the clerk has said yes.
+claim before Desk.remove_finished { dialog.confirm returned true }
+
 pub view Layout(children: view()) {
   live to_review = state.cases.count(case => case.stage() is :replied | :to_review)
 

@@ -16,7 +16,7 @@ import ./sample/sample
 
 const desk_key = "desk"
 
-// The slot keeps a saved desk here if it couldn't read it, or had to drop fields that it didn't know.
+// The slot keeps a copy of a saved desk that it couldn't read, or whose fields it didn't all know.
 const copy_keys: List<Text> = ["{desk_key}.unread", "{desk_key}.replaced"]
 
 // Chromium keeps this many UTF-16 units for a site.

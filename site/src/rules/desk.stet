@@ -66,40 +66,44 @@ pub type Desk {
   }
   claim every _, reason in @hand_pairs { not is_blank(reason) }
   // The rest are about changes, and cover any method that's added later.
-  // An item that has been handed over stays with that claimant.
-  claim every method {
+  // An item that has been handed over stays with that claimant, until both are removed.
+  claim every method except [remove_finished] {
     every id, pickup in old @pickups {
       if pickup.collected is not none { @pickups.get(id) == pickup }
     }
   }
   // A promise can't be moved to another person or thing by rewriting the records behind it.
-  claim every method {
+  claim every method except [remove_finished] {
     every id, pickup in old @pickups {
       @losses.get(id) == (old @losses).get(id)
         and @items.get(pickup.item) == (old @items).get(pickup.item)
     }
   }
   // Nor can the clerk's reason for it be changed, before or after the handover.
-  claim every method {
+  claim every method except [remove_finished] {
     every id, pickup in old @pickups {
       @hand_pairs.get((id, pickup.item)) == (old @hand_pairs).get((id, pickup.item))
     }
   }
   // Each of these decisions is changed only by the methods named, whose own claims say how.
-  claim every method except [confirm, hand_over, cancel_pickup] { @pickups == old @pickups }
-  claim every method except [reject, reconsider, cancel_pickup, pair_by_hand] {
+  claim every method except [confirm, hand_over, cancel_pickup, remove_finished] {
+    @pickups == old @pickups
+  }
+  claim every method except [reject, reconsider, cancel_pickup, pair_by_hand, remove_finished] {
     @rejected == old @rejected
   }
-  claim every method except [pair_by_hand] { identical(@hand_pairs, old @hand_pairs) }
-  claim every method except [release] { @released == old @released }
-  claim every method except [withdraw, reopen] { @withdrawn == old @withdrawn }
-  claim every method except [dispose] { @disposed == old @disposed }
-  // Records change only when they're added or corrected, or old runs are removed.
-  claim every method except [put_loss] { identical(@losses, old @losses) }
-  claim every method except [put_item] { identical(@items, old @items) }
+  claim every method except [pair_by_hand, remove_finished] {
+    identical(@hand_pairs, old @hand_pairs)
+  }
+  claim every method except [release, remove_finished] { @released == old @released }
+  claim every method except [withdraw, reopen, remove_finished] { @withdrawn == old @withdrawn }
+  claim every method except [dispose, remove_finished] { @disposed == old @disposed }
+  // Records change only when they're added, corrected or removed.
+  claim every method except [put_loss, remove_finished] { identical(@losses, old @losses) }
+  claim every method except [put_item, remove_finished] { identical(@items, old @items) }
   claim every method except [put_runs, remove_runs] { identical(@runs, old @runs) }
-  // A question that has gone out stays on record, as it was worded.
-  claim every method {
+  // A question that has gone out stays on record, as it was worded, for as long as its claim does.
+  claim every method except [remove_finished] {
     every i, was in old @questions {
       @questions.get(i) is some(now) and now.loss == was.loss and now.text == was.text
     }
@@ -269,6 +273,27 @@ spec fn has_guarded_all(
   }
 }
 
+// Taking questions and records away gives no detail away.
+proof fn fewer_records_keep_secrets(
+  was: Desk,
+  asked: [Question],
+  losses: Map<LossId, Loss>,
+  items: Map<ItemId, Item>,
+  hand_pairs: Map<(LossId, ItemId), Text>,
+) {
+  require every pair, _ in hand_pairs { was.hand_pairs.has(pair) }
+  require every question in asked { was.questions.has(question) }
+  require every id, loss in losses { was.losses.get(id) == loss }
+  require every id, item in items { was.items.get(id) == item }
+  claim if has_kept_secrets(was.questions, was.losses, was.items, was.runs) {
+    has_kept_secrets(asked, losses, items, was.runs)
+  }
+
+  claim if has_guarded_all(was.questions, was.losses, was.items, was.runs, was.hand_pairs) {
+    has_guarded_all(asked, losses, items, was.runs, hand_pairs)
+  }
+}
+
 // Adds a claim, or corrects the one that has its id.
 pub fn Desk.put_loss(edit self, loss: Loss) {
   claim fails == (old @pickups).has(loss.id)
@@ -319,6 +344,13 @@ pub fn Desk.remove_runs(edit self, before: Date) {
 // Removes the records that were finished before a date, and all that was decided about them. If
 // they aren't the ones that the clerk has agreed to, none is removed.
 pub fn Desk.remove_finished(edit self, before: Date, agreed: Finished) {
+  claim succeeds == (finished.find(old self, before) == agreed)
+  claim if succeeds {
+    finished.is_removal(old self, self, before)
+  } else {
+    identical(self, old self)
+  }
+
   going = finished.find(self, before)
   if going != agreed { fail Refusal.not_as_agreed }
 
@@ -333,6 +365,48 @@ pub fn Desk.remove_finished(edit self, before: Date, agreed: Finished) {
   @rejected.retain(pair => not going.takes(pair))
   @released.retain(pair => not going.takes(pair))
   @hand_pairs.retain((pair, _) => not going.takes(pair))
+
+  spec was = old self
+  prove every id: LossId {
+    @losses.get(id) == if going.losses.has(id) { none } else { was.losses.get(id) }
+  }
+
+  prove every id: LossId {
+    @pickups.get(id) == if going.losses.has(id) { none } else { was.pickups.get(id) }
+  }
+
+  prove every id: ItemId {
+    @items.get(id) == if going.items.has(id) { none } else { was.items.get(id) }
+  }
+
+  prove every id: ItemId {
+    @owners.get(id) == if going.items.has(id) { none } else { was.owners.get(id) }
+  }
+
+  prove every id: ItemId {
+    @disposed.get(id) == if going.items.has(id) { none } else { was.disposed.get(id) }
+  }
+
+  prove every id: LossId {
+    @withdrawn.has(id) == (was.withdrawn.has(id) and not going.losses.has(id))
+  }
+
+  prove every pair: (LossId, ItemId) {
+    @hand_pairs.get(pair) == if going.takes(pair) { none } else { was.hand_pairs.get(pair) }
+  }
+
+  prove every pair: (LossId, ItemId) {
+    @rejected.has(pair) == (was.rejected.has(pair) and not going.takes(pair))
+  }
+
+  prove every pair: (LossId, ItemId) {
+    @released.has(pair) == (was.released.has(pair) and not going.takes(pair))
+  }
+
+  prove every id: LossId { going.losses.has(id) == finished.loss_goes(was, id, before) }
+  prove every id: ItemId { going.items.has(id) == finished.item_goes(was, id, before) }
+  prove every question in @questions { was.questions.has(question) }
+  proof fewer_records_keep_secrets(was, @questions, @losses, @items, @hand_pairs)
 
   highest_loss = records.highest_number(records.loss_prefix, going.losses.keys())
   highest_item = records.highest_number(records.item_prefix, going.items.keys())

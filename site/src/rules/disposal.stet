@@ -1,6 +1,7 @@
 // Which items have been held long enough, and which of those have to stay all the same.
 import time { Date }
 import ./desk { Desk }
+import ./finished
 import ./minutes
 import ./pairing { Miss, Trail }
 import ./possible
@@ -135,6 +136,22 @@ pub fn list(desk: Desk, today: Date) -> List<Item> {
 
   kept = kept_ids(desk)
   overdue(desk, today).filter(item => not kept.has(item.id))
+}
+
+// An item that one desk lists is listed by another that has it too, and no further open claims.
+pub proof fn lists_alike(a: Desk, b: Desk, today: Date, item: Item) {
+  require identical(a.runs, b.runs) and a.holding_days == b.holding_days
+  require b.items.get(item.id) == item and b.is_on_shelf(item.id)
+  require every id, loss in b.losses {
+    if b.is_open(id) {
+      a.losses.get(id) == loss and a.is_open(id) and finished.is_decided_alike(a, b, (id, item.id))
+    }
+  }
+
+  claim if list(a, today).has(item) { list(b, today).has(item) }
+
+  prove if is_wanted(b, item) { is_wanted(a, item) }
+  prove if is_nearly_wanted(b, item) { is_nearly_wanted(a, item) }
 }
 
 // The harm is to throw away something that its owner is asking for. This starts from what really
