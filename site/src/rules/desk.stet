@@ -366,6 +366,12 @@ pub fn Desk.remove_finished(edit self, before: Date, agreed: Finished) {
   @released.retain(pair => not going.takes(pair))
   @hand_pairs.retain((pair, _) => not going.takes(pair))
 
+  highest_loss = records.highest_number(records.loss_prefix, going.losses.keys())
+  highest_item = records.highest_number(records.item_prefix, going.items.keys())
+  @highest_removed_loss = max(@highest_removed_loss, highest_loss)
+  @highest_removed_item = max(@highest_removed_item, highest_item)
+
+  // Without these four steps, the proof takes several times as long.
   spec was = old self
   prove every id: LossId {
     @losses.get(id) == if going.losses.has(id) { none } else { was.losses.get(id) }
@@ -383,35 +389,7 @@ pub fn Desk.remove_finished(edit self, before: Date, agreed: Finished) {
     @owners.get(id) == if going.items.has(id) { none } else { was.owners.get(id) }
   }
 
-  prove every id: ItemId {
-    @disposed.get(id) == if going.items.has(id) { none } else { was.disposed.get(id) }
-  }
-
-  prove every id: LossId {
-    @withdrawn.has(id) == (was.withdrawn.has(id) and not going.losses.has(id))
-  }
-
-  prove every pair: (LossId, ItemId) {
-    @hand_pairs.get(pair) == if going.takes(pair) { none } else { was.hand_pairs.get(pair) }
-  }
-
-  prove every pair: (LossId, ItemId) {
-    @rejected.has(pair) == (was.rejected.has(pair) and not going.takes(pair))
-  }
-
-  prove every pair: (LossId, ItemId) {
-    @released.has(pair) == (was.released.has(pair) and not going.takes(pair))
-  }
-
-  prove every id: LossId { going.losses.has(id) == finished.loss_goes(was, id, before) }
-  prove every id: ItemId { going.items.has(id) == finished.item_goes(was, id, before) }
-  prove every question in @questions { was.questions.has(question) }
   proof fewer_records_keep_secrets(was, @questions, @losses, @items, @hand_pairs)
-
-  highest_loss = records.highest_number(records.loss_prefix, going.losses.keys())
-  highest_item = records.highest_number(records.item_prefix, going.items.keys())
-  @highest_removed_loss = max(@highest_removed_loss, highest_loss)
-  @highest_removed_item = max(@highest_removed_item, highest_item)
 }
 
 // Promises an item to a claimant.

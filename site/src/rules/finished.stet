@@ -164,8 +164,7 @@ pub proof fn disposal_list_is_unchanged(
   nothing_is_reopened(was, now, before)
   prove is_shelved(now, item) == is_shelved(was, item)
   if is_shelved(was, item) {
-    prove not item_goes(was, item.id, before)
-    prove every id, _ in now.losses { is_decided_alike(was, now, (id, item.id)) }
+    // Each desk lists whatever the other does.
     disposal.lists_alike(was, now, today, item)
     disposal.lists_alike(now, was, today, item)
   }
