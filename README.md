@@ -72,11 +72,11 @@ accents.
 2. **Each item goes to at most one claimant.** That's proved of every state that the desk can be in,
    and saved data that breaks it isn't read. It's proved of every change to the desk that an item
    which has been handed over stays with that claimant, and that the records behind a promise stay
-   as they were. A promised item isn't proposed again or disposed of, and it has a notice for that
-   claimant. It's proved that Undo takes back no handover, disposal or question unless the clerk
-   says yes, which rests on Stet's experimental model of a page. That it compares the right two
-   desks, and has no other way to put one back, is only tested. "Empty the desk" and "Restore the
-   sample" ask too, and then erase everything.
+   as they were, until both are removed as finished (rule 10). A promised item isn't proposed again
+   or disposed of, and it has a notice for that claimant. It's proved that Undo takes back no
+   handover, disposal or question unless the clerk says yes, which rests on Stet's experimental
+   model of a page. That it compares the right two desks, and has no other way to put one back, is
+   only tested. "Empty the desk" and "Restore the sample" ask too, and then erase everything.
 3. **Drafted questions never reveal the identifying detail.** It's proved that a draft is one of a
    few fixed wordings for the detail's topic, so it gives away that topic at most. The rule is also
    checked on every call, for a draft and for the clerk's rewording. These are proved of that check:
@@ -122,10 +122,19 @@ accents.
    her reason stays with the promise.** It's proved that each such pair in the queue carries her
    reason, that none is confirmed without one, that a reason is never blank, and that no change to
    the desk alters a promised pair's reason. It's proved that only pairing by hand makes or changes
-   a hand pair, and just when that's allowed. That the screens show the reason, and that no notice
-   or printout has it, are only tested.
+   a hand pair, and just when that's allowed. It goes, with its reason, only when its claim or its
+   item is removed. That the screens show the reason, and that no notice or printout has it, are
+   only tested.
 9. **An open claim's hand pair is never listed for disposal,** unless it's rejected or its find is
    now before the journey. That's proved.
+10. **Removing finished records takes nothing that's open.** It's proved that a removal takes exactly
+    the finished records, with their questions, replies, rejections, releases and hand pairs, and
+    only if they're the ones that it was given as agreed. It's proved that no open claim, waiting
+    pickup or item on the shelf goes, that nothing is reopened or put back on the shelf, and that the
+    same items are on the disposal list and among each open claim's pairs and near misses. Their
+    order is only tested. It's proved that the page removes nothing without a yes, which rests on
+    Stet's experimental model of a page. The counts that she's shown, Undo, the numbers of new
+    records, and that nothing of a removed claim is left in the browser's storage are only tested.
 
 It's proved that the queue's list for a claim has exactly its near misses that aren't rejected or
 paired by hand, and that a search shows nothing that's off the shelf or from before the journey. For
@@ -134,9 +143,9 @@ pair is possible. Which tests are shown, which near misses are leads, what a sea
 order and the counts of both lists are only tested.
 
 It's also proved that the desk changes a claim, an item or a run only when one is added or
-corrected, or old runs are removed, and that adding runs invents none, and loses none but those that
-they replace. Each claim or item that's read from a file is proved to be picked for loading, on the
-desk already, or listed for a warning.
+corrected, or old runs or finished records are removed, and that adding runs invents none, and loses
+none but those that they replace. Each claim or item that's read from a file is proved to be picked
+for loading, on the desk already, or listed for a warning.
 
 Everything else is only tested: reading files and forms, today's date, the wording of the notices,
 the list of what open claims keep from disposal, the drawings, saving, the rest of undo, and that
@@ -216,7 +225,8 @@ sequences of the clerk's steps.
 - A search result that's already a pair has no button to pair it. A rejected one has.
 - Pickups shows the clerk the reason, before and after the handover. It's never copied or printed.
 - A question is checked against the claim's possible items, near misses and hand pairs, whatever has
-  become of them. If she then pairs another item whose detail it used, that pair has a warning.
+  become of them, until they're removed. If she then pairs another item whose detail it used, that
+  pair has a warning.
 
 ## Removing finished records
 
