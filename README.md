@@ -132,9 +132,10 @@ accents.
     only if they're the ones that it was given as agreed. It's proved that no open claim, waiting
     pickup or item on the shelf goes, that nothing is reopened or put back on the shelf, and that the
     same items are on the disposal list and among each open claim's pairs and near misses. Their
-    order is only tested. It's proved that the page removes nothing without a yes, which rests on
-    Stet's experimental model of a page. The counts that she's shown, Undo, the numbers of new
-    records, and that nothing of a removed claim is left in the browser's storage are only tested.
+    order is only tested. It's proved that the page makes no such removal without a yes, which
+    rests on Stet's experimental model of a page. The counts that the clerk is shown, Undo, the
+    numbers of new records, and that no name, contact or words of a removed claim are left in the
+    browser's storage are only tested.
 
 It's proved that the queue's list for a claim has exactly its near misses that aren't rejected or
 paired by hand, and that a search shows nothing that's off the shelf or from before the journey. For
