@@ -59,100 +59,100 @@ would take back a handover, a disposal or a question. `?` lists the keys.
 
 ## The rules, and what's proved
 
-The rules are in site/src/rules/, which has no vars or views. possible.stet there says which pairs
-are *possible* and which are *near misses* (see below) apart from the code, and it's proved that the
-code agrees with it both ways: the kinds, the colors, the dates, the runs and the gaps in them.
-Finding a word in common, for the kind "other", is only tested, and so is ignoring capitals and
-accents.
+The rules are in site/src/rules/. The words *possible*, *open*, *near miss*, *lead*, *hand pair* and
+*finished* are explained in the sections after this one. possible.stet defines a possible pair and a
+near miss apart from the code, and it's proved that the code finds exactly those.
 
-1. **An item found before the claimed journey is never proposed.** It's proved that no pair in the
-   queue, and no pickup, has an item found before the window's start, even by hand. It's also proved
-   that a claimant who's still searching is shown exactly the possible items and hand pairs that are
-   on the shelf and haven't been rejected. Their order is only tested.
-2. **Each item goes to at most one claimant.** That's proved of every state that the desk can be in,
-   and saved data that breaks it isn't read. It's proved of every change to the desk that an item
-   which has been handed over stays with that claimant, and that the records behind a promise stay
-   as they were, until both are removed as finished (rule 10). A promised item isn't proposed again
-   or disposed of, and it has a notice for that claimant. It's proved that Undo takes back no
-   handover, disposal or question unless the clerk says yes, which rests on Stet's experimental
-   model of a page. That it compares the right two desks, and has no other way to put one back, is
-   only tested. "Empty the desk" and "Restore the sample" ask too, and then erase everything.
+These gaps apply to all the rules:
+
+- **The proofs are about the desk's records, and not the screens.** Reading files and forms, today's
+  date, saving, and what the screens show, in what order and with what counts, are only tested. So
+  is whether a form, or something half typed, goes to the right claim or item.
+- **Undo, "Empty the desk" and "Restore the sample" replace the whole desk,** so they can take back
+  what a rule says will stay. The last two always ask first.
+- **Comparing words is only tested.** That covers splitting a text into words, ignoring capitals,
+  accents and endings, the list of filler such as "the", and finding a word in common.
+- **The three proofs marked † rest on Stet's experimental model of a page.**
+
+1. **An item found before the claimed journey is never proposed.** That's proved of every pair and
+   every pickup, even by hand. It's also proved that, with those left out, a claim that's still
+   searching gets exactly its possible items and hand pairs that are on the shelf and not rejected.
+2. **Each item goes to at most one claimant.** That's proved, and saved data that breaks it isn't
+   read. These are proved too:
+   - A promised item has a notice for its claimant, and isn't proposed again or disposed of. Neither
+     it nor the claim can be corrected.
+   - An item that's been handed over stays with that claimant, until both are removed as finished.
+     The desk then forgets it, so an old file can load it again (see Limits).
+   - Undo asks before it takes back a handover, a disposal or a question.† The rest of Undo, such as
+     which desk it goes back to, is only tested.
 3. **Drafted questions never reveal the identifying detail.** It's proved that a draft is one of a
-   few fixed wordings for the detail's topic, so it gives away that topic at most. The rule is also
-   checked on every call, for a draft and for the clerk's rewording. These are proved of that check:
-   - A question that passes has neither the text nor any key word of a detail, of any item that's
-     possible, a near miss or a hand pair for the claim, even one that's rejected, released or
-     promised to someone else. So no later decision, such as Reconsider, brings back a pair with its
-     detail given away. A detail of one or two letters, such as an initial, counts only as a whole
-     word.
-   - It refuses a wording only for a detail's text, or for a word that's like one of a detail's.
-     There's a draft unless it refuses all the fixed wordings.
-   - The page copies no question that the desk hasn't accepted. This proof rests on Stet's
-     experimental model of a page.
+   few fixed wordings for the detail's topic, so it gives away that topic at most. Every question,
+   drafted or reworded, is also checked before it's asked. These are proved of that check:
+   - A question that passes has neither the text nor a key word of any detail of the claim's
+     possible items, near misses or hand pairs, even those that are rejected, released or promised
+     to someone else. Key words are all but filler and the item's own kind, such as "glove". A
+     detail of one or two letters counts only as a whole word.
+   - A question is refused only if it has a detail's text, or a word like one of a detail's. There's
+     a draft unless all the fixed wordings are refused.
+   - The page copies no question that hasn't passed.†
 
-   An item that comes in later, a later change to the records, or pairing another item by hand can
-   still make a pair whose detail a question has used. That pair is proposed, with a warning. It's
-   proved that the search for such a detail misses none, and that comparing a reply skips the
-   questions' words. That the screen and the order of the pairs make use of those is only tested.
+   In the clerk's own wording, nothing catches a synonym, a translation, the end of a compound word,
+   an irregular form such as "torn" for "tear", or a name that's also filler, such as Will.
 
-   Key words are all but filler, such as "the", and the item's own kind, such as "glove". Splitting
-   text into words, the list of filler in words.stet, and catching other endings of a word are only
-   tested. In the clerk's own wording, nothing catches a synonym, a translation, an irregular form
-   such as "torn" for "tear", or a name that's also filler, such as Will.
-4. **An item with an open possible claim is never listed for disposal.** That's proved, as is that
-   nothing is listed before its holding period is over, that every other overdue item on the shelf
-   is listed unless rule 5 or 9 keeps it, and that only listed items can be disposed of. A second
-   proof starts from what really happened. If an owner gave their ride and the item's kind rightly,
-   and a color that it could be mistaken for, and it was found within a week, then it's never listed
-   while their claim is open, unless the clerk rejected that pair. That holds if their run is
-   loaded, and also if their tram's runs for that day are all missing, or nobody noted the tram.
-5. **An unreleased near miss for an open claim is never listed or disposed of,** unless the clerk
-   rejected that pair. That's proved. So is that one slip doesn't cost an owner their item: a wrong
-   tram or a missing run, a find up to 30 days late, or filing it as "other". It's proved that only
-   a near miss can be released, for just that claim, and that a release is no rejection. Which near
-   misses Disposal shows, and the reason that it gives, are only tested.
+   A new item, a change to the records or a new hand pair can bring in a detail that an earlier
+   question has used. That pair is still proposed, with a warning. It's proved that the search for
+   such details misses none, and that a reply gets no credit for repeating a question's words. How
+   well a reply matches a detail, and which near misses are leads, are otherwise only tested.
+4. **An item with an open possible claim is never listed for disposal.** That's proved, as are these:
+   - Nothing is listed before its holding period is over, and only listed items can be disposed of.
+   - Every other overdue item on the shelf is listed, unless rule 5 or 9 keeps it.
+   - An owner's item isn't listed while their claim is open, if they gave the right ride and kind
+     and a close enough color, it was found within a week, and the clerk hasn't rejected the pair.
+     The item's tram has to be right or blank, and that tram's day loaded whole or not at all.
+5. **A near miss for an open claim is never listed or disposed of,** unless the clerk has released
+   or rejected it. That's proved. So is that an owner's item is kept despite any one of these slips:
+   a wrong tram, a missing run, a find up to 30 days after the journey, or filing it as "other". A
+   wrong date, kind or color can still get it listed. It's also proved that only a near miss can be
+   released, for just that claim, and that releasing it doesn't reject it.
 6. **What the page shows as done is still done after a reload,** however full the desk is. This is
    only tested: with each kind of change on a full desk, and with Chromium's real storage filled.
 7. **Removing runs never costs a claim a pair,** even a claim that's made or reopened later. That's
-   proved for runs of up to two hours. For longer ones, it's proved that a pair is left as a near
-   miss at worst. It's proved that no open claim's pairs or near misses change, that only whole
-   dates go, and none from the chosen date on. That all the others do go, and the counts that the
-   clerk is shown, are only tested.
+   proved if no run on the desk lasts over two hours. Otherwise it's proved that a pair becomes a
+   near miss at worst. It's also proved that no open claim's pairs or near misses change, and that
+   runs go only by whole dates, before the chosen one. That every unneeded date goes is only tested.
 8. **Nothing is proposed or confirmed against the records unless the clerk paired it by hand, and
-   her reason stays with the promise.** It's proved that each such pair in the queue carries her
-   reason, that none is confirmed without one, that a reason is never blank, and that no change to
-   the desk alters a promised pair's reason. It's proved that only pairing by hand makes or changes
-   a hand pair, and just when that's allowed. It goes, with its reason, only when its claim or its
-   item is removed. That the screens show the reason, and that no notice or printout has it, are
-   only tested.
-9. **An open claim's hand pair is never listed for disposal,** unless it's rejected or its find is
-   now before the journey. That's proved.
-10. **Removing finished records takes nothing that's open.** It's proved that a removal takes exactly
-    the finished records, with their questions, replies, rejections, releases and hand pairs, and
-    only if they're the ones that it was given as agreed. It's proved that no open claim, waiting
-    pickup or item on the shelf goes, that nothing is reopened or put back on the shelf, and that the
-    same items are on the disposal list and among each open claim's pairs and near misses. Their
-    order is only tested. It's proved that the page makes no such removal without a yes, which
-    rests on Stet's experimental model of a page. The counts that the clerk is shown, Undo, the
-    numbers of new records, and that no name, contact or words of a removed claim are left in the
-    browser's storage are only tested.
+   her reason stays with the promise.** That's proved, as is that a reason is never blank, and can't
+   be changed while the item is promised or after its handover. It's also proved that only pairing
+   by hand makes or changes a hand pair, and that one goes only when its claim or item is removed.
+   That no notice or printout has the reason is only tested.
+9. **An open claim's hand pair is never listed for disposal,** unless it's rejected, or a correction
+   has put the find before the journey. That's proved.
+10. **Removing finished records takes nothing that's open.** These are proved:
+    - Exactly the finished records go, with their questions, replies and decisions. If they're no
+      longer the ones that the clerk was asked about, nothing goes.
+    - No open claim, waiting pickup or item on the shelf goes, and nothing is reopened or put back
+      on the shelf.
+    - The disposal list, and each open claim's pairs and near misses, have the same items as before.
+    - Nothing is removed without a yes.†
 
-It's proved that the queue's list for a claim has exactly its near misses that aren't rejected or
-paired by hand, and that a search shows nothing that's off the shelf or from before the journey. For
-any later find, it's proved that the check which names the failed tests names none just when the
-pair is possible. Which tests are shown, which near misses are leads, what a search matches, and the
-order and the counts of both lists are only tested.
+    It's only tested that no name, contact or words of a removed claim are left in the browser's
+    storage, and that a new record doesn't get a removed one's number.
 
-It's also proved that the desk changes a claim, an item or a run only when one is added or
-corrected, or old runs or finished records are removed, and that adding runs invents none, and loses
-none but those that they replace. Each claim or item that's read from a file is proved to be picked
-for loading, on the desk already, or listed for a warning.
+These are proved as well:
 
-Everything else is only tested: reading files and forms, today's date, the wording of the notices,
-the list of what open claims keep from disposal, the drawings, saving, the rest of undo, and that
-the screens show what the rules return. The refusals, the queue with its near misses and leads,
-the pickups and the lists on the disposal screen are also compared with a plain model, on generated
-sequences of the clerk's steps.
+- The queue lists exactly a claim's near misses that aren't rejected or paired by hand.
+- A search shows nothing that's off the shelf, or was found before the journey. What it matches is
+  only tested.
+- An item found after the journey began is said to fail a test exactly when it isn't a possible
+  pair. Which tests are named is only tested.
+- A claim, an item or a run changes only when it's added, corrected or removed. Adding runs invents
+  none, and loses only those that they replace.
+- Each claim or item that's read from a file is picked for loading, is on the desk already, or is
+  counted in a warning.
+
+Everything else is only tested, such as the wording of the notices, the drawings, and the lists of
+what open claims keep from disposal. The refusals, the queue, the pickups and the disposal screen's
+lists are also compared with a plain model, on generated sequences of the clerk's steps.
 
 ## What the brief left open
 
