@@ -87,3 +87,87 @@ I saw each of these. README.md allows them, or doesn't say, but they could hurt 
 - **Only the first six rows that a file left out are named.** The rest are "And 3 more."
 - **A file with a run across October's clock change is refused whole,** as with
   `03:50 A > 03:05 B`, so that day's runs can't be loaded as they were written.
+
+## 9 January 2027, a second look, at 6e55ec6
+
+The code is as it was for the review above, so I didn't try its bugs again. I drove the released
+site in Chromium, and tried numbers, names and initials in details and replies, details that share a
+word with a description, downloading each file and loading it back, runs in another order or loaded
+again, a disposal selection under a search and another tab's new claim, odd holding periods,
+midnight in two time zones, bad addresses, shortcuts while typing, and double clicks through a
+dialog and on desks of up to 9,000 items. No proved rule broke. There are three bugs. Each begins
+from **Empty the desk**.
+
+### 1. A different serial number counts as a full match, so the page vouches for the wrong phone
+
+- **Input.** Load these two files. Ask Aino the drafted question, and save the reply
+  "IMEI 356938031177252", which is F-2's.
+
+      id,name,kind,color,description,date
+      C-1,Aino,phone,black,iPhone,2027-01-08
+
+      id,kind,color,description,date,time,other
+      F-1,phone,black,iPhone,2027-01-08,09:00,IMEI 356938035643809
+      F-2,phone,black,iPhone,2027-01-08,10:00,IMEI 356938031177252
+
+- **Right.** The reply doesn't have F-1's number, so that isn't counted or marked. SPEC.md's desk
+  holds "nearly identical phones", and those of one model often share an IMEI's first eight digits.
+- **Seen.** F-1 stays first, and says in green "The reply has 2 of its 2 key words". Both numbers
+  are marked as matching, just above **Confirm**. It's a full match without the word "IMEI" too.
+  So are the reply "Tel 0401299999" for "Tel 0401234567", "Johansson" for "Johanna", and "Матвей"
+  for "Мария". But the right number written as "040 123 4567" gets no credit for "0401234567".
+
+### 2. A claim that names the color can leave nothing to ask, though the detail is still secret
+
+- **Input.** Load these two files, and open the queue.
+
+      id,name,kind,color,description,date
+      C-1,Aino,gloves,red,Red wool gloves,2027-01-08
+
+      id,kind,color,description,date,time,marking
+      F-1,gloves,red,Wool,2027-01-08,09:00,Red reindeer
+
+- **Right.** The question about a marking is drafted. Nobody has mentioned a reindeer, and SPEC.md
+  says that a pair is shown "with an undisclosed detail to ask about".
+- **Seen.** Under "Red reindeer" it says "Already in a description, so it won’t be asked", and then
+  "There’s nothing more to ask about this item". There's no field for the clerk's own question
+  either, so she can only confirm or reject. The same goes for "Black gloves" and "Black star", and
+  for an item described as "Leather" that has a "Leather heart".
+
+### 3. For the initials A.S., the wrong initials are a full match and the right ones are none
+
+- **Input.** Load a claim for black gloves, and two pairs found that day: F-1 with the marking
+  "Initials M.K.", and F-2 with "Initials A.S.". Ask the drafted question, and save the reply
+  "My initials, P.R.". Undo that, and save "A.S." instead.
+- **Right.** "A.S." matches F-2 and puts it first, and P.R. doesn't match it. The letters are all
+  that only the owner would know.
+- **Seen.** For P.R., it says "After that reply, F-2 is the likeliest" and "The reply has 1 of its 1
+  key word". For A.S., F-1 stays first, and F-2 says "The reply has 0 of its 1 key word".
+
+### For the owner to decide
+
+I saw each of these. README.md allows them, or doesn't say, but they could hurt someone.
+
+- **An owner who writes in after her item is promised to someone else isn't noticed.** Gloves with a
+  red reindeer were waiting for Bo when Aino claimed some "With a red reindeer". Her claim and her
+  search found nothing, and Bo's pickup had no warning.
+- **Pickups doesn't show a promised item's details,** and nor does Records, so they can't be looked
+  up at the counter.
+- **Release all lets a lead go unseen.** Disposal shows neither details nor leads, so gloves that
+  were a lead in the queue looked like any other near miss, and were then listed.
+- **Half a match ranks with a whole one.** After the reply "A red reindeer", "Red star" stayed ahead
+  of "Red reindeer". "They are black" is shown in green for black gloves with a "Black reindeer".
+- **The clerk's own wording can give initials away.** "Does it say A.S.?" passes for "Initials
+  A.S.", and "Is it M K?" for "Initials MK".
+- **A lookalike can spoil the one question on a topic.** With "WhatsApp message from Mum" on another
+  phone's screen, the draft was "Could you tell us more?". After the reply, the screen couldn't be
+  asked about again. Nor can a saved reply be corrected after a reload.
+- **The queue shows no year.** An item dated 8.1.2026 by mistake was listed for disposal at once.
+  Beside its owner's claim for "Fri Jan 8", it read "Found before the journey" and "Thu Jan 8".
+- **A file of claims can load as found items.** With the columns "claimant" and "time", claim C-7
+  became gloves on the shelf. The green report named the ignored columns, but not the kind of file.
+- **A run loaded with a wrong start can't be taken out** while an open claim needs its date, other
+  than by Undo or starting over. The corrected file adds a second run, and the wrong one still
+  gives "Could have carried them".
+- **The order of the rows in a file of runs can change which pair is first,** when a tram fits a
+  journey twice.
