@@ -28,3 +28,16 @@ pub fn listed_from_queue(tab: BrowserTab) -> List<Text> {
   tab.click("Queue")
   ids
 }
+
+// Loads a file on the Records screen, and returns the report's lines.
+pub fn load_file(tab: BrowserTab, text: Str) -> List<Text> {
+  tab.add_file("a.csv", "text/csv", text.bytes)
+  tab.drop_files(css(".drop > span"), ["a.csv"])
+  tab.texts(css(".loader .alert p"))
+}
+
+// Presses "Empty the desk" or "Restore the sample" on the Records screen, and agrees.
+pub fn start_over(tab: BrowserTab, button: Str) {
+  tab.click(button)
+  tab.click("Start over")
+}

@@ -1,6 +1,6 @@
 import json
-import test_tabs { BrowserTab, TabStorageArea, css, open_tab }
-import ../helpers { listed_from_queue, open_desk }
+import test_tabs { BrowserTab, TabStorageArea, css, open_tab, wait }
+import ../helpers { listed_from_queue, load_file, open_desk, start_over }
 import ../rules/desk { Desk }
 import ../rules/examples { march_1 }
 import ../rules/finished
@@ -213,4 +213,62 @@ test "a removal leaves no copy behind of a desk that a later version saved" {
   tab.store(:local, "desk", json.encode(winter_desk()).replace(`"runs"`, `"later":1,"runs"`))
   remove(tab, "2026-11-11")
   expect has_records(tab, 4, 6) and not is_saved(tab, "Koski")
+}
+
+const claims_file = """
+  id,name,kind,color,date
+  C-1,Aino,gloves,black,2026-11-10
+  C-2,Bo,gloves,black,2026-11-10
+  """
+
+const items_file = """
+  id,kind,color,date,time
+  F-1,gloves,black,2026-11-10,09:00
+  F-5,phone,black,2026-11-10,09:00
+  """
+
+// Aino collects F-1, F-5 is disposed of, and all three records are removed.
+fn finish_and_remove() -> BrowserTab {
+  tab = open_desk(Desk(), address: "/records")
+  for file in [claims_file, items_file] { _ = load_file(tab, file) }
+  for label in ["Queue", "Confirm", "Pickups"] { tab.click(label) }
+  wait(1s)
+  for label in ["Hand over to Aino", "Disposal"] { tab.click(label) }
+  tab.click(css("tbody input"))
+  for label in ["Dispose of selected", "Dispose", "Records"] { tab.click(label) }
+  remove(tab, "2027-03-02")
+  tab
+}
+
+test "an old file brings back neither what has left the desk nor a removed claimant" {
+  tab = finish_and_remove()
+  tab.reload()
+  expect load_file(tab, "{items_file}\nF-2,gloves,black,2026-11-10,10:00")
+    == ["a.csv: Loaded 1 row. Left out 2 that were removed earlier."]
+  tab.click("Queue")
+  expect tab.texts(css(".claimant small")) == ["Black gloves · 1 pair"]
+  expect tab.is_visible("Is this Bo’s?") and tab.is_visible("Found · F-2")
+  expect listed_from_queue(tab) == []
+  tab.click("Records")
+  expect load_file(tab, claims_file) == [
+    "a.csv: Loaded 0 rows. Skipped 1 whose id is on the desk already. Left out 1 that was removed earlier.",
+  ]
+  expect is_saved(tab, "Bo") and not is_saved(tab, "Aino")
+}
+
+test "starting over forgets the removed ids" {
+  tab = finish_and_remove()
+  start_over(tab, each("Empty the desk", "Restore the sample"))
+  for file in [claims_file, items_file] { expect load_file(tab, file) == ["a.csv: Loaded 2 rows."] }
+}
+
+test "undoing the removal forgets its ids, and undoing a later change doesn't" {
+  tab = finish_and_remove()
+  start_over(tab, "Empty the desk")
+  tab.click("Undo")
+  expect load_file(tab, items_file)
+    == ["a.csv: Loaded 0 rows. Left out 2 that were removed earlier."]
+  for _ in 0..2 { tab.click("Undo") }
+  expect load_file(tab, items_file)
+    == ["a.csv: Loaded 0 rows. Skipped 2 whose id is on the desk already."]
 }
