@@ -66,6 +66,12 @@ pub type Desk {
   }
   claim every _, reason in @hand_pairs { not is_blank(reason) }
   // The rest are about changes, and cover any method that's added later.
+  // An item that has left the desk never comes back.
+  claim every method {
+    every id: ItemId {
+      if has_left(id, old @pickups, old @disposed) { has_left(id, @pickups, @disposed) }
+    }
+  }
   // An item that has been handed over stays with that claimant, until both are removed.
   claim every method except [remove_finished] {
     every id, pickup in old @pickups {
@@ -132,6 +138,17 @@ pub proof fn no_item_goes_to_two(desk: Desk) {
   claim every first, a in desk.pickups {
     every second, b in desk.pickups { first == second or a.item != b.item }
   }
+}
+
+// The desk knows that an item has been handed over or disposed of.
+spec fn has_left(id: ItemId, pickups: Map<LossId, Pickup>, disposed: Map<ItemId, Date>) -> Bool {
+  disposed.has(id)
+    or any _, pickup in pickups { pickup.item == id and pickup.collected is not none }
+}
+
+// Only what's on the shelf is proposed, promised or put on the desk, so none of that can happen.
+pub proof fn what_has_left_is_off_the_shelf(desk: Desk, id: ItemId) {
+  claim if has_left(id, desk.pickups, desk.disposed) { not desk.is_on_shelf(id) }
 }
 
 pub fn Desk.owner_of(self, item: Str) -> read LossId? { @owners.get(item) }
