@@ -23,7 +23,8 @@ It's written in Stet, whose pages are experimental. It has been tried only in Ch
   pair can become a near miss.
 - **A browser keeps about 5 MB,** which the sample's 200 runs a day fill in under three months. Old
   runs and finished records can be removed. An undo needs room too.
-- **A removed record isn't remembered,** so an old file that still has its row loads it as new.
+- **An id that's already forgotten stays forgotten.** If a record was removed before the desk kept
+  ids, or before starting over, an old file that still has its row loads it as new.
 - **A save can still be lost** if the browser is killed within a minute, or if two tabs save within
   a few milliseconds. What's typed and not yet saved or asked is lost on a reload.
 - **Undo can take back a handover** after asking, and an item that's promised but never collected is
@@ -82,7 +83,8 @@ These gaps apply to all the rules:
    - A promised item has a notice for its claimant, and isn't proposed again or disposed of. Neither
      it nor the claim can be corrected.
    - An item that's been handed over stays with that claimant, until both are removed as finished.
-     The desk then forgets it, so an old file can load it again (see Limits).
+   - An item that's been handed over or disposed of never returns to the shelf, even after it's
+     removed. No file brings back a removed claim or item (but see Limits).
    - Undo asks before it takes back a handover, a disposal or a question.† The rest of Undo, such as
      which desk it goes back to, is only tested.
 3. **Drafted questions never reveal the identifying detail.** It's proved that a draft is one of a
@@ -128,8 +130,8 @@ These gaps apply to all the rules:
 9. **An open claim's hand pair is never listed for disposal,** unless it's rejected, or a correction
    has put the find before the journey. That's proved.
 10. **Removing finished records takes nothing that's open.** These are proved:
-    - Exactly the finished records go, with their questions, replies and decisions. If they're no
-      longer the ones that the clerk was asked about, nothing goes.
+    - Exactly the finished records go, with their questions, replies and decisions, and their ids
+      are kept. If they're no longer the ones that the clerk was asked about, nothing goes.
     - No open claim, waiting pickup or item on the shelf goes, and nothing is reopened or put back
       on the shelf.
     - The disposal list, and each open claim's pairs and near misses, have the same items as before.
@@ -147,8 +149,8 @@ These are proved as well:
   pair. Which tests are named is only tested.
 - A claim, an item or a run changes only when it's added, corrected or removed. Adding runs invents
   none, and loses only those that they replace.
-- Each claim or item that's read from a file is picked for loading, is on the desk already, or is
-  counted in a warning.
+- Each claim or item that's read from a file is picked for loading, is on the desk already, is
+  counted in a warning, or was removed earlier and is counted as that.
 
 Everything else is only tested, such as the wording of the notices, the drawings, and the lists of
 what open claims keep from disposal. The refusals, the queue, the pickups and the disposal screen's
@@ -242,7 +244,10 @@ lists are also compared with a plain model, on generated sequences of the clerk'
   records would go, even as many, or one has been corrected, nothing is removed. Any other change
   in another tab is kept, and doesn't stop the removal. One Undo takes it back.
 - A new claim or item isn't given a removed one's number, which may be on a notice or a tag. So the
-  desk keeps the highest of each. A file can still use any id that isn't on the desk.
+  desk keeps the highest of each.
+- The desk keeps the ids of removed claims and items, and nothing else of them. A file's row with
+  such an id is left out, whatever else it says, and the report counts it as removed earlier. The
+  other rows load. Only undoing the removal, Empty the desk and Restore the sample forget the ids.
 - A record that's no longer on the desk can't be corrected, withdrawn or rejected, as from a form
   that was left open in another tab. Nor can that tab's Undo bring it back.
 - The browser may also hold a copy of an earlier desk that the page couldn't read, or read only in

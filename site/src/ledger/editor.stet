@@ -4,7 +4,7 @@ import text_search
 import widgets/combobox { Combobox }
 import widgets/dialog
 import widgets/toasts
-import ../rules/desk { Refusal }
+import ../rules/desk { Desk, Refusal }
 import ../rules/records { Color, Item, Kind, Loss, Topic }
 import ../rules/rows { BadCell, Row }
 import ../state
@@ -48,7 +48,20 @@ fn close(closed: Subject) {
 
 fn cell(column: Str) -> Text { @cells.get(column) else "" }
 
-fn next_id(prefix: Str, taken: [Text], highest_removed: u32) -> Text {
+fn next_id(added: Subject, desk: Desk) -> Text {
+  (prefix, taken, highest_removed) = match added {
+    :loss => (
+      records.loss_prefix,
+      desk.losses.keys() + desk.removed_losses.keys(),
+      desk.highest_removed_loss,
+    )
+    :item => (
+      records.item_prefix,
+      desk.items.keys() + desk.removed_items.keys(),
+      desk.highest_removed_item,
+    )
+  }
+
   var number = Int(max(records.highest_number(prefix, taken), highest_removed)) + 1
   while taken.has("{prefix}{number}") { number += 1 }
   "{prefix}{number}"
@@ -71,11 +84,7 @@ fn row_to_save(saved: Subject) -> Row {
 
 fn save(saved: Subject) {
   var row = row_to_save(saved)
-  id = row.get_or_insert("id", match saved {
-    :loss => next_id(records.loss_prefix, state.desk.losses.keys(), state.desk.highest_removed_loss)
-    :item => next_id(records.item_prefix, state.desk.items.keys(), state.desk.highest_removed_item)
-  })
-
+  id = row.get_or_insert("id", next_id(saved, state.desk))
   is_saved = put(saved, row) catch bad {
     @problem = bad
     return

@@ -78,8 +78,14 @@ fn refused(file: Str, problems: List<Text>) -> Outcome {
 
 fn summarize(batch: Batch, fresh: Batch) -> Text {
   var summary = "Loaded {fresh.size().with_noun("row", "rows")}."
-  if batch.size() > fresh.size() {
-    summary += " Skipped {batch.size() - fresh.size()} whose id is on the desk already."
+  removed = fresh.removed.size
+  skipped = batch.size() - fresh.size() - removed
+  if skipped > 0 {
+    summary += " Skipped {skipped} whose id is on the desk already."
+  }
+
+  if removed > 0 {
+    summary += " Left out {removed} that {if removed == 1 { "was" } else { "were" }} removed earlier."
   }
 
   if not batch.ignored_columns.is_empty() {

@@ -51,6 +51,9 @@ pub type Desk {
   // A removed record's number may be on a notice or a tag, so new ones are numbered above these.
   pub readonly highest_removed_loss: u32 = 0,
   pub readonly highest_removed_item: u32 = 0,
+  // An old file may still have a removed record's row, so its id is kept, and nothing else of it.
+  pub readonly removed_losses: Set<LossId> = Set(),
+  pub readonly removed_items: Set<ItemId> = Set(),
 }
   claim every id, loss in @losses { loss.id == id }
   claim every id, item in @items { item.id == id }
@@ -65,11 +68,15 @@ pub type Desk {
       and item.found >= loss.journey.earliest
   }
   claim every _, reason in @hand_pairs { not is_blank(reason) }
+  claim every id in @removed_losses { not @losses.has(id) }
+  claim every id in @removed_items { not @items.has(id) }
   // The rest are about changes, and cover any method that's added later.
   // An item that has left the desk never comes back.
   claim every method {
     every id: ItemId {
-      if has_left(id, old @pickups, old @disposed) { has_left(id, @pickups, @disposed) }
+      if has_left(id, old @pickups, old @disposed, old @removed_items) {
+        has_left(id, @pickups, @disposed, @removed_items)
+      }
     }
   }
   // An item that has been handed over stays with that claimant, until both are removed.
@@ -104,6 +111,9 @@ pub type Desk {
   claim every method except [release, remove_finished] { @released == old @released }
   claim every method except [withdraw, reopen, remove_finished] { @withdrawn == old @withdrawn }
   claim every method except [dispose, remove_finished] { @disposed == old @disposed }
+  claim every method except [remove_finished] {
+    @removed_losses == old @removed_losses and @removed_items == old @removed_items
+  }
   // Records change only when they're added, corrected or removed.
   claim every method except [put_loss, remove_finished] { identical(@losses, old @losses) }
   claim every method except [put_item, remove_finished] { identical(@items, old @items) }
@@ -140,24 +150,35 @@ pub proof fn no_item_goes_to_two(desk: Desk) {
   }
 }
 
-// The desk knows that an item has been handed over or disposed of.
-spec fn has_left(id: ItemId, pickups: Map<LossId, Pickup>, disposed: Map<ItemId, Date>) -> Bool {
-  disposed.has(id)
+// The desk knows that an item has been handed over or disposed of, even if its record is removed.
+spec fn has_left(
+  id: ItemId,
+  pickups: Map<LossId, Pickup>,
+  disposed: Map<ItemId, Date>,
+  removed: Set<ItemId>,
+) -> Bool {
+  removed.has(id)
+    or disposed.has(id)
     or any _, pickup in pickups { pickup.item == id and pickup.collected is not none }
 }
 
 // Only what's on the shelf is proposed, promised or put on the desk, so none of that can happen.
 pub proof fn what_has_left_is_off_the_shelf(desk: Desk, id: ItemId) {
-  claim if has_left(id, desk.pickups, desk.disposed) { not desk.is_on_shelf(id) }
+  claim if has_left(id, desk.pickups, desk.disposed, desk.removed_items) {
+    not desk.is_on_shelf(id)
+  }
 }
 
 pub fn Desk.owner_of(self, item: Str) -> read LossId? { @owners.get(item) }
 
 // Whether an item is still there to be claimed.
 pub fn Desk.is_on_shelf(self, id: Str) -> Bool {
-  claim result == (not @disposed.has(id) and every _, pickup in @pickups { pickup.item != id })
+  claim result
+    == (not @disposed.has(id)
+      and not @removed_items.has(id)
+      and every _, pickup in @pickups { pickup.item != id })
 
-  not @owners.has(id) and not @disposed.has(id)
+  not @owners.has(id) and not @disposed.has(id) and not @removed_items.has(id)
 }
 
 // Whether a claim is still in need of an item.
@@ -313,12 +334,12 @@ proof fn fewer_records_keep_secrets(
 
 // Adds a claim, or corrects the one that has its id.
 pub fn Desk.put_loss(edit self, loss: Loss) {
-  claim fails == (old @pickups).has(loss.id)
+  claim fails == ((old @pickups).has(loss.id) or (old @removed_losses).has(loss.id))
   claim every id: LossId {
     @losses.get(id) == if succeeds and id == loss.id { some(loss) } else { (old @losses).get(id) }
   }
 
-  if @pickups.has(loss.id) { fail Refusal.settled }
+  if @pickups.has(loss.id) or @removed_losses.has(loss.id) { fail Refusal.settled }
   @losses[loss.id] = loss
 }
 
@@ -383,6 +404,8 @@ pub fn Desk.remove_finished(edit self, before: Date, agreed: Finished) {
   @released.retain(pair => not going.takes(pair))
   @hand_pairs.retain((pair, _) => not going.takes(pair))
 
+  @removed_losses.extend(going.losses.keys())
+  @removed_items.extend(going.items.keys())
   highest_loss = records.highest_number(records.loss_prefix, going.losses.keys())
   highest_item = records.highest_number(records.item_prefix, going.items.keys())
   @highest_removed_loss = max(@highest_removed_loss, highest_loss)

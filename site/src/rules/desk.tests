@@ -158,6 +158,17 @@ test "a desk that was saved before there were hand pairs still opens" {
 }
 
 test "a desk that was saved before records could be removed still opens" {
-  saved = json.encode(busy_desk()).replace(`,"highest_removed_loss":0,"highest_removed_item":0`, "")
+  saved = without_removed_ids(busy_desk())
+    .replace(`,"highest_removed_loss":0,"highest_removed_item":0`, "")
   expect not saved.contains("removed") and json.try_decode<Desk>(saved) == busy_desk()
+}
+
+fn without_removed_ids(desk: Desk) -> Text {
+  json.encode(desk).replace(`,"removed_losses":[],"removed_items":[]`, "")
+}
+
+test "a desk that was saved before removed ids were kept still opens, with its highest numbers" {
+  desk = Desk { ..busy_desk(), highest_removed_loss: 7, highest_removed_item: 9 }
+  saved = without_removed_ids(desk)
+  expect not saved.contains("removed_items") and json.try_decode<Desk>(saved) == desk
 }

@@ -70,6 +70,7 @@ spec fn is_before(date: Date?, before: Date) -> Bool {
 }
 
 // The finished records have gone, with all that was said or decided about them, and nothing else.
+// Only their ids are kept.
 pub spec fn is_removal(was: Desk, now: Desk, before: Date) -> Bool {
   (every id: LossId {
     if loss_goes(was, id, before) {
@@ -93,6 +94,12 @@ pub spec fn is_removal(was: Desk, now: Desk, before: Date) -> Bool {
       } else {
         is_decided_alike(was, now, pair)
       }
+    })
+    and (every id: LossId {
+      now.removed_losses.has(id) == (was.removed_losses.has(id) or loss_goes(was, id, before))
+    })
+    and (every id: ItemId {
+      now.removed_items.has(id) == (was.removed_items.has(id) or item_goes(was, id, before))
     })
     and now.questions == was.questions.filter(it => not loss_goes(was, it.loss, before))
     and identical(now.runs, was.runs)

@@ -66,6 +66,8 @@ type Model {
   withdrawn: List<Int> = [],
   collected: List<Int> = [],
   gone: List<Int> = [],
+  removed_losses: List<Int> = [],
+  removed_items: List<Int> = [],
 }
 
 fn Model.is_free(self, item: Int) -> Bool {
@@ -146,8 +148,8 @@ fn Model.is_listed(self, item: Int) -> Bool {
 fn Model.allows(self, step: Step) -> Bool {
   match step {
     :load_run(_, _) | :reconsider(_, _) | :reopen(_) | :remove(_) | :reload => true
-    :lose(loss, _) => not @promised.has(loss)
-    :find(item, _, _, _, _) => @is_free(item)
+    :lose(loss, _) => not @promised.has(loss) and not @removed_losses.has(loss)
+    :find(item, _, _, _, _) => @is_free(item) and not @removed_items.has(item)
     :release(loss, item) => @is_near_miss(loss, item)
     :pair(loss, item, reason) =>
       reason != 2 and @is_searching(loss) and @is_free(item) and @is_found_in_time(loss, item)
@@ -205,6 +207,8 @@ fn Model.remove(edit self, before: Cutoff) {
     items = @gone + @collected.map(loss => @promised[loss])
   }
 
+  @removed_losses.extend(losses)
+  @removed_items.extend(items)
   for loss in losses {
     @earliest.swap_remove(loss)
     @promised.swap_remove(loss)

@@ -34,13 +34,15 @@ pub fn Sheet.lines(self, desk: Desk) -> List<List<Text>> {
   [@columns()] + written.map(row => row.values())
 }
 
-// What one file holds. `clashes` are the ids of rows that the clerk has to be told were left out.
+// What one file holds. `clashes` and `removed` are the ids of rows that the clerk has to be told
+// were left out.
 pub data Batch {
   losses: List<Loss> = [],
   items: List<Item> = [],
   runs: List<Run> = [],
   ignored_columns: List<Text> = [],
   clashes: List<Text> = [],
+  removed: List<Text> = [],
 }
 
 pub data BadFile { problems: List<Text> }
@@ -116,29 +118,44 @@ fn Batch.add(edit self, sheet: Sheet, row: Row) -> Text fails BadCell {
   }
 }
 
-// A record whose id is on the desk already is left out, so that a file never overwrites one.
+// A record whose id is on the desk already is left out, so that a file never overwrites one. So is
+// one whose id has been removed, so that a file never brings one back.
 pub fn Batch.new_to(self, desk: Desk) -> Batch {
   // No row goes missing. It's loaded, or it's on the desk just as written, or it's reported.
   claim every loss in @losses {
-    result.losses.has(loss) or desk.losses.get(loss.id) == loss or result.clashes.has(loss.id)
+    result.losses.has(loss)
+      or desk.losses.get(loss.id) == loss
+      or result.clashes.has(loss.id)
+      or (desk.removed_losses.has(loss.id) and result.removed.has(loss.id))
   }
 
   claim every item in @items {
-    result.items.has(item) or desk.items.get(item.id) == item or result.clashes.has(item.id)
+    result.items.has(item)
+      or desk.items.get(item.id) == item
+      or result.clashes.has(item.id)
+      or (desk.removed_items.has(item.id) and result.removed.has(item.id))
   }
 
-  claim every loss in result.losses { @losses.has(loss) and not desk.losses.has(loss.id) }
-  claim every item in result.items { @items.has(item) and not desk.items.has(item.id) }
+  claim every loss in result.losses {
+    @losses.has(loss) and not desk.losses.has(loss.id) and not desk.removed_losses.has(loss.id)
+  }
+
+  claim every item in result.items {
+    @items.has(item) and not desk.items.has(item.id) and not desk.removed_items.has(item.id)
+  }
+
   claim result.runs == @runs
 
   losses = @losses.filter(loss => desk.losses.get(loss.id) != loss)
   items = @items.filter(item => desk.items.get(item.id) != item)
   Batch {
     ..self,
-    losses: losses.filter(loss => not desk.losses.has(loss.id)),
-    items: items.filter(item => not desk.items.has(item.id)),
+    losses: losses.filter(it => not desk.losses.has(it.id) and not desk.removed_losses.has(it.id)),
+    items: items.filter(it => not desk.items.has(it.id) and not desk.removed_items.has(it.id)),
     clashes: losses.filter(loss => desk.losses.has(loss.id)).map(loss => loss.id)
       + items.filter(item => desk.items.has(item.id)).map(item => item.id),
+    removed: losses.filter(loss => desk.removed_losses.has(loss.id)).map(loss => loss.id)
+      + items.filter(item => desk.removed_items.has(item.id)).map(item => item.id),
   }
 }
 

@@ -1,4 +1,6 @@
 import ./examples { busy_desk, found_gloves, january, lost_gloves, on }
+import ./finished
+import ./november { date, winter_desk }
 
 test "a sheet's lines are in the order of its header, and leave out what's settled" {
   var desk = busy_desk()
@@ -55,4 +57,13 @@ test "any text under a header is either read or refused" (text: Text) {
     expect not bad.problems.is_empty()
     return
   }
+}
+
+test "a removed id is left out whatever its row says, but a claim's id doesn't bar an item" {
+  var desk = winter_desk()
+  desk.remove_finished(date("2026-11-21"), finished.find(desk, date("2026-11-21")))
+  items = ["F-1", "C-1"].map(id => found_gloves(id, "", on(5, "12:00")))
+  batch = Batch { losses: [lost_gloves("C-5"), lost_gloves("F-1")], items }
+  expect batch.new_to(desk)
+    == Batch { losses: [lost_gloves("F-1")], items: [items[1]], removed: ["C-5", "F-1"] }
 }
