@@ -1,0 +1,146 @@
+// Draws details and what's said of them, and follows each through the queue.
+import ./desk { Desk }
+import ./examples { black_gloves }
+import ./further
+import ./november { marked_desk, nov }
+import ./questions
+import ./queue
+import ./records { Look }
+
+data Judgment { matched: Size, total: Size, vouches: Bool }
+
+// F-2 has the marking, and comes second unless it's lifted. F-3 has it too, and is a near miss.
+fn desk_with(marking: Str, lost: Look, found: Look) -> Desk {
+  var desk = marked_desk(["Zigzag", marking, marking], lost: lost, found: found)
+  var late = copy desk.items["F-3"]
+  late.found = nov(20, "09:00")
+  desk.put_item(late)
+  desk
+}
+
+// Whether the pair is lifted, the near miss is shown as a lead, and it's counted as one.
+fn effects(desk: Desk) -> List<Bool> {
+  case = queue.cases(desk)[0]
+  is_lead = further.near_misses(desk, case.loss)[0].is_lead()
+  [case.pairs[0].item.id == "F-2", is_lead, case.lead_count == 1]
+}
+
+// Being green, lifting a pair and making a lead go together, in a reply or in a description.
+fn judge(
+  marking: Str,
+  said: Str,
+  lost: Look = black_gloves(),
+  found: Look = black_gloves(),
+) -> Judgment {
+  var desk = desk_with(marking, lost, found)
+  desk.ask("C-1", :marking, "Anything else?")
+  desk.record_reply("C-1", :marking, said)
+  item = desk.items["F-2"]
+  echo = questions.echo(item.details[0], item, said)
+  described = desk_with(marking, Look { ..lost, description: said }, found)
+  expect effects(desk) + effects(described) == List.filled(6, echo.is_strong())
+  Judgment { matched: echo.matched.size, total: echo.total, vouches: echo.is_strong() }
+}
+
+fn is_refused(marking: Str, question: Str) -> Bool {
+  questions.giveaway(question, marked_desk([marking]).items.values()) is not none
+}
+
+table Joint | text: Str {
+  tight     | ""
+  space     | " "
+  hyphen    | "-"
+  hard      | "\u{a0}"
+  thin      | "\u{202f}"
+  dash      | "–"
+  both      | " - "
+}
+
+// With just two digits, two numbers are often the same or nearly so.
+type Digit = Int where 0 <= it <= 1
+type Digits = List<Digit> where it.size <= 8
+
+fn grouped(digits: Str, joints: [Joint]) -> Text {
+  var text = ""
+  for i, digit in digits.bytes {
+    if i > 0 { text += (joints.get(i - 1) else Joint.tight).text }
+    text.push(digit)
+  }
+
+  text
+}
+
+// Two numbers that begin alike, as the IMEIs of one model do.
+fn numbers(start: Digits, first_end: Digits, second_end: Digits) -> (Text, Text) {
+  write = (start + first_end, start + second_end)
+  ("4{write.0.map(it => "{it}").join("")}", "4{write.1.map(it => "{it}").join("")}")
+}
+
+test "a number matches just the same digits, and two long ones that differ vouch for nothing" (
+  start: Digits,
+  first_end: Digits,
+  second_end: Digits,
+  written: List<Joint>,
+  typed: List<Joint>,
+) {
+  (recorded, other) = numbers(start, first_end, second_end)
+  said = each(recorded, other)
+  is_same = said == recorded
+  expect judge("Moose, IMEI {grouped(recorded, written)}", "IMEI {grouped(said, typed)}, a moose")
+    == Judgment {
+      matched: if is_same { 3 } else { 2 },
+      total: 3,
+      vouches: is_same or recorded.size < 5 or said.size < 5,
+    }
+}
+
+test "no question has a detail's number, however either is grouped and whatever is beside it" (
+  digits: Digits,
+  written: List<Joint>,
+  typed: List<Joint>,
+) {
+  number = numbers(digits, [], []).0
+  (before, after) = each(("", ""), ("no.", "x"), ("358 ", ""), ("", " 2 times"))
+  expect is_refused(
+    "Tel {grouped(number, written)}",
+    "Is it {before}{grouped(number, typed)}{after}?",
+  )
+}
+
+// A letter takes one, two, three or four bytes. No word of these is filler, or has an ending.
+table Alphabet | letters: Str {
+  latin        | "kl"
+  greek        | "κλ"
+  cyrillic     | "кл"
+  georgian     | "კლ"
+  gothic       | "𐌺𐌻"
+}
+
+fn spelled(alphabet: Alphabet, places: [Digit]) -> Text {
+  letters = alphabet.letters.chars.list()
+  places.map(place => "{letters[place]}").join("")
+}
+
+test "two words match if they share five first letters, or one is the other's first four" (
+  start: Digits,
+  first_end: Digits,
+  second_end: Digits,
+) {
+  (first, second) = (start + [0] + first_end, start + [0] + second_end)
+  length = min(min(first.size, second.size), 5)
+  is_alike = first == second or (length >= 4 and first[..length] == second[..length])
+  alphabet = each(Alphabet.all)
+  expect judge(spelled(alphabet, first), spelled(alphabet, second)).vouches == is_alike
+}
+
+test "a question that only begins like a detail's word or number is refused all the same" {
+  (marking, question) = each(("Мария", "Is it Матвей?"), ("0401234567", "Is it 0401299999?"))
+  expect is_refused(marking, question)
+}
+
+test "descriptions that only begin alike pair two kinds all the same" {
+  (lost, found) = each(("Матвей", "Мария"), ("0401299999", "0401234567"), ("040 999", "040 123"))
+  other = Look { kind: :other, color: :black, description: found }
+  desk = marked_desk(["Zigzag"], lost: black_gloves(description: lost), found: other)
+  expect queue.cases(desk)[0].pairs.size == 1
+}
