@@ -31,6 +31,9 @@ It's written in Stet, whose pages are experimental. It has been tried only in Ch
   never listed.
 - **The check on a reworded question can't be complete** (see rule 3), and an item that comes in
   later, or is paired by hand, may have a detail that a question has used.
+- **Words that begin with the same five letters match,** so "Johansson" gets credit for "Johanna".
+- **Two numbers with just a space between them are read as one,** as in "IMEI 356938035643809 64GB".
+  A comma keeps them apart.
 - **A question is asked, and its reply typed in, only beside a pair.** For a claim that has none,
   pair a near miss by hand or reconsider a pair first.
 - **The hour that repeats in October counts as one.** A file with a run across the change is
@@ -206,6 +209,22 @@ lists are also compared with a plain model, on generated sequences of the clerk'
   a ride and a later find may go, so a pair's story can then leave out those runs.
 - Times are as the clock showed them, so the hour that repeats in October counts as one.
 
+## Judging a reply
+
+- A reply is green, and lifts its pair, if it has at least half of a detail's key words and doesn't
+  contradict it. A claim's description lifts a pair in the same way, by less.
+- Words match if they begin with the same five letters, in any alphabet. A word of four letters
+  matches any that begins with it, and one of three only its usual English endings.
+- A number is one key word, and matches only the very same digits, however spaces or hyphens group
+  them. Anything else between digits, such as a line break, begins a new number.
+- If a detail and a reply both have numbers of five digits or more, and share none, the reply
+  *contradicts* the detail. Whatever else they share, it then isn't green, lifts no pair and makes
+  no lead, and the page says why. That goes for a claim's description too.
+- A question is refused if it has a detail's number or one of its groups, even among other numbers.
+- The check on a question, and the word in common that pairs two kinds, compare more loosely, which
+  errs toward refusing and toward pairing. There, two words or numbers are alike if they begin with
+  the same five bytes.
+
 ## Looking further, and pairing by hand
 
 - *Before the journey* means before the window's start. An item that was found after that, but
@@ -213,8 +232,9 @@ lists are also compared with a plain model, on generated sequences of the clerk'
 - The queue shows a claim's unrejected near misses, even those that are released or not overdue.
   Leads come first. Otherwise they go by the time found and then by id, compared as text.
 - A near miss is a *lead* if the claim's description, or any one reply on any topic, has at least
-  half the key words of one of its details. A word that a question has used is left out, even when
-  the description is compared. A claim with a lead and no pair is "Worth a look".
+  half the key words of one of its details, and doesn't contradict that detail. A word that a
+  question has used is left out, even when the description is compared. A claim with a lead and no
+  pair is "Worth a look".
 - A search splits what's typed at its spaces. An item on the shelf matches if each word is within
   its id, kind, color, description or a detail, ignoring capitals and accents. The kind "other" also
   goes by "object". The first 50 are shown, in the same order but with no leads first. The rest are

@@ -4,7 +4,7 @@ import ../rules/minutes { Minute }
 import ../rules/pairing { Miss }
 import ../rules/records { Item, Look }
 import ../rules/runs { Journey }
-import ../rules/words
+import ../rules/terms { Term }
 
 // Such as "Thu Jan 7".
 pub fn day(minute: Minute) -> Text {
@@ -59,9 +59,8 @@ pub view LineBadge(line: Str) {
 }
 
 // Draws a text with some of its words marked.
-pub view Marked(text: Str, marked: [Text]) {
-  for i, piece in text.split(' ').list() key i {
-    if i > 0 { " " }
-    if words.found_in(marked, piece).is_empty() { {piece} } else { <mark>{piece}</mark> }
+pub view Marked(text: Str, marked: [Term]) {
+  for i, stretch in terms.mark(text, marked) key i {
+    if stretch.is_marked { <mark>{stretch.text}</mark> } else { {stretch.text} }
   }
 }

@@ -3,8 +3,9 @@ import ../ledger/editor { CorrectButton }
 import ../parts/labels { LineBadge, Marked }
 import ../parts/thing { Thing }
 import ../rules/records { Item, Loss }
+import ../rules/terms { Term }
 
-pub view LossCard(loss: Loss, marked: [Text] = []) {
+pub view LossCard(loss: Loss, marked: [Term] = []) {
   <article class="panel loss" aria-label="The claim">
     <header>
       <hgroup>
@@ -23,7 +24,7 @@ pub view LossCard(loss: Loss, marked: [Text] = []) {
   </article>
 }
 
-pub view ItemTag(item: Item, marked: [Text]) {
+pub view ItemTag(item: Item, marked: [Term]) {
   <article class="panel tag" aria-label="The item">
     <header>
       <hgroup>

@@ -4,6 +4,7 @@ import ../parts/labels { Failures, Marked }
 import ../parts/thing { Thing }
 import ../rules/further { Match, Matches, NearMiss }
 import ../rules/records { Item, Loss }
+import ../rules/terms { Term }
 import ../state
 import ./by_hand { PairButton }
 
@@ -137,7 +138,7 @@ view MatchRow(loss: Loss, found: Match) {
   </li>
 }
 
-view About(item: Item, marked: [Text] = []) {
+view About(item: Item, marked: [Term] = []) {
   <p class="what"><b class="code">{item.id}</b> " · {labels.describe(item.look)}"</p>
   <p class="muted where">"{labels.place(item)} · {labels.moment(item.found)}"</p>
   for i, detail in item.details key i {

@@ -41,8 +41,10 @@ test "an IMEI puts its own phone first, and doesn't vouch for one that begins al
   tab = after_reply(desk, "IMEI 356938031177252")
   expect verdict(tab) == "F-2: 2 of its 2, green"
   expect marks(tab) == ["IMEI", "356938031177252", "IMEI", "356938031177252"]
+  expect tab.count(css(".secret .check")) == 0
   tab.click("Next pair")
   expect verdict(tab) == "F-1: 1 of its 2" and marks(tab) == ["IMEI", "IMEI"]
+  expect tab.texts(css(".secret .check")) == ["But it gives a different number."]
 }
 
 test "a reply with no number doesn't contradict one" {

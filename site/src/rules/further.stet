@@ -4,13 +4,14 @@ import unicode
 import ./desk { Desk }
 import ./pairing { Miss, Trail }
 import ./possible
-import ./questions { Saying }
+import ./questions { Clue, Saying }
 import ./records { Item, ItemId, Loss }
+import ./terms { Term }
 
 const most_shown = 50
 
 // Something that a claimant said, and the key words of an item's details that it has.
-pub data Lead { said: Text, words: List<Text> }
+pub data Lead { said: Text, words: List<Term> }
 
 pub data NearMiss { item: Item, failed: Miss, leads: List<Lead> }
 
@@ -40,7 +41,7 @@ pub fn near_misses(desk: Desk, loss: Loss) -> List<NearMiss> {
 
     proof pairing.finds_near_misses(loss, item, desk.runs)
     failed = open_miss(desk, loss, trail, item) else continue
-    found.push(NearMiss { item, failed, leads: leads(key_words_of(item), said) })
+    found.push(NearMiss { item, failed, leads: leads(clues_of(item), said) })
   }
 
   found.sorted_by(it => (not it.is_lead(), it.item.found, it.item.id))
@@ -65,14 +66,17 @@ pub fn rejected_misses(desk: Desk, loss: Loss) -> List<Item> {
 
 // The key words of each item on the shelf, by detail, and the items that have each. Every decision
 // counts every claim's leads again, which would be slow if each claim read each near miss.
-pub type ShelfWords { of_item: Map<ItemId, List<List<Text>>>, items_with: Map<Text, List<ItemId>> }
+pub type ShelfWords { of_item: Map<ItemId, List<Clue>>, items_with: Map<Term, List<ItemId>> }
 
 pub fn ShelfWords.new(desk: Desk) -> ShelfWords {
   var shelf = ShelfWords { of_item: Map(), items_with: Map() }
   for id, item in desk.items {
     if not desk.is_on_shelf(id) { continue }
-    details = key_words_of(item)
-    for word in details.flat_map(it => it) { shelf.items_with.get_or_insert(word, []).push(id) }
+    details = clues_of(item)
+    for word in details.flat_map(it => it.key_words) {
+      shelf.items_with.get_or_insert(word, []).push(id)
+    }
+
     shelf.of_item[id] = details
   }
 
@@ -100,9 +104,7 @@ fn open_miss(desk: Desk, loss: Loss, trail: Trail, item: Item) -> Miss? {
   if desk.is_on_shelf(item.id) and not desk.is_rejected(loss.id, item.id) { miss } else { none }
 }
 
-fn key_words_of(item: Item) -> List<List<Text>> {
-  item.details.map(detail => questions.key_words(detail, item))
-}
+fn clues_of(item: Item) -> List<Clue> { item.details.map(detail => Clue(detail, item)) }
 
 fn all_said(desk: Desk, loss: Loss) -> List<Saying> {
   asked = desk.questions_to(loss.id)
@@ -110,9 +112,9 @@ fn all_said(desk: Desk, loss: Loss) -> List<Saying> {
   ([loss.look.description] + replies).map(text => Saying(text, asked))
 }
 
-fn leads(details: [List<Text>], said: [Saying]) -> List<Lead> {
+fn leads(details: [Clue], said: [Saying]) -> List<Lead> {
   said.filter_map(saying => {
-    echoes = details.map(key_words => saying.echo(key_words))
+    echoes = details.map(clue => saying.echo(clue))
     words = echoes.filter(echo => echo.is_strong()).flat_map(echo => echo.matched)
     if words.is_empty() { none } else { Lead { said: saying.text, words } }
   })

@@ -6,8 +6,9 @@ import ./records { Detail, Look, Topic }
 // Aino's near misses, each with the words that make it a lead.
 fn ainos(desk: Desk) -> List<Text> {
   loss = desk.losses.get("C-1") else panic("she has a claim")
-  near_misses(desk, loss)
-    .map(it => ([it.item.id] + it.leads.flat_map(lead => lead.words)).join(" "))
+  near_misses(desk, loss).map(
+    it => ([it.item.id] + it.leads.flat_map(lead => lead.words).map(word => word.text)).join(" ")
+  )
 }
 
 fn exchange(edit desk: Desk, topic: Topic, reply: Text, question: Text = "Anything else?") {

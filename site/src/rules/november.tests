@@ -116,9 +116,20 @@ pub fn winter_desk() -> Desk {
 
 // Aino lost something on the 10th, and gave no times. One with each marking was found that day, F-1
 // at 09:00 and F-2 at 10:00. No runs are loaded.
-pub fn marked_desk(markings: [Str], lost: Look = black_gloves(), found: Look = black_gloves()) -> Desk {
+pub fn marked_desk(
+  markings: [Str],
+  lost: Look = black_gloves(),
+  found: Look = black_gloves(),
+) -> Desk {
   var desk = Desk()
-  journey = Journey { line: "", from: "", to: "", earliest: nov(10, "00:00"), latest: nov(10, "23:59") }
+  journey = Journey {
+    line: "",
+    from: "",
+    to: "",
+    earliest: nov(10, "00:00"),
+    latest: nov(10, "23:59"),
+  }
+
   desk.put_loss(Loss { id: "C-1", name: "Aino", contact: "", look: lost, journey })
   for i, marking in markings {
     desk.put_item(Item { ..marked_gloves("F-{i + 1}", "", "{9 + i}:00", marking), look: found })

@@ -108,13 +108,9 @@ fn Trail.rules_out(self, vehicle: Str) -> Bool {
   not vehicle.is_empty() and not @rides.is_empty() and @vehicles_known.has(vehicle)
 }
 
-// Returns the words that two looks share, beyond their colors and a kind that both are filed under.
+// Returns the words that looks of two kinds share, beyond their colors.
 pub fn shared_words(a: Look, b: Look) -> List<Text> {
-  if a.kind != b.kind {
-    return words.found_in(words.telling(names(a, b)), names(b, a))
-  }
-
-  words.found_in(words.telling(a.description, known: "{a.title()} {b.title()}"), b.description)
+  words.found_in(words.telling(names(a, b)), names(b, a))
 }
 
 // All that a thing is called, in a pair of two kinds. A word that only begins like one of their

@@ -2,6 +2,7 @@
 import text_search
 import ./desk { Question }
 import ./records { Detail, Item, Loss, Topic }
+import ./terms { Term, Wording }
 import ./words
 
 // No wording has a hole for a detail to go in. Each topic has a second in other words, in case a
@@ -60,29 +61,39 @@ pub fn giveaway(question: Str, items: [Item]) -> Text? {
       any detail in item.details {
         (secret == detail.text and text_search.contains(question, secret))
           or (words.split(detail.text).has(secret)
-            and words.has_like(words.split(question), secret))
+            and (words.has_like(words.split(question), secret)
+              or Wording(question).has_digits(secret)))
+          or any term in terms.split(detail.text) {
+            secret == term.text and Wording(question).shows(term)
+          }
       }
     }
   }
 
-  asked = words.split(question)
+  (asked, wording) = (words.split(question), Wording(question))
   for item in items {
     for detail in item.details {
-      if hint(question, asked, detail, item) is some(secret) { return secret }
+      if hint(question, asked, wording, detail, item) is some(secret) { return secret }
     }
   }
 
   none
 }
 
-// `asked` is the question's words.
-fn hint(question: Str, asked: [Text], detail: Detail, item: Item) -> Text? {
-  claim if result is none and asked == words.split(question) {
+// `asked` and `wording` are the question, as it's read for words and for whole numbers.
+fn hint(question: Str, asked: [Text], wording: Wording, detail: Detail, item: Item) -> Text? {
+  claim if result is none
+      and asked == words.split(question)
+      and wording.terms == terms.split(question) {
     keeps_secret(question, detail, item)
   }
 
-  if secret_words(detail, item).first_where(word => words.has_like(asked, word)) is some(word) {
-    return word
+  for word in secret_words(detail, item) {
+    if words.has_like(asked, word) or wording.has_digits(word) { return word }
+  }
+
+  for term in terms.split(detail.text) {
+    if term.sort != :word and wording.shows(term) { return term.text }
   }
 
   if quotes(question, asked, detail) { detail.text } else { none }
@@ -92,13 +103,16 @@ pub spec fn keeps_secrets(question: Str, item: Item) -> Bool {
   every detail in item.details { keeps_secret(question, detail, item) }
 }
 
-// The question has neither the detail's text, nor any word of it but filler and the item's own
-// kind. A text of one or two letters may be inside a longer word.
+// The question has neither the detail's text, nor its numbers, nor any word of it but filler and
+// the item's own kind. A text of one or two letters may be inside a longer word.
 spec fn keeps_secret(question: Str, detail: Detail, item: Item) -> Bool {
   noun = item.look.kind.noun
   is_inside_a_word = text_search.fold(detail.text).size <= 2
     and every word in words.split(detail.text) { not words.split(question).has(word) }
   (is_inside_a_word or not text_search.contains(question, detail.text))
+    and (every term in terms.split(detail.text) {
+      term.sort == :word or not terms.split(question).has(term)
+    })
     and every word in words.split(detail.text) {
       not words.split(question).has(word)
         or words.is_filler(word)
@@ -115,9 +129,8 @@ pub fn given_away(detail: Detail, item: Item, asked: [Question]) -> Text? {
   }
 
   for question in asked {
-    if hint(question.text, words.split(question.text), detail, item) is some(secret) {
-      return secret
-    }
+    text = question.text
+    if hint(text, words.split(text), Wording(text), detail, item) is some(secret) { return secret }
   }
 
   none
@@ -151,37 +164,52 @@ pub fn draft(topic: Topic, items: [Item]) -> Text? {
 }
 
 // How much of a detail someone's words cover.
-pub data Echo { matched: List<Text>, total: Size }
+pub data Echo { matched: List<Term>, total: Size, contradicts: Bool = false }
 
 // Anyone can repeat what they were asked, so the words of those questions are left out.
 pub fn echo(detail: Detail, item: Item, said: Str, asked: [Question] = []) -> Echo {
-  claim every word in result.matched {
-    every question in asked { not words.split(question.text).has(word) }
+  claim every term in result.matched {
+    every question in asked { not terms.split(question.text).has(term) }
   }
 
-  Saying(said, asked).echo(key_words(detail, item))
+  // A number gets credit only for the very same digits.
+  claim every term in result.matched { term.sort != :number or terms.split(said).has(term) }
+
+  Saying(said, asked).echo(Clue(detail, item))
 }
 
-pub fn key_words(detail: Detail, item: Item) -> List<Text> {
-  words.telling(detail.text, known: item.look.kind.noun)
+// A detail, split once to compare with many sayings.
+pub type Clue { pub readonly key_words: List<Term>, identifying: List<Term> }
+
+pub fn Clue.new(detail: Detail, item: Item) -> Clue {
+  all = terms.split(detail.text)
+  Clue {
+    key_words: terms.telling(all, known: terms.split(item.look.kind.noun)),
+    identifying: all.filter(term => term.is_identifying()),
+  }
 }
 
 // Something that was said, and the questions before it, split once to compare with many details.
-pub type Saying { pub readonly text: Text, said: List<Text>, asked: List<Text> }
+pub type Saying { pub readonly text: Text, said: List<Term>, asked: List<Wording> }
 
 pub fn Saying.new(text: Str, asked: [Question]) -> Saying {
-  Saying { text, said: words.split(text), asked: asked.flat_map(it => words.split(it.text)) }
+  Saying { text, said: terms.split(text), asked: asked.map(it => Wording(it.text)) }
 }
 
-pub fn Saying.has(self, word: Str) -> Bool { words.has_like(@said, word) }
+pub fn Saying.has(self, term: Term) -> Bool { terms.has_like(@said, term) }
 
-pub fn Saying.echo(self, of_detail: [Text]) -> Echo {
-  telling = of_detail.filter(word => not words.has_like(@asked, word))
-  Echo { matched: telling.filter(word => @has(word)), total: telling.size }
+pub fn Saying.echo(self, clue: Clue) -> Echo {
+  telling = clue.key_words.filter(term => not @asked.any(question => question.shows(term)))
+  contradicts = not clue.identifying.is_empty()
+    and @said.any(term => term.is_identifying())
+    and not clue.identifying.any(term => @has(term))
+  Echo { matched: telling.filter(term => @has(term)), total: telling.size, contradicts }
 }
 
 // People rarely use the clerk's words, so half of them is a lot.
-pub fn Echo.is_strong(self) -> Bool { not @matched.is_empty() and 2 * @matched.size >= @total }
+pub fn Echo.is_strong(self) -> Bool {
+  not @contradicts and not @matched.is_empty() and 2 * @matched.size >= @total
+}
 
 // Asking proves nothing if the claim, the item's public description or an earlier question already
 // has the answer.

@@ -152,5 +152,5 @@ test "a reply gets credit for its own words, and none for a question's" {
   item = found_gloves("F-1", "401", on(4, "12:00"))
   earlier = [asked(:extras, "Any REINDEERS?"), asked(:marking, "Is it red?")]
   expect echo(item.details[0], item, "A red reindeer, on the cuff", asked: earlier)
-    == Echo { matched: ["cuff"], total: 2 }
+    == Echo { matched: terms.split("cuff"), total: 2 }
 }

@@ -5,11 +5,12 @@ import ./minutes
 import ./pairing { Finding, Miss, Trail }
 import ./possible
 import ./questions
-import ./records { Detail, Item, Loss }
+import ./records { Detail, Item, Look, Loss }
 import ./runs { Ride }
+import ./terms { Term }
 
 // An item that could be a claimant's. `ride` is none if its vehicle couldn't be followed.
-pub data Pair { item: Item, ride: Ride?, shared_words: List<Text>, score: Int, by_hand: ByHand? }
+pub data Pair { item: Item, ride: Ride?, shared_words: List<Term>, score: Int, by_hand: ByHand? }
 
 // Why the clerk made a pair, and the tests that it fails now.
 pub data ByHand { reason: Text, failed: List<Miss> }
@@ -112,10 +113,24 @@ fn pair_up(desk: Desk, loss: Loss, item: Item, trail: Trail, asked: [Question]) 
     ByHand { reason, failed: pairing.failures(loss, trail, item) }
   })
 
-  shared_words = pairing.shared_words(loss.look, item.look)
+  shared_words = in_common(loss.look, item.look)
   looks = 8 * min(shared_words.size, 4) + (if loss.look.color == item.look.color { 15 } else { 0 })
   secrets = item.details.sum(detail => detail_points(detail, item, loss, asked))
   Pair { item, ride, shared_words, score: looks + ride_points(ride, item) + secrets, by_hand }
+}
+
+// Returns the words that two looks share, beyond their colors and a kind that both are filed under.
+fn in_common(a: Look, b: Look) -> List<Term> {
+  (first, second) = (names(a, b), names(b, a))
+  known = terms.split(if a.kind == b.kind { "{a.title()} {b.title()}" } else { "" })
+  terms.telling(first, known: known).filter(term => terms.has_like(second, term))
+}
+
+// All that a thing is called, apart from the pair's colors.
+fn names(look: Look, other: Look) -> List<Term> {
+  colors = terms.split("{look.color.label} {other.color.label}")
+  noun = if look.kind is :other or look.kind == other.kind { "" } else { look.kind.noun }
+  terms.split("{noun} {look.description}").filter(term => not colors.has(term))
 }
 
 // The sooner an item turned up after the ride, the likelier it was left on it.

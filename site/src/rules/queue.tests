@@ -1,4 +1,5 @@
-import ./examples { busy_desk, found_gloves, january, lost_gloves, on }
+import ./examples { black_gloves, busy_desk, found_gloves, january, lost_gloves, on }
+import ./november { marked_desk }
 
 fn proposed(desk: Desk) -> List<Text> {
   cases(desk).map(case => "{case.loss.id}: {case.pairs.map(pair => pair.item.id).join(" ")}")
@@ -51,4 +52,17 @@ test "a claim leaves the queue when it's confirmed, but stays when nothing is le
   expect cases(desk).map(case => (case.loss.id, case.stage())) == [("C-2", Stage.no_match)]
   sifted = sift(desk, lost_gloves("C-2")).map(it => (it.item.id, it.finding, it.is_rejected))
   expect sifted == [("F-2", Finding.carried, true), ("F-3", :other_vehicle, false)]
+}
+
+test "a number in both descriptions counts only if it's the same" {
+  lost = black_gloves(description: "Label 356938 031177252")
+  var desk = marked_desk(["Fur", "Fur"], lost: lost)
+  for i, number in ["356938 035643809", "356938031177252"] {
+    var item = copy desk.items["F-{i + 1}"]
+    item.look.description = "No. {number}"
+    desk.put_item(item)
+  }
+
+  expect cases(desk)[0].pairs.map(it => (it.item.id, it.shared_words.size))
+    == [("F-2", 1), ("F-1", 0)]
 }

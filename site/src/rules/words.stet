@@ -1,4 +1,4 @@
-// The words of a description, and whether two descriptions have any in common.
+// A text's words, compared loosely, for pairing two kinds and for checking a question.
 import text_search
 import unicode
 
@@ -14,16 +14,16 @@ const filler_words: Set<Text> = Set.of(split(filler))
 
 // Two words that begin with this many of the same bytes count as one, as "stitched" and "stitching"
 // do. That suits Finnish endings too.
-const stem_size = 5
+pub const stem_size = 5
 
 // Each initial adds a word that has all those before it, which mustn't go on for a whole text.
 const most_initials = 5
 
 // A word is all letters or all digits, so "32GB" doesn't hide its 32. A sign, such as a heart or a
 // €, is a word by itself.
-type Sort = letter | digit | sign | gap
+pub type Sort = letter | digit | sign | gap
 
-fn sort_of(char: Char) -> Sort {
+pub fn sort_of(char: Char) -> Sort {
   match char {
     'a'..='z' => :letter
     '0'..='9' => :digit
@@ -72,12 +72,11 @@ fn plain_words(folded: Str) -> List<Text> {
 
 pub fn is_filler(word: Str) -> Bool { filler_words.has(word) }
 
-// Returns the words that say something, each once, apart from those that are `known` already.
-pub fn telling(text: Str, known: Str = "") -> List<Text> {
-  known_words = split(known)
+// Returns the words that say something, each once.
+pub fn telling(text: Str) -> List<Text> {
   var found = List<Text>()
   for word in split(text) {
-    if is_filler(word) or has_like(known_words, word) or has_like(found, word) { continue }
+    if is_filler(word) or has_like(found, word) { continue }
     found.push(word)
   }
 
@@ -91,19 +90,21 @@ pub fn are_alike(a: Str, b: Str) -> Bool {
 
   // Most words part at their first letter, and counting the leads compares a great many.
   if short.size > 2 and short[0] != long[0] { return false }
-  if short.strip_suffix("y") is some(root) and long.strip_suffix("ies") == root { return true }
-  if long.strip_suffix("ves") is some(root) and (short == "{root}f" or short == "{root}fe") {
-    return true
-  }
-
+  if is_plural(short, long) { return true }
   if short.size >= stem_size { return long.bytes.starts_with(short.bytes[..stem_size]) }
   if short.size == stem_size - 1 { return long.starts_with(short) }
   short == long
     or (short.size == 3 and long.strip_prefix(short) is some(ending) and suits(short, ending))
 }
 
+// These plurals change the end of a word, and don't just add to it.
+pub fn is_plural(one: Str, many: Str) -> Bool {
+  (one.strip_suffix("y") is some(root) and many.strip_suffix("ies") == root)
+    or (many.strip_suffix("ves") is some(root) and (one == "{root}f" or one == "{root}fe"))
+}
+
 // A word of three letters begins too many others, so it's known only by its usual endings.
-fn suits(word: Str, ending: Str) -> Bool {
+pub fn suits(word: Str, ending: Str) -> Bool {
   last = word.bytes[word.size - 1..]
   ending is "s" | "es" | "ed" | "ing"
     or (ending == "d" and last == "e".bytes)

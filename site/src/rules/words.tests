@@ -5,8 +5,7 @@ expect split("“Äiti’s” size-8 mitten, 2019 🧤")
 
 expect split(each("", " … ")).is_empty()
 
-expect telling("A red reindeer on the left glove, in red", known: "gloves")
-  == ["red", "reindeer", "left"]
+expect telling("A red reindeer on the left, in red") == ["red", "reindeer", "left"]
 
 test "endings don't hide a word, and a short word isn't found inside a longer one" {
   expect are_alike("stitched", "stitching") and are_alike("poron", "poro")

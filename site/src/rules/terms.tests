@@ -1,0 +1,43 @@
+fn texts(text: Str) -> List<Text> { split(text).map(term => term.text) }
+
+expect texts("“Äiti’s” size-8 tytto\u{308}, 32GB 🧤🧤")
+  == ["aiti", "s", "size", "8", "tytto", "32", "gb", "🧤", "🧤"]
+
+expect texts(each("", " … ")).is_empty()
+
+test "only spaces and hyphens join a number's groups" {
+  expect texts("Tel 040 - 123\u{a0}45–67, ０５０ 1") == ["tel", "0401234567", "0501"]
+  expect texts("12.5.2019, 14/6\n70 a 8") == ["12", "5", "2019", "14", "6", "70", "a", "8"]
+}
+
+expect telling(split("A red reindeer on the left glove, in red"), known: split("gloves"))
+  == split("red reindeer left")
+
+test "plain English words are alike just as they are for pairing" (a: Text, b: Text, start: Text) {
+  (first, second) = (start + a, start + b)
+  if (first + second).bytes.all(byte => byte < 128) {
+    expect are_alike(first, second) == words.are_alike(first, second)
+  }
+}
+
+test "an ending doesn't hide a word" {
+  (one, other) = each(("fly", "flies"), ("knife", "knives"), ("rip", "ripped"), ("лиса", "лисами"))
+  expect are_alike(one, other) and are_alike(other, one)
+}
+
+// Puts brackets around what's marked.
+fn marked_in(text: Str, marked: Str) -> Text {
+  mark(text, split(marked)).map(it => if it.is_marked { "[{it.text}]" } else { it.text }).join("")
+}
+
+test marked_in {
+  "Red reindeers, two", "reindeer"      => "Red [reindeers,] two"
+  "Tel 040 123-4567.", "0401234567"     => "Tel [040] [123-4567.]"
+  "040 123 4567", "123"                 => "040 123 4567"
+  "IMEI:356938035643809", "IMEI 356938" => "[IMEI:]356938035643809"
+  "", "moose"                           => ""
+}
+
+test "marking a text loses none of it" (text: Text, marked: Text) {
+  expect mark(text, split(marked + text.first_bytes(4))).map(it => it.text).join("") == text
+}
