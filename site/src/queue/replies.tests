@@ -72,3 +72,24 @@ test "a question may not have a number, however either is grouped" {
   )
   expect is_refused(marked_desk([marking]), question)
 }
+
+fn initialed() -> Desk { marked_desk(["Initials M.K.", "Initials A.S."]) }
+
+test "the right initials put their item first, even if they spell filler" {
+  reply = each("A.S.", "AS")
+  tab = after_reply(initialed(), reply)
+  expect verdict(tab) == "F-2: 1 of its 2, green" and marks(tab) == ["A.S.", reply]
+}
+
+test "other initials vouch for neither item" {
+  tab = after_reply(initialed(), "My initials, P.R.")
+  expect verdict(tab) == "F-1: 1 of its 2"
+  tab.click("Next pair")
+  expect verdict(tab) == "F-2: 1 of its 2"
+}
+
+test "a question may not have initials, but may have the plain word that they spell" {
+  for question in ["Does it say A.S.?", "Is it M K?"] { expect is_refused(initialed(), question) }
+  expect not is_refused(initialed(), "Is it as good as new?")
+  expect is_refused(marked_desk(["Initials MK"]), "Is it M K?")
+}
