@@ -1,4 +1,5 @@
 // Draws details and what's said of them, and follows each through the queue.
+import unicode
 import ./desk { Desk }
 import ./examples { black_gloves }
 import ./further
@@ -143,4 +144,62 @@ test "descriptions that only begin alike pair two kinds all the same" {
   other = Look { kind: :other, color: :black, description: found }
   desk = marked_desk(["Zigzag"], lost: black_gloves(description: lost), found: other)
   expect queue.cases(desk)[0].pairs.size == 1
+}
+
+// All but the last two are filler, and many pairs of them are too.
+table Letter | capital: Str {
+  a          | "A"
+  s          | "S"
+  i          | "I"
+  t          | "T"
+  cyrillic   | "Ж"
+}
+
+type Initials = List<Letter> where 2 <= it.size <= 5
+
+// The last two are only for two letters.
+type Form = dotted | lower_case | no_last_dot | dots_and_spaces | together | apart
+
+fn written_as(form: Form, letters: Initials) -> Text {
+  capitals = letters.map(letter => letter.capital)
+  match form {
+    :together if letters.size == 2 => capitals.join("")
+    :apart if letters.size == 2 => capitals.join(" ")
+    :lower_case => unicode.lower("{capitals.join(".")}.")
+    :no_last_dot => capitals.join(".")
+    :dots_and_spaces => "{capitals.join(". ")}."
+    else => "{capitals.join(".")}."
+  }
+}
+
+test "initials are one key word however they're written, and other initials vouch for nothing" (
+  recorded: Initials,
+  other: Initials,
+  written: Form,
+  typed: Form,
+) {
+  said = each(recorded, other)
+  is_same = said == recorded
+  marking = "Moose and {written_as(written, recorded)} in silver"
+  expect judge(marking, "A silver moose. It’s {written_as(typed, said)} on them")
+    == Judgment { matched: if is_same { 3 } else { 2 }, total: 3, vouches: is_same }
+}
+
+test "no question has a detail's initials, however either is written and whatever is beside them" (
+  letters: Initials,
+  written: Form,
+  typed: Form,
+) {
+  (before, after) = each(("", ""), ("“", "’s”"), ("B ", " C"), ("b.", ".c."))
+  marking = "Marked {written_as(written, letters)} in silver"
+  expect is_refused(marking, "Has it {before}{written_as(typed, letters)}{after}?")
+}
+
+test "a plain word isn't initials" {
+  (letters, word) =
+    each(([Letter.a, :s], "as"), ([Letter.i, :t], "It"), ([Letter.s, :a], "that’s a"))
+  marking = "Marked {written_as(each(Form.all), letters)}"
+  expect judge(marking, "{word} new") == Judgment { matched: 0, total: 2, vouches: false }
+  expect judge(marking, "{word} marked") == Judgment { matched: 1, total: 2, vouches: true }
+  expect not is_refused(marking, "{word} new?")
 }
