@@ -34,6 +34,8 @@ It's written in Stet, whose pages are experimental. It has been tried only in Ch
 - **Words that begin with the same five letters match,** so "Johansson" gets credit for "Johanna".
 - **Two numbers with just a space between them are read as one,** as in "IMEI 356938035643809 64GB".
   A comma keeps them apart.
+- **Whatever looks like initials is taken for them,** such as "OK", "p.m." or the "IT" of a reply in
+  capitals. So it can contradict a detail's own.
 - **A question is asked, and its reply typed in, only beside a pair.** For a claim that has none,
   pair a near miss by hand or reconsider a pair first.
 - **The hour that repeats in October counts as one.** A file with a run across the change is
@@ -217,10 +219,16 @@ lists are also compared with a plain model, on generated sequences of the clerk'
   matches any that begins with it, and one of three only its usual English endings.
 - A number is one key word, and matches only the very same digits, however spaces or hyphens group
   them. Anything else between digits, such as a line break, begins a new number.
+- *Initials* are two to five letters with dots (A.S., a.s., A. S.), or two capitals alone (AS, A S).
+  However they're written, they're one key word, even if they spell filler. A plain word isn't
+  initials. It does match those that it spells, as "xl" does "XL", unless it's filler, "am", "go",
+  "hi", "no", "oh", "ok" or "up".
 - If a detail and a reply both have numbers of five digits or more, and share none, the reply
-  *contradicts* the detail. Whatever else they share, it then isn't green, lifts no pair and makes
-  no lead, and the page says why. That goes for a claim's description too.
-- A question is refused if it has a detail's number or one of its groups, even among other numbers.
+  *contradicts* the detail. So it does if both have initials, and share none. Whatever else they
+  share, it then isn't green, lifts no pair and makes no lead, and the page says why. That goes for
+  a claim's description too.
+- A question is refused if it has a detail's number, one of that number's groups or its initials,
+  even among other numbers or letters.
 - The check on a question, and the word in common that pairs two kinds, compare more loosely, which
   errs toward refusing and toward pairing. There, two words or numbers are alike if they begin with
   the same five bytes.

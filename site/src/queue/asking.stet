@@ -62,7 +62,9 @@ view Secret(detail: Detail, item: Item, case: Case) {
       <small class={if echo.is_strong() { "success" } else { "warning" }}>
         "The reply has {echo.matched.size} of its {echo.total.with_noun("key word", "key words")}."
       </small>
-      if echo.contradicts { <p class="check">"But it gives a different number."</p> }
+      if echo.contradicts {
+        <p class="check">"But it gives a different number or different initials."</p>
+      }
     } else if given_away is none
         and questions.is_disclosed(detail, item, case.loss, case.questions) {
       <small>"Already in a description, so it won’t be asked."</small>

@@ -44,7 +44,8 @@ test "an IMEI puts its own phone first, and doesn't vouch for one that begins al
   expect tab.count(css(".secret .check")) == 0
   tab.click("Next pair")
   expect verdict(tab) == "F-1: 1 of its 2" and marks(tab) == ["IMEI", "IMEI"]
-  expect tab.texts(css(".secret .check")) == ["But it gives a different number."]
+  expect tab.texts(css(".secret .check"))
+    == ["But it gives a different number or different initials."]
 }
 
 test "a reply with no number doesn't contradict one" {

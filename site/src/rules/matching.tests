@@ -203,3 +203,25 @@ test "a plain word isn't initials" {
   expect judge(marking, "{word} marked") == Judgment { matched: 1, total: 2, vouches: true }
   expect not is_refused(marking, "{word} new?")
 }
+
+test "capitals still match a word or a letter, unless that's an everyday word" {
+  (marking, said, vouches) = each(
+    ("XL", "xl", true),
+    ("xl", "XL", true),
+    ("J.R.R.", "JRR", true),
+    ("Letter K", "A K on the cuff", true),
+    ("Size L", "XL", false),
+    ("N.O.", "No idea", false),
+  )
+  expect judge(marking, said).vouches == vouches
+}
+
+test "one number or set of initials in common is enough, but neither makes up for the other" {
+  (said, vouches) = each(
+    ("Moose, P.R. or M.K., 55555 or 12345", true),
+    ("Moose, A.S., M.K., 1234", true),
+    ("Moose, A.S., M.K., 55555", false),
+    ("Moose, P.R., 12345, 67890", false),
+  )
+  expect judge("Moose, A.S. M.K., 12345, 67890", said).vouches == vouches
+}

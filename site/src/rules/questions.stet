@@ -64,7 +64,7 @@ pub fn giveaway(question: Str, items: [Item]) -> Text? {
             and (words.has_like(words.split(question), secret)
               or Wording(question).has_digits(secret)))
           or any term in terms.split(detail.text) {
-            secret == term.text and Wording(question).shows(term)
+            secret == term.label() and Wording(question).shows(term)
           }
       }
     }
@@ -80,11 +80,11 @@ pub fn giveaway(question: Str, items: [Item]) -> Text? {
   none
 }
 
-// `asked` and `wording` are the question, as it's read for words and for whole numbers.
+// `asked` and `wording` are the question, as it's read for words and for terms.
 fn hint(question: Str, asked: [Text], wording: Wording, detail: Detail, item: Item) -> Text? {
   claim if result is none
       and asked == words.split(question)
-      and wording.terms == terms.split(question) {
+      and wording.terms == terms.said_by(question) {
     keeps_secret(question, detail, item)
   }
 
@@ -93,7 +93,7 @@ fn hint(question: Str, asked: [Text], wording: Wording, detail: Detail, item: It
   }
 
   for term in terms.split(detail.text) {
-    if term.sort != :word and wording.shows(term) { return term.text }
+    if term.sort != :word and wording.shows(term) { return term.label() }
   }
 
   if quotes(question, asked, detail) { detail.text } else { none }
@@ -103,8 +103,8 @@ pub spec fn keeps_secrets(question: Str, item: Item) -> Bool {
   every detail in item.details { keeps_secret(question, detail, item) }
 }
 
-// The question has neither the detail's text, nor its numbers, nor any word of it but filler and
-// the item's own kind. A text of one or two letters may be inside a longer word.
+// The question has neither the detail's text, nor its numbers or initials, nor any word of it but
+// filler and the item's own kind. A text of one or two letters may be inside a longer word.
 spec fn keeps_secret(question: Str, detail: Detail, item: Item) -> Bool {
   noun = item.look.kind.noun
   is_inside_a_word = text_search.fold(detail.text).size <= 2
@@ -193,16 +193,18 @@ pub fn Clue.new(detail: Detail, item: Item) -> Clue {
 pub type Saying { pub readonly text: Text, said: List<Term>, asked: List<Wording> }
 
 pub fn Saying.new(text: Str, asked: [Question]) -> Saying {
-  Saying { text, said: terms.split(text), asked: asked.map(it => Wording(it.text)) }
+  Saying { text, said: terms.said_by(text), asked: asked.map(it => Wording(it.text)) }
 }
 
 pub fn Saying.has(self, term: Term) -> Bool { terms.has_like(@said, term) }
 
 pub fn Saying.echo(self, clue: Clue) -> Echo {
   telling = clue.key_words.filter(term => not @asked.any(question => question.shows(term)))
-  contradicts = not clue.identifying.is_empty()
-    and @said.any(term => term.is_identifying())
-    and not clue.identifying.any(term => @has(term))
+  contradicts = clue.identifying.any(own => {
+    @said.any(term => term.sort == own.sort and term.is_identifying())
+      and not clue.identifying.any(term => term.sort == own.sort and @has(term))
+  })
+
   Echo { matched: telling.filter(term => @has(term)), total: telling.size, contradicts }
 }
 

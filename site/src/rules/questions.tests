@@ -20,6 +20,7 @@ test "a question may not name a sum that's written with its sign, or initials wi
   items = [gloves_with(["A 50€ note", "Marked Y.W."])]
   expect giveaway("Is there 50 euros in it?", items) == "50"
   expect giveaway("Does it say YW?", items) == "yw"
+  expect giveaway("Does it say AS?", [gloves_with(["Marked a.s."])]) == "A.S."
 }
 
 // Each of these is a key word, and none is like another.

@@ -1,4 +1,4 @@
-// A text's words and whole numbers, for judging how much of a detail someone knows.
+// A text's words, whole numbers and initials, for judging how much of a detail someone knows.
 //
 // words.stet compares loosely, which errs toward pairing an item and toward refusing a question. A
 // match here vouches for a claimant, so it's stricter.
@@ -6,23 +6,42 @@ import text_search
 import unicode
 import ./words
 
-pub type Sort = word | number
+pub type Sort = word | number | initials
 
-// `text` is in lower case and without accents, and a number's is just its digits.
+// `text` is in lower case and without accents, and has just the letters or digits.
 pub data Term { sort: Sort, text: Text }
 
 // A shorter number is as likely to be a size or a year as to tell one thing from another.
 const identifying_digits = 5
 
+// Like filler, these are far likelier to be meant as words than as initials in lower case.
+const everyday_words: List<Text> = ["am", "go", "hi", "no", "oh", "ok", "up"]
+
+// A word such as "xl" or "JRR" is like the initials that it spells.
 pub fn Term.is_like(self, other: Term) -> Bool {
   claim if self == other { result }
   claim if result and @sort == :number { self == other }
 
-  if @sort == :word and other.sort == :word { are_alike(@text, other.text) } else { self == other }
+  match (@sort, other.sort) {
+    (:word, :word) => are_alike(@text, other.text)
+    (:word, :initials) | (:initials, :word) =>
+      @text == other.text and not words.is_filler(@text) and not everyday_words.has(@text)
+    else => self == other
+  }
 }
 
 // Whether a different one means a different thing.
-pub fn Term.is_identifying(self) -> Bool { @sort == :number and @text.size >= identifying_digits }
+pub fn Term.is_identifying(self) -> Bool {
+  @sort == :initials or (@sort == :number and @text.size >= identifying_digits)
+}
+
+pub fn Term.label(self) -> Text {
+  if @sort == :initials {
+    unicode.upper(@text).chars.map(char => "{char}.").join("")
+  } else {
+    @text
+  }
+}
 
 // This narrows words.are_alike, which counts bytes, and so takes too little of most alphabets.
 fn are_alike(a: Str, b: Str) -> Bool {
@@ -41,70 +60,153 @@ fn are_alike(a: Str, b: Str) -> Bool {
   letters.size == words.stem_size - 1 or (letters.size == 3 and words.suits(short, ending))
 }
 
-// A run of letters, a run of digits or one sign, and where it is in the text as that was written.
-data Piece { sort: words.Sort, text: Text, start: Size, end: Size }
+// A run of letters, a run of digits or one sign. `text` is folded, and so is the gap `after` it.
+// The rest are of the text as it was written.
+data Piece {
+  sort: words.Sort,
+  start: Size,
+  end: Size,
+  text: Text = "",
+  after: Text = "",
+  length: Size = 0,
+  is_capitals: Bool = true,
+}
 
 fn pieces_of(text: Str) -> List<Piece> {
-  var pieces = List<Piece>(), piece = Piece { sort: :gap, text: "", start: 0, end: 0 }
-  for (at, written) in unicode.char_indices(text) {
-    for char in text_search.fold("{written}").chars {
-      sort = words.sort_of(char)
-      if sort != piece.sort or sort == :sign {
-        done = replace(edit piece, Piece { sort, text: "", start: at, end: at })
-        if done.sort != :gap { pieces.push(Piece { ..done, end: at }) }
-      }
-
-      piece.text.push_char(char)
+  var pieces = List<Piece>(), piece = Piece { sort: :gap, start: 0, end: 0 }
+  for (at, char) in unicode.char_indices(text) {
+    folded = text_search.fold("{char}")
+    sort = words.sort_of(folded.chars.first() else continue)
+    if sort != piece.sort or sort == :sign {
+      // A sign sets a word off, as a space does.
+      if sort == :sign { piece.after = " " }
+      add_piece(edit pieces, replace(edit piece, Piece { sort, start: at, end: at }), at)
+      if sort == :sign { piece.after = " " }
     }
+
+    piece.text.add(folded)
+    piece.length += 1
+    piece.is_capitals = piece.is_capitals and unicode.is_upper(char)
   }
 
-  if piece.sort != :gap { pieces.push(Piece { ..piece, end: text.size }) }
+  piece.after = "\n"
+  add_piece(edit pieces, piece, text.size)
   pieces
 }
 
+fn add_piece(edit pieces: List<Piece>, take piece: Piece, end: Size) {
+  if piece.sort != :gap {
+    pieces.push(Piece { ..piece, end })
+  } else if not pieces.is_empty() {
+    pieces[pieces.size - 1].after = piece.text
+  }
+}
+
+fn Piece.is_letter(self) -> Bool { @sort == :letter and @length == 1 }
+
 // A line break isn't one of these, since a list of numbers has one to a line.
-fn is_space_or_hyphen(char: Char) -> Bool {
-  char is ' ' | '\t' | '\u{2212}' or unicode.category(char).label is "Zs" | "Pd"
+fn is_space(char: Char) -> Bool { char == '\t' or unicode.category(char).label == "Zs" }
+
+fn is_space_or_hyphen(char: Char) -> Bool { is_space(char) or unicode.category(char).label == "Pd" }
+
+// Returns how many pieces, from the first, each go on from the one before.
+fn count_joined(pieces: [Piece], is_joined: fn(Size) -> Bool) -> Size {
+  var count = 1
+  while count < pieces.size and is_joined(count) { count += 1 }
+  count
 }
 
-fn part(text: Str, start: Size, end: Size) -> Str {
-  text.slice(start, end) else panic("a piece begins and ends between characters")
+fn count_groups(pieces: [Piece]) -> Size {
+  count_joined(
+    pieces,
+    i => pieces[i].sort == :digit and pieces[i - 1].after.chars.all(is_space_or_hyphen),
+  )
 }
 
-fn gap(text: Str, before: Piece, after: Piece) -> Str { part(text, before.end, after.start) }
+// "A.S" and "A. S." are joined, but not the letters that a full stop parts in "Size M. A star".
+fn are_dotted(first: Piece, second: Piece) -> Bool {
+  rest = first.after.strip_prefix(".") else return false
+  goes_on = second.after is "" | "'" | "-" | " "
+  second.is_letter() and rest.chars.all(is_space_or_hyphen) and (rest.is_empty() or not goes_on)
+}
 
-// Returns how many of these pieces, from the first, are the groups of one number.
-fn count_groups(text: Str, pieces: [Piece]) -> Size {
-  for i in 1..pieces.size {
-    is_joined = gap(text, pieces[i - 1], pieces[i]).chars.all(is_space_or_hyphen)
-    if pieces[i].sort != :digit or not is_joined { return i }
+fn begins_dotted(pieces: [Piece]) -> Bool { pieces.size > 1 and are_dotted(pieces[0], pieces[1]) }
+
+// After a space, letters with none between them are other initials, as in "A.S. M.K.".
+fn count_dotted(pieces: [Piece]) -> Size {
+  count_joined(pieces, i => {
+    is_tighter = pieces[i - 1].after.has(' ') and not pieces[i].after.has(' ')
+    are_dotted(pieces[i - 1], pieces[i]) and not (is_tighter and begins_dotted(pieces[i..]))
+  })
+}
+
+// The second letter in "A T-shirt" or "A J.R.R. book" belongs with what follows it.
+fn count_capitals(pieces: [Piece]) -> Size {
+  count_joined(pieces, i => {
+    (first, second) = (pieces[i - 1], pieces[i])
+    is_taken = second.after is "" | "-" or begins_dotted(pieces[i..])
+    first.is_capitals
+      and second.is_capitals
+      and second.is_letter()
+      and first.after.chars.all(is_space)
+      and not is_taken
+  })
+}
+
+// Returns how many pieces belong with the one at `at`, itself included, and what they are.
+fn read_at(pieces: [Piece], at: Size) -> (Size, Sort) {
+  (first, rest) = (pieces[at], pieces[at..])
+  if first.sort == :digit { return (count_groups(rest), :number) }
+
+  // The letters that end "32GB" or "it's" don't stand alone.
+  if first.sort != :letter or (at > 0 and pieces[at - 1].after is "" | "'") { return (1, :word) }
+  if first.length == 2 and first.is_capitals and first.after != "" { return (1, :initials) }
+  if first.length > 1 { return (1, :word) }
+
+  dotted = count_dotted(rest)
+  if dotted > 1 {
+    return (dotted, if dotted <= words.most_initials { :initials } else { :word })
   }
 
-  pieces.size
+  capitals = count_capitals(rest)
+  (capitals, if capitals == 2 { :initials } else { :word })
 }
 
 // A term, and where it is in the text.
 data Place { term: Term, start: Size, end: Size }
 
-fn places_of(text: Str, pieces: [Piece]) -> List<Place> {
+fn place_of(sort: Sort, pieces: [Piece]) -> Place {
+  term = Term { sort, text: pieces.map(piece => piece.text).join("") }
+  Place { term, start: pieces[0].start, end: pieces[pieces.size - 1].end }
+}
+
+fn places_of(pieces: [Piece]) -> List<Place> {
   var places = List<Place>(), at = 0
   while at < pieces.size {
-    rest = pieces[at..]
-    (sort, count) = if rest[0].sort == :digit {
-      (Sort.number, count_groups(text, rest))
+    (count, sort) = read_at(pieces, at)
+    if sort == :word {
+      for i in at..at + count { places.push(place_of(:word, pieces[i..i + 1])) }
     } else {
-      (Sort.word, 1)
+      places.push(place_of(sort, pieces[at..at + count]))
     }
 
-    term = Term { sort, text: rest[..count].map(it => it.text).join("") }
-    places.push(Place { term, start: rest[0].start, end: rest[count - 1].end })
     at += count
   }
 
   places
 }
 
-pub fn split(text: Str) -> List<Term> { places_of(text, pieces_of(text)).map(it => it.term) }
+// "A K on the cuff" has the initials A.K., but may well mean the one letter.
+fn letters_of(pieces: [Piece]) -> List<Place> {
+  pieces.filter(piece => piece.is_letter()).map(piece => place_of(:word, [piece]))
+}
+
+pub fn split(text: Str) -> List<Term> { places_of(pieces_of(text)).map(it => it.term) }
+
+// Returns all that a text may be taken to say.
+pub fn said_by(text: Str) -> List<Term> {
+  split(text) + letters_of(pieces_of(text)).map(it => it.term)
+}
 
 pub fn has_like(terms: [Term], term: Term) -> Bool { terms.any(other => other.is_like(term)) }
 
@@ -122,26 +224,37 @@ pub fn telling(terms: [Term], known: [Term] = []) -> List<Term> {
 // A question, read once to look for many terms in it.
 pub type Wording { pub readonly terms: List<Term>, pieces: List<Piece> }
 
-pub fn Wording.new(text: Str) -> Wording { Wording { terms: split(text), pieces: pieces_of(text) } }
+pub fn Wording.new(text: Str) -> Wording {
+  Wording { terms: said_by(text), pieces: pieces_of(text) }
+}
 
-// Whether someone could read the term off it, even from among other numbers.
+// Whether someone could read the term off it, even from among other numbers or letters.
 pub fn Wording.shows(self, term: Term) -> Bool {
   claim if @terms.has(term) { result }
 
-  has_like(@terms, term) or (term.sort == :number and @has_digits(term.text))
+  has_like(@terms, term) or match term.sort {
+    :word => false
+    :number => @has_digits(term.text)
+    :initials => spells(@pieces, term.text, i => {
+      is_by_dot =
+        @pieces[i].after.starts_with(".") or (i > 0 and @pieces[i - 1].after.starts_with("."))
+      @pieces[i].is_capitals or (@pieces[i].is_letter() and is_by_dot)
+    })
+  }
 }
 
 pub fn Wording.has_digits(self, digits: Str) -> Bool {
-  spells(@pieces, digits, piece => piece.sort == :digit)
+  spells(@pieces, digits, i => @pieces[i].sort == :digit)
 }
 
-// Whether some pieces in a row that each fit make up exactly this text.
-fn spells(pieces: [Piece], text: Str, fits: fn(Piece) -> Bool) -> Bool {
+// Whether some pieces in a row make up exactly this text. `fits` is asked about each one's
+// position.
+fn spells(pieces: [Piece], text: Str, fits: fn(Size) -> Bool) -> Bool {
   for first in 0..pieces.size {
     var rest = text
-    for piece in pieces[first..] {
-      if not fits(piece) { break }
-      rest = rest.strip_prefix(piece.text) else break
+    for i in first..pieces.size {
+      rest = rest.strip_prefix(pieces[i].text) else break
+      if not fits(i) { break }
       if rest.is_empty() { return true }
     }
   }
@@ -152,11 +265,12 @@ fn spells(pieces: [Piece], text: Str, fits: fn(Piece) -> Bool) -> Bool {
 pub data Stretch { text: Text, is_marked: Bool }
 
 // Cuts up a text to mark some of its terms. A mark reaches to the nearest spaces, but never covers
-// a number that doesn't match.
+// a number or initials that don't match.
 pub fn mark(text: Str, marked: [Term]) -> List<Stretch> {
   if marked.is_empty() { return [Stretch { text, is_marked: false }] }
   var cuts: List<Size> = [0, text.size], matches = List<Place>()
-  for place in places_of(text, pieces_of(text)) {
+  pieces = pieces_of(text)
+  for place in places_of(pieces) + letters_of(pieces) {
     if has_like(marked, place.term) {
       matches.push(place)
     } else if place.term.sort != :word {
@@ -172,6 +286,6 @@ pub fn mark(text: Str, marked: [Term]) -> List<Stretch> {
   List.filled_by(cuts.size - 1, i => {
     (start, end) = (cuts[i], cuts[i + 1])
     is_marked = text[start] != ' ' and matches.any(it => it.start < end and start < it.end)
-    Stretch { text: part(text, start, end), is_marked }
+    Stretch { text: text.slice(start, end) else panic("each cut is between characters"), is_marked }
   })
 }

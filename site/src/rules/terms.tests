@@ -41,3 +41,22 @@ test marked_in {
 test "marking a text loses none of it" (text: Text, marked: Text) {
   expect mark(text, split(marked + text.first_bytes(4))).map(it => it.text).join("") == text
 }
+
+fn initials_in(text: Str) -> Text {
+  split(text).filter(term => term.sort == :initials).map(term => term.label()).join(" ")
+}
+
+test initials_in {
+  "A.S., a.s, A. S. or A. S?"     => "A.S. A.S. A.S. A.S."
+  "AS, A S, AS’s, AS-logo, ♥AS♥"  => "A.S. A.S. A.S. A.S. A.S."
+  "Ä.Ö. J.-P. А.С."               => "A.O. J.P. А.С."
+  "Size M. A.S. M.K., J.R. R."    => "A.S. M.K. J.R.R."
+  "a.b.c.d.e."                    => "A.B.C.D.E."
+  "A.S. I wrote it. M. K. A star" => "A.S. M.K."
+  "A J.R.R. book, it’s M K"       => "J.R.R. M.K."
+  "as As a s A, S ASK A S K"      => ""
+  "a.b.c.d.e.f.g."                => ""
+  "Size M. A star"                => ""
+  "A T-shirt, A B14, 32GB, AB123" => ""
+  "I’LL, I’M A fan"               => ""
+}

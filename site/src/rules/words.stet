@@ -17,7 +17,7 @@ const filler_words: Set<Text> = Set.of(split(filler))
 pub const stem_size = 5
 
 // Each initial adds a word that has all those before it, which mustn't go on for a whole text.
-const most_initials = 5
+pub const most_initials = 5
 
 // A word is all letters or all digits, so "32GB" doesn't hide its 32. A sign, such as a heart or a
 // €, is a word by itself.
