@@ -2,8 +2,9 @@
 import test_tabs { BrowserTab, css }
 import ../helpers { open_desk }
 import ../rules/desk { Desk }
-import ../rules/november { marked_desk }
-import ../rules/records { Look }
+import ../rules/examples { black_gloves }
+import ../rules/november { marked_desk, marked_gloves, nov }
+import ../rules/records { Item, Look }
 
 with test_tabs
 
@@ -93,4 +94,51 @@ test "a question may not have initials, but may have the plain word that they sp
   for question in ["Does it say A.S.?", "Is it M K?"] { expect is_refused(initialed(), question) }
   expect not is_refused(initialed(), "Is it as good as new?")
   expect is_refused(marked_desk(["Initials MK"]), "Is it M K?")
+}
+
+fn red_gloves(description: Str) -> Look { Look { kind: :gloves, color: :red, description } }
+
+fn red_reindeer(claimed: Str) -> Desk {
+  marked_desk(["Red reindeer"], lost: red_gloves(claimed), found: red_gloves("Wool"))
+}
+
+fn is_drafted(desk: Desk) -> Bool {
+  tab = open_desk(desk)
+  is_told = tab.is_visible("Already in a description, so it won’t be asked.")
+  expect tab.is_visible("Ask") != is_told
+  not is_told and tab.value("Question to ask").contains("lettering, picture or pattern")
+}
+
+test "a claim that names the color leaves the rest of a detail to ask about" {
+  expect is_drafted(red_reindeer("Red wool gloves"))
+  expect is_refused(red_reindeer("Red wool gloves"), "Is it red?")
+  expect not is_drafted(red_reindeer("With a red reindeer"))
+}
+
+test "a reply gets no credit for the color" {
+  (reply, expected) = each(("They are red", "0 of its 1"), ("A reindeer", "1 of its 1, green"))
+  expect verdict(after_reply(red_reindeer("Red wool gloves"), reply)) == "F-1: {expected}"
+}
+
+test "a description that has half of a detail leaves the rest to ask about" {
+  (lost, found) = each(("", "Leather"), ("Leather gloves", ""))
+  expect is_drafted(
+    marked_desk(
+      ["Leather heart"],
+      lost: black_gloves(description: lost),
+      found: black_gloves(description: found),
+    )
+  )
+}
+
+test "a description makes no lead by its color" {
+  (description, leads) = each(("Black wool gloves", 0), ("Black gloves with a stripe", 1))
+  var desk = marked_desk([], lost: black_gloves(description: description))
+  desk.put_item(Item {
+    ..marked_gloves("F-1", "", "09:00", "Black stripe"),
+    found: nov(20, "09:00"),
+  })
+
+  tab = open_desk(desk)
+  expect tab.texts(css(".misses .code")) == ["F-1"] and tab.count(css(".misses .lead")) == leads
 }
