@@ -1,12 +1,12 @@
 // Draws details and what's said of them, and follows each through the queue.
 import unicode
-import ./desk { Desk }
+import ./desk { Desk, Question }
 import ./examples { black_gloves }
 import ./further
 import ./november { marked_desk, nov }
 import ./questions
 import ./queue
-import ./records { Look }
+import ./records { Color, Kind, Look }
 
 data Judgment { matched: Size, total: Size, vouches: Bool }
 
@@ -224,4 +224,81 @@ test "one number or set of initials in common is enough, but neither makes up fo
     ("Moose, P.R., 12345, 67890", false),
   )
   expect judge("Moose, A.S. M.K., 12345, 67890", said).vouches == vouches
+}
+
+// No two of these are alike, and the last is no key word.
+type Word = black | grey | wool | moose | heart | gloves
+type Words = List<Word> where it.size <= 4
+
+// Either could be mistaken for the other.
+type Shade = black | grey
+
+fn phrase(all: [Word]) -> Text { all.map(word => word.name).join(" and ") }
+
+fn gloves(shade: Shade, description: Words) -> Look {
+  color = if shade == :black { Color.black } else { :grey }
+  Look { kind: :gloves, color, description: phrase(description) }
+}
+
+fn key_words(detail: Words) -> List<Word> {
+  Word.all.filter(it => detail.has(it) and it != :gloves)
+}
+
+fn is_color(word: Word, lost: Shade, found: Shade) -> Bool {
+  word.name == lost.name or word.name == found.name
+}
+
+test "a detail is asked about unless every one of its key words has been told" (
+  detail: Words,
+  lost: Shade,
+  found: Shade,
+  claimed: Words,
+  seen: Words,
+  hinted: Words,
+) {
+  desk =
+    marked_desk(["A {phrase(detail)}"], lost: gloves(lost, claimed), found: gloves(found, seen))
+  asked = [Question { loss: "C-1", topic: :extras, text: "Any {phrase(hinted)}?" }]
+  is_told = not key_words(detail).is_empty() and key_words(detail).all(word => {
+    (claimed + seen + hinted).has(word) or is_color(word, lost, found)
+  })
+
+  expect (questions.detail_to_ask(desk.items["F-1"], desk.losses["C-1"], asked) is none) == is_told
+}
+
+test "only what can't be seen on an item counts in a reply, but no question may use either" (
+  detail: Words,
+  lost: Shade,
+  found: Shade,
+  seen: Words,
+  said: Words,
+) {
+  secrets = key_words(detail).filter(word => not seen.has(word) and not is_color(word, lost, found))
+  matched = secrets.count(word => said.has(word))
+  (claim_look, item_look) = (gloves(lost, []), gloves(found, seen))
+  expect judge("A {phrase(detail)}", phrase(said), lost: claim_look, found: item_look) == Judgment {
+    matched,
+    total: secrets.size,
+    vouches: matched > 0 and 2 * matched >= secrets.size,
+  }
+
+  items = marked_desk(["A {phrase(detail)}"], found: item_look).items.values()
+  for word in key_words(detail) {
+    expect questions.giveaway("Any {word.name}?", items) == word.name
+  }
+}
+
+test "a word that only begins like a color or the kind is still a secret" {
+  (kind, secret) =
+    each((Kind.phone, "BlackBerry"), (Kind.gloves, "greyhound"), (Kind.book, "bookmark"))
+  obvious = "Black or grey {kind.noun}"
+  lost = Look { kind, color: :grey, description: obvious }
+  found = Look { ..lost, color: :black }
+  marking = "Grey and black {secret}"
+  desk = marked_desk([marking], lost: lost, found: found)
+  expect questions.detail_to_ask(desk.items["F-1"], desk.losses["C-1"], []) is not none
+  for (said, matched) in [(obvious, 0), (secret, 1)] {
+    expect judge(marking, said, lost: lost, found: found)
+      == Judgment { matched, total: 1, vouches: matched == 1 }
+  }
 }
