@@ -215,6 +215,12 @@ lists are also compared with a plain model, on generated sequences of the clerk'
 
 - A reply is green, and lifts its pair, if it has at least half of a detail's key words and doesn't
   contradict it. A claim's description lifts a pair in the same way, by less.
+- Anyone can see an item. So the names of the claim's and the item's colors, and the words of the
+  item's description, don't count as key words for a reply, the order of pairs or a lead. Questions
+  still may not use them. A word that only begins like a color or the kind, as "BlackBerry" and
+  "bookmark" do, still counts.
+- A detail is *told* only when every one of its key words is in a description, an earlier question,
+  or the name of either color. Otherwise, or if it has no key word, its question is drafted.
 - Words match if they begin with the same five letters, in any alphabet. A word of four letters
   matches any that begins with it, and one of three only its usual English endings.
 - A number is one key word, and matches only the very same digits, however spaces or hyphens group

@@ -47,7 +47,7 @@ pub view Asking(case: Case, item: Item) {
 
 view Secret(detail: Detail, item: Item, case: Case) {
   reply = queue.reply_about(detail, case.questions)
-  echo = questions.echo(detail, item, reply else "", asked: case.questions)
+  echo = questions.echo(detail, item, case.loss, reply else "", asked: case.questions)
   given_away = questions.given_away(detail, item, case.questions)
 
   <div class="secret">
@@ -78,7 +78,7 @@ view Exchange(question: Question, item: Item, case: Case) {
     if question.reply is some(reply) {
       details = item.details.filter(detail => detail.topic == question.topic)
       matched = details.flat_map(
-        detail => questions.echo(detail, item, reply, asked: case.questions).matched
+        detail => questions.echo(detail, item, case.loss, reply, asked: case.questions).matched
       )
       <p class="bubble replied"><Marked text={reply} marked={matched}/></p>
     } else {

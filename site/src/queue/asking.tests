@@ -114,7 +114,7 @@ test "what's typed to or from a claimant outlasts any detour, and isn't shown fo
 
 test "a detail that the claim already gives isn't asked about" {
   var desk = small_desk(), loss = lost_gloves("C-1")
-  loss.look.description = "With a red reindeer"
+  loss.look.description = "With a red reindeer stitched on one cuff"
   desk.put_loss(loss)
   tab = open_desk(desk)
   expect tab.is_visible("Already in a description, so it won’t be asked.")

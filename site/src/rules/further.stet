@@ -73,7 +73,7 @@ pub fn ShelfWords.new(desk: Desk) -> ShelfWords {
   for id, item in desk.items {
     if not desk.is_on_shelf(id) { continue }
     details = clues_of(item)
-    for word in details.flat_map(it => it.key_words) {
+    for word in details.flat_map(it => it.terms) {
       shelf.items_with.get_or_insert(word, []).push(id)
     }
 
@@ -109,7 +109,7 @@ fn clues_of(item: Item) -> List<Clue> { item.details.map(detail => Clue(detail, 
 fn all_said(desk: Desk, loss: Loss) -> List<Saying> {
   asked = desk.questions_to(loss.id)
   replies = asked.filter_map(question => question.reply)
-  ([loss.look.description] + replies).map(text => Saying(text, asked))
+  ([loss.look.description] + replies).map(text => Saying(text, loss, asked))
 }
 
 fn leads(details: [Clue], said: [Saying]) -> List<Lead> {

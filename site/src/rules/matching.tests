@@ -37,7 +37,7 @@ fn judge(
   desk.ask("C-1", :marking, "Anything else?")
   desk.record_reply("C-1", :marking, said)
   item = desk.items["F-2"]
-  echo = questions.echo(item.details[0], item, said)
+  echo = questions.echo(item.details[0], item, desk.losses["C-1"], said)
   described = desk_with(marking, Look { ..lost, description: said }, found)
   expect effects(desk) + effects(described) == List.filled(6, echo.is_strong())
   Judgment { matched: echo.matched.size, total: echo.total, vouches: echo.is_strong() }

@@ -1,7 +1,7 @@
 // Questions that only an owner could answer, and the check that keeps them from giving it away.
 import text_search
 import ./desk { Question }
-import ./records { Detail, Item, Loss, Topic }
+import ./records { Color, Detail, Item, Kind, Loss, Topic }
 import ./terms { Term, Wording }
 import ./words
 
@@ -166,46 +166,87 @@ pub fn draft(topic: Topic, items: [Item]) -> Text? {
 // How much of a detail someone's words cover.
 pub data Echo { matched: List<Term>, total: Size, contradicts: Bool = false }
 
-// Anyone can repeat what they were asked, so the words of those questions are left out.
-pub fn echo(detail: Detail, item: Item, said: Str, asked: [Question] = []) -> Echo {
+// Anyone can see an item, or repeat what they were asked, so those words are left out.
+pub fn echo(detail: Detail, item: Item, loss: Loss, said: Str, asked: [Question] = []) -> Echo {
   claim every term in result.matched {
     every question in asked { not terms.split(question.text).has(term) }
+  }
+
+  claim every term in result.matched {
+    not terms.split(item.look.description).has(term)
+      and not (term.sort == :word and term.text == item.look.color.name)
+      and not (term.sort == :word and term.text == loss.look.color.name)
   }
 
   // A number gets credit only for the very same digits.
   claim every term in result.matched { term.sort != :number or terms.split(said).has(term) }
 
-  Saying(said, asked).echo(Clue(detail, item))
+  Saying(said, loss, asked).echo(Clue(detail, item))
 }
 
-// A detail, split once to compare with many sayings.
-pub type Clue { pub readonly key_words: List<Term>, identifying: List<Term> }
+// A detail and its item's look, split once to compare with many sayings.
+pub type Clue { pub readonly terms: List<Term>, seen: List<Term>, kind: Kind, color: Color }
 
 pub fn Clue.new(detail: Detail, item: Item) -> Clue {
-  all = terms.split(detail.text)
   Clue {
-    key_words: terms.telling(all, known: terms.split(item.look.kind.noun)),
-    identifying: all.filter(term => term.is_identifying()),
+    terms: terms.split(detail.text).filter(term => is_key_word(term, item)),
+    seen: terms.said_by(item.look.description),
+    kind: item.look.kind,
+    color: item.look.color,
   }
 }
 
-// Something that was said, and the questions before it, split once to compare with many details.
-pub type Saying { pub readonly text: Text, said: List<Term>, asked: List<Wording> }
+fn is_key_word(term: Term, item: Item) -> Bool {
+  term.sort != :word or not (words.is_filler(term.text) or item.look.kind.is_called(term.text))
+}
 
-pub fn Saying.new(text: Str, asked: [Question]) -> Saying {
-  Saying { text, said: terms.said_by(text), asked: asked.map(it => Wording(it.text)) }
+// Something that a claimant said, and the questions before it, split once to compare with many
+// details. `color` is the claim's.
+pub type Saying { pub readonly text: Text, said: List<Term>, asked: List<Wording>, color: Color }
+
+pub fn Saying.new(text: Str, loss: Loss, asked: [Question]) -> Saying {
+  Saying {
+    text,
+    said: terms.said_by(text),
+    asked: asked.map(it => Wording(it.text)),
+    color: loss.look.color,
+  }
 }
 
 pub fn Saying.has(self, term: Term) -> Bool { terms.has_like(@said, term) }
 
 pub fn Saying.echo(self, clue: Clue) -> Echo {
-  telling = clue.key_words.filter(term => not @asked.any(question => question.shows(term)))
-  contradicts = clue.identifying.any(own => {
-    @said.any(term => term.sort == own.sort and term.is_identifying())
-      and not clue.identifying.any(term => term.sort == own.sort and @has(term))
-  })
+  secrets = terms.telling(clue.terms.filter(term => {
+    not @is_obvious(term, clue)
+      and not @is_among(clue.seen, term, clue)
+      and not @asked.any(question => question.shows(term))
+  }))
 
-  Echo { matched: telling.filter(term => @has(term)), total: telling.size, contradicts }
+  Echo {
+    matched: secrets.filter(term => @is_among(@said, term, clue)),
+    total: secrets.size,
+    contradicts: @contradicts(clue, :number) or @contradicts(clue, :initials),
+  }
+}
+
+// Only the very names of the kind and the two colors are obvious, and not "BlackBerry".
+fn Saying.is_obvious(self, term: Term, clue: Clue) -> Bool {
+  term.sort == :word
+    and (clue.kind.is_called(term.text)
+      or clue.color.is_called(term.text)
+      or @color.is_called(term.text))
+}
+
+// Nor does "black" stand for "BlackBerry", if it's obvious.
+fn Saying.is_among(self, others: [Term], term: Term, clue: Clue) -> Bool {
+  others.any(other => other.is_like(term) and not @is_obvious(other, clue))
+}
+
+fn Saying.contradicts(self, clue: Clue, sort: terms.Sort) -> Bool {
+  own = clue.terms.filter(term => term.sort == sort and term.is_identifying())
+  not own.is_empty()
+    and @said.any(term => term.sort == sort and term.is_identifying())
+    and not own.any(term => @has(term))
 }
 
 // People rarely use the clerk's words, so half of them is a lot.
@@ -213,11 +254,11 @@ pub fn Echo.is_strong(self) -> Bool {
   not @contradicts and not @matched.is_empty() and 2 * @matched.size >= @total
 }
 
-// Asking proves nothing if the claim, the item's public description or an earlier question already
-// has the answer.
+// Asking proves nothing if each key word is a color, or is in a description or an earlier question.
+// A detail that has none is still asked about, for the clerk to judge.
 pub fn is_disclosed(detail: Detail, item: Item, loss: Loss, asked: [Question]) -> Bool {
-  told = asked.map(question => question.text).join(" ")
-  echo(detail, item, "{loss.look.description} {item.look.description} {told}").is_strong()
+  described = echo(detail, item, loss, loss.look.description, asked: asked)
+  not Clue(detail, item).terms.is_empty() and described.matched.size == described.total
 }
 
 // Returns the first undisclosed detail whose topic the claimant hasn't been asked about.

@@ -132,15 +132,18 @@ test "a detail that the claimant gave, or was asked about, is passed over" {
   expect detail_to_ask(item, loss, [])?.topic == :marking
   expect detail_to_ask(item, loss, [asked(:marking, "Any pattern?")])?.topic == :damage
   loss.look.description = "They have a red reindeer"
+  expect detail_to_ask(item, loss, [])?.topic == :marking
+  loss.look.description = "They have a red reindeer, stitched on a cuff"
   expect detail_to_ask(item, loss, [])?.topic == :damage
   item.look.description = "Wool, with a darned thumb"
   expect detail_to_ask(item, loss, []) is none
 }
 
-test "a detail that an earlier question gave away is passed over, if it gave half" {
+test "a detail that an earlier question gave away is passed over, if it gave all of it" {
   (item, loss) = (found_gloves("F-1", "401", on(4, "12:00")), lost_gloves("C-1"))
   expect detail_to_ask(item, loss, [asked(:extras, "A red one?")])?.topic == :marking
-  expect detail_to_ask(item, loss, [asked(:extras, "A red reindeer?")]) is none
+  expect detail_to_ask(item, loss, [asked(:extras, "A red reindeer?")])?.topic == :marking
+  expect detail_to_ask(item, loss, [asked(:extras, "A red reindeer, stitched on a cuff?")]) is none
 }
 
 test "only the detail that a question touched counts as given away" {
@@ -152,6 +155,23 @@ test "only the detail that a question touched counts as given away" {
 test "a reply gets credit for its own words, and none for a question's" {
   item = found_gloves("F-1", "401", on(4, "12:00"))
   earlier = [asked(:extras, "Any REINDEERS?"), asked(:marking, "Is it red?")]
-  expect echo(item.details[0], item, "A red reindeer, on the cuff", asked: earlier)
-    == Echo { matched: terms.split("cuff"), total: 2 }
+  expect echo(
+    item.details[0],
+    item,
+    lost_gloves("C-1"),
+    "A red reindeer, on the cuff",
+    asked: earlier,
+  ) == Echo { matched: terms.split("cuff"), total: 2 }
+}
+
+test "the kind and the color are no secret, in any of their spellings" {
+  (kind, color, text) = each(
+    (Kind.gloves, Color.grey, "Gray glove"),
+    (Kind.scarf, Color.mixed, "Multicolored scarves"),
+    (Kind.glasses, Color.red, "Red glass"),
+    (Kind.bag, Color.blue, "Blue bags"),
+  )
+  var item = gloves_with([text])
+  (item.look.kind, item.look.color) = (kind, color)
+  expect echo(item.details[0], item, lost_gloves("C-1"), text) == Echo { matched: [], total: 0 }
 }

@@ -142,10 +142,14 @@ fn ride_points(ride: Ride?, item: Item) -> Int {
 
 fn detail_points(detail: Detail, item: Item, loss: Loss, asked: [Question]) -> Int {
   if reply_about(detail, asked) is some(reply) {
-    return if questions.echo(detail, item, reply, asked: asked).is_strong() { 150 } else { -20 }
+    return if questions.echo(detail, item, loss, reply, asked: asked).is_strong() {
+      150
+    } else {
+      -20
+    }
   }
 
-  if questions.echo(detail, item, loss.look.description).is_strong() { 40 } else { 0 }
+  if questions.echo(detail, item, loss, loss.look.description).is_strong() { 40 } else { 0 }
 }
 
 pub fn reply_about(detail: Detail, asked: [Question]) -> Text? {

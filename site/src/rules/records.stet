@@ -2,6 +2,7 @@
 import json { Json }
 import ./minutes { Minute }
 import ./runs { Journey }
+import ./words
 
 pub table Kind | label: Str   | noun: Str {
   gloves       | "Gloves"     | "gloves"
@@ -21,6 +22,12 @@ pub table Kind | label: Str   | noun: Str {
 
 pub Kind is Json
 
+// Whether a word in lower case is the kind's noun, for one thing or for several.
+pub fn Kind.is_called(self, word: Str) -> Bool {
+  (short, long) = if word.size < @noun.size { (word, @noun) } else { (@noun, word) }
+  long.strip_prefix(short) is some("" | "s" | "es") or words.is_plural(short, long)
+}
+
 pub table Color | label: Str {
   black         | "Black"
   grey          | "Grey"
@@ -37,6 +44,10 @@ pub table Color | label: Str {
 }
 
 pub Color is Json
+
+pub fn Color.is_called(self, word: Str) -> Bool {
+  word == @name or (self, word) is (:grey, "gray") | (:mixed, "multicolored" | "multicoloured")
+}
 
 // What one person calls the first color, another may call the second.
 table shades_into(a: Color, b: Color) -> Bool {

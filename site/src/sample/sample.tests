@@ -16,7 +16,8 @@ test "every made-up claimant whose item was found can be led to it by one questi
   for case in queue.cases(made) {
     item = case.pairs.first()?.item else continue
     is_recognized = item.details.any(detail => {
-      questions.echo(detail, item, queue.reply_about(detail, case.questions) else "").is_strong()
+      questions.echo(detail, item, case.loss, queue.reply_about(detail, case.questions) else "")
+        .is_strong()
     })
 
     if is_recognized { solved.push(case.loss.id) }
