@@ -205,6 +205,12 @@ lists are also compared with a plain model, on generated sequences of the clerk'
 - A change that can't be saved isn't made, and nor is such an undo. The page says so and how to make
   room, copies no question, and keeps what was typed. A form that's then closed comes back as it
   was, the next time that it's opened.
+- An undo or a fresh start frees an id, so each record also gets a random stamp when it's added.
+  Nothing that's typed for one claim or item, saved or not, goes to another that later has its id,
+  even one that reads the same. A correction or a hand pair that was left open is refused, since its
+  record is no longer on the desk. Two corrections to the very same record are both kept.
+- If a frozen tab has missed that an id went to another record, its next decision is refused, and it
+  shows the desk as it is now.
 - Old runs are removed by the date on which they start. A date stays whole if an open claim needs one
   of its runs: one that fits the journey, or that starts on a day, by either count, from two hours
   before the window until its end. Claims, items and decisions stay. The dates between

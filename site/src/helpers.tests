@@ -32,7 +32,7 @@ pub fn listed_from_queue(tab: BrowserTab) -> List<Text> {
 // Loads a file on the Records screen, and returns the report's lines.
 pub fn load_file(tab: BrowserTab, text: Str) -> List<Text> {
   tab.add_file("a.csv", "text/csv", text.bytes)
-  tab.drop_files(css(".drop > span"), ["a.csv"])
+  tab.type(css(".drop input"), "a.csv")
   tab.texts(css(".loader .alert p"))
 }
 

@@ -1,5 +1,6 @@
 // An undo or a fresh start frees an id, and the next record may get it.
-import test_tabs { BrowserTab, css, open_tab }
+import json
+import test_tabs { BrowserTab, open_blank_tab, open_tab }
 import ./helpers { load_file, open_desk, start_over }
 import ./rules/desk { Desk }
 
@@ -82,6 +83,14 @@ type Wait = hearing | frozen | set_aside
 
 fn saved(tab: BrowserTab) -> Text { tab.stored(:local, "desk") else panic("a desk was saved") }
 
+// Another browser makes the desks, so that a test can choose whether the tab hears of them.
+fn open_maker() -> BrowserTab {
+  maker = open_blank_tab(browser: "other")
+  maker.store(:local, "desk", json.encode(Desk()))
+  maker.visit("/records")
+  maker
+}
+
 fn press(tab: BrowserTab, button: Str?) {
   if button is some(label) and tab.is_visible(label) and not tab.is_disabled(label) {
     tab.click(label)
@@ -94,9 +103,8 @@ test "nothing that's typed goes to a later record with the same id, even one tha
   var files: List<Text> = [items_file, claim_file("Aino")]
   if field.is_for_item { files.reverse() }
 
-  // Another browser makes both desks, by loading the last file again after an undo.
-  maker = open_tab("/records", browser: "other")
-  start_over(maker, "Empty the desk")
+  // The second desk comes of loading the last file again after an undo.
+  maker = open_maker()
   _ = load_file(maker, files[0])
   desks = List.filled_by(2, _ => {
     _ = load_file(maker, files[1])
@@ -127,7 +135,8 @@ test "nothing that's typed goes to a later record with the same id, even one tha
   if waits == :frozen or field.opener is not none { press(tab, field.saver) }
   expect saved(tab) == desks[1]
 
-  tab.store(:local, "desk", desks[1])
+  // The space makes it a new save, which even a tab that had no button to press now hears of.
+  tab.store(:local, "desk", "{desks[1]} ")
   for button in [some("Cancel"), field.opener] { press(tab, button) }
   expect tab.value(field.label) != "Zebra"
 }
@@ -146,7 +155,7 @@ test "a restored sample's records are new ones" {
 }
 
 test "a frozen tab decides nothing about a later claim with the same id" {
-  maker = open_tab("/records", browser: "other")
+  maker = open_maker()
   tab = open_desk(Desk())
   for name in ["Cai", "Dana"] {
     start_over(maker, "Empty the desk")
@@ -160,8 +169,7 @@ test "a frozen tab decides nothing about a later claim with the same id" {
 }
 
 test "a frozen tab doesn't save a new claim over one that has taken the next id" {
-  maker = open_tab("/records", browser: "other")
-  start_over(maker, "Empty the desk")
+  maker = open_maker()
   add(maker, "New claim", [("Name", "Dana")])
   tab = open_desk(Desk(), address: "/records")
   tab.store(:local, "desk", saved(maker), is_heard: false)

@@ -11,7 +11,7 @@ import ./rules/desk { Desk, Refusal }
 import ./rules/disposal
 import ./rules/notices
 import ./rules/queue
-import ./rules/records { Loss }
+import ./rules/records { Loss, Stamp }
 import ./sample/sample
 
 const desk_key = "desk"
@@ -42,6 +42,11 @@ pub live disposal_list = disposal.list(@desk, @today)
 pub live is_unreadable = @store.is_unreadable
 pub live can_undo = @history.can_undo()
 
+// A frozen tab may have missed another's change.
+pub fn catch_up() { @store.read_again() }
+
+pub fn new_stamp() -> Stamp { Stamp(Random.below(1 << 32)) }
+
 // Makes a change that can be undone. If it's refused or can't be saved, this says so and returns
 // false.
 pub fn change(make_change: pure fn(edit Desk) fails Refusal) -> ignorable Bool {
@@ -52,7 +57,10 @@ pub fn change(make_change: pure fn(edit Desk) fails Refusal) -> ignorable Bool {
 
 // Every write goes through here. Returns the desk as it was before, or none if nothing was done.
 fn save(make_change: pure fn(edit Desk) fails Refusal) -> Desk? {
+  shown = copy @desk
   before = @store.change(desk => {
+    // A change names its records by their ids, as this tab last saw them.
+    if desk.reuses_an_id_of(shown) { fail Refusal.out_of_date }
     before = copy desk
     make_change(edit desk)
     before
@@ -86,8 +94,8 @@ action pause() {
 pub action undo() {
   skip if running
 
-  // A frozen tab may have missed a change, such as a removal, that this would erase.
-  @store.read_again()
+  // This would erase any change that the tab has missed, such as a removal.
+  catch_up()
   var earlier = copy @store.value
   if not @history.undo(edit earlier) { return }
   if deeds.forgotten(@desk, earlier) is some(deed) {
@@ -99,7 +107,7 @@ pub action undo() {
     }
 
     // Any change meanwhile, here or in another tab, has left nothing to redo.
-    @store.read_again()
+    catch_up()
     if not @history.can_redo() {
       toasts.show("The desk has changed, so nothing was undone.", kind: :error)
       return
@@ -158,6 +166,7 @@ fn explain(refusal: Refusal) -> Text {
     :not_near_miss => "The near misses have changed, so nothing was released."
     :no_reason => "Give a reason for pairing it by hand."
     :not_as_agreed => "The desk has changed, so nothing was removed."
+    :out_of_date => "The desk has changed in another tab, so that wasn’t done."
     :unknown => "That is no longer on the desk."
   }
 }

@@ -5,7 +5,7 @@ import widgets/combobox { Combobox }
 import widgets/dialog
 import widgets/toasts
 import ../rules/desk { Desk, Refusal }
-import ../rules/records { Color, Item, Kind, Loss, Topic }
+import ../rules/records { Color, Identity, Item, Kind, Loss, Stamp, Topic }
 import ../rules/rows { BadCell, Row }
 import ../state
 
@@ -14,33 +14,33 @@ const most_suggestions = 8
 pub type Subject = loss | item
 
 var subject: Subject? = none
+var corrected: Identity? = none
 var cells: Row = Map()
 var cells_as_opened: Row = Map()
 var problem: BadCell? = none
 
 // A form has to be closed to make room on the desk. So one that couldn't be saved is set aside, by
-// its record's id, with its cells as typed and as opened.
+// its record, with its cells as typed and as opened.
 var has_save_failed = false
-var set_aside = Map<(Subject, Text), (Row, Row)>()
+var set_aside = Map<(Subject, Identity?), (Row, Row)>()
 
 // A new record gets its id when it's saved, since another tab may take one meanwhile.
 pub fn add(new_subject: Subject) {
   blank: List<(Text, Text)> = [("kind", "gloves"), ("color", "black"), ("date", "{state.today}")]
-  open(new_subject, Map.of(blank, it => it))
+  open(new_subject, none, Map.of(blank, it => it))
 }
 
-pub fn correct_loss(loss: Loss) { open(:loss, rows.write_loss(loss)) }
-pub fn correct_item(item: Item) { open(:item, rows.write_item(item)) }
+pub fn correct_loss(loss: Loss) { open(:loss, loss.identity(), rows.write_loss(loss)) }
+pub fn correct_item(item: Item) { open(:item, item.identity(), rows.write_item(item)) }
 
-fn open(opened: Subject, row: Row) {
-  (@subject, @problem, @has_save_failed) = (opened, none, false)
-  id = row.get("id") else ""
-  (@cells, @cells_as_opened) = @set_aside.swap_remove((opened, id)) else (row, row)
+fn open(opened: Subject, record: Identity?, row: Row) {
+  (@subject, @corrected, @problem, @has_save_failed) = (opened, record, none, false)
+  (@cells, @cells_as_opened) = @set_aside.swap_remove((opened, record)) else (row, row)
 }
 
 fn close(closed: Subject) {
   if @has_save_failed {
-    @set_aside[(closed, cell("id"))] = (@cells, @cells_as_opened)
+    @set_aside[(closed, @corrected)] = (@cells, @cells_as_opened)
   }
 
   @subject = none
@@ -69,12 +69,13 @@ fn next_id(added: Subject, desk: Desk) -> Text {
 
 // Another tab may have corrected the record meanwhile, so only this form's changes go over it.
 fn row_to_save(saved: Subject) -> Row {
-  on_desk = match saved {
-    :loss => state.desk.losses.get(cell("id")).map(rows.write_loss)
-    :item => state.desk.items.get(cell("id")).map(rows.write_item)
+  record = @corrected else return @cells
+  var row = match saved {
+    :loss if state.desk.has_loss(record) => rows.write_loss(state.desk.losses[record.id])
+    :item if state.desk.has_item(record) => rows.write_item(state.desk.items[record.id])
+    else => return @cells
   }
 
-  var row = on_desk else return @cells
   for column, text in @cells {
     if @cells_as_opened.get(column) != text { row[column] = text }
   }
@@ -83,6 +84,7 @@ fn row_to_save(saved: Subject) -> Row {
 }
 
 fn save(saved: Subject) {
+  state.catch_up()
   var row = row_to_save(saved)
   id = row.get_or_insert("id", next_id(saved, state.desk))
   is_saved = put(saved, row) catch bad {
@@ -98,16 +100,17 @@ fn save(saved: Subject) {
 
 // A correction mustn't bring back a record that another tab has removed meanwhile.
 fn put(saved: Subject, row: Row) -> Bool {
-  is_correction = @cells.has("id")
+  is_correction = @corrected is not none
+  stamp: Stamp? = if @corrected is some(record) { record.stamp } else { state.new_stamp() }
   if saved == :loss {
-    loss = rows.read_loss(row)
+    loss = Loss { ..rows.read_loss(row), stamp }
     return state.change(desk => {
       if is_correction and not desk.losses.has(loss.id) { fail Refusal.unknown }
       desk.put_loss(loss)
     })
   }
 
-  item = rows.read_item(row)
+  item = Item { ..rows.read_item(row), stamp }
   state.change(desk => {
     if is_correction and not desk.items.has(item.id) { fail Refusal.unknown }
     desk.put_item(item)

@@ -58,6 +58,6 @@ fn start_over(is_empty: Bool) {
     is_destructive: true,
   )
   if not is_sure { return }
-  fresh = if is_empty { Desk() } else { sample.desk(state.today) }
+  fresh = if is_empty { Desk() } else { sample.desk(state.today, stamp: state.new_stamp()) }
   state.change(desk => desk = copy fresh)
 }

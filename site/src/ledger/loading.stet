@@ -48,8 +48,9 @@ fn load(file: File) -> Outcome {
   // Excel in Finland saves Windows-1252 unless it's asked for UTF-8.
   text: Text = bytes.utf8() else from_windows_1252(bytes)
   batch = sheets.read(text) catch bad { return refused(name, bad.problems) }
-  fresh = batch.new_to(state.desk)
-  if not state.change(desk => batch.add_to(edit desk)) {
+  state.catch_up()
+  (fresh, stamp) = (batch.new_to(state.desk), state.new_stamp())
+  if not state.change(desk => batch.add_to(edit desk, stamp)) {
     return refused(name, ["It couldn’t be saved."])
   }
 

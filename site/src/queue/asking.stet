@@ -6,14 +6,14 @@ import ../parts/labels { Marked }
 import ../rules/desk { Question }
 import ../rules/questions
 import ../rules/queue { Case }
-import ../rules/records { Detail, Item, Loss, LossId, Topic }
+import ../rules/records { Detail, Identity, Item, Loss, Topic }
 import ../sample/sample
 import ../state
 import ./place
 
 // What's half typed is kept here, so that it outlasts a look at another pair.
-var typed_questions = Map<(LossId, Topic), Text>()
-var typed_replies = Map<(LossId, Topic), Text>()
+var typed_questions = Map<(Identity, Topic), Text>()
+var typed_replies = Map<(Identity, Topic), Text>()
 
 pub view Asking(case: Case, item: Item) {
   live next = questions.detail_to_ask(item, case.loss, case.questions)
@@ -88,22 +88,22 @@ view Exchange(question: Question, item: Item, case: Case) {
 }
 
 view ReplyForm(loss: Loss, topic: Topic) {
-  live typed = @typed_replies.get((loss.id, topic)) else ""
+  live typed = @typed_replies.get((loss.identity(), topic)) else ""
 
-  <form on.submit={record_reply(loss.id, topic, @typed.trim())}>
+  <form on.submit={record_reply(loss, topic, @typed.trim())}>
     <label>
       "Their reply"
       <textarea
         id="message"
         rows="2"
         value={@typed}
-        on.input={@typed_replies[(loss.id, topic)] = value}
+        on.input={@typed_replies[(loss.identity(), topic)] = value}
       ></textarea>
     </label>
     <div class="row">
       <button class="small" disabled={@typed.is_blank()}>"Save reply"</button>
       if sample.reply(loss, topic) is some(reply) {
-        <button type="button" class="small primary" on.click={record_reply(loss.id, topic, reply)}>
+        <button type="button" class="small primary" on.click={record_reply(loss, topic, reply)}>
           "Get a made-up reply"
         </button>
       }
@@ -112,27 +112,27 @@ view ReplyForm(loss: Loss, topic: Topic) {
 }
 
 // The reply may put another item first, so that one is shown.
-fn record_reply(loss: LossId, topic: Topic, reply: Text) {
-  if not state.change(desk => desk.record_reply(loss, topic, reply)) { return }
-  _ = @typed_replies.swap_remove((loss, topic))
+fn record_reply(loss: Loss, topic: Topic, reply: Text) {
+  if not state.change(desk => desk.record_reply(loss.id, topic, reply)) { return }
+  _ = @typed_replies.swap_remove((loss.identity(), topic))
   shown = place.pair?.item.id
-  place.go_to(loss)
+  place.go_to(loss.id)
   if place.pair?.item.id is some(best) and shown != best {
     toasts.show("After that reply, {best} is the likeliest.")
   }
 }
 
 view Draft(loss: Loss, item: Item, guarded: [Item], topic: Topic, drafted: Text) {
-  var text = @typed_questions.get((loss.id, topic)) else drafted
+  var text = @typed_questions.get((loss.identity(), topic)) else drafted
   live giveaway = questions.giveaway(@text, guarded)
 
   // A field that's left empty gets its draft back next time.
   fn reword(typed: Text) {
     @text = typed
     if typed.is_blank() {
-      _ = @typed_questions.swap_remove((loss.id, topic))
+      _ = @typed_questions.swap_remove((loss.identity(), topic))
     } else {
-      @typed_questions[(loss.id, topic)] = typed
+      @typed_questions[(loss.identity(), topic)] = typed
     }
   }
 
@@ -168,7 +168,7 @@ action ask(loss: Loss, item: Item, topic: Topic, text: Text) {
   overlap if running
 
   if not state.change(desk => desk.ask(loss.id, topic, text)) { return }
-  _ = @typed_questions.swap_remove((loss.id, topic))
+  _ = @typed_questions.swap_remove((loss.identity(), topic))
   place.go_to(loss.id, item: item.id)
   recipient = if loss.contact.is_empty() { loss.name } else { loss.contact }
   is_copied = await Clipboard.write(text)

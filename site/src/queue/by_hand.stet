@@ -4,15 +4,16 @@ import unicode
 import widgets/dialog
 import widgets/toasts
 import ../parts/labels { Failures }
+import ../rules/desk { Refusal }
 import ../rules/pairing { Miss }
-import ../rules/records { Item, ItemId, Loss, LossId }
+import ../rules/records { Identity, Item, Loss }
 import ../state
 import ./place
 
 var opened: (Loss, Item)? = none
 
 // The form has to be closed to make room on a full desk, so what's typed is kept here.
-var typed_reasons = Map<(LossId, ItemId), Text>()
+var typed_reasons = Map<(Identity, Identity), Text>()
 
 pub view PairButton(loss: Loss, item: Item) {
   <button
@@ -26,7 +27,7 @@ pub view PairButton(loss: Loss, item: Item) {
 
 pub view PairForm() {
   (loss, item) = @opened else return
-  typed = @typed_reasons.get((loss.id, item.id)) else ""
+  typed = @typed_reasons.get((loss.identity(), item.identity())) else ""
 
   <dialog.AlertDialog class="pair-form" aria-label="Pair by hand" on.close={@opened = none}>
     <form on.submit={pair(loss, item, unicode.trim(typed))}>
@@ -34,7 +35,7 @@ pub view PairForm() {
       <p>"Lost: {labels.describe(loss.look)}" <br/> "Found: {labels.describe(item.look)}"</p>
       <label>
         "Reason"
-        <input value={typed} on.input={@typed_reasons[(loss.id, item.id)] = value}/>
+        <input value={typed} on.input={@typed_reasons[(loss.identity(), item.identity())] = value}/>
       </label>
       <p class="muted">"It stays with the pair for staff to see, and is never in a notice."</p>
       <footer>
@@ -45,9 +46,18 @@ pub view PairForm() {
   </dialog.AlertDialog>
 }
 
+// Another tab may have given either id to another record while the form was open.
 fn pair(loss: Loss, item: Item, reason: Text) {
-  if not state.decide(desk => desk.pair_by_hand(loss.id, item.id, reason)) { return }
-  _ = @typed_reasons.swap_remove((loss.id, item.id))
+  is_paired = state.decide(desk => {
+    if not desk.has_loss(loss.identity()) or not desk.has_item(item.identity()) {
+      fail Refusal.unknown
+    }
+
+    desk.pair_by_hand(loss.id, item.id, reason)
+  })
+
+  if not is_paired { return }
+  _ = @typed_reasons.swap_remove((loss.identity(), item.identity()))
   @opened = none
   toasts.show("{item.id} is paired with {loss.name}’s claim by hand.", kind: :success)
   place.go_to(loss.id, item: item.id)

@@ -27,11 +27,11 @@ view Queue() at "/" in Layout {
       <div class="case">
         <Heading case={case}/>
         if place.pair is some(pair) {
-          <PairSheet case={case} pair={pair} key="{case.loss.id} {pair.item.id}"/>
+          <PairSheet case={case} pair={pair} key={(case.loss.identity(), pair.item.id)}/>
         } else {
           <NothingFound case={case}/>
         }
-        <Further loss={case.loss} key={case.loss.id}/>
+        <Further loss={case.loss} key={case.loss.identity()}/>
       </div>
     </main>
   } else {

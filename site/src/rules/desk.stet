@@ -8,7 +8,7 @@ import ./old_runs
 import ./pairing { Miss, Trail }
 import ./possible
 import ./questions
-import ./records { Item, ItemId, Loss, LossId, Topic }
+import ./records { Identity, Item, ItemId, Loss, LossId, Topic }
 import ./runs { Run }
 
 pub type HoldingDays = Int where 1 <= it <= 3650, "Give from 1 to 3650 days."
@@ -31,6 +31,7 @@ pub type Refusal =
   | not_near_miss
   | no_reason
   | not_as_agreed
+  | out_of_date
   | unknown
 
 pub type Desk {
@@ -118,6 +119,17 @@ pub type Desk {
   claim every method except [put_loss, remove_finished] { identical(@losses, old @losses) }
   claim every method except [put_item, remove_finished] { identical(@items, old @items) }
   claim every method except [put_runs, remove_runs] { identical(@runs, old @runs) }
+  // What was meant for one record is never saved over another that has its id.
+  claim every method {
+    every id, was in old @losses {
+      if @losses.get(id) is some(now) { now.stamp == was.stamp }
+    }
+  }
+  claim every method {
+    every id, was in old @items {
+      if @items.get(id) is some(now) { now.stamp == was.stamp }
+    }
+  }
   // A question that has gone out stays on record, as it was worded, for as long as its claim does.
   claim every method except [remove_finished] {
     every i, was in old @questions {
@@ -170,6 +182,16 @@ pub proof fn what_has_left_is_off_the_shelf(desk: Desk, id: ItemId) {
 }
 
 pub fn Desk.owner_of(self, item: Str) -> read LossId? { @owners.get(item) }
+
+// Whether this very record is on the desk, and not just one with its id.
+pub fn Desk.has_loss(self, loss: Identity) -> Bool { @losses.get(loss.id)?.identity() == loss }
+pub fn Desk.has_item(self, item: Identity) -> Bool { @items.get(item.id)?.identity() == item }
+
+// Whether any id means another record here than it did on an earlier desk.
+pub fn Desk.reuses_an_id_of(self, earlier: Desk) -> Bool {
+  @losses.any((id, loss) => earlier.losses.get(id) is some(was) and was.stamp != loss.stamp)
+    or @items.any((id, item) => earlier.items.get(id) is some(was) and was.stamp != item.stamp)
+}
 
 // Whether an item is still there to be claimed.
 pub fn Desk.is_on_shelf(self, id: Str) -> Bool {
@@ -334,22 +356,26 @@ proof fn fewer_records_keep_secrets(
 
 // Adds a claim, or corrects the one that has its id.
 pub fn Desk.put_loss(edit self, loss: Loss) {
-  claim fails == ((old @pickups).has(loss.id) or (old @removed_losses).has(loss.id))
+  spec is_another = (old @losses).get(loss.id) is some(other) and other.stamp != loss.stamp
+  claim fails == (is_another or (old @pickups).has(loss.id) or (old @removed_losses).has(loss.id))
   claim every id: LossId {
     @losses.get(id) == if succeeds and id == loss.id { some(loss) } else { (old @losses).get(id) }
   }
 
+  if @losses.has(loss.id) and not @has_loss(loss.identity()) { fail Refusal.unknown }
   if @pickups.has(loss.id) or @removed_losses.has(loss.id) { fail Refusal.settled }
   @losses[loss.id] = loss
 }
 
 // Adds an item, or corrects the one that has its id.
 pub fn Desk.put_item(edit self, item: Item) {
-  claim succeeds == (old self).is_on_shelf(item.id)
+  spec is_another = (old @items).get(item.id) is some(other) and other.stamp != item.stamp
+  claim succeeds == (not is_another and (old self).is_on_shelf(item.id))
   claim every id: ItemId {
     @items.get(id) == if succeeds and id == item.id { some(item) } else { (old @items).get(id) }
   }
 
+  if @items.has(item.id) and not @has_item(item.identity()) { fail Refusal.unknown }
   if not @is_on_shelf(item.id) { fail Refusal.settled }
   @items[item.id] = item
 }

@@ -172,3 +172,15 @@ test "a desk that was saved before removed ids were kept still opens, with its h
   saved = without_removed_ids(desk)
   expect not saved.contains("removed_items") and json.try_decode<Desk>(saved) == desk
 }
+
+test "a record can't be saved over another that has its id" {
+  var desk = busy_desk()
+  expect desk.put_loss(Loss { ..lost_gloves("C-1"), stamp: 7 }) fails Refusal.unknown
+  expect desk.put_item(Item { ..desk.items["F-1"], stamp: 7 }) fails Refusal.unknown
+  expect desk == busy_desk()
+}
+
+test "a desk that was saved before there were stamps still opens, and takes no more room" {
+  saved = json.encode(busy_desk())
+  expect not saved.contains("stamp") and json.try_decode<Desk>(saved) == busy_desk()
+}

@@ -98,10 +98,36 @@ pub fn highest_number(prefix: Str, ids: [Text]) -> u32 {
   ids.filter_map(id => u32.of(try (try id.strip_prefix(prefix)).to_int())).max() else 0
 }
 
+// An undo or a fresh start frees an id, so that alone doesn't say which record is meant. A record
+// gets a random stamp when it's added, and keeps it through corrections. It has none if it's from
+// the first sample, or was saved before there were stamps.
+pub type Stamp = u32
+pub data Identity { id: Text, stamp: Stamp? }
+
 // `vehicle` is empty if nobody knows where the item was found.
-pub data Item { key id: ItemId, look: Look, details: List<Detail>, vehicle: Text, found: Minute }
+pub data Item {
+  key id: ItemId,
+  look: Look,
+  details: List<Detail>,
+  vehicle: Text,
+  found: Minute,
+  stamp: Stamp? = none,
+}
+
 pub Item is Json
 
+pub fn Item.identity(self) -> Identity { Identity { id: @id, stamp: @stamp } }
+
 // A passenger's claim. The code calls it a loss, since `claim` is how Stet states a rule.
-pub data Loss { key id: LossId, name: Text, contact: Text, look: Look, journey: Journey }
+pub data Loss {
+  key id: LossId,
+  name: Text,
+  contact: Text,
+  look: Look,
+  journey: Journey,
+  stamp: Stamp? = none,
+}
+
 pub Loss is Json
+
+pub fn Loss.identity(self) -> Identity { Identity { id: @id, stamp: @stamp } }

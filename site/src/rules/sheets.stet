@@ -1,7 +1,7 @@
 // The three kinds of spreadsheet that the desk loads.
 import csv
 import ./desk { Desk }
-import ./records { Item, Loss }
+import ./records { Item, Loss, Stamp }
 import ./rows { BadCell, Row }
 import ./runs { Run }
 
@@ -124,14 +124,14 @@ pub fn Batch.new_to(self, desk: Desk) -> Batch {
   // No row goes missing. It's loaded, or it's on the desk just as written, or it's reported.
   claim every loss in @losses {
     result.losses.has(loss)
-      or desk.losses.get(loss.id) == loss
+      or (desk.losses.get(loss.id) is some(it) and it == Loss { ..loss, stamp: it.stamp })
       or result.clashes.has(loss.id)
       or (desk.removed_losses.has(loss.id) and result.removed.has(loss.id))
   }
 
   claim every item in @items {
     result.items.has(item)
-      or desk.items.get(item.id) == item
+      or (desk.items.get(item.id) is some(it) and it == Item { ..item, stamp: it.stamp })
       or result.clashes.has(item.id)
       or (desk.removed_items.has(item.id) and result.removed.has(item.id))
   }
@@ -146,8 +146,13 @@ pub fn Batch.new_to(self, desk: Desk) -> Batch {
 
   claim result.runs == @runs
 
-  losses = @losses.filter(loss => desk.losses.get(loss.id) != loss)
-  items = @items.filter(item => desk.items.get(item.id) != item)
+  // A file has no stamps.
+  losses = @losses.filter(
+    loss => not (desk.losses.get(loss.id) is some(it) and it == Loss { ..loss, stamp: it.stamp })
+  )
+  items = @items.filter(
+    item => not (desk.items.get(item.id) is some(it) and it == Item { ..item, stamp: it.stamp })
+  )
   Batch {
     ..self,
     losses: losses.filter(it => not desk.losses.has(it.id) and not desk.removed_losses.has(it.id)),
@@ -161,9 +166,9 @@ pub fn Batch.new_to(self, desk: Desk) -> Batch {
 
 pub fn Batch.size(self) -> Int { @losses.size + @items.size + @runs.size }
 
-pub fn Batch.add_to(self, edit desk: Desk) {
+pub fn Batch.add_to(self, edit desk: Desk, stamp: Stamp?) {
   fresh = @new_to(desk)
-  for loss in fresh.losses { desk.put_loss(loss) }
-  for item in fresh.items { desk.put_item(item) }
+  for loss in fresh.losses { desk.put_loss(Loss { ..loss, stamp }) }
+  for item in fresh.items { desk.put_item(Item { ..item, stamp }) }
   desk.put_runs(fresh.runs)
 }

@@ -7,7 +7,7 @@ test "a sheet's lines are in the order of its header, and leave out what's settl
   desk.confirm("C-1", "F-1", january(8))
   var copied = Desk()
   for sheet in Sheet.all {
-    read(sheet.lines(desk).map(line => line.join(",")).join("\n")).add_to(edit copied)
+    read(sheet.lines(desk).map(line => line.join(",")).join("\n")).add_to(edit copied, none)
   }
 
   expect copied.losses.values() == desk.losses.values()[1..]
@@ -48,7 +48,7 @@ test "whatever its time's column is called, a claim never starts before that tim
 test "a stray space in a stop's name doesn't rule out that run's passengers" {
   var desk = busy_desk()
   stops = "08:20 Ooppera\u{a0} > 08:30 Lasipalatsi"
-  read("vehicle,line,date,stops\n402,4,2027-01-04,{stops}").add_to(edit desk)
+  read("vehicle,line,date,stops\n402,4,2027-01-04,{stops}").add_to(edit desk, none)
   expect desk.candidates(lost_gloves("C-1")).map(item => item.id) == ["F-1", "F-2", "F-3"]
 }
 

@@ -4,7 +4,7 @@ import text_search
 import time { Date }
 import ../rules/desk { Desk }
 import ../rules/minutes { Minute }
-import ../rules/records { Item, Look, Loss, Topic }
+import ../rules/records { Item, Look, Loss, Stamp, Topic }
 import ../rules/runs { Journey, Run }
 import ./clutter
 import ./stories { Story }
@@ -13,7 +13,7 @@ import ./timetable
 const days_with_runs = [96, 2, 1]
 const oldest_find = 97
 
-pub fn desk(today: Date) -> Desk {
+pub fn desk(today: Date, stamp: Stamp? = none) -> Desk {
   var made = Desk()
   for days_ago in days_with_runs {
     for tram in 0..timetable.trams.size {
@@ -23,9 +23,9 @@ pub fn desk(today: Date) -> Desk {
 
   items = (stories.all.flat_map(story => finds(story, today)) + clutter_items(today))
   {
-    for i, story in stories.all { made.put_loss(loss(i, story, today)) }
+    for i, story in stories.all { made.put_loss(Loss { ..loss(i, story, today), stamp }) }
     for i, item in items.sorted_by(it => it.found) {
-      made.put_item(Item { ..item, id: "F-{1001 + i}" })
+      made.put_item(Item { ..item, id: "F-{1001 + i}", stamp })
     }
   } catch _ {
     panic("nothing on a new desk is settled")
