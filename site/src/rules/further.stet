@@ -83,6 +83,10 @@ pub fn ShelfWords.new(desk: Desk) -> ShelfWords {
   shelf
 }
 
+pub fn ShelfWords.clues(self, id: Str) -> [Clue] {
+  @of_item.get(id) else panic("only an item on the shelf is asked about")
+}
+
 // `trail` is where the loss's journey leads.
 pub fn count_leads(desk: Desk, loss: Loss, trail: Trail, shelf: ShelfWords) -> Size {
   said = all_said(desk, loss)
@@ -94,8 +98,7 @@ pub fn count_leads(desk: Desk, loss: Loss, trail: Trail, shelf: ShelfWords) -> S
 
   mentioned.count(id => {
     item = desk.items.get(id) else panic("the words are this desk's")
-    details = shelf.of_item.get(id) else panic("each item's words are kept both ways")
-    open_miss(desk, loss, trail, item) is not none and not leads(details, said).is_empty()
+    open_miss(desk, loss, trail, item) is not none and not leads(shelf.clues(id), said).is_empty()
   })
 }
 

@@ -185,10 +185,17 @@ pub fn echo(detail: Detail, item: Item, loss: Loss, said: Str, asked: [Question]
 }
 
 // A detail and its item's look, split once to compare with many sayings.
-pub type Clue { pub readonly terms: List<Term>, seen: List<Term>, kind: Kind, color: Color }
+pub type Clue {
+  pub readonly topic: Topic,
+  pub readonly terms: List<Term>,
+  seen: List<Term>,
+  kind: Kind,
+  color: Color,
+}
 
 pub fn Clue.new(detail: Detail, item: Item) -> Clue {
   Clue {
+    topic: detail.topic,
     terms: terms.split(detail.text).filter(term => is_key_word(term, item)),
     seen: terms.said_by(item.look.description),
     kind: item.look.kind,

@@ -4,8 +4,8 @@ import ./further { ShelfWords }
 import ./minutes
 import ./pairing { Finding, Miss, Trail }
 import ./possible
-import ./questions
-import ./records { Detail, Item, Look, Loss }
+import ./questions { Clue, Saying }
+import ./records { Detail, Item, Look, Loss, Topic }
 import ./runs { Ride }
 import ./terms { Term }
 
@@ -99,13 +99,29 @@ fn case_for(desk: Desk, loss: Loss, shelf: ShelfWords) -> Case {
 
   trail = pairing.follow(loss.journey, desk.runs)
   questions = desk.questions_to(loss.id)
-  pairs = desk.candidates(loss).map(item => pair_up(desk, loss, item, trail, questions))
+  said = Said(loss, questions)
+  pairs = desk.candidates(loss).map(item => pair_up(desk, loss, item, trail, said, shelf))
   lead_count = further.count_leads(desk, loss, trail, shelf)
   Case { loss, pairs: pairs.sorted_by(pair => -pair.score), questions, lead_count }
 }
 
+// What a claimant has said, split once for all their pairs.
+type Said { description: Saying, replies: Map<Topic, Saying> }
+
+fn Said.new(loss: Loss, asked: [Question]) -> Said {
+  replies = asked.filter_map(it => (it.topic, Saying(try it.reply, loss, asked)))
+  Said { description: Saying(loss.look.description, loss, []), replies: Map.of(replies, it => it) }
+}
+
 // The score only orders the pairs. No pair is dropped for a low one.
-fn pair_up(desk: Desk, loss: Loss, item: Item, trail: Trail, asked: [Question]) -> Pair {
+fn pair_up(
+  desk: Desk,
+  loss: Loss,
+  item: Item,
+  trail: Trail,
+  said: Said,
+  shelf: ShelfWords,
+) -> Pair {
   claim result.item == item and result.by_hand?.reason == desk.reason_for(loss.id, item.id)
 
   ride = trail.ride_to(item)
@@ -115,22 +131,23 @@ fn pair_up(desk: Desk, loss: Loss, item: Item, trail: Trail, asked: [Question]) 
 
   shared_words = in_common(loss.look, item.look)
   looks = 8 * min(shared_words.size, 4) + (if loss.look.color == item.look.color { 15 } else { 0 })
-  secrets = item.details.sum(detail => detail_points(detail, item, loss, asked))
+  secrets = shelf.clues(item.id).sum(clue => detail_points(clue, said))
   Pair { item, ride, shared_words, score: looks + ride_points(ride, item) + secrets, by_hand }
 }
 
 // Returns the words that two looks share, beyond their colors and a kind that both are filed under.
 fn in_common(a: Look, b: Look) -> List<Term> {
-  (first, second) = (names(a, b), names(b, a))
-  known = terms.split(if a.kind == b.kind { "{a.title()} {b.title()}" } else { "" })
-  terms.telling(first, known: known).filter(term => terms.has_like(second, term))
+  others = names(b, a)
+  shared = names(a, b).filter(term => terms.has_like(others, term))
+  if shared.is_empty() or a.kind != b.kind { return terms.telling(shared) }
+  terms.telling(shared, known: terms.split("{a.title()} {b.title()}"))
 }
 
 // All that a thing is called, apart from the pair's colors.
 fn names(look: Look, other: Look) -> List<Term> {
-  colors = terms.split("{look.color.label} {other.color.label}")
   noun = if look.kind is :other or look.kind == other.kind { "" } else { look.kind.noun }
-  terms.split("{noun} {look.description}").filter(term => not colors.has(term))
+  terms.split("{noun} {look.description}")
+    .filter(term => not look.color.is_called(term.text) and not other.color.is_called(term.text))
 }
 
 // The sooner an item turned up after the ride, the likelier it was left on it.
@@ -140,16 +157,12 @@ fn ride_points(ride: Ride?, item: Item) -> Int {
   60 - min(hours, 24)
 }
 
-fn detail_points(detail: Detail, item: Item, loss: Loss, asked: [Question]) -> Int {
-  if reply_about(detail, asked) is some(reply) {
-    return if questions.echo(detail, item, loss, reply, asked: asked).is_strong() {
-      150
-    } else {
-      -20
-    }
+fn detail_points(clue: Clue, said: Said) -> Int {
+  if said.replies.get(clue.topic) is some(reply) {
+    return if reply.echo(clue).is_strong() { 150 } else { -20 }
   }
 
-  if questions.echo(detail, item, loss, loss.look.description).is_strong() { 40 } else { 0 }
+  if said.description.echo(clue).is_strong() { 40 } else { 0 }
 }
 
 pub fn reply_about(detail: Detail, asked: [Question]) -> Text? {

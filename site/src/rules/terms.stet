@@ -75,7 +75,7 @@ data Piece {
 fn pieces_of(text: Str) -> List<Piece> {
   var pieces = List<Piece>(), piece = Piece { sort: :gap, start: 0, end: 0 }
   for (at, char) in unicode.char_indices(text) {
-    folded = text_search.fold("{char}")
+    folded = fold(char)
     sort = words.sort_of(folded.chars.first() else continue)
     if sort != piece.sort or sort == :sign {
       // A sign sets a word off, as a space does.
@@ -93,6 +93,11 @@ fn pieces_of(text: Str) -> List<Piece> {
   add_piece(edit pieces, piece, text.size)
   pieces
 }
+
+// Every decision reads the whole shelf again, and most of that is ASCII.
+const folded_ascii: List<Text> = List.filled_by(128, code => text_search.fold("{Char(u8(code))}"))
+
+fn fold(char: Char) -> Text { folded_ascii.get(Int(char)) else text_search.fold("{char}") }
 
 fn add_piece(edit pieces: List<Piece>, take piece: Piece, end: Size) {
   if piece.sort != :gap {
@@ -205,7 +210,8 @@ pub fn split(text: Str) -> List<Term> { places_of(pieces_of(text)).map(it => it.
 
 // Returns all that a text may be taken to say.
 pub fn said_by(text: Str) -> List<Term> {
-  split(text) + letters_of(pieces_of(text)).map(it => it.term)
+  pieces = pieces_of(text)
+  (places_of(pieces) + letters_of(pieces)).map(it => it.term)
 }
 
 pub fn has_like(terms: [Term], term: Term) -> Bool { terms.any(other => other.is_like(term)) }
