@@ -352,6 +352,15 @@ proof fn fewer_records_keep_secrets(
   claim if has_guarded_all(was.questions, was.losses, was.items, was.runs, was.hand_pairs) {
     has_guarded_all(asked, losses, items, was.runs, hand_pairs)
   }
+
+  // Without this step, only the longer search finds the proof.
+  prove every _, loss in losses {
+    every _, item in items {
+      if is_guarded(loss, item, was.runs, hand_pairs) {
+        is_guarded(loss, item, was.runs, was.hand_pairs)
+      }
+    }
+  }
 }
 
 // Adds a claim, or corrects the one that has its id.

@@ -150,6 +150,8 @@ pub proof fn open_claims_are_unchanged(was: Desk, now: Desk, before: Date, loss:
   nothing_is_reopened(was, now, before)
   prove not loss_goes(was, loss.id, before)
   prove is_shelved(now, item) == is_shelved(was, item)
+  prove was.candidates(loss).has(item) == (is_shelved(was, item) and was.could_own(loss, item))
+  prove now.candidates(loss).has(item) == (is_shelved(now, item) and now.could_own(loss, item))
   if is_shelved(was, item) {
     prove not item_goes(was, item.id, before)
     prove is_decided_alike(was, now, (loss.id, item.id))

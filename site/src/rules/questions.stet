@@ -61,11 +61,8 @@ pub fn giveaway(question: Str, items: [Item]) -> Text? {
       any detail in item.details {
         (secret == detail.text and text_search.contains(question, secret))
           or (words.split(detail.text).has(secret)
-            and (words.has_like(words.split(question), secret)
-              or Wording(question).has_digits(secret)))
-          or any term in terms.split(detail.text) {
-            secret == term.label() and Wording(question).shows(term)
-          }
+            and words.has_like(words.split(question), secret))
+          or is_spelled_out(secret, Wording(question), detail)
       }
     }
   }
@@ -88,15 +85,39 @@ fn hint(question: Str, asked: [Text], wording: Wording, detail: Detail, item: It
     keeps_secret(question, detail, item)
   }
 
-  for word in secret_words(detail, item) {
-    if words.has_like(asked, word) or wording.has_digits(word) { return word }
+  if secret_words(detail, item).first_where(word => words.has_like(asked, word)) is some(word) {
+    return word
   }
+
+  if spelled_out(wording, detail) is some(secret) { return secret }
+  if quotes(question, asked, detail) { detail.text } else { none }
+}
+
+// Returns a detail's number, one of that number's groups or its initials, if a question has them.
+fn spelled_out(wording: Wording, detail: Detail) -> Text? {
+  claim if result is none { has_no_number_or_initials(wording.terms, detail) }
+  claim if result is some(secret) { is_spelled_out(secret, wording, detail) }
 
   for term in terms.split(detail.text) {
     if term.sort != :word and wording.shows(term) { return term.label() }
   }
 
-  if quotes(question, asked, detail) { detail.text } else { none }
+  words.split(detail.text).first_where(group => wording.has_digits(group))
+}
+
+spec fn has_no_number_or_initials(asked: [Term], detail: Detail) -> Bool {
+  opaque
+
+  every term in terms.split(detail.text) { term.sort == :word or not asked.has(term) }
+}
+
+spec fn is_spelled_out(secret: Str, wording: Wording, detail: Detail) -> Bool {
+  opaque
+
+  (words.split(detail.text).has(secret) and wording.has_digits(secret))
+    or any term in terms.split(detail.text) {
+      term.sort != :word and secret == term.label() and wording.shows(term)
+    }
 }
 
 pub spec fn keeps_secrets(question: Str, item: Item) -> Bool {
@@ -106,13 +127,13 @@ pub spec fn keeps_secrets(question: Str, item: Item) -> Bool {
 // The question has neither the detail's text, nor its numbers or initials, nor any word of it but
 // filler and the item's own kind. A text of one or two letters may be inside a longer word.
 spec fn keeps_secret(question: Str, detail: Detail, item: Item) -> Bool {
+  opaque
+
   noun = item.look.kind.noun
   is_inside_a_word = text_search.fold(detail.text).size <= 2
     and every word in words.split(detail.text) { not words.split(question).has(word) }
   (is_inside_a_word or not text_search.contains(question, detail.text))
-    and (every term in terms.split(detail.text) {
-      term.sort == :word or not terms.split(question).has(term)
-    })
+    and has_no_number_or_initials(terms.said_by(question), detail)
     and every word in words.split(detail.text) {
       not words.split(question).has(word)
         or words.is_filler(word)
@@ -169,17 +190,17 @@ pub data Echo { matched: List<Term>, total: Size, contradicts: Bool = false }
 // Anyone can see an item, or repeat what they were asked, so those words are left out.
 pub fn echo(detail: Detail, item: Item, loss: Loss, said: Str, asked: [Question] = []) -> Echo {
   claim every term in result.matched {
-    every question in asked { not terms.split(question.text).has(term) }
+    every question in asked { not terms.said_by(question.text).has(term) }
   }
 
   claim every term in result.matched {
-    not terms.split(item.look.description).has(term)
+    not terms.said_by(item.look.description).has(term)
       and not (term.sort == :word and term.text == item.look.color.name)
       and not (term.sort == :word and term.text == loss.look.color.name)
   }
 
   // A number gets credit only for the very same digits.
-  claim every term in result.matched { term.sort != :number or terms.split(said).has(term) }
+  claim every term in result.matched { term.sort != :number or terms.said_by(said).has(term) }
 
   Saying(said, loss, asked).echo(Clue(detail, item))
 }
@@ -223,6 +244,13 @@ pub fn Saying.new(text: Str, loss: Loss, asked: [Question]) -> Saying {
 pub fn Saying.has(self, term: Term) -> Bool { terms.has_like(@said, term) }
 
 pub fn Saying.echo(self, clue: Clue) -> Echo {
+  claim every term in result.matched {
+    not @is_obvious(term, clue)
+      and not clue.seen.has(term)
+      and (every question in @asked { not question.terms.has(term) })
+      and (term.sort != :number or @said.has(term))
+  }
+
   secrets = terms.telling(clue.terms.filter(term => {
     not @is_obvious(term, clue)
       and not @is_among(clue.seen, term, clue)
@@ -246,6 +274,9 @@ fn Saying.is_obvious(self, term: Term, clue: Clue) -> Bool {
 
 // Nor does "black" stand for "BlackBerry", if it's obvious.
 fn Saying.is_among(self, others: [Term], term: Term, clue: Clue) -> Bool {
+  claim if others.has(term) and not @is_obvious(term, clue) { result }
+  claim if result and term.sort == :number { others.has(term) }
+
   others.any(other => other.is_like(term) and not @is_obvious(other, clue))
 }
 

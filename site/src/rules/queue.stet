@@ -81,6 +81,11 @@ pub fn cases(desk: Desk) -> List<Case> {
     .filter(loss => desk.is_searching(loss.id))
     .map(loss => case_for(desk, loss, shelf))
   prove every case in all { is_sound(desk, case) }
+  prove every case in all { desk.losses.get(case.loss.id) == case.loss }
+  prove every case in all {
+    every pair in case.pairs { desk.items.get(pair.item.id) == pair.item }
+  }
+
   all.sorted_by(case => (Int(case.stage()), -(case.pairs.first()?.score else 0)))
 }
 

@@ -20,7 +20,7 @@ const everyday_words: List<Text> = ["am", "go", "hi", "no", "oh", "ok", "up"]
 // A word such as "xl" or "JRR" is like the initials that it spells.
 pub fn Term.is_like(self, other: Term) -> Bool {
   claim if self == other { result }
-  claim if result and @sort == :number { self == other }
+  claim if result and (@sort == :number or other.sort == :number) { self == other }
 
   match (@sort, other.sort) {
     (:word, :word) => are_alike(@text, other.text)
@@ -218,6 +218,8 @@ pub fn has_like(terms: [Term], term: Term) -> Bool { terms.any(other => other.is
 
 // Returns the terms that say something, each once, apart from those that are `known` already.
 pub fn telling(terms: [Term], known: [Term] = []) -> List<Term> {
+  claim every term in result { terms.has(term) }
+
   var found = List<Term>()
   for term in terms {
     is_filler = term.sort == :word and words.is_filler(term.text)
