@@ -171,7 +171,6 @@ pub proof fn disposal_list_is_unchanged(
 
   nothing_open_is_removed(was, now, before)
   nothing_is_reopened(was, now, before)
-  prove is_shelved(now, item) == is_shelved(was, item)
   if is_shelved(was, item) {
     // Each desk lists whatever the other does.
     disposal.lists_alike(was, now, today, item)
