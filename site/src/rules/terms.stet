@@ -276,11 +276,11 @@ pub data Stretch { text: Text, is_marked: Bool }
 // a number or initials that don't match.
 pub fn mark(text: Str, marked: [Term]) -> List<Stretch> {
   if marked.is_empty() { return [Stretch { text, is_marked: false }] }
-  var cuts: List<Size> = [0, text.size], matches = List<Place>()
+  var cuts: List<Size> = [0, text.size], is_matched = List.filled(text.size, false)
   pieces = pieces_of(text)
   for place in places_of(pieces) + letters_of(pieces) {
     if has_like(marked, place.term) {
-      matches.push(place)
+      is_matched[place.start..place.end].fill(true)
     } else if place.term.sort != :word {
       cuts.extend([place.start, place.end])
     }
@@ -293,7 +293,7 @@ pub fn mark(text: Str, marked: [Term]) -> List<Stretch> {
   cuts = Set.of(cuts).keys().sorted()
   List.filled_by(cuts.size - 1, i => {
     (start, end) = (cuts[i], cuts[i + 1])
-    is_marked = text[start] != ' ' and matches.any(it => it.start < end and start < it.end)
+    is_marked = text[start] != ' ' and is_matched[start..end].has(true)
     Stretch { text: text.slice(start, end) else panic("each cut is between characters"), is_marked }
   })
 }

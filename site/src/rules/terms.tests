@@ -60,3 +60,10 @@ test initials_in {
   "A T-shirt, A B14, 32GB, AB123" => ""
   "I’LL, I’M A fan"               => ""
 }
+
+test "a very long text is read and marked" {
+  (piece, count) = each(("moose ", 20_000), ("1 ", 1), ("x.", 20_000), ("A ", 20_000))
+  text = piece.repeat(20_000)
+  expect split(text).size == count
+  expect mark(text, split(text)[..1]).any(it => it.is_marked)
+}
