@@ -33,7 +33,7 @@ It's written in Stet, whose pages are experimental. It has been tried only in Ch
   later, or is paired by hand, may have a detail that a question has used.
 - **Words that begin with the same five letters match,** so "Johansson" gets credit for "Johanna".
 - **Two numbers with just a space between them are read as one,** as in "IMEI 356938035643809 64GB".
-  A comma keeps them apart.
+  The right IMEI alone then contradicts that detail. A comma keeps them apart.
 - **Whatever looks like initials is taken for them,** such as "OK", "p.m." or the "IT" of a reply in
   capitals. So it can contradict a detail's own.
 - **A question is asked, and its reply typed in, only beside a pair.** For a claim that has none,
@@ -65,9 +65,10 @@ would take back a handover, a disposal or a question. `?` lists the keys.
 
 ## The rules, and what's proved
 
-The rules are in site/src/rules/. The words *possible*, *open*, *near miss*, *lead*, *hand pair* and
-*finished* are explained in the sections after this one. possible.stet defines a possible pair and a
-near miss apart from the code, and it's proved that the code finds exactly those.
+The rules are in site/src/rules/. The words *possible*, *open*, *near miss*, *lead*, *hand pair*,
+*told*, *contradict* and *finished* are explained in the sections after this one. possible.stet
+defines a possible pair and a near miss apart from the code, and it's proved that the code finds
+exactly those.
 
 These gaps apply to all the rules:
 
@@ -77,7 +78,8 @@ These gaps apply to all the rules:
 - **Undo, "Empty the desk" and "Restore the sample" replace the whole desk,** so they can take back
   what a rule says will stay. The last two always ask first.
 - **Comparing words is only tested.** That covers splitting a text into words, ignoring capitals,
-  accents and endings, the list of filler such as "the", and finding a word in common.
+  accents and endings, the list of filler such as "the", and finding a word in common. It also covers
+  reading a number from its groups, and telling initials from words.
 - **The three proofs marked † rest on Stet's experimental model of a page.**
 
 1. **An item found before the claimed journey is never proposed.** That's proved of every pair and
@@ -97,10 +99,10 @@ These gaps apply to all the rules:
    drafted or reworded, is also checked before it's asked. These are proved of that check:
    - A question that passes has neither the text nor a key word of any detail of the claim's
      possible items, near misses or hand pairs, even those that are rejected, released or promised
-     to someone else. Key words are all but filler and the item's own kind, such as "glove". A
-     detail of one or two letters counts only as a whole word.
-   - A question is refused only if it has a detail's text, or a word like one of a detail's. There's
-     a draft unless all the fixed wordings are refused.
+     to someone else. Key words are all but filler and the item's own kind, such as "glove", and
+     include whole numbers and initials. A detail of one or two letters counts only as a whole word.
+   - A question is refused only if it has a detail's text, number or initials, or a word like one of
+     a detail's. There's a draft unless all the fixed wordings are refused.
    - The page copies no question that hasn't passed.†
 
    In the clerk's own wording, nothing catches a synonym, a translation, the end of a compound word,
@@ -108,8 +110,12 @@ These gaps apply to all the rules:
 
    A new item, a change to the records or a new hand pair can bring in a detail that an earlier
    question has used. That pair is still proposed, with a warning. It's proved that the search for
-   such details misses none, and that a reply gets no credit for repeating a question's words. How
-   well a reply matches a detail, and which near misses are leads, are otherwise only tested.
+   such details misses none.
+
+   It's proved that a reply gets no credit for a word of a question or of the item's description,
+   for either color's name, or for a number that it doesn't have digit for digit. How well it matches
+   is otherwise only tested. So are contradictions, which details are told, the order of the pairs,
+   and which near misses are leads.
 4. **An item with an open possible claim is never listed for disposal.** That's proved, as are these:
    - Nothing is listed before its holding period is over, and only listed items can be disposed of.
    - Every other overdue item on the shelf is listed, unless rule 5 or 9 keeps it.
@@ -154,6 +160,8 @@ These are proved as well:
   pair. Which tests are named is only tested.
 - A claim, an item or a run changes only when it's added, corrected or removed. Adding runs invents
   none, and loses only those that they replace.
+- A claim or an item is never saved over one that has its id but another stamp. That each new record
+  gets its own stamp, and that a form keeps its record's, are only tested.
 - Each claim or item that's read from a file is picked for loading, is on the desk already, is
   counted in a warning, or was removed earlier and is counted as that.
 
@@ -238,7 +246,8 @@ lists are also compared with a plain model, on generated sequences of the clerk'
 - If a detail and a reply both have numbers of five digits or more, and share none, the reply
   *contradicts* the detail. So it does if both have initials, and share none. Whatever else they
   share, it then isn't green, lifts no pair and makes no lead, and the page says why. That goes for
-  a claim's description too.
+  a claim's description too. Each detail is judged by itself, so what contradicts one can still
+  match another of the same item.
 - A question is refused if it has a detail's number, one of that number's groups or its initials,
   even among other numbers or letters.
 - The check on a question, and the word in common that pairs two kinds, compare more loosely, which
