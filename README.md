@@ -78,8 +78,8 @@ These gaps apply to all the rules:
 - **Undo, "Empty the desk" and "Restore the sample" replace the whole desk,** so they can take back
   what a rule says will stay. The last two always ask first.
 - **Comparing words is only tested.** That covers splitting a text into words, ignoring capitals,
-  accents and endings, the list of filler such as "the", and finding a word in common. It also covers
-  reading a number from its groups, and telling initials from words.
+  accents and endings, the list of filler such as "the", and finding a word in common. It also
+  covers reading a number from its groups, and telling initials from words.
 - **The three proofs marked † rest on Stet's experimental model of a page.**
 
 1. **An item found before the claimed journey is never proposed.** That's proved of every pair and
@@ -113,9 +113,9 @@ These gaps apply to all the rules:
    such details misses none.
 
    It's proved that a reply gets no credit for a word of a question or of the item's description,
-   for either color's name, or for a number that it doesn't have digit for digit. How well it matches
-   is otherwise only tested. So are contradictions, which details are told, the order of the pairs,
-   and which near misses are leads.
+   for either color's name, or for a number that it doesn't have digit for digit. How well it
+   matches is otherwise only tested. So are contradictions, which details are told, the order of the
+   pairs, and which near misses are leads.
 4. **An item with an open possible claim is never listed for disposal.** That's proved, as are these:
    - Nothing is listed before its holding period is over, and only listed items can be disposed of.
    - Every other overdue item on the shelf is listed, unless rule 5 or 9 keeps it.

@@ -68,8 +68,13 @@ pub fn giveaway(question: Str, items: [Item]) -> Text? {
   }
 
   (asked, wording) = (words.split(question), Wording(question))
-  for item in items {
-    for detail in item.details {
+  for i, item in items {
+    // Without these invariants, only the longer search finds the proof.
+    invariant every done in items[..i] { keeps_secrets(question, done) }
+
+    for j, detail in item.details {
+      invariant every done in item.details[..j] { keeps_secret(question, done, item) }
+
       if hint(question, asked, wording, detail, item) is some(secret) { return secret }
     }
   }
