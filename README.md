@@ -34,6 +34,8 @@ It's written in Stet, whose pages are experimental. It has been tried only in Ch
 - **Words that begin with the same five letters match,** so "Johansson" gets credit for "Johanna".
 - **Two numbers with just a space between them are read as one,** as in "IMEI 356938035643809 64GB".
   The right IMEI alone then contradicts that detail. A comma keeps them apart.
+- **A reply that lacks a detail's long number contradicts it by any other long one,** even the
+  claimant's phone number, or the right one written with +358.
 - **Whatever looks like initials is taken for them,** such as "OK", "p.m." or the "IT" of a reply in
   capitals. So it can contradict a detail's own.
 - **A question is asked, and its reply typed in, only beside a pair.** For a claim that has none,
