@@ -1,5 +1,4 @@
 // The pickup notices, from confirmation until the item is handed over.
-import browser
 import icons { Icon }
 import locale
 import widgets/dialog
