@@ -2,9 +2,10 @@
 import json
 import test_tabs { BrowserTab, css, wait }
 import ./helpers { open_desk }
+import ./rules/dates { march_1, nov }
 import ./rules/desk { Desk }
-import ./rules/examples { found_gloves, march_1 }
-import ./rules/november { ainos_desk, line_4, nov, reindeer_desk, wool_gloves }
+import ./rules/example_desks { ainos_desk, reindeer_desk }
+import ./rules/examples { found_gloves, line_4, wool_gloves }
 
 with test_tabs
 

@@ -1,18 +1,7 @@
-// A small desk for the page tests, whose answers can be worked out by hand.
+// Steps that the page tests share. Their desks are in rules/example_desks.tests.
 import json
 import test_tabs { BrowserTab, css, open_blank_tab }
 import ./rules/desk { Desk }
-import ./rules/examples { busy_desk, found_gloves, lost_gloves, on }
-import ./rules/records { Detail, Loss }
-
-// Aino and Bo both took tram 401 on January 4. F-1 and F-2 were found on it, and F-3 on tram 402.
-pub fn small_desk() -> Desk {
-  var desk = busy_desk(), snowflake = found_gloves("F-2", "401", on(5, "12:00"))
-  snowflake.details = [Detail { topic: :marking, text: "A white snowflake" }]
-  desk.put_item(snowflake)
-  desk.put_loss(Loss { ..lost_gloves("C-2"), name: "Bo" })
-  desk
-}
 
 pub fn open_desk(desk: Desk, address: Str = "/") -> BrowserTab {
   tab = open_blank_tab()

@@ -1,5 +1,6 @@
 import test_tabs { css, open_tab, role }
-import ../helpers { open_desk, small_desk }
+import ../helpers { open_desk }
+import ../rules/example_desks { small_desk }
 
 with test_tabs
 

@@ -1,7 +1,9 @@
 import test_tabs { BrowserTab, css, wait }
-import ../helpers { open_desk, small_desk }
+import ../helpers { open_desk }
+import ../rules/dates { january, on }
 import ../rules/desk { Desk }
-import ../rules/examples { found_gloves, january, on }
+import ../rules/example_desks { small_desk }
+import ../rules/examples { found_gloves }
 
 with test_tabs
 

@@ -1,6 +1,7 @@
 import test_tabs { BrowserTab, css, open_tab }
-import ../helpers { open_desk, small_desk }
+import ../helpers { open_desk }
 import ../rules/desk { Desk }
+import ../rules/example_desks { small_desk }
 
 with test_tabs
 

@@ -1,10 +1,11 @@
 import json
 import test_tabs { BrowserTab, TabStorageArea, css, open_tab, wait }
 import ../helpers { listed_from_queue, load_file, open_desk, start_over }
+import ../rules/dates { date, march_1, nov }
 import ../rules/desk { Desk }
-import ../rules/examples { march_1 }
+import ../rules/example_desks { winter_desk }
+import ../rules/examples { line_4 }
 import ../rules/finished
-import ../rules/november { date, line_4, nov, winter_desk }
 
 with test_tabs
 

@@ -1,7 +1,9 @@
 import test_tabs { BrowserTab, css, open_tab, wait }
 import ../helpers { open_desk }
+import ../rules/dates { nov }
 import ../rules/desk { Desk }
-import ../rules/november { ainos_desk, line_4, nov, winter_desk }
+import ../rules/example_desks { ainos_desk, winter_desk }
+import ../rules/examples { line_4 }
 
 with test_tabs
 

@@ -1,6 +1,8 @@
 import test_tabs { css, open_tab, role }
-import ../helpers { open_desk, small_desk }
-import ../rules/examples { found_gloves, january, lost_gloves, on }
+import ../helpers { open_desk }
+import ../rules/dates { january, on }
+import ../rules/example_desks { small_desk }
+import ../rules/examples { found_gloves, lost_gloves }
 
 with test_tabs
 

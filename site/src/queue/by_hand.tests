@@ -1,8 +1,9 @@
 import json
 import test_tabs { BrowserTab, css, wait }
 import ../helpers { listed_from_queue, open_desk }
-import ../rules/examples { march_1 }
-import ../rules/november { bos_claim, marked_gloves, reindeer_desk }
+import ../rules/dates { march_1 }
+import ../rules/example_desks { reindeer_desk }
+import ../rules/examples { bos_claim, marked_gloves }
 
 with test_tabs
 

@@ -1,8 +1,10 @@
 import json
 import test_tabs { css, open_tab, wait }
-import ../helpers { open_desk, small_desk }
+import ../helpers { open_desk }
+import ../rules/dates { on }
 import ../rules/desk { Desk }
-import ../rules/examples { found_gloves, lost_gloves, on }
+import ../rules/example_desks { small_desk }
+import ../rules/examples { found_gloves, lost_gloves }
 
 with test_tabs
 

@@ -1,6 +1,7 @@
 import test_tabs { BrowserTab, css, open_tab, role, wait }
 import ../helpers { listed_from_queue, open_desk }
-import ../rules/november { marked_gloves, reindeer_desk }
+import ../rules/example_desks { reindeer_desk }
+import ../rules/examples { marked_gloves }
 
 with test_tabs
 

@@ -1,9 +1,10 @@
 // What the queue makes of a reply, and of a question, for each sort of detail.
 import test_tabs { BrowserTab, css }
 import ../helpers { open_desk }
+import ../rules/dates { nov }
 import ../rules/desk { Desk }
-import ../rules/examples { black_gloves }
-import ../rules/november { marked_desk, marked_gloves, nov }
+import ../rules/example_desks { marked_desk }
+import ../rules/examples { black_gloves, marked_gloves }
 import ../rules/records { Item, Look }
 
 with test_tabs

@@ -1,7 +1,8 @@
 import test_tabs { css, open_tab }
-import ../helpers { open_desk, small_desk }
+import ../helpers { open_desk }
 import ../rules/desk { Desk }
-import ../rules/november { bos_claim, reindeer_desk }
+import ../rules/example_desks { reindeer_desk, small_desk }
+import ../rules/examples { bos_claim }
 
 with test_tabs
 

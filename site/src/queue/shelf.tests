@@ -1,6 +1,8 @@
 import test_tabs { css }
-import ../helpers { open_desk, small_desk }
-import ../rules/examples { found_gloves, on }
+import ../helpers { open_desk }
+import ../rules/dates { on }
+import ../rules/example_desks { small_desk }
+import ../rules/examples { found_gloves }
 
 with test_tabs
 

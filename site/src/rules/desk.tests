@@ -1,5 +1,6 @@
-import ./examples { busy_desk, found_gloves, january, lost_gloves, morning_runs, on }
-import ./november { bos_claim, line_4, nov, reindeer_desk, wool_gloves }
+import ./dates { january, nov, on }
+import ./example_desks { busy_desk, reindeer_desk }
+import ./examples { bos_claim, found_gloves, line_4, lost_gloves, morning_runs, wool_gloves }
 import ./runs { Journey }
 
 fn candidate_ids(desk: Desk, loss: Str) -> List<Text> {

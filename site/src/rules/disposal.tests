@@ -1,6 +1,7 @@
+import ./dates { january, march_1, nov, on }
 import ./desk { Refusal }
-import ./examples { busy_desk, found_gloves, inbound, january, lost_gloves, march_1, on }
-import ./november { ainos_desk, line_4, nov, wool_gloves }
+import ./example_desks { ainos_desk, busy_desk }
+import ./examples { found_gloves, inbound, line_4, lost_gloves, wool_gloves }
 import ./records { Color, Look }
 import ./runs { Journey }
 

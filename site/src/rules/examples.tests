@@ -1,18 +1,8 @@
-// Small records for the tests to share. They're all in January 2027.
-import time { Date }
-import ./desk { Desk }
+// Single records for the tests to share. example_desks.tests makes whole desks of them.
+import ./dates { nov, on }
 import ./minutes { Minute }
 import ./records { Detail, Item, Look, Loss }
 import ./runs { Call, Journey, Run }
-
-pub fn january(day: Int) -> Date { Date.of(2027, 1, day) else panic("that isn't in January") }
-
-pub fn march_1() -> Date { Date.of(2027, 3, 1) else panic("that is a date") }
-
-pub fn on(day: Int, clock: Str) -> Minute {
-  time = minutes.read_clock(clock) else panic("that isn't a time")
-  minutes.at(january(day), time) else panic("2027 is in range")
-}
 
 // A run that takes ten minutes from each stop to the next.
 pub fn run(vehicle: Str, line: Str, starts: Minute, stops: [Str]) -> Run {
@@ -57,15 +47,25 @@ pub fn morning_runs() -> List<Run> {
   ]
 }
 
-// Two claims for the same journey. F-1 and F-2 were on their tram. F-3 was on another, and has been
-// released for both.
-pub fn busy_desk() -> Desk {
-  var desk = Desk()
-  desk.put_runs(morning_runs())
-  for id in ["C-1", "C-2"] { desk.put_loss(lost_gloves(id)) }
-  desk.put_item(found_gloves("F-1", "401", on(4, "09:15")))
-  desk.put_item(found_gloves("F-2", "401", on(5, "12:00")))
-  desk.put_item(found_gloves("F-3", "402", on(4, "12:00")))
-  for id in ["C-1", "C-2"] { desk.release(id, ["F-3"]) }
-  desk
+// The rest are from November 10, so what's found then is overdue on March 1.
+pub fn line_4(vehicle: Str, starts: Minute) -> Run {
+  run(vehicle, "4", starts, ["Munkkiniemi", "Ooppera"])
+}
+
+pub fn wool_gloves(id: Str, name: Str) -> Loss {
+  (earliest, latest) = (nov(10, "08:05"), nov(10, "08:15"))
+  journey = Journey { line: "4", from: "Munkkiniemi", to: "Ooppera", earliest, latest }
+  Loss { id, name, contact: "", look: black_gloves(description: "Wool"), journey }
+}
+
+pub fn marked_gloves(id: Str, vehicle: Str, clock: Str, marking: Str) -> Item {
+  details = [Detail { topic: :marking, text: marking }]
+  Item { ..found_gloves(id, vehicle, nov(10, clock)), details }
+}
+
+// Bo's window fits tram 402, so his pairs are F-2 and F-3.
+pub fn bos_claim() -> Loss {
+  var loss = wool_gloves("C-2", "Bo")
+  loss.journey = Journey { ..loss.journey, earliest: nov(10, "08:15"), latest: nov(10, "08:25") }
+  loss
 }

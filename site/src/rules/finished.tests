@@ -1,9 +1,10 @@
 import json
+import ./dates { date, march_1, nov, november }
 import ./desk { Refusal }
 import ./disposal
-import ./examples { found_gloves, march_1 }
+import ./example_desks { winter_desk }
+import ./examples { found_gloves, wool_gloves }
 import ./further
-import ./november { date, nov, november, winter_desk, wool_gloves }
 import ./queue
 
 fn going(desk: Desk, before: Str) -> Text {

@@ -1,5 +1,6 @@
-import ./examples { march_1 }
-import ./november { bos_claim, marked_gloves, nov, reindeer_desk, wool_gloves }
+import ./dates { march_1, nov }
+import ./example_desks { reindeer_desk }
+import ./examples { bos_claim, marked_gloves, wool_gloves }
 import ./queue { Stage }
 import ./records { Detail, Look, Topic }
 

@@ -1,4 +1,5 @@
-import ./examples { found_gloves, morning_journey, morning_runs, on }
+import ./dates { on }
+import ./examples { found_gloves, morning_journey, morning_runs }
 
 fn traced(found: Minute) -> Itinerary {
   ride = morning_journey().ride_on(morning_runs()[0]) else panic("the first run fits")

@@ -1,9 +1,10 @@
 // Draws details and what's said of them, and follows each through the queue.
 import unicode
+import ./dates { nov }
 import ./desk { Desk, Question }
+import ./example_desks { marked_desk }
 import ./examples { black_gloves }
 import ./further
-import ./november { marked_desk, nov }
 import ./questions
 import ./queue
 import ./records { Color, Kind, Look }

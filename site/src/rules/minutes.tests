@@ -1,4 +1,4 @@
-import ./examples { on }
+import ./dates { on }
 
 expect clock(on(8, "8.05")) == "08:05"
 expect "{date_of(on(8, "23:59"))}" == "2027-01-08"

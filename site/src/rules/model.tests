@@ -1,9 +1,10 @@
 // Compares the desk with a slow, plain model of the brief, in a world small enough to collide.
 import json
 import time { Date }
+import ./dates { january, march_1, on }
 import ./desk { Desk }
 import ./disposal
-import ./examples { found_gloves, inbound, january, lost_gloves, march_1, on }
+import ./examples { found_gloves, inbound, lost_gloves }
 import ./finished
 import ./further
 import ./queue

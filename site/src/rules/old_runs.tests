@@ -1,6 +1,7 @@
+import ./dates { march_1, nov, november }
 import ./disposal
-import ./examples { found_gloves, march_1 }
-import ./november { ainos_desk, line_4, nov, november, wool_gloves }
+import ./example_desks { ainos_desk }
+import ./examples { found_gloves, line_4, wool_gloves }
 import ./queue
 import ./runs { Call, Journey }
 

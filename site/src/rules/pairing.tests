@@ -1,4 +1,5 @@
-import ./examples { found_gloves, inbound, lost_gloves, morning_runs, on }
+import ./dates { on }
+import ./examples { found_gloves, inbound, lost_gloves, morning_runs }
 import ./records { Color, Kind }
 
 fn finding(

@@ -1,4 +1,5 @@
-import ./examples { found_gloves, lost_gloves, on }
+import ./dates { on }
+import ./examples { found_gloves, lost_gloves }
 
 fn gloves_with(texts: [Str]) -> Item {
   details = texts.map(text => Detail { topic: :inside, text })

@@ -1,5 +1,6 @@
-import ./examples { black_gloves, busy_desk, found_gloves, january, lost_gloves, on }
-import ./november { marked_desk }
+import ./dates { january, on }
+import ./example_desks { busy_desk, marked_desk }
+import ./examples { black_gloves, found_gloves, lost_gloves }
 
 fn proposed(desk: Desk) -> List<Text> {
   cases(desk).map(case => "{case.loss.id}: {case.pairs.map(pair => pair.item.id).join(" ")}")

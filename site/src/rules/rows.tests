@@ -1,4 +1,5 @@
-import ./examples { found_gloves, inbound, lost_gloves, on }
+import ./dates { on }
+import ./examples { found_gloves, inbound, lost_gloves }
 
 fn changed(take row: Row, column: Str, text: Str) -> Row {
   row[column] = text

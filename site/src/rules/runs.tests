@@ -1,4 +1,5 @@
-import ./examples { inbound, morning_journey, on, run }
+import ./dates { on }
+import ./examples { inbound, morning_journey, run }
 
 fn stops_ridden(journey: Journey, run: Run) -> (Text, Text)? {
   journey.ride_on(run).map(ride => (ride.boarding().stop, ride.leaving().stop))

@@ -1,6 +1,7 @@
-import ./examples { busy_desk, found_gloves, january, lost_gloves, on }
+import ./dates { date, january, on }
+import ./example_desks { busy_desk, winter_desk }
+import ./examples { found_gloves, lost_gloves }
 import ./finished
-import ./november { date, winter_desk }
 
 test "a sheet's lines are in the order of its header, and leave out what's settled" {
   var desk = busy_desk()

@@ -1,7 +1,7 @@
+import ../rules/dates { january }
 import ../rules/disposal
-import ../rules/examples { january }
-import ../rules/queue
 import ../rules/questions
+import ../rules/queue
 
 test "every made-up claimant whose item was found can be led to it by one question" {
   var made = desk(january(8)), solved = List<Text>()

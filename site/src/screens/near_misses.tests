@@ -1,6 +1,7 @@
 import test_tabs { BrowserTab, css, wait }
 import ../helpers { open_desk }
-import ../rules/november { ainos_desk, wool_gloves }
+import ../rules/example_desks { ainos_desk }
+import ../rules/examples { wool_gloves }
 
 with test_tabs
 

@@ -1,9 +1,9 @@
 import json
 import test_tabs { BrowserTab, css, wait }
-import ../helpers { open_desk, small_desk }
+import ../helpers { open_desk }
 import ../rules/desk { Desk }
+import ../rules/example_desks { ainos_desk, small_desk }
 import ../rules/examples { lost_gloves }
-import ../rules/november { ainos_desk }
 
 with test_tabs
 

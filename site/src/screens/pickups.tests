@@ -1,7 +1,7 @@
 import test_tabs { BrowserTab, css, open_tab, wait }
-import ../helpers { open_desk, small_desk }
-import ../rules/examples { march_1 }
-import ../rules/november { reindeer_desk }
+import ../helpers { open_desk }
+import ../rules/dates { march_1 }
+import ../rules/example_desks { reindeer_desk, small_desk }
 
 with test_tabs
 

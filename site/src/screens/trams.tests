@@ -1,7 +1,9 @@
 import test_tabs { css }
-import ../helpers { open_desk, small_desk }
+import ../helpers { open_desk }
+import ../rules/dates { on }
 import ../rules/desk { Desk }
-import ../rules/examples { inbound, on }
+import ../rules/example_desks { small_desk }
+import ../rules/examples { inbound }
 
 with test_tabs
 

@@ -1,26 +1,32 @@
-// A desk from November 2026, for the tests to share. All its items are overdue on March 1.
-import time { Date }
+// Small desks for the tests to share, whose answers can be worked out by hand.
+import ./dates { date, january, nov, november, on }
 import ./desk { Desk }
-import ./examples { black_gloves, found_gloves, january, run }
-import ./minutes { Minute }
+import ./examples {
+  black_gloves, found_gloves, line_4, lost_gloves, marked_gloves, morning_runs, wool_gloves,
+}
 import ./records { Color, Detail, Item, Kind, Look, Loss }
-import ./runs { Journey, Run }
+import ./runs { Journey }
 
-pub fn november(day: Int) -> Date { Date.of(2026, 11, day) else panic("that isn't in November") }
-
-pub fn nov(day: Int, clock: Str) -> Minute {
-  time = minutes.read_clock(clock) else panic("that isn't a time")
-  minutes.at(november(day), time) else panic("2026 is in range")
+// Two claims for the same journey. F-1 and F-2 were on their tram. F-3 was on another, and has been
+// released for both.
+pub fn busy_desk() -> Desk {
+  var desk = Desk()
+  desk.put_runs(morning_runs())
+  for id in ["C-1", "C-2"] { desk.put_loss(lost_gloves(id)) }
+  desk.put_item(found_gloves("F-1", "401", on(4, "09:15")))
+  desk.put_item(found_gloves("F-2", "401", on(5, "12:00")))
+  desk.put_item(found_gloves("F-3", "402", on(4, "12:00")))
+  for id in ["C-1", "C-2"] { desk.release(id, ["F-3"]) }
+  desk
 }
 
-pub fn line_4(vehicle: Str, starts: Minute) -> Run {
-  run(vehicle, "4", starts, ["Munkkiniemi", "Ooppera"])
-}
-
-pub fn wool_gloves(id: Str, name: Str) -> Loss {
-  (earliest, latest) = (nov(10, "08:05"), nov(10, "08:15"))
-  journey = Journey { line: "4", from: "Munkkiniemi", to: "Ooppera", earliest, latest }
-  Loss { id, name, contact: "", look: black_gloves(description: "Wool"), journey }
+// Aino and Bo both took tram 401 on January 4. F-1 and F-2 were found on it, and F-3 on tram 402.
+pub fn small_desk() -> Desk {
+  var desk = busy_desk(), snowflake = found_gloves("F-2", "401", on(5, "12:00"))
+  snowflake.details = [Detail { topic: :marking, text: "A white snowflake" }]
+  desk.put_item(snowflake)
+  desk.put_loss(Loss { ..lost_gloves("C-2"), name: "Bo" })
+  desk
 }
 
 // Aino took tram 401. F-1 was on another, F-2 turned up late, and F-3 goes by another name.
@@ -34,11 +40,6 @@ pub fn ainos_desk() -> Desk {
   mittens = Look { kind: :other, color: :black, description: "Mittens" }
   desk.put_item(Item { ..found_gloves("F-3", "401", nov(10, "09:00")), look: mittens })
   desk
-}
-
-pub fn marked_gloves(id: Str, vehicle: Str, clock: Str, marking: Str) -> Item {
-  details = [Detail { topic: :marking, text: marking }]
-  Item { ..found_gloves(id, vehicle, nov(10, clock)), details }
 }
 
 // Aino's window fits tram 401, but her gloves, with the reindeer, came from the next one.
@@ -55,15 +56,6 @@ pub fn reindeer_desk() -> Desk {
   desk.put_item(marked_gloves("F-5", "402", "08:04", "Red reindeer"))
   desk
 }
-
-// Bo's window fits tram 402, so his pairs are F-2 and F-3.
-pub fn bos_claim() -> Loss {
-  var loss = wool_gloves("C-2", "Bo")
-  loss.journey = Journey { ..loss.journey, earliest: nov(10, "08:15"), latest: nov(10, "08:25") }
-  loss
-}
-
-pub fn date(text: Str) -> Date { Date.parse(text) else panic("that isn't a date") }
 
 // Aino and Cai have collected theirs, Bo is searching, Dina hasn't come and Eli has withdrawn. F-5
 // has been disposed of, and F-6 is listed.
