@@ -1,7 +1,7 @@
 // What the page does when the browser has no room for a change.
 import json
 import test_tabs { BrowserTab, css, wait }
-import ./helpers { open_desk }
+import ./helpers { listed, load_file, open_desk }
 import ./rules/dates { march_1, nov }
 import ./rules/desk { Desk }
 import ./rules/example_desks { ainos_desk, reindeer_desk }
@@ -28,8 +28,7 @@ test "a handover that can't be saved isn't made, and works once there's room" {
   tab.set_storage_full(false)
   tab.click("Hand over to Aino")
   expect tab.is_visible("F-10 is back with Aino.") and not says_not_done(tab)
-  tab.click("Disposal")
-  expect tab.texts(css("tbody td:nth-child(2)")).sorted() == ["F-1", "F-2", "F-3"]
+  expect listed(tab) == ["F-1", "F-2", "F-3"]
 }
 
 // Aino is searching, Bo has been asked, Cy has a notice and Di has withdrawn. F-0 is listed.
@@ -84,15 +83,14 @@ const changes: List<List<Step>> = [
   [:click("Ask"), :click("Undo"), :click("Undo it")],
 ]
 
+const eves_claim = "id,name,kind,color,date\nC-9,Eve,hat,red,2027-01-04"
+
 fn perform(tab: BrowserTab, step: Step) {
   match step {
     :click(label) => tab.click(label)
     :fill(label, text) => tab.type(label, text)
     :select_row => tab.click(css("tbody input"))
-    :drop_file => {
-      tab.add_file("a.csv", "text/csv", "id,name,kind,color,date\nC-9,Eve,hat,red,2027-01-04")
-      tab.drop_files(css(".drop > span"), ["a.csv"])
-    }
+    :drop_file => _ = load_file(tab, eves_claim, is_dropped: true)
   }
 }
 

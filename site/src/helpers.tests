@@ -10,18 +10,24 @@ pub fn open_desk(desk: Desk, address: Str = "/") -> BrowserTab {
   tab
 }
 
-// Returns the disposal list, and goes back to the queue.
-pub fn listed_from_queue(tab: BrowserTab) -> List<Text> {
-  tab.click("Disposal")
+// Returns the ids on the disposal list, and leaves the tab on the screen where it was.
+pub fn listed(tab: BrowserTab) -> List<Text> {
+  is_elsewhere = tab.address() != "/disposal"
+  if is_elsewhere { tab.click("Disposal") }
   ids = tab.texts(css("tbody td:nth-child(2)")).sorted()
-  tab.click("Queue")
+  if is_elsewhere { tab.back() }
   ids
 }
 
-// Loads a file on the Records screen, and returns the report's lines.
-pub fn load_file(tab: BrowserTab, text: Str) -> List<Text> {
-  tab.add_file("a.csv", "text/csv", text.bytes)
-  tab.type(css(".drop input"), "a.csv")
+// Chooses or drops a file on the Records screen, and returns the report's lines.
+pub fn load_file(tab: BrowserTab, contents: [u8], is_dropped: Bool = false) -> List<Text> {
+  tab.add_file("a.csv", "text/csv", contents)
+  if is_dropped {
+    tab.drop_files(css(".drop"), ["a.csv"])
+  } else {
+    tab.type(css(".drop input"), "a.csv")
+  }
+
   tab.texts(css(".loader .alert p"))
 }
 

@@ -1,14 +1,9 @@
-import test_tabs { BrowserTab, css, open_tab }
-import ../helpers { open_desk }
+import test_tabs { css, open_tab }
+import ../helpers { load_file, open_desk }
 import ../rules/desk { Desk }
 import ../rules/example_desks { small_desk }
 
 with test_tabs
-
-fn drop(tab: BrowserTab, name: Str, bytes: [u8]) {
-  tab.add_file(name, "text/csv", bytes)
-  tab.drop_files(css(".drop"), [name])
-}
 
 test "the sample can be downloaded, and loaded onto an empty desk" {
   tab = open_tab("/records")
@@ -18,7 +13,7 @@ test "the sample can be downloaded, and loaded onto an empty desk" {
   tab.click("Empty the desk")
   tab.click("Start over")
   expect tab.texts(css("[role=tab]")) == ["Claims (0)", "Found items (0)", "Runs (0)"]
-  for file in tab.downloads() { drop(tab, file.name, file.body) }
+  for file in tab.downloads() { _ = load_file(tab, file.body, is_dropped: true) }
   expect tab.texts(css("[role=tab]")) == counts and counts[2] == "Runs (600)"
   expect tab.texts(css("[aria-label=Queue] .count")) == queue_size
 }
@@ -26,26 +21,23 @@ test "the sample can be downloaded, and loaded onto an empty desk" {
 test "a Finnish spreadsheet is read, with its semicolons, dates and Latin-1" {
   tab = open_desk(Desk(), address: "/records")
   head = "ID;Name;Kind;Colour;Date;Earliest;Shelf\r\nC-7;M"
-  drop(tab, "a.csv", concat([head, [0xe4], "ki;glove;Black;4.1.2027;8.05;\r\n;;;;;;\r\n"]))
-  expect tab.texts(css(".alert")) == ["a.csv: Loaded 1 row. Ignored “shelf”."]
+  file = concat([head, [0xe4], "ki;glove;Black;4.1.2027;8.05;\r\n;;;;;;\r\n"])
+  expect load_file(tab, file, is_dropped: true) == ["a.csv: Loaded 1 row. Ignored “shelf”."]
   expect tab.has_text(css("tbody"), "Mäki") and tab.has_text(css("tbody"), "2027-01-04 08:05")
 }
 
 test "Excel's own letters and signs, which Latin-1 lacks, are read too" {
   tab = open_desk(Desk(), address: "/records")
   name = concat([[0x8a], "imon O", [0x92], "Neill ", [0x80, 0x96, 0x9f]])
-  drop(tab, "a.csv", concat(["id;kind;color;date;name\r\nC-7;hat;red;4.1.2027;", name]))
+  file = concat(["id;kind;color;date;name\r\nC-7;hat;red;4.1.2027;", name])
+  _ = load_file(tab, file, is_dropped: true)
   expect tab.texts(css("tbody td:nth-child(2)")) == ["Šimon O’Neill €–Ÿ"]
 }
 
 test "a file never overwrites a record" {
   tab = open_desk(small_desk(), address: "/records")
-  drop(
-    tab,
-    "a.csv",
-    "id,name,kind,color,date\nC-1,Eve,hat,red,2027-01-04\nC-3,Cy,hat,red,2027-01-04",
-  )
-  expect tab.texts(css(".alert p")) == [
+  file = "id,name,kind,color,date\nC-1,Eve,hat,red,2027-01-04\nC-3,Cy,hat,red,2027-01-04"
+  expect load_file(tab, file, is_dropped: true) == [
     "a.csv: Loaded 1 row. Skipped 1 whose id is on the desk already.",
     "C-1 was left out, since the desk has a different record with that id.",
   ]
@@ -57,7 +49,7 @@ test "a claim that's left out, since one added by hand has taken its id, is name
   tab.click("New claim")
   tab.type("Name", "Cy")
   tab.click("Save")
-  drop(tab, "a.csv", "id,name,kind,color,date\nC-3,Dana,hat,red,2027-01-04")
+  _ = load_file(tab, "id,name,kind,color,date\nC-3,Dana,hat,red,2027-01-04", is_dropped: true)
   expect tab.texts(css(".alert.danger .problem"))
     == ["C-3 was left out, since the desk has a different record with that id."]
 }
@@ -76,7 +68,7 @@ test "a file with a mistake loads nothing, and says where the mistake is" {
     ("", "Its first line doesn’t name the columns of claims, found items or runs."),
   )
   tab = open_desk(Desk(), address: "/records")
-  drop(tab, "a.csv", text)
+  _ = load_file(tab, text, is_dropped: true)
   expect tab.texts(css(".problem")) == [problem]
   expect tab.is_visible("Runs (0)")
 }

@@ -1,6 +1,6 @@
 import json
 import test_tabs { BrowserTab, TabStorageArea, css, open_tab, wait }
-import ../helpers { listed_from_queue, load_file, open_desk, start_over }
+import ../helpers { listed, load_file, open_desk, start_over }
 import ../rules/dates { date, march_1, nov }
 import ../rules/desk { Desk }
 import ../rules/example_desks { winter_desk }
@@ -50,7 +50,7 @@ test "she's asked only if something would go, and a withdrawn claim goes without
   tab.click("Remove")
   expect tab.is_visible("Removed 1 claim and 0 items.")
   expect has_records(tab, 4, 6) and not tab.is_visible("Eli Koski")
-  expect listed_from_queue(tab) == ["F-6"]
+  expect listed(tab) == ["F-6"]
 }
 
 test "the day of a handover isn't included, and a no removes nothing" {
@@ -88,7 +88,8 @@ test "a date in the future takes nothing that's open, and one Undo brings everyt
   expect will_go(tab) == "3 claims and 3 items" and is_saved(tab, "tassel")
   tab.click("Remove")
   expect not is_saved(tab, "tassel")
-  expect listed_from_queue(tab) == ["F-6"]
+  expect listed(tab) == ["F-6"]
+  tab.click("Queue")
   expect tab.texts(css(".claimant small")) == ["Black gloves · 1 pair"]
   expect tab.is_visible("Is this Bo Lindholm’s?") and tab.is_visible("Found · F-2")
   tab.click("Pickups")
@@ -249,7 +250,7 @@ test "an old file brings back neither what has left the desk nor a removed claim
   tab.click("Queue")
   expect tab.texts(css(".claimant small")) == ["Black gloves · 1 pair"]
   expect tab.is_visible("Is this Bo’s?") and tab.is_visible("Found · F-2")
-  expect listed_from_queue(tab) == []
+  expect listed(tab) == []
   tab.click("Records")
   expect load_file(tab, claims_file) == [
     "a.csv: Loaded 0 rows. Skipped 1 whose id is on the desk already. Left out 1 that was removed earlier.",

@@ -1,6 +1,6 @@
 import json
 import test_tabs { BrowserTab, css, wait }
-import ../helpers { listed_from_queue, open_desk }
+import ../helpers { listed, open_desk }
 import ../rules/dates { march_1 }
 import ../rules/example_desks { reindeer_desk }
 import ../rules/examples { bos_claim, marked_gloves }
@@ -24,7 +24,7 @@ test "a released near miss is paired for a reason, and is then proposed and kept
   var desk = reindeer_desk()
   desk.release("C-1", ["F-2"])
   tab = open_desk(desk)
-  expect listed_from_queue(tab) == ["F-2", "F-4", "F-5"]
+  expect listed(tab) == ["F-2", "F-4", "F-5"]
   tab.click("Pair F-2 with Aino by hand")
   tab.type("Reason", "   ")
   tab.click("Pair them")
@@ -34,7 +34,7 @@ test "a released near miss is paired for a reason, and is then proposed and kept
   for _ in 0..2 {
     expect tab.is_visible("Found · F-2") and not tab.is_visible("Not ruled out")
     expect mark(tab) == ["Paired by hand", "Reason: Named the reindeer", "Its tram is ruled out"]
-    expect tab.texts(css(".misses .code")) == ["F-3"] and listed_from_queue(tab) == ["F-4", "F-5"]
+    expect tab.texts(css(".misses .code")) == ["F-3"] and listed(tab) == ["F-4", "F-5"]
     tab.reload()
     expect mark(tab) == []
     tab.click("Show F-2")
@@ -67,15 +67,15 @@ test "a hand pair has rivals, and comes back if the promise to one is taken back
 
 test "a hand pair is neither proposed nor kept while a correction leaves it before the journey" {
   tab = open_desk(reindeer_desk())
-  expect listed_from_queue(tab).has("F-4")
+  expect listed(tab).has("F-4")
   pair_found(tab, "F-4", "It was a hat")
-  expect not listed_from_queue(tab).has("F-4")
+  expect not listed(tab).has("F-4")
   for (earliest, is_paired) in [("09:01", false), ("09:00", true)] {
     tab.click("Correct C-1")
     tab.type("Earliest boarding", earliest)
     tab.type("Latest boarding", "09:15")
     tab.click("Save")
-    expect pairs(tab).has("F-4") == is_paired and listed_from_queue(tab).has("F-4") != is_paired
+    expect pairs(tab).has("F-4") == is_paired and listed(tab).has("F-4") != is_paired
   }
 
   // No run fits the new window, so its tram is no longer ruled out.
@@ -112,11 +112,11 @@ test "a hand pair is counted once, and is guarded, rejected and reconsidered lik
   }
 
   tab.type("Question to ask", "Any badge?")
-  expect tab.is_disabled("Ask") and listed_from_queue(tab) == ["F-3", "F-4", "F-5"]
+  expect tab.is_disabled("Ask") and listed(tab) == ["F-3", "F-4", "F-5"]
   tab.click("Reconsider F-4")
   expect mark(tab)[1] == "Reason: Hers" and tab.texts(css(".misses .code")) == ["F-2"]
   pair_found(tab, "F-3", "Hers after all")
-  expect mark(tab)[1] == "Reason: Hers after all" and listed_from_queue(tab) == ["F-5"]
+  expect mark(tab)[1] == "Reason: Hers after all" and listed(tab) == ["F-5"]
 }
 
 test "a near miss under Disposal can be paired, but only with a claim that's still searching" {

@@ -1,5 +1,5 @@
 import test_tabs { BrowserTab, css, open_tab, role, wait }
-import ../helpers { listed_from_queue, open_desk }
+import ../helpers { listed, open_desk }
 import ../rules/example_desks { reindeer_desk }
 import ../rules/examples { marked_gloves }
 
@@ -35,10 +35,10 @@ test "a reply makes a near miss a lead, which can be rejected and reconsidered" 
   tab.click("Reject F-2")
   expect tab.texts(css("aside h2")) == ["Nothing found yet"] and misses(tab) == ["F-3"]
   expect tab.has_text(css(".empty"), "Nothing on the shelf fits")
-  expect listed_from_queue(tab) == ["F-1", "F-2", "F-4", "F-5"]
+  expect listed(tab) == ["F-1", "F-2", "F-4", "F-5"]
   wait(1s)
   tab.click("Reconsider F-2")
-  expect leads(tab) == ["F-2"] and listed_from_queue(tab) == ["F-1", "F-4", "F-5"]
+  expect leads(tab) == ["F-2"] and listed(tab) == ["F-1", "F-4", "F-5"]
 }
 
 test "a find before her tram came by is a near miss, and her description can make a lead" {

@@ -1,11 +1,9 @@
 import test_tabs { BrowserTab, css, wait }
-import ../helpers { open_desk }
+import ../helpers { listed, open_desk }
 import ../rules/example_desks { ainos_desk }
 import ../rules/examples { wool_gloves }
 
 with test_tabs
-
-fn listed(tab: BrowserTab) -> List<Text> { tab.texts(css("tbody td:nth-child(2)")).sorted() }
 
 fn kept_for(tab: BrowserTab, name: Str) -> List<Text> {
   rows = tab.texts(css("[aria-label='Near misses for {name}'] .about"))

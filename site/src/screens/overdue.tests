@@ -1,6 +1,6 @@
 import json
-import test_tabs { BrowserTab, css, wait }
-import ../helpers { open_desk }
+import test_tabs { css, wait }
+import ../helpers { listed, open_desk }
 import ../rules/desk { Desk }
 import ../rules/example_desks { ainos_desk, small_desk }
 import ../rules/examples { lost_gloves }
@@ -14,13 +14,9 @@ fn holding_for(days: HoldingDays) -> Desk {
   desk
 }
 
-fn listed(tab: BrowserTab) -> List<Text> {
-  tab.texts(css("tbody tr")).filter(row => row.contains("F-"))
-}
-
 test "an overdue item is listed, unless an open claim could be for it" {
   tab = open_desk(holding_for(55), address: "/disposal")
-  expect listed(tab) == ["F-3 Black gloves 2027-01-04 56"]
+  expect tab.texts(css("tbody tr")) == ["F-3 Black gloves 2027-01-04 56"]
   expect tab.texts(css(".holds li > div")) == ["Black gloves, F-1 Held for 56 days"]
   tab.click("Download list")
   expect tab.downloads().map(file => file.text())
@@ -39,7 +35,7 @@ test "the list follows the holding period" {
 
   tab.type("Days to hold", "55")
   tab.click("Change")
-  expect listed(tab).size == 1
+  expect listed(tab) == ["F-3"]
   tab.click("Undo")
   expect listed(tab).is_empty() and tab.value("Days to hold") == "90"
 }
@@ -48,7 +44,7 @@ test "a page that's left open overnight lists what has come due" {
   tab = open_desk(holding_for(56), address: "/disposal")
   expect listed(tab).is_empty()
   wait(24h)
-  expect listed(tab).size == 1
+  expect listed(tab) == ["F-3"]
 }
 
 test "disposing asks first" {
@@ -57,7 +53,7 @@ test "disposing asks first" {
   tab.click(css("tbody input"))
   tab.click("Dispose of selected")
   tab.click("Cancel")
-  expect listed(tab).size == 1
+  expect listed(tab) == ["F-3"]
   tab.click("Dispose of selected")
   tab.click("Dispose")
   expect listed(tab).is_empty() and tab.is_visible("Disposed of 1 item.")
