@@ -31,6 +31,12 @@ pub fn load_file(tab: BrowserTab, contents: [u8], is_dropped: Bool = false) -> L
   tab.texts(css(".loader .alert p"))
 }
 
+// A file of claims for black gloves on November 10, from each one's id and name.
+pub fn claims_of(claimants: [(Str, Str)]) -> Text {
+  rows = claimants.map(((id, name)) => "{id},{name},gloves,black,2026-11-10")
+  "id,name,kind,color,date\n{rows.join("\n")}"
+}
+
 // Presses "Empty the desk" or "Restore the sample" on the Records screen, and agrees.
 pub fn start_over(tab: BrowserTab, button: Str) {
   tab.click(button)

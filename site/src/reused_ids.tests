@@ -1,7 +1,7 @@
 // An undo or a fresh start frees an id, and the next record may get it.
 import json
 import test_tabs { BrowserTab, open_blank_tab, open_tab }
-import ./helpers { load_file, open_desk, start_over }
+import ./helpers { claims_of, load_file, open_desk, start_over }
 import ./rules/desk { Desk }
 
 with test_tabs
@@ -51,15 +51,11 @@ const items_file = """
   F-2,gloves,black,2026-11-20,09:00,White star
   """
 
-fn claim_file(name: Str) -> Text {
-  "id,name,kind,color,date\nC-1,{name},gloves,black,2026-11-10"
-}
-
 test "a reply that wasn't saved isn't filled in for the next claimant" {
   tab = open_desk(Desk(), address: "/records")
   for name in ["Bo", "Cai"] {
     start_over(tab, "Empty the desk")
-    for file in [items_file, claim_file(name)] { _ = load_file(tab, file) }
+    for file in [items_file, claims_of([("C-1", name)])] { _ = load_file(tab, file) }
     for label in ["Queue", "Ask"] { tab.click(label) }
     expect tab.value("Their reply") == ""
     tab.type("Their reply", "A red reindeer")
@@ -100,7 +96,7 @@ fn press(tab: BrowserTab, button: Str?) {
 test "nothing that's typed goes to a later record with the same id, even one that reads the same" {
   set_time_limit(120s)
   (field, waits) = (each(Field.all), each(Wait.all))
-  var files: List<Text> = [items_file, claim_file("Aino")]
+  var files: List<Text> = [items_file, claims_of([("C-1", "Aino")])]
   if field.is_for_item { files.reverse() }
 
   // The second desk comes of loading the last file again after an undo.
@@ -159,7 +155,7 @@ test "a frozen tab decides nothing about a later claim with the same id" {
   tab = open_desk(Desk())
   for name in ["Cai", "Dana"] {
     start_over(maker, "Empty the desk")
-    for file in [items_file, claim_file(name)] { _ = load_file(maker, file) }
+    for file in [items_file, claims_of([("C-1", name)])] { _ = load_file(maker, file) }
     tab.store(:local, "desk", saved(maker), is_heard: name == "Cai")
   }
 

@@ -1,5 +1,5 @@
 import test_tabs { css, open_tab }
-import ../helpers { load_file, open_desk }
+import ../helpers { claims_of, load_file, open_desk }
 import ../rules/desk { Desk }
 import ../rules/example_desks { small_desk }
 
@@ -52,6 +52,20 @@ test "a claim that's left out, since one added by hand has taken its id, is name
   _ = load_file(tab, "id,name,kind,color,date\nC-3,Dana,hat,red,2027-01-04", is_dropped: true)
   expect tab.texts(css(".alert.danger .problem"))
     == ["C-3 was left out, since the desk has a different record with that id."]
+}
+
+test "a row is warned of only while its record reads differently" {
+  file = claims_of([("C-1", "Aino")])
+  tab = open_desk(Desk(), address: "/records")
+  _ = load_file(tab, file)
+  skipped: Text = "a.csv: Loaded 0 rows. Skipped 1 whose id is on the desk already."
+  warning: Text = "C-1 was left out, since the desk has a different record with that id."
+  for name in ["Aino V", "Aino"] {
+    tab.click("Correct C-1")
+    tab.type("Name", name)
+    tab.click("Save")
+    expect load_file(tab, file) == if name == "Aino" { [skipped] } else { [skipped, warning] }
+  }
 }
 
 test "a file with a mistake loads nothing, and says where the mistake is" {

@@ -1,6 +1,6 @@
 import json
 import test_tabs { BrowserTab, TabStorageArea, css, open_tab, wait }
-import ../helpers { listed, load_file, open_desk, start_over }
+import ../helpers { claims_of, listed, load_file, open_desk, start_over }
 import ../rules/dates { date, march_1, nov }
 import ../rules/desk { Desk }
 import ../rules/example_desks { winter_desk }
@@ -217,11 +217,7 @@ test "a removal leaves no copy behind of a desk that a later version saved" {
   expect has_records(tab, 4, 6) and not is_saved(tab, "Koski")
 }
 
-const claims_file = """
-  id,name,kind,color,date
-  C-1,Aino,gloves,black,2026-11-10
-  C-2,Bo,gloves,black,2026-11-10
-  """
+const claims_file = claims_of([("C-1", "Aino"), ("C-2", "Bo")])
 
 const items_file = """
   id,kind,color,date,time
@@ -256,6 +252,23 @@ test "an old file brings back neither what has left the desk nor a removed claim
     "a.csv: Loaded 0 rows. Skipped 1 whose id is on the desk already. Left out 1 that was removed earlier.",
   ]
   expect is_saved(tab, "Bo") and not is_saved(tab, "Aino")
+}
+
+test "a removed id counts by its number for the next id, and by its spelling in a file" {
+  tab = open_desk(Desk(), address: "/records")
+  _ = load_file(tab, claims_of([("C-1", "Aino"), ("C-007", "Bo")]))
+  tab.click("Withdraw C-007")
+  remove(tab, "2027-03-02")
+  tab.click("New claim")
+  tab.type("Name", "Cai")
+  tab.click("Save")
+  expect tab.is_visible("C-8 is saved.")
+  expect load_file(tab, claims_of([("C-1", "Eve"), ("C-007", "Bo"), ("C-7", "Dana")])) == [
+    "a.csv: Loaded 1 row. Skipped 1 whose id is on the desk already. Left out 1 that was removed earlier.",
+    "C-1 was left out, since the desk has a different record with that id.",
+  ]
+  expect tab.texts(css("tbody td:nth-child(-n + 2)"))
+    == ["C-8", "Cai", "C-1", "Aino", "C-7", "Dana"]
 }
 
 test "starting over forgets the removed ids" {

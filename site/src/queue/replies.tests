@@ -5,7 +5,7 @@ import ../rules/dates { nov }
 import ../rules/desk { Desk }
 import ../rules/example_desks { marked_desk }
 import ../rules/examples { black_gloves, marked_gloves }
-import ../rules/records { Item, Look }
+import ../rules/records { Detail, Item, Look }
 
 with test_tabs
 
@@ -97,6 +97,37 @@ test "a question may not have initials, but may have the plain word that they sp
   expect is_refused(marked_desk(["Initials MK"]), "Is it M K?")
 }
 
+test "another long number or other initials contradict a detail, however innocent they are" {
+  (marking, reply, expected) = each(
+    ("Tel 040 123 4567", "Tel +358 40 123 4567", "F-1: 1 of its 2"),
+    ("Reindeer, initials A.S.", "OK, a reindeer with my initials", "F-1: 2 of its 3"),
+  )
+  tab = after_reply(marked_desk([marking]), reply)
+  expect verdict(tab) == expected
+  expect tab.texts(css(".secret .check"))
+    == ["But it gives a different number or different initials."]
+}
+
+test "two words of a detail that begin alike are one key word" {
+  tab = after_reply(marked_desk(["Stitched heart, stitching loose"]), "A heart")
+  expect verdict(tab) == "F-1: 1 of its 3"
+}
+
+test "the kind's plural is kept out of a question, but earns a reply nothing" {
+  scarf = Look { kind: :scarf, color: :black, description: "" }
+  tab = open_desk(marked_desk(["Two scarves knotted"], lost: scarf, found: scarf))
+  for question in ["Are they scarves?", "Is it a scarf?"] {
+    tab.type("Question to ask", question)
+    expect tab.is_disabled("Ask") and tab.is_visible("“scarves” would give a detail away.")
+  }
+
+  tab.type("Question to ask", "Tell us more")
+  tab.click("Ask")
+  tab.type("Their reply", "Scarves, knotted")
+  tab.click("Save reply")
+  expect verdict(tab) == "F-1: 1 of its 2, green" and marks(tab) == ["knotted", "knotted"]
+}
+
 fn red_gloves(description: Str) -> Look { Look { kind: :gloves, color: :red, description } }
 
 fn red_reindeer(claimed: Str) -> Desk {
@@ -142,4 +173,17 @@ test "a description makes no lead by its color" {
 
   tab = open_desk(desk)
   expect tab.texts(css(".misses .code")) == ["F-1"] and tab.count(css(".misses .lead")) == leads
+}
+
+test "a description that contradicts one detail can make a lead by another" {
+  (rest, marked) = each((", Moomin", "Moomin Moomin"), ("", ""))
+  phone = Look { kind: :phone, color: :black, description: "" }
+  var desk = marked_desk([], lost: Look { ..phone, description: "IMEI 356938031177252{rest}" })
+  var item = marked_gloves("F-1", "", "09:00", "IMEI 356938035643809")
+  item.details.push(Detail { topic: :screen, text: "Moomin" })
+  desk.put_item(Item { ..item, look: phone, found: nov(20, "09:00") })
+  tab = open_desk(desk)
+  expect tab.texts(css(".misses .code")) == ["F-1"]
+  expect tab.count(css(".misses .lead")) == if marked.is_empty() { 0 } else { 1 }
+  expect tab.texts(css(".misses mark")).join(" ") == marked
 }

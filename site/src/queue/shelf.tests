@@ -1,8 +1,9 @@
 import test_tabs { css }
 import ../helpers { open_desk }
-import ../rules/dates { on }
-import ../rules/example_desks { small_desk }
+import ../rules/dates { nov, on }
+import ../rules/example_desks { marked_desk, small_desk }
 import ../rules/examples { found_gloves }
+import ../rules/records { Look }
 
 with test_tabs
 
@@ -32,6 +33,22 @@ test "each lookalike is counted once, under what rules it out" {
   expect tab.count(css(".ruled-out")) == 9
   tab.click("Show F-2")
   expect tab.is_visible("Found · F-2")
+}
+
+test "a heap goes by the first test that's failed, and another kind is counted only as a pair" {
+  red = Look { kind: :gloves, color: :red, description: "" }
+  other = Look { kind: :other, color: :black, description: "Gloves" }
+  var desk = marked_desk([])
+  for i, (look, day) in [(red, 9), (red, 20), (other, 20), (other, 10)] {
+    desk.put_item(Item { ..found_gloves("F-{i + 1}", "", nov(day, "09:00")), look })
+  }
+
+  tab = open_desk(desk)
+  expect tab.texts(css(".shelf h2")) == ["3 like it on the shelf, and 1 could be theirs"]
+  expect tab.texts(css(".heap p")) == ["1 Could be theirs", "2 Another color"]
+  expect tab.texts(css(".misses :is(.code, .badge)")) == ["F-3", "Found over a week later"]
+  tab.type("Search the whole shelf", "F-2")
+  expect tab.texts(css(".search .badge")) == ["Another color", "Found over a week later"]
 }
 
 test "which item was ruled out, and why, can be found out by the keyboard" {
