@@ -4,7 +4,7 @@ import ../rules/minutes { Minute }
 import ../rules/pairing { Miss }
 import ../rules/records { Item, Look }
 import ../rules/runs { Journey }
-import ../rules/terms { Term }
+import ../rules/strict { Term }
 
 // Such as "Thu Jan 7".
 pub fn day(minute: Minute) -> Text {
@@ -60,7 +60,7 @@ pub view LineBadge(line: Str) {
 
 // Draws a text with some of its words marked.
 pub view Marked(text: Str, marked: [Term]) {
-  for i, stretch in terms.mark(text, marked) key i {
+  for i, stretch in strict.mark(text, marked) key i {
     if stretch.is_marked { <mark>{stretch.text}</mark> } else { {stretch.text} }
   }
 }

@@ -3,7 +3,7 @@ import ../ledger/editor { CorrectButton }
 import ../parts/labels { LineBadge, Marked }
 import ../parts/thing { Thing }
 import ../rules/records { Item, Loss }
-import ../rules/terms { Term }
+import ../rules/strict { Term }
 
 pub view LossCard(loss: Loss, marked: [Term] = []) {
   <article class="panel loss" aria-label="The claim">

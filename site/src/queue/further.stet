@@ -4,7 +4,7 @@ import ../parts/labels { Failures, Marked }
 import ../parts/thing { Thing }
 import ../rules/further { Match, Matches, NearMiss }
 import ../rules/records { Item, Loss }
-import ../rules/terms { Term }
+import ../rules/strict { Term }
 import ../state
 import ./by_hand { PairButton }
 

@@ -6,7 +6,7 @@ import ./pairing { Miss, Trail }
 import ./possible
 import ./questions { Clue, Saying }
 import ./records { Item, ItemId, Loss }
-import ./terms { Term }
+import ./strict { Term }
 
 const most_shown = 50
 

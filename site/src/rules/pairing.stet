@@ -1,9 +1,9 @@
 // Decides whether a found item could be the one that a passenger lost.
+import ./loose
 import ./minutes
 import ./possible
 import ./records { Item, Look, Loss }
 import ./runs { Journey, Ride, Run }
-import ./words
 
 // Vehicles are cleaned every night, but a phone can lie behind a seat for days.
 pub const longest_unnoticed = 7 * minutes.day
@@ -110,15 +110,15 @@ fn Trail.rules_out(self, vehicle: Str) -> Bool {
 
 // Returns the words that looks of two kinds share, beyond their colors.
 pub fn shared_words(a: Look, b: Look) -> List<Text> {
-  words.found_in(words.telling(names(a, b)), names(b, a))
+  loose.found_in(loose.meaningful_words(names(a, b)), names(b, a))
 }
 
 // All that a thing is called, in a pair of two kinds. A word that only begins like one of their
 // colors stays, as "BlackBerry" does, since it may be all that pairs them.
 fn names(look: Look, other: Look) -> Text {
-  colors = words.split("{look.color.label} {other.color.label}")
+  colors = loose.words_of("{look.color.label} {other.color.label}")
   noun = if look.kind == :other { "" } else { look.kind.noun }
-  words.split("{noun} {look.description}").filter(word => not colors.has(word)).join(" ")
+  loose.words_of("{noun} {look.description}").filter(word => not colors.has(word)).join(" ")
 }
 
 // `trail` is where the loss's journey leads.

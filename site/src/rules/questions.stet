@@ -1,9 +1,10 @@
 // Questions that only an owner could answer, and the check that keeps them from giving it away.
 import text_search
 import ./desk { Question }
+import ./loose
 import ./records { Color, Detail, Item, Kind, Loss, Topic }
-import ./terms { Term, Wording }
-import ./words
+import ./spelling
+import ./strict { Term, Wording }
 
 // No wording has a hole for a detail to go in. Each topic has a second in other words, in case a
 // detail happens to use one of the first's. None says that there's anything to find.
@@ -27,18 +28,18 @@ const last_resort = "Could you tell us more?"
 // The claimant knows what kind of thing they lost, so "glove" is no secret.
 fn is_secret_word(word: Str, item: Item) -> Bool {
   noun = item.look.kind.noun
-  not words.is_filler(word) and word != noun and noun.strip_suffix("s") != word
+  not spelling.is_filler(word) and word != noun and noun.strip_suffix("s") != word
 }
 
 // Returns the words of a detail that a question mustn't use.
 fn secret_words(detail: Detail, item: Item) -> List<Text> {
-  words.split(detail.text).filter(word => is_secret_word(word, item))
+  loose.words_of(detail.text).filter(word => is_secret_word(word, item))
 }
 
 // A detail such as "To my A" has no secret word, so its whole text is looked for too.
 fn quotes(question: Str, asked: [Text], detail: Detail) -> Bool {
   text_search.contains(question, detail.text)
-    and (not is_slight(detail) or words.split(detail.text).any(word => asked.has(word)))
+    and (not is_slight(detail) or loose.words_of(detail.text).any(word => asked.has(word)))
 }
 
 // An initial or two, or a "?", is inside almost any question, so it counts only as a whole word.
@@ -60,14 +61,14 @@ pub fn giveaway(question: Str, items: [Item]) -> Text? {
     any item in items {
       any detail in item.details {
         (secret == detail.text and text_search.contains(question, secret))
-          or (words.split(detail.text).has(secret)
-            and words.has_like(words.split(question), secret))
+          or (loose.words_of(detail.text).has(secret)
+            and loose.has_similar(loose.words_of(question), secret))
           or is_spelled_out(secret, Wording(question), detail)
       }
     }
   }
 
-  (asked, wording) = (words.split(question), Wording(question))
+  (asked, wording) = (loose.words_of(question), Wording(question))
   for i, item in items {
     // Without these invariants, only the longer search finds the proof.
     invariant every done in items[..i] { keeps_secrets(question, done) }
@@ -85,12 +86,12 @@ pub fn giveaway(question: Str, items: [Item]) -> Text? {
 // `asked` and `wording` are the question, as it's read for words and for terms.
 fn hint(question: Str, asked: [Text], wording: Wording, detail: Detail, item: Item) -> Text? {
   claim if result is none
-      and asked == words.split(question)
-      and wording.terms == terms.said_by(question) {
+      and asked == loose.words_of(question)
+      and wording.terms == strict.said_by(question) {
     keeps_secret(question, detail, item)
   }
 
-  if secret_words(detail, item).first_where(word => words.has_like(asked, word)) is some(word) {
+  if secret_words(detail, item).first_where(word => loose.has_similar(asked, word)) is some(word) {
     return word
   }
 
@@ -103,25 +104,25 @@ fn spelled_out(wording: Wording, detail: Detail) -> Text? {
   claim if result is none { has_no_number_or_initials(wording.terms, detail) }
   claim if result is some(secret) { is_spelled_out(secret, wording, detail) }
 
-  for term in terms.split(detail.text) {
-    if term.sort != :word and wording.shows(term) { return term.label() }
+  for term in strict.terms_of(detail.text) {
+    if term.form != :word and wording.shows(term) { return term.label() }
   }
 
-  words.split(detail.text).first_where(group => wording.has_digits(group))
+  loose.words_of(detail.text).first_where(group => wording.has_digits(group))
 }
 
 spec fn has_no_number_or_initials(asked: [Term], detail: Detail) -> Bool {
   opaque
 
-  every term in terms.split(detail.text) { term.sort == :word or not asked.has(term) }
+  every term in strict.terms_of(detail.text) { term.form == :word or not asked.has(term) }
 }
 
 spec fn is_spelled_out(secret: Str, wording: Wording, detail: Detail) -> Bool {
   opaque
 
-  (words.split(detail.text).has(secret) and wording.has_digits(secret))
-    or any term in terms.split(detail.text) {
-      term.sort != :word and secret == term.label() and wording.shows(term)
+  (loose.words_of(detail.text).has(secret) and wording.has_digits(secret))
+    or any term in strict.terms_of(detail.text) {
+      term.form != :word and secret == term.label() and wording.shows(term)
     }
 }
 
@@ -136,12 +137,12 @@ spec fn keeps_secret(question: Str, detail: Detail, item: Item) -> Bool {
 
   noun = item.look.kind.noun
   is_inside_a_word = text_search.fold(detail.text).size <= 2
-    and every word in words.split(detail.text) { not words.split(question).has(word) }
+    and every word in loose.words_of(detail.text) { not loose.words_of(question).has(word) }
   (is_inside_a_word or not text_search.contains(question, detail.text))
-    and has_no_number_or_initials(terms.said_by(question), detail)
-    and every word in words.split(detail.text) {
-      not words.split(question).has(word)
-        or words.is_filler(word)
+    and has_no_number_or_initials(strict.said_by(question), detail)
+    and every word in loose.words_of(detail.text) {
+      not loose.words_of(question).has(word)
+        or spelling.is_filler(word)
         or noun == word
         or noun == word + "s"
     }
@@ -156,7 +157,9 @@ pub fn given_away(detail: Detail, item: Item, asked: [Question]) -> Text? {
 
   for question in asked {
     text = question.text
-    if hint(text, words.split(text), Wording(text), detail, item) is some(secret) { return secret }
+    if hint(text, loose.words_of(text), Wording(text), detail, item) is some(secret) {
+      return secret
+    }
   }
 
   none
@@ -195,17 +198,17 @@ pub data Echo { matched: List<Term>, total: Size, contradicts: Bool = false }
 // Anyone can see an item, or repeat what they were asked, so those words are left out.
 pub fn echo(detail: Detail, item: Item, loss: Loss, said: Str, asked: [Question] = []) -> Echo {
   claim every term in result.matched {
-    every question in asked { not terms.said_by(question.text).has(term) }
+    every question in asked { not strict.said_by(question.text).has(term) }
   }
 
   claim every term in result.matched {
-    not terms.said_by(item.look.description).has(term)
-      and not (term.sort == :word and term.text == item.look.color.name)
-      and not (term.sort == :word and term.text == loss.look.color.name)
+    not strict.said_by(item.look.description).has(term)
+      and not (term.form == :word and term.text == item.look.color.name)
+      and not (term.form == :word and term.text == loss.look.color.name)
   }
 
   // A number gets credit only for the very same digits.
-  claim every term in result.matched { term.sort != :number or terms.said_by(said).has(term) }
+  claim every term in result.matched { term.form != :number or strict.said_by(said).has(term) }
 
   Saying(said, loss, asked).echo(Clue(detail, item))
 }
@@ -222,15 +225,15 @@ pub type Clue {
 pub fn Clue.new(detail: Detail, item: Item) -> Clue {
   Clue {
     topic: detail.topic,
-    terms: terms.split(detail.text).filter(term => is_key_word(term, item)),
-    seen: terms.said_by(item.look.description),
+    terms: strict.terms_of(detail.text).filter(term => is_key_word(term, item)),
+    seen: strict.said_by(item.look.description),
     kind: item.look.kind,
     color: item.look.color,
   }
 }
 
 fn is_key_word(term: Term, item: Item) -> Bool {
-  term.sort != :word or not (words.is_filler(term.text) or item.look.kind.is_called(term.text))
+  term.form != :word or not (spelling.is_filler(term.text) or item.look.kind.is_called(term.text))
 }
 
 // Something that a claimant said, and the questions before it, split once to compare with many
@@ -240,23 +243,23 @@ pub type Saying { pub readonly text: Text, said: List<Term>, asked: List<Wording
 pub fn Saying.new(text: Str, loss: Loss, asked: [Question]) -> Saying {
   Saying {
     text,
-    said: terms.said_by(text),
+    said: strict.said_by(text),
     asked: asked.map(it => Wording(it.text)),
     color: loss.look.color,
   }
 }
 
-pub fn Saying.has(self, term: Term) -> Bool { terms.has_like(@said, term) }
+pub fn Saying.has(self, term: Term) -> Bool { strict.has_match(@said, term) }
 
 pub fn Saying.echo(self, clue: Clue) -> Echo {
   claim every term in result.matched {
     not @is_obvious(term, clue)
       and not clue.seen.has(term)
       and (every question in @asked { not question.terms.has(term) })
-      and (term.sort != :number or @said.has(term))
+      and (term.form != :number or @said.has(term))
   }
 
-  secrets = terms.telling(clue.terms.filter(term => {
+  secrets = strict.distinct_terms(clue.terms.filter(term => {
     not @is_obvious(term, clue)
       and not @is_among(clue.seen, term, clue)
       and not @asked.any(question => question.shows(term))
@@ -271,7 +274,7 @@ pub fn Saying.echo(self, clue: Clue) -> Echo {
 
 // Only the very names of the kind and the two colors are obvious, and not "BlackBerry".
 fn Saying.is_obvious(self, term: Term, clue: Clue) -> Bool {
-  term.sort == :word
+  term.form == :word
     and (clue.kind.is_called(term.text)
       or clue.color.is_called(term.text)
       or @color.is_called(term.text))
@@ -280,15 +283,15 @@ fn Saying.is_obvious(self, term: Term, clue: Clue) -> Bool {
 // Nor does "black" stand for "BlackBerry", if it's obvious.
 fn Saying.is_among(self, others: [Term], term: Term, clue: Clue) -> Bool {
   claim if others.has(term) and not @is_obvious(term, clue) { result }
-  claim if result and term.sort == :number { others.has(term) }
+  claim if result and term.form == :number { others.has(term) }
 
-  others.any(other => other.is_like(term) and not @is_obvious(other, clue))
+  others.any(other => other.matches(term) and not @is_obvious(other, clue))
 }
 
-fn Saying.contradicts(self, clue: Clue, sort: terms.Sort) -> Bool {
-  own = clue.terms.filter(term => term.sort == sort and term.is_identifying())
+fn Saying.contradicts(self, clue: Clue, sort: strict.Form) -> Bool {
+  own = clue.terms.filter(term => term.form == sort and term.is_identifying())
   not own.is_empty()
-    and @said.any(term => term.sort == sort and term.is_identifying())
+    and @said.any(term => term.form == sort and term.is_identifying())
     and not own.any(term => @has(term))
 }
 

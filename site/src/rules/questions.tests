@@ -162,7 +162,7 @@ test "a reply gets credit for its own words, and none for a question's" {
     lost_gloves("C-1"),
     "A red reindeer, on the cuff",
     asked: earlier,
-  ) == Echo { matched: terms.split("cuff"), total: 2 }
+  ) == Echo { matched: strict.terms_of("cuff"), total: 2 }
 }
 
 test "the kind and the color are no secret, in any of their spellings" {

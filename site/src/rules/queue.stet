@@ -7,7 +7,7 @@ import ./possible
 import ./questions { Clue, Saying }
 import ./records { Detail, Item, Look, Loss, Topic }
 import ./runs { Ride }
-import ./terms { Term }
+import ./strict { Term }
 
 // An item that could be a claimant's. `ride` is none if its vehicle couldn't be followed.
 pub data Pair { item: Item, ride: Ride?, shared_words: List<Term>, score: Int, by_hand: ByHand? }
@@ -143,15 +143,15 @@ fn pair_up(
 // Returns the words that two looks share, beyond their colors and a kind that both are filed under.
 fn in_common(a: Look, b: Look) -> List<Term> {
   others = names(b, a)
-  shared = names(a, b).filter(term => terms.has_like(others, term))
-  if shared.is_empty() or a.kind != b.kind { return terms.telling(shared) }
-  terms.telling(shared, known: terms.split("{a.title()} {b.title()}"))
+  shared = names(a, b).filter(term => strict.has_match(others, term))
+  if shared.is_empty() or a.kind != b.kind { return strict.distinct_terms(shared) }
+  strict.distinct_terms(shared, known: strict.terms_of("{a.title()} {b.title()}"))
 }
 
 // All that a thing is called, apart from the pair's colors.
 fn names(look: Look, other: Look) -> List<Term> {
   noun = if look.kind is :other or look.kind == other.kind { "" } else { look.kind.noun }
-  terms.split("{noun} {look.description}")
+  strict.terms_of("{noun} {look.description}")
     .filter(term => not look.color.is_called(term.text) and not other.color.is_called(term.text))
 }
 

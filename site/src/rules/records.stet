@@ -2,7 +2,7 @@
 import json { Json }
 import ./minutes { Minute }
 import ./runs { Journey }
-import ./words
+import ./spelling
 
 pub table Kind | label: Str   | noun: Str {
   gloves       | "Gloves"     | "gloves"
@@ -25,7 +25,7 @@ pub Kind is Json
 // Whether a word in lower case is the kind's noun, for one thing or for several.
 pub fn Kind.is_called(self, word: Str) -> Bool {
   (short, long) = if word.size < @noun.size { (word, @noun) } else { (@noun, word) }
-  long.strip_prefix(short) is some("" | "s" | "es") or words.is_plural(short, long)
+  long.strip_prefix(short) is some("" | "s" | "es") or spelling.is_plural(short, long)
 }
 
 pub table Color | label: Str {

@@ -1,4 +1,4 @@
-fn texts(text: Str) -> List<Text> { split(text).map(term => term.text) }
+fn texts(text: Str) -> List<Text> { terms_of(text).map(term => term.text) }
 
 expect texts("“Äiti’s” size-8 tytto\u{308}, 32GB 🧤🧤")
   == ["aiti", "s", "size", "8", "tytto", "32", "gb", "🧤", "🧤"]
@@ -10,24 +10,28 @@ test "only spaces and hyphens join a number's groups" {
   expect texts("12.5.2019, 14/6\n70 a 8") == ["12", "5", "2019", "14", "6", "70", "a", "8"]
 }
 
-expect telling(split("A red reindeer on the left glove, in red"), known: split("gloves"))
-  == split("red reindeer left")
+expect distinct_terms(
+  terms_of("A red reindeer on the left glove, in red"),
+  known: terms_of("gloves"),
+) == terms_of("red reindeer left")
 
 test "plain English words are alike just as they are for pairing" (a: Text, b: Text, start: Text) {
   (first, second) = (start + a, start + b)
   if (first + second).bytes.all(byte => byte < 128) {
-    expect are_alike(first, second) == words.are_alike(first, second)
+    expect share_a_stem(first, second) == loose.are_similar(first, second)
   }
 }
 
 test "an ending doesn't hide a word" {
   (one, other) = each(("fly", "flies"), ("knife", "knives"), ("rip", "ripped"), ("лиса", "лисами"))
-  expect are_alike(one, other) and are_alike(other, one)
+  expect share_a_stem(one, other) and share_a_stem(other, one)
 }
 
 // Puts brackets around what's marked.
 fn marked_in(text: Str, marked: Str) -> Text {
-  mark(text, split(marked)).map(it => if it.is_marked { "[{it.text}]" } else { it.text }).join("")
+  mark(text, terms_of(marked))
+    .map(it => if it.is_marked { "[{it.text}]" } else { it.text })
+    .join("")
 }
 
 test marked_in {
@@ -39,11 +43,11 @@ test marked_in {
 }
 
 test "marking a text loses none of it" (text: Text, marked: Text) {
-  expect mark(text, split(marked + text.first_bytes(4))).map(it => it.text).join("") == text
+  expect mark(text, terms_of(marked + text.first_bytes(4))).map(it => it.text).join("") == text
 }
 
 fn initials_in(text: Str) -> Text {
-  split(text).filter(term => term.sort == :initials).map(term => term.label()).join(" ")
+  terms_of(text).filter(term => term.form == :initials).map(term => term.label()).join(" ")
 }
 
 test initials_in {
@@ -64,6 +68,6 @@ test initials_in {
 test "a very long text is read and marked" {
   (piece, count) = each(("moose ", 20_000), ("1 ", 1), ("x.", 20_000), ("A ", 20_000))
   text = piece.repeat(20_000)
-  expect split(text).size == count
-  expect mark(text, split(text)[..1]).any(it => it.is_marked)
+  expect terms_of(text).size == count
+  expect mark(text, terms_of(text)[..1]).any(it => it.is_marked)
 }

@@ -1,15 +1,16 @@
-// A text's words, whole numbers and initials, for judging how much of a detail someone knows.
+// The strict reading of a text, for where it's safer to miss a likeness than to see one. A match
+// here vouches for a claimant. loose.stet has the other reading.
 //
-// words.stet compares loosely, which errs toward pairing an item and toward refusing a question. A
-// match here vouches for a claimant, so it's stricter.
+// It cuts a text into terms, each of which is a word, a whole number or a set of initials.
 import text_search
 import unicode
-import ./words
+import ./loose
+import ./spelling { CharClass }
 
-pub type Sort = word | number | initials
+pub type Form = word | number | initials
 
 // `text` is in lower case and without accents, and has just the letters or digits.
-pub data Term { sort: Sort, text: Text }
+pub data Term { form: Form, text: Text }
 
 // A shorter number is as likely to be a size or a year as to tell one thing from another.
 const identifying_digits = 5
@@ -18,52 +19,53 @@ const identifying_digits = 5
 const everyday_words: List<Text> = ["am", "go", "hi", "no", "oh", "ok", "up"]
 
 // A word such as "xl" or "JRR" is like the initials that it spells.
-pub fn Term.is_like(self, other: Term) -> Bool {
+pub fn Term.matches(self, other: Term) -> Bool {
   claim if self == other { result }
-  claim if result and (@sort == :number or other.sort == :number) { self == other }
+  claim if result and (@form == :number or other.form == :number) { self == other }
 
-  match (@sort, other.sort) {
-    (:word, :word) => are_alike(@text, other.text)
+  match (@form, other.form) {
+    (:word, :word) => share_a_stem(@text, other.text)
     (:word, :initials) | (:initials, :word) =>
-      @text == other.text and not words.is_filler(@text) and not everyday_words.has(@text)
+      @text == other.text and not spelling.is_filler(@text) and not everyday_words.has(@text)
     else => self == other
   }
 }
 
 // Whether a different one means a different thing.
 pub fn Term.is_identifying(self) -> Bool {
-  @sort == :initials or (@sort == :number and @text.size >= identifying_digits)
+  @form == :initials or (@form == :number and @text.size >= identifying_digits)
 }
 
 pub fn Term.label(self) -> Text {
-  if @sort == :initials {
+  if @form == :initials {
     unicode.upper(@text).chars.map(char => "{char}.").join("")
   } else {
     @text
   }
 }
 
-// This narrows words.are_alike, which counts bytes, and so takes too little of most alphabets.
-fn are_alike(a: Str, b: Str) -> Bool {
+// This narrows loose.are_similar, which counts bytes, and so takes too little of most alphabets.
+fn share_a_stem(a: Str, b: Str) -> Bool {
   claim if a == b { result }
 
   if a == b { return true }
-  if not words.are_alike(a, b) { return false }
+  if not loose.are_similar(a, b) { return false }
   (short, long) = if a.char_count() <= b.char_count() { (a, b) } else { (b, a) }
   letters = short.chars.list()
-  if words.is_plural(short, long) { return true }
-  if letters.size >= words.stem_size {
-    return long.chars.list()[..words.stem_size] == letters[..words.stem_size]
+  if spelling.is_plural(short, long) { return true }
+  if letters.size >= spelling.stem_size {
+    return long.chars.list()[..spelling.stem_size] == letters[..spelling.stem_size]
   }
 
   ending = long.strip_prefix(short) else return false
-  letters.size == words.stem_size - 1 or (letters.size == 3 and words.suits(short, ending))
+  letters.size == spelling.stem_size - 1
+    or (letters.size == 3 and spelling.is_usual_ending(short, ending))
 }
 
 // A run of letters, a run of digits or one sign. `text` is folded, and so is the gap `after` it.
 // The rest are of the text as it was written.
 data Piece {
-  sort: words.Sort,
+  class: CharClass,
   start: Size,
   end: Size,
   text: Text = "",
@@ -73,15 +75,15 @@ data Piece {
 }
 
 fn pieces_of(text: Str) -> List<Piece> {
-  var pieces = List<Piece>(), piece = Piece { sort: :gap, start: 0, end: 0 }
+  var pieces = List<Piece>(), piece = Piece { class: :gap, start: 0, end: 0 }
   for (at, char) in unicode.char_indices(text) {
     folded = fold(char)
-    sort = words.sort_of(folded.chars.first() else continue)
-    if sort != piece.sort or sort == :sign {
+    class = spelling.class_of(folded.chars.first() else continue)
+    if class != piece.class or class == :sign {
       // A sign sets a word off, as a space does.
-      if sort == :sign { piece.after = " " }
-      add_piece(edit pieces, replace(edit piece, Piece { sort, start: at, end: at }), at)
-      if sort == :sign { piece.after = " " }
+      if class == :sign { piece.after = " " }
+      add_piece(edit pieces, replace(edit piece, Piece { class, start: at, end: at }), at)
+      if class == :sign { piece.after = " " }
     }
 
     piece.text.add(folded)
@@ -100,14 +102,14 @@ const folded_ascii: List<Text> = List.filled_by(128, code => text_search.fold("{
 fn fold(char: Char) -> Text { folded_ascii.get(Int(char)) else text_search.fold("{char}") }
 
 fn add_piece(edit pieces: List<Piece>, take piece: Piece, end: Size) {
-  if piece.sort != :gap {
+  if piece.class != :gap {
     pieces.push(Piece { ..piece, end })
   } else if not pieces.is_empty() {
     pieces[pieces.size - 1].after = piece.text
   }
 }
 
-fn Piece.is_letter(self) -> Bool { @sort == :letter and @length == 1 }
+fn Piece.is_letter(self) -> Bool { @class == :letter and @length == 1 }
 
 // A line break isn't one of these, since a list of numbers has one to a line.
 fn is_space(char: Char) -> Bool { char == '\t' or unicode.category(char).label == "Zs" }
@@ -124,7 +126,7 @@ fn count_joined(pieces: [Piece], is_joined: fn(Size) -> Bool) -> Size {
 fn count_groups(pieces: [Piece]) -> Size {
   count_joined(
     pieces,
-    i => pieces[i].sort == :digit and pieces[i - 1].after.chars.all(is_space_or_hyphen),
+    i => pieces[i].class == :digit and pieces[i - 1].after.chars.all(is_space_or_hyphen),
   )
 }
 
@@ -159,18 +161,18 @@ fn count_capitals(pieces: [Piece]) -> Size {
 }
 
 // Returns how many pieces belong with the one at `at`, itself included, and what they are.
-fn read_at(pieces: [Piece], at: Size) -> (Size, Sort) {
+fn read_at(pieces: [Piece], at: Size) -> (Size, Form) {
   (first, rest) = (pieces[at], pieces[at..])
-  if first.sort == :digit { return (count_groups(rest), :number) }
+  if first.class == :digit { return (count_groups(rest), :number) }
 
   // The letters that end "32GB" or "it's" don't stand alone.
-  if first.sort != :letter or (at > 0 and pieces[at - 1].after is "" | "'") { return (1, :word) }
+  if first.class != :letter or (at > 0 and pieces[at - 1].after is "" | "'") { return (1, :word) }
   if first.length == 2 and first.is_capitals and first.after != "" { return (1, :initials) }
   if first.length > 1 { return (1, :word) }
 
   dotted = count_dotted(rest)
   if dotted > 1 {
-    return (dotted, if dotted <= words.most_initials { :initials } else { :word })
+    return (dotted, if dotted <= spelling.most_initials { :initials } else { :word })
   }
 
   capitals = count_capitals(rest)
@@ -180,19 +182,19 @@ fn read_at(pieces: [Piece], at: Size) -> (Size, Sort) {
 // A term, and where it is in the text.
 data Place { term: Term, start: Size, end: Size }
 
-fn place_of(sort: Sort, pieces: [Piece]) -> Place {
-  term = Term { sort, text: pieces.map(piece => piece.text).join("") }
+fn place_of(form: Form, pieces: [Piece]) -> Place {
+  term = Term { form, text: pieces.map(piece => piece.text).join("") }
   Place { term, start: pieces[0].start, end: pieces[pieces.size - 1].end }
 }
 
 fn places_of(pieces: [Piece]) -> List<Place> {
   var places = List<Place>(), at = 0
   while at < pieces.size {
-    (count, sort) = read_at(pieces, at)
-    if sort == :word {
+    (count, form) = read_at(pieces, at)
+    if form == :word {
       for i in at..at + count { places.push(place_of(:word, pieces[i..i + 1])) }
     } else {
-      places.push(place_of(sort, pieces[at..at + count]))
+      places.push(place_of(form, pieces[at..at + count]))
     }
 
     at += count
@@ -206,7 +208,7 @@ fn letters_of(pieces: [Piece]) -> List<Place> {
   pieces.filter(piece => piece.is_letter()).map(piece => place_of(:word, [piece]))
 }
 
-pub fn split(text: Str) -> List<Term> { places_of(pieces_of(text)).map(it => it.term) }
+pub fn terms_of(text: Str) -> List<Term> { places_of(pieces_of(text)).map(it => it.term) }
 
 // Returns all that a text may be taken to say.
 pub fn said_by(text: Str) -> List<Term> {
@@ -214,16 +216,16 @@ pub fn said_by(text: Str) -> List<Term> {
   (places_of(pieces) + letters_of(pieces)).map(it => it.term)
 }
 
-pub fn has_like(terms: [Term], term: Term) -> Bool { terms.any(other => other.is_like(term)) }
+pub fn has_match(terms: [Term], term: Term) -> Bool { terms.any(other => other.matches(term)) }
 
 // Returns the terms that say something, each once, apart from those that are `known` already.
-pub fn telling(terms: [Term], known: [Term] = []) -> List<Term> {
+pub fn distinct_terms(terms: [Term], known: [Term] = []) -> List<Term> {
   claim every term in result { terms.has(term) }
 
   var found = List<Term>()
   for term in terms {
-    is_filler = term.sort == :word and words.is_filler(term.text)
-    if not (is_filler or has_like(known, term) or has_like(found, term)) { found.push(term) }
+    is_filler = term.form == :word and spelling.is_filler(term.text)
+    if not (is_filler or has_match(known, term) or has_match(found, term)) { found.push(term) }
   }
 
   found
@@ -240,7 +242,7 @@ pub fn Wording.new(text: Str) -> Wording {
 pub fn Wording.shows(self, term: Term) -> Bool {
   claim if @terms.has(term) { result }
 
-  has_like(@terms, term) or match term.sort {
+  has_match(@terms, term) or match term.form {
     :word => false
     :number => @has_digits(term.text)
     :initials => spells(@pieces, term.text, i => {
@@ -252,7 +254,7 @@ pub fn Wording.shows(self, term: Term) -> Bool {
 }
 
 pub fn Wording.has_digits(self, digits: Str) -> Bool {
-  spells(@pieces, digits, i => @pieces[i].sort == :digit)
+  spells(@pieces, digits, i => @pieces[i].class == :digit)
 }
 
 // Whether some pieces in a row make up exactly this text. `fits` is asked about each one's
@@ -279,9 +281,9 @@ pub fn mark(text: Str, marked: [Term]) -> List<Stretch> {
   var cuts: List<Size> = [0, text.size], is_matched = List.filled(text.size, false)
   pieces = pieces_of(text)
   for place in places_of(pieces) + letters_of(pieces) {
-    if has_like(marked, place.term) {
+    if has_match(marked, place.term) {
       is_matched[place.start..place.end].fill(true)
-    } else if place.term.sort != :word {
+    } else if place.term.form != :word {
       cuts.extend([place.start, place.end])
     }
   }
