@@ -39,9 +39,9 @@ fn plain_words(folded: Str) -> List<Text> {
 }
 
 // Returns the words that say something, each once.
-pub fn meaningful_words(text: Str) -> List<Text> {
+pub fn meaningful_words(words: [Text]) -> List<Text> {
   var found = List<Text>()
-  for word in words_of(text) {
+  for word in words {
     if is_filler(word) or has_similar(found, word) { continue }
     found.push(word)
   }
@@ -68,10 +68,4 @@ pub fn are_similar(a: Str, b: Str) -> Bool {
 
 pub fn has_similar(words: [Text], word: Str) -> Bool {
   words.any(other => are_similar(other, word))
-}
-
-// Returns those of `words` that the text has too.
-pub fn found_in(words: [Text], text: Str) -> List<Text> {
-  others = words_of(text)
-  words.filter(word => has_similar(others, word))
 }

@@ -3,7 +3,8 @@ expect words_of("“Äiti’s” size-8 mitten, 2019 🧤")
 
 expect words_of(each("", " … ")).is_empty()
 
-expect meaningful_words("A red reindeer on the left, in red") == ["red", "reindeer", "left"]
+expect meaningful_words(words_of("A red reindeer on the left, in red"))
+  == ["red", "reindeer", "left"]
 
 test "endings don't hide a word, and a short word isn't found inside a longer one" {
   expect are_similar("stitched", "stitching") and are_similar("poron", "poro")
@@ -23,8 +24,6 @@ expect words_of("By J.R.R. on a B. 32GB")
   == ["by", "j", "r", "jr", "r", "jrr", "on", "a", "b", "32", "gb"]
 
 expect words_of("x.".repeat(1000)).sum(word => word.size) == 1000 + 2 + 3 + 4 + 5
-
-expect found_in(["red", "reindeer", "cuff"], "REINDEERS, in red!") == ["red", "reindeer"]
 
 test "being alike goes both ways" (a: Text, b: Text) {
   expect are_similar(a, b) == are_similar(b, a)

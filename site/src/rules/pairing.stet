@@ -1,8 +1,8 @@
 // Decides whether a found item could be the one that a passenger lost.
-import ./loose
+import ./likeness
 import ./minutes
 import ./possible
-import ./records { Item, Look, Loss }
+import ./records { Item, Loss }
 import ./runs { Journey, Ride, Run }
 
 // Vehicles are cleaned every night, but a phone can lie behind a seat for days.
@@ -108,19 +108,6 @@ fn Trail.rules_out(self, vehicle: Str) -> Bool {
   not vehicle.is_empty() and not @rides.is_empty() and @vehicles_known.has(vehicle)
 }
 
-// Returns the words that looks of two kinds share, beyond their colors.
-pub fn shared_words(a: Look, b: Look) -> List<Text> {
-  loose.found_in(loose.meaningful_words(names(a, b)), names(b, a))
-}
-
-// All that a thing is called, in a pair of two kinds. A word that only begins like one of their
-// colors stays, as "BlackBerry" does, since it may be all that pairs them.
-fn names(look: Look, other: Look) -> Text {
-  colors = loose.words_of("{look.color.label} {other.color.label}")
-  noun = if look.kind == :other { "" } else { look.kind.noun }
-  loose.words_of("{noun} {look.description}").filter(word => not colors.has(word)).join(" ")
-}
-
 // `trail` is where the loss's journey leads.
 pub fn judge(loss: Loss, trail: Trail, item: Item) -> Finding {
   claim if result.is_possible { item.found >= loss.journey.earliest }
@@ -133,7 +120,7 @@ pub fn judge(loss: Loss, trail: Trail, item: Item) -> Finding {
   // A clerk may file as "other" what a passenger calls a toy, so there the words decide. Comparing
   // them is slow, and comes last.
   finding = judge_lookalike(loss, trail, item)
-  is_alike = finding.is_possible and not shared_words(loss.look, item.look).is_empty()
+  is_alike = finding.is_possible and not likeness.pairing_words(loss.look, item.look).is_empty()
   if is_alike { finding } else { :other_kind }
 }
 
@@ -154,7 +141,7 @@ pub fn failures(loss: Loss, trail: Trail, item: Item) -> List<Miss> {
   var failed = List<Miss>()
   if lost != found and lost != :other and found != :other {
     failed.push(:kind)
-  } else if lost != found and shared_words(loss.look, item.look).is_empty() {
+  } else if lost != found and likeness.pairing_words(loss.look, item.look).is_empty() {
     failed.push(:words)
   }
 
@@ -176,7 +163,7 @@ pub fn near_miss(loss: Loss, trail: Trail, item: Item) -> Miss? {
   is_late = item.found > loss.journey.latest + longest_unnoticed
   if is_ruled_out and is_late { return none }
 
-  lacks_word = lost != found and shared_words(loss.look, item.look).is_empty()
+  lacks_word = lost != found and likeness.pairing_words(loss.look, item.look).is_empty()
   match (is_ruled_out, is_late, lacks_word) {
     (true, false, false) => :tram
     (false, true, false) => :week

@@ -1,6 +1,6 @@
 import ./dates { on }
 import ./examples { found_gloves, inbound, lost_gloves, morning_runs }
-import ./records { Color, Kind }
+import ./records { Color, Kind, Look }
 
 fn finding(
   item: Item,

@@ -2,7 +2,7 @@
 //
 // pairing.stet is proved to agree with it. Don't merge them, or one slip would change both. They
 // share only the search for words in common, and the comparison of names, which has its own claim.
-import ./pairing
+import ./likeness
 import ./records { Color, Item, Look, Loss }
 import ./runs { Journey, Run }
 
@@ -29,7 +29,7 @@ pub spec fn is_near_miss(loss: Loss, item: Item, runs: [Run]) -> Bool {
 spec fn is_same_sort(lost: Look, found: Look) -> Bool {
   lost.kind == found.kind
     or ((lost.kind == :other or found.kind == :other)
-      and pairing.shared_words(lost, found).size > 0)
+      and likeness.pairing_words(lost, found).size > 0)
 }
 
 // The table in README.md, with each pair written both ways round.

@@ -1,11 +1,12 @@
 // The pairs that the clerk is shown, in the order in which she should look at them.
 import ./desk { Desk, Question }
 import ./further { ShelfWords }
+import ./likeness
 import ./minutes
 import ./pairing { Finding, Miss, Trail }
 import ./possible
 import ./questions { Clue, Saying }
-import ./records { Detail, Item, Look, Loss, Topic }
+import ./records { Detail, Item, Loss, Topic }
 import ./runs { Ride }
 import ./strict { Term }
 
@@ -134,25 +135,10 @@ fn pair_up(
     ByHand { reason, failed: pairing.failures(loss, trail, item) }
   })
 
-  shared_words = in_common(loss.look, item.look)
+  shared_words = likeness.shared_terms(loss.look, item.look)
   looks = 8 * min(shared_words.size, 4) + (if loss.look.color == item.look.color { 15 } else { 0 })
   secrets = shelf.clues(item.id).sum(clue => detail_points(clue, said))
   Pair { item, ride, shared_words, score: looks + ride_points(ride, item) + secrets, by_hand }
-}
-
-// Returns the words that two looks share, beyond their colors and a kind that both are filed under.
-fn in_common(a: Look, b: Look) -> List<Term> {
-  others = names(b, a)
-  shared = names(a, b).filter(term => strict.has_match(others, term))
-  if shared.is_empty() or a.kind != b.kind { return strict.distinct_terms(shared) }
-  strict.distinct_terms(shared, known: strict.terms_of("{a.title()} {b.title()}"))
-}
-
-// All that a thing is called, apart from the pair's colors.
-fn names(look: Look, other: Look) -> List<Term> {
-  noun = if look.kind is :other or look.kind == other.kind { "" } else { look.kind.noun }
-  strict.terms_of("{noun} {look.description}")
-    .filter(term => not look.color.is_called(term.text) and not other.color.is_called(term.text))
 }
 
 // The sooner an item turned up after the ride, the likelier it was left on it.
