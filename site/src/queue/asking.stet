@@ -1,12 +1,14 @@
-// The item's undisclosed details, the question that's drafted from one, and the claimant's replies.
+// The item's details, the question that's drafted from one, and the claimant's replies.
 import browser
 import icons { Icon }
 import widgets/toasts
 import ../parts/labels { Marked }
 import ../rules/desk { Question }
+import ../rules/giveaways
 import ../rules/questions
 import ../rules/queue { Case }
 import ../rules/records { Detail, Identity, Item, Loss, Topic }
+import ../rules/replies
 import ../sample/sample
 import ../state
 import ./place
@@ -47,8 +49,8 @@ pub view Asking(case: Case, item: Item) {
 
 view Secret(detail: Detail, item: Item, case: Case) {
   reply = queue.reply_about(detail, case.questions)
-  echo = questions.echo(detail, item, case.loss, reply else "", asked: case.questions)
-  given_away = questions.given_away(detail, item, case.questions)
+  echo = replies.echo(detail, item, case.loss, reply else "", asked: case.questions)
+  given_away = giveaways.given_away(detail, item, case.questions)
 
   <div class="secret">
     <p class="eyebrow"><Icon name={icons.eye_off}/>"{detail.topic.label} · staff only"</p>
@@ -65,8 +67,7 @@ view Secret(detail: Detail, item: Item, case: Case) {
       if echo.contradicts {
         <p class="check">"But it gives a different number or different initials."</p>
       }
-    } else if given_away is none
-        and questions.is_disclosed(detail, item, case.loss, case.questions) {
+    } else if given_away is none and questions.is_told(detail, item, case.loss, case.questions) {
       <small>"Already in a description, so it won’t be asked."</small>
     }
   </div>
@@ -78,7 +79,7 @@ view Exchange(question: Question, item: Item, case: Case) {
     if question.reply is some(reply) {
       details = item.details.filter(detail => detail.topic == question.topic)
       matched = details.flat_map(
-        detail => questions.echo(detail, item, case.loss, reply, asked: case.questions).matched
+        detail => replies.echo(detail, item, case.loss, reply, asked: case.questions).matched
       )
       <p class="bubble replied"><Marked text={reply} marked={matched}/></p>
     } else {
@@ -124,7 +125,7 @@ fn record_reply(loss: Loss, topic: Topic, reply: Text) {
 
 view Draft(loss: Loss, item: Item, guarded: [Item], topic: Topic, drafted: Text) {
   var text = @typed_questions.get((loss.identity(), topic)) else drafted
-  live giveaway = questions.giveaway(@text, guarded)
+  live giveaway = giveaways.giveaway(@text, guarded)
 
   // A field that's left empty gets its draft back next time.
   fn reword(typed: Text) {

@@ -4,10 +4,10 @@ import time { Date }
 import unicode
 import ./disposal
 import ./finished { Finished }
+import ./giveaways
 import ./old_runs
 import ./pairing { Miss, Trail }
 import ./possible
-import ./questions
 import ./records { Identity, Item, ItemId, Loss, LossId, Topic }
 import ./runs { Run }
 
@@ -311,7 +311,7 @@ spec fn has_kept_secrets(
   every question in asked {
     every _, item in items {
       if losses.get(question.loss) is some(loss) and possible.is_possible(loss, item, runs) {
-        questions.keeps_secrets(question.text, item)
+        giveaways.keeps_secrets(question.text, item)
       }
     }
   }
@@ -327,7 +327,7 @@ spec fn has_guarded_all(
   every question in asked {
     every _, item in items {
       if losses.get(question.loss) is some(loss) and is_guarded(loss, item, runs, hand_pairs) {
-        questions.keeps_secrets(question.text, item)
+        giveaways.keeps_secrets(question.text, item)
       }
     }
   }
@@ -555,10 +555,10 @@ pub fn Desk.ask(edit self, loss_id: LossId, topic: Topic, text: Text) {
     == (was.losses.get(loss_id) is some(loss)
       and was.is_searching(loss_id)
       and not was.questions.any(it => it.loss == loss_id and it.topic == topic)
-      and questions.giveaway(text, was.guarded_items(loss)) is none)
+      and giveaways.giveaway(text, was.guarded_items(loss)) is none)
   claim if succeeds {
     was.losses.get(loss_id) is some(loss)
-      and (every item in was.guarded_items(loss) { questions.keeps_secrets(text, item) })
+      and (every item in was.guarded_items(loss) { giveaways.keeps_secrets(text, item) })
       and @questions == was.questions + [Question { loss: loss_id, topic, text }]
   }
 
@@ -567,7 +567,7 @@ pub fn Desk.ask(edit self, loss_id: LossId, topic: Topic, text: Text) {
   loss = @losses.get(loss_id) else fail Refusal.unknown
   if not @is_searching(loss_id) { fail Refusal.settled }
   if @questions_to(loss_id).any(it => it.topic == topic) { fail Refusal.already_asked }
-  if questions.giveaway(text, @guarded_items(loss)) is some(secret) {
+  if giveaways.giveaway(text, @guarded_items(loss)) is some(secret) {
     fail Refusal.gives_away(secret)
   }
 

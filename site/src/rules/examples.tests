@@ -1,7 +1,8 @@
 // Single records for the tests to share. example_desks.tests makes whole desks of them.
 import ./dates { nov, on }
+import ./desk { Question }
 import ./minutes { Minute }
-import ./records { Detail, Item, Look, Loss }
+import ./records { Detail, Item, Look, Loss, Topic }
 import ./runs { Call, Journey, Run }
 
 // A run that takes ten minutes from each stop to the next.
@@ -37,6 +38,13 @@ pub fn found_gloves(id: Str, vehicle: Str, found: Minute) -> Item {
   details = [Detail { topic: :marking, text: "A red reindeer stitched on the cuff" }]
   Item { id, look: black_gloves(), details, vehicle, found }
 }
+
+pub fn gloves_with(texts: [Str]) -> Item {
+  details = texts.map(text => Detail { topic: :inside, text })
+  Item { ..found_gloves("F-1", "401", on(4, "12:00")), details }
+}
+
+pub fn asked(topic: Topic, text: Text) -> Question { Question { loss: "C-1", topic, text } }
 
 // Tram 401 is at Ooppera at 08:10 and then changes to line 10. Tram 402 comes by too late.
 pub fn morning_runs() -> List<Run> {

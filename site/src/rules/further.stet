@@ -4,8 +4,8 @@ import unicode
 import ./desk { Desk }
 import ./pairing { Miss, Trail }
 import ./possible
-import ./questions { Clue, Saying }
 import ./records { Item, ItemId, Loss }
+import ./replies { Clue, Saying }
 import ./strict { Term }
 
 const most_shown = 50

@@ -5,9 +5,11 @@ import ./desk { Desk, Question }
 import ./example_desks { marked_desk }
 import ./examples { black_gloves }
 import ./further
+import ./giveaways
 import ./questions
 import ./queue
 import ./records { Color, Kind, Look }
+import ./replies
 
 data Judgment { matched: Size, total: Size, vouches: Bool }
 
@@ -38,14 +40,14 @@ fn judge(
   desk.ask("C-1", :marking, "Anything else?")
   desk.record_reply("C-1", :marking, said)
   item = desk.items["F-2"]
-  echo = questions.echo(item.details[0], item, desk.losses["C-1"], said)
+  echo = replies.echo(item.details[0], item, desk.losses["C-1"], said)
   described = desk_with(marking, Look { ..lost, description: said }, found)
   expect effects(desk) + effects(described) == List.filled(6, echo.is_strong())
   Judgment { matched: echo.matched.size, total: echo.total, vouches: echo.is_strong() }
 }
 
 fn is_refused(marking: Str, question: Str) -> Bool {
-  questions.giveaway(question, marked_desk([marking]).items.values()) is not none
+  giveaways.giveaway(question, marked_desk([marking]).items.values()) is not none
 }
 
 table Joint | text: Str {
@@ -285,7 +287,7 @@ test "only what can't be seen on an item counts in a reply, but no question may 
 
   items = marked_desk(["A {phrase(detail)}"], found: item_look).items.values()
   for word in key_words(detail) {
-    expect questions.giveaway("Any {word.name}?", items) == word.name
+    expect giveaways.giveaway("Any {word.name}?", items) == word.name
   }
 }
 

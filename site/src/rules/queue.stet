@@ -5,8 +5,8 @@ import ./likeness
 import ./minutes
 import ./pairing { Finding, Miss, Trail }
 import ./possible
-import ./questions { Clue, Saying }
 import ./records { Detail, Item, Loss, Topic }
+import ./replies { Clue, Saying }
 import ./runs { Ride }
 import ./strict { Term }
 

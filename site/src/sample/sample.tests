@@ -2,6 +2,7 @@ import ../rules/dates { january }
 import ../rules/disposal
 import ../rules/questions
 import ../rules/queue
+import ../rules/replies
 
 test "every made-up claimant whose item was found can be led to it by one question" {
   var made = desk(january(8)), solved = List<Text>()
@@ -16,7 +17,7 @@ test "every made-up claimant whose item was found can be led to it by one questi
   for case in queue.cases(made) {
     item = case.pairs.first()?.item else continue
     is_recognized = item.details.any(detail => {
-      questions.echo(detail, item, case.loss, queue.reply_about(detail, case.questions) else "")
+      replies.echo(detail, item, case.loss, queue.reply_about(detail, case.questions) else "")
         .is_strong()
     })
 
