@@ -11,11 +11,11 @@ import ./place
 // A larger heap is still counted in full.
 const most_drawn = 400
 
-table Heap      | label: Str                               | finding: Finding {
-  other_vehicle | "On a tram that can’t have carried them" | :other_vehicle
-  found_before  | "Found before the journey"               | :found_before
-  long_after    | "Found over a week later"                | :found_long_after
-  other_color   | "Another color"                          | :other_color
+table Heap     | label: Str                               | finding: Finding {
+  tram         | "On a tram that can’t have carried them" | :failed(:tram)
+  found_before | "Found before the journey"               | :found_before
+  week         | "Found over a week later"                | :failed(:week)
+  color        | "Another color"                          | :failed(:color)
 }
 
 pub view Shelf(case: Case) {

@@ -226,7 +226,7 @@ pub spec fn Desk.could_own(self, loss: Loss, item: Item) -> Bool {
 
 // Whether two make a pair, rejected or not. `trail` is where the loss's journey leads.
 pub fn Desk.is_pair(self, loss: Loss, trail: Trail, item: Item) -> Bool {
-  pairing.judge(loss, trail, item).is_possible
+  pairing.judge(loss, trail, item).is_possible()
     or (item.found >= loss.journey.earliest and @hand_pairs.has((loss.id, item.id)))
 }
 
@@ -260,7 +260,7 @@ pub fn Desk.guarded_items(self, loss: Loss) -> List<Item> {
 
     proof pairing.judges_as_promised(loss, item, @runs)
     proof pairing.finds_near_misses(loss, item, @runs)
-    is_possible = pairing.judge(loss, trail, item).is_possible
+    is_possible = pairing.judge(loss, trail, item).is_possible()
     is_near_miss = pairing.near_miss(loss, trail, item) is not none
     if is_possible or is_near_miss or @hand_pairs.has((loss.id, id)) { guarded.push(item) }
   }
@@ -291,7 +291,7 @@ pub fn Desk.candidates(self, loss: Loss) -> List<Item> {
 
   trail = pairing.follow(loss.journey, @runs)
   prove every _, item in @items {
-    pairing.judge(loss, trail, item).is_possible == possible.is_possible(loss, item, @runs)
+    pairing.judge(loss, trail, item).is_possible() == possible.is_possible(loss, item, @runs)
   } by {
     pairing.judges_as_promised(loss, item, @runs)
   }

@@ -231,23 +231,24 @@ pub fn holds(desk: Desk, today: Date) -> List<Hold> {
   overdue(desk, today).filter_map(item => Hold { item, losses: try claimants.get(item.id) })
 }
 
-pub data NearMiss { item: Item, failed: Miss }
+// An overdue near miss that the clerk hasn't let go.
+pub data HeldMiss { item: Item, failed: Miss }
 
 // An open claim, and the overdue near misses that it keeps off the list, oldest first.
-pub data NearMisses { loss: Loss, held: List<NearMiss> }
+pub data HeldMisses { loss: Loss, held: List<HeldMiss> }
 
-pub fn near_misses(desk: Desk, today: Date) -> List<NearMisses> {
+pub fn near_misses(desk: Desk, today: Date) -> List<HeldMisses> {
   items = overdue(desk, today)
-  var found = List<NearMisses>()
+  var found = List<HeldMisses>()
   for id, loss in desk.losses {
     if not desk.is_open(id) { continue }
     trail = pairing.follow(loss.journey, desk.runs)
     held = items.filter_map(item => {
       failed = try held_miss(desk, loss, trail, item)
-      NearMiss { item, failed }
+      HeldMiss { item, failed }
     })
 
-    if not held.is_empty() { found.push(NearMisses { loss, held }) }
+    if not held.is_empty() { found.push(HeldMisses { loss, held }) }
   }
 
   found

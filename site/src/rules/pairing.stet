@@ -14,16 +14,14 @@ const longest_near_miss = 30 * minutes.day
 // No tram takes longer than this from one end of its line to the other.
 const longest_run = 2 * minutes.hour
 
-// The first test that rules an item out, or else how well the runs support it.
-pub table Finding  | is_possible: Bool {
-  other_kind       | false
-  other_color      | false
-  found_before     | false
-  found_long_after | false
-  other_vehicle    | false
-  untraced         | true
-  carried          | true
-}
+// The tests that a pair can fail, in the order in which they're shown. is_failed states each one.
+pub type Miss = kind | words | color | tram | week
+
+// The first thing that rules an item out, or else how well the runs support it. A find before the
+// journey isn't a Miss, since not even the clerk can overrule that.
+pub type Finding = failed(Miss) | found_before | untraced | carried
+
+pub fn Finding.is_possible(self) -> Bool { self is :untraced | :carried }
 
 // Where a journey leads. `rides` are all those that agree with it, and `vehicles_known` are the
 // vehicles whose runs that day have been loaded.
@@ -108,63 +106,51 @@ fn Trail.rules_out(self, vehicle: Str) -> Bool {
   not vehicle.is_empty() and not @rides.is_empty() and @vehicles_known.has(vehicle)
 }
 
-// `trail` is where the loss's journey leads.
-pub fn judge(loss: Loss, trail: Trail, item: Item) -> Finding {
-  claim if result.is_possible { item.found >= loss.journey.earliest }
-  claim if result == :found_before { item.found < loss.journey.earliest }
-  claim if result == :carried { trail.ride_to(item) is not none }
-
-  if loss.look.kind == item.look.kind { return judge_lookalike(loss, trail, item) }
-  if loss.look.kind != :other and item.look.kind != :other { return :other_kind }
-
-  // A clerk may file as "other" what a passenger calls a toy, so there the words decide. Comparing
-  // them is slow, and comes last.
-  finding = judge_lookalike(loss, trail, item)
-  is_alike = finding.is_possible and not likeness.pairing_words(loss.look, item.look).is_empty()
-  if is_alike { finding } else { :other_kind }
+// Here and below, `trail` is where the loss's journey leads.
+fn is_failed(miss: Miss, loss: Loss, trail: Trail, item: Item) -> Bool {
+  (lost, found) = (loss.look.kind, item.look.kind)
+  match miss {
+    :kind => lost != found and lost != :other and found != :other
+    // A clerk may file as "other" what a passenger calls a toy, so there the words decide.
+    :words => (lost == :other) != (found == :other)
+      and likeness.pairing_words(loss.look, item.look).is_empty()
+    :color => not loss.look.color.could_be(item.look.color)
+    :tram => trail.rules_out(item.vehicle) and trail.ride_to(item) is none
+    :week => item.found > loss.journey.latest + longest_unnoticed
+  }
 }
-
-fn judge_lookalike(loss: Loss, trail: Trail, item: Item) -> Finding {
-  if not loss.look.color.could_be(item.look.color) { return :other_color }
-  if item.found < loss.journey.earliest { return :found_before }
-  if item.found > loss.journey.latest + longest_unnoticed { return :found_long_after }
-  if trail.ride_to(item) is not none { return :carried }
-  if trail.rules_out(item.vehicle) { :other_vehicle } else { :untraced }
-}
-
-// A test that a pair can fail. A near miss fails just one, and never the kind or the color.
-pub type Miss = kind | words | color | tram | week
 
 // Returns every test that an item fails, leaving aside whether it was found before the journey.
 pub fn failures(loss: Loss, trail: Trail, item: Item) -> List<Miss> {
-  (lost, found) = (loss.look.kind, item.look.kind)
-  var failed = List<Miss>()
-  if lost != found and lost != :other and found != :other {
-    failed.push(:kind)
-  } else if lost != found and likeness.pairing_words(loss.look, item.look).is_empty() {
-    failed.push(:words)
-  }
-
-  if not loss.look.color.could_be(item.look.color) { failed.push(:color) }
-  if trail.rules_out(item.vehicle) and trail.ride_to(item) is none { failed.push(:tram) }
-  if item.found > loss.journey.latest + longest_unnoticed { failed.push(:week) }
-  failed
+  Miss.all.filter(miss => is_failed(miss, loss, trail, item))
 }
 
-// Returns none if the pair is possible, or further from it than a near miss.
+// This order decides which of the shelf's heaps an item is in. The words are slow, and come last.
+pub fn judge(loss: Loss, trail: Trail, item: Item) -> Finding {
+  claim if result.is_possible() { item.found >= loss.journey.earliest }
+  claim if result == :found_before { item.found < loss.journey.earliest }
+  claim if result == :carried { trail.ride_to(item) is not none }
+
+  if is_failed(:kind, loss, trail, item) { return :failed(:kind) }
+  if is_failed(:color, loss, trail, item) { return :failed(:color) }
+  if item.found < loss.journey.earliest { return :found_before }
+  if is_failed(:week, loss, trail, item) { return :failed(:week) }
+  if is_failed(:tram, loss, trail, item) { return :failed(:tram) }
+  if is_failed(:words, loss, trail, item) { return :failed(:words) }
+  if trail.ride_to(item) is none { :untraced } else { :carried }
+}
+
+// Returns the one test that a near miss fails, which is never the kind or the color. It's none if
+// the pair is possible, or further from it than that.
 pub fn near_miss(loss: Loss, trail: Trail, item: Item) -> Miss? {
-  (lost, found) = (loss.look.kind, item.look.kind)
-  if lost != found and lost != :other and found != :other { return none }
-  if not loss.look.color.could_be(item.look.color) { return none }
+  if is_failed(:kind, loss, trail, item) or is_failed(:color, loss, trail, item) { return none }
   if item.found < loss.journey.earliest { return none }
   if item.found > loss.journey.latest + longest_near_miss { return none }
 
-  is_ruled_out = trail.rules_out(item.vehicle) and trail.ride_to(item) is none
-  is_late = item.found > loss.journey.latest + longest_unnoticed
+  is_ruled_out = is_failed(:tram, loss, trail, item)
+  is_late = is_failed(:week, loss, trail, item)
   if is_ruled_out and is_late { return none }
-
-  lacks_word = lost != found and likeness.pairing_words(loss.look, item.look).is_empty()
-  match (is_ruled_out, is_late, lacks_word) {
+  match (is_ruled_out, is_late, is_failed(:words, loss, trail, item)) {
     (true, false, false) => :tram
     (false, true, false) => :week
     (false, false, true) => :words
@@ -194,7 +180,7 @@ pub proof fn names_the_failures(loss: Loss, item: Item, runs: [Run]) {
 
 // A pair is judged possible exactly when README.md says that it is.
 pub proof fn judges_as_promised(loss: Loss, item: Item, runs: [Run]) {
-  claim judge(loss, follow(loss.journey, runs), item).is_possible
+  claim judge(loss, follow(loss.journey, runs), item).is_possible()
     == possible.is_possible(loss, item, runs)
 
   finds_a_ride_if_any_fits(loss.journey, runs)

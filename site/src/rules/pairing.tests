@@ -14,18 +14,18 @@ fn looking(look: Look) -> Item { Item { ..found_gloves("F-1", "401", on(4, "12:0
 
 test "an item is followed onto the line that its vehicle ran later" {
   expect finding(found_gloves("F-1", "401", on(4, "09:15"))) == :carried
-  expect finding(found_gloves("F-1", "402", on(4, "09:15"))) == :other_vehicle
+  expect finding(found_gloves("F-1", "402", on(4, "09:15"))) == :failed(:tram)
 }
 
 test "an item found before the passenger could have boarded is ruled out, to the minute" {
   expect finding(found_gloves("F-1", each("401", "999", ""), on(4, "07:59"))) == :found_before
-  expect finding(found_gloves("F-1", "401", on(4, each("08:00", "08:09")))) == :other_vehicle
+  expect finding(found_gloves("F-1", "401", on(4, each("08:00", "08:09")))) == :failed(:tram)
   expect finding(found_gloves("F-1", "401", on(4, "08:10"))) == :carried
 }
 
 test "an item may lie unnoticed for a week, and no longer" {
   expect finding(found_gloves("F-1", "401", on(11, "08:30"))) == :carried
-  expect finding(found_gloves("F-1", "401", on(11, "08:31"))) == :found_long_after
+  expect finding(found_gloves("F-1", "401", on(11, "08:31"))) == :failed(:week)
 }
 
 test "a vehicle that isn't known, or whose day isn't loaded, can't be ruled out" {
@@ -52,13 +52,13 @@ test "a later ride on the item's tram doesn't rule out a night whose runs aren't
   item = found_gloves("F-1", "401", on(4, "02:00"))
   expect finding(item, loss: loss) == :untraced
   with_night = morning_runs() + [inbound("401", on(3, "22:00"))]
-  expect finding(item, loss: loss, runs: with_night) == :other_vehicle
+  expect finding(item, loss: loss, runs: with_night) == :failed(:tram)
 }
 
 test "black may be remembered for grey, but not for red" {
   expect finding(looking(Look { kind: :gloves, color: :grey, description: "" })) == :carried
-  expect finding(looking(Look { kind: :gloves, color: :red, description: "" })) == :other_color
-  expect finding(looking(Look { kind: :hat, color: :black, description: "" })) == :other_kind
+  expect finding(looking(Look { kind: :gloves, color: :red, description: "" })) == :failed(:color)
+  expect finding(looking(Look { kind: :hat, color: :black, description: "" })) == :failed(:kind)
 }
 
 test "each color is paired with those in README.md's table, and no others" {
@@ -79,7 +79,7 @@ test "each color is paired with those in README.md's table, and no others" {
   var loss = lost_gloves("C-1")
   loss.look.color = color
   paired = Color.all.filter(
-    it => finding(looking(Look { ..loss.look, color: it }), loss: loss).is_possible
+    it => finding(looking(Look { ..loss.look, color: it }), loss: loss).is_possible()
   )
   expect paired.map(it => it.name).join(" ") == names
 }
@@ -89,7 +89,13 @@ test "something filed as other is paired by its words" {
   loss.look.description = "Black ski mittens"
   other = Look { kind: :other, color: :black, description: "A mitten" }
   expect finding(looking(other), loss: loss) == :carried
-  expect finding(looking(Look { ..other, description: "Black thermos" }), loss: loss) == :other_kind
+  expect finding(looking(Look { ..other, description: "Black thermos" }), loss: loss)
+    == :failed(:words)
+}
+
+test "something filed as other that's only late is said to be late" {
+  gloves = Look { kind: :other, color: :black, description: "Gloves" }
+  expect finding(Item { ..looking(gloves), found: on(20, "12:00") }) == :failed(:week)
 }
 
 fn look_finding(lost: (Kind, Str), found: (Kind, Str)) -> Finding {
@@ -105,13 +111,13 @@ test "two things that are both other need no word in common" {
 test "a word in common pairs other with any kind, either way round, but not two named kinds" {
   expect look_finding((:other, "Plush rabbit"), (:toy, "Rabbits")) == :carried
   expect look_finding((:toy, "Plush rabbit"), (:other, "Rabbits")) == :carried
-  expect look_finding((:other, "Plush rabbit"), (:toy, "Lorry")) == :other_kind
-  expect look_finding((:hat, "Plush rabbit"), (:toy, "Plush rabbit")) == :other_kind
+  expect look_finding((:other, "Plush rabbit"), (:toy, "Lorry")) == :failed(:words)
+  expect look_finding((:hat, "Plush rabbit"), (:toy, "Plush rabbit")) == :failed(:kind)
 }
 
 test "filler, and the pair's own colors, don't count as words in common" {
   word = each("with", "grey", "black")
-  expect look_finding((:toy, "Rabbit {word}"), (:other, "Thermos {word}")) == :other_kind
+  expect look_finding((:toy, "Rabbit {word}"), (:other, "Thermos {word}")) == :failed(:words)
 }
 
 // What a description may call a thing. Several of the names begin like a color.
@@ -136,6 +142,6 @@ test "other is paired with a named kind just when both name the same thing, by k
   named = "A black or grey {in_named.map(it => it.word()).join(" with ")}"
   other = "A grey or black {in_other.map(it => it.word()).join(" with ")}"
   is_same_thing = in_other.any(name => name == :of_kind(kind) or in_named.has(name))
-  expect look_finding((kind, named), (:other, other)).is_possible == is_same_thing
-  expect look_finding((:other, other), (kind, named)).is_possible == is_same_thing
+  expect look_finding((kind, named), (:other, other)).is_possible() == is_same_thing
+  expect look_finding((:other, other), (kind, named)).is_possible() == is_same_thing
 }

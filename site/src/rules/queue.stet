@@ -163,15 +163,15 @@ pub fn reply_about(detail: Detail, asked: [Question]) -> Text? {
 // An item on the shelf, and what the desk makes of it for one claim.
 pub data Sifted { item: Item, finding: Finding, is_pair: Bool, is_rejected: Bool }
 
-// Returns all the items on the shelf that are of the kind that was lost, or paired by hand, to show
+// Returns all the items on the shelf that are of the kind that was lost, or are pairs, to show
 // how few are left.
 pub fn sift(desk: Desk, loss: Loss) -> List<Sifted> {
   trail = pairing.follow(loss.journey, desk.runs)
   var sifted = List<Sifted>()
   for id, item in desk.items {
-    finding = pairing.judge(loss, trail, item)
     is_pair = desk.is_pair(loss, trail, item)
-    if (finding == :other_kind and not is_pair) or not desk.is_on_shelf(id) { continue }
+    if (item.look.kind != loss.look.kind and not is_pair) or not desk.is_on_shelf(id) { continue }
+    finding = pairing.judge(loss, trail, item)
     sifted.push(Sifted { item, finding, is_pair, is_rejected: desk.is_rejected(loss.id, id) })
   }
 

@@ -52,7 +52,7 @@ test "a claim leaves the queue when it's confirmed, but stays when nothing is le
   desk.reject("C-2", "F-2")
   expect cases(desk).map(case => (case.loss.id, case.stage())) == [("C-2", Stage.no_match)]
   sifted = sift(desk, lost_gloves("C-2")).map(it => (it.item.id, it.finding, it.is_rejected))
-  expect sifted == [("F-2", Finding.carried, true), ("F-3", :other_vehicle, false)]
+  expect sifted == [("F-2", Finding.carried, true), ("F-3", :failed(:tram), false)]
 }
 
 test "a number in both descriptions counts only if it's the same" {

@@ -3,7 +3,7 @@ import widgets/toasts
 import ../parts/labels { LineBadge }
 import ../parts/thing { Thing }
 import ../queue/by_hand { PairButton }
-import ../rules/disposal { NearMiss }
+import ../rules/disposal { HeldMiss }
 import ../rules/records { ItemId, Loss }
 import ../state
 
@@ -22,7 +22,7 @@ pub view NearMissList() {
   </section>
 }
 
-view UnderClaim(loss: Loss, held: List<NearMiss>) {
+view UnderClaim(loss: Loss, held: List<HeldMiss>) {
   <article class="panel" aria-label="Near misses for {loss.name}">
     <header>
       <hgroup>
