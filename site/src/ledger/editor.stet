@@ -4,7 +4,6 @@ import text_search
 import widgets/combobox { Combobox }
 import widgets/dialog
 import widgets/toasts
-import ../rules/desk { Desk, Refusal }
 import ../rules/records { Color, Identity, Item, Kind, Loss, Stamp, Topic }
 import ../rules/rows { BadCell, Row }
 import ../state
@@ -48,31 +47,14 @@ fn close(closed: Subject) {
 
 fn cell(column: Str) -> Text { @cells.get(column) else "" }
 
-fn next_id(added: Subject, desk: Desk) -> Text {
-  (prefix, taken, highest_removed) = match added {
-    :loss => (
-      records.loss_prefix,
-      desk.losses.keys() + desk.removed_losses.keys(),
-      desk.highest_removed_loss,
-    )
-    :item => (
-      records.item_prefix,
-      desk.items.keys() + desk.removed_items.keys(),
-      desk.highest_removed_item,
-    )
-  }
-
-  var number = Int(max(records.highest_number(prefix, taken), highest_removed)) + 1
-  while taken.has("{prefix}{number}") { number += 1 }
-  "{prefix}{number}"
-}
-
 // Another tab may have corrected the record meanwhile, so only this form's changes go over it.
 fn row_to_save(saved: Subject) -> Row {
   record = @corrected else return @cells
   var row = match saved {
-    :loss if state.desk.has_loss(record) => rows.write_loss(state.desk.losses[record.id])
-    :item if state.desk.has_item(record) => rows.write_item(state.desk.items[record.id])
+    :loss if state.desk.presence_of_loss(record) == :same =>
+      rows.write_loss(state.desk.losses[record.id])
+    :item if state.desk.presence_of_item(record) == :same =>
+      rows.write_item(state.desk.items[record.id])
     else => return @cells
   }
 
@@ -86,7 +68,8 @@ fn row_to_save(saved: Subject) -> Row {
 fn save(saved: Subject) {
   state.catch_up()
   var row = row_to_save(saved)
-  id = row.get_or_insert("id", next_id(saved, state.desk))
+  next_id = if saved == :loss { state.desk.next_loss_id() } else { state.desk.next_item_id() }
+  id = row.get_or_insert("id", next_id)
   is_saved = put(saved, row) catch bad {
     @problem = bad
     return
@@ -98,21 +81,20 @@ fn save(saved: Subject) {
   @subject = none
 }
 
-// A correction mustn't bring back a record that another tab has removed meanwhile.
 fn put(saved: Subject, row: Row) -> Bool {
   is_correction = @corrected is not none
   stamp: Stamp? = if @corrected is some(record) { record.stamp } else { state.new_stamp() }
   if saved == :loss {
     loss = Loss { ..rows.read_loss(row), stamp }
     return state.change(desk => {
-      if is_correction and not desk.losses.has(loss.id) { fail Refusal.unknown }
+      if is_correction { desk.require_loss(loss.identity()) }
       desk.put_loss(loss)
     })
   }
 
   item = Item { ..rows.read_item(row), stamp }
   state.change(desk => {
-    if is_correction and not desk.items.has(item.id) { fail Refusal.unknown }
+    if is_correction { desk.require_item(item.identity()) }
     desk.put_item(item)
   })
 }

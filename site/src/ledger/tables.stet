@@ -27,8 +27,7 @@ pub LossRow is fields.Fields
 pub ItemRow is fields.Fields
 pub RunRow is fields.Fields
 
-// This spelling sorts by time.
-fn stamp(minute: Minute) -> Text { "{minutes.date_of(minute)} {minutes.clock(minute)}" }
+fn sortable_time(minute: Minute) -> Text { "{minutes.date_of(minute)} {minutes.clock(minute)}" }
 
 fn loss_status(desk: Desk, id: Str) -> Str {
   if desk.withdrawn.has(id) { return "Withdrawn" }
@@ -49,7 +48,7 @@ fn loss_row(desk: Desk, loss: Loss) -> LossRow {
     what: loss.look.title(),
     look: loss.look,
     journey: labels.route(loss.journey),
-    when: stamp(loss.journey.earliest),
+    when: sortable_time(loss.journey.earliest),
     status: loss_status(desk, loss.id),
   }
 }
@@ -60,14 +59,14 @@ fn item_row(desk: Desk, item: Item) -> ItemRow {
     what: item.look.title(),
     look: item.look,
     vehicle: item.vehicle,
-    found: stamp(item.found),
+    found: sortable_time(item.found),
     status: item_status(desk, item.id),
   }
 }
 
 fn run_row(run: Run) -> RunRow {
   route = "{run.calls[0].stop} → {run.calls[run.calls.size - 1].stop}"
-  RunRow { vehicle: run.vehicle, line: run.line, starts: stamp(run.starts()), route }
+  RunRow { vehicle: run.vehicle, line: run.line, starts: sortable_time(run.starts()), route }
 }
 
 pub view LossTable() {

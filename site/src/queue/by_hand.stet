@@ -4,7 +4,6 @@ import unicode
 import widgets/dialog
 import widgets/toasts
 import ../parts/labels { Failures }
-import ../rules/desk { Refusal }
 import ../rules/pairing { Miss }
 import ../rules/records { Identity, Item, Loss }
 import ../state
@@ -46,13 +45,10 @@ pub view PairForm() {
   </dialog.AlertDialog>
 }
 
-// Another tab may have given either id to another record while the form was open.
 fn pair(loss: Loss, item: Item, reason: Text) {
   is_paired = state.decide(desk => {
-    if not desk.has_loss(loss.identity()) or not desk.has_item(item.identity()) {
-      fail Refusal.unknown
-    }
-
+    desk.require_loss(loss.identity())
+    desk.require_item(item.identity())
     desk.pair_by_hand(loss.id, item.id, reason)
   })
 

@@ -13,7 +13,7 @@ import ./possible
 import ./records { Identity, Item, ItemId, Loss, LossId, Topic }
 import ./runs { Run }
 
-part desk/queries, desk/filing, desk/decisions, desk/secrets
+part desk/queries, desk/identity, desk/filing, desk/decisions, desk/secrets
 
 pub type HoldingDays = Int where 1 <= it <= 3650, "Give from 1 to 3650 days."
 

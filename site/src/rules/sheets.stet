@@ -146,22 +146,26 @@ pub fn Batch.new_to(self, desk: Desk) -> Batch {
 
   claim result.runs == @runs
 
-  // A file has no stamps.
-  losses = @losses.filter(
-    loss => not (desk.losses.get(loss.id) is some(it) and it == Loss { ..loss, stamp: it.stamp })
-  )
-  items = @items.filter(
-    item => not (desk.items.get(item.id) is some(it) and it == Item { ..item, stamp: it.stamp })
-  )
-  Batch {
-    ..self,
-    losses: losses.filter(it => not desk.losses.has(it.id) and not desk.removed_losses.has(it.id)),
-    items: items.filter(it => not desk.items.has(it.id) and not desk.removed_items.has(it.id)),
-    clashes: losses.filter(loss => desk.losses.has(loss.id)).map(loss => loss.id)
-      + items.filter(item => desk.items.has(item.id)).map(item => item.id),
-    removed: losses.filter(loss => desk.removed_losses.has(loss.id)).map(loss => loss.id)
-      + items.filter(item => desk.removed_items.has(item.id)).map(item => item.id),
+  var fresh = Batch { runs: @runs, ignored_columns: @ignored_columns }
+  for loss in @losses {
+    match desk.presence_of_loss_row(loss) {
+      :new => fresh.losses.push(loss)
+      :same => {}
+      :another => fresh.clashes.push(loss.id)
+      :removed => fresh.removed.push(loss.id)
+    }
   }
+
+  for item in @items {
+    match desk.presence_of_item_row(item) {
+      :new => fresh.items.push(item)
+      :same => {}
+      :another => fresh.clashes.push(item.id)
+      :removed => fresh.removed.push(item.id)
+    }
+  }
+
+  fresh
 }
 
 pub fn Batch.size(self) -> Int { @losses.size + @items.size + @runs.size }

@@ -9,8 +9,12 @@ pub fn Desk.put_loss(edit self, loss: Loss) {
     @losses.get(id) == if succeeds and id == loss.id { some(loss) } else { (old @losses).get(id) }
   }
 
-  if @losses.has(loss.id) and not @has_loss(loss.identity()) { fail Refusal.unknown }
-  if @pickups.has(loss.id) or @removed_losses.has(loss.id) { fail Refusal.settled }
+  match @presence_of_loss(loss.identity()) {
+    :another => fail Refusal.unknown
+    :removed => fail Refusal.settled
+    :new | :same => if @pickups.has(loss.id) { fail Refusal.settled }
+  }
+
   @losses[loss.id] = loss
 }
 
@@ -22,8 +26,12 @@ pub fn Desk.put_item(edit self, item: Item) {
     @items.get(id) == if succeeds and id == item.id { some(item) } else { (old @items).get(id) }
   }
 
-  if @items.has(item.id) and not @has_item(item.identity()) { fail Refusal.unknown }
-  if not @is_on_shelf(item.id) { fail Refusal.settled }
+  match @presence_of_item(item.identity()) {
+    :another => fail Refusal.unknown
+    :removed => fail Refusal.settled
+    :new | :same => if not @is_on_shelf(item.id) { fail Refusal.settled }
+  }
+
   @items[item.id] = item
 }
 

@@ -3,16 +3,6 @@ part of desk
 
 pub fn Desk.owner_of(self, item: Str) -> read LossId? { @owners.get(item) }
 
-// Whether this very record is on the desk, and not just one with its id.
-pub fn Desk.has_loss(self, loss: Identity) -> Bool { @losses.get(loss.id)?.identity() == loss }
-pub fn Desk.has_item(self, item: Identity) -> Bool { @items.get(item.id)?.identity() == item }
-
-// Whether any id means another record here than it did on an earlier desk.
-pub fn Desk.reuses_an_id_of(self, earlier: Desk) -> Bool {
-  @losses.any((id, loss) => earlier.losses.get(id) is some(was) and was.stamp != loss.stamp)
-    or @items.any((id, item) => earlier.items.get(id) is some(was) and was.stamp != item.stamp)
-}
-
 // Whether an item is still there to be claimed.
 pub fn Desk.is_on_shelf(self, id: Str) -> Bool {
   claim result
