@@ -1,30 +1,23 @@
 // The desk as this browser has saved it. Other files can read it, and change it only through here.
-import json
 import locale
 import storage
 import time { Date }
 import extra/undo
 import widgets/dialog
 import widgets/toasts
-import ./rules/deeds { Deed }
+import ./messages
+import ./rules/deeds
 import ./rules/desk { Desk, Refusal }
 import ./rules/disposal
 import ./rules/notices
 import ./rules/queue
-import ./rules/records { Loss, Stamp }
+import ./rules/records { Stamp }
 import ./sample/sample
 
-const desk_key = "desk"
-
-// The slot keeps a copy of a saved desk that it couldn't read, or whose fields it didn't all know.
-const copy_keys: List<Text> = ["{desk_key}.unread", "{desk_key}.replaced"]
-
-// Chromium keeps this many UTF-16 units for a site.
-const storage_size = 5 * 1024 * 1024
+pub const desk_key = "desk"
 
 const check_date_every = 1m
 const undo_steps = 30
-const no_room = "That wasn’t done, since this browser has no room to save it. To make room, remove old runs or finished records under Records."
 
 pub var today = local_date()
 var first_desk = sample.desk(local_date())
@@ -65,7 +58,7 @@ fn save(make_change: pure fn(edit Desk) fails Refusal) -> Desk? {
     make_change(edit desk)
     before
   }) catch refusal {
-    toasts.show(explain(refusal), kind: :error)
+    toasts.show(messages.explain(refusal), kind: :error)
     return none
   }
 
@@ -73,7 +66,7 @@ fn save(make_change: pure fn(edit Desk) fails Refusal) -> Desk? {
 
   // The slot would go on showing what it couldn't save.
   @store.set(before)
-  toasts.show(no_room, kind: :error, duration: 15s)
+  toasts.show(messages.no_room, kind: :error, duration: 15s)
   none
 }
 
@@ -99,7 +92,7 @@ pub action undo() {
   var earlier = copy @store.value
   if not @history.undo(edit earlier) { return }
   if deeds.forgotten(@desk, earlier) is some(deed) {
-    (title, detail) = warning(deed)
+    (title, detail) = messages.undo_warning(deed)
     is_sure = await dialog.confirm(title, detail: detail, accept: "Undo it", is_destructive: true)
     if not is_sure {
       @history.redo(edit earlier)
@@ -123,53 +116,6 @@ pub action undo() {
 
 // This goes round the desk's own rules, so app.stet has a claim about when it's called.
 pub fn put_back(earlier: Desk) -> Bool { save(desk => desk = copy earlier) is not none }
-
-// Whatever else the site has stored takes room too, such as a desk that couldn't be read.
-pub fn size_beside_desk() -> Int {
-  others = Storage.keys(:local).filter(name => name != desk_key)
-  others.filter_map(name => Storage.get(:local, name)).sum(text => Int(text.utf16_size()))
-}
-
-// Returns the keys of the copies of earlier desks that have any of these claimants in them.
-pub fn copies_naming(losses: [Loss]) -> List<Text> {
-  copy_keys.filter(name => {
-    text = Storage.get(:local, name) else return false
-    losses.any(loss => {
-      [loss.name, loss.contact].any(it => not it.is_empty() and text.contains(json.encode(it)))
-    })
-  })
-}
-
-pub fn erase_copies_naming(losses: [Loss]) {
-  for name in copies_naming(losses) { _ = Storage.set(:local, name, none) }
-}
-
-pub fn percent_full(saved: Desk, beside_desk: Int) -> Int {
-  (100 * (json.encode(saved).utf16_size() + beside_desk) + storage_size / 2) / storage_size
-}
-
-fn warning(deed: Deed) -> (Text, Text) {
-  match deed {
-    :handover(item) => ("Undo the handover of {item}?", "Do so only if the item is still here.")
-    :disposal => ("Undo the disposal?", "Do so only if the items are still here.")
-    :question => ("Undo the question?", "Do so only if it hasn’t been sent.")
-  }
-}
-
-fn explain(refusal: Refusal) -> Text {
-  match refusal {
-    :not_possible => "That item can no longer be theirs."
-    :settled => "That has been settled already."
-    :gives_away(secret) => "“{secret}” would give a detail away."
-    :already_asked => "They have been asked about that already."
-    :not_due => "The disposal list has changed, so nothing was disposed of."
-    :not_near_miss => "The near misses have changed, so nothing was released."
-    :no_reason => "Give a reason for pairing it by hand."
-    :not_as_agreed => "The desk has changed, so nothing was removed."
-    :out_of_date => "The desk has changed in another tab, so that wasn’t done."
-    :unknown => "That is no longer on the desk."
-  }
-}
 
 fn local_date() -> Date { locale.local_date(Clock.now()) else time.date(Clock.now()) }
 

@@ -3,7 +3,7 @@ import test_tabs { BrowserTab, TabStorageArea, css, open_tab, wait }
 import ../helpers { claims_of, listed, load_file, open_desk, start_over }
 import ../rules/dates { date, march_1, nov }
 import ../rules/desk { Desk }
-import ../rules/example_desks { winter_desk }
+import ../rules/example_desks { ainos_desk, winter_desk }
 import ../rules/examples { line_4 }
 import ../rules/finished
 
@@ -286,4 +286,60 @@ test "undoing the removal forgets its ids, and undoing a later change doesn't" {
   for _ in 0..2 { tab.click("Undo") }
   expect load_file(tab, items_file)
     == ["a.csv: Loaded 0 rows. Skipped 2 whose id is on the desk already."]
+}
+
+pub fn with_runs_at(starts: [Int]) -> Desk {
+  var desk = ainos_desk()
+  desk.put_runs(starts.map(minute => line_4("401", minute)))
+  desk
+}
+
+pub fn ask_to_remove_runs(tab: BrowserTab, before: Str) {
+  tab.type("Remove runs before", before)
+  tab.click("Remove runs")
+}
+
+test "an open claim keeps its runs, and one that's reopened without them loses no pair" {
+  tab = open_desk(with_runs_at([nov(1, "12:00"), nov(20, "12:00")]), address: "/disposal")
+  near_misses = tab.texts(css(".near-misses li"))
+  tab.click("Records")
+  ask_to_remove_runs(tab, "2026-11-15")
+  expect tab.has_text(css("dialog"), "1 run will go. 2 runs are kept for open claims.")
+  tab.click("Remove")
+  ask_to_remove_runs(tab, "2026-11-15")
+  expect tab.has_text(css(".toasts"), "There are no runs to remove") and tab.is_visible("Runs (3)")
+  tab.click("Disposal")
+  expect tab.texts(css(".near-misses li")) == near_misses and near_misses.size == 3
+  tab.click("Records")
+  tab.click("Withdraw C-1")
+  ask_to_remove_runs(tab, "2026-11-15")
+  expect tab.has_text(css("dialog"), "2 runs will go. 0 runs are kept for open claims.")
+  tab.click("Remove")
+  wait(1s)
+  tab.click("Reopen C-1")
+  tab.click("Queue")
+  expect tab.is_visible("Found · F-1") and tab.is_visible("Not ruled out")
+}
+
+test "runs are removed only on a yes, and Undo brings them back" {
+  tab = open_desk(with_runs_at([nov(19, "23:50"), nov(20, "00:00")]), address: "/records")
+  tab.click("Runs (4)")
+  for answer in ["Cancel", "Remove"] {
+    expect tab.is_visible("2026-11-19 23:50")
+    ask_to_remove_runs(tab, "2026-11-20")
+    tab.click(answer)
+  }
+
+  expect tab.is_visible("2026-11-20 00:00") and not tab.is_visible("2026-11-19 23:50")
+  tab.click("Undo")
+  expect tab.is_visible("2026-11-19 23:50")
+}
+
+test "no more runs go than she agreed to" {
+  tab = open_desk(with_runs_at([nov(1, "12:00")]), address: "/records")
+  ask_to_remove_runs(tab, "2026-11-15")
+  open_tab("/records").click("Withdraw C-1")
+  tab.click("Remove")
+  expect tab.is_visible("The desk has changed, so no runs were removed.")
+  expect tab.is_visible("Runs (3)")
 }

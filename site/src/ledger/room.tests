@@ -1,67 +1,12 @@
-import test_tabs { BrowserTab, css, open_tab, wait }
+import test_tabs { BrowserTab, css, wait }
 import ../helpers { load_file, open_desk }
 import ../rules/dates { nov }
 import ../rules/desk { Desk }
 import ../rules/example_desks { ainos_desk, winter_desk }
 import ../rules/examples { line_4 }
+import ./removal { ask_to_remove_runs, with_runs_at }
 
 with test_tabs
-
-fn with_runs_at(starts: [Int]) -> Desk {
-  var desk = ainos_desk()
-  desk.put_runs(starts.map(minute => line_4("401", minute)))
-  desk
-}
-
-fn ask_to_remove(tab: BrowserTab, before: Str) {
-  tab.type("Remove runs before", before)
-  tab.click("Remove runs")
-}
-
-test "an open claim keeps its runs, and one that's reopened without them loses no pair" {
-  tab = open_desk(with_runs_at([nov(1, "12:00"), nov(20, "12:00")]), address: "/disposal")
-  near_misses = tab.texts(css(".near-misses li"))
-  tab.click("Records")
-  ask_to_remove(tab, "2026-11-15")
-  expect tab.has_text(css("dialog"), "1 run will go. 2 runs are kept for open claims.")
-  tab.click("Remove")
-  ask_to_remove(tab, "2026-11-15")
-  expect tab.has_text(css(".toasts"), "There are no runs to remove") and tab.is_visible("Runs (3)")
-  tab.click("Disposal")
-  expect tab.texts(css(".near-misses li")) == near_misses and near_misses.size == 3
-  tab.click("Records")
-  tab.click("Withdraw C-1")
-  ask_to_remove(tab, "2026-11-15")
-  expect tab.has_text(css("dialog"), "2 runs will go. 0 runs are kept for open claims.")
-  tab.click("Remove")
-  wait(1s)
-  tab.click("Reopen C-1")
-  tab.click("Queue")
-  expect tab.is_visible("Found · F-1") and tab.is_visible("Not ruled out")
-}
-
-test "runs are removed only on a yes, and Undo brings them back" {
-  tab = open_desk(with_runs_at([nov(19, "23:50"), nov(20, "00:00")]), address: "/records")
-  tab.click("Runs (4)")
-  for answer in ["Cancel", "Remove"] {
-    expect tab.is_visible("2026-11-19 23:50")
-    ask_to_remove(tab, "2026-11-20")
-    tab.click(answer)
-  }
-
-  expect tab.is_visible("2026-11-20 00:00") and not tab.is_visible("2026-11-19 23:50")
-  tab.click("Undo")
-  expect tab.is_visible("2026-11-19 23:50")
-}
-
-test "no more runs go than she agreed to" {
-  tab = open_desk(with_runs_at([nov(1, "12:00")]), address: "/records")
-  ask_to_remove(tab, "2026-11-15")
-  open_tab("/records").click("Withdraw C-1")
-  tab.click("Remove")
-  expect tab.is_visible("The desk has changed, so no runs were removed.")
-  expect tab.is_visible("Runs (3)")
-}
 
 // Loads one run, or lengthens it, and returns whether there was room.
 fn pad_desk(tab: BrowserTab, size: Int) -> Bool {
@@ -98,7 +43,7 @@ test "removing runs makes room in a browser that's really full" {
   expect tab.has_text(css(".toasts"), "That wasn’t done") and tab.is_visible("Withdraw C-1")
   wait(20s)
   for is_undone in [true, false] {
-    ask_to_remove(tab, "2026-11-15")
+    ask_to_remove_runs(tab, "2026-11-15")
     tab.click("Remove")
     if is_undone { tab.click("Undo") }
   }
@@ -128,7 +73,7 @@ test "how full the desk is follows each change" {
   desk.put_runs([run])
   tab = open_desk(desk, address: "/records")
   expect tab.texts(css(".fullness")) == ["The desk is about 3% full"]
-  ask_to_remove(tab, "2026-11-15")
+  ask_to_remove_runs(tab, "2026-11-15")
   tab.click("Remove")
   expect tab.texts(css(".fullness")) == ["The desk is about 0% full"]
 }
