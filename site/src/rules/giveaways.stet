@@ -10,7 +10,6 @@ import ./strict { Term, Wording }
 
 // A question, read once in both ways to check it against many details.
 type Reading { text: Str, words: List<Text>, wording: Wording }
-  claim @words == loose.words_of(@text) and @wording == Wording(@text)
 
 fn Reading.new(text: Str) -> Reading {
   Reading { text, words: loose.words_of(text), wording: Wording(text) }
@@ -78,7 +77,9 @@ pub fn giveaway(question: Str, items: [Item]) -> Text? {
 
 // Returns something that the question would give away of one detail.
 fn Reading.hint(self, detail: Detail, item: Item) -> Text? {
-  claim if result is none { keeps_secret(@text, detail, item) }
+  // As a claim on the type, this would have all the desk's proofs assume that both readings return.
+  spec is_as_read = @words == loose.words_of(@text) and @wording.terms == strict.said_by(@text)
+  claim if result is none and is_as_read { keeps_secret(@text, detail, item) }
 
   secrets = secret_words(detail, item)
   if secrets.first_where(word => loose.has_similar(@words, word)) is some(word) { return word }

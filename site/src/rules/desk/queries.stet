@@ -57,15 +57,22 @@ pub fn Desk.candidates(self, loss: Loss) -> List<Item> {
   }
 
   trail = pairing.follow(loss.journey, @runs)
-  prove every _, item in @items {
-    pairing.judge(loss, trail, item).is_possible() == possible.is_possible(loss, item, @runs)
-  } by {
-    pairing.judges_as_promised(loss, item, @runs)
+  var found = List<Item>()
+  for id, item in @items {
+    invariant every it in found {
+      @items.get(it.id) == it and @is_on_shelf(it.id) and @could_own(loss, it)
+    }
+
+    invariant every done, it in @items {
+      _rest.has(done) or not @is_on_shelf(done) or not @could_own(loss, it) or found.has(it)
+    }
+
+    proof pairing.judges_as_promised(loss, item, @runs)
+    is_paired = @is_pair(loss, trail, item) and not @is_rejected(loss.id, id)
+    if is_paired and @is_on_shelf(id) { found.push(item) }
   }
 
-  @items.values().filter(item => {
-    @is_pair(loss, trail, item) and not @is_rejected(loss.id, item.id) and @is_on_shelf(item.id)
-  })
+  found
 }
 
 // Returns the items that a question to a claimant is checked against, whatever the clerk has
