@@ -14,37 +14,58 @@ It's written in Stet, whose pages are experimental. It has been tried only in Ch
 
 ## Limits
 
-- **An owner's item can still be listed** if it fails two tests, as with late "Mittens", if it turns
-  up over 30 days later, or if its kind or color is wrong. The clerk has to find it by a search, and
-  pair it by hand.
-- **A loaded day is taken to be whole,** since a missing or misspelled run looks like a break. An
-  item on such a tram is a near miss, so it's kept, but not proposed until the records are mended.
-- **A run is taken to last two hours at most.** If a longer one's date is missing or removed, its
-  pair can become a near miss.
-- **A browser keeps about 5 MB,** which the sample's 200 runs a day fill in under three months. Old
-  runs and finished records can be removed. An undo needs room too.
-- **An id that's already forgotten stays forgotten.** If a record was removed before the desk kept
-  ids, or before starting over, an old file that still has its row loads it as new.
-- **A save can still be lost** if the browser is killed within a minute, or if two tabs save within
-  a few milliseconds. What's typed and not yet saved or asked is lost on a reload.
-- **Undo can take back a handover** after asking, and an item that's promised but never collected is
-  never listed.
-- **The check on a reworded question can't be complete** (see rule 3), and an item that comes in
-  later, or is paired by hand, may have a detail that a question has used.
-- **Words that begin with the same five letters match,** so "Johansson" gets credit for "Johanna".
-- **Two numbers with just a space between them are read as one,** as in "IMEI 356938035643809 64GB".
-  The right IMEI alone then contradicts that detail. A comma keeps them apart.
-- **A reply that lacks a detail's long number contradicts it by any other long one,** even the
+The page has been tried only in Chromium, and Stet's pages are experimental.
+
+### Finding the owner
+
+- An owner's item can still be listed for disposal if it fails two tests, turns up over 30 days
+  late, or has the wrong kind or color. The clerk has to search for it and pair it by hand.
+- A claim that's dated a day too late keeps nothing, and its item can't be paired until the date is
+  corrected. The form's date starts as today, and the queue shows no years.
+- An owner who writes in after her item is promised to someone else gets no pair, and nobody is warned.
+- Disposal shows neither details nor leads, so "Release all" can let a lead go unseen.
+- Pickups and Records don't show a promised item's details, so they can't be looked up at the counter.
+- Undo takes back a confirmation without asking, though its notice may have been sent.
+- An item that's promised but never collected is never listed for disposal.
+
+### Questions and replies
+
+- The clerk's own wording can give a detail away by a synonym, a translation, the end of a compound
+  ("flake" for "Snowflake"), an irregular form ("tear" for "torn") or a name that's filler (Will).
+- A question is asked, and its reply typed in, only beside a pair, and only while a detail is left
+  to ask about.
+- Each topic is asked about once, and a lookalike's detail can reduce the draft to "Could you tell
+  us more?". A saved reply can't be corrected after a reload.
+- Half a match lifts a pair as far as a whole one, so "Red star" can stay ahead of "Red reindeer".
+- "Johansson" gets credit for "Johanna", since they begin with the same five letters.
+- A reply that lacks a detail's long number contradicts it by any other long one, even the
   claimant's phone number, or the right one written with +358.
-- **Whatever looks like initials is taken for them,** such as "OK", "p.m." or the "IT" of a reply in
-  capitals. So it can contradict a detail's own.
-- **A question is asked, and its reply typed in, only beside a pair.** For a claim that has none,
-  pair a near miss by hand or reconsider a pair first.
-- **The hour that repeats in October counts as one.** A file with a run across the change is
-  refused, and a find in the second 03:00 hour can seem to be from before a ride in the first.
-- **A large desk is slow.** With 2,300 items, 110 claims and 10,000 runs, it took 3.5 MB, and a
-  decision took about half a second. With 9,000 items and 250 claims, it took three seconds.
-- A host has to serve index.html for each of the page's addresses.
+
+### Files and runs
+
+- A run that's missing from a loaded day, or misspelled, looks like a break. An item on that tram is
+  then only a near miss.
+- A run is taken to last two hours at most. If a longer one's date is missing or removed, its pair
+  can become a near miss.
+- A run with a wrong start can't be removed while an open claim needs its date, and loading the
+  corrected run doesn't replace it.
+- If a tram fits a journey twice, the order of the rows of runs can change which pair comes first.
+- The hour that repeats in October counts as one. A file with a run across the change is refused,
+  and a find in the second 03:00 hour can seem to be from before a ride in the first.
+- A file of claims that has a "time" column and no "name" column loads as found items.
+- A file's report names only the first six rows that clash or have a mistake.
+- A record that was removed before the desk kept ids, or before starting over, loads again as new.
+
+### Storage and speed
+
+- A browser keeps about 5 MB, which the sample's 200 runs a day would fill in under three months.
+- A save can be lost if the browser is killed within a minute, or if two tabs save within a few
+  milliseconds. What's typed and not yet saved is lost on a reload.
+- "Empty the desk" leaves the browser's copy of a desk that couldn't be read, with its names and
+  contacts. If such a desk takes over half the storage, it blocks every change, even that one.
+- A large desk is slow. With 9,000 items and 250 claims, a decision takes up to three seconds.
+- Disposal freezes on a very large desk. With 9,000 items, it takes about 5 seconds to open for 250
+  claims and 77 for 3,000. With 16,000 items and 3,000 claims, it didn't open in six minutes.
 
 ## Using it
 
